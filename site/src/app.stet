@@ -1,0 +1,3 @@
+view Page() {
+  <main class="flow"><h1>"Hospital Direction Sign Builder"</h1></main>
+}
