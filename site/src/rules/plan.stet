@@ -1,0 +1,171 @@
+// A hospital's plan, and the changes that a planner can make to it. It holds only what the planner
+// decided. Arrows, groups and trails are worked out from it afresh, so they can't go stale.
+import json { Json }
+import ./compass { Heading }
+import ./parts {
+  Block, Corridor, Destination, DestinationId, Junction, JunctionId, Name, Spot, Wording, Zone,
+}
+
+pub type Plan {
+  pub name: Name,
+  pub is_french_first: Bool = false,
+  pub zone_wordings: Map<Zone, Wording> = Map(),
+  pub readonly junctions: Map<JunctionId, Junction> = Map(),
+  pub readonly corridors: List<Corridor> = [],
+  pub readonly destinations: Map<DestinationId, Destination> = Map(),
+  pub readonly signs: Map<Spot, List<Block>> = Map(),
+}
+  // Nothing refers to a junction or a destination that has gone.
+  claim every corridor in @corridors {
+    @junctions.has(corridor.from) and @junctions.has(corridor.to)
+  }
+  claim every _, destination in @destinations { @junctions.has(destination.junction) }
+  claim every spot, blocks in @signs {
+    @junctions.has(spot.junction) and every block in blocks {
+      if block.subject is :destination(id) { @destinations.has(id) }
+    }
+  }
+  // Every corridor runs in some direction, so an arrow can point along it.
+  claim every corridor in @corridors {
+    @junctions[corridor.from].point != @junctions[corridor.to].point
+  }
+
+pub Plan is Json
+
+pub table Refusal  | message: Str {
+  gone             | "That's no longer in the plan."
+  crowded          | "There's already a junction at that point."
+  no_direction     | "A corridor or stairs need a direction, so their ends can't be one above the other."
+  already_joined   | "Those two junctions are already joined."
+  has_destinations | "Move or remove this junction's destinations first."
+  sign_there       | "A sign already faces that way at this junction."
+}
+
+pub fn Plan.new(name: Name) -> Plan { Plan { name } }
+
+pub fn Plan.zone_wording(self, zone: Zone) -> Wording {
+  @zone_wordings.get(zone) else Wording { english: zone.english, french: zone.french }
+}
+
+fn Plan.is_crowded(self, id: JunctionId, junction: Junction) -> Bool {
+  @junctions.any((other_id, other) => {
+    other_id != id and other.level == junction.level and other.point == junction.point
+  })
+}
+
+pub fn Plan.next_junction_id(self) -> JunctionId {
+  claim not @junctions.has(result)
+
+  JunctionId((@junctions.keys().map(id => Int(id)).max() else 0) + 1)
+}
+
+pub fn Plan.next_destination_id(self) -> DestinationId {
+  claim not @destinations.has(result)
+
+  DestinationId((@destinations.keys().map(id => Int(id)).max() else 0) + 1)
+}
+
+pub fn Plan.add_junction(edit self, junction: Junction) -> JunctionId {
+  id = @next_junction_id()
+  if @is_crowded(id, junction) { fail Refusal.crowded }
+  @junctions[id] = junction
+  id
+}
+
+pub fn Plan.replace_junction(edit self, id: JunctionId, junction: Junction) {
+  if not @junctions.has(id) { fail Refusal.gone }
+  if @is_crowded(id, junction) { fail Refusal.crowded }
+  for corridor in @corridors {
+    if not corridor.touches(id) { continue }
+    other = if corridor.from == id { corridor.to } else { corridor.from }
+    if @junctions[other].point == junction.point { fail Refusal.no_direction }
+  }
+
+  @junctions[id] = junction
+}
+
+// Its corridors and signs go with it. A destination doesn't, since the report would then look
+// better for having lost it.
+pub fn Plan.remove_junction(edit self, id: JunctionId) {
+  claim identical(@destinations, old @destinations)
+
+  if @destinations.any((_, destination) => destination.junction == id) {
+    fail Refusal.has_destinations
+  }
+
+  @corridors.retain(corridor => not corridor.touches(id))
+  @signs.retain((spot, _) => spot.junction != id)
+  @junctions.retain((other, _) => other != id)
+}
+
+pub fn Plan.join(edit self, corridor: Corridor) {
+  from = @junctions.get(corridor.from) else fail Refusal.gone
+  to = @junctions.get(corridor.to) else fail Refusal.gone
+  if from.point == to.point { fail Refusal.no_direction }
+  if @corridors.any(other => other.joins(corridor.from, corridor.to)) {
+    fail Refusal.already_joined
+  }
+
+  @corridors.push(corridor)
+}
+
+pub fn Plan.unjoin(edit self, a: JunctionId, b: JunctionId) {
+  @corridors.retain(corridor => not corridor.joins(a, b))
+}
+
+pub fn Plan.set_stairs(edit self, a: JunctionId, b: JunctionId, has_stairs: Bool) {
+  @corridors = @corridors.map(corridor => {
+    if corridor.joins(a, b) { Corridor { ..corridor, has_stairs } } else { corridor }
+  })
+}
+
+// Adds a destination, or replaces the one that has this id.
+pub fn Plan.put_destination(edit self, id: DestinationId, destination: Destination) {
+  if not @junctions.has(destination.junction) { fail Refusal.gone }
+  @destinations[id] = destination
+}
+
+// It comes off every sign too.
+pub fn Plan.remove_destination(edit self, id: DestinationId) {
+  var signs = Map<Spot, List<Block>>()
+  for spot, blocks in @signs {
+    invariant every at, kept in signs {
+      @signs.has(at) and kept == @signs[at].filter(block => block.subject != :destination(id))
+    }
+
+    signs[spot] = blocks.filter(block => block.subject != :destination(id))
+  }
+
+  @signs = signs
+  @destinations.retain((other, _) => other != id)
+}
+
+// The blocks of the sign at a spot, which are none if no sign hangs there.
+pub fn Plan.blocks_at(self, spot: Spot) -> List<Block> { @signs.get(spot) else [] }
+
+// Hangs a sign with these blocks, in place of any that's there.
+pub fn Plan.put_sign(edit self, spot: Spot, blocks: List<Block>) {
+  if not @junctions.has(spot.junction) { fail Refusal.gone }
+  for block in blocks {
+    if block.subject is :destination(id) and not @destinations.has(id) { fail Refusal.gone }
+  }
+
+  @signs[spot] = blocks
+}
+
+// Adds a block to the sign at a spot, and hangs that sign if there's none.
+pub fn Plan.add_block(edit self, spot: Spot, block: Block) {
+  blocks = @blocks_at(spot)
+  if not blocks.has(block) { @put_sign(spot, blocks + [block]) }
+}
+
+pub fn Plan.remove_sign(edit self, spot: Spot) { @signs.retain((other, _) => other != spot) }
+
+// Turns a sign to face another side of its junction.
+pub fn Plan.turn_sign(edit self, spot: Spot, side: Heading) {
+  blocks = copy (@signs.get(spot) else fail Refusal.gone)
+  turned = Spot { ..spot, side }
+  if @signs.has(turned) { fail Refusal.sign_there }
+  @remove_sign(spot)
+  @put_sign(turned, blocks)
+}

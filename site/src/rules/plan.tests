@@ -1,0 +1,84 @@
+import json
+import ./compass { Point }
+
+const lobby = JunctionId(1)
+const ward = JunctionId(2)
+const imaging = DestinationId(1)
+const imaging_block = Block { subject: :destination(imaging) }
+const lobby_sign = Spot { junction: lobby, side: :south }
+
+fn junction_at(east: Int, north: Int, level: Int = 1) -> Junction {
+  Junction { name: "Hall", level, point: Point { east, north } }
+}
+
+// A lobby with a sign for Imaging, which is 20 m to the north.
+fn small_plan() -> Plan {
+  var plan = Plan("Clinic")
+  _ = plan.add_junction(junction_at(0, 0))
+  _ = plan.add_junction(junction_at(0, 20))
+  plan.join(Corridor { from: lobby, to: ward })
+  wording = Wording { english: "Imaging", french: "Imagerie" }
+  plan.put_destination(imaging, Destination { wording, junction: ward })
+  plan.add_block(lobby_sign, imaging_block)
+  plan
+}
+
+test "two junctions can share a point only on different levels, and can't then be joined" {
+  var plan = small_plan()
+  expect plan.add_junction(junction_at(0, 0)) fails :crowded
+  upstairs = plan.add_junction(junction_at(0, 0, level: 2))
+  expect plan.join(Corridor { from: lobby, to: upstairs, has_stairs: true }) fails :no_direction
+  plan.join(Corridor { from: ward, to: upstairs, has_stairs: true })
+  expect plan.replace_junction(upstairs, junction_at(0, 20, level: 2)) fails :no_direction
+}
+
+test "junctions are joined only once, and never to themselves" {
+  var plan = small_plan()
+  expect plan.join(Corridor { from: ward, to: lobby }) fails :already_joined
+  expect plan.join(Corridor { from: ward, to: ward }) fails :no_direction
+  expect plan == small_plan()
+}
+
+test "a junction takes its corridors and signs with it, but not its destinations" {
+  var plan = small_plan()
+  expect plan.remove_junction(ward) fails :has_destinations
+  plan.remove_junction(lobby)
+  expect plan.junctions.keys() == [ward] and plan.corridors == [] and plan.signs.is_empty()
+}
+
+test "a destination that's removed comes off its signs" {
+  var plan = small_plan()
+  plan.add_block(lobby_sign, Block { subject: :zone(:blue) })
+  plan.remove_destination(imaging)
+  expect plan.blocks_at(lobby_sign) == [Block { subject: :zone(:blue) }]
+  expect plan.add_block(lobby_sign, imaging_block) fails :gone
+}
+
+test "a block is added only once" {
+  var plan = small_plan()
+  plan.add_block(lobby_sign, imaging_block)
+  expect plan.blocks_at(lobby_sign) == [imaging_block]
+}
+
+test "a sign is turned with its blocks, but not onto another sign" {
+  var plan = small_plan()
+  plan.put_sign(Spot { junction: lobby, side: :west }, [])
+  expect plan.turn_sign(lobby_sign, :west) fails :sign_there
+  plan.turn_sign(lobby_sign, :north)
+  expect plan.blocks_at(Spot { junction: lobby, side: :north }) == [imaging_block]
+  expect not plan.signs.has(lobby_sign)
+}
+
+test "a plan reads back from JSON, unless it's been damaged" {
+  text = json.encode(small_plan())
+  expect json.try_decode<Plan>(text) == small_plan()
+  for (before, after) in [
+    (`"to":2`, `"to":7`),
+    (`"north":20`, `"north":0`),
+    (`"Imagerie"`, `" "`),
+    (`"destination":1`, `"destination":2`),
+  ] {
+    expect text.contains(before)
+    expect json.try_decode<Plan>(text.replace(before, after)) is none
+  }
+}
