@@ -1,0 +1,64 @@
+// Small hospitals for the rules' tests.
+import ./compass { Point }
+import ./parts { Corridor, Destination, DestinationId, Junction, JunctionId, Stop, Wording }
+import ./plan { Plan }
+
+pub const door = JunctionId(1)
+pub const lobby = JunctionId(2)
+pub const lifts = JunctionId(3)
+pub const shop = JunctionId(4)
+pub const landing = JunctionId(5)
+pub const upper_lifts = JunctionId(6)
+pub const ward = JunctionId(7)
+
+pub const pharmacy = DestinationId(1)
+pub const maternity = DestinationId(2)
+
+fn at(east: Int, north: Int, level: Int) -> Junction {
+  Junction { name: "Hall", level, point: Point { east, north } }
+}
+
+// It has no signs yet. The elevator's doors are to the west on level 1, and the north on level 2.
+//
+//     Level 2   upper_lifts --- landing --- ward (Maternity, in the blue zone)
+//                                  # stairs
+//     Level 1         lifts ---- lobby ---- shop (Pharmacy)
+//                                  |
+//                                 door
+pub fn two_storeys() -> Plan {
+  var plan = Plan("Two storeys")
+  for junction in [
+    Junction { ..at(0, 0, 1), entrance: :south },
+    at(0, 20, 1),
+    Junction { ..at(-20, 20, 1), stop: Stop { elevator: :a, doors: :west } },
+    at(20, 20, 1),
+    at(0, 30, 2),
+    Junction { ..at(-20, 30, 2), stop: Stop { elevator: :a, doors: :north } },
+    Junction { ..at(20, 30, 2), zone: :blue },
+  ] {
+    _ = plan.add_junction(junction)
+  }
+
+  for (from, to) in [
+    (door, lobby),
+    (lobby, lifts),
+    (lobby, shop),
+    (upper_lifts, landing),
+    (landing, ward),
+  ] {
+    plan.join(Corridor { from, to })
+  }
+
+  plan.join(Corridor { from: lobby, to: landing, has_stairs: true })
+  plan.put_destination(pharmacy, Destination {
+    wording: Wording { english: "Pharmacy", french: "Pharmacie" },
+    junction: shop,
+  })
+
+  plan.put_destination(maternity, Destination {
+    wording: Wording { english: "Maternity", french: "Maternité" },
+    junction: ward,
+  })
+
+  plan
+}

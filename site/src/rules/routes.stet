@@ -1,0 +1,90 @@
+// The easiest route to a goal, from everywhere at once.
+import ./parts { JunctionId }
+import ./ways { Way }
+
+// A route with no ways starts at its goal.
+pub data Route { ways: List<Way>, goal: JunctionId, effort: Int }
+
+// The junctions that aren't in it have no route.
+pub type Routes = Map<JunctionId, Route>
+
+pub fn Route.has_stairs(self) -> Bool { @ways.any(way => way.means == :stairs) }
+
+// Whether each of these ways starts where the one before it ended.
+pub spec fn leads(path: [Way], from: JunctionId, to: JunctionId) -> Bool {
+  if path.is_empty() { return from == to }
+  path[0].from.junction == from
+    and path[path.size - 1].to.junction == to
+    and every i in 1..path.size { path[i - 1].to.junction == path[i].from.junction }
+}
+
+pub spec fn can_walk(path: [Way], ways: [Way], avoids_stairs: Bool) -> Bool {
+  every way in path {
+    ways.has(way) and not (avoids_stairs and way.means == :stairs)
+  }
+}
+
+// Whether every route really leads from its junction to one of the goals.
+pub spec fn are_sound(
+  routes: Routes,
+  ways: [Way],
+  goals: [JunctionId],
+  avoids_stairs: Bool,
+) -> Bool {
+  every from, route in routes {
+    goals.has(route.goal)
+      and leads(route.ways, from, route.goal)
+      and can_walk(route.ways, ways, avoids_stairs)
+      and route.effort == route.ways.sum(way => Int(way.effort))
+  }
+}
+
+// Whether starting along `way` would beat the best route that's known from its start.
+fn is_shortcut(way: Way, routes: Routes, avoids_stairs: Bool) -> Bool {
+  if avoids_stairs and way.means == :stairs { return false }
+  onward = routes.get(way.to.junction) else return false
+  known = routes.get(way.from.junction) else return true
+  way.effort + onward.effort < known.effort
+}
+
+// This is Bellman and Ford's method, which takes shortcuts until there are none left.
+pub fn routes_to(goals: [JunctionId], ways: [Way], avoids_stairs: Bool) -> Routes {
+  claim are_sound(result, ways, goals, avoids_stairs)
+  claim every goal in goals { result.has(goal) and result[goal].effort <= 0 }
+  claim every way in ways { not is_shortcut(way, result, avoids_stairs) }
+
+  var routes = Routes()
+  for goal in goals { routes[goal] = Route { ways: [], goal, effort: 0 } }
+  while ways.any(way => is_shortcut(way, routes, avoids_stairs)) {
+    for way in ways {
+      if not is_shortcut(way, routes, avoids_stairs) { continue }
+      route = routes[way.to.junction].preceded_by(way)
+      routes[way.from.junction] = route
+    }
+  }
+
+  routes
+}
+
+fn Route.preceded_by(self, way: Way) -> Route {
+  Route { ways: [way] + @ways, goal: @goal, effort: way.effort + @effort }
+}
+
+// If any walk at all leads to a goal, then a route is found, and it's no harder than that walk.
+pub proof fn finds_the_easiest(
+  goals: [JunctionId],
+  ways: [Way],
+  avoids_stairs: Bool,
+  path: [Way],
+  from: JunctionId,
+  goal: JunctionId,
+) {
+  require goals.has(goal) and leads(path, from, goal) and can_walk(path, ways, avoids_stairs)
+
+  spec routes = routes_to(goals, ways, avoids_stairs)
+  claim routes.has(from) and routes[from].effort <= path.sum(way => Int(way.effort))
+
+  if path.size > 0 {
+    finds_the_easiest(goals, ways, avoids_stairs, path[1..], path[0].to.junction, goal)
+  }
+}
