@@ -1,6 +1,6 @@
 // Small hospitals for the rules' tests.
 import ./compass { Point }
-import ./parts { Corridor, Destination, DestinationId, Junction, JunctionId, Stop, Wording }
+import ./parts { Block, Corridor, Destination, DestinationId, Junction, JunctionId, Stop, Wording }
 import ./plan { Plan }
 
 pub const door = JunctionId(1)
@@ -62,3 +62,9 @@ pub fn two_storeys() -> Plan {
 
   plan
 }
+
+pub const to_pharmacy = Block { subject: :destination(pharmacy) }
+pub const to_maternity = Block { subject: :destination(maternity) }
+pub const step_free_to_maternity = Block { subject: :destination(maternity), is_step_free: true }
+pub const to_blue_zone = Block { subject: :zone(:blue) }
+pub const to_elevator = Block { subject: :elevator(:a) }

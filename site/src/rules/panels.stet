@@ -1,0 +1,167 @@
+// Turns a sign's blocks into a panel, by giving each its arrow and grouping those that agree.
+import ./atlas { Atlas, goals_of }
+import ./compass { Arrow, arrow_for, heading_for }
+import ./parts { Block, Level, Spot, Subject, Wording }
+import ./plan { Plan }
+import ./routes { Route }
+
+// What stands beside a line. `ride` points at an elevator's doors, and names the level to go to.
+pub type Pointer = here | go(Arrow) | ride(Arrow, level: Level)
+
+pub fn Pointer.arrow(self) -> Arrow? {
+  match self {
+    :here => none
+    :go(arrow) | :ride(arrow, _) => arrow
+  }
+}
+
+pub fn Pointer.level(self) -> Level? {
+  if self is :ride(_, level) { level } else { none }
+}
+
+// A line has one pointer for both of its languages, so they can't disagree. `levels` are those
+// that an elevator stops at, and other lines have none.
+pub data Line {
+  block: Block,
+  wording: Wording,
+  pointer: Pointer,
+  has_stairs: Bool,
+  levels: List<Level>,
+}
+
+pub data Group { pointer: Pointer, lines: List<Line> }
+
+// `left_off` has the blocks that no route leads to. A wrong arrow would be worse than none.
+pub data Panel { spot: Spot, groups: List<Group>, left_off: List<Block> }
+
+pub type Panels = Map<Spot, Panel>
+
+pub fn Panel.lines(self) -> List<Line> { @groups.flat_map(group => group.lines) }
+
+pub fn wording_of(plan: Plan, subject: Subject) -> Wording {
+  match subject {
+    :destination(id) => plan.destinations[id].wording
+    :zone(zone) => plan.zone_wording(zone)
+    :elevator(it) => Wording { english: "Elevator {it.letter}", french: "Ascenseur {it.letter}" }
+  }
+}
+
+// The line that a block makes on the sign at a spot, or none if no route leads from there.
+pub fn line_for(plan: Plan, atlas: Atlas, spot: Spot, block: Block) -> Line? {
+  claim (result is none) == (atlas.route(block, spot.junction) is none)
+  claim if result is some(line) and atlas.route(block, spot.junction) is some(route) {
+    line.block == block
+      and line.has_stairs == route.has_stairs()
+      and starts(route, spot, line.pointer)
+  }
+
+  route = try atlas.route(block, spot.junction)
+  Line {
+    block,
+    wording: wording_of(plan, block.subject),
+    pointer: pointer_for(plan, spot, block, route),
+    has_stairs: route.has_stairs(),
+    levels: levels_served(plan, block.subject),
+  }
+}
+
+// Whether a reader who obeys this pointer sets off along the route.
+pub spec fn starts(route: Route, spot: Spot, pointer: Pointer) -> Bool {
+  first = route.ways.first() else return true
+  arrow = pointer.arrow() else return false
+  heading_for(spot.side, arrow) == first.from.side and pointer.level() == first.ride()
+}
+
+fn pointer_for(plan: Plan, spot: Spot, block: Block, route: Route) -> Pointer {
+  if route.ways.first() is some(way) {
+    arrow = arrow_for(spot.side, way.from.side)
+    return if way.ride() is some(level) { :ride(arrow, level) } else { :go(arrow) }
+  }
+
+  // In an elevator's own lobby, people still have to be shown its doors.
+  if block.subject is :elevator(_) and plan.junctions.get(spot.junction)?.stop is some(stop) {
+    return :go(arrow_for(spot.side, stop.doors))
+  }
+
+  :here
+}
+
+fn levels_served(plan: Plan, subject: Subject) -> List<Level> {
+  if subject is not :elevator(_) { return [] }
+  distinct(goals_of(plan, subject).map(id => plan.junctions[id].level)).sorted()
+}
+
+pub fn distinct<T: Equal + Copy>(items: [T]) -> List<T> {
+  claim every item in items { result.has(item) }
+  claim every item in result { items.has(item) }
+  claim every later in 0..result.size {
+    every earlier in 0..later { result[earlier] != result[later] }
+  }
+
+  var found = List<T>()
+  for item in items {
+    if not found.has(item) { found.push(item) }
+  }
+
+  found
+}
+
+// Within a group, the lines keep the planner's order.
+fn grouped(lines: [Line]) -> List<Group> {
+  claim every group in result {
+    not group.lines.is_empty()
+      and group.lines == lines.filter(line => line.pointer == group.pointer)
+  }
+
+  claim every line in lines { result.any(group => group.pointer == line.pointer) }
+  claim every later in 0..result.size {
+    every earlier in 0..later { result[earlier].pointer != result[later].pointer }
+  }
+
+  in_order = lines
+    .map(line => line.pointer)
+    .sorted_by(pointer => { (pointer.arrow()?.rank else -1, pointer.level() else -100) })
+
+  distinct(in_order).map(pointer => {
+    Group { pointer, lines: lines.filter(line => line.pointer == pointer) }
+  })
+}
+
+pub fn panel_at(plan: Plan, atlas: Atlas, spot: Spot) -> Panel {
+  claim result.spot == spot
+
+  // Each line is under its own pointer, and is one that the planner asked for.
+  claim every group in result.groups {
+    every line in group.lines {
+      line.pointer == group.pointer
+        and plan.blocks_at(spot).has(line.block)
+        and line_for(plan, atlas, spot, line.block) == line
+    }
+  }
+
+  // No block goes missing without a word.
+  claim every block in plan.blocks_at(spot) {
+    match line_for(plan, atlas, spot, block) {
+      some(line) => result.groups.any(group => group.lines.has(line))
+      none => result.left_off.has(block)
+    }
+  }
+
+  blocks = plan.blocks_at(spot)
+  Panel {
+    spot,
+    groups: grouped(blocks.filter_map(block => line_for(plan, atlas, spot, block))),
+    left_off: blocks.filter(block => atlas.route(block, spot.junction) is none),
+  }
+}
+
+pub fn panels_of(plan: Plan, atlas: Atlas) -> Panels {
+  claim every spot, _ in plan.signs { result.has(spot) }
+  claim every spot, panel in result {
+    plan.signs.has(spot) and panel == panel_at(plan, atlas, spot)
+  }
+
+  var panels = Panels()
+  for spot, _ in plan.signs { panels[spot] = panel_at(plan, atlas, spot) }
+  panels
+}
