@@ -1,0 +1,117 @@
+// Follows the signs from each entrance to each destination, as a visitor would.
+import ./atlas { Atlas }
+import ./panels { Panels }
+import ./parts { DestinationId, JunctionId, Spot }
+import ./plan { Plan }
+import ./visitor { Decision, Step, Trouble, Visitor }
+
+pub data Visit { entrance: Spot, destination: DestinationId, is_step_free: Bool }
+
+// `end` is where the visitor stopped, and `trouble` is why, unless they arrived.
+pub data Trail { visit: Visit, steps: List<Step>, end: Spot, trouble: Trouble? }
+
+// Where a visitor is after the first `count` of these steps.
+spec fn spot_after(entrance: Spot, steps: [Step], count: Int) -> Spot {
+  if count == 0 { entrance } else { steps[count - 1].way.to }
+}
+
+fn decide(plan: Plan, atlas: Atlas, panels: Panels, visit: Visit, at: Spot) -> Decision {
+  claim if result is :go(step) {
+    step.at == at
+      and step.way.from.junction == at.junction
+      and atlas.ways.has(step.way)
+      and not (visit.is_step_free and step.way.means == :stairs)
+  }
+
+  visitor = Visitor {
+    destination: visit.destination,
+    goal: plan.junctions[plan.destinations[visit.destination].junction],
+    is_step_free: visit.is_step_free,
+  }
+
+  visitor.decide(at, plan.junctions[at.junction], atlas.exits(at.junction), panels)
+}
+
+pub fn follow(plan: Plan, atlas: Atlas, panels: Panels, visit: Visit) -> Trail {
+  claim terminates
+  claim result.visit == visit
+
+  // The trail is unbroken from the entrance to its end, and each step is what the visitor decided.
+  claim result.end == spot_after(visit.entrance, result.steps, result.steps.size)
+  claim every i, step in result.steps {
+    decide(plan, atlas, panels, visit, spot_after(visit.entrance, result.steps, i)) == :go(step)
+  }
+
+  // Either the destination is reached, or the trail ends just where the visitor is in trouble.
+  claim (result.trouble is none)
+    == (result.end.junction == plan.destinations[visit.destination].junction)
+  claim if result.trouble is some(trouble) {
+    match decide(plan, atlas, panels, visit, result.end) {
+      :lost(reason) => trouble == reason
+      :go(next) => trouble == :circle and result.steps.any(step => step.way == next.way)
+    }
+  }
+
+  // Nobody who can't use stairs is counted as arriving by them.
+  claim if visit.is_step_free {
+    every step in result.steps { step.way.means != :stairs }
+  }
+
+  goal = plan.destinations[visit.destination].junction
+  var steps = List<Step>(), end = visit.entrance
+  while end.junction != goal {
+    decreases atlas.ways.count(way => not steps.any(step => step.way == way))
+
+    match decide(plan, atlas, panels, visit, end) {
+      :lost(trouble) => return Trail { visit, steps, end, trouble }
+      :go(next) => {
+        if steps.any(step => step.way == next.way) {
+          return Trail { visit, steps, end, trouble: :circle }
+        }
+
+        end = next.way.to
+        steps.push(next)
+      }
+    }
+  }
+
+  Trail { visit, steps, end, trouble: none }
+}
+
+// Where a visitor stands on coming in at each of the street doors.
+pub fn entrances_of(plan: Plan) -> List<Spot> {
+  claim every id, junction in plan.junctions {
+    if junction.entrance is some(side) { result.has(Spot { junction: id, side }) }
+  }
+
+  plan.junctions.filter_map((id, junction) => Spot { junction: id, side: try junction.entrance })
+}
+
+fn visits_from(plan: Plan, entrance: Spot) -> List<Visit> {
+  claim every destination, _ in plan.destinations {
+    every is_step_free: Bool { result.has(Visit { entrance, destination, is_step_free }) }
+  }
+
+  var visits = List<Visit>()
+  for destination, _ in plan.destinations {
+    visits.push(Visit { entrance, destination, is_step_free: false })
+    visits.push(Visit { entrance, destination, is_step_free: true })
+  }
+
+  visits
+}
+
+pub fn visits_to(plan: Plan) -> List<Visit> {
+  claim every entrance in entrances_of(plan) {
+    every visit in visits_from(plan, entrance) { result.has(visit) }
+  }
+
+  entrances_of(plan).flat_map(entrance => visits_from(plan, entrance))
+}
+
+// Every visit gets its trail, so none can fail without being reported.
+pub fn trails_of(plan: Plan, atlas: Atlas, panels: Panels) -> List<Trail> {
+  claim every visit in visits_to(plan) { result.has(follow(plan, atlas, panels, visit)) }
+
+  visits_to(plan).map(visit => follow(plan, atlas, panels, visit))
+}

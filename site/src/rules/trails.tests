@@ -1,0 +1,108 @@
+import ./compass { Heading, Point }
+import ./fixtures {
+  door, landing, lifts, lobby, maternity, pharmacy, shop, step_free_to_maternity, to_blue_zone,
+  to_elevator, to_maternity, to_pharmacy, two_storeys, upper_lifts, ward,
+}
+import ./panels { panels_of }
+import ./parts { Block, Corridor, Junction }
+
+fn signed(signs: [(JunctionId, Heading, Block)]) -> Plan {
+  var plan = two_storeys()
+  for (junction, side, block) in signs { plan.add_block(Spot { junction, side }, block) }
+  plan
+}
+
+// The junctions that a visitor gets to after the door, and what stops them.
+fn walk(
+  plan: Plan,
+  destination: DestinationId,
+  is_step_free: Bool = false,
+) -> (List<JunctionId>, Trouble?) {
+  atlas = Atlas(plan)
+  visit = Visit { entrance: Spot { junction: door, side: :south }, destination, is_step_free }
+  trail = follow(plan, atlas, panels_of(plan, atlas), visit)
+  (trail.steps.map(step => step.way.to.junction), trail.trouble)
+}
+
+test "a visitor carries on without signs until there's a choice" {
+  expect walk(two_storeys(), pharmacy) == ([lobby], :no_sign)
+  expect walk(signed([(lobby, :south, to_pharmacy)]), pharmacy) == ([lobby, shop], none)
+}
+
+test "a sign is no help from behind, or if it lists something else" {
+  expect walk(signed([(lobby, :north, to_pharmacy)]), pharmacy) == ([lobby], :no_sign)
+  expect walk(signed([(lobby, :south, to_maternity)]), pharmacy) == ([lobby], :not_listed)
+}
+
+test "a visitor follows their destination's zone, and no other" {
+  plan = signed([(lobby, :south, to_blue_zone), (landing, :south, to_blue_zone)])
+  expect walk(plan, maternity) == ([lobby, landing, ward], none)
+  expect walk(plan, pharmacy) == ([lobby], :not_listed)
+}
+
+test "inside the zone, a visitor needs the destination's own name" {
+  var plan = signed([(lobby, :south, to_blue_zone), (landing, :south, to_blue_zone)])
+  plan.replace_junction(landing, Junction { ..plan.junctions[landing], zone: :blue })
+  expect walk(plan, maternity) == ([lobby, landing], :not_listed)
+}
+
+test "a step-free visitor won't follow a line that has stairs" {
+  plan = signed([(lobby, :south, to_maternity), (landing, :south, to_maternity)])
+  expect walk(plan, maternity) == ([lobby, landing, ward], none)
+  expect walk(plan, maternity, is_step_free: true) == ([lobby], :only_by_stairs)
+}
+
+test "a visitor on the wrong level follows the elevator, and rides to their own" {
+  plan = signed([
+    (lobby, :south, to_elevator),
+    (lifts, :east, to_elevator),
+    (landing, :west, to_maternity),
+  ])
+  expect walk(plan, maternity, is_step_free: true)
+    == ([lobby, lifts, upper_lifts, landing, ward], none)
+  expect walk(plan, pharmacy) == ([lobby], :not_listed)
+}
+
+test "each visitor takes the line that's meant for them, and nobody rides without being told" {
+  plan = signed([(lobby, :south, step_free_to_maternity), (lobby, :south, to_maternity)])
+  expect walk(plan, maternity) == ([lobby, landing], :no_sign)
+  expect walk(plan, maternity, is_step_free: true) == ([lobby, lifts], :no_sign)
+}
+
+test "a step-free visitor stops where stairs are the only way on" {
+  var plan = two_storeys()
+  plan.set_stairs(door, lobby, true)
+  expect walk(plan, pharmacy, is_step_free: true) == ([], :only_by_stairs)
+}
+
+test "an arrow that could mean two corridors is reported" {
+  var plan = signed([(lobby, :south, to_pharmacy)])
+  store =
+    plan.add_junction(Junction { name: "Store", level: 1, point: Point { east: 30, north: 25 } })
+  plan.join(Corridor { from: lobby, to: store })
+  expect walk(plan, pharmacy) == ([lobby], :unclear_arrow)
+}
+
+test "signs that send a visitor back and forth are reported" {
+  plan = signed([
+    (lobby, :south, step_free_to_maternity),
+    (lifts, :east, to_maternity),
+    (lobby, :west, step_free_to_maternity),
+  ])
+  var closer = copy plan
+  closer.replace_junction(lifts, Junction {
+    ..plan.junctions[lifts],
+    point: Point { east: -5, north: 20 },
+  })
+
+  expect walk(closer, maternity) == ([lobby, lifts, lobby], :circle)
+}
+
+test "there's a trail from each entrance to each destination, with stairs and without" {
+  var plan = two_storeys()
+  plan.replace_junction(shop, Junction { ..plan.junctions[shop], entrance: :east })
+  atlas = Atlas(plan)
+  trails = trails_of(plan, atlas, panels_of(plan, atlas))
+  expect trails.size == 8
+  expect trails.filter(trail => trail.trouble is none).map(trail => trail.steps.size) == [0, 0]
+}

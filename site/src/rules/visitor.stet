@@ -1,0 +1,91 @@
+// How a visitor decides where to go next. They know what an appointment letter would tell them,
+// which is their destination's name, zone and level. They never see the atlas's routes.
+import ./compass { heading_for }
+import ./panels { Line, Panels }
+import ./parts { DestinationId, Junction, Level, Spot }
+import ./ways { Way }
+
+pub data Visitor { destination: DestinationId, goal: Junction, is_step_free: Bool }
+
+// `line` is what the visitor followed, or none if there was only one way to go.
+pub data Step { at: Spot, line: Line?, way: Way }
+
+pub type Trouble = no_sign | not_listed | only_by_stairs | unclear_arrow | circle
+
+pub type Decision = go(Step) | lost(Trouble)
+
+// How useful a line is to this visitor, with 0 for the best, or none if it's no use.
+fn Visitor.rank(self, line: Line, here: Junction) -> Int? {
+  match line.block.subject {
+    :destination(id) if id == @destination => 0
+    :zone(zone) if @goal.zone == zone and here.zone != zone => 1
+    :elevator(_)
+      if here.level != @goal.level
+        and line.levels.has(here.level)
+        and line.levels.has(@goal.level) => 2
+    else => none
+  }
+}
+
+fn Visitor.can_follow(self, line: Line, here: Junction) -> Bool {
+  @rank(line, here) is not none and not (@is_step_free and line.has_stairs)
+}
+
+// Of two lines for the same place, each visitor takes the one that's meant for them.
+fn Visitor.best_line(self, lines: [Line], here: Junction) -> Line? {
+  claim (result is none) == not lines.any(line => @can_follow(line, here))
+  claim if result is some(line) { lines.has(line) and @can_follow(line, here) }
+
+  lines.filter(line => @can_follow(line, here)).min_by(line => {
+    (@rank(line, here) else 0, line.block.is_step_free != @is_step_free)
+  })
+}
+
+// The level that a line has this visitor ride to from here, or none if it has them walk.
+fn Visitor.ride_for(self, line: Line, here: Junction) -> Level? {
+  if line.block.subject is :elevator(elevator) and here.stop?.elevator == elevator {
+    return @goal.level
+  }
+
+  line.pointer.level()
+}
+
+pub fn Visitor.can_take(self, way: Way) -> Bool { not (@is_step_free and way.means == :stairs) }
+
+fn Visitor.is_shown(self, way: Way, line: Line, at: Spot, here: Junction) -> Bool {
+  arrow = line.pointer.arrow() else return false
+  way.from.side == heading_for(at.side, arrow) and way.ride() == @ride_for(line, here)
+}
+
+// `exits` are the ways out of the junction `here`, which the visitor has come into at `at`.
+pub fn Visitor.decide(self, at: Spot, here: Junction, exits: [Way], panels: Panels) -> Decision {
+  claim if result is :go(step) {
+    step.at == at and exits.has(step.way) and @can_take(step.way)
+  }
+
+  // A visitor never guesses. They take the one way that a line facing them points to, or else the
+  // only way on that there is.
+  claim if result is :go(step) {
+    match step.line {
+      some(line) => panels.has(at)
+        and panels[at].lines().has(line)
+        and @can_follow(line, here)
+        and every way in exits { @is_shown(way, line, at, here) == (way == step.way) }
+      none => every way in exits { (way.from.side != at.side) == (way == step.way) }
+    }
+  }
+
+  lines = panels.get(at)?.lines() else []
+  if @best_line(lines, here) is some(line) {
+    [way] = exits.filter(exit => @is_shown(exit, line, at, here)) else return :lost(:unclear_arrow)
+    return if @can_take(way) { :go(Step { at, line, way }) } else { :lost(:only_by_stairs) }
+  }
+
+  // Nobody gets into an elevator without being told to.
+  if exits.filter(exit => exit.from.side != at.side) is [way] and way.ride() is none {
+    return if @can_take(way) { :go(Step { at, line: none, way }) } else { :lost(:only_by_stairs) }
+  }
+
+  if lines.any(line => @rank(line, here) is not none) { return :lost(:only_by_stairs) }
+  :lost(if panels.has(at) { :not_listed } else { :no_sign })
+}
