@@ -6,6 +6,10 @@ import ./routes { Route, Routes, are_sound, routes_to }
 import ./ways { Way, ways_of }
 
 pub type Atlas { pub readonly ways: List<Way>, pub readonly routes: Map<Block, Routes> }
+  // A step-free route never uses stairs.
+  claim every block, routes in @routes {
+    every _, route in routes { not (block.avoids_stairs() and route.has_stairs()) }
+  }
 
 pub fn Atlas.new(plan: Plan) -> Atlas {
   claim result.ways == ways_of(plan)

@@ -21,13 +21,15 @@ pub fn Pointer.level(self) -> Level? {
 
 // A line has one pointer for both of its languages, so they can't disagree. `levels` are those
 // that an elevator stops at, and other lines have none.
-pub data Line {
-  block: Block,
-  wording: Wording,
-  pointer: Pointer,
-  has_stairs: Bool,
-  levels: List<Level>,
+pub type Line {
+  pub readonly block: Block,
+  pub readonly wording: Wording,
+  pub readonly pointer: Pointer,
+  pub readonly has_stairs: Bool,
+  pub readonly levels: List<Level>,
 }
+  // A step-free line never stands for a route that has stairs.
+  claim not (@block.avoids_stairs() and @has_stairs)
 
 pub data Group { pointer: Pointer, lines: List<Line> }
 
@@ -91,7 +93,7 @@ fn levels_served(plan: Plan, subject: Subject) -> List<Level> {
   distinct(goals_of(plan, subject).map(id => plan.junctions[id].level)).sorted()
 }
 
-pub fn distinct<T: Equal + Copy>(items: [T]) -> List<T> {
+fn distinct<T: Equal + Copy>(items: [T]) -> List<T> {
   claim every item in items { result.has(item) }
   claim every item in result { items.has(item) }
   claim every later in 0..result.size {

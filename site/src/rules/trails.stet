@@ -42,6 +42,8 @@ pub fn follow(plan: Plan, atlas: Atlas, panels: Panels, visit: Visit) -> Trail {
     decide(plan, atlas, panels, visit, spot_after(visit.entrance, result.steps, i)) == :go(step)
   }
 
+  claim every step in result.steps { atlas.ways.has(step.way) }
+
   // Either the destination is reached, or the trail ends just where the visitor is in trouble.
   claim (result.trouble is none)
     == (result.end.junction == plan.destinations[visit.destination].junction)
@@ -112,6 +114,9 @@ pub fn visits_to(plan: Plan) -> List<Visit> {
 // Every visit gets its trail, so none can fail without being reported.
 pub fn trails_of(plan: Plan, atlas: Atlas, panels: Panels) -> List<Trail> {
   claim every visit in visits_to(plan) { result.has(follow(plan, atlas, panels, visit)) }
+  claim every trail in result {
+    every step in trail.steps { atlas.ways.has(step.way) }
+  }
 
   visits_to(plan).map(visit => follow(plan, atlas, panels, visit))
 }

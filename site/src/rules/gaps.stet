@@ -1,0 +1,85 @@
+// Where the trails break, and what would mend them.
+import ./atlas { Atlas }
+import ./panels { panel_at, panels_of }
+import ./parts { Block, DestinationId, JunctionId, Spot }
+import ./plan { Plan }
+import ./trails { Trail, Visit, follow, visits_to }
+import ./visitor { Trouble }
+
+// Only the first can be done with signs. The others need a change to the corridors.
+pub type Remedy = add(Spot, Block) | separate_corridors | build_route | build_step_free_route
+
+// One destination dropping out at one place. Several trails may share it.
+pub data Gap { at: Spot, destination: DestinationId, trouble: Trouble, remedy: Remedy }
+
+// Each gap, with the visits that fail there.
+pub type Gaps = Map<Gap, List<Visit>>
+
+pub fn gap_in(atlas: Atlas, trail: Trail) -> Gap? {
+  trouble = try trail.trouble
+  Gap {
+    at: trail.end,
+    destination: trail.visit.destination,
+    trouble,
+    remedy: remedy_for(atlas, trail),
+  }
+}
+
+fn remedy_for(atlas: Atlas, trail: Trail) -> Remedy {
+  visit = trail.visit
+  ordinary = Block { subject: :destination(visit.destination) }
+  spot = if trail.trouble == :circle { wrong_turn(atlas, trail) } else { trail.end }
+  route = atlas.route(ordinary, spot.junction) else return :build_route
+  if effort_left(atlas, visit, spot.junction) is none { return :build_step_free_route }
+  if trail.trouble == :unclear_arrow { return :separate_corridors }
+
+  // An ordinary line serves everyone, unless its route has stairs.
+  :add(spot, Block { ..ordinary, is_step_free: visit.is_step_free and route.has_stairs() })
+}
+
+fn effort_left(atlas: Atlas, visit: Visit, from: JunctionId) -> Int? {
+  block = Block { subject: :destination(visit.destination), is_step_free: visit.is_step_free }
+  atlas.route(block, from)?.effort
+}
+
+// The last place where a trail that goes in a circle leads no closer to its destination.
+fn wrong_turn(atlas: Atlas, trail: Trail) -> Spot {
+  wrong = trail.steps.find_last_where(step => {
+    before = effort_left(atlas, trail.visit, step.at.junction) else return true
+    after = effort_left(atlas, trail.visit, step.way.to.junction) else return true
+    after >= before
+  })
+
+  if wrong is some(index) { trail.steps[index].at } else { trail.end }
+}
+
+pub fn gaps_in(atlas: Atlas, trails: [Trail]) -> Gaps {
+  claim every trail in trails {
+    if gap_in(atlas, trail) is some(gap) { result.has(gap) and result[gap].has(trail.visit) }
+  }
+
+  var gaps = Gaps()
+  for trail in trails {
+    if gap_in(atlas, trail) is some(gap) { gaps.get_or_insert(gap, []).push(trail.visit) }
+  }
+
+  gaps
+}
+
+// Adds blocks, and the signs to hold them, until no trail breaks for want of one. A new line can
+// divert a trail that was already checked, so it goes round until a pass adds nothing.
+pub fn mend_all(edit plan: Plan) {
+  atlas = Atlas(plan)
+  var panels = panels_of(plan, atlas), is_settled = false
+  while not is_settled {
+    is_settled = true
+    for visit in visits_to(plan) {
+      while gap_in(atlas, follow(plan, atlas, panels, visit))?.remedy is some(:add(spot, block)) {
+        if plan.blocks_at(spot).has(block) { panic("a remedy is a block that's missing") }
+        plan.add_block(spot, block)
+        panels[spot] = panel_at(plan, atlas, spot)
+        is_settled = false
+      }
+    }
+  }
+}

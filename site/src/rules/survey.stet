@@ -1,0 +1,37 @@
+// All that's worked out from a plan. The page shows nothing about signs or trails but this.
+import ./atlas { Atlas }
+import ./gaps { Gaps, gap_in, gaps_in }
+import ./panels { Panels, panels_of }
+import ./plan { Plan }
+import ./trails { Trail, Visit, follow, trails_of, visits_to }
+import ./ways { is_in_plan }
+
+pub data Survey { atlas: Atlas, panels: Panels, trails: List<Trail>, gaps: Gaps }
+
+pub fn Survey.new(plan: Plan) -> Survey {
+  // Every visit either reaches its destination, or is reported at the junction where it stops.
+  claim every visit in visits_to(plan) {
+    trail = follow(plan, result.atlas, result.panels, visit)
+    match gap_in(result.atlas, trail) {
+      none => trail.end.junction == plan.destinations[visit.destination].junction
+      some(gap) => gap.at == trail.end and result.gaps.has(gap) and result.gaps[gap].has(visit)
+    }
+  }
+
+  // Trails use only the corridors, stairs and elevators that are in the plan.
+  claim every trail in result.trails {
+    every step in trail.steps { is_in_plan(plan, step.way) }
+  }
+
+  atlas = Atlas(plan)
+  panels = panels_of(plan, atlas)
+  trails = trails_of(plan, atlas, panels)
+  gaps = gaps_in(atlas, trails)
+  Survey { atlas, panels, trails, gaps }
+}
+
+pub fn Survey.trail(self, visit: Visit) -> Trail? {
+  @trails.first_where(trail => trail.visit == visit)
+}
+
+pub fn Survey.arrivals(self) -> Int { @trails.count(trail => trail.trouble is none) }
