@@ -1,3 +1,5 @@
+import ./views/sheets { Sheets }
+
 view Page() {
-  <main class="flow"><h1>"Hospital Direction Sign Builder"</h1></main>
+  <main><Sheets/></main>
 }

@@ -26,9 +26,9 @@ pub table Symbol | weight: F64 | path: Str {
   ahead          | 3.4         | "M12 23V3.5M3.5 12L12 3.5l8.5 8.5"
   ahead_right    | 3.4         | "M3.5 20.5L19 5M7 5h12v12"
   right          | 3.4         | "M1 12h19.5M12 3.5l8.5 8.5-8.5 8.5"
-  back_right     | 3.0         | "M4 23V7q0-4.5 3.5-1L20 18.5M20 9v9.5h-9.5"
+  back_right     | 3.0         | "M2.5 23V8a4.5 4.5 0 0 1 7.7-3.2L21.5 16M22 7.5v9h-9"
   back           | 3.0         | "M20.5 23V8.5a6 6 0 0 0-12 0V19M2 13l6.5 6.5L15 13"
-  back_left      | 3.0         | "M20 23V7q0-4.5-3.5-1L4 18.5M4 9v9.5h9.5"
+  back_left      | 3.0         | "M21.5 23V8a4.5 4.5 0 0 0-7.7-3.2L2.5 16M2 7.5v9h9"
   left           | 3.4         | "M23 12H3.5M12 3.5L3.5 12l8.5 8.5"
   ahead_left     | 3.4         | "M20.5 20.5L5 5M17 5H5v12"
   here           | 3.0         | "M12 3a9 9 0 1 0 .01 0zM12 10.6a1.4 1.4 0 1 0 .01 0z"

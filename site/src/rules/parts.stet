@@ -74,6 +74,9 @@ pub data Spot is Json { junction: JunctionId, side: Heading }
 // The code that a sign is ordered and installed by, such as "J4-S".
 pub fn Spot.code(self) -> Text { "J{Int(@junction)}-{@side.short}" }
 
+// A key that sorts spots by junction, and then clockwise.
+pub fn Spot.order(self) -> (Int, Int) { (Int(@junction), Int(@side)) }
+
 pub type Subject = destination(DestinationId) | zone(Zone) | elevator(Elevator)
 pub Subject is Json
 
