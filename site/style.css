@@ -2,5 +2,61 @@
 
 @palette { color: #17628f; gray: cool }
 
+:root {
+  --font-size: 15px;
+  --navy: #12324a;
+  --chosen: #f5b400;
+  --lost: light-dark(#c8102e, #ff7b87);
+  --arrived: light-dark(#14804a, #5fd493);
+  --map-ground: light-dark(#eaf0f4, #101b24);
+  --map-floor: light-dark(#fff, #22333f);
+  --map-wall: light-dark(#9fb3c2, #50687a);
+  --map-ink: light-dark(#12324a, #dcebf5);
+}
+
+.masthead {
+  display: flex;
+  flex-wrap: wrap;
+  align-items: center;
+  gap: 0.5rem 0.75rem;
+  padding: 0.625rem 1.25rem;
+  background: var(--navy);
+  color: #fff;
+}
+
+.masthead hgroup { flex: 1 1 12rem; min-width: 0; gap: 0 }
+.masthead h1 { margin: 0; font-size: 1.125rem; line-height: 1.25; overflow-wrap: anywhere }
+.masthead hgroup p { margin: 0; color: #bfe0f2; font-size: 0.8125rem }
+
+.logo {
+  display: grid;
+  place-items: center;
+  width: 2.25rem;
+  height: 2.25rem;
+  border-radius: 6px;
+  background: #ffd966;
+  color: var(--navy);
+  font-size: 1.125rem;
+}
+
+.steps { padding-inline: 1.25rem; background: var(--card) }
+main { max-width: 110rem; margin-inline: auto; padding: 1rem 1.25rem 3rem }
+main > [role=tabpanel] { padding: 0 }
+
+/* Each tab has the map and a list on the left, and whatever is chosen in them on the right. */
+.workbench {
+  display: grid;
+  grid-template: "map side" auto "list side" 1fr / minmax(0, 1fr) minmax(0, var(--side-width, 0.9fr));
+  align-items: start;
+  gap: 1.25rem;
+}
+
+.floor-map { grid-area: map }
+
 .panel-drawing { display: block; width: 100%; print-color-adjust: exact }
 .pictogram { width: 1.15em; height: 1.15em; flex: none; vertical-align: -0.2em }
+
+@media (max-width: 60rem) {
+  .workbench { grid-template: "map" "side" "list" / minmax(0, 1fr) }
+  .masthead, .steps, main { padding-inline: 0.75rem }
+}

@@ -1,5 +1,39 @@
+// A builder for a hospital's direction signs, in English and French.
+import widgets/tabs
+import widgets/toasts
+import ./state/project
+import ./state/workspace { Tab }
+import ./views/panel_drawing { Pictogram }
 import ./views/sheets { Sheets }
+import ./views/signs_tab { SignsTab }
 
 view Page() {
-  <main><Sheets/></main>
+  <div class="app">
+    <header class="masthead dark">
+      <span class="logo"><Pictogram symbol={:ahead_right}/></span>
+      <hgroup>
+        <h1>{project.plan.name}</h1>
+        <p>"Direction Sign Builder"</p>
+      </hgroup>
+    </header>
+    <tabs.Tabs
+      id="work"
+      class="steps"
+      aria-label="Steps"
+      items={Tab.all}
+      selected={workspace.tab}
+      on.select={workspace.open(value)}
+    >
+      view label(tab) { {tab.label} }
+    </tabs.Tabs>
+    <main>
+      <tabs.Panel id="work">
+        match workspace.tab {
+          :signs => <SignsTab/>
+          :drawings => <Sheets/>
+        }
+      </tabs.Panel>
+    </main>
+    <toasts.ToastList/>
+  </div>
 }

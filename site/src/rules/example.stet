@@ -7,10 +7,10 @@ import ./parts {
 import ./plan { Plan }
 
 table Place     | title: Str         | level: Int | east: Int | north: Int | zone: Zone? {
-  main_door     | "Main Entrance"    | 1          | 0         | 0          | none
-  lobby         | "Main Lobby"       | 1          | 0         | 20         | none
+  main_door     | "Main Entrance"    | 1          | 0         | -5         | none
+  lobby         | "Main Lobby"       | 1          | 0         | 15         | none
   atrium        | "Atrium"           | 1          | 0         | 40         | none
-  dispensary    | "Dispensary"       | 1          | 25        | 20         | none
+  dispensary    | "Dispensary"       | 1          | 25        | 15         | none
   west_crossing | "West Crossing"    | 1          | -30       | 40         | :green
   scan_suite    | "Scan Suite"       | 1          | -30       | 20         | :green
   blood_draw    | "Blood Draw"       | 1          | -55       | 65         | :green

@@ -3,7 +3,8 @@
 import json { Json }
 import ./compass { Heading }
 import ./parts {
-  Block, Corridor, Destination, DestinationId, Junction, JunctionId, Name, Spot, Wording, Zone,
+  Block, Corridor, Destination, DestinationId, Junction, JunctionId, Level, Name, Spot, Wording,
+  Zone,
 }
 
 pub type Plan {
@@ -45,6 +46,16 @@ pub fn Plan.new(name: Name) -> Plan { Plan { name } }
 
 pub fn Plan.zone_wording(self, zone: Zone) -> Wording {
   @zone_wordings.get(zone) else Wording { english: zone.english, french: zone.french }
+}
+
+// The levels that have junctions, from the lowest up.
+pub fn Plan.levels(self) -> List<Level> {
+  var levels = List<Level>()
+  for _, junction in @junctions {
+    if not levels.has(junction.level) { levels.push(junction.level) }
+  }
+
+  levels.sorted()
 }
 
 fn Plan.is_crowded(self, id: JunctionId, junction: Junction) -> Bool {

@@ -2,11 +2,19 @@
 import ./atlas { Atlas }
 import ./gaps { Gaps, gap_in, gaps_in }
 import ./panels { Panels, panels_of }
+import ./parts { Spot }
 import ./plan { Plan }
-import ./trails { Trail, Visit, follow, trails_of, visits_to }
+import ./trails { Trail, Visit, entrances_of, follow, trails_of, visits_to }
 import ./ways { is_in_plan }
 
-pub data Survey { atlas: Atlas, panels: Panels, trails: List<Trail>, gaps: Gaps }
+// `approaches` are the sides of junctions that anyone can come in by.
+pub data Survey {
+  atlas: Atlas,
+  approaches: Set<Spot>,
+  panels: Panels,
+  trails: List<Trail>,
+  gaps: Gaps,
+}
 
 pub fn Survey.new(plan: Plan) -> Survey {
   // Every visit either reaches its destination, or is reported at the junction where it stops.
@@ -27,7 +35,8 @@ pub fn Survey.new(plan: Plan) -> Survey {
   panels = panels_of(plan, atlas)
   trails = trails_of(plan, atlas, panels)
   gaps = gaps_in(atlas, trails)
-  Survey { atlas, panels, trails, gaps }
+  approaches = Set.of(entrances_of(plan) + atlas.ways.map(way => way.to))
+  Survey { atlas, approaches, panels, trails, gaps }
 }
 
 pub fn Survey.trail(self, visit: Visit) -> Trail? {

@@ -4,6 +4,7 @@ with test_tabs
 
 test "each sign has a dimensioned drawing, with both languages under each arrow" {
   tab = open_tab("/")
+  tab.click("Drawings")
   expect tab.count(css(".sheet")) == 20
   expect tab.texts(css("#sheet-2-south header > *"))
     == ["J2-S", "Main Lobby, level 1, facing south"]

@@ -1,0 +1,74 @@
+// What the planner is looking at. A choice can outlive what it names, as after an Undo, so the
+// live values here give only what's still in the plan.
+import ../rules/compass { Heading }
+import ../rules/parts { JunctionId, Level, Spot }
+import ./project
+
+pub table Tab | label: Str {
+  signs       | "Signs"
+  drawings    | "Drawings"
+}
+
+pub var tab = Tab.signs
+
+// The example's atrium shows most of what a sign can do.
+var chosen_junction: JunctionId? = JunctionId(3)
+var chosen_side: Heading? = :south
+var chosen_level: Level = 1
+
+pub live junction: JunctionId? = if @chosen_junction is some(id)
+    and project.plan.junctions.has(id) {
+  id
+} else {
+  none
+}
+
+pub live levels: List<Level> = project.plan.levels()
+
+// The map stays with the chosen junction, even if that's moved to another level.
+pub live level: Level = if @junction is some(id) {
+  project.plan.junctions[id].level
+} else if @levels.has(@chosen_level) {
+  @chosen_level
+} else {
+  @levels.first() else 1
+}
+
+pub live spot: Spot? = if @junction is some(id) { spot_at(id) } else { none }
+
+// The sides of a junction that people come in by, or that a sign faces.
+pub fn sides_of(id: JunctionId) -> List<Heading> {
+  Heading.all.filter(side => {
+    place = Spot { junction: id, side }
+    project.plan.signs.has(place) or project.survey.approaches.has(place)
+  })
+}
+
+fn spot_at(id: JunctionId) -> Spot? {
+  spots = sides_of(id).map(side => Spot { junction: id, side })
+  spots.first_where(it => @chosen_side == it.side)
+    else spots.first_where(it => project.plan.signs.has(it))
+    else spots.first()
+}
+
+pub fn open(chosen: Tab) { @tab = chosen }
+
+pub fn show_level(chosen: Level) {
+  if chosen != @level { @chosen_junction = none }
+  @chosen_level = chosen
+}
+
+pub fn choose_junction(id: JunctionId) {
+  @chosen_level = project.plan.junctions.get(id)?.level else return
+  (@chosen_junction, @chosen_side) = (id, none)
+}
+
+pub fn choose_spot(chosen: Spot) {
+  choose_junction(chosen.junction)
+  @chosen_side = chosen.side
+}
+
+pub fn open_sign(chosen: Spot) {
+  choose_spot(chosen)
+  @tab = :signs
+}

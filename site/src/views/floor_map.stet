@@ -1,0 +1,101 @@
+// The map of one level, with its corridors, junctions and signs.
+import extra/zoomable { Zoomable }
+import ../artwork/symbols { zone_ink }
+import ../rules/parts { Corridor, JunctionId }
+import ../rules/plan { Plan }
+import ../state/project
+import ../state/workspace
+import ./map_junction { JunctionMarker }
+import ./map_layout { frame_of, position_of }
+
+// `children` are drawn over the corridors and under the junctions.
+pub view FloorMap(hint: Str, children: view()) {
+  live frame = frame_of(project.plan)
+
+  <section class="floor-map" aria-label="Map">
+    <header>
+      <div class="segmented" role="group" aria-label="Level">
+        for level in workspace.levels {
+          <button aria-pressed={level == workspace.level} on.click={workspace.show_level(level)}>
+            "Level {level}"
+          </button>
+        }
+      </div>
+      <p>{hint}</p>
+    </header>
+    <Zoomable label="Map of level {workspace.level}">
+      <svg id="map" viewBox="{@frame.left} {@frame.top} {@frame.width} {@frame.height}">
+        <defs>
+          <pattern
+            id="grid"
+            x="-12.5"
+            y="-12.5"
+            width="25"
+            height="25"
+            patternUnits="userSpaceOnUse"
+          >
+            <circle cx="12.5" cy="12.5" r="1.1"/>
+          </pattern>
+        </defs>
+        <rect
+          class="ground"
+          x={@frame.left}
+          y={@frame.top}
+          width={@frame.width}
+          height={@frame.height}
+        />
+        <g
+          class="north"
+          transform="translate({@frame.left + 34} {@frame.top + 36})"
+          aria-hidden="true"
+        >
+          <path d="M0-18L9 10 0 4-9 10z"/>
+          <text y="30">"N"</text>
+        </g>
+        <Floor plan={project.plan}/>
+        children()
+        for id, junction in project.plan.junctions if junction.level == workspace.level key id {
+          <JunctionMarker id={id} junction={junction}/>
+        }
+      </svg>
+    </Zoomable>
+  </section>
+}
+
+fn outline(plan: Plan, corridors: [Corridor]) -> Text {
+  corridors
+    .map(corridor => {
+      from = position_of(plan.junctions[corridor.from].point)
+      to = position_of(plan.junctions[corridor.to].point)
+      "M{from.x} {from.y}L{to.x} {to.y}"
+    })
+    .join("")
+}
+
+view Floor(plan: Plan) {
+  fn is_on_level(id: JunctionId) -> Bool { plan.junctions[id].level == workspace.level }
+
+  live corridors = plan.corridors.filter(it => is_on_level(it.from) or is_on_level(it.to))
+
+  <g aria-hidden="true">
+    <path class="other-levels" d={outline(plan, plan.corridors)}/>
+    for id, junction in plan.junctions if is_on_level(id) key id {
+      if junction.zone is some(zone) {
+        at = position_of(junction.point)
+        <circle class="zone" cx={at.x} cy={at.y} r="62" fill={zone_ink(zone).colour}/>
+      }
+    }
+    <path class="walls" d={outline(plan, @corridors)}/>
+    <path class="floor" d={outline(plan, @corridors)}/>
+    <path class="treads" d={outline(plan, @corridors.filter(it => it.has_stairs))}/>
+    for i, corridor in @corridors key i {
+      for end in [corridor.from, corridor.to] if not is_on_level(end) {
+        at = position_of(plan.junctions[end].point)
+        <g class="landing" transform="translate({at.x} {at.y})">
+          <rect x="-46" y="-15" width="92" height="30" rx="6"/>
+          <text y="5">"To level {plan.junctions[end].level}"</text>
+        </g>
+      }
+    }
+  </g>
+}
