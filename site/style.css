@@ -53,6 +53,40 @@ main > [role=tabpanel] { padding: 0 }
 
 .floor-map { grid-area: map }
 
+.workbench > .side {
+  grid-area: side;
+  display: grid;
+  gap: 1rem;
+  padding: 1rem;
+  border: 1px solid var(--border);
+  border-radius: var(--radius);
+  background: var(--card);
+  outline: none;
+}
+
+.workbench > .side > header, .workbench > .side > footer, .title-row {
+  display: flex;
+  flex-wrap: wrap;
+  align-items: center;
+  justify-content: space-between;
+  gap: 0.5rem 1rem;
+}
+
+.workbench > .side > footer { padding-block-start: 0.75rem; border-block-start: 1px solid var(--border) }
+.workbench h2, .workbench h3, .workbench p { margin: 0; overflow-wrap: anywhere }
+.workbench hgroup { gap: 0 }
+.workbench hgroup p { font-size: 0.875rem }
+
+.halves {
+  display: grid;
+  grid-template-columns: repeat(auto-fit, minmax(min(15.5rem, 100%), 1fr));
+  align-items: start;
+  gap: 1rem;
+}
+
+label.inline { display: flex; align-items: center; gap: 0.5rem; white-space: nowrap }
+label.inline select { width: auto }
+
 .panel-drawing { display: block; width: 100%; print-color-adjust: exact }
 .pictogram { width: 1.15em; height: 1.15em; flex: none; vertical-align: -0.2em }
 

@@ -1,6 +1,7 @@
 // A builder for a hospital's direction signs, in English and French.
 import widgets/tabs
 import widgets/toasts
+import widgets/tooltips
 import ./state/project
 import ./state/workspace { Tab }
 import ./views/panel_drawing { Pictogram }
@@ -35,5 +36,6 @@ view Page() {
       </tabs.Panel>
     </main>
     <toasts.ToastList/>
+    <tooltips.Tooltips/>
   </div>
 }

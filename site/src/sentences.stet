@@ -1,6 +1,6 @@
 // What the page says about panels and trails, in plain words.
-import ./rules/panels { Line, Panel, Pointer }
-import ./rules/parts { Spot }
+import ./rules/panels { Line, Panel, Pointer, wording_of }
+import ./rules/parts { Block, Spot }
 import ./rules/plan { Plan }
 
 pub fn pointer_label(pointer: Pointer) -> Text {
@@ -34,4 +34,9 @@ pub fn panel_label(panel: Panel) -> Text {
 pub fn whereabouts(plan: Plan, spot: Spot) -> Text {
   junction = plan.junctions[spot.junction]
   "{junction.name}, level {junction.level}, facing {spot.side.label}"
+}
+
+pub fn block_label(plan: Plan, block: Block) -> Text {
+  name = wording_of(plan, block.subject).english
+  if block.is_step_free { "{name} (step-free)" } else { copy name }
 }

@@ -37,7 +37,7 @@ pub fn frame_of(plan: Plan) -> Frame {
 pub fn label_side(busy: [Heading]) -> Heading {
   if not busy.any(side => side.northward < 0) { return :south }
   if not busy.any(side => side.northward > 0) { return :north }
-  corners: [Heading] = [:south_east, :north_east, :south_west, :north_west]
+  corners: [Heading] = [:north_east, :south_east, :south_west, :north_west]
   corners.min_by(corner => busy.sum(side => crowding(corner, side))) else :south_east
 }
 
@@ -52,6 +52,6 @@ fn crowding(corner: Heading, side: Heading) -> Int {
 
 expect label_side([:north]) == :south
 expect label_side([:south, :east]) == :north
-expect label_side([:north, :south, :south_east]) == :north_east
+expect label_side([:north, :south, :north_east]) == :south_east
 expect label_side([:north, :south, :east]) == :south_west
 expect offset(:west, 10.0) == Position { x: -10.0, y: 0.0 }

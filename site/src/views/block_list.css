@@ -1,0 +1,24 @@
+.stack { --gap: 0.5rem }
+.blocks { display: grid; gap: 0.25rem }
+.blocks > :global(li) { padding: 0.25rem; gap: 0.125rem }
+
+.block, .summary { display: flex; flex: 1; align-items: center; min-width: 0 }
+.summary { gap: 0.5rem }
+.name { min-width: 0; line-height: 1.2; overflow-wrap: anywhere }
+.name small, .kind { display: block; font-size: 0.75rem }
+.name small:not(.danger), .kind { color: var(--muted-foreground) }
+.kind { padding: 0.375rem 0.5rem 0.125rem; font-weight: 600 }
+
+.pointer {
+  display: grid;
+  flex: none;
+  place-items: center;
+  width: 1.75rem;
+  height: 1.75rem;
+  border-radius: 4px;
+  background: var(--navy);
+  color: #fff;
+}
+
+.pointer.missing { background: #c8102e; font-weight: 700 }
+button[aria-pressed=true] { background: #1565d8; color: #fff }

@@ -1,0 +1,154 @@
+// The blocks of one sign, to add to, take from and put in order.
+import icons { Icon }
+import text_search
+import extra/sortable { Sortable }
+import widgets/combobox { Combobox }
+import ../artwork/symbols { arrow_symbol }
+import ../rules/atlas { subjects_of }
+import ../rules/panels { line_for, wording_of }
+import ../rules/parts { Block, Spot, Subject }
+import ../sentences { block_label }
+import ../state/project
+import ./panel_drawing { Pictogram }
+
+pub view BlockList(spot: Spot) {
+  live blocks = project.plan.blocks_at(spot)
+
+  fn reorder(move: sortable.Move<Block>) {
+    var moved = copy @blocks
+    move.apply(edit moved, block => block)
+    project.change(plan => plan.put_sign(spot, moved))
+  }
+
+  <div class="stack">
+    <BlockPicker spot={spot}/>
+    if @blocks.is_empty() {
+      <p class="empty">
+        "This panel is blank. Add a destination, a zone or an elevator, and it gets its arrow."
+      </p>
+    } else {
+      <Sortable
+        class="blocks"
+        items={@blocks}
+        id={block => block}
+        name={block => block_label(project.plan, block)}
+        label="Blocks"
+        on.move={reorder(value)}
+      >
+        view row(block) { <BlockRow spot={spot} block={block}/> }
+      </Sortable>
+    }
+  </div>
+}
+
+view BlockRow(spot: Spot, block: Block) {
+  live name = block_label(project.plan, block)
+  live twin = Block { ..block, is_step_free: not block.is_step_free }
+
+  fn replace_with(others: List<Block>) {
+    blocks =
+      project.plan.blocks_at(spot).flat_map(it => if it == block { copy others } else { [it] })
+    project.change(plan => plan.put_sign(spot, blocks))
+  }
+
+  <div class="block">
+    <BlockSummary spot={spot} block={block}/>
+    if block.subject is not :elevator(_) {
+      <button
+        class="ghost icon small"
+        aria-label="Step-free route for {@name}"
+        data-tip="Point along the step-free route"
+        aria-pressed={block.is_step_free}
+        disabled={project.plan.blocks_at(spot).has(@twin)}
+        on.click={replace_with([@twin])}
+      >
+        <Pictogram symbol={:wheelchair}/>
+      </button>
+    }
+    <button class="ghost icon small" aria-label="Remove {@name}" on.click={replace_with([])}>
+      <Icon name={icons.x}/>
+    </button>
+  </div>
+}
+
+// A block's name, beside the arrow that it gets on this sign.
+view BlockSummary(spot: Spot, block: Block) {
+  live line = line_for(project.plan, project.survey.atlas, spot, block)
+
+  <span class="summary">
+    if @line is some(line) {
+      <span class="pointer"><Pictogram symbol={arrow_symbol(line.pointer.arrow())}/></span>
+    } else {
+      <span class="pointer missing">"?"</span>
+    }
+    <span class="name">
+      {wording_of(project.plan, block.subject).english}
+      if @line is none {
+        <small class="danger">
+          if block.avoids_stairs() {
+            "No step-free route, so left off"
+          } else {
+            "No route, so left off"
+          }
+        </small>
+      } else if @line?.has_stairs == true {
+        <small>"By stairs"</small>
+      } else if block.is_step_free {
+        <small>"Step-free"</small>
+      }
+    </span>
+  </span>
+}
+
+// The blocks that a sign lacks. A step-free one is offered where the ordinary route has stairs.
+fn blocks_to_offer(spot: Spot) -> List<Block> {
+  var blocks = List<Block>()
+  for subject in subjects_of(project.plan) {
+    ordinary = Block { subject }
+    blocks.push(ordinary)
+    if project.survey.atlas.route(ordinary, spot.junction) is some(route) and route.has_stairs() {
+      blocks.push(Block { subject, is_step_free: true })
+    }
+  }
+
+  present = project.plan.blocks_at(spot)
+  blocks.filter(block => not present.has(block))
+}
+
+table kind_of(subject: Subject) -> Str {
+  :destination(_) => "Destinations"
+  :zone(_)        => "Zones"
+  :elevator(_)    => "Elevators"
+}
+
+view BlockPicker(spot: Spot) {
+  var typed = ""
+
+  live offered = blocks_to_offer(spot).filter(block => {
+    wording = wording_of(project.plan, block.subject)
+    text_search.contains("{wording.english} {wording.french}", @typed.trim())
+  })
+
+  fn add(block: Block) {
+    project.change(plan => plan.add_block(spot, block))
+    @typed = ""
+  }
+
+  <Combobox
+    aria-label="Add a block"
+    placeholder="Add a destination, zone or elevator…"
+    mode={:auto_highlight}
+    text={@typed}
+    options={@offered}
+    on.input={@typed = value}
+    on.pick={add(value)}
+  >
+    view row(block) { <BlockSummary spot={spot} block={block}/> }
+    view heading(block, index) {
+      if index == 0
+          or @offered.get(index - 1).map(it => kind_of(it.subject)) != kind_of(block.subject) {
+        <small class="kind">{kind_of(block.subject)}</small>
+      }
+    }
+  </Combobox>
+}

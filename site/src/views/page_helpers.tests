@@ -1,0 +1,12 @@
+// Steps and questions that several of the page's tests share.
+import test_tabs { BrowserTab, css }
+
+pub fn add_block(tab: BrowserTab, typed: Str) {
+  tab.type("Add a block", typed)
+  tab.press("enter")
+}
+
+// The words beside one arrow, on the panel that's hanging in the hallway.
+pub fn lettering_at(tab: BrowserTab, arrow: Str) -> List<Text> {
+  tab.texts(css(".hallway .band:has([data-symbol={arrow}]) text"))
+}

@@ -1,0 +1,74 @@
+import test_tabs { css, open_tab }
+import ./page_helpers { add_block, lettering_at }
+
+with test_tabs
+
+test "a block gets its arrow from the corridors, in both languages" {
+  tab = open_tab("/")
+  add_block(tab, "pharmacie")
+  expect lettering_at(tab, "back") == ["Pharmacy", "Pharmacie"]
+  expect tab.value("Add a block") == ""
+
+  tab.click("Remove Pharmacy")
+  expect lettering_at(tab, "back") == []
+}
+
+test "the hallway is drawn as its reader sees it" {
+  tab = open_tab("/")
+  expect tab.texts(css(".exits [data-arrow=left]")) == ["West Crossing"]
+  expect tab.texts(css(".exits [data-arrow=ahead]")) == ["Stairs"]
+  tab.click("Facing west")
+  expect tab.texts(css(".exits [data-arrow=left]")) == ["Stairs"]
+  expect tab.texts(css(".exits [data-arrow=right]")) == ["Main Lobby"]
+  expect tab.is_visible("As seen walking east")
+}
+
+test "turning a sign turns its arrows" {
+  tab = open_tab("/")
+  expect lettering_at(tab, "right") == ["Cafeteria", "Cafétéria"]
+  tab.type("Sign J3-S faces", "north")
+  expect lettering_at(tab, "left") == ["Cafeteria", "Cafétéria"]
+  expect lettering_at(tab, "back") == ["Blue Zone", "Zone bleue"]
+  expect tab.count(css(".side .alert")) == 0
+
+  tab.type("Sign J3-N faces", "south-east")
+  expect tab.has_text(css(".side .alert"), "nobody reads this sign")
+}
+
+test "a step-free block points away from the stairs" {
+  tab = open_tab("/")
+  expect tab.count(css(".hallway [data-symbol=stairs]")) == 1
+  tab.click("Step-free route for Blue Zone")
+  expect lettering_at(tab, "ahead") == []
+  expect lettering_at(tab, "left")[..2] == ["Blue Zone", "Zone bleue"]
+  expect tab.count(css(".hallway [data-symbol=stairs]")) == 0
+}
+
+test "blocks can be put in order with the keys" {
+  tab = open_tab("/")
+  tab.focus(css(".blocks li:nth-child(2) button:not(.ghost)"))
+  for key in ["space", "down", "space"] { tab.press(key) }
+  expect lettering_at(tab, "left")[..4] == ["Cardiology", "Cardiologie", "Emergency", "Urgence"]
+}
+
+test "a sign is hung, kept after a reload, and taken down" {
+  tab = open_tab("/")
+  tab.click("Facing north")
+  tab.click("Hang a sign here")
+  add_block(tab, "admit")
+  tab.reload()
+  tab.click(css("[data-code=J3-N]"))
+  expect lettering_at(tab, "ahead") == ["Admitting", "Admission"]
+
+  tab.click("Take down")
+  expect tab.is_visible("No sign faces this way") and tab.count(css("[data-code=J3-N]")) == 0
+}
+
+test "half-typed text doesn't follow the planner to another sign" {
+  tab = open_tab("/")
+  tab.type("Add a block", "nothing like it")
+  tab.press("enter")
+  expect tab.count(css(".block")) == 6
+  tab.click(css("[data-code=J9-E]"))
+  expect tab.value("Add a block") == "" and tab.count(css(".block")) == 1
+}
