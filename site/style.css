@@ -39,6 +39,18 @@
   font-size: 1.125rem;
 }
 
+.tally {
+  margin: 0;
+  padding: 0.25rem 0.75rem;
+  border-radius: 1rem;
+  background: #14804a;
+  font-size: 0.875rem;
+  font-weight: 600;
+  white-space: nowrap;
+}
+
+.tally.has-gaps { background: #c8102e }
+
 .steps { padding-inline: 1.25rem; background: var(--card) }
 main { max-width: 110rem; margin-inline: auto; padding: 1rem 1.25rem 3rem }
 main > [role=tabpanel] { padding: 0 }

@@ -2,6 +2,7 @@
 import widgets/tabs
 import widgets/toasts
 import widgets/tooltips
+import ./sentences
 import ./state/project
 import ./state/workspace { Tab }
 import ./views/panel_drawing { Pictogram }
@@ -16,6 +17,9 @@ view Page() {
         <h1>{project.plan.name}</h1>
         <p>"Direction Sign Builder"</p>
       </hgroup>
+      <p class="tally" class.has-gaps={not project.survey.gaps.is_empty()} role="status">
+        {sentences.tally(project.survey)}
+      </p>
     </header>
     <tabs.Tabs
       id="work"

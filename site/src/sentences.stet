@@ -1,7 +1,10 @@
 // What the page says about panels and trails, in plain words.
+import ./rules/gaps { Gap }
 import ./rules/panels { Line, Panel, Pointer, wording_of }
-import ./rules/parts { Block, Spot }
+import ./rules/parts { Block, DestinationId, Spot }
 import ./rules/plan { Plan }
+import ./rules/survey { Survey }
+import ./rules/trails { Visit, entrances_of }
 
 pub fn pointer_label(pointer: Pointer) -> Text {
   match pointer {
@@ -39,4 +42,59 @@ pub fn whereabouts(plan: Plan, spot: Spot) -> Text {
 pub fn block_label(plan: Plan, block: Block) -> Text {
   name = wording_of(plan, block.subject).english
   if block.is_step_free { "{name} (step-free)" } else { copy name }
+}
+
+pub fn destination_name(plan: Plan, id: DestinationId) -> Str {
+  plan.destinations[id].wording.english
+}
+
+pub fn gap_title(plan: Plan, gap: Gap) -> Text {
+  junction = plan.junctions[gap.at.junction]
+  "{destination_name(plan, gap.destination)} drops out at {junction.name}, level {junction.level}"
+}
+
+pub fn gap_reason(gap: Gap) -> Text {
+  if gap.remedy == :build_route { return "No corridor or elevator leads there from here." }
+  if gap.remedy == :build_step_free_route {
+    return "Every route from here has stairs. It needs an elevator or a ramp."
+  }
+
+  side = gap.at.side.label
+  match gap.trouble {
+    :no_sign => "No sign faces people who come from the {side}."
+    :not_listed => "The sign that faces {side} has nothing that leads there."
+    :only_by_stairs => "People who come from the {side} are shown only a way with stairs."
+    :unclear_arrow => "The arrow could mean two ways. Move a junction so that they run apart."
+    :circle => "The signs lead round in a circle."
+  }
+}
+
+// Such as "3 trails, from Main Entrance and West Entrance (step-free)".
+pub fn who_is_lost(plan: Plan, visits: [Visit]) -> Text {
+  doors = entrances_of(plan).filter_map(entrance => {
+    name = plan.junctions[entrance.junction].name
+    match visits.filter(visit => visit.entrance == entrance)[..] {
+      [] => none
+      [only] => "{name} ({if only.is_step_free { "step-free" } else { "any route" }})"
+      else => copy name
+    }
+  })
+
+  "{visits.size.with_noun("trail", "trails")}, from {doors.join(", ")}"
+}
+
+// Having no gaps is only good news if there was something to check.
+pub fn why_no_gaps(plan: Plan) -> Str {
+  if entrances_of(plan).is_empty() {
+    "There are no trails to follow yet. Give a junction street doors, under Corridors."
+  } else if plan.destinations.is_empty() {
+    "There are no trails to follow yet. Add a destination, under Destinations."
+  } else {
+    "Every destination is reached from every entrance, by any route and step-free."
+  }
+}
+
+pub fn tally(survey: Survey) -> Text {
+  if survey.trails.is_empty() { return "No trails yet" }
+  "{survey.arrivals()} of {survey.trails.size} trails arrive"
 }

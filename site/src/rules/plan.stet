@@ -154,6 +154,8 @@ pub fn Plan.remove_destination(edit self, id: DestinationId) {
 // The blocks of the sign at a spot, which are none if no sign hangs there.
 pub fn Plan.blocks_at(self, spot: Spot) -> List<Block> { @signs.get(spot) else [] }
 
+pub fn Plan.block_count(self) -> Int { @signs.values().sum(blocks => blocks.size) }
+
 // Hangs a sign with these blocks, in place of any that's there.
 pub fn Plan.put_sign(edit self, spot: Spot, blocks: List<Block>) {
   if not @junctions.has(spot.junction) { fail Refusal.gone }

@@ -10,3 +10,5 @@ pub fn add_block(tab: BrowserTab, typed: Str) {
 pub fn lettering_at(tab: BrowserTab, arrow: Str) -> List<Text> {
   tab.texts(css(".hallway .band:has([data-symbol={arrow}]) text"))
 }
+
+pub fn tally(tab: BrowserTab) -> Text { tab.texts(css(".tally")).join("") }

@@ -6,6 +6,7 @@ import ../state/project
 import ../state/workspace
 import ./block_list { BlockList }
 import ./floor_map { FloorMap }
+import ./gap_list { GapList }
 import ./hallway { Hallway }
 
 pub view SignsTab() {
@@ -21,6 +22,7 @@ pub view SignsTab() {
         <p class="empty">"Choose a junction on the map to see its signs, or to hang a new one."</p>
       }
     </section>
+    <GapList/>
   </div>
 }
 

@@ -1,0 +1,75 @@
+// The list of places where a destination drops out of its trail.
+import icons { Icon }
+import widgets/toasts
+import ../rules/gaps { Gap, mend_all }
+import ../rules/parts { Block, Spot }
+import ../rules/trails { Visit }
+import ../sentences
+import ../state/project
+import ../state/workspace
+
+fn add_missing_lines() {
+  (lines, signs) = (project.plan.block_count(), project.plan.signs.size)
+  project.change(plan => mend_all(edit plan))
+  new_lines = (project.plan.block_count() - lines).with_noun("line", "lines")
+  new_signs = (project.plan.signs.size - signs).with_noun("new sign", "new signs")
+  toasts.show("Added {new_lines}, and hung {new_signs}.", kind: :success)
+}
+
+pub view GapList() {
+  live gaps = project.survey.gaps.keys().sorted_by(gap => gap.at.order())
+
+  <section class="gaps" aria-label="Where trails break" tabindex="-1">
+    <header class="title-row">
+      <h2>"Where trails break"</h2>
+      if @gaps.any(gap => gap.remedy is :add(_, _)) {
+        <button class="primary" on.click={add_missing_lines()}>
+          <Icon name={icons.wand_sparkles}/>"Add every missing line"
+        </button>
+      }
+    </header>
+    if @gaps.is_empty() {
+      <p class="alert" class.success={not project.survey.trails.is_empty()}>
+        {sentences.why_no_gaps(project.plan)}
+      </p>
+    } else {
+      <ul>
+        for gap in @gaps key gap {
+          <GapRow gap={gap} visits={project.survey.gaps.get(gap) else []}/>
+        }
+      </ul>
+    }
+  </section>
+}
+
+view GapRow(gap: Gap, visits: List<Visit>) {
+  live title = sentences.gap_title(project.plan, gap)
+
+  <li>
+    <span class="code">{gap.at.code()}</span>
+    <div class="words">
+      <strong>{@title}</strong>
+      <span>{sentences.gap_reason(gap)}</span>
+      <small>{sentences.who_is_lost(project.plan, visits)}</small>
+    </div>
+    <div class="buttons"><MendButton gap={gap}/></div>
+  </li>
+}
+
+// It's drawn only for a gap that a line on a sign would mend.
+pub view MendButton(gap: Gap) {
+  if gap.remedy is :add(spot, block) {
+    <button
+      class="small"
+      aria-label="Add {sentences.block_label(project.plan, block)} to {spot.code()}"
+      on.click={mend(spot, block)}
+    >
+      <Icon name={icons.plus}/>"Add the line"
+    </button>
+  }
+}
+
+fn mend(spot: Spot, block: Block) {
+  workspace.choose_spot(spot)
+  project.change(plan => plan.add_block(spot, block))
+}
