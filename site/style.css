@@ -64,6 +64,7 @@ main > [role=tabpanel] { padding: 0 }
 }
 
 .floor-map { grid-area: map }
+.listing { grid-area: list; display: grid; grid-template-columns: minmax(0, 1fr); gap: 0.625rem }
 
 .workbench > .side {
   grid-area: side;

@@ -4,10 +4,19 @@ import widgets/toasts
 import widgets/tooltips
 import ./sentences
 import ./state/project
+import ./state/walk
 import ./state/workspace { Tab }
 import ./views/panel_drawing { Pictogram }
 import ./views/sheets { Sheets }
 import ./views/signs_tab { SignsTab }
+import ./views/trails_tab { TrailsTab }
+
+fn open(tab: Tab) {
+  workspace.open(tab)
+
+  // The map goes to wherever the visitor is.
+  if tab == :trails { walk.go_to(walk.position) }
+}
 
 view Page() {
   <div class="app">
@@ -27,7 +36,7 @@ view Page() {
       aria-label="Steps"
       items={Tab.all}
       selected={workspace.tab}
-      on.select={workspace.open(value)}
+      on.select={open(value)}
     >
       view label(tab) { {tab.label} }
     </tabs.Tabs>
@@ -35,6 +44,7 @@ view Page() {
       <tabs.Panel id="work">
         match workspace.tab {
           :signs => <SignsTab/>
+          :trails => <TrailsTab/>
           :drawings => <Sheets/>
         }
       </tabs.Panel>

@@ -4,7 +4,8 @@ import ./rules/panels { Line, Panel, Pointer, wording_of }
 import ./rules/parts { Block, DestinationId, Spot }
 import ./rules/plan { Plan }
 import ./rules/survey { Survey }
-import ./rules/trails { Visit, entrances_of }
+import ./rules/trails { Trail, Visit, entrances_of }
+import ./rules/visitor { Step }
 
 pub fn pointer_label(pointer: Pointer) -> Text {
   match pointer {
@@ -97,4 +98,28 @@ pub fn why_no_gaps(plan: Plan) -> Str {
 pub fn tally(survey: Survey) -> Text {
   if survey.trails.is_empty() { return "No trails yet" }
   "{survey.arrivals()} of {survey.trails.size} trails arrive"
+}
+
+pub fn trail_label(plan: Plan, trail: Trail) -> Text {
+  visit = trail.visit
+  from = plan.junctions[visit.entrance.junction].name
+  manner = if visit.is_step_free { "step-free" } else { "any route" }
+  outcome = if trail.trouble is none {
+    "arrives"
+  } else {
+    "breaks at {plan.junctions[trail.end.junction].name}"
+  }
+
+  "{from} to {destination_name(plan, visit.destination)}, {manner}: {outcome}"
+}
+
+pub fn step_label(step: Step) -> Text {
+  means = match step.way.means {
+    :corridor => ""
+    :stairs => ", by the stairs"
+    :elevator(level) => ", and rides to level {level}"
+  }
+
+  line = step.line else return "Takes the only way on{means}"
+  "Follows “{line.wording.english}”: {line.pointer.arrow()?.label else "here"}{means}"
 }

@@ -10,7 +10,10 @@ pub data Visit { entrance: Spot, destination: DestinationId, is_step_free: Bool 
 // `end` is where the visitor stopped, and `trouble` is why, unless they arrived.
 pub data Trail { visit: Visit, steps: List<Step>, end: Spot, trouble: Trouble? }
 
-// Where a visitor is after the first `count` of these steps.
+// Where the visitor is when they've taken `count` steps.
+pub fn Trail.spot_at(self, count: Int) -> Spot { @steps.get(count)?.at else @end }
+
+// The same for claims, worked out from the ways alone.
 spec fn spot_after(entrance: Spot, steps: [Step], count: Int) -> Spot {
   if count == 0 { entrance } else { steps[count - 1].way.to }
 }

@@ -6,6 +6,7 @@ import ./project
 
 pub table Tab | label: Str {
   signs       | "Signs"
+  trails      | "Trails"
   drawings    | "Drawings"
 }
 

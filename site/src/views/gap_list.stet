@@ -6,6 +6,7 @@ import ../rules/parts { Block, Spot }
 import ../rules/trails { Visit }
 import ../sentences
 import ../state/project
+import ../state/walk
 import ../state/workspace
 
 fn add_missing_lines() {
@@ -52,12 +53,31 @@ view GapRow(gap: Gap, visits: List<Visit>) {
       <span>{sentences.gap_reason(gap)}</span>
       <small>{sentences.who_is_lost(project.plan, visits)}</small>
     </div>
-    <div class="buttons"><MendButton gap={gap}/></div>
+    <div class="buttons">
+      if visits.first() is some(visit) {
+        <button
+          class="small ghost"
+          aria-label="Show the trail: {@title}"
+          on.click={
+            walk.open(visit)
+            Window.focus("side")
+          }
+        >
+          "Show the trail"
+        </button>
+      }
+      <MendButton gap={gap} on.mend={workspace.choose_spot(value)}/>
+    </div>
   </li>
 }
 
 // It's drawn only for a gap that a line on a sign would mend.
-pub view MendButton(gap: Gap) {
+pub view MendButton(gap: Gap, on.mend: Spot) {
+  fn mend(spot: Spot, block: Block) {
+    on.mend(spot)
+    project.change(plan => plan.add_block(spot, block))
+  }
+
   if gap.remedy is :add(spot, block) {
     <button
       class="small"
@@ -67,9 +87,4 @@ pub view MendButton(gap: Gap) {
       <Icon name={icons.plus}/>"Add the line"
     </button>
   }
-}
-
-fn mend(spot: Spot, block: Block) {
-  workspace.choose_spot(spot)
-  project.change(plan => plan.add_block(spot, block))
 }

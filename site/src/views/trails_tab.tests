@@ -1,0 +1,88 @@
+import test_tabs { BrowserTab, css, open_tab, wait }
+import ./page_helpers { tally }
+
+with test_tabs
+
+fn open_trails() -> BrowserTab {
+  tab = open_tab("/")
+  tab.click("Trails")
+  tab
+}
+
+fn current_stop(tab: BrowserTab) -> List<Text> { tab.texts(css(".stops [aria-current] strong")) }
+
+test "the table marks just the trails that break" {
+  tab = open_trails()
+  expect tab.count(css(".verdict")) == 60 and tab.count(css(".verdict.lost")) == 7
+  expect tab.count(css("tbody tr:nth-child(1 of :has(.verdict.lost)) td:last-child .lost")) == 2
+  expect tab.is_visible("Main Entrance to Day Surgery, any route: arrives")
+  expect tab.is_visible("Main Entrance to Day Surgery, step-free: breaks at Atrium")
+}
+
+test "the two visitors to one destination go different ways" {
+  tab = open_trails()
+  tab.click("Main Entrance to Cardiology, step-free: arrives")
+  expect tab.texts(css(".stops button > *")) == [
+    "Main Entrance",
+    "Takes the only way on",
+    "Main Lobby",
+    "Follows “Elevator A”: straight ahead",
+    "Atrium",
+    "Follows “Cardiology”: left",
+    "West Crossing",
+    "Follows “Elevator A”: right",
+    "West Lobby",
+    "Follows “Elevator A”: straight ahead, and rides to level 2",
+    "West Landing",
+    "Follows “Cardiology”: right",
+    "Heart Wing",
+    "Arrives",
+  ]
+
+  tab.click("Main Entrance to Day Surgery, any route: arrives")
+  expect tab.texts(css(".stops small"))[2] == "Follows “Blue Zone”: straight ahead, by the stairs"
+}
+
+test "walking a trail moves through its signs, and the map follows it upstairs" {
+  tab = open_trails()
+  tab.click("West Entrance to Maternity, step-free: arrives")
+  tab.click("Walk it")
+  wait(1500ms)
+  expect current_stop(tab) == ["Triage Hall"]
+  expect tab.count(css(".band:has([data-symbol=ahead]) .followed")) == 1
+  expect tab.count(css(".trail line")) == 3 and tab.attribute(css(".trail .walked"), "x2") == "-300"
+
+  wait(20s)
+  expect current_stop(tab) == ["Birthing Wing"] and tab.is_visible("Walk it")
+  expect tab.texts(css("[aria-label=Level] [aria-pressed=true]")) == ["Level 3"]
+}
+
+test "a walk stops when it's paused, stepped or left" {
+  tab = open_trails()
+  tab.click("West Entrance to Maternity, step-free: arrives")
+  for interruption in ["Pause", "Next junction", "Signs"] {
+    tab.click("Walk it")
+    tab.click(interruption)
+    wait(10s)
+  }
+
+  tab.click("Trails")
+  expect current_stop(tab) == ["Triage Hall"]
+}
+
+test "a gap opens its trail at the break, and the trail goes on once that's mended" {
+  tab = open_tab("/")
+  tab.click("Show the trail: Pharmacy drops out at Atrium, level 1")
+  expect tab.texts(css(".side h2")) == ["Parkade Entrance to Pharmacy"]
+  expect current_stop(tab) == ["Atrium"] and tab.is_visible("The trail breaks here")
+
+  tab.click("Add Pharmacy to J3-E")
+  expect tab.texts(css(".stops strong"))[2..] == ["Atrium", "Main Lobby", "Dispensary"]
+  expect current_stop(tab) == ["Atrium"] and tally(tab) == "55 of 60 trails arrive"
+}
+
+test "mending the trail that the tab opened with doesn't swap it for another" {
+  tab = open_trails()
+  tab.click("Add Cafeteria to J12-W")
+  expect tab.texts(css(".side h2")) == ["Main Entrance to Cafeteria"] and tab.is_visible("Arrives")
+}
