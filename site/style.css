@@ -75,6 +75,7 @@ main > [role=tabpanel] { padding: 0 }
   border-radius: var(--radius);
   background: var(--card);
   outline: none;
+  scroll-margin-block-start: 9rem;
 }
 
 .workbench > .side > header, .workbench > .side > footer, .title-row {
@@ -96,6 +97,12 @@ main > [role=tabpanel] { padding: 0 }
   align-items: start;
   gap: 1rem;
 }
+
+.workbench.with-form { --side-width: 27rem }
+.fields { display: grid; grid-template-columns: repeat(3, minmax(0, 1fr)); align-items: end; gap: 0.625rem }
+.fields > .whole { grid-column: 1 / -1 }
+.fields > .two-thirds { grid-column: span 2 }
+.fields > label > :is(input:not([type=checkbox]), select) { width: 100%; min-width: 0 }
 
 label.inline { display: flex; align-items: center; gap: 0.5rem; white-space: nowrap }
 label.inline select { width: auto }

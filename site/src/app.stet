@@ -6,6 +6,7 @@ import ./sentences
 import ./state/project
 import ./state/walk
 import ./state/workspace { Tab }
+import ./views/corridors_tab { CorridorsTab }
 import ./views/panel_drawing { Pictogram }
 import ./views/sheets { Sheets }
 import ./views/signs_tab { SignsTab }
@@ -43,6 +44,7 @@ view Page() {
     <main>
       <tabs.Panel id="work">
         match workspace.tab {
+          :corridors => <CorridorsTab/>
           :signs => <SignsTab/>
           :trails => <TrailsTab/>
           :drawings => <Sheets/>

@@ -37,6 +37,7 @@ pub table Refusal  | message: Str {
   gone             | "That's no longer in the plan."
   crowded          | "There's already a junction at that point."
   no_direction     | "A corridor or stairs need a direction, so their ends can't be one above the other."
+  off_the_plan     | "That would be off the edge of the plan."
   already_joined   | "Those two junctions are already joined."
   has_destinations | "Move or remove this junction's destinations first."
   sign_there       | "A sign already faces that way at this junction."
@@ -118,6 +119,15 @@ pub fn Plan.join(edit self, corridor: Corridor) {
   }
 
   @corridors.push(corridor)
+}
+
+// Whether a corridor from this junction changes level without stairs.
+pub fn Plan.has_ramp_at(self, id: JunctionId) -> Bool {
+  @corridors.any(
+    it => it.touches(id)
+      and not it.has_stairs
+      and @junctions[it.from].level != @junctions[it.to].level
+  )
 }
 
 pub fn Plan.unjoin(edit self, a: JunctionId, b: JunctionId) {

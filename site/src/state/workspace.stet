@@ -2,9 +2,11 @@
 // live values here give only what's still in the plan.
 import ../rules/compass { Heading }
 import ../rules/parts { JunctionId, Level, Spot }
+import ../rules/plan { Plan, Refusal }
 import ./project
 
 pub table Tab | label: Str {
+  corridors   | "Corridors"
   signs       | "Signs"
   trails      | "Trails"
   drawings    | "Drawings"
@@ -72,4 +74,11 @@ pub fn choose_spot(chosen: Spot) {
 pub fn open_sign(chosen: Spot) {
   choose_spot(chosen)
   @tab = :signs
+}
+
+// Makes a change that adds a junction, and then chooses that one.
+pub fn build(add: fn(edit Plan) -> JunctionId fails Refusal) {
+  var added: JunctionId? = none
+  project.change(plan => added = add(edit plan))
+  if added is some(id) { choose_junction(id) }
 }

@@ -92,8 +92,10 @@ view Floor(plan: Plan) {
       for end in [corridor.from, corridor.to] if not is_on_level(end) {
         at = position_of(plan.junctions[end].point)
         <g class="landing" transform="translate({at.x} {at.y})">
-          <rect x="-46" y="-15" width="92" height="30" rx="6"/>
-          <text y="5">"To level {plan.junctions[end].level}"</text>
+          <rect x="-60" y="-15" width="120" height="30" rx="6"/>
+          <text y="5">
+            "{if corridor.has_stairs { "Stairs" } else { "Ramp" }} to level {plan.junctions[end].level}"
+          </text>
         </g>
       }
     }

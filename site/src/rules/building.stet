@@ -1,0 +1,63 @@
+// Changes to the building that take several steps. Each can be refused partway, so make it on a
+// copy of the plan.
+import ./compass { Heading, Metres, Point }
+import ./parts { Corridor, Elevator, Junction, JunctionId, Level, Stop }
+import ./plan { Plan, Refusal }
+import ./ways { ways_of }
+
+fn new_junction(plan: Plan, level: Level, point: Point) -> Junction {
+  Junction { name: "Junction {Int(plan.next_junction_id())}", level, point }
+}
+
+pub fn place_junction(edit plan: Plan, level: Level, point: Point) -> JunctionId {
+  junction = new_junction(plan, level, point)
+  plan.add_junction(junction)
+}
+
+// Puts a junction that's joined to nothing a little to the south of the others on its level.
+pub fn add_lone_junction(edit plan: Plan, level: Level) -> JunctionId {
+  points = plan.junctions.filter_map((_, it) => if it.level == level { it.point } else { none })
+  point = match points.min_by(it => it.north) {
+    some(southmost) => southmost.toward(:south, 15) else fail Refusal.off_the_plan
+    none => Point { east: 0, north: 0 }
+  }
+
+  place_junction(edit plan, level, point)
+}
+
+// Runs a corridor or stairs from a junction to a new one.
+pub fn extend(
+  edit plan: Plan,
+  from: JunctionId,
+  level: Level,
+  point: Point,
+  has_stairs: Bool,
+) -> JunctionId {
+  to = place_junction(edit plan, level, point)
+  plan.join(Corridor { from, to, has_stairs })
+  to
+}
+
+// Takes a junction's elevator one level higher than it goes now, to a new junction.
+pub fn add_landing(edit plan: Plan, from: JunctionId) -> JunctionId {
+  below = copy (plan.junctions.get(from) else fail Refusal.gone)
+  stop = below.stop else fail Refusal.gone
+  served = plan.junctions.filter_map((_, it) => if it.stop?.elevator == stop.elevator {
+    it.level
+  } else {
+    none
+  })
+
+  level = Level.of((served.max() else below.level) + 1) else fail Refusal.off_the_plan
+  landing = Junction { ..new_junction(plan, level, below.point), stop }
+  plan.add_junction(landing)
+}
+
+// A stop for an elevator, with its doors where they were, or else on a side that's clear.
+pub fn stop_for(plan: Plan, id: JunctionId, elevator: Elevator) -> Stop {
+  junction = plan.junctions[id]
+  taken = ways_of(plan).filter(way => way.from.junction == id).map(way => way.from.side)
+  sides: [Heading] = [:north, :east, :south, :west]
+  clear = sides.first_where(side => not taken.has(side) and junction.entrance != side)
+  Stop { elevator, doors: junction.stop?.doors else clear else :north }
+}

@@ -1,0 +1,117 @@
+import test_tabs { BrowserTab, css, open_tab }
+import ./page_helpers { lettering_at, tally }
+
+with test_tabs
+
+fn open_corridors() -> BrowserTab {
+  tab = open_tab("/")
+  tab.click("Corridors")
+  tab
+}
+
+fn set(tab: BrowserTab, field: Str, text: Str) {
+  tab.type(field, text)
+  tab.press("enter")
+}
+
+fn corridors(tab: BrowserTab) -> List<Text> { tab.texts(css(".corridors .heading, .far-end")) }
+
+test "a junction lists its corridors clockwise, with their headings and lengths" {
+  tab = open_corridors()
+  expect corridors(tab) == [
+    "N",
+    "Gallery 25 m, to level 2",
+    "E",
+    "East Crossing 35 m",
+    "S",
+    "Main Lobby 25 m",
+    "W",
+    "West Crossing 30 m",
+  ]
+  expect tab.is_checked("Stairs to Gallery") and not tab.is_checked("Stairs to Main Lobby")
+  expect tab.texts(css("tr:has([aria-label='Edit West Crossing']) :is(td, th)"))
+    == ["West Crossing", "5", "1", "N, E, S, W, NW", "E, W"]
+}
+
+test "moving a junction changes the arrows that point to it" {
+  tab = open_corridors()
+  tab.click("Edit Dispensary")
+  set(tab, "East (m)", "-20")
+  tab.click(css("[data-code=J2-S]"))
+  expect lettering_at(tab, "left") == ["Pharmacy", "Pharmacie"]
+}
+
+test "stairs on the only way to a destination break its step-free trails" {
+  tab = open_corridors()
+  tab.click("Edit Triage")
+  tab.click("Stairs to Triage Hall")
+  expect tally(tab) == "50 of 60 trails arrive"
+  tab.click("Signs")
+  expect tab.count(css(".gaps li"), showing: "It needs an elevator or a ramp.") == 3
+}
+
+test "a change that's refused says why, and the field goes back" {
+  tab = open_corridors()
+  set(tab, "North (m)", "15")
+  expect tab.is_visible("There's already a junction at that point.")
+    and tab.value("North (m)") == "40"
+  set(tab, "Name", "  ")
+  expect tab.is_visible("A junction needs a name.") and tab.value("Name") == "Atrium"
+  set(tab, "Level", "500")
+  expect tab.texts(css("[aria-label=Level] button")) == ["Level 1", "Level 2", "Level 3"]
+}
+
+test "a name that's being typed goes to its own junction when another is chosen" {
+  tab = open_corridors()
+  tab.type("Name", "Winter Garden")
+  tab.click("Junction 1, Main Entrance")
+  expect tab.value("Name") == "Main Entrance" and tab.is_visible("Edit Winter Garden")
+}
+
+test "a corridor to another level has stairs unless it's said to be a ramp" {
+  tab = open_corridors()
+  tab.type("Heading", "south-east")
+  tab.type("Ends on", "One down")
+  expect tab.is_checked("It has stairs")
+  tab.click("Add corridor")
+  expect corridors(tab) == ["NW", "Atrium 20 m, to level 1"] and tab.value("Level") == "0"
+
+  tab.type("Add a corridor to", "4. Dispensary, level 1")
+  tab.click("It has stairs")
+  tab.click("Add corridor")
+  expect corridors(tab)[..2] == ["SE", "Dispensary 16 m, ramp to level 1"]
+}
+
+test "a corridor needs a length" {
+  tab = open_corridors()
+  tab.type("Length (m)", "")
+  tab.click("Add corridor")
+  expect tab.count(css(".junction")) == 15
+  expect tab.is_visible("Give a length and a level that stay on the plan.")
+}
+
+test "a double click removes one corridor, and not the next as well" {
+  tab = open_corridors()
+  tab.double_click("Remove the corridor to Gallery")
+  expect tab.count(css(".corridors li")) == 3
+}
+
+test "an elevator's new landing is listed on the signs for it" {
+  tab = open_corridors()
+  tab.click("Edit West Lobby")
+  tab.click("Add a landing on top")
+  expect tab.value("Level") == "4" and tab.texts(css("#map .elevator")) == ["A"]
+  tab.click("Level 1")
+  tab.click(css("[data-code=J8-S]"))
+  expect lettering_at(tab, "ahead") == ["Elevator A · Levels 1 to 4", "Ascenseur A · Niveaux 1 à 4"]
+}
+
+test "a junction can't be removed while a destination is there" {
+  tab = open_corridors()
+  tab.click("Edit Triage")
+  tab.click("Remove junction")
+  expect tab.is_visible("Move or remove this junction's destinations first.")
+  tab.click("Edit Parkade Entrance")
+  tab.click("Remove junction")
+  expect tally(tab) == "35 of 40 trails arrive" and tab.count(css(".junction")) == 14
+}
