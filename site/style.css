@@ -104,6 +104,8 @@ main > [role=tabpanel] { padding: 0 }
 .fields > .two-thirds { grid-column: span 2 }
 .fields > label > :is(input:not([type=checkbox]), select) { width: 100%; min-width: 0 }
 
+button.pen[aria-pressed=true] { background: var(--chosen); color: var(--navy) }
+
 label.inline { display: flex; align-items: center; gap: 0.5rem; white-space: nowrap }
 label.inline select { width: auto }
 

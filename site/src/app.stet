@@ -4,6 +4,7 @@ import widgets/toasts
 import widgets/tooltips
 import ./sentences
 import ./state/project
+import ./state/sketch
 import ./state/walk
 import ./state/workspace { Tab }
 import ./views/corridors_tab { CorridorsTab }
@@ -13,6 +14,7 @@ import ./views/signs_tab { SignsTab }
 import ./views/trails_tab { TrailsTab }
 
 fn open(tab: Tab) {
+  sketch.cancel()
   workspace.open(tab)
 
   // The map goes to wherever the visitor is.
@@ -20,7 +22,7 @@ fn open(tab: Tab) {
 }
 
 view Page() {
-  <div class="app">
+  <div class="app" on.keydown.escape={sketch.cancel()}>
     <header class="masthead dark">
       <span class="logo"><Pictogram symbol={:ahead_right}/></span>
       <hgroup>

@@ -9,9 +9,30 @@ fn new_junction(plan: Plan, level: Level, point: Point) -> Junction {
   Junction { name: "Junction {Int(plan.next_junction_id())}", level, point }
 }
 
+// A junction that's put on a corridor splits it in two, since on the map it would look joined.
 pub fn place_junction(edit plan: Plan, level: Level, point: Point) -> JunctionId {
   junction = new_junction(plan, level, point)
-  plan.add_junction(junction)
+  id = plan.add_junction(junction)
+  for corridor in plan.corridors.filter(it => passes_through(plan, it, junction)) {
+    plan.unjoin(corridor.from, corridor.to)
+    for end in [corridor.from, corridor.to] {
+      if not plan.are_joined(end, id) { plan.join(Corridor { ..corridor, from: end, to: id }) }
+    }
+  }
+
+  id
+}
+
+fn passes_through(plan: Plan, corridor: Corridor, junction: Junction) -> Bool {
+  (from, to) = (plan.junctions[corridor.from], plan.junctions[corridor.to])
+  from.level == junction.level
+    and to.level == junction.level
+    and junction.point.is_between(from.point, to.point)
+}
+
+pub fn move_junction(edit plan: Plan, id: JunctionId, point: Point) {
+  moved = Junction { ..(plan.junctions.get(id) else fail Refusal.gone), point }
+  plan.replace_junction(id, moved)
 }
 
 // Puts a junction that's joined to nothing a little to the south of the others on its level.
@@ -34,7 +55,10 @@ pub fn extend(
   has_stairs: Bool,
 ) -> JunctionId {
   to = place_junction(edit plan, level, point)
-  plan.join(Corridor { from, to, has_stairs })
+
+  // They're joined already if the new junction split a corridor from this one.
+  if not plan.are_joined(from, to) { plan.join(Corridor { from, to }) }
+  if has_stairs { plan.set_stairs(from, to, true) }
   to
 }
 

@@ -106,3 +106,13 @@ pub fn Point.toward(self, heading: Heading, metres: Metres) -> Point? {
     north: try Metres.of(@north + heading.northward * reach),
   }
 }
+
+// Whether this point is within 2 m of the line between two others, and not beyond either.
+pub fn Point.is_between(self, from: Point, to: Point) -> Bool {
+  (line_east, line_north) = (Int(to.east) - from.east, Int(to.north) - from.north)
+  (east, north) = (Int(@east) - from.east, Int(@north) - from.north)
+  length_squared = line_east * line_east + line_north * line_north
+  across = east * line_north - north * line_east
+  0 < east * line_east + north * line_north < length_squared
+    and across * across <= 4 * length_squared
+}

@@ -110,14 +110,15 @@ pub fn Plan.remove_junction(edit self, id: JunctionId) {
   @junctions.retain((other, _) => other != id)
 }
 
+pub fn Plan.are_joined(self, a: JunctionId, b: JunctionId) -> Bool {
+  @corridors.any(corridor => corridor.joins(a, b))
+}
+
 pub fn Plan.join(edit self, corridor: Corridor) {
   from = @junctions.get(corridor.from) else fail Refusal.gone
   to = @junctions.get(corridor.to) else fail Refusal.gone
   if from.point == to.point { fail Refusal.no_direction }
-  if @corridors.any(other => other.joins(corridor.from, corridor.to)) {
-    fail Refusal.already_joined
-  }
-
+  if @are_joined(corridor.from, corridor.to) { fail Refusal.already_joined }
   @corridors.push(corridor)
 }
 

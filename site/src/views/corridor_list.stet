@@ -78,7 +78,7 @@ view NewCorridor(id: JunctionId, junction: Junction) {
   var chosen_stairs: Bool? = none
 
   live others = project.plan.junctions.filter((other, _) => {
-    other != id and not project.plan.corridors.any(it => it.joins(id, other))
+    other != id and not project.plan.are_joined(id, other)
   })
 
   live target: JunctionId? = if @chosen_number is some(n) and @others.has(JunctionId(n)) {

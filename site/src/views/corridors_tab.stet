@@ -2,6 +2,7 @@
 import icons { Icon }
 import ../rules/building
 import ../state/project
+import ../state/sketch
 import ../state/workspace
 import ./corridor_list { CorridorList }
 import ./floor_map { FloorMap }
@@ -13,9 +14,27 @@ fn add_junction() {
   workspace.build(plan => building.add_lone_junction(edit plan, level))
 }
 
+fn hint() -> Str {
+  if not sketch.is_drawing {
+    return "Choose a junction to change it, or drag it to move it."
+  }
+
+  if workspace.junction is none {
+    return "Click the floor to start a corridor, or a junction to start from."
+  }
+
+  "Click the floor or another junction to run a corridor there. Escape stops."
+}
+
 pub view CorridorsTab() {
   <div class="workbench with-form">
-    <FloorMap hint="Choose a junction to change it."></FloorMap>
+    <FloorMap hint={hint()}>
+      view tools() {
+        <button class="pen" aria-pressed={sketch.is_drawing} on.click={sketch.toggle_pen()}>
+          <Icon name={icons.pen_line}/>"Draw corridors"
+        </button>
+      }
+    </FloorMap>
     <section id="side" class="side" aria-label="Junction" tabindex="-1">
       if workspace.junction is some(id) {
         junction = project.plan.junctions[id]

@@ -33,3 +33,7 @@ pattern circle { fill: var(--map-wall); opacity: 0.55 }
 
 .landing rect { fill: var(--map-floor); stroke: var(--map-wall); stroke-width: 2.5 }
 .landing text { fill: var(--muted-foreground); font-size: 15px }
+
+.inert, .north { pointer-events: none }
+.drawing { cursor: crosshair }
+.pen { fill: var(--map-floor); stroke: var(--primary-text); stroke-width: 3; stroke-dasharray: 6 5 }

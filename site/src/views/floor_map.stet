@@ -1,16 +1,22 @@
 // The map of one level, with its corridors, junctions and signs.
 import extra/zoomable { Zoomable }
 import ../artwork/symbols { zone_ink }
+import ../rules/compass { Point }
 import ../rules/parts { Corridor, JunctionId }
 import ../rules/plan { Plan }
 import ../state/project
+import ../state/sketch
 import ../state/workspace
 import ./map_junction { JunctionMarker }
 import ./map_layout { frame_of, position_of }
 
 // `children` are drawn over the corridors and under the junctions.
-pub view FloorMap(hint: Str, children: view()) {
+pub view FloorMap(hint: Str, children: view(), tools: view()) {
   live frame = frame_of(project.plan)
+
+  fn point_under(pointer: PointerEvent) -> Point? {
+    @frame.point_at(pointer.x / pointer.width, pointer.y / pointer.height)
+  }
 
   <section class="floor-map" aria-label="Map">
     <header>
@@ -21,10 +27,17 @@ pub view FloorMap(hint: Str, children: view()) {
           </button>
         }
       </div>
+      tools()
       <p>{hint}</p>
     </header>
     <Zoomable label="Map of level {workspace.level}">
-      <svg id="map" viewBox="{@frame.left} {@frame.top} {@frame.width} {@frame.height}">
+      <svg
+        id="map"
+        viewBox="{@frame.left} {@frame.top} {@frame.width} {@frame.height}"
+        class.drawing={sketch.is_drawing}
+        on.pointermove={sketch.point_at(point_under(event))}
+        on.pointerleave={sketch.point_at(none)}
+      >
         <defs>
           <pattern
             id="grid"
@@ -39,6 +52,8 @@ pub view FloorMap(hint: Str, children: view()) {
         </defs>
         <rect
           class="ground"
+          role="presentation"
+          on.click={if point_under(event) is some(point) { sketch.click_floor(point) }}
           x={@frame.left}
           y={@frame.top}
           width={@frame.width}
@@ -52,14 +67,28 @@ pub view FloorMap(hint: Str, children: view()) {
           <path d="M0-18L9 10 0 4-9 10z"/>
           <text y="30">"N"</text>
         </g>
-        <Floor plan={project.plan}/>
+        <Floor plan={sketch.plan}/>
+        if sketch.pen_point is some(point) { <Pen point={point}/> }
         children()
-        for id, junction in project.plan.junctions if junction.level == workspace.level key id {
+        for id, junction in sketch.plan.junctions if junction.level == workspace.level key id {
           <JunctionMarker id={id} junction={junction}/>
         }
       </svg>
     </Zoomable>
   </section>
+}
+
+// Shows the junction and the corridor that a click would add.
+view Pen(point: Point) {
+  live to = position_of(point)
+
+  <g class="pen inert">
+    if workspace.junction is some(id) {
+      from = position_of(project.plan.junctions[id].point)
+      <line x1={from.x} y1={from.y} x2={@to.x} y2={@to.y}/>
+    }
+    <circle cx={@to.x} cy={@to.y} r="12"/>
+  </g>
 }
 
 fn outline(plan: Plan, corridors: [Corridor]) -> Text {
@@ -77,7 +106,7 @@ view Floor(plan: Plan) {
 
   live corridors = plan.corridors.filter(it => is_on_level(it.from) or is_on_level(it.to))
 
-  <g aria-hidden="true">
+  <g class="inert" aria-hidden="true">
     <path class="other-levels" d={outline(plan, plan.corridors)}/>
     for id, junction in plan.junctions if is_on_level(id) key id {
       if junction.zone is some(zone) {

@@ -1,4 +1,4 @@
-import test_tabs { css, open_tab }
+import test_tabs { BrowserTab, css, open_tab, wait }
 
 with test_tabs
 
@@ -15,4 +15,103 @@ test "the map shows one level's junctions, signs and gaps" {
     == "M-150 -325L-150 -200M-150 -200L-300 -200M-150 -200L0 -200"
   expect tab.attribute(css("[data-code=J22-N]"), "transform") == "rotate(0)"
   expect tab.texts(css("#map .elevator")) == ["A"]
+}
+
+fn open_corridors() -> BrowserTab {
+  tab = open_tab("/")
+  tab.resize(1400, 900)
+  tab.click("Corridors")
+  tab
+}
+
+// The map has 5 units to the metre, and they run down.
+fn point_at(tab: BrowserTab, east: F64, north: F64) {
+  tab.point_at(css("#map"), east * 5.0, north * -5.0)
+}
+
+fn click_at(tab: BrowserTab, east: F64, north: F64) {
+  point_at(tab, east, north)
+  tab.pointer_down()
+  tab.pointer_up()
+}
+
+fn start_dragging_dispensary(tab: BrowserTab) {
+  point_at(tab, 25.0, 15.0)
+  tab.pointer_down()
+  point_at(tab, 26.0, 14.0)
+  point_at(tab, 31.0, 4.0)
+}
+
+fn position(tab: BrowserTab) -> (Text, Text) { (tab.value("East (m)"), tab.value("North (m)")) }
+
+test "a junction is dragged to the nearest grid point" {
+  tab = open_corridors()
+  start_dragging_dispensary(tab)
+  expect tab.count(css("#map g[transform='translate(150 -25)'] .junction")) == 1
+  tab.pointer_up()
+  expect tab.value("Name") == "Dispensary" and position(tab) == ("30", "5")
+}
+
+test "a junction is dragged just as well on a map that's zoomed in" {
+  tab = open_corridors()
+  tab.click("Zoom in")
+  wait(1s)
+  start_dragging_dispensary(tab)
+  tab.pointer_up()
+  expect position(tab) == ("30", "5")
+}
+
+test "Escape drops a drag, and so does letting go on another junction" {
+  tab = open_corridors()
+  start_dragging_dispensary(tab)
+  tab.press("escape")
+  tab.pointer_up()
+  expect position(tab) == ("25", "15")
+
+  start_dragging_dispensary(tab)
+  point_at(tab, 55.0, 20.0)
+  tab.pointer_up()
+  expect position(tab) == ("25", "15")
+    and tab.is_visible("There's already a junction at that point.")
+}
+
+test "junctions stay put in the other tabs" {
+  tab = open_corridors()
+  tab.click("Signs")
+  start_dragging_dispensary(tab)
+  tab.pointer_up()
+  expect tab.count(css("#map g[transform='translate(125 -75)'] .junction")) == 1
+}
+
+test "the pen draws a chain of corridors, until Escape" {
+  tab = open_corridors()
+  click_at(tab, 25.0, 15.0)
+  tab.click("Draw corridors")
+  click_at(tab, 41.0, 1.0)
+  expect tab.value("Name") == "Junction 25" and position(tab) == ("40", "0")
+  click_at(tab, 55.0, 20.0)
+  tab.press("escape")
+  click_at(tab, 60.0, 0.0)
+  expect tab.count(css(".junction")) == 16
+  expect tab.texts(css(".far-end button")) == ["Junction 25", "East Crossing"]
+}
+
+test "panning with the pen in hand draws nothing" {
+  tab = open_corridors()
+  tab.click("Draw corridors")
+  tab.click("Zoom in")
+  wait(1s)
+  point_at(tab, 15.0, 28.0)
+  tab.pointer_down()
+  point_at(tab, 5.0, 25.0)
+  tab.pointer_up()
+  expect tab.count(css(".junction")) == 15
+}
+
+test "a junction that's drawn on a corridor splits it, and visitors carry on through" {
+  tab = open_corridors()
+  tab.click("Draw corridors")
+  click_at(tab, 15.0, 40.0)
+  expect tab.texts(css(".far-end")) == ["East Crossing 20 m", "Atrium 15 m"]
+  expect tab.texts(css(".tally")) == ["53 of 60 trails arrive"]
 }

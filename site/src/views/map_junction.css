@@ -26,3 +26,6 @@
 }
 
 .label.destination { fill: var(--map-ink); font-size: 18px; font-weight: 700 }
+
+.movable { cursor: grab; touch-action: none }
+.inert { pointer-events: none }

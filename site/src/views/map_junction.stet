@@ -2,6 +2,7 @@
 import ../rules/compass { Heading }
 import ../rules/parts { Junction, JunctionId, Spot }
 import ../state/project
+import ../state/sketch
 import ../state/workspace
 import ./map_layout { degrees, label_side, offset, position_of }
 
@@ -29,13 +30,22 @@ pub view JunctionMarker(id: JunctionId, junction: Junction) {
     <g
       class="junction"
       class.has-gap={@has_gap}
+      class.movable={sketch.can_drag}
       role="button"
       tabindex="0"
       aria-label="Junction {Int(id)}, {junction.name}{if @has_gap { ", where a trail breaks" } else { "" }}"
       aria-pressed={workspace.junction == id}
-      on.click={workspace.choose_junction(id)}
-      on.keydown.enter={workspace.choose_junction(id)}
-      on.keydown.space.prevent={workspace.choose_junction(id)}
+      on.click={sketch.click_junction(id)}
+      on.pointerdown={
+        // The map would pan if it heard this press.
+        event.stop_propagation()
+        if sketch.can_drag and event.button == 0 { sketch.grab(id) }
+      }
+      on.pointermove={}
+      on.pointerup={sketch.release()}
+      on.pointercancel={sketch.cancel_drag()}
+      on.keydown.enter={sketch.click_junction(id)}
+      on.keydown.space.prevent={sketch.click_junction(id)}
     >
       <circle r="15"/>
       <text y="5">"{Int(id)}"</text>
@@ -47,6 +57,7 @@ pub view JunctionMarker(id: JunctionId, junction: Junction) {
 view SignMarker(spot: Spot) {
   <g
     class="sign"
+    class.inert={sketch.is_drawing}
     class.chosen={workspace.tab == :signs and workspace.spot == spot}
     data-code={spot.code()}
     transform="rotate({degrees(spot.side)})"

@@ -1,10 +1,11 @@
 // Where things go on the map. Its units run right and down, as an SVG's do.
-import ../rules/compass { Heading, Point }
+import ../rules/compass { Heading, Metres, Point }
 import ../rules/plan { Plan }
 
 const units_per_metre = 5
 const padding = 90
 const least_width = 900
+const grid_metres = 5
 
 pub data Position { x: F64, y: F64 }
 
@@ -31,6 +32,21 @@ pub fn frame_of(plan: Plan) -> Frame {
   width = max(least_width, max(right - left + 2 * padding, (bottom - top + 2 * padding) * 5 / 3))
   height = width * 3 / 5
   Frame { left: (left + right - width) / 2, top: (top + bottom - height) / 2, width, height }
+}
+
+// The grid point that's nearest to a place given in shares of the frame's width and height, or none
+// if that's outside the frame.
+pub fn Frame.point_at(self, across: F64, down: F64) -> Point? {
+  if not (0.0 <= across <= 1.0 and 0.0 <= down <= 1.0) { return none }
+  Point {
+    east: try snapped(F64(@left) + across * F64(@width)),
+    north: try snapped(-F64(@top) - down * F64(@height)),
+  }
+}
+
+fn snapped(units: F64) -> Metres? {
+  steps = try (units / F64(units_per_metre * grid_metres)).round().to_int()
+  Metres.of(steps * grid_metres)
 }
 
 // The side of a junction on which its label is clear of whatever is on the `busy` sides.
