@@ -8,6 +8,8 @@ import ./state/sketch
 import ./state/walk
 import ./state/workspace { Tab }
 import ./views/corridors_tab { CorridorsTab }
+import ./views/destination_form
+import ./views/destinations_tab { DestinationsTab }
 import ./views/panel_drawing { Pictogram }
 import ./views/sheets { Sheets }
 import ./views/signs_tab { SignsTab }
@@ -17,8 +19,9 @@ fn open(tab: Tab) {
   sketch.cancel()
   workspace.open(tab)
 
-  // The map goes to wherever the visitor is.
+  // The map goes back to where this tab's work was.
   if tab == :trails { walk.go_to(walk.position) }
+  if tab == :destinations { destination_form.return_to_form() }
 }
 
 view Page() {
@@ -47,6 +50,7 @@ view Page() {
       <tabs.Panel id="work">
         match workspace.tab {
           :corridors => <CorridorsTab/>
+          :destinations => <DestinationsTab/>
           :signs => <SignsTab/>
           :trails => <TrailsTab/>
           :drawings => <Sheets/>

@@ -21,6 +21,11 @@ pub fn name_from(typed: Str) -> Name? { Name.of(unicode.trim(typed).words().list
 // Whatever goes on a sign has both languages, and neither can be left blank.
 pub data Wording is Json { english: Name, french: Name }
 
+pub fn Wording.shares_a_name(self, other: Wording) -> Bool {
+  unicode.name_key(@english) == unicode.name_key(other.english)
+    or unicode.name_key(@french) == unicode.name_key(other.french)
+}
+
 pub table Zone | english: Str  | french: Str {
   blue         | "Blue Zone"   | "Zone bleue"
   green        | "Green Zone"  | "Zone verte"

@@ -40,6 +40,7 @@ pub table Refusal  | message: Str {
   off_the_plan     | "That would be off the edge of the plan."
   already_joined   | "Those two junctions are already joined."
   has_destinations | "Move or remove this junction's destinations first."
+  name_taken       | "Another destination has that name, and visitors couldn't tell the two apart."
   sign_there       | "A sign already faces that way at this junction."
 }
 
@@ -144,6 +145,12 @@ pub fn Plan.set_stairs(edit self, a: JunctionId, b: JunctionId, has_stairs: Bool
 // Adds a destination, or replaces the one that has this id.
 pub fn Plan.put_destination(edit self, id: DestinationId, destination: Destination) {
   if not @junctions.has(destination.junction) { fail Refusal.gone }
+  if @destinations.any(
+    (other, it) => other != id and it.wording.shares_a_name(destination.wording)
+  ) {
+    fail Refusal.name_taken
+  }
+
   @destinations[id] = destination
 }
 

@@ -5,11 +5,12 @@ import ../rules/parts { JunctionId, Level, Spot }
 import ../rules/plan { Plan, Refusal }
 import ./project
 
-pub table Tab | label: Str {
-  corridors   | "Corridors"
-  signs       | "Signs"
-  trails      | "Trails"
-  drawings    | "Drawings"
+pub table Tab  | label: Str {
+  corridors    | "Corridors"
+  destinations | "Destinations"
+  signs        | "Signs"
+  trails       | "Trails"
+  drawings     | "Drawings"
 }
 
 pub var tab = Tab.signs

@@ -12,3 +12,9 @@ pub fn lettering_at(tab: BrowserTab, arrow: Str) -> List<Text> {
 }
 
 pub fn tally(tab: BrowserTab) -> Text { tab.texts(css(".tally")).join("") }
+
+pub fn add_destination(tab: BrowserTab, english: Str, french: Str) {
+  tab.type("English name", english)
+  tab.type("French name", french)
+  tab.click("Add destination")
+}

@@ -1,0 +1,72 @@
+import test_tabs { BrowserTab, css, open_tab }
+import ./page_helpers { add_destination, lettering_at, tally }
+
+with test_tabs
+
+fn open_destinations() -> BrowserTab {
+  tab = open_tab("/")
+  tab.click("Destinations")
+  tab
+}
+
+fn row(tab: BrowserTab, name: Str) -> List<Text> {
+  tab.texts(css("tr:has([aria-label='Edit {name}']) :is(td, th)"))
+}
+
+test "a new destination is listed, and is checked before any sign has it" {
+  tab = open_destinations()
+  tab.click("Junction 5, West Crossing")
+  add_destination(tab, " Gift  Shop", "Boutique")
+  expect row(tab, "Gift Shop") == ["Gift Shop", "Boutique", "West Crossing", "1", "Green Zone"]
+  expect tab.value("English name") == ""
+
+  // Signs for the green zone already lead there from all three entrances.
+  expect tally(tab) == "59 of 66 trails arrive"
+}
+
+test "a destination needs both languages, a junction and names of its own" {
+  tab = open_destinations()
+  add_destination(tab, "Chapel", " ")
+  expect tab.texts(css(".side [role=alert]"))
+    == ["Give its name in French too. Every line has both."]
+  add_destination(tab, "", "Chapelle")
+  expect tab.is_visible("Give its name in English.")
+  add_destination(tab, "Drugstore", "PHARMACIE")
+  expect tab.has_text(css(".toasts"), "Another destination has that name")
+  tab.click("Level 2")
+  add_destination(tab, "Chapel", "Chapelle")
+  expect tab.is_visible("Choose the junction that it's at.")
+  expect tally(tab) == "53 of 60 trails arrive"
+}
+
+test "a destination that's renamed and moved changes on its signs" {
+  tab = open_destinations()
+  tab.click("Edit Cafeteria")
+  tab.type("French name", "Casse-croûte")
+  tab.type("At junction", "4. Dispensary, level 1")
+  tab.click("Save changes")
+  tab.click(css("[data-code=J3-S]"))
+  expect lettering_at(tab, "back") == ["Cafeteria", "Casse-croûte"]
+    and lettering_at(tab, "right") == []
+}
+
+test "a half-filled form waits while another tab is open, and Cancel drops it" {
+  tab = open_destinations()
+  tab.click("Edit Maternity")
+  tab.type("English name", "Birthing Centre")
+  tab.click("Trails")
+  tab.click("Destinations")
+  expect tab.value("English name") == "Birthing Centre"
+  expect tab.value("At junction") == "23"
+  tab.click("Cancel")
+  expect row(tab, "Maternity") == ["Maternity", "Maternité", "Birthing Wing", "3", "Purple Zone"]
+}
+
+test "a destination that's removed leaves the signs and the report" {
+  tab = open_destinations()
+  tab.click("Edit Cafeteria")
+  tab.click("Remove")
+  expect tally(tab) == "51 of 54 trails arrive"
+  tab.click(css("[data-code=J3-S]"))
+  expect tab.count(css(".block")) == 5 and lettering_at(tab, "right") == []
+}
