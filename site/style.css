@@ -14,44 +14,22 @@
   --map-ink: light-dark(#12324a, #dcebf5);
 }
 
-.masthead {
-  display: flex;
-  flex-wrap: wrap;
-  align-items: center;
-  gap: 0.5rem 0.75rem;
-  padding: 0.625rem 1.25rem;
-  background: var(--navy);
-  color: #fff;
-}
-
-.masthead hgroup { flex: 1 1 12rem; min-width: 0; gap: 0 }
-.masthead h1 { margin: 0; font-size: 1.125rem; line-height: 1.25; overflow-wrap: anywhere }
-.masthead hgroup p { margin: 0; color: #bfe0f2; font-size: 0.8125rem }
-
-.logo {
-  display: grid;
-  place-items: center;
-  width: 2.25rem;
-  height: 2.25rem;
-  border-radius: 6px;
-  background: #ffd966;
-  color: var(--navy);
-  font-size: 1.125rem;
-}
-
-.tally {
-  margin: 0;
-  padding: 0.25rem 0.75rem;
-  border-radius: 1rem;
-  background: #14804a;
-  font-size: 0.875rem;
-  font-weight: 600;
-  white-space: nowrap;
-}
-
-.tally.has-gaps { background: #c8102e }
-
 .steps { padding-inline: 1.25rem; background: var(--card) }
+
+.step-number {
+  display: inline-grid;
+  place-items: center;
+  width: 1.25rem;
+  height: 1.25rem;
+  border-radius: 50%;
+  background: var(--muted);
+  font-size: 0.75rem;
+  font-weight: 700;
+}
+
+[aria-selected=true] > .step-number { background: var(--chosen); color: var(--navy) }
+
+main > .alert { margin-block-end: 1rem }
 main { max-width: 110rem; margin-inline: auto; padding: 1rem 1.25rem 3rem }
 main > [role=tabpanel] { padding: 0 }
 
@@ -114,5 +92,5 @@ label.inline select { width: auto }
 
 @media (max-width: 60rem) {
   .workbench { grid-template: "map" "side" "list" / minmax(0, 1fr) }
-  .masthead, .steps, main { padding-inline: 0.75rem }
+  .steps, main { padding-inline: 0.75rem }
 }

@@ -1,8 +1,9 @@
 // A builder for a hospital's direction signs, in English and French.
+import widgets/dialog
+import widgets/shortcuts
 import widgets/tabs
 import widgets/toasts
 import widgets/tooltips
-import ./sentences
 import ./state/project
 import ./state/sketch
 import ./state/walk
@@ -10,10 +11,18 @@ import ./state/workspace { Tab }
 import ./views/corridors_tab { CorridorsTab }
 import ./views/destination_form
 import ./views/destinations_tab { DestinationsTab }
-import ./views/panel_drawing { Pictogram }
+import ./views/masthead { Masthead }
 import ./views/sheets { Sheets }
 import ./views/signs_tab { SignsTab }
 import ./views/trails_tab { TrailsTab }
+
+type Shortcut = undo | redo
+
+const commands: List<shortcuts.Command<Shortcut>> = [
+  shortcuts.Command { id: :undo, label: "Undo", keys: "mod+z" },
+  shortcuts.Command { id: :redo, label: "Redo", keys: "mod+shift+z" },
+  shortcuts.Command { id: :redo, label: "Redo", keys: "mod+y" },
+]
 
 fn open(tab: Tab) {
   sketch.cancel()
@@ -25,17 +34,20 @@ fn open(tab: Tab) {
 }
 
 view Page() {
-  <div class="app" on.keydown.escape={sketch.cancel()}>
-    <header class="masthead dark">
-      <span class="logo"><Pictogram symbol={:ahead_right}/></span>
-      <hgroup>
-        <h1>{project.plan.name}</h1>
-        <p>"Direction Sign Builder"</p>
-      </hgroup>
-      <p class="tally" class.has-gaps={not project.survey.gaps.is_empty()} role="status">
-        {sentences.tally(project.survey)}
-      </p>
-    </header>
+  var listener = shortcuts.Listener()
+
+  <div
+    class="app"
+    on.keydown={
+      if event.key == "Escape" { sketch.cancel() }
+      shortcut = @listener.press(event, commands) else return
+      match shortcut {
+        :undo => project.undo_change()
+        :redo => project.redo_change()
+      }
+    }
+  >
+    <Masthead/>
     <tabs.Tabs
       id="work"
       class="steps"
@@ -44,9 +56,16 @@ view Page() {
       selected={workspace.tab}
       on.select={open(value)}
     >
-      view label(tab) { {tab.label} }
+      view label(tab) {
+        <span class="step-number" aria-hidden="true">"{Int(tab) + 1}"</span>{tab.label}
+      }
     </tabs.Tabs>
     <main>
+      if project.is_unreadable {
+        <p class="alert warning" role="alert">
+          "The plan that this browser had saved couldn't be read, so this is the example."
+        </p>
+      }
       <tabs.Panel id="work">
         match workspace.tab {
           :corridors => <CorridorsTab/>
@@ -57,6 +76,7 @@ view Page() {
         }
       </tabs.Panel>
     </main>
+    <dialog.ConfirmDialog/>
     <toasts.ToastList/>
     <tooltips.Tooltips/>
   </div>

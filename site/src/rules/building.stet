@@ -85,3 +85,24 @@ pub fn stop_for(plan: Plan, id: JunctionId, elevator: Elevator) -> Stop {
   clear = sides.first_where(side => not taken.has(side) and junction.entrance != side)
   Stop { elevator, doors: junction.stop?.doors else clear else :north }
 }
+
+// What a new plan begins with: an entrance, and a corridor in to a lobby.
+pub fn starter_plan() -> Plan {
+  var plan = Plan("New hospital")
+  {
+    door = plan.add_junction(Junction {
+      name: "Main Entrance",
+      level: 1,
+      point: Point { east: 0, north: 0 },
+      entrance: :south,
+    })
+
+    lobby =
+      plan.add_junction(Junction { name: "Lobby", level: 1, point: Point { east: 0, north: 20 } })
+    plan.join(Corridor { from: door, to: lobby })
+  } catch refusal {
+    panic("an empty plan refused its first corridor: {refusal.message}")
+  }
+
+  plan
+}

@@ -14,6 +14,7 @@ pub table Tab  | label: Str {
 }
 
 pub var tab = Tab.signs
+pub var plans_opened = 0
 
 // The example's atrium shows most of what a sign can do.
 var chosen_junction: JunctionId? = JunctionId(3)
@@ -82,4 +83,11 @@ pub fn build(add: fn(edit Plan) -> JunctionId fails Refusal) {
   var added: JunctionId? = none
   project.change(plan => added = add(edit plan))
   if added is some(id) { choose_junction(id) }
+}
+
+// Forgets what was chosen in another plan.
+pub fn start_over(first: Tab) {
+  @plans_opened += 1
+  (@tab, @chosen_junction, @chosen_level) = (first, none, 1)
+  if project.plan.corridors.first() is some(corridor) { choose_junction(corridor.to) }
 }

@@ -41,6 +41,13 @@ pub fn return_to_form() {
 
 pub fn clear() { (@draft, @problem) = (Draft {}, none) }
 
+// In another plan, the same id would be another destination.
+task forget_draft {
+  restart on workspace.plans_opened
+
+  clear()
+}
+
 fn refuse(reason: Str) { @problem = copy reason }
 
 fn save() {

@@ -53,10 +53,12 @@ pub view JunctionMarker(id: JunctionId, junction: Junction) {
   </g>
 }
 
-// It's a bar across the corridor, with a point on the side that's read.
+// It's a bar across the corridor, with a point on the side that's read. The keys reach a sign by
+// way of its junction.
 view SignMarker(spot: Spot) {
   <g
     class="sign"
+    role="presentation"
     class.inert={sketch.is_drawing}
     class.chosen={workspace.tab == :signs and workspace.spot == spot}
     data-code={spot.code()}

@@ -28,7 +28,7 @@ pub view WalkThrough(trail: Trail) {
     <Controls/>
   </header>
   <div class="halves">
-    <Hallway spot={trail.spot_at(walk.position)} step={trail.steps.get(walk.position)}/>
+    <Hallway spot={trail.spot_at(walk.position)} step={copy trail.steps.get(walk.position)}/>
     <div class="stack">
       <ol class="stops">
         for index in 0..=trail.steps.size { <Stop trail={trail} index={index}/> }

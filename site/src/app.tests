@@ -1,0 +1,117 @@
+import test_tabs { BrowserTab, css, open_blank_tab, open_tab }
+import ./views/page_helpers { add_destination, lettering_at, tally }
+
+with test_tabs
+
+fn choose(tab: BrowserTab, item: Str) {
+  tab.click("Plan")
+  tab.click(item)
+}
+
+fn open_file(tab: BrowserTab, contents: [u8]) {
+  tab.add_file("plan.json", "application/json", contents)
+  tab.type(css("input[type=file]"), "plan.json")
+}
+
+test "a hospital is signed from scratch" {
+  tab = open_tab("/")
+  choose(tab, "Start a new plan…")
+  tab.click("Replace")
+  expect tally(tab) == "No trails yet"
+  for heading in ["west", "east"] {
+    tab.click("Edit Lobby")
+    tab.type("Heading", heading)
+    tab.click("Add corridor")
+  }
+
+  tab.click("Destinations")
+  add_destination(tab, "Dialysis", "Dialyse")
+  tab.click("Signs")
+  expect tab.texts(css(".gaps strong")) == ["Dialysis drops out at Lobby, level 1"]
+  tab.click("Add Dialysis to J2-S")
+  expect lettering_at(tab, "right") == ["Dialysis", "Dialyse"]
+    and tally(tab) == "2 of 2 trails arrive"
+}
+
+test "a plan with nothing in it isn't called a success, and can be built up again" {
+  tab = open_tab("/")
+  open_file(tab, `{"name":"Bare"}`)
+  tab.click("Replace")
+  expect tab.has_text(css(".gaps"), "There are no trails to follow yet")
+  for step in ["Trails", "Drawings", "Destinations", "Corridors", "New junction", "New junction"] {
+    tab.click(step)
+  }
+
+  expect tab.texts(css(".junction")) == ["1", "2"]
+}
+
+test "a change is undone and redone as one step, by the buttons or the keys" {
+  tab = open_tab("/")
+  expect tab.is_disabled("Undo")
+  tab.click("Add every missing line")
+  tab.click("Undo")
+  expect tally(tab) == "53 of 60 trails arrive" and tab.is_disabled("Undo")
+  tab.press("ctrl+shift+z")
+  expect tally(tab) == "60 of 60 trails arrive"
+  tab.press("ctrl+z")
+  tab.reload()
+  expect tally(tab) == "53 of 60 trails arrive"
+}
+
+test "two tabs add to each other's work, and neither can undo the other's" {
+  (first, second) = (open_tab("/"), open_tab("/"))
+  first.click("Add Pharmacy to J3-E")
+  second.click("Add Cafeteria to J12-W")
+  expect tally(first) == "59 of 60 trails arrive" and tally(second) == tally(first)
+  expect first.is_disabled("Undo") and not second.is_disabled("Undo")
+}
+
+test "a plan that's saved to a file opens in another browser" {
+  tab = open_tab("/")
+  tab.click("Add Pharmacy to J3-E")
+  choose(tab, "Save to a file")
+  other = open_tab("/", browser: "laptop")
+  open_file(other, tab.downloads()[0].body)
+  other.click("Replace")
+  expect tally(other) == "55 of 60 trails arrive"
+}
+
+test "a plan isn't replaced by a damaged file, or without a yes" {
+  tab = open_tab("/")
+  open_file(tab, `{"name":"Bad","corridors":[{"from":1,"to":2}]}`)
+  expect tab.has_text(css(".toasts"), "That file isn't a sign plan")
+  choose(tab, "Start a new plan…")
+  tab.click("Cancel")
+  expect tally(tab) == "53 of 60 trails arrive" and tab.is_disabled("Undo")
+}
+
+test "a saved plan that can't be read is reported" {
+  tab = open_tab("/")
+  tab.store(:local, "plan", "[oops")
+  tab.reload()
+  expect tab.has_text(css("main > .alert"), "couldn't be read")
+}
+
+test "French goes first on every line, and a zone takes its new names" {
+  tab = open_tab("/")
+  choose(tab, "Hospital settings…")
+  tab.click("French above English")
+  tab.type("Blue Zone in English", "Laurier Pavilion")
+  tab.type("Blue Zone in French", "")
+  tab.click("Save")
+  expect tab.is_visible("Give each zone a name in both languages.")
+  tab.type("Blue Zone in French", "Pavillon Laurier")
+  tab.click("Save")
+  expect lettering_at(tab, "ahead") == ["Pavillon Laurier", "Laurier Pavilion"]
+  expect lettering_at(tab, "right") == ["Cafétéria", "Cafeteria"]
+}
+
+test "a destination that was being changed is forgotten when another plan opens" {
+  tab = open_tab("/")
+  tab.click("Destinations")
+  tab.click("Edit Maternity")
+  choose(tab, "Open the example…")
+  tab.click("Replace")
+  tab.click("Destinations")
+  expect tab.value("English name") == "" and tab.is_visible("New destination")
+}

@@ -1,0 +1,81 @@
+// The dialog for the hospital's name, the order of its languages and the names of its zones.
+import widgets/dialog
+import ../artwork/symbols { zone_ink, zone_symbol }
+import ../rules/parts { Wording, Zone, max_name_length, name_from }
+import ../state/project
+import ./panel_drawing { Pictogram }
+
+data ZoneDraft { zone: Zone, english: Text, french: Text }
+
+fn draft_of(zone: Zone) -> ZoneDraft {
+  wording = project.plan.zone_wording(zone)
+  ZoneDraft { zone, english: wording.english, french: wording.french }
+}
+
+// Returns none if a zone lacks either language.
+fn wordings_of(drafts: [ZoneDraft]) -> Map<Zone, Wording>? {
+  var wordings = Map<Zone, Wording>()
+  for draft in drafts {
+    wordings[draft.zone] = Wording {
+      english: try name_from(draft.english),
+      french: try name_from(draft.french),
+    }
+  }
+
+  wordings
+}
+
+pub view Settings(on.close) {
+  var name: Text = project.plan.name
+  var is_french_first = project.plan.is_french_first
+  var zones = Zone.all.map(draft_of)
+  var problem: Text? = none
+
+  fn refuse(reason: Str) { @problem = copy reason }
+
+  fn save() {
+    hospital = name_from(@name) else return refuse("Give the hospital a name.")
+    wordings = wordings_of(@zones) else return refuse("Give each zone a name in both languages.")
+    project.change(plan => {
+      plan.name = copy hospital
+      plan.is_french_first = @is_french_first
+      plan.zone_wordings = copy wordings
+    })
+
+    on.close()
+  }
+
+  <dialog.AlertDialog aria-label="Hospital settings" on.close={on.close()}>
+    <form on.submit={save()}>
+      <h2>"Hospital settings"</h2>
+      <label>"Hospital name" <input maxlength={max_name_length} value={edit @name}/></label>
+      <label>
+        <input type="checkbox" role="switch" checked={edit @is_french_first}/>"French above English"
+      </label>
+      <fieldset class="zones">
+        <legend>"Zone names, in English and French"</legend>
+        for i, draft in @zones key i {
+          <span class="swatch" style.background-color={zone_ink(draft.zone).colour}>
+            <Pictogram symbol={zone_symbol(draft.zone)}/>
+          </span>
+          <input
+            aria-label="{draft.zone.english} in English"
+            maxlength={max_name_length}
+            value={edit @zones[i].english}
+          />
+          <input
+            aria-label="{draft.zone.english} in French"
+            lang="fr-CA"
+            maxlength={max_name_length}
+            value={edit @zones[i].french}
+          />
+        }
+      </fieldset>
+      if @problem is some(reason) { <p class="alert danger" role="alert">{reason}</p> }
+      <footer>
+        <button type="button" on.click={on.close()}>"Cancel"</button>
+        <button class="primary">"Save"</button>
+      </footer>
+    </form>
+  </dialog.AlertDialog>
+}
