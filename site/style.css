@@ -94,3 +94,8 @@ label.inline select { width: auto }
   .workbench { grid-template: "map" "side" "list" / minmax(0, 1fr) }
   .steps, main { padding-inline: 0.75rem }
 }
+
+@media print {
+  .steps, .screen-only { display: none !important }
+  main { padding: 0 }
+}

@@ -11,8 +11,8 @@ import ./state/workspace { Tab }
 import ./views/corridors_tab { CorridorsTab }
 import ./views/destination_form
 import ./views/destinations_tab { DestinationsTab }
+import ./views/drawings_tab { DrawingsTab }
 import ./views/masthead { Masthead }
-import ./views/sheets { Sheets }
 import ./views/signs_tab { SignsTab }
 import ./views/trails_tab { TrailsTab }
 
@@ -72,7 +72,7 @@ view Page() {
           :destinations => <DestinationsTab/>
           :signs => <SignsTab/>
           :trails => <TrailsTab/>
-          :drawings => <Sheets/>
+          :drawings => <DrawingsTab/>
         }
       </tabs.Panel>
     </main>

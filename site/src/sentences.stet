@@ -123,3 +123,21 @@ pub fn step_label(step: Step) -> Text {
   line = step.line else return "Takes the only way on{means}"
   "Follows “{line.wording.english}”: {line.pointer.arrow()?.label else "here"}{means}"
 }
+
+// What someone should know before they order this panel.
+pub fn warnings_for(plan: Plan, survey: Survey, panel: Panel) -> List<Text> {
+  var warnings = List<Text>()
+  if not survey.approaches.has(panel.spot) { warnings.push("Nobody comes toward this sign.") }
+  if panel.groups.is_empty() { warnings.push("This panel is blank.") }
+  for block in panel.left_off {
+    warnings.push("{block_label(plan, block)} is left off, since there's no route.")
+  }
+
+  for id, destination in plan.destinations {
+    if survey.gaps.any((gap, _) => gap.at == panel.spot and gap.destination == id) {
+      warnings.push("{destination.wording.english} drops out here.")
+    }
+  }
+
+  warnings
+}

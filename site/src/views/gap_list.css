@@ -10,6 +10,7 @@ li {
   border: 1px solid var(--border);
   border-radius: var(--radius);
   background: var(--card);
+  break-inside: avoid;
 }
 
 .code { min-width: 3.25rem; color: var(--lost); font-weight: 700; white-space: nowrap }
@@ -17,3 +18,4 @@ li {
 .words span { font-size: 0.875rem }
 .words small { color: var(--muted-foreground) }
 .buttons { display: flex; gap: 0.375rem; margin-inline-start: auto }
+h2, p { margin: 0 }

@@ -24,7 +24,7 @@ pub view GapList() {
     <header class="title-row">
       <h2>"Where trails break"</h2>
       if @gaps.any(gap => gap.remedy is :add(_, _)) {
-        <button class="primary" on.click={add_missing_lines()}>
+        <button class="primary screen-only" on.click={add_missing_lines()}>
           <Icon name={icons.wand_sparkles}/>"Add every missing line"
         </button>
       }
@@ -53,7 +53,7 @@ view GapRow(gap: Gap, visits: List<Visit>) {
       <span>{sentences.gap_reason(gap)}</span>
       <small>{sentences.who_is_lost(project.plan, visits)}</small>
     </div>
-    <div class="buttons">
+    <div class="buttons screen-only">
       if visits.first() is some(visit) {
         <button
           class="small ghost"

@@ -12,7 +12,7 @@ import ./hallway { Hallway }
 pub view SignsTab() {
   <div class="workbench">
     <FloorMap hint="Choose a junction or one of its signs. Red marks where a trail breaks."></FloorMap>
-    <section class="side" aria-label="Sign" tabindex="-1">
+    <section id="side" class="side" aria-label="Sign" tabindex="-1">
       if workspace.spot is some(spot) {
         <SideChooser spot={spot}/>
         <SignEditor spot={spot} key={spot}/>

@@ -41,3 +41,17 @@
 .dimension::before, .dimension::after { content: ""; flex: 1; border-block-start: 1px solid }
 .across { grid-area: across }
 .down { grid-area: down; writing-mode: vertical-rl }
+
+.drawings { display: grid; grid-template-columns: minmax(0, 1fr); gap: 1.25rem }
+h2, hgroup p { margin: 0; overflow-wrap: anywhere }
+.warning-note { margin: 0; color: var(--lost); font-size: 0.875rem }
+.sheet > footer { --gap: 0.25rem; justify-content: end; margin-block-start: auto }
+
+@media print {
+  .drawings, .sheets { display: block }
+  .drawings > header { margin-block-end: 5mm }
+
+  /* Inline blocks go on to the next page whole, where a grid's rows can be cut in two. */
+  .sheet { display: inline-flex; width: 48%; margin: 0 2% 4mm 0; vertical-align: top; break-inside: avoid }
+  .sheets { break-after: page }
+}
