@@ -84,13 +84,24 @@ main > [role=tabpanel] { padding: 0 }
 
 button.pen[aria-pressed=true] { background: var(--chosen); color: var(--navy) }
 
+.segmented { flex-wrap: wrap }
 label.inline { display: flex; align-items: center; gap: 0.5rem; white-space: nowrap }
 label.inline select { width: auto }
 
 .panel-drawing { display: block; width: 100%; print-color-adjust: exact }
 .pictogram { width: 1.15em; height: 1.15em; flex: none; vertical-align: -0.2em }
 
-@media (max-width: 60rem) {
+@media (width > 60rem) {
+  .workbench > .side { position: sticky; inset-block-start: 1rem }
+}
+
+@media (width <= 30rem) {
+  .steps { justify-content: space-between; gap: 0.25rem; font-size: 0.875rem }
+  .steps [role=tab] { font-size: inherit }
+  .step-number { display: none }
+}
+
+@media (width <= 60rem) {
   .workbench { grid-template: "map" "side" "list" / minmax(0, 1fr) }
   .steps, main { padding-inline: 0.75rem }
 }

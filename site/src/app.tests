@@ -115,3 +115,34 @@ test "a destination that was being changed is forgotten when another plan opens"
   tab.click("Destinations")
   expect tab.value("English name") == "" and tab.is_visible("New destination")
 }
+
+test "every tab fits a phone" {
+  tab = open_tab("/")
+  tab.resize(360, 740)
+  tab.click(each("Corridors", "Destinations", "Signs", "Trails", "Drawings"))
+  expect not tab.overflows_horizontally(css("html"))
+    and not tab.overflows_horizontally(css(".steps"))
+}
+
+test "the help opens and closes" {
+  tab = open_tab("/")
+  tab.click("How it works")
+  expect tab.is_visible("reads only the sign that faces them")
+  tab.click("Got it")
+  expect not tab.is_visible("reads only the sign that faces them")
+}
+
+test "the planner is told when a change can't be saved" {
+  tab = open_tab("/")
+  tab.set_storage_full(true)
+  tab.click("Add Pharmacy to J3-E")
+  expect tab.screen().contains("couldn't")
+  expect tally(tab) == "55 of 60 trails arrive"
+}
+
+test "no run of clicks and typing breaks the page" {
+  set_time_limit(120s)
+  tab = open_tab("/")
+  tab.click(each("Corridors", "Destinations", "Signs", "Trails"))
+  tab.run_random_steps(40)
+}

@@ -1,6 +1,7 @@
 // The message schedule, which is a spreadsheet with a row for each line of each sign.
 import csv
 import ./rules/panels { Panel, wording_of }
+import ./rules/parts { Spot, Wording }
 import ./rules/plan { Plan }
 import ./sentences { pointer_label }
 
@@ -8,21 +9,30 @@ pub fn schedule_csv(plan: Plan, panels: [Panel]) -> Text {
   var sheet = csv.Writer.for_people(',')
   sheet.write_row(["Sign", "Junction", "Level", "Faces", "Arrow", "English", "French", "Route"])
   for panel in panels {
-    junction = plan.junctions[panel.spot.junction]
-    sign: List<Text> = [panel.spot.code(), junction.name, "{junction.level}", panel.spot.side.label]
     for line in panel.lines() {
       route = if line.has_stairs { "stairs" } else { "step-free" }
-      sheet.write_row(
-        sign + [pointer_label(line.pointer), line.wording.english, line.wording.french, route]
-      )
+      sheet.write_row(row(plan, panel.spot, pointer_label(line.pointer), line.wording, route))
     }
 
     for block in panel.left_off {
-      wording = wording_of(plan, block.subject)
-      sheet.write_row(sign + ["left off", wording.english, wording.french, "none"])
+      sheet.write_row(row(plan, panel.spot, "left off", wording_of(plan, block.subject), "none"))
     }
   }
 
   // Without this mark, Excel would garble the accents.
   "\u{feff}{sheet.take_text()}"
+}
+
+fn row(plan: Plan, spot: Spot, arrow: Str, wording: Wording, route: Str) -> List<Text> {
+  junction = plan.junctions[spot.junction]
+  [
+    spot.code(),
+    junction.name,
+    "{junction.level}",
+    spot.side.label,
+    arrow,
+    wording.english,
+    wording.french,
+    route,
+  ]
 }

@@ -140,7 +140,7 @@ view BlockPicker(spot: Spot) {
 
   <Combobox
     aria-label="Add a block"
-    placeholder="Add a destination, zone or elevator…"
+    placeholder="Add a place, zone or elevator"
     mode={:auto_highlight}
     text={@typed}
     options={@offered}

@@ -54,7 +54,8 @@ view Sheet(panel: Panel) {
       <h3>{@code}</h3>
       <p>{sentences.whereabouts(project.plan, panel.spot)}</p>
     </header>
-    <div class="dimensioned">
+    // A tall panel is drawn narrower, so that it fits on one page.
+    <div class="dimensioned" style.max-width="{190 * @drawing.width / @drawing.height}mm">
       <span class="dimension across">"{@drawing.width} mm"</span>
       <PanelDrawing drawing={@drawing} label={sentences.panel_label(panel)}/>
       <span class="dimension down">"{@drawing.height} mm"</span>

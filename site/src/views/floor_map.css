@@ -16,7 +16,6 @@ header {
 }
 
 header p { flex: 1 1 14rem; margin: 0; color: var(--muted-foreground); font-size: 0.8125rem }
-.segmented { flex-wrap: wrap }
 
 svg { display: block; width: 100%; font-size: 16px; user-select: none }
 text { text-anchor: middle }

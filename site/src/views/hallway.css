@@ -6,7 +6,11 @@
 }
 
 /* The panel hangs from the ceiling by two rods. */
-.hanging { position: relative; margin: 1.25rem 1rem 0.5rem; box-shadow: 0 8px 18px #0a213340 }
+.hanging {
+  position: relative;
+  margin: 1.25rem 1rem 0.5rem;
+  box-shadow: 0 0 0 1px light-dark(transparent, var(--map-wall)), 0 8px 18px #0a213340;
+}
 
 .hanging::before {
   content: "";

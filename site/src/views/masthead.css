@@ -37,8 +37,9 @@ hgroup p { margin: 0; color: #bfe0f2; font-size: 0.8125rem }
 
 .tally.is-empty { background: #4a677d }
 .tools { display: flex; gap: 0.125rem; margin-inline-start: auto; background: none }
+.tools > :global(button) { color: #fff }
 
-@media (max-width: 60rem) {
+@media (width <= 60rem) {
   .masthead { padding-inline: 0.75rem }
 }
 

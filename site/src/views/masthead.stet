@@ -5,17 +5,24 @@ import widgets/menus
 import ../sentences
 import ../state/files
 import ../state/project
+import ./help { Help }
 import ./panel_drawing { Pictogram }
 import ./settings { Settings }
 
 pub view Masthead() {
   var shows_settings = false
+  var shows_help = false
 
   <header class="masthead">
     <span class="logo"><Pictogram symbol={:ahead_right}/></span>
     <hgroup>
       <h1>{project.plan.name}</h1>
-      <p>"Direction Sign Builder"</p>
+      <p>
+        "Direction Sign Builder"
+        <span class="wide-only">
+          ": you choose the words, and it works out the arrows and walks every trail"
+        </span>
+      </p>
     </hgroup>
     <p
       class="tally"
@@ -54,6 +61,14 @@ pub view Masthead() {
       >
         <Icon name={icons.folder_open}/>
       </uploads.FileButton>
+      <button
+        class="ghost icon"
+        aria-label="How it works"
+        data-tip="How it works"
+        on.click={@shows_help = true}
+      >
+        <Icon name={icons.circle_question_mark}/>
+      </button>
       <menus.Menu class="ghost">
         view label() { "Plan" <Icon name={icons.chevron_down}/> }
         <menus.MenuItem on.click={@shows_settings = true}>"Hospital settings…"</menus.MenuItem>
@@ -63,5 +78,6 @@ pub view Masthead() {
       </menus.Menu>
     </div>
   </header>
+  if @shows_help { <Help on.close={@shows_help = false}/> }
   if @shows_settings { <Settings on.close={@shows_settings = false}/> }
 }

@@ -34,19 +34,22 @@ view SideChooser(spot: Spot) {
       <h2>{@junction.name}</h2>
       <p>"Junction {Int(spot.junction)}, level {@junction.level}"</p>
     </hgroup>
-    <div class="segmented" role="group" aria-label="Sign facing">
-      for side in workspace.sides_of(spot.junction) {
-        other = Spot { ..spot, side }
-        <button
-          aria-label="Facing {side.label}"
-          data-tip="Read by people coming from the {side.label}"
-          aria-pressed={side == spot.side}
-          on.click={workspace.choose_spot(other)}
-        >
-          <Icon name={if project.plan.signs.has(other) { icons.signpost } else { icons.plus }}/>
-          {side.short}
-        </button>
-      }
+    <div class="row">
+      <small class="muted">"Sign facing"</small>
+      <div class="segmented" role="group" aria-label="Sign facing">
+        for side in workspace.sides_of(spot.junction) {
+          other = Spot { ..spot, side }
+          <button
+            aria-label="Facing {side.label}"
+            data-tip="Read by people coming from the {side.label}"
+            aria-pressed={side == spot.side}
+            on.click={workspace.choose_spot(other)}
+          >
+            <Icon name={if project.plan.signs.has(other) { icons.signpost } else { icons.plus }}/>
+            {side.short}
+          </button>
+        }
+      </div>
     </div>
   </header>
 }
