@@ -70,10 +70,13 @@ pub fn gaps_in(atlas: Atlas, trails: [Trail]) -> Gaps {
 // divert a trail that was already checked, so it goes round until a pass adds nothing.
 pub fn mend_all(edit plan: Plan) {
   atlas = Atlas(plan)
+
+  // Everyone can follow a step-free line, so adding those first keeps the panels short.
+  visits = visits_to(plan).sorted_by(visit => not visit.is_step_free)
   var panels = panels_of(plan, atlas), is_settled = false
   while not is_settled {
     is_settled = true
-    for visit in visits_to(plan) {
+    for visit in visits {
       while gap_in(atlas, follow(plan, atlas, panels, visit))?.remedy is some(:add(spot, block)) {
         if plan.blocks_at(spot).has(block) { panic("a remedy is a block that's missing") }
         plan.add_block(spot, block)

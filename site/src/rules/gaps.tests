@@ -44,13 +44,12 @@ test "a circle is mended where it turns the wrong way" {
   expect circle?.remedy == some(:add(lobby_sign, to_maternity))
 }
 
-test "mending hangs signs only where there's a choice" {
+test "mending hangs signs only where there's a choice, and one trail serves both visitors" {
   var plan = two_storeys()
   mend_all(edit plan)
   expect remedies(plan) == []
   expect plan.signs.into_list() == [
-    (lobby_sign, [to_pharmacy, to_maternity, step_free_to_maternity]),
-    (Spot { junction: landing, side: :south }, [to_maternity]),
+    (lobby_sign, [to_pharmacy, step_free_to_maternity]),
     (Spot { junction: lifts, side: :east }, [step_free_to_maternity]),
     (Spot { junction: landing, side: :west }, [to_maternity]),
   ]

@@ -2,6 +2,7 @@
 import icons { Icon }
 import ../rules/compass { Heading }
 import ../rules/parts { JunctionId, Spot }
+import ../sentences
 import ../state/project
 import ../state/workspace
 import ./block_list { BlockList }
@@ -87,6 +88,10 @@ view Mounting(spot: Spot) {
     <p class="alert warning">
       "Nobody comes in from the {spot.side.label}, so nobody reads this sign. Turn it to face a corridor."
     </p>
+  }
+  if project.survey.panels.get(spot) is some(panel)
+      and sentences.length_warning(panel) is some(warning) {
+    <p class="alert warning">{warning}</p>
   }
   <footer>
     <label class="inline">

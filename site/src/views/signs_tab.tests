@@ -72,3 +72,12 @@ test "half-typed text doesn't follow the planner to another sign" {
   tab.click(css("[data-code=J9-E]"))
   expect tab.value("Add a block") == "" and tab.count(css(".block")) == 1
 }
+
+test "a tenth line brings a warning that the panel is long" {
+  tab = open_tab("/")
+  tab.click(css("[data-code=J12-E]"))
+  add_block(tab, "Maternity")
+  expect tab.count(css(".side .alert")) == 0
+  add_block(tab, "Pediatrics")
+  expect tab.has_text(css(".side .alert"), "10 lines are a lot to read")
+}
