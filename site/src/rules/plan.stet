@@ -26,12 +26,28 @@ pub type Plan {
       if block.subject is :destination(id) { @destinations.has(id) }
     }
   }
+  // No corridor is listed twice, and nor is a block on one sign.
+  // allow(slow-guard): a large hospital has a few hundred corridors.
+  claim every later in 0..@corridors.size {
+    every earlier in 0..later {
+      not @corridors[earlier].joins(@corridors[later].from, @corridors[later].to)
+    }
+  }
+  claim every _, blocks in @signs { has_no_repeats(blocks) }
   // Every corridor runs in some direction, so an arrow can point along it.
   claim every corridor in @corridors {
     @junctions[corridor.from].point != @junctions[corridor.to].point
   }
 
 pub Plan is Json
+
+fn has_no_repeats(blocks: [Block]) -> Bool {
+  for later in 0..blocks.size {
+    if blocks[..later].has(blocks[later]) { return false }
+  }
+
+  true
+}
 
 pub table Refusal  | message: Str {
   gone             | "That's no longer in the plan."
@@ -41,6 +57,7 @@ pub table Refusal  | message: Str {
   already_joined   | "Those two junctions are already joined."
   has_destinations | "Move or remove this junction's destinations first."
   name_taken       | "Another destination has that name, and visitors couldn't tell the two apart."
+  listed_twice     | "That's on the sign already."
   sign_there       | "A sign already faces that way at this junction."
 }
 
@@ -177,6 +194,7 @@ pub fn Plan.block_count(self) -> Int { @signs.values().sum(blocks => blocks.size
 // Hangs a sign with these blocks, in place of any that's there.
 pub fn Plan.put_sign(edit self, spot: Spot, blocks: List<Block>) {
   if not @junctions.has(spot.junction) { fail Refusal.gone }
+  if not has_no_repeats(blocks) { fail Refusal.listed_twice }
   for block in blocks {
     if block.subject is :destination(id) and not @destinations.has(id) { fail Refusal.gone }
   }

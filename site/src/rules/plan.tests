@@ -75,6 +75,8 @@ test "a plan reads back from JSON, unless it's been damaged" {
   for (before, after) in [
     (`"to":2`, `"to":7`),
     (`"north":20`, `"north":0`),
+    (`"corridors":[`, `"corridors":[{"from":2,"to":1},`),
+    (`[{"subject"`, `[{"subject":{"destination":1}},{"subject"`),
     (`"Imagerie"`, `" "`),
     (`"destination":1`, `"destination":2`),
   ] {

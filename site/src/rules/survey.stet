@@ -17,6 +17,8 @@ pub data Survey {
 }
 
 pub fn Survey.new(plan: Plan) -> Survey {
+  claim result.atlas == Atlas(plan) and result.panels == panels_of(plan, result.atlas)
+
   // Every visit either reaches its destination, or is reported at the junction where it stops.
   claim every visit in visits_to(plan) {
     trail = follow(plan, result.atlas, result.panels, visit)

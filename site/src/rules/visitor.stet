@@ -75,6 +75,20 @@ pub fn Visitor.decide(self, at: Spot, here: Junction, exits: [Way], panels: Pane
     }
   }
 
+  // The reason that's given for being lost is true.
+  spec facing = panels.get(at)?.lines() else []
+  claim match result {
+    :go(_) => true
+    :lost(:no_sign) => not panels.has(at)
+    :lost(:not_listed) => panels.has(at) and every line in facing { @rank(line, here) is none }
+    :lost(:only_by_stairs) => @is_step_free
+      and (facing.any(line => line.has_stairs) or exits.any(way => way.means == :stairs))
+    :lost(:unclear_arrow) => any line in facing {
+      @can_follow(line, here) and exits.count(way => @is_shown(way, line, at, here)) != 1
+    }
+    :lost(:circle) => false
+  }
+
   lines = panels.get(at)?.lines() else []
   if @best_line(lines, here) is some(line) {
     [way] = exits.filter(exit => @is_shown(exit, line, at, here)) else return :lost(:unclear_arrow)
