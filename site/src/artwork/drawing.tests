@@ -73,3 +73,12 @@ test "on every panel, each line's two languages are in the band of its arrow" {
     }
   }
 }
+
+test "lines sit beside their own arrow, between their group's dividers" {
+  bands = draw(example_plan(), atrium_sign).bands
+  expect bands[2].rows.map(((_, row)) => (row.y, row.height))
+    == [(239, 118), (363, 118), (487, 118), (611, 118)]
+  expect bands[2].marks.has(:symbol(:left, Area { x: 30, y: 248, width: 100, height: 100 }, :white))
+  expect bands[3].marks[0] == :box(Area { x: 0, y: 746, width: 900, height: 2 }, :divider)
+  expect bands[3].marks.has(:words("Cafétéria", 730, 864, 46, :second_language, true))
+}

@@ -79,3 +79,10 @@ pub table zone_symbol(zone: Zone) -> Symbol {
 
 expect Arrow.all.all(arrow => arrow_symbol(arrow).name == arrow.name)
 expect Zone.all.all(zone => zone_ink(zone).name == zone.name)
+
+// Each arrow's path starts at its tail, and the middle of its square is at 12.
+test "an arrow's tail is on the side that it points away from" {
+  arrow = each(Arrow.all.filter(it => it != :back))
+  tail = arrow_symbol(arrow).path.cut(' ').0.strip_prefix("M")?.to_float() else panic("no tail")
+  expect (tail > 12.0) == arrow.is_leftward() and (tail < 12.0) == arrow.is_rightward()
+}

@@ -106,3 +106,14 @@ test "there's a trail from each entrance to each destination, with stairs and wi
   expect trails.size == 8
   expect trails.filter(trail => trail.trouble is none).map(trail => trail.steps.size) == [0, 0]
 }
+
+test "a visitor ignores an elevator that doesn't stop at their level" {
+  var plan = signed([(lobby, :south, to_elevator)])
+  plan.replace_junction(ward, Junction { ..plan.junctions[ward], level: 3 })
+  expect walk(plan, maternity) == ([lobby], :not_listed)
+}
+
+test "a destination's own name counts for more than its zone" {
+  plan = signed([(lobby, :south, to_blue_zone), (lobby, :south, step_free_to_maternity)])
+  expect walk(plan, maternity) == ([lobby, lifts], :no_sign)
+}

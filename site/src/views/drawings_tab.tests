@@ -54,6 +54,9 @@ test "a panel's SVG file is at full size, with its arrow and its names escaped" 
   expect file.name == "J9-E.svg" and file.text().contains(`width="900mm" height="222mm"`)
   expect file.text().contains(">A&amp;E &lt;24 h&gt;</text>")
     and file.text().contains(">Urgence</text>")
+  expect file.text()
+    .contains(`x="170" y="188" font-size="46" fill="#ffffff" text-anchor="start">Urg`)
+  expect file.text().contains(`transform="translate(30 96) scale(4.16`)
   expect Symbol.all.filter(symbol => file.text().contains(symbol.path)) == [:left]
 }
 

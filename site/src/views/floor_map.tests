@@ -7,6 +7,7 @@ test "the map shows one level's junctions, signs and gaps" {
   expect tab.count(css(".junction")) == 15 and tab.count(css("#map .sign")) == 12
   expect tab.texts(css(".junction.has-gap")) == ["3", "12"]
   expect tab.texts(css(".landing")) == ["Stairs to level 2"]
+  expect tab.attribute(css("[data-code=J9-E]"), "transform") == "rotate(90)"
 
   tab.click("Level 3")
   expect tab.texts(css("#map .label"))

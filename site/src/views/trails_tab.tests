@@ -50,6 +50,7 @@ test "walking a trail moves through its signs, and the map follows it upstairs" 
   wait(1500ms)
   expect current_stop(tab) == ["Triage Hall"]
   expect tab.count(css(".band:has([data-symbol=ahead]) .followed")) == 1
+  expect tab.attribute(css(".exits .taken"), "transform") == "rotate(0)"
   expect tab.count(css(".trail line")) == 3 and tab.attribute(css(".trail .walked"), "x2") == "-300"
 
   wait(20s)
