@@ -70,6 +70,10 @@ view CorridorRow(way: Way, start: Junction) {
   </li>
 }
 
+fn warn_of_length() {
+  toasts.show("Give a length and a level that stay on the plan.", kind: :warning)
+}
+
 view NewCorridor(id: JunctionId, junction: Junction) {
   var chosen_number: Int? = none
   var heading = Heading.north
@@ -96,26 +100,21 @@ view NewCorridor(id: JunctionId, junction: Junction) {
   // A change of level is taken to be stairs, since a ramp that isn't there would strand someone.
   live has_stairs = @chosen_stairs else (@end_level != junction.level)
 
-  fn add() {
-    (to, with_stairs) = (@target, @has_stairs)
-    if to is some(other) {
-      if project.change(plan => plan.join(Corridor {
-        from: id,
-        to: other,
-        has_stairs: with_stairs,
-      })) {
-        (@chosen_number, @chosen_stairs) = (none, none)
-      }
-    } else if @length is some(metres)
-        and junction.point.toward(@heading, metres) is some(point)
-        and Level.of(@end_level) is some(level) {
-      workspace.build(plan => building.extend(edit plan, id, level, point, with_stairs))
-    } else {
-      toasts.show("Give a length and a level that stay on the plan.", kind: :warning)
+  fn join(other: JunctionId) {
+    corridor = Corridor { from: id, to: other, has_stairs: @has_stairs }
+    if project.change(plan => plan.join(corridor)) {
+      (@chosen_number, @chosen_stairs) = (none, none)
     }
   }
 
-  <form class="fields" on.submit={add()}>
+  fn extend() {
+    metres = @length else return warn_of_length()
+    point = junction.point.toward(@heading, metres) else return warn_of_length()
+    level = Level.of(@end_level) else return warn_of_length()
+    workspace.build(plan => building.extend(edit plan, id, level, point, @has_stairs))
+  }
+
+  <form class="fields" on.submit={if @target is some(other) { join(other) } else { extend() }}>
     <label class="whole">
       "Add a corridor to"
       <select value={@target.map(it => Int(it))} on.change={@chosen_number = value}>

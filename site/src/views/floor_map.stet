@@ -12,7 +12,16 @@ import ./map_layout { frame_of, position_of }
 
 // `children` are drawn over the corridors and under the junctions.
 pub view FloorMap(hint: Str, children: view(), tools: view()) {
-  live frame = frame_of(project.plan)
+  var frame = frame_of(project.plan)
+
+  live fitted_frame = frame_of(project.plan)
+
+  // While corridors are being drawn, the map stays still under the pen for as long as they fit.
+  task refit {
+    restart on @fitted_frame, sketch.is_drawing
+
+    if not (sketch.is_drawing and @frame.holds(project.plan)) { @frame = @fitted_frame }
+  }
 
   fn point_under(pointer: PointerEvent) -> Point? {
     @frame.point_at(pointer.x / pointer.width, pointer.y / pointer.height)

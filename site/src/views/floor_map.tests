@@ -116,3 +116,13 @@ test "a junction that's drawn on a corridor splits it, and visitors carry on thr
   expect tab.texts(css(".far-end")) == ["East Crossing 20 m", "Atrium 15 m"]
   expect tab.texts(css(".tally")) == ["53 of 60 trails arrive"]
 }
+
+test "the map stays still under the pen, until a junction nears its edge" {
+  tab = open_corridors()
+  frame = tab.attribute(css("#map"), "viewBox")
+  tab.click("Draw corridors")
+  click_at(tab, 70.0, 10.0)
+  expect tab.attribute(css("#map"), "viewBox") == frame
+  click_at(tab, 80.0, 10.0)
+  expect tab.attribute(css("#map"), "viewBox") != frame and tab.count(css(".junction")) == 17
+}

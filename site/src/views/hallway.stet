@@ -24,7 +24,7 @@ pub view Hallway(spot: Spot, step: Step? = none) {
         />
       </div>
     } else {
-      <p class="bare">"No sign faces this way"</p>
+      <div class="bare">"No sign faces this way"</div>
     }
     <Exits spot={spot} taken={step?.way.from.side}/>
     <figcaption>"As seen walking {spot.side.opposite().label}"</figcaption>

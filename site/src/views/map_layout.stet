@@ -34,6 +34,15 @@ pub fn frame_of(plan: Plan) -> Frame {
   Frame { left: (left + right - width) / 2, top: (top + bottom - height) / 2, width, height }
 }
 
+// Whether every junction is inside the frame, and clear of its edges.
+pub fn Frame.holds(self, plan: Plan) -> Bool {
+  clearance = padding / 2
+  plan.junctions.all((_, it) => {
+    (x, y) = (it.point.east * units_per_metre - @left, -it.point.north * units_per_metre - @top)
+    clearance <= x <= @width - clearance and clearance <= y <= @height - clearance
+  })
+}
+
 // The grid point that's nearest to a place given in shares of the frame's width and height, or none
 // if that's outside the frame.
 pub fn Frame.point_at(self, across: F64, down: F64) -> Point? {

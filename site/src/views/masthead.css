@@ -40,7 +40,9 @@ hgroup p { margin: 0; color: #bfe0f2; font-size: 0.8125rem }
 .tools > :global(button) { color: #fff }
 
 @media (width <= 60rem) {
-  .masthead { padding-inline: 0.75rem }
+  .masthead { column-gap: 0.5rem; padding-inline: 0.75rem }
+  .tally { padding-inline: 0.5rem; font-size: 0.75rem }
+  .tools { gap: 0 }
 }
 
 @media print {
