@@ -65,11 +65,7 @@ view BlockRow(spot: Spot, block: Block) {
         <Pictogram symbol={:wheelchair}/>
       </button>
     }
-    <button
-      class="ghost icon small"
-      aria-label="Remove {@name}"
-      on.click={if event.click_count < 2 { replace_with([]) }}
-    >
+    <button class="ghost icon small" aria-label="Remove {@name}" on.click={replace_with([])}>
       <Icon name={icons.x}/>
     </button>
   </div>

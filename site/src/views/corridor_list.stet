@@ -59,11 +59,7 @@ view CorridorRow(way: Way, start: Junction) {
     <button
       class="ghost icon small"
       aria-label="Remove the corridor to {@end.name}"
-      on.click={
-        if event.click_count < 2 {
-          project.change(plan => plan.unjoin(way.from.junction, way.to.junction))
-        }
-      }
+      on.click={project.change(plan => plan.unjoin(way.from.junction, way.to.junction))}
     >
       <Icon name={icons.x}/>
     </button>
