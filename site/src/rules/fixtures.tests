@@ -1,6 +1,8 @@
 // Small hospitals for the rules' tests.
-import ./compass { Point }
-import ./parts { Block, Corridor, Destination, DestinationId, Junction, JunctionId, Stop, Wording }
+import ./compass { Heading, Point }
+import ./parts {
+  Block, Corridor, Destination, DestinationId, Junction, JunctionId, Spot, Stop, Wording,
+}
 import ./plan { Plan }
 
 pub const door = JunctionId(1)
@@ -68,3 +70,24 @@ pub const to_maternity = Block { subject: :destination(maternity) }
 pub const step_free_to_maternity = Block { subject: :destination(maternity), is_step_free: true }
 pub const to_blue_zone = Block { subject: :zone(:blue) }
 pub const to_elevator = Block { subject: :elevator(:a) }
+
+// Eight corridors leave J1, each for a ward that's named by its bearing, as "Ward 90" is to the
+// east. The sign on each side of J1 lists them all.
+pub fn crossroads() -> Plan {
+  var plan = Plan("Crossroads")
+  middle = plan.add_junction(at(0, 0, 1))
+  for index, (east, north) in [
+    (0, 9), (9, 9), (9, 0), (9, -9), (0, -9), (-9, -9), (-9, 0), (-9, 9),
+  ] {
+    junction = plan.add_junction(at(east, north, 1))
+    plan.join(Corridor { from: middle, to: junction })
+    id = plan.next_destination_id()
+    wording = Wording { english: "Ward {index * 45}", french: "Unité {index * 45}" }
+    plan.put_destination(id, Destination { wording, junction })
+    for side in Heading.all {
+      plan.add_block(Spot { junction: middle, side }, Block { subject: :destination(id) })
+    }
+  }
+
+  plan
+}

@@ -1,6 +1,9 @@
 import csv
-import test_tabs { css, open_tab }
+import json
+import test_tabs { BrowserTab, css, open_tab }
+import ../artwork/strokes { pointing }
 import ../artwork/symbols { Symbol }
+import ../rules/fixtures { crossroads }
 
 with test_tabs
 
@@ -15,6 +18,58 @@ test "each sign has a dimensioned drawing, with both languages under each arrow"
     == ["Pharmacy", "Pharmacie"]
   expect tab.texts(css("#sheet-2-north .band:has([data-symbol=left]) text"))
     == ["Pharmacy", "Pharmacie"]
+}
+
+fn open_crossroads() -> BrowserTab {
+  tab = open_tab("/")
+  tab.store(:local, "plan", json.encode(crossroads()))
+  tab.click("Drawings")
+  tab
+}
+
+// The names that belong beside an arrow, for a reader who is looking along a bearing.
+fn names_for(arrow_path: Str, looking: Int) -> List<Text> {
+  bearing = (looking + pointing(arrow_path)) % 360
+  ["Ward {bearing}", "Unité {bearing}"]
+}
+
+// The shape is only moved and enlarged, and is never turned or flipped.
+fn keeps_shape(transform: Str) -> Bool {
+  transform.words().list() is [move, _, scale]
+    and move.starts_with("translate(")
+    and scale.starts_with("scale(4.16")
+}
+
+test "each drawn arrow points at its corridor, as the reader of that sign stands" {
+  tab = open_crossroads()
+  for (side, looking) in [("south", 0), ("west", 90), ("north_east", 225)] {
+    expect tab.count(css("#sheet-1-{side} .band")) == 1 + 8
+    for position in 2..=9 {
+      band = "#sheet-1-{side} .band:nth-of-type({position})"
+      path = tab.attribute(css("{band} path"), "d") else panic("a group has an arrow")
+      expect tab.texts(css("{band} text")) == names_for(path, looking)
+      expect keeps_shape(tab.attribute(css("{band} g"), "transform") else "")
+      expect tab.attribute(css("{band} path"), "transform") is none
+    }
+  }
+}
+
+fn between(text: Str, start: Str, end: Str) -> Str {
+  (text.cut_text(start).1 else panic("there's no {start}")).cut_text(end).0
+}
+
+test "so does each arrow in the sign maker's file" {
+  (code, looking) = each(("J1-S", 0), ("J1-NE", 225))
+  tab = open_crossroads()
+  tab.click("Download {code}")
+  file = tab.downloads()[0].text()
+  groups = file.split_text("<path").list()[1..]
+  expect groups.size == 8
+  for group in groups {
+    names = group.split_text("<text").list()[1..].map(text => copy between(text, ">", "<"))
+    expect names == names_for(between(group, ` d="`, `"`), looking)
+    expect keeps_shape(between(group, `transform="`, `"`))
+  }
 }
 
 test "a drawing warns of trails that break at it, and of blocks that it leaves off" {
