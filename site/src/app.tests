@@ -85,6 +85,14 @@ test "a plan isn't replaced by a damaged file, or without a yes" {
   expect tally(tab) == "53 of 60 trails arrive" and tab.is_disabled("Undo")
 }
 
+test "a file that misspells has_stairs is refused, and the planner is told where" {
+  tab = open_tab("/")
+  choose(tab, "Save to a file")
+  open_file(tab, tab.downloads()[0].text().replace(`"has_stairs": true`, `"has_stair": true`))
+  expect tab.has_text(css(".toasts"), "has_stair isn't allowed here. Did you mean has_stairs?")
+  expect tab.count(css("dialog")) == 0 and tab.is_disabled("Undo")
+}
+
 test "a saved plan that can't be read is reported" {
   tab = open_tab("/")
   tab.store(:local, "plan", "[oops")

@@ -1,11 +1,11 @@
 // Starting a plan, opening one from a file and saving one to a file.
 import browser
-import json
 import widgets/dialog
 import widgets/toasts
 import ../rules/building { starter_plan }
 import ../rules/example { example_plan }
 import ../rules/plan { Plan }
+import ../rules/plan_file
 import ./project
 import ./workspace { Tab }
 
@@ -34,7 +34,7 @@ pub action open_file(file: File) {
   queue if running
 
   text = await Files.read_text(file) else ""
-  opened = json.decode<Plan>(text) catch problem {
+  opened = plan_file.read(text) catch problem {
     return toasts.show(
       "That file isn't a sign plan, or it's damaged: {problem}",
       kind: :error,
@@ -46,5 +46,5 @@ pub action open_file(file: File) {
 }
 
 pub fn save_file() {
-  Files.download(File([json.pretty(json.encode(project.plan))], "{project.plan.name}.json"))
+  Files.download(File([plan_file.write(project.plan)], "{project.plan.name}.json"))
 }

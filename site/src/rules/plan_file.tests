@@ -1,0 +1,37 @@
+import ./example { example_plan }
+import ./parts { Wording }
+
+// The example, with something in each field that it leaves alone.
+fn full_plan() -> Plan {
+  var plan = example_plan()
+  plan.is_french_first = true
+  plan.zone_wordings[:blue] = Wording { english: "Laurier “A”", french: "Pavillon Laurier" }
+  plan
+}
+
+test "a plan reads back from its file, in the same order" {
+  opened = read(write(full_plan()))
+  expect opened == full_plan() and write(opened) == write(full_plan())
+}
+
+test "a file is refused if any one of its fields is misspelt" {
+  text = write(full_plan())
+  fields = Set.of(text.lines().filter_map(line => {
+    (field, value) = line.trim().cut(':')
+    if value is none { none } else { copy field }
+  }))
+
+  expect fields.has(`"has_stairs"`) and fields.has(`"is_step_free"`) and fields.has(`"entrance"`)
+  for field in fields {
+    (before, some(after)) = text.cut_text("{field}:") else panic("it came from this text")
+    expect read("{before}{field[..field.size - 1]}x\":{after}") fails json.Error { .. }
+  }
+}
+
+test "a file is refused if it's unclear whether a corridor has stairs" {
+  (text, stairs) = (write(full_plan()), `"has_stairs": true`)
+  unclear =
+    each(`"has_stairs": null`, `"has_stairs": "yes"`, `"has_stairs": true, "has_stairs": false`)
+  expect text.contains(stairs)
+  expect read(text.replace(stairs, unclear)) fails json.Error { .. }
+}
