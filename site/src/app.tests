@@ -93,6 +93,20 @@ test "a file that misspells has_stairs is refused, and the planner is told where
   expect tab.count(css("dialog")) == 0 and tab.is_disabled("Undo")
 }
 
+test "two destinations with one name aren't opened from a file, but aren't lost from the browser" {
+  tab = open_tab("/")
+  choose(tab, "Save to a file")
+  twins = tab.downloads()[0].text().replace("Cafétéria", "Pharmacie")
+  open_file(tab, twins)
+  expect tab.has_text(css(".toasts"), "Pharmacy / Pharmacie shares a name with another destination")
+  expect tab.count(css("dialog")) == 0 and tab.is_disabled("Undo")
+
+  // An earlier version of the page would have opened that file, and saved it.
+  tab.store(:local, "plan", twins)
+  tab.reload()
+  expect lettering_at(tab, "right") == ["Cafeteria", "Pharmacie"]
+}
+
 test "a saved plan that can't be read is reported" {
   tab = open_tab("/")
   tab.store(:local, "plan", "[oops")

@@ -22,9 +22,13 @@ pub fn name_from(typed: Str) -> Name? { Name.of(unicode.trim(typed).words().list
 pub data Wording is Json { english: Name, french: Name }
 
 pub fn Wording.shares_a_name(self, other: Wording) -> Bool {
-  unicode.name_key(@english) == unicode.name_key(other.english)
-    or unicode.name_key(@french) == unicode.name_key(other.french)
+  claim if @english == other.english or @french == other.french { result }
+
+  as_read(@english) == as_read(other.english) or as_read(@french) == as_read(other.french)
 }
+
+// A name from a file may have runs of spaces, which a drawing shows as one.
+fn as_read(name: Str) -> Text { unicode.name_key(name.words().list().join(" ")) }
 
 pub table Zone | english: Str  | french: Str {
   blue         | "Blue Zone"   | "Zone bleue"
@@ -94,3 +98,10 @@ pub fn Block.avoids_stairs(self) -> Bool { @is_step_free or @subject is :elevato
 expect name_from("  Eye \t Clinic ") == "Eye Clinic"
 expect name_from(" \u{a0} ") is none
 expect name_from("é".repeat(60)) is not none and name_from("é".repeat(61)) is none
+
+test "names that differ only in their spaces or in how an accent is typed are the same" {
+  wording = Wording { english: "Eye Clinic", french: "Unité" }
+  expect wording.shares_a_name(Wording { english: "Eye \n Clinic", french: "Œil" })
+  expect wording.shares_a_name(Wording { english: "Unit", french: "Unite\u{301}" })
+  expect not wording.shares_a_name(Wording { english: "EyeClinic", french: "Unite" })
+}

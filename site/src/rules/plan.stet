@@ -77,7 +77,28 @@ pub fn Plan.levels(self) -> List<Level> {
   levels.sorted()
 }
 
-fn Plan.is_crowded(self, id: JunctionId, junction: Junction) -> Bool {
+// No two junctions are at one point of a level, and no two destinations share a name. This isn't a
+// claim of the type, since files that broke it were once opened, and a browser that saved one of
+// those plans would lose it. So each function that writes junctions or destinations claims it.
+pub spec fn Plan.is_unambiguous(self) -> Bool {
+  are_apart = every id, junction in @junctions {
+    every other_id, other in @junctions {
+      id == other_id or junction.level != other.level or junction.point != other.point
+    }
+  }
+
+  are_apart and every id, destination in @destinations {
+    every other_id, other in @destinations {
+      id == other_id or not destination.wording.shares_a_name(other.wording)
+    }
+  }
+}
+
+pub fn Plan.is_name_taken(self, id: DestinationId, wording: Wording) -> Bool {
+  @destinations.any((other_id, other) => other_id != id and other.wording.shares_a_name(wording))
+}
+
+pub fn Plan.is_crowded(self, id: JunctionId, junction: Junction) -> Bool {
   @junctions.any((other_id, other) => {
     other_id != id and other.level == junction.level and other.point == junction.point
   })
@@ -96,6 +117,8 @@ pub fn Plan.next_destination_id(self) -> DestinationId {
 }
 
 pub fn Plan.add_junction(edit self, junction: Junction) -> JunctionId {
+  claim if old @is_unambiguous() { @is_unambiguous() }
+
   id = @next_junction_id()
   if @is_crowded(id, junction) { fail Refusal.crowded }
   @junctions[id] = junction
@@ -103,6 +126,8 @@ pub fn Plan.add_junction(edit self, junction: Junction) -> JunctionId {
 }
 
 pub fn Plan.replace_junction(edit self, id: JunctionId, junction: Junction) {
+  claim if old @is_unambiguous() { @is_unambiguous() }
+
   if not @junctions.has(id) { fail Refusal.gone }
   if @is_crowded(id, junction) { fail Refusal.crowded }
   for corridor in @corridors {
@@ -118,6 +143,7 @@ pub fn Plan.replace_junction(edit self, id: JunctionId, junction: Junction) {
 // better for having lost it.
 pub fn Plan.remove_junction(edit self, id: JunctionId) {
   claim identical(@destinations, old @destinations)
+  claim if old @is_unambiguous() { @is_unambiguous() }
 
   if @destinations.any((_, destination) => destination.junction == id) {
     fail Refusal.has_destinations
@@ -161,18 +187,17 @@ pub fn Plan.set_stairs(edit self, a: JunctionId, b: JunctionId, has_stairs: Bool
 
 // Adds a destination, or replaces the one that has this id.
 pub fn Plan.put_destination(edit self, id: DestinationId, destination: Destination) {
-  if not @junctions.has(destination.junction) { fail Refusal.gone }
-  if @destinations.any(
-    (other, it) => other != id and it.wording.shares_a_name(destination.wording)
-  ) {
-    fail Refusal.name_taken
-  }
+  claim if old @is_unambiguous() { @is_unambiguous() }
 
+  if not @junctions.has(destination.junction) { fail Refusal.gone }
+  if @is_name_taken(id, destination.wording) { fail Refusal.name_taken }
   @destinations[id] = destination
 }
 
 // It comes off every sign too.
 pub fn Plan.remove_destination(edit self, id: DestinationId) {
+  claim if old @is_unambiguous() { @is_unambiguous() }
+
   var signs = Map<Spot, List<Block>>()
   for spot, blocks in @signs {
     invariant every at, kept in signs {

@@ -1,4 +1,5 @@
 import ./example { example_plan }
+import ./fixtures { two_storeys }
 import ./parts { Wording }
 
 // The example, with something in each field that it leaves alone.
@@ -24,7 +25,7 @@ test "a file is refused if any one of its fields is misspelt" {
   expect fields.has(`"has_stairs"`) and fields.has(`"is_step_free"`) and fields.has(`"entrance"`)
   for field in fields {
     (before, some(after)) = text.cut_text("{field}:") else panic("it came from this text")
-    expect read("{before}{field[..field.size - 1]}x\":{after}") fails json.Error { .. }
+    expect read("{before}{field[..field.size - 1]}x\":{after}") fails Damaged { .. }
   }
 }
 
@@ -33,5 +34,26 @@ test "a file is refused if it's unclear whether a corridor has stairs" {
   unclear =
     each(`"has_stairs": null`, `"has_stairs": "yes"`, `"has_stairs": true, "has_stairs": false`)
   expect text.contains(stairs)
-  expect read(text.replace(stairs, unclear)) fails json.Error { .. }
+  expect read(text.replace(stairs, unclear)) fails Damaged { .. }
+}
+
+// Why a file is refused once one thing in it has been changed, or none if it's opened.
+fn refusal(before: Str, after: Str) -> Text? {
+  text = json.encode(two_storeys())
+  if not text.contains(before) { panic("the file doesn't have {before}") }
+  _ = read(text.replace(before, after)) catch problem { return problem.reason }
+  none
+}
+
+test "a file is refused if two junctions are at one point, unless they're on different levels" {
+  expect refusal(`{"east":20,"north":20}`, `{"east":-20,"north":20}`)
+    == "junction 3 is at the same point as another on level 1"
+  expect refusal(`{"east":20,"north":30}`, `{"east":20,"north":20}`) is none
+}
+
+test "a file is refused if two destinations share a name in either language, however it's typed" {
+  reason = "Pharmacy / Pharmacie shares a name with another destination"
+  expect refusal("Maternity", "Pharmacy") == reason
+  expect refusal("Maternité", " PHARMACIE") == reason
+  expect refusal("Maternity", "Pharmacy 2") is none
 }

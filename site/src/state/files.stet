@@ -36,7 +36,7 @@ pub action open_file(file: File) {
   text = await Files.read_text(file) else ""
   opened = plan_file.read(text) catch problem {
     return toasts.show(
-      "That file isn't a sign plan, or it's damaged: {problem}",
+      "That file isn't a sign plan, or it's damaged: {problem.reason}",
       kind: :error,
       duration: 12s,
     )
