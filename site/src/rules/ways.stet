@@ -17,7 +17,7 @@ pub fn Way.ride(self) -> Level? {
   if @means is :elevator(level) { level } else { none }
 }
 
-// Whether a way is really there, with the sides and the steps that it says it has.
+// Whether a way is really there, with the sides, the steps and the effort that it says it has.
 pub spec fn is_in_plan(plan: Plan, way: Way) -> Bool {
   from = plan.junctions.get(way.from.junction) else return false
   to = plan.junctions.get(way.to.junction) else return false
@@ -28,10 +28,12 @@ pub spec fn is_in_plan(plan: Plan, way: Way) -> Bool {
       and level != from.level
       and way.from.side == start.doors
       and way.to.side == end.doors
+      and way.effort == 30
   }
 
   way.from.side == bearing(from.point, to.point)
     and way.to.side == bearing(to.point, from.point)
+    and way.effort == distance(from.point, to.point) + 10 * (to.level - from.level).abs()
     and any corridor in plan.corridors { runs_along(way, corridor) }
 }
 
@@ -43,21 +45,66 @@ spec fn runs_along(way: Way, corridor: Corridor) -> Bool {
 pub fn ways_of(plan: Plan) -> List<Way> {
   claim every way in result { is_in_plan(plan, way) }
 
+  // None is left out, and none is listed twice, which would make its arrow seem unclear.
+  claim every way: Way {
+    if is_in_plan(plan, way) { result.has(way) }
+  }
+
+  claim result.all_distinct(way => way)
+
   walks(plan) + rides(plan)
 }
 
 fn walks(plan: Plan) -> List<Way> {
-  claim every way in result { is_in_plan(plan, way) }
+  claim every way in result { is_in_plan(plan, way) and way.ride() is none }
+  claim every way: Way {
+    if is_in_plan(plan, way) and way.ride() is none { result.has(way) }
+  }
+
+  claim result.all_distinct(way => way)
 
   plan.corridors.map(it => walk(plan, it.from, it.to, it.has_stairs))
     + plan.corridors.map(it => walk(plan, it.to, it.from, it.has_stairs))
 }
 
 fn rides(plan: Plan) -> List<Way> {
-  claim every way in result { is_in_plan(plan, way) }
+  claim every way in result { is_ride(plan, way) }
+  claim every way: Way {
+    if is_ride(plan, way) { result.has(way) }
+  }
+
+  claim result.all_distinct(way => way)
 
   stops = plan.junctions.keys().filter(id => plan.junctions[id].stop is not none)
-  stops.flat_map(from => stops.filter_map(to => ride(plan, from, to)))
+  var ways = List<Way>()
+  for at, from in stops {
+    invariant every way in ways { is_ride(plan, way) and stops[..at].has(way.from.junction) }
+    invariant every way: Way {
+      if is_ride(plan, way) and stops[..at].has(way.from.junction) { ways.has(way) }
+    }
+
+    invariant ways.all_distinct(way => way)
+
+    ways.append(rides_from(plan, from, stops))
+  }
+
+  ways
+}
+
+spec fn is_ride(plan: Plan, way: Way) -> Bool { is_in_plan(plan, way) and way.ride() is not none }
+
+fn rides_from(plan: Plan, from: JunctionId, stops: [JunctionId]) -> List<Way> {
+  proved require stops.all_distinct(id => id)
+  claim every way in result { is_ride(plan, way) and way.from.junction == from }
+  claim every way: Way {
+    if is_ride(plan, way) and way.from.junction == from and stops.has(way.to.junction) {
+      result.has(way)
+    }
+  }
+
+  claim result.all_distinct(way => way)
+
+  stops.filter_map(to => ride(plan, from, to))
 }
 
 fn walk(plan: Plan, from: JunctionId, to: JunctionId, has_stairs: Bool) -> Way {
@@ -73,6 +120,10 @@ fn walk(plan: Plan, from: JunctionId, to: JunctionId, has_stairs: Bool) -> Way {
 
 // The ride between two junctions, if they're stops of one elevator on different levels.
 fn ride(plan: Plan, from: JunctionId, to: JunctionId) -> Way? {
+  claim every way: Way {
+    (result == way) == (is_ride(plan, way) and way.from.junction == from and way.to.junction == to)
+  }
+
   (start, end) = (plan.junctions[from], plan.junctions[to])
   (boarding, leaving) = (try start.stop, try end.stop)
   if boarding.elevator != leaving.elevator or start.level == end.level { return none }
