@@ -2,8 +2,8 @@
 // signs, so one atlas serves while signs are being added.
 import ./parts { Block, Elevator, Junction, JunctionId, Subject, Zone }
 import ./plan { Plan }
-import ./routes { Route, Routes, are_sound, routes_to }
-import ./ways { Way, ways_of }
+import ./routes { Route, Routes, are_settled, are_sound, finds_the_easiest, leads, routes_to }
+import ./ways { Way, is_in_plan, ways_of }
 
 pub type Atlas { pub readonly ways: List<Way>, pub readonly routes: Map<Block, Routes> }
   // A step-free route never uses stairs.
@@ -11,7 +11,51 @@ pub type Atlas { pub readonly ways: List<Way>, pub readonly routes: Map<Block, R
     every _, route in routes { not (block.avoids_stairs() and route.has_stairs()) }
   }
 
+// Whether someone at this junction has arrived at a subject.
+pub spec fn is_at(plan: Plan, subject: Subject, id: JunctionId) -> Bool {
+  junction = plan.junctions.get(id) else return false
+  match subject {
+    :destination(it) => plan.destinations.has(it) and plan.destinations[it].junction == id
+    :zone(zone) => junction.zone == zone
+    :elevator(elevator) => junction.stop is some(stop) and stop.elevator == elevator
+  }
+}
+
+// Whether a route takes someone from a junction to what a block names, by ways that the block
+// allows. It goes by the plan alone, and not by anything that's been worked out from it.
+pub spec fn serves(plan: Plan, block: Block, from: JunctionId, route: Route) -> Bool {
+  is_step_free = block.is_step_free or block.subject is :elevator(_)
+  is_at(plan, block.subject, route.goal)
+    and leads(route.ways, from, route.goal)
+    and route.effort == route.ways.sum(way => Int(way.effort))
+    and every way in route.ways {
+      is_in_plan(plan, way) and not (is_step_free and way.means == :stairs)
+    }
+}
+
+// Whether this atlas has just the plan's ways, and the easiest route for each block from each
+// junction that has any.
+pub spec fn Atlas.is_of(self, plan: Plan) -> Bool {
+  has_the_ways = every way: Way { @ways.has(way) == is_in_plan(plan, way) }
+  has_real_routes = every block: Block {
+    every from: JunctionId {
+      if @route(block, from) is some(route) { serves(plan, block, from, route) }
+    }
+  }
+
+  has_the_ways and has_real_routes and every block: Block {
+    every from: JunctionId {
+      every other: Route {
+        if serves(plan, block, from, other) {
+          @route(block, from) is some(route) and route.effort <= other.effort
+        }
+      }
+    }
+  }
+}
+
 pub fn Atlas.new(plan: Plan) -> Atlas {
+  claim result.is_of(plan)
   claim result.ways == ways_of(plan)
   claim every block, routes in result.routes {
     are_sound(routes, result.ways, goals_of(plan, block.subject), block.avoids_stairs())
@@ -23,7 +67,52 @@ pub fn Atlas.new(plan: Plan) -> Atlas {
     routes[block] = routes_to(goals_of(plan, block.subject), ways, block.avoids_stairs())
   }
 
-  Atlas { ways, routes }
+  atlas = Atlas { ways, routes }
+  proof is_of_when_settled(plan, atlas)
+  atlas
+}
+
+proof fn is_of_when_settled(plan: Plan, atlas: Atlas) {
+  require every way: Way { atlas.ways.has(way) == is_in_plan(plan, way) }
+  require every block: Block {
+    every id: JunctionId {
+      if is_at(plan, block.subject, id) { atlas.routes.has(block) }
+    }
+  }
+
+  require every block, routes in atlas.routes {
+    goals = goals_of(plan, block.subject)
+    are_sound(routes, atlas.ways, goals, block.avoids_stairs())
+      and are_settled(routes, atlas.ways, goals, block.avoids_stairs())
+  }
+
+  claim atlas.is_of(plan)
+
+  prove every block: Block {
+    every from: JunctionId {
+      if atlas.route(block, from) is some(route) { serves(plan, block, from, route) }
+    }
+  }
+
+  prove every block: Block {
+    every from: JunctionId {
+      every other: Route {
+        if serves(plan, block, from, other) {
+          atlas.route(block, from) is some(route) and route.effort <= other.effort
+        }
+      }
+    }
+  } by {
+    finds_the_easiest(
+      atlas.routes[block],
+      goals_of(plan, block.subject),
+      atlas.ways,
+      block.avoids_stairs(),
+      other.ways,
+      from,
+      other.goal,
+    )
+  }
 }
 
 // The route that a block stands for, on a sign at this junction.
@@ -32,11 +121,17 @@ pub fn Atlas.route(self, block: Block, from: JunctionId) -> read Route? {
 }
 
 pub fn Atlas.exits(self, junction: JunctionId) -> List<Way> {
+  claim every way: Way {
+    result.has(way) == (@ways.has(way) and way.from.junction == junction)
+  }
+
   @ways.filter(way => way.from.junction == junction)
 }
 
 // The junctions at which someone has arrived at a subject.
 pub fn goals_of(plan: Plan, subject: Subject) -> List<JunctionId> {
+  claim every id: JunctionId { result.has(id) == is_at(plan, subject, id) }
+
   plan.junctions.keys().filter(id => match subject {
     :destination(destination) => plan.destinations.get(destination)?.junction == id
     :zone(zone) => plan.junctions[id].zone == zone
@@ -46,12 +141,29 @@ pub fn goals_of(plan: Plan, subject: Subject) -> List<JunctionId> {
 
 // Each destination, zone and elevator that's somewhere in the building.
 pub fn subjects_of(plan: Plan) -> List<Subject> {
+  claim every subject: Subject {
+    every id: JunctionId {
+      if is_at(plan, subject, id) { result.has(subject) }
+    }
+  }
+
   subjects = plan.destinations.keys().map(id => Subject.destination(id))
     + Zone.all.map(zone => Subject.zone(zone))
     + Elevator.all.map(elevator => Subject.elevator(elevator))
+  prove every zone: Zone { Zone.all.has(zone) } by { cases zone }
+  prove every elevator: Elevator { Elevator.all.has(elevator) } by { cases elevator }
+  prove every zone: Zone { subjects.has(:zone(zone)) }
+  prove every elevator: Elevator { subjects.has(:elevator(elevator)) }
+  prove every id, _ in plan.destinations { subjects.has(:destination(id)) }
   subjects.filter(subject => not goals_of(plan, subject).is_empty())
 }
 
 fn possible_blocks(plan: Plan) -> List<Block> {
+  claim every block: Block {
+    every id: JunctionId {
+      if is_at(plan, block.subject, id) { result.has(block) }
+    }
+  }
+
   subjects_of(plan).flat_map(subject => [Block { subject }, Block { subject, is_step_free: true }])
 }

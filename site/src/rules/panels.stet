@@ -1,5 +1,5 @@
 // Turns a sign's blocks into a panel, by giving each its arrow and grouping those that agree.
-import ./atlas { Atlas, goals_of }
+import ./atlas { Atlas, goals_of, serves }
 import ./compass { Arrow, arrow_for, heading_for }
 import ./parts { Block, Level, Spot, Subject, Wording }
 import ./plan { Plan }
@@ -55,6 +55,10 @@ pub fn line_for(plan: Plan, atlas: Atlas, spot: Spot, block: Block) -> Line? {
     line.block == block
       and line.has_stairs == route.has_stairs()
       and starts(route, spot, line.pointer)
+  }
+
+  claim if atlas.is_of(plan) and result is some(line) {
+    atlas.route(block, spot.junction) is some(route) and stands_for(plan, spot, line, route)
   }
 
   route = try atlas.route(block, spot.junction)
@@ -129,6 +133,40 @@ fn grouped(lines: [Line]) -> List<Group> {
   })
 }
 
+// Whether a line sets its reader off along a route of the plan, than which none is easier, and is
+// marked for stairs just when that route has some.
+pub spec fn stands_for(plan: Plan, spot: Spot, line: Line, route: Route) -> Bool {
+  serves(plan, line.block, spot.junction, route)
+    and starts(route, spot, line.pointer)
+    and line.has_stairs == route.ways.any(way => way.means == :stairs)
+    and every other: Route {
+      if serves(plan, line.block, spot.junction, other) { route.effort <= other.effort }
+    }
+}
+
+// Whether each line stands for its easiest route, and no block is left off that the plan has any
+// route for.
+pub spec fn Panel.is_true_to(self, plan: Plan, atlas: Atlas) -> Bool {
+  opaque
+
+  has_true_lines = every group in @groups {
+    every line in group.lines {
+      atlas.route(line.block, @spot.junction) is some(route)
+        and stands_for(plan, @spot, line, route)
+    }
+  }
+
+  has_true_lines and every block in plan.blocks_at(@spot) {
+    every route: Route {
+      if serves(plan, block, @spot.junction, route) {
+        not @left_off.has(block) and any group in @groups {
+          any line in group.lines { line.block == block }
+        }
+      }
+    }
+  }
+}
+
 pub fn panel_at(plan: Plan, atlas: Atlas, spot: Spot) -> Panel {
   claim result.spot == spot
 
@@ -149,6 +187,12 @@ pub fn panel_at(plan: Plan, atlas: Atlas, spot: Spot) -> Panel {
     }
   }
 
+  claim every block in result.left_off {
+    plan.blocks_at(spot).has(block) and atlas.route(block, spot.junction) is none
+  }
+
+  claim if atlas.is_of(plan) { result.is_true_to(plan, atlas) }
+
   blocks = plan.blocks_at(spot)
   Panel {
     spot,
@@ -161,6 +205,10 @@ pub fn panels_of(plan: Plan, atlas: Atlas) -> Panels {
   claim every spot, _ in plan.signs { result.has(spot) }
   claim every spot, panel in result {
     plan.signs.has(spot) and panel == panel_at(plan, atlas, spot)
+  }
+
+  claim if atlas.is_of(plan) {
+    every spot, panel in result { panel.spot == spot and panel.is_true_to(plan, atlas) }
   }
 
   var panels = Panels()

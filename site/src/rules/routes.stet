@@ -47,6 +47,17 @@ fn is_shortcut(way: Way, routes: Routes, avoids_stairs: Bool) -> Bool {
   way.effort + onward.effort < known.effort
 }
 
+// Whether every goal has its route, and no way would improve on any route.
+pub spec fn are_settled(
+  routes: Routes,
+  ways: [Way],
+  goals: [JunctionId],
+  avoids_stairs: Bool,
+) -> Bool {
+  has_goals = every goal in goals { routes.has(goal) and routes[goal].effort <= 0 }
+  has_goals and every way in ways { not is_shortcut(way, routes, avoids_stairs) }
+}
+
 // This is Bellman and Ford's method, which takes shortcuts until there are none left.
 pub fn routes_to(goals: [JunctionId], ways: [Way], avoids_stairs: Bool) -> Routes {
   claim are_sound(result, ways, goals, avoids_stairs)
@@ -70,8 +81,9 @@ fn Route.preceded_by(self, way: Way) -> Route {
   Route { ways: [way] + @ways, goal: @goal, effort: way.effort + @effort }
 }
 
-// If any walk at all leads to a goal, then a route is found, and it's no harder than that walk.
+// If any walk at all leads to a goal, then settled routes have one that's no harder than that walk.
 pub proof fn finds_the_easiest(
+  routes: Routes,
   goals: [JunctionId],
   ways: [Way],
   avoids_stairs: Bool,
@@ -79,12 +91,12 @@ pub proof fn finds_the_easiest(
   from: JunctionId,
   goal: JunctionId,
 ) {
+  require are_settled(routes, ways, goals, avoids_stairs)
   require goals.has(goal) and leads(path, from, goal) and can_walk(path, ways, avoids_stairs)
 
-  spec routes = routes_to(goals, ways, avoids_stairs)
   claim routes.has(from) and routes[from].effort <= path.sum(way => Int(way.effort))
 
   if path.size > 0 {
-    finds_the_easiest(goals, ways, avoids_stairs, path[1..], path[0].to.junction, goal)
+    finds_the_easiest(routes, goals, ways, avoids_stairs, path[1..], path[0].to.junction, goal)
   }
 }

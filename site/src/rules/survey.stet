@@ -19,6 +19,12 @@ pub data Survey {
 pub fn Survey.new(plan: Plan) -> Survey {
   claim result.atlas == Atlas(plan) and result.panels == panels_of(plan, result.atlas)
 
+  // Each sign has its panel, and what that says is true of the plan.
+  claim every spot, _ in plan.signs { result.panels.has(spot) }
+  claim every spot, panel in result.panels {
+    panel.spot == spot and panel.is_true_to(plan, result.atlas)
+  }
+
   // Every visit either reaches its destination, or is reported at the junction where it stops.
   claim every visit in visits_to(plan) {
     trail = follow(plan, result.atlas, result.panels, visit)
