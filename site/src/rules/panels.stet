@@ -40,7 +40,34 @@ pub type Panels = Map<Spot, Panel>
 
 pub fn Panel.lines(self) -> List<Line> { @groups.flat_map(group => group.lines) }
 
+// Whether these are the subject's own names, each in its own language.
+pub spec fn is_wording_of(plan: Plan, subject: Subject, wording: Wording) -> Bool {
+  match subject {
+    :destination(id) => plan.destinations.get(id)?.wording == wording
+    :zone(zone) => match plan.zone_wordings.get(zone) {
+      some(renamed) => wording == renamed
+      none => wording.english == zone.english and wording.french == zone.french
+    }
+    :elevator(it) =>
+      wording.english == "Elevator {it.letter}" and wording.french == "Ascenseur {it.letter}"
+  }
+}
+
+// Whether these are just the levels that an elevator stops at, from the lowest up. Any other
+// subject has none.
+pub spec fn are_levels_of(plan: Plan, subject: Subject, levels: [Level]) -> Bool {
+  :elevator(elevator) = subject else return levels.is_empty()
+  are_in_order = every i in 1..levels.size { levels[i - 1] < levels[i] }
+  are_in_order and every level: Level {
+    levels.has(level) == any _, junction in plan.junctions {
+      junction.level == level and junction.stop?.elevator == elevator
+    }
+  }
+}
+
 pub fn wording_of(plan: Plan, subject: Subject) -> Wording {
+  claim is_wording_of(plan, subject, result)
+
   match subject {
     :destination(id) => plan.destinations[id].wording
     :zone(zone) => plan.zone_wording(zone)
@@ -59,6 +86,11 @@ pub fn line_for(plan: Plan, atlas: Atlas, spot: Spot, block: Block) -> Line? {
 
   claim if atlas.is_of(plan) and result is some(line) {
     atlas.route(block, spot.junction) is some(route) and stands_for(plan, spot, line, route)
+  }
+
+  claim if result is some(line) {
+    is_wording_of(plan, block.subject, line.wording)
+      and are_levels_of(plan, block.subject, line.levels)
   }
 
   route = try atlas.route(block, spot.junction)
@@ -93,6 +125,8 @@ fn pointer_for(plan: Plan, spot: Spot, block: Block, route: Route) -> Pointer {
 }
 
 fn levels_served(plan: Plan, subject: Subject) -> List<Level> {
+  claim are_levels_of(plan, subject, result)
+
   if subject is not :elevator(_) { return [] }
   distinct(goals_of(plan, subject).map(id => plan.junctions[id].level)).sorted()
 }
@@ -133,19 +167,27 @@ fn grouped(lines: [Line]) -> List<Group> {
   })
 }
 
+// Where its route ends, an elevator's line points at the doors, and any other says "You are here".
+spec fn shows_arrival(plan: Plan, spot: Spot, line: Line) -> Bool {
+  if line.block.subject is not :elevator(_) { return line.pointer == :here }
+  line.pointer is :go(arrow)
+    and plan.junctions.get(spot.junction)?.stop?.doors == heading_for(spot.side, arrow)
+}
+
 // Whether a line sets its reader off along a route of the plan, than which none is easier, and is
 // marked for stairs just when that route has some.
 pub spec fn stands_for(plan: Plan, spot: Spot, line: Line, route: Route) -> Bool {
   serves(plan, line.block, spot.junction, route)
     and starts(route, spot, line.pointer)
+    and (not route.ways.is_empty() or shows_arrival(plan, spot, line))
     and line.has_stairs == route.ways.any(way => way.means == :stairs)
     and every other: Route {
       if serves(plan, line.block, spot.junction, other) { route.effort <= other.effort }
     }
 }
 
-// Whether each line stands for its easiest route, and no block is left off that the plan has any
-// route for.
+// Whether each line has its block's names and levels and stands for its easiest route, and no block
+// is left off that the plan has any route for.
 pub spec fn Panel.is_true_to(self, plan: Plan, atlas: Atlas) -> Bool {
   opaque
 
@@ -153,6 +195,8 @@ pub spec fn Panel.is_true_to(self, plan: Plan, atlas: Atlas) -> Bool {
     every line in group.lines {
       atlas.route(line.block, @spot.junction) is some(route)
         and stands_for(plan, @spot, line, route)
+        and is_wording_of(plan, line.block.subject, line.wording)
+        and are_levels_of(plan, line.block.subject, line.levels)
     }
   }
 
