@@ -16,6 +16,11 @@ pub data Gap { at: Spot, destination: DestinationId, trouble: Trouble, remedy: R
 pub type Gaps = Map<Gap, List<Visit>>
 
 pub fn gap_in(atlas: Atlas, trail: Trail) -> Gap? {
+  claim result?.trouble == trail.trouble
+  claim if result is some(gap) {
+    gap.at == trail.end and gap.destination == trail.visit.destination
+  }
+
   trouble = try trail.trouble
   Gap {
     at: trail.end,
@@ -56,6 +61,12 @@ fn wrong_turn(atlas: Atlas, trail: Trail) -> Spot {
 pub fn gaps_in(atlas: Atlas, trails: [Trail]) -> Gaps {
   claim every trail in trails {
     if gap_in(atlas, trail) is some(gap) { result.has(gap) and result[gap].has(trail.visit) }
+  }
+
+  // No gap is made up, and each lists just the visits that fail there.
+  claim every gap, visits in result {
+    not visits.is_empty()
+      and visits == trails.filter(trail => gap_in(atlas, trail) == gap).map(trail => trail.visit)
   }
 
   var gaps = Gaps()

@@ -4,7 +4,7 @@ import ./gaps { Gaps, gap_in, gaps_in }
 import ./panels { Panels, panels_of }
 import ./parts { Spot }
 import ./plan { Plan }
-import ./trails { Trail, Visit, entrances_of, follow, trails_of, visits_to }
+import ./trails { Trail, Visit, entrances_of, follow, is_due, trails_of, visits_to }
 import ./ways { is_in_plan }
 
 // `approaches` are the sides of junctions that anyone can come in by.
@@ -16,6 +16,10 @@ pub data Survey {
   gaps: Gaps,
 }
 
+spec fn has_arrived(plan: Plan, trail: Trail) -> Bool {
+  plan.destinations.get(trail.visit.destination)?.junction == trail.end.junction
+}
+
 pub fn Survey.new(plan: Plan) -> Survey {
   claim result.atlas == Atlas(plan) and result.panels == panels_of(plan, result.atlas)
 
@@ -23,6 +27,16 @@ pub fn Survey.new(plan: Plan) -> Survey {
   claim every spot, _ in plan.signs { result.panels.has(spot) }
   claim every spot, panel in result.panels {
     panel.spot == spot and panel.is_true_to(plan, result.atlas)
+  }
+
+  // There's one trail for each visit that's due, and no other.
+  claim every visit: Visit {
+    result.trails.any(trail => trail.visit == visit) == is_due(plan, visit)
+  }
+
+  claim result.trails.all_distinct(trail => trail.visit)
+  claim every trail in result.trails {
+    trail == follow(plan, result.atlas, result.panels, trail.visit)
   }
 
   // Every visit either reaches its destination, or is reported at the junction where it stops.
@@ -33,6 +47,23 @@ pub fn Survey.new(plan: Plan) -> Survey {
       some(gap) => gap.at == trail.end and result.gaps.has(gap) and result.gaps[gap].has(visit)
     }
   }
+
+  // Each gap is a real failure. Whoever it lists stopped there, short of its destination.
+  claim every gap, visits in result.gaps {
+    not visits.is_empty() and visits.all_distinct(visit => visit) and every visit in visits {
+      any trail in result.trails {
+        trail.visit == visit
+          and visit.destination == gap.destination
+          and trail.end == gap.at
+          and trail.trouble == gap.trouble
+          and not has_arrived(plan, trail)
+      }
+    }
+  }
+
+  // The tally counts the trails that arrive, and the report is empty only if they all do.
+  claim result.arrivals() == result.trails.count(trail => has_arrived(plan, trail))
+  claim result.gaps.is_empty() == every trail in result.trails { has_arrived(plan, trail) }
 
   // Trails use only the corridors, stairs and elevators that are in the plan.
   claim every trail in result.trails {
@@ -48,6 +79,11 @@ pub fn Survey.new(plan: Plan) -> Survey {
 }
 
 pub fn Survey.trail(self, visit: Visit) -> Trail? {
+  claim match result {
+    some(trail) => trail.visit == visit and @trails.has(trail)
+    none => not @trails.any(trail => trail.visit == visit)
+  }
+
   @trails.first_where(trail => trail.visit == visit)
 }
 

@@ -83,11 +83,23 @@ pub fn follow(plan: Plan, atlas: Atlas, panels: Panels, visit: Visit) -> Trail {
   Trail { visit, steps, end, trouble: none }
 }
 
+// Whether this is a visit that has to be checked: from a street door, to a listed destination.
+pub spec fn is_due(plan: Plan, visit: Visit) -> Bool {
+  is_entrance(plan, visit.entrance) and plan.destinations.has(visit.destination)
+}
+
+spec fn is_entrance(plan: Plan, spot: Spot) -> Bool {
+  plan.junctions.get(spot.junction)?.entrance == spot.side
+}
+
 // Where a visitor stands on coming in at each of the street doors.
 pub fn entrances_of(plan: Plan) -> List<Spot> {
   claim every id, junction in plan.junctions {
     if junction.entrance is some(side) { result.has(Spot { junction: id, side }) }
   }
+
+  claim every spot in result { is_entrance(plan, spot) }
+  claim result.all_distinct(spot => spot)
 
   plan.junctions.filter_map((id, junction) => Spot { junction: id, side: try junction.entrance })
 }
@@ -97,8 +109,17 @@ fn visits_from(plan: Plan, entrance: Spot) -> List<Visit> {
     every is_step_free: Bool { result.has(Visit { entrance, destination, is_step_free }) }
   }
 
+  claim every visit in result {
+    visit.entrance == entrance and plan.destinations.has(visit.destination)
+  }
+
+  claim result.all_distinct(visit => visit)
+
   var visits = List<Visit>()
   for destination, _ in plan.destinations {
+    invariant every visit in visits { not _rest.has(visit.destination) }
+    invariant visits.all_distinct(visit => visit)
+
     visits.push(Visit { entrance, destination, is_step_free: false })
     visits.push(Visit { entrance, destination, is_step_free: true })
   }
@@ -107,11 +128,23 @@ fn visits_from(plan: Plan, entrance: Spot) -> List<Visit> {
 }
 
 pub fn visits_to(plan: Plan) -> List<Visit> {
-  claim every entrance in entrances_of(plan) {
-    every visit in visits_from(plan, entrance) { result.has(visit) }
+  claim every visit: Visit { result.has(visit) == is_due(plan, visit) }
+  claim result.all_distinct(visit => visit)
+
+  entrances = entrances_of(plan)
+  var visits = List<Visit>()
+  for at, entrance in entrances {
+    invariant every visit: Visit {
+      visits.has(visit)
+        == (entrances[..at].has(visit.entrance) and plan.destinations.has(visit.destination))
+    }
+
+    invariant visits.all_distinct(visit => visit)
+
+    visits.append(visits_from(plan, entrance))
   }
 
-  entrances_of(plan).flat_map(entrance => visits_from(plan, entrance))
+  visits
 }
 
 // Every visit gets its trail, so none can fail without being reported.
@@ -120,6 +153,9 @@ pub fn trails_of(plan: Plan, atlas: Atlas, panels: Panels) -> List<Trail> {
   claim every trail in result {
     every step in trail.steps { atlas.ways.has(step.way) }
   }
+
+  claim result.map(trail => trail.visit) == visits_to(plan)
+  claim every trail in result { trail == follow(plan, atlas, panels, trail.visit) }
 
   visits_to(plan).map(visit => follow(plan, atlas, panels, visit))
 }
