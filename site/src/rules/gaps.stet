@@ -1,8 +1,9 @@
 // Where the trails break, and what would mend them.
-import ./atlas { Atlas }
+import ./atlas { Atlas, serves }
 import ./panels { panel_at, panels_of }
 import ./parts { Block, DestinationId, JunctionId, Spot }
 import ./plan { Plan }
+import ./routes { Route }
 import ./trails { Trail, Visit, follow, visits_to }
 import ./visitor { Trouble }
 
@@ -30,16 +31,49 @@ pub fn gap_in(atlas: Atlas, trail: Trail) -> Gap? {
   }
 }
 
+// Whether a remedy is right about the routes from where a trail stops. The report says "No corridor
+// or elevator leads there" for :build_route, and "Every route from here has stairs" for
+// :build_step_free_route. Any other remedy takes it that this visitor has a route.
+pub spec fn is_right_about_routes(plan: Plan, remedy: Remedy, visit: Visit, at: Spot) -> Bool {
+  opaque
+
+  ordinary = Block { subject: :destination(visit.destination) }
+  has_route = any route: Route { serves(plan, ordinary, at.junction, route) }
+  has_step_free_route = any route: Route {
+    serves(plan, ordinary, at.junction, route) and every way in route.ways { way.means != :stairs }
+  }
+
+  match remedy {
+    :build_route => not has_route
+    :build_step_free_route => visit.is_step_free and has_route and not has_step_free_route
+    else => if visit.is_step_free { has_step_free_route } else { has_route }
+  }
+}
+
 fn remedy_for(atlas: Atlas, trail: Trail) -> Remedy {
+  claim every plan: Plan {
+    if atlas.is_of(plan) { is_right_about_routes(plan, result, trail.visit, trail.end) }
+  }
+
+  claim if result == :separate_corridors { trail.trouble == :unclear_arrow }
+  claim if result is :add(spot, block) {
+    block.subject == :destination(trail.visit.destination)
+      and (spot == trail.end or trail.trouble == :circle)
+  }
+
   visit = trail.visit
   ordinary = Block { subject: :destination(visit.destination) }
-  spot = if trail.trouble == :circle { wrong_turn(atlas, trail) } else { trail.end }
-  route = atlas.route(ordinary, spot.junction) else return :build_route
-  if effort_left(atlas, visit, spot.junction) is none { return :build_step_free_route }
+  if atlas.route(ordinary, trail.end.junction) is none { return :build_route }
+  if effort_left(atlas, visit, trail.end.junction) is none { return :build_step_free_route }
   if trail.trouble == :unclear_arrow { return :separate_corridors }
 
-  // An ordinary line serves everyone, unless its route has stairs.
-  :add(spot, Block { ..ordinary, is_step_free: visit.is_step_free and route.has_stairs() })
+  spot = if trail.trouble == :circle { wrong_turn(atlas, trail) } else { trail.end }
+  ordinary_serves_everyone =
+    atlas.route(ordinary, spot.junction) is some(route) and not route.has_stairs()
+  :add(spot, Block {
+    ..ordinary,
+    is_step_free: visit.is_step_free and not ordinary_serves_everyone,
+  })
 }
 
 fn effort_left(atlas: Atlas, visit: Visit, from: JunctionId) -> Int? {

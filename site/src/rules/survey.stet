@@ -1,6 +1,6 @@
 // All that's worked out from a plan. The page shows nothing about signs or trails but this.
 import ./atlas { Atlas }
-import ./gaps { Gaps, gap_in, gaps_in }
+import ./gaps { Gaps, gap_in, gaps_in, is_right_about_routes }
 import ./panels { Panels, panels_of }
 import ./parts { Spot }
 import ./plan { Plan }
@@ -59,6 +59,11 @@ pub fn Survey.new(plan: Plan) -> Survey {
           and not has_arrived(plan, trail)
       }
     }
+  }
+
+  // What a gap says about the routes from there is true for each of those visitors.
+  claim every gap, visits in result.gaps {
+    every visit in visits { is_right_about_routes(plan, gap.remedy, visit, gap.at) }
   }
 
   // The tally counts the trails that arrive, and the report is empty only if they all do.

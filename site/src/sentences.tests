@@ -1,0 +1,60 @@
+import ./rules/compass { Point }
+import ./rules/fixtures {
+  lifts, lobby, maternity, pharmacy, shop, step_free_to_maternity, to_maternity, to_pharmacy,
+  two_storeys, upper_lifts,
+}
+import ./rules/parts { Corridor, Junction }
+
+const lobby_sign = Spot { junction: lobby, side: :south }
+
+// What the report says of one destination: where it drops out, why, and for whom.
+fn report(plan: Plan, destination: DestinationId) -> List<Text> {
+  Survey(plan).gaps.filter((gap, _) => gap.destination == destination).map((gap, visits) => {
+    "{gap.at.code()} {gap_reason(gap)} {who_is_lost(plan, visits)}"
+  })
+}
+
+test "the report says that nothing leads there only if nothing does" {
+  var plan = two_storeys()
+  expect report(plan, pharmacy)
+    == ["J2-S No sign faces people who come from the south. 2 trails, from Hall"]
+  plan.unjoin(lobby, shop)
+  expect report(plan, pharmacy)
+    == ["J2-S No corridor or elevator leads there from here. 2 trails, from Hall"]
+}
+
+test "the report tells a missing step-free line from a missing step-free route" {
+  var plan = two_storeys()
+  plan.add_block(lobby_sign, to_maternity)
+  expect report(plan, maternity).last()
+    == "J2-S People who come from the south are shown only a way with stairs. 1 trail, from Hall (step-free)"
+  plan.remove_junction(upper_lifts)
+  expect report(plan, maternity) == [
+    "J2-S Every route from here has stairs. It needs an elevator or a ramp. 1 trail, from Hall (step-free)",
+  ]
+}
+
+test "the report says when an arrow could mean two corridors" {
+  var plan = two_storeys()
+  plan.add_block(lobby_sign, to_pharmacy)
+  store =
+    plan.add_junction(Junction { name: "Store", level: 1, point: Point { east: 30, north: 25 } })
+  plan.join(Corridor { from: lobby, to: store })
+  expect report(plan, pharmacy) == [
+    "J2-S The arrow could mean two ways. Move a junction so that they run apart. 2 trails, from Hall",
+  ]
+}
+
+test "the report says when the signs lead round in a circle" {
+  var plan = two_storeys()
+  plan.replace_junction(lifts, Junction {
+    ..plan.junctions[lifts],
+    point: Point { east: -5, north: 20 },
+  })
+
+  plan.add_block(lobby_sign, step_free_to_maternity)
+  plan.add_block(Spot { junction: lobby, side: :west }, step_free_to_maternity)
+  plan.add_block(Spot { junction: lifts, side: :east }, to_maternity)
+  expect report(plan, maternity)[0]
+    == "J2-W The signs lead round in a circle. 1 trail, from Hall (any route)"
+}
