@@ -66,6 +66,7 @@ pub fn gap_reason(gap: Gap) -> Text {
     :not_listed => "The sign that faces {side} has nothing that leads there."
     :only_by_stairs => "People who come from the {side} are shown only a way with stairs."
     :unclear_arrow => "The arrow could mean two ways. Move a junction so that they run apart."
+    :unclear_stop => "The elevator has two stops on the level to ride to. Take it off one of them."
     :circle => "The signs lead round in a circle."
   }
 }

@@ -45,6 +45,20 @@ test "the report says when an arrow could mean two corridors" {
   ]
 }
 
+test "an elevator with two stops on one level isn't blamed on the corridors" {
+  var plan = two_storeys()
+  plan.add_block(lobby_sign, step_free_to_maternity)
+  plan.add_block(Spot { junction: lifts, side: :east }, step_free_to_maternity)
+  _ = plan.add_junction(Junction {
+    ..plan.junctions[upper_lifts],
+    point: Point { east: -90, north: 90 },
+  })
+
+  expect report(plan, maternity) == [
+    "J3-E The elevator has two stops on the level to ride to. Take it off one of them. 2 trails, from Hall",
+  ]
+}
+
 test "the report says when the signs lead round in a circle" {
   var plan = two_storeys()
   plan.replace_junction(lifts, Junction {

@@ -7,8 +7,13 @@ import ./routes { Route }
 import ./trails { Trail, Visit, follow, visits_to }
 import ./visitor { Trouble }
 
-// Only the first can be done with signs. The others need a change to the corridors.
-pub type Remedy = add(Spot, Block) | separate_corridors | build_route | build_step_free_route
+// Only the first can be done with signs. The others need a change to the building.
+pub type Remedy =
+  | add(Spot, Block)
+  | separate_corridors
+  | separate_stops
+  | build_route
+  | build_step_free_route
 
 // One destination dropping out at one place. Several trails may share it.
 pub data Gap { at: Spot, destination: DestinationId, trouble: Trouble, remedy: Remedy }
@@ -56,6 +61,7 @@ fn remedy_for(atlas: Atlas, trail: Trail) -> Remedy {
   }
 
   claim if result == :separate_corridors { trail.trouble == :unclear_arrow }
+  claim if result == :separate_stops { trail.trouble == :unclear_stop }
   claim if result is :add(spot, block) {
     block.subject == :destination(trail.visit.destination)
       and (spot == trail.end or trail.trouble == :circle)
@@ -66,6 +72,7 @@ fn remedy_for(atlas: Atlas, trail: Trail) -> Remedy {
   if atlas.route(ordinary, trail.end.junction) is none { return :build_route }
   if effort_left(atlas, visit, trail.end.junction) is none { return :build_step_free_route }
   if trail.trouble == :unclear_arrow { return :separate_corridors }
+  if trail.trouble == :unclear_stop { return :separate_stops }
 
   spot = if trail.trouble == :circle { wrong_turn(atlas, trail) } else { trail.end }
   ordinary_serves_everyone =

@@ -103,7 +103,7 @@ test "after mending, a trail fails only if there's no route or an arrow is uncle
     for visit in visits {
       match gap.remedy {
         :add(_, _) => panic("a missing block was left out")
-        :separate_corridors => expect is_reachable(plan, visit)
+        :separate_corridors | :separate_stops => expect is_reachable(plan, visit)
         :build_route => expect not is_reachable(plan, Visit { ..visit, is_step_free: false })
         :build_step_free_route => expect visit.is_step_free and not is_reachable(plan, visit)
       }

@@ -10,7 +10,7 @@ pub data Visitor { destination: DestinationId, goal: Junction, is_step_free: Boo
 // `line` is what the visitor followed, or none if there was only one way to go.
 pub data Step { at: Spot, line: Line?, way: Way }
 
-pub type Trouble = no_sign | not_listed | only_by_stairs | unclear_arrow | circle
+pub type Trouble = no_sign | not_listed | only_by_stairs | unclear_arrow | unclear_stop | circle
 
 pub type Decision = go(Step) | lost(Trouble)
 
@@ -83,15 +83,19 @@ pub fn Visitor.decide(self, at: Spot, here: Junction, exits: [Way], panels: Pane
     :lost(:not_listed) => panels.has(at) and every line in facing { @rank(line, here) is none }
     :lost(:only_by_stairs) => @is_step_free
       and (facing.any(line => line.has_stairs) or exits.any(way => way.means == :stairs))
-    :lost(:unclear_arrow) => any line in facing {
-      @can_follow(line, here) and exits.count(way => @is_shown(way, line, at, here)) != 1
+    :lost(:unclear_arrow) | :lost(:unclear_stop) => any line in facing {
+      @can_follow(line, here)
+        and exits.count(way => @is_shown(way, line, at, here)) != 1
+        and (@ride_for(line, here) is none) == (result == :lost(:unclear_arrow))
     }
     :lost(:circle) => false
   }
 
   lines = panels.get(at)?.lines() else []
   if @best_line(lines, here) is some(line) {
-    [way] = exits.filter(exit => @is_shown(exit, line, at, here)) else return :lost(:unclear_arrow)
+    [way] = exits.filter(exit => @is_shown(exit, line, at, here))
+      else return :lost(if @ride_for(line, here) is none { :unclear_arrow } else { :unclear_stop })
+
     return if @can_take(way) { :go(Step { at, line, way }) } else { :lost(:only_by_stairs) }
   }
 
