@@ -18,12 +18,25 @@ spec fn spot_after(entrance: Spot, steps: [Step], count: Int) -> Spot {
   if count == 0 { entrance } else { steps[count - 1].way.to }
 }
 
+spec fn visitor_on(plan: Plan, visit: Visit) -> Visitor {
+  goal = plan.junctions[plan.destinations[visit.destination].junction]
+  Visitor { destination: visit.destination, goal, is_step_free: visit.is_step_free }
+}
+
 fn decide(plan: Plan, atlas: Atlas, panels: Panels, visit: Visit, at: Spot) -> Decision {
   claim if result is :go(step) {
     step.at == at
       and step.way.from.junction == at.junction
       and atlas.ways.has(step.way)
       and not (visit.is_step_free and step.way.means == :stairs)
+  }
+
+  // The line that's followed, or the reason for being lost, is right for this visit's own visitor.
+  spec here = plan.junctions[at.junction]
+  spec who = visitor_on(plan, visit)
+  claim match result {
+    :go(step) => step.line == who.best_line(panels.get(at)?.lines() else [], here)
+    :lost(trouble) => who.is_true_trouble(trouble, at, here, atlas.exits(at.junction), panels)
   }
 
   visitor = Visitor {

@@ -16,6 +16,18 @@ pub type Decision = go(Step) | lost(Trouble)
 
 // How useful a line is to this visitor, with 0 for the best, or none if it's no use.
 fn Visitor.rank(self, line: Line, here: Junction) -> Int? {
+  // Nobody follows a line for somewhere else, or passes over their own destination's name.
+  claim if line.block.subject is :destination(id) { (result is not none) == (id == @destination) }
+  claim if line.block.subject is :zone(zone) {
+    (result is not none) == (@goal.zone == zone and here.zone != @goal.zone)
+  }
+
+  claim if line.block.subject is :elevator(_) {
+    (result is not none)
+      == (here.level != @goal.level
+        and [here.level, @goal.level].all(level => line.levels.has(level)))
+  }
+
   match line.block.subject {
     :destination(id) if id == @destination => 0
     :zone(zone) if @goal.zone == zone and here.zone != zone => 1
@@ -32,9 +44,20 @@ fn Visitor.can_follow(self, line: Line, here: Junction) -> Bool {
 }
 
 // Of two lines for the same place, each visitor takes the one that's meant for them.
-fn Visitor.best_line(self, lines: [Line], here: Junction) -> Line? {
+pub fn Visitor.best_line(self, lines: [Line], here: Junction) -> Line? {
   claim (result is none) == not lines.any(line => @can_follow(line, here))
   claim if result is some(line) { lines.has(line) and @can_follow(line, here) }
+
+  // A name counts for more than a zone, and a zone for more than an elevator.
+  claim if result is some(line) {
+    every other in lines.filter(it => @can_follow(it, here)) {
+      match other.block.subject {
+        :destination(_) => line.block.subject is :destination(_)
+        :zone(_) => line.block.subject is not :elevator(_)
+        :elevator(_) => true
+      }
+    }
+  }
 
   lines.filter(line => @can_follow(line, here)).min_by(line => {
     (@rank(line, here) else 0, line.block.is_step_free != @is_step_free)
@@ -57,6 +80,41 @@ fn Visitor.is_shown(self, way: Way, line: Line, at: Spot, here: Junction) -> Boo
   way.from.side == heading_for(at.side, arrow) and way.ride() == @ride_for(line, here)
 }
 
+// Whether a reason for being lost is true. None is if there's one clear way that they can take.
+pub spec fn Visitor.is_true_trouble(
+  self,
+  trouble: Trouble,
+  at: Spot,
+  here: Junction,
+  exits: [Way],
+  panels: Panels,
+) -> Bool {
+  facing = panels.get(at)?.lines() else []
+  if @best_line(facing, here) is some(line) {
+    shown = exits.filter(way => @is_shown(way, line, at, here))
+    return match trouble {
+      :unclear_arrow => shown.size != 1 and @ride_for(line, here) is none
+      :unclear_stop => shown.size != 1 and @ride_for(line, here) is not none
+      :only_by_stairs => @is_step_free and shown.size == 1 and shown[0].means == :stairs
+      else => false
+    }
+  }
+
+  onward = exits.filter(way => way.from.side != at.side)
+  if onward.size == 1 and onward[0].ride() is none {
+    return trouble == :only_by_stairs and @is_step_free and onward[0].means == :stairs
+  }
+
+  useful = facing.filter(line => @rank(line, here) is not none)
+  match trouble {
+    :no_sign => not panels.has(at)
+    :not_listed => panels.has(at) and useful.is_empty()
+    :only_by_stairs =>
+      @is_step_free and not useful.is_empty() and useful.all(line => line.has_stairs)
+    else => false
+  }
+}
+
 // `exits` are the ways out of the junction `here`, which the visitor has come into at `at`.
 pub fn Visitor.decide(self, at: Spot, here: Junction, exits: [Way], panels: Panels) -> Decision {
   claim if result is :go(step) {
@@ -75,21 +133,13 @@ pub fn Visitor.decide(self, at: Spot, here: Junction, exits: [Way], panels: Pane
     }
   }
 
-  // The reason that's given for being lost is true.
+  // They don't pass up a line, and nobody gets into an elevator without being told to.
   spec facing = panels.get(at)?.lines() else []
-  claim match result {
-    :go(_) => true
-    :lost(:no_sign) => not panels.has(at)
-    :lost(:not_listed) => panels.has(at) and every line in facing { @rank(line, here) is none }
-    :lost(:only_by_stairs) => @is_step_free
-      and (facing.any(line => line.has_stairs) or exits.any(way => way.means == :stairs))
-    :lost(:unclear_arrow) | :lost(:unclear_stop) => any line in facing {
-      @can_follow(line, here)
-        and exits.count(way => @is_shown(way, line, at, here)) != 1
-        and (@ride_for(line, here) is none) == (result == :lost(:unclear_arrow))
-    }
-    :lost(:circle) => false
+  claim if result is :go(step) {
+    step.line == @best_line(facing, here) and (step.line is not none or step.way.ride() is none)
   }
+
+  claim if result is :lost(trouble) { @is_true_trouble(trouble, at, here, exits, panels) }
 
   lines = panels.get(at)?.lines() else []
   if @best_line(lines, here) is some(line) {
