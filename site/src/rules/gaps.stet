@@ -118,9 +118,17 @@ pub fn gaps_in(atlas: Atlas, trails: [Trail]) -> Gaps {
   gaps
 }
 
+spec fn has_the_same_building(plan: Plan, other: Plan) -> Bool {
+  identical(plan.junctions, other.junctions)
+    and identical(plan.corridors, other.corridors)
+    and identical(plan.destinations, other.destinations)
+}
+
 // Adds blocks, and the signs to hold them, until no trail breaks for want of one. A new line can
 // divert a trail that was already checked, so it goes round until a pass adds nothing.
 pub fn mend_all(edit plan: Plan) {
+  claim has_the_same_building(plan, old plan)
+
   atlas = Atlas(plan)
 
   // Everyone can follow a step-free line, so adding those first keeps the panels short.

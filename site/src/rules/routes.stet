@@ -60,6 +60,7 @@ pub spec fn are_settled(
 
 // This is Bellman and Ford's method, which takes shortcuts until there are none left.
 pub fn routes_to(goals: [JunctionId], ways: [Way], avoids_stairs: Bool) -> Routes {
+  claim terminates
   claim are_sound(result, ways, goals, avoids_stairs)
   claim every goal in goals { result.has(goal) and result[goal].effort <= 0 }
   claim every way in ways { not is_shortcut(way, result, avoids_stairs) }
@@ -67,14 +68,37 @@ pub fn routes_to(goals: [JunctionId], ways: [Way], avoids_stairs: Bool) -> Route
   var routes = Routes()
   for goal in goals { routes[goal] = Route { ways: [], goal, effort: 0 } }
   while ways.any(way => is_shortcut(way, routes, avoids_stairs)) {
-    for way in ways {
+    decreases (unreached(ways, routes), total_effort(routes))
+
+    spec before = routes
+    for at, way in ways {
+      invariant are_sound(routes, ways, goals, avoids_stairs)
+      invariant is_progress(ways, before, routes)
+        or (identical(routes, before)
+          and every done in ways[..at] { not is_shortcut(done, routes, avoids_stairs) })
+
       if not is_shortcut(way, routes, avoids_stairs) { continue }
       route = routes[way.to.junction].preceded_by(way)
+      spec earlier = routes
       routes[way.from.junction] = route
+      prove is_progress(ways, earlier, routes)
     }
   }
 
   routes
+}
+
+spec fn unreached(ways: [Way], routes: Routes) -> Int {
+  ways.count(way => not routes.has(way.from.junction))
+}
+
+spec fn total_effort(routes: Routes) -> Int { routes.values().sum(route => route.effort) }
+
+// A shortcut either gives a junction its first route, or makes one easier.
+spec fn is_progress(ways: [Way], before: Routes, after: Routes) -> Bool {
+  unreached(ways, after) < unreached(ways, before)
+    or (unreached(ways, after) == unreached(ways, before)
+      and total_effort(after) < total_effort(before))
 }
 
 fn Route.preceded_by(self, way: Way) -> Route {

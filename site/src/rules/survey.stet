@@ -4,6 +4,7 @@ import ./gaps { Gaps, gap_in, gaps_in, is_right_about_routes }
 import ./panels { Panels, panels_of }
 import ./parts { Spot }
 import ./plan { Plan }
+import ./routes
 import ./trails { Trail, Visit, entrances_of, follow, is_due, trails_of, visits_to }
 import ./ways { is_in_plan }
 
@@ -21,6 +22,10 @@ spec fn has_arrived(plan: Plan, trail: Trail) -> Bool {
 }
 
 pub fn Survey.new(plan: Plan) -> Survey {
+  // Any plan can be surveyed. The exception is for a route's effort overflowing 64 bits.
+  claim terminates
+  claim never panics except [routes.is_shortcut, routes.Route.preceded_by]
+
   claim result.atlas == Atlas(plan) and result.panels == panels_of(plan, result.atlas)
 
   // Each sign has its panel, and what that says is true of the plan.

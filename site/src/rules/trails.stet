@@ -24,6 +24,7 @@ spec fn visitor_on(plan: Plan, visit: Visit) -> Visitor {
 }
 
 fn decide(plan: Plan, atlas: Atlas, panels: Panels, visit: Visit, at: Spot) -> Decision {
+  proved require plan.destinations.has(visit.destination) and plan.junctions.has(at.junction)
   claim if result is :go(step) {
     step.at == at
       and step.way.from.junction == at.junction
@@ -48,7 +49,13 @@ fn decide(plan: Plan, atlas: Atlas, panels: Panels, visit: Visit, at: Spot) -> D
   visitor.decide(at, plan.junctions[at.junction], atlas.exits(at.junction), panels)
 }
 
+// Whether every way that a visitor could take ends at one of the plan's junctions.
+pub spec fn stays_in(plan: Plan, atlas: Atlas) -> Bool {
+  every way in atlas.ways { plan.junctions.has(way.to.junction) }
+}
+
 pub fn follow(plan: Plan, atlas: Atlas, panels: Panels, visit: Visit) -> Trail {
+  proved require is_due(plan, visit) and stays_in(plan, atlas)
   claim terminates
   claim result.visit == visit
 
@@ -162,6 +169,7 @@ pub fn visits_to(plan: Plan) -> List<Visit> {
 
 // Every visit gets its trail, so none can fail without being reported.
 pub fn trails_of(plan: Plan, atlas: Atlas, panels: Panels) -> List<Trail> {
+  proved require stays_in(plan, atlas)
   claim every visit in visits_to(plan) { result.has(follow(plan, atlas, panels, visit)) }
   claim every trail in result {
     every step in trail.steps { atlas.ways.has(step.way) }

@@ -95,6 +95,7 @@ spec fn is_ride(plan: Plan, way: Way) -> Bool { is_in_plan(plan, way) and way.ri
 
 fn rides_from(plan: Plan, from: JunctionId, stops: [JunctionId]) -> List<Way> {
   proved require stops.all_distinct(id => id)
+  proved require plan.junctions.has(from) and every id in stops { plan.junctions.has(id) }
   claim every way in result { is_ride(plan, way) and way.from.junction == from }
   claim every way: Way {
     if is_ride(plan, way) and way.from.junction == from and stops.has(way.to.junction) {
@@ -104,7 +105,19 @@ fn rides_from(plan: Plan, from: JunctionId, stops: [JunctionId]) -> List<Way> {
 
   claim result.all_distinct(way => way)
 
-  stops.filter_map(to => ride(plan, from, to))
+  var ways = List<Way>()
+  for at, to in stops {
+    invariant every way: Way {
+      ways.has(way)
+        == (is_ride(plan, way) and way.from.junction == from and stops[..at].has(way.to.junction))
+    }
+
+    invariant ways.all_distinct(way => way)
+
+    if ride(plan, from, to) is some(way) { ways.push(way) }
+  }
+
+  ways
 }
 
 fn walk(plan: Plan, from: JunctionId, to: JunctionId, has_stairs: Bool) -> Way {
@@ -120,6 +133,7 @@ fn walk(plan: Plan, from: JunctionId, to: JunctionId, has_stairs: Bool) -> Way {
 
 // The ride between two junctions, if they're stops of one elevator on different levels.
 fn ride(plan: Plan, from: JunctionId, to: JunctionId) -> Way? {
+  proved require plan.junctions.has(from) and plan.junctions.has(to)
   claim every way: Way {
     (result == way) == (is_ride(plan, way) and way.from.junction == from and way.to.junction == to)
   }
