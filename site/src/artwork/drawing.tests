@@ -1,7 +1,11 @@
 import ../rules/example { example_plan }
+import ../rules/fixtures { hospital }
 import ../rules/gaps { mend_all }
+import ../rules/panels { Line }
 import ../rules/parts { Destination, DestinationId, JunctionId, Spot, Wording }
 import ../rules/survey { Survey }
+import ./strokes { pointing }
+import ./symbols { zone_symbol }
 
 const atrium_sign = Spot { junction: JunctionId(3), side: :south }
 
@@ -81,4 +85,101 @@ test "lines sit beside their own arrow, between their group's dividers" {
   expect bands[2].marks.has(:symbol(:left, Area { x: 30, y: 248, width: 100, height: 100 }, :white))
   expect bands[3].marks[0] == :box(Area { x: 0, y: 746, width: 900, height: 2 }, :divider)
   expect bands[3].marks.has(:words("Cafétéria", 730, 864, 46, :second_language, true))
+}
+
+// The room that a mark takes. Words stand on their baseline.
+fn extent(mark: Mark) -> Area {
+  match mark {
+    :box(area, _) | :symbol(_, area, _) => area
+    :words(text, x, baseline, size, _, ends_at_x) => {
+      width = width_of(text, size)
+      Area { x: if ends_at_x { x - width } else { x }, y: baseline - size, width, height: size }
+    }
+  }
+}
+
+fn is_inside(inner: Area, outer: Area) -> Bool {
+  outer.x <= inner.x
+    and inner.x + inner.width <= outer.x + outer.width
+    and outer.y <= inner.y
+    and inner.y + inner.height <= outer.y + outer.height
+}
+
+fn overlaps(a: Area, b: Area) -> Bool {
+  a.x < b.x + b.width and b.x < a.x + a.width and a.y < b.y + b.height and b.y < a.y + a.height
+}
+
+// What a line's row should hold, as `contents` would give it.
+fn expected_row(plan: Plan, line: Line) -> Text {
+  var english: Text = line.wording.english, french: Text = line.wording.french, symbols = ""
+  match line.block.subject {
+    :destination(id) => if plan.junctions[plan.destinations[id].junction].zone is some(zone) {
+      symbols = " [{zone_symbol(zone).name}]"
+    }
+    :zone(zone) => symbols = " [{zone_symbol(zone).name}]"
+    :elevator(_) => {
+      levels = line.levels.map(level => "{level}").join(", ")
+      english += if line.levels.size == 1 { " · Level {levels}" } else { " · Levels {levels}" }
+      french += if line.levels.size == 1 { " · Niveau {levels}" } else { " · Niveaux {levels}" }
+      symbols = " [elevator]"
+    }
+  }
+
+  if line.has_stairs { symbols += " [stairs]" }
+  if line.block.is_step_free { symbols += " [wheelchair]" }
+  if plan.is_french_first { "{french} {english}{symbols}" } else { "{english} {french}{symbols}" }
+}
+
+test "on any panel, a band has one arrow, and each row has its own line's names and symbols" (
+  seed: u64,
+  is_french_first: Bool,
+) {
+  var plan = hospital(seed)
+  plan.is_french_first = is_french_first
+  for _, panel in Survey(plan).panels {
+    bands = drawing_of(plan, panel).bands[1..]
+    expect bands.size == panel.groups.size
+    for index, group in panel.groups {
+      band = bands[index]
+      within = band.rows.map(((_, row)) => contents(Band {
+        marks: band.marks.filter(it => is_inside(extent(it), row)),
+      }))
+
+      expect within == group.lines.map(line => expected_row(plan, line))
+
+      beside =
+        band.marks.filter(mark => not band.rows.any(((_, row)) => is_inside(extent(mark), row)))
+      symbols = beside.filter_map(mark => if mark is :symbol(symbol, _, _) { symbol } else { none })
+      match group.pointer.arrow() {
+        some(arrow) => expect symbols.map(symbol => pointing(symbol.path)) == [45 * Int(arrow)]
+        none => expect symbols == [:here] and contents(band).contains("Vous êtes ici")
+      }
+
+      if group.pointer is :ride(_, level) {
+        expect contents(band).contains("to level {level}")
+          and contents(band).contains("le niveau {level}")
+      }
+    }
+  }
+}
+
+test "on any panel, the bands are stacked apart, and no words or symbols overlap or run off" (
+  seed: u64,
+) {
+  plan = hospital(seed)
+  for _, panel in Survey(plan).panels {
+    drawing = drawing_of(plan, panel)
+    whole = Area { x: 0, y: 0, width: drawing.width, height: drawing.height }
+    var top = 0
+    for band in drawing.bands {
+      areas = band.marks.map(extent)
+      expect areas.all(area => area.y >= top and is_inside(area, whole))
+      top = areas.map(area => area.y + area.height).max() else top
+
+      inked = band.marks.filter(mark => mark is not :box(_, _)).map(extent)
+      for index, area in inked {
+        expect not inked[..index].any(other => overlaps(area, other))
+      }
+    }
+  }
 }

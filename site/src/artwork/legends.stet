@@ -46,6 +46,18 @@ pub fn zone_tile(zone: Zone) -> Tile {
 pub data Legend { words: Phrase, tiles: List<Tile>, ground: Ink? }
 
 pub fn legend_for(plan: Plan, line: Line) -> Legend {
+  // Both names are lettered, in the hospital's order. An elevator's go on to give its levels.
+  spec english = if plan.is_french_first { result.words.second } else { result.words.first }
+  spec french = if plan.is_french_first { result.words.first } else { result.words.second }
+  claim english.starts_with(line.wording.english) and french.starts_with(line.wording.french)
+  claim line.block.subject is :elevator(_)
+    or (english == line.wording.english and french == line.wording.french)
+
+  // Stairs are always shown, and the wheelchair never stands for a route that has any.
+  spec shows_wheelchair = result.tiles.any(tile => tile.symbol == :wheelchair)
+  claim result.tiles.any(tile => tile.symbol == :stairs) == line.has_stairs
+  claim shows_wheelchair == line.block.is_step_free and not (shows_wheelchair and line.has_stairs)
+
   var words = phrase(plan, line.wording.english, line.wording.french)
   var tiles = List<Tile>(), ground: Ink? = none
   match line.block.subject {

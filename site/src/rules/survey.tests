@@ -1,57 +1,7 @@
 // Checks whole surveys of generated hospitals against the plan itself, without the atlas.
-import ./compass { Heading, Point, bearing }
+import ./fixtures { hospital }
 import ./gaps { mend_all }
-import ./parts {
-  Block, Corridor, Destination, DestinationId, Elevator, Junction, JunctionId, Spot, Stop, Subject,
-  Wording, Zone,
-}
-import random
-
-// Two levels of three junctions by three, with corridors, stairs, zones and signs strewn about.
-fn hospital(seed: u64) -> Plan {
-  var rng = random.new(seed), plan = Plan("Generated")
-  for n in 0..18 {
-    _ = plan.add_junction(Junction {
-      name: "Hall",
-      level: n / 9 + 1,
-      point: Point { east: n % 3 * 20 + n / 9, north: n / 3 % 3 * 20 },
-      zone: Zone.all[..2].get(rng.below(5)),
-      entrance: Heading.all.get(rng.below(50)),
-      stop: Elevator.all[..2].get(rng.below(8))
-        .map(elevator => Stop { elevator, doors: Heading.all[rng.below(8)] }),
-    })
-  }
-
-  for _ in 0..30 {
-    (from, step) = (rng.below(18) + 1, [1, 1, 3, 3, 2, 4, 9][rng.below(7)])
-    corridor = Corridor {
-      from: JunctionId(from),
-      to: JunctionId(from + step),
-      has_stairs: rng.below(4) == 0,
-    }
-
-    // Some run off the plan or are there already, and those are refused.
-    plan.join(corridor) catch _ { continue }
-  }
-
-  var subjects: List<Subject> = [:zone(:blue), :zone(:green), :elevator(:a), :elevator(:b)]
-  for n in 1..=3 {
-    wording = Wording { english: "Ward {n}", french: "Unité {n}" }
-    plan.put_destination(DestinationId(n), Destination {
-      wording,
-      junction: JunctionId(rng.below(18) + 1),
-    })
-
-    subjects.push(:destination(DestinationId(n)))
-  }
-
-  for _ in 0..rng.below(500) {
-    spot = Spot { junction: JunctionId(rng.below(18) + 1), side: Heading.all[rng.below(8)] }
-    plan.add_block(spot, Block { subject: subjects[rng.below(7)], is_step_free: rng.below(3) == 0 })
-  }
-
-  plan
-}
+import ./parts { JunctionId }
 
 fn can_pass(plan: Plan, a: JunctionId, b: JunctionId, is_step_free: Bool) -> Bool {
   (from, to) = (plan.junctions[a], plan.junctions[b])

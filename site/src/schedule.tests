@@ -1,0 +1,43 @@
+import ./rules/fixtures {
+  crossroads, lifts, lobby, shop, step_free_to_maternity, to_blue_zone, to_elevator, to_maternity,
+  to_pharmacy, two_storeys,
+}
+import ./rules/survey { Survey }
+
+fn rows_of(plan: Plan) -> List<Text> {
+  text = schedule_csv(plan, Survey(plan).panels.values())
+  csv.rows(text, ',').map(row => row.join("|"))
+}
+
+test "the schedule names all eight arrows as the reader sees them" {
+  rows = rows_of(crossroads())
+  expect rows.size == 1 + 8 * 8
+  expect rows.filter(row => row.starts_with("J1-W|")) == [
+    "J1-W|Hall|1|west|straight ahead|Ward 90|Unité 90|step-free",
+    "J1-W|Hall|1|west|bear left|Ward 45|Unité 45|step-free",
+    "J1-W|Hall|1|west|left|Ward 0|Unité 0|step-free",
+    "J1-W|Hall|1|west|sharp left|Ward 315|Unité 315|step-free",
+    "J1-W|Hall|1|west|bear right|Ward 135|Unité 135|step-free",
+    "J1-W|Hall|1|west|right|Ward 180|Unité 180|step-free",
+    "J1-W|Hall|1|west|sharp right|Ward 225|Unité 225|step-free",
+    "J1-W|Hall|1|west|turn back|Ward 270|Unité 270|step-free",
+  ]
+}
+
+test "the schedule has rides, stairs and what's left off, in its own columns whichever is first" {
+  var plan = two_storeys()
+  plan.is_french_first = each(false, true)
+  plan.unjoin(lobby, shop)
+  plan.put_sign(Spot { junction: lobby, side: :south }, [to_pharmacy, to_blue_zone])
+  plan.put_sign(Spot { junction: lifts, side: :south }, [step_free_to_maternity, to_elevator])
+  plan.put_sign(Spot { junction: shop, side: :west }, [to_pharmacy, to_maternity])
+  expect rows_of(plan) == [
+    "Sign|Junction|Level|Faces|Arrow|English|French|Route",
+    "J2-S|Hall|1|south|straight ahead|Blue Zone|Zone bleue|stairs",
+    "J2-S|Hall|1|south|left off|Pharmacy|Pharmacie|none",
+    "J3-S|Hall|1|south|left|Elevator A|Ascenseur A|step-free",
+    "J3-S|Hall|1|south|left, by elevator to level 2|Maternity|Maternité|step-free",
+    "J4-W|Hall|1|west|here|Pharmacy|Pharmacie|step-free",
+    "J4-W|Hall|1|west|left off|Maternity|Maternité|none",
+  ]
+}
