@@ -54,6 +54,13 @@ pub fn extend(
   point: Point,
   has_stairs: Bool,
 ) -> JunctionId {
+  // Stairs that were asked for never come out as a step-free corridor.
+  claim if succeeds {
+    any corridor in plan.corridors {
+      corridor.joins(from, result) and (corridor.has_stairs or not has_stairs)
+    }
+  }
+
   to = place_junction(edit plan, level, point)
 
   // They're joined already if the new junction split a corridor from this one.

@@ -159,6 +159,8 @@ pub fn Plan.are_joined(self, a: JunctionId, b: JunctionId) -> Bool {
 }
 
 pub fn Plan.join(edit self, corridor: Corridor) {
+  claim @corridors == if succeeds { old @corridors + [corridor] } else { old @corridors }
+
   from = @junctions.get(corridor.from) else fail Refusal.gone
   to = @junctions.get(corridor.to) else fail Refusal.gone
   if from.point == to.point { fail Refusal.no_direction }
@@ -176,10 +178,23 @@ pub fn Plan.has_ramp_at(self, id: JunctionId) -> Bool {
 }
 
 pub fn Plan.unjoin(edit self, a: JunctionId, b: JunctionId) {
+  claim every corridor: Corridor {
+    @corridors.has(corridor) == ((old @corridors).has(corridor) and not corridor.joins(a, b))
+  }
+
   @corridors.retain(corridor => not corridor.joins(a, b))
 }
 
 pub fn Plan.set_stairs(edit self, a: JunctionId, b: JunctionId, has_stairs: Bool) {
+  // Only that corridor is marked, whichever end it was drawn from, and no other loses its stairs.
+  claim @corridors.size == old @corridors.size
+  claim every i, before in old @corridors {
+    after = @corridors[i]
+    after.from == before.from
+      and after.to == before.to
+      and after.has_stairs == if before.joins(a, b) { has_stairs } else { before.has_stairs }
+  }
+
   @corridors = @corridors.map(corridor => {
     if corridor.joins(a, b) { Corridor { ..corridor, has_stairs } } else { corridor }
   })

@@ -82,6 +82,15 @@ test "a corridor to another level has stairs unless it's said to be a ramp" {
   expect corridors(tab)[..2] == ["SE", "Dispensary 16 m, ramp to level 1"]
 }
 
+test "joining a junction on another level makes stairs, which aren't a step-free route" {
+  tab = open_corridors()
+  tab.type("Add a corridor to", "20. Surgical Wing, level 2")
+  tab.click("Add corridor")
+  expect tab.is_checked("Stairs to Surgical Wing")
+  tab.click("Trails")
+  expect tab.is_visible("Main Entrance to Day Surgery, step-free: breaks at Atrium")
+}
+
 test "a corridor needs a length" {
   tab = open_corridors()
   tab.type("Length (m)", "")

@@ -1,0 +1,37 @@
+import ./fixtures { door, lobby, shop, two_storeys }
+
+// The far end of each corridor from a junction, and whether it has stairs.
+fn corridors_from(plan: Plan, id: JunctionId) -> List<(JunctionId, Bool)> {
+  plan.corridors
+    .filter(it => it.touches(id))
+    .map(it => (if it.from == id { it.to } else { it.from }, it.has_stairs))
+}
+
+test "both halves of a corridor that's split have stairs if it had" {
+  has_stairs = each(false, true)
+  var plan = two_storeys()
+  plan.set_stairs(lobby, shop, has_stairs)
+  middle = place_junction(edit plan, 1, Point { east: 10, north: 20 })
+  expect corridors_from(plan, middle) == [(lobby, has_stairs), (shop, has_stairs)]
+  expect corridors_from(plan, shop) == [(middle, has_stairs)]
+}
+
+test "a corridor that's drawn along stairs doesn't make them step-free" {
+  var plan = two_storeys()
+  plan.set_stairs(lobby, shop, true)
+  middle = extend(edit plan, lobby, 1, Point { east: 10, north: 20 }, false)
+  expect corridors_from(plan, middle) == [(lobby, true), (shop, true)]
+}
+
+test "a junction doesn't split stairs that are on their way to another level" {
+  var plan = two_storeys()
+  beside = place_junction(edit plan, each(1, 2), Point { east: 0, north: 25 })
+  expect corridors_from(plan, beside) == [] and plan.corridors == two_storeys().corridors
+}
+
+test "a new corridor has stairs just when they're asked for, on any level" {
+  (level, has_stairs) = (each(1, 2), each(false, true))
+  var plan = two_storeys()
+  added = extend(edit plan, door, level, Point { east: 30, north: 0 }, has_stairs)
+  expect corridors_from(plan, added) == [(door, has_stairs)]
+}
