@@ -183,3 +183,45 @@ test "on any panel, the bands are stacked apart, and no words or symbols overlap
     }
   }
 }
+
+// The contrast between two inks as WCAG measures it, from 1 for none up to 21.
+fn contrast(a: Ink, b: Ink) -> F64 {
+  (first, second) = (luminance(a) + 0.05, luminance(b) + 0.05)
+  max(first, second) / min(first, second)
+}
+
+fn luminance(ink: Ink) -> F64 {
+  var total = 0.0
+  for (at, weight) in [(1, 0.2126), (3, 0.7152), (5, 0.0722)] {
+    part = F64("{ink.colour}"[at..at + 2].parse_digits(16) else panic("a colour is in hex")) / 255.0
+    total += weight * if part <= 0.04045 { part / 12.92 } else { ((part + 0.055) / 1.055).pow(2.4) }
+  }
+
+  total
+}
+
+fn is_legible(band: Band) -> Bool {
+  for index, mark in band.marks {
+    (:words(_, _, _, _, ink, _) | :symbol(_, _, ink)) = mark else continue
+    var ground = Ink.panel
+    for under in band.marks[..index] {
+      if under is :box(area, colour) and overlaps(area, extent(mark)) { ground = colour }
+    }
+
+    if contrast(ink, ground) < 4.5 { return false }
+  }
+
+  true
+}
+
+test "on any panel, both languages and every symbol stand out from what's behind them" (seed: u64) {
+  for plan in [hospital(seed), example_plan()] {
+    for _, panel in Survey(plan).panels { expect drawing_of(plan, panel).bands.all(is_legible) }
+  }
+}
+
+test "only an emergency's line is on red" {
+  band = draw(example_plan(), atrium_sign).bands[2]
+  expect band.rows.map(((_, row)) => band.marks.has(:box(row, :emergency)))
+    == [true, false, false, false]
+}

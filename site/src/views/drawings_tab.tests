@@ -115,6 +115,21 @@ test "a panel's SVG file is at full size, with its arrow and its names escaped" 
   expect Symbol.all.filter(symbol => file.text().contains(symbol.path)) == [:left]
 }
 
+test "in the file and on the page, words end before a right arrow, and arrows aren't filled in" {
+  tab = open_tab("/")
+  tab.click("Drawings")
+  band = "#sheet-3-south .band:has([data-symbol=right])"
+  expect tab.count(css("{band} text[x='730'][text-anchor=end]")) == 2
+  expect tab.attribute(css("{band} path"), "fill") == "none"
+
+  tab.click("Download J3-S")
+  file = tab.downloads()[0].text()
+  expect file.contains(`x="730" y="864" font-size="46" fill="#bfe0f2" text-anchor="end">Cafétéria<`)
+  expect file.contains(
+    "d=\"{Symbol.right.path}\" fill=\"none\" stroke=\"#ffffff\" stroke-width=\"3.4\""
+  )
+}
+
 test "the longest names stay on their panel, clear of the pictograms" {
   tab = open_tab("/")
   tab.click("Destinations")

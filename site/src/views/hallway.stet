@@ -87,3 +87,10 @@ table label_position(arrow: Arrow) -> (Int, Int) {
   :left        => (-144, -14)
   :ahead_left  => (-144, -47)
 }
+
+test "an exit is labelled on the side that its arrow points to" {
+  arrow = each(Arrow.all)
+  (x, y) = label_position(arrow)
+  expect (x < 0) == arrow.is_leftward() and (x > 0) == arrow.is_rightward()
+  expect (y > 0) == (arrow is :back_left | :back | :back_right)
+}

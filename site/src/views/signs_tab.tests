@@ -23,6 +23,29 @@ test "the hallway is drawn as its reader sees it" {
   expect tab.is_visible("As seen walking east")
 }
 
+test "the hallway's stairs and labels are on the reader's own left and right" {
+  tab = open_tab("/")
+  tab.click("Facing west")
+  expect tab.attribute(css(".exits .treads"), "transform") == "rotate(270)"
+  expect tab.attribute(css(".exits [data-arrow=left]"), "x") == "-144"
+  expect tab.attribute(css(".exits [data-arrow=right]"), "x") == "144"
+}
+
+test "the list of blocks and the panel's spoken label have the panel's arrows" {
+  tab = open_tab("/")
+  for (name, arrow) in [("Blue Zone", "ahead"), ("Emergency", "left"), ("Cafeteria", "right")] {
+    pointer = css(".block:has([aria-label='Remove {name}']) .pointer path")
+    expect tab.attribute(pointer, "data-symbol") == arrow
+  }
+
+  expect tab.attribute(css(".hallway .panel-drawing"), "aria-label")
+    == [
+      "Sign J3-S, straight ahead: Blue Zone / Zone bleue (stairs); left: Emergency / Urgence,",
+      "Cardiology / Cardiologie (step-free), Green Zone / Zone verte, Purple Zone / Zone violette;",
+      "right: Cafeteria / Cafétéria",
+    ].join(" ")
+}
+
 test "turning a sign turns its arrows" {
   tab = open_tab("/")
   expect lettering_at(tab, "right") == ["Cafeteria", "Cafétéria"]

@@ -19,6 +19,17 @@ test "the table marks just the trails that break" {
   expect tab.is_visible("Main Entrance to Day Surgery, step-free: breaks at Atrium")
 }
 
+test "each verdict shows whose trail it is, with a cross if it breaks and only then" {
+  tab = open_tab("/")
+  cross =
+    tab.attribute(css("[aria-label='Remove Emergency'] path"), "d") else panic("it has an icon")
+  tab.click("Trails")
+  expect tab.count(css(".verdict[aria-label*=step-free] [data-symbol=wheelchair]")) == 30
+  expect tab.count(css(".verdict [data-symbol=wheelchair]")) == 30
+  expect tab.count(css(".verdict.lost path[d='{cross}']")) == 7
+  expect tab.count(css(".verdict path[d='{cross}']")) == 7
+}
+
 test "the two visitors to one destination go different ways" {
   tab = open_trails()
   tab.click("Main Entrance to Cardiology, step-free: arrives")
