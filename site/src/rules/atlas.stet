@@ -150,8 +150,6 @@ pub fn subjects_of(plan: Plan) -> List<Subject> {
   subjects = plan.destinations.keys().map(id => Subject.destination(id))
     + Zone.all.map(zone => Subject.zone(zone))
     + Elevator.all.map(elevator => Subject.elevator(elevator))
-  prove every zone: Zone { Zone.all.has(zone) } by { cases zone }
-  prove every elevator: Elevator { Elevator.all.has(elevator) } by { cases elevator }
   prove every zone: Zone { subjects.has(:zone(zone)) }
   prove every elevator: Elevator { subjects.has(:elevator(elevator)) }
   prove every id, _ in plan.destinations { subjects.has(:destination(id)) }

@@ -111,7 +111,12 @@ pub fn gaps_in(atlas: Atlas, trails: [Trail]) -> Gaps {
   }
 
   var gaps = Gaps()
-  for trail in trails {
+  for at, trail in trails {
+    invariant every gap: Gap {
+      (gaps.get(gap) else [])
+        == trails[..at].filter(it => gap_in(atlas, it) == gap).map(it => it.visit)
+    }
+
     if gap_in(atlas, trail) is some(gap) { gaps.get_or_insert(gap, []).push(trail.visit) }
   }
 

@@ -68,11 +68,13 @@ pub fn routes_to(goals: [JunctionId], ways: [Way], avoids_stairs: Bool) -> Route
   var routes = Routes()
   for goal in goals { routes[goal] = Route { ways: [], goal, effort: 0 } }
   while ways.any(way => is_shortcut(way, routes, avoids_stairs)) {
+    invariant every goal in goals { routes.has(goal) and routes[goal].effort <= 0 }
     decreases (unreached(ways, routes), total_effort(routes))
 
     spec before = routes
     for at, way in ways {
       invariant are_sound(routes, ways, goals, avoids_stairs)
+      invariant every goal in goals { routes.has(goal) and routes[goal].effort <= 0 }
       invariant is_progress(ways, before, routes)
         or (identical(routes, before)
           and every done in ways[..at] { not is_shortcut(done, routes, avoids_stairs) })

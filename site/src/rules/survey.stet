@@ -84,6 +84,20 @@ pub fn Survey.new(plan: Plan) -> Survey {
   panels = panels_of(plan, atlas)
   trails = trails_of(plan, atlas, panels)
   gaps = gaps_in(atlas, trails)
+  prove every trail in trails { (gap_in(atlas, trail) is none) == has_arrived(plan, trail) }
+  prove every gap, _ in gaps { trails.any(trail => gap_in(atlas, trail) == gap) }
+  prove every trail in trails {
+    if gap_in(atlas, trail) is some(gap) {
+      is_right_about_routes(plan, gap.remedy, trail.visit, gap.at)
+    }
+  }
+
+  prove every gap, visits in gaps {
+    every visit in visits {
+      any trail in trails { trail.visit == visit and gap_in(atlas, trail) == gap }
+    }
+  }
+
   approaches = Set.of(entrances_of(plan) + atlas.ways.map(way => way.to))
   Survey { atlas, approaches, panels, trails, gaps }
 }

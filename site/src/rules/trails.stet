@@ -138,7 +138,6 @@ fn visits_from(plan: Plan, entrance: Spot) -> List<Visit> {
   var visits = List<Visit>()
   for destination, _ in plan.destinations {
     invariant every visit in visits { not _rest.has(visit.destination) }
-    invariant visits.all_distinct(visit => visit)
 
     visits.push(Visit { entrance, destination, is_step_free: false })
     visits.push(Visit { entrance, destination, is_step_free: true })
@@ -158,8 +157,6 @@ pub fn visits_to(plan: Plan) -> List<Visit> {
       visits.has(visit)
         == (entrances[..at].has(visit.entrance) and plan.destinations.has(visit.destination))
     }
-
-    invariant visits.all_distinct(visit => visit)
 
     visits.append(visits_from(plan, entrance))
   }

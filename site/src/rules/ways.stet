@@ -83,8 +83,6 @@ fn rides(plan: Plan) -> List<Way> {
       if is_ride(plan, way) and stops[..at].has(way.from.junction) { ways.has(way) }
     }
 
-    invariant ways.all_distinct(way => way)
-
     ways.append(rides_from(plan, from, stops))
   }
 
@@ -111,8 +109,6 @@ fn rides_from(plan: Plan, from: JunctionId, stops: [JunctionId]) -> List<Way> {
       ways.has(way)
         == (is_ride(plan, way) and way.from.junction == from and stops[..at].has(way.to.junction))
     }
-
-    invariant ways.all_distinct(way => way)
 
     if ride(plan, from, to) is some(way) { ways.push(way) }
   }
