@@ -98,7 +98,10 @@ test "two destinations with one name aren't opened from a file, but aren't lost 
   choose(tab, "Save to a file")
   twins = tab.downloads()[0].text().replace("Cafétéria", "Pharmacie")
   open_file(tab, twins)
-  expect tab.has_text(css(".toasts"), "Pharmacy / Pharmacie shares a name with another destination")
+  expect tab.has_text(
+    css(".toasts"),
+    "Cafeteria / Pharmacie shares a name with another destination",
+  )
   expect tab.count(css("dialog")) == 0 and tab.is_disabled("Undo")
 
   // An earlier version of the page would have opened that file, and saved it.

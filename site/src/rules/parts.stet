@@ -27,8 +27,8 @@ pub fn Wording.shares_a_name(self, other: Wording) -> Bool {
   as_read(@english) == as_read(other.english) or as_read(@french) == as_read(other.french)
 }
 
-// A name from a file may have runs of spaces, which a drawing shows as one.
-fn as_read(name: Str) -> Text { unicode.name_key(name.words().list().join(" ")) }
+// A key for comparing names. One from a file may have runs of spaces, which a drawing shows as one.
+pub fn as_read(name: Str) -> Text { unicode.name_key(name.words().list().join(" ")) }
 
 pub table Zone | english: Str  | french: Str {
   blue         | "Blue Zone"   | "Zone bleue"

@@ -80,21 +80,25 @@ pub fn Plan.levels(self) -> List<Level> {
 // No two junctions are at one point of a level, and no two destinations share a name. This isn't a
 // claim of the type, since files that broke it were once opened, and a browser that saved one of
 // those plans would lose it. So each function that writes junctions or destinations claims it.
-pub spec fn Plan.is_unambiguous(self) -> Bool {
-  are_apart = every id, junction in @junctions {
+pub spec fn Plan.is_unambiguous(self) -> Bool { @has_junctions_apart() and @has_distinct_names() }
+
+pub spec fn Plan.has_junctions_apart(self) -> Bool {
+  every id, junction in @junctions {
     every other_id, other in @junctions {
       id == other_id or junction.level != other.level or junction.point != other.point
     }
   }
+}
 
-  are_apart and every id, destination in @destinations {
+pub spec fn Plan.has_distinct_names(self) -> Bool {
+  every id, destination in @destinations {
     every other_id, other in @destinations {
       id == other_id or not destination.wording.shares_a_name(other.wording)
     }
   }
 }
 
-pub fn Plan.is_name_taken(self, id: DestinationId, wording: Wording) -> Bool {
+fn Plan.is_name_taken(self, id: DestinationId, wording: Wording) -> Bool {
   @destinations.any((other_id, other) => other_id != id and other.wording.shares_a_name(wording))
 }
 

@@ -1,5 +1,6 @@
 // A plan as a file, which someone may have edited by hand before it's opened again.
 import json
+import ./parts { DestinationId, as_read }
 import ./plan { Plan }
 
 pub data Damaged { reason: Text }
@@ -12,13 +13,15 @@ pub fn read(text: Str) -> Plan {
   claim if succeeds { result.is_unambiguous() }
 
   plan = json.decode_strict<Plan>(text) catch problem { fail Damaged { reason: "{problem}" } }
-  refuse_clashes(plan)
+
+  // What the page's forms would refuse is refused in a file too.
+  refuse_crowding(plan)
+  refuse_shared_names(plan)
   plan
 }
 
-// What the page's forms would refuse is refused in a file too.
-fn refuse_clashes(plan: Plan) {
-  claim succeeds == plan.is_unambiguous()
+fn refuse_crowding(plan: Plan) {
+  claim succeeds == plan.has_junctions_apart()
 
   for id, junction in plan.junctions {
     if plan.is_crowded(id, junction) {
@@ -27,13 +30,50 @@ fn refuse_clashes(plan: Plan) {
       }
     }
   }
+}
 
+fn refuse_shared_names(plan: Plan) {
+  claim if succeeds { plan.has_distinct_names() }
+  claim if fails {
+    any id, it in plan.destinations {
+      any other_id, other in plan.destinations {
+        id != other_id
+          and (as_read(it.wording.english) == as_read(other.wording.english)
+            or as_read(it.wording.french) == as_read(other.wording.french))
+      }
+    }
+  }
+
+  var english = Map<Text, DestinationId>(), french = Map<Text, DestinationId>()
   for id, destination in plan.destinations {
+    invariant every key, owner in english {
+      not _rest.has(owner)
+        and plan.destinations.get(owner) is some(it)
+        and as_read(it.wording.english) == key
+    }
+
+    invariant every key, owner in french {
+      not _rest.has(owner)
+        and plan.destinations.get(owner) is some(it)
+        and as_read(it.wording.french) == key
+    }
+
+    invariant every owner, it in plan.destinations {
+      _rest.has(owner)
+        or (english.get(as_read(it.wording.english)) == owner
+          and french.get(as_read(it.wording.french)) == owner)
+    }
+
     names = destination.wording
-    if plan.is_name_taken(id, names) {
+    namesake = english.get(as_read(names.english)) else french.get(as_read(names.french))
+    if namesake is some(other) {
+      prove other != id and plan.destinations[other].wording.shares_a_name(names)
       fail Damaged {
         reason: "{names.english} / {names.french} shares a name with another destination",
       }
     }
+
+    english[as_read(names.english)] = id
+    french[as_read(names.french)] = id
   }
 }

@@ -52,8 +52,9 @@ test "a file is refused if two junctions are at one point, unless they're on dif
 }
 
 test "a file is refused if two destinations share a name in either language, however it's typed" {
-  reason = "Pharmacy / Pharmacie shares a name with another destination"
-  expect refusal("Maternity", "Pharmacy") == reason
-  expect refusal("Maternité", " PHARMACIE") == reason
+  expect refusal("Maternity", "Pharmacy")
+    == "Pharmacy / Maternité shares a name with another destination"
+  expect refusal("Maternité", " PHARMACIE")
+    == "Maternity /  PHARMACIE shares a name with another destination"
   expect refusal("Maternity", "Pharmacy 2") is none
 }
