@@ -22,28 +22,45 @@ It opens on a made-up hospital that has three gaps in its signs. The Plan menu s
 ## What the brief left open
 
 - **Every destination in the list counts as advertised.** It's followed from every entrance twice: by any route, and step-free. Trails between departments, or back to the exit, aren't checked.
-- **A sign that faces south is read by people who come from the south,** and by nobody else. A corridor takes the nearest of eight headings. If two share one, an arrow along it is reported as unclear.
+- **A sign that faces south is read by people who come from the south,** and by nobody else. A corridor takes the nearest of eight headings. If two share one, an arrow along it is reported as unclear. So is a ride to a level where that elevator has two stops.
 - **The visitor knows their destination's name, zone and level.** They look for its name, then for its zone if they're outside that, then for an elevator that stops on both levels. With no such line, they carry on only if there's just one way on and it isn't an elevator. They've arrived on reaching the destination's junction.
 - **A line points along its easiest route,** where a ride counts as 30 m and each level climbed adds 10 m. It gets a stairs symbol if there are stairs anywhere on that route, and the step-free visitor then ignores it. Step-free blocks and elevator blocks always avoid stairs.
 - **A block that has no route is left off its panel,** with a warning.
 - **A corridor between levels that isn't marked as stairs is a ramp.** Its slope isn't checked.
+- **A plan file is refused if it has a field that the builder doesn't know.** A corridor with no `has_stairs` at all has none. Names that differ only in case or spacing count as the same.
 - **Limits.** There are six zones, eight elevators and levels from -9 to 99. Names have up to 60 characters. The builder's own controls are in English, and the panels' sizes follow no particular standard.
 
 ## The rules, and what's proved
 
-The claims are in site/src/rules. They're about calls that return: following a trail is proved to end, but finding routes isn't, and neither is proved never to panic.
+The claims are in site/src/rules, where those of `Survey.new` gather most of them, and in artwork/legends.stet. Working out a plan's routes, panels and trails is proved to end, and not to panic unless a route's length overflows 64 bits. The claims about editing, mending, files and legends are about calls that return. No claim says what the page draws.
 
-**Arrows are relative to the person facing the sign.** It's proved that an arrow points left, right, forward or back just when its corridor lies that way from the reader's line of sight, and that a reader who obeys a line sets off along that line's route. It's also proved that every line is grouped under its own arrow, and that every block is either on its panel or listed as left off. The arrow to an elevator's doors in its own lobby, and which junctions a block leads to, are only tested.
+**Arrows are relative to the person facing the sign.**
+- Proved: an arrow points left, right, forward or back just when its corridor lies that way from the reader's line of sight. A reader who obeys a line sets off along a route of the plan to what the line names, and no route that its block allows is easier. Where that route ends, an elevator's line points at its doors, and any other points nowhere.
+- Proved: every line is grouped under its own arrow. A block is on its panel if the plan has any route for it, and is listed as left off if it has none.
+- Only tested: a corridor's length in metres, the order of the groups, and the shape that's drawn for each arrow. The tests read each shape's path, and check where its head points, on the page and in the SVG file.
 
-**Both languages point the same way.** The types see to this: a line is one value with two names and one arrow, and neither name can be blank. That the drawings and the schedule put both names beside that arrow is only tested.
+**Both languages point the same way.**
+- By type: a line is one value with two names and one arrow, and neither name can be blank.
+- Proved: those are the English and French names of the line's own block, and an elevator's line has just the levels that it stops at. The legend that's made for a line has both names, in the hospital's order.
+- Only tested: that the drawings and the schedule put both names beside that arrow, and how an elevator's levels are worded. Generated panels are checked row by row, and for overlaps and contrast.
 
-**A step-free route never uses stairs.** This is proved of the routes behind step-free and elevator lines, and of every step that the step-free visitor takes. The route finder is proved to find a route whenever the ways that it's given allow one, and none is easier. Those ways are proved to be in the plan, with their stairs marked. That no way is left out is only tested.
+**A step-free route never uses stairs.**
+- Proved: this holds of the routes behind step-free and elevator lines, and of every step that the step-free visitor takes. Routes are found among all of the plan's corridors, stairs and rides, and no others.
+- Proved: a line's legend has the stairs symbol just when its route has stairs, and never has the wheelchair as well. Adding, marking or removing one corridor leaves the others' stairs alone, and stairs to a new junction are recorded as stairs.
+- Only tested: that the forms pass on what was ticked, that both halves of a split corridor keep its stairs, and that a file with a misspelt field is refused.
 
-**Each destination is reached, or reported with the junction where its trail fails.** This is proved for every entrance, every destination and both visitors. So is that a trail is unbroken, that each step follows a line facing the visitor or is the only way on, and that the reason recorded for a failure is true. Which lines a visitor finds useful, and which of those they prefer, are only tested.
+**Each destination is reached, or reported with the junction where its trail fails.**
+- Proved: there's exactly one trail for each entrance, destination and kind of visitor. It's unbroken, and each step follows a line facing the visitor or is the only way on. They follow a name before a zone, and a zone before an elevator, and they stop only if they're shown no one way that they can take, or would go round again.
+- Proved: a trail that doesn't arrive is reported where it stops, and each gap lists only visits that fail there, once each. The number of arrivals is right, and there are no gaps just when every trail arrives.
+- Proved: the reason that's recorded for a gap is true. That includes "no corridor or elevator leads there" and "every route has stairs", which are judged against every route in the plan, and one of which is recorded whenever the visitor has no route.
+- Only tested: the sentence that's shown for each reason, which of two lines for one place a visitor prefers, and that the line offered for a gap mends it. Mending is proved to leave junctions, corridors and destinations alone. That it ends, and leaves no line missing, is tested on generated hospitals against a plain search of their corridors.
 
-**A plan holds together.** It's proved that no change leaves a corridor, a destination or a sign referring to a junction or a destination that has gone. A file that does so is refused.
+**A plan holds together.**
+- Proved: no change leaves a corridor, a destination or a sign referring to a junction or a destination that has gone. That's checked whenever a file or the browser's saved plan is read.
+- Proved: no file is opened that has two junctions at one point of a level, or two destinations that share a name, and none of the five functions that write junctions or destinations brings that about. A sixth would need the same claim. Which spellings count as one name is only tested.
+- The browser's saved plan isn't checked for those two clashes. Earlier versions opened such files, and the work done on one shouldn't be lost. Mend it in the page before saving it to a file.
 
-Everything else is only tested, including the mending of gaps, the layout of panels, and all that the page shows, saves and downloads. Trails and mending are also checked on generated hospitals, against a plain search of their corridors.
+Everything else is only tested, including the layout of panels, and all that the page shows, saves and downloads.
 
 ## The code
 
