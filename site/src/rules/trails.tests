@@ -29,6 +29,33 @@ test "a visitor carries on without signs until there's a choice" {
   expect walk(signed([(lobby, :south, to_pharmacy)]), pharmacy) == ([lobby, shop], none)
 }
 
+// Runs a corridor to a new junction on the same level.
+fn add_spur(edit plan: Plan, from: JunctionId, east: Int, north: Int) {
+  level = plan.junctions[from].level
+  to = plan.add_junction(Junction { name: "Store", level, point: Point { east, north } })
+  plan.join(Corridor { from, to })
+}
+
+test "a corridor on the side that a visitor came in by is a choice too" {
+  var by_the_street_doors = signed([(lobby, :south, to_pharmacy)])
+  add_spur(edit by_the_street_doors, door, 5, -20)
+  expect walk(by_the_street_doors, pharmacy) == ([], :no_sign)
+
+  var by_the_elevator = signed([
+    (lobby, :south, to_elevator),
+    (lifts, :east, to_elevator),
+    (landing, :west, to_maternity),
+  ])
+  var by_a_corridor = copy by_the_elevator
+  add_spur(edit by_the_elevator, upper_lifts, -20, 60)
+  expect walk(by_the_elevator, maternity) == ([lobby, lifts, upper_lifts], :no_sign)
+
+  by_a_corridor.remove_sign(Spot { junction: landing, side: :west })
+  by_a_corridor.unjoin(lobby, landing)
+  add_spur(edit by_a_corridor, landing, -20, 36)
+  expect walk(by_a_corridor, maternity) == ([lobby, lifts, upper_lifts, landing], :no_sign)
+}
+
 test "a sign is no help from behind, or if it lists something else" {
   expect walk(signed([(lobby, :north, to_pharmacy)]), pharmacy) == ([lobby], :no_sign)
   expect walk(signed([(lobby, :south, to_maternity)]), pharmacy) == ([lobby], :not_listed)
