@@ -77,6 +77,19 @@ pub fn follow(plan: Plan, atlas: Atlas, panels: Panels, visit: Visit) -> Trail {
     }
   }
 
+  // Nobody is counted as guessing right. Where they went on without a line, every other way led
+  // back to where they'd just been, or into the elevator that they'd just left.
+  claim every i, step in result.steps {
+    every other in atlas.ways {
+      if step.line is none and other.from.junction == step.at.junction and other != step.way {
+        i > 0 and match result.steps[i - 1].way.means {
+          :elevator(_) => other.means is :elevator(_)
+          else => other.to.junction == result.steps[i - 1].at.junction
+        }
+      }
+    }
+  }
+
   // Nobody who can't use stairs is counted as arriving by them.
   claim if visit.is_step_free {
     every step in result.steps { step.way.means != :stairs }
