@@ -23,7 +23,7 @@ It opens on a made-up hospital that has three gaps in its signs. The Plan menu s
 
 - **Every destination in the list counts as advertised.** It's followed from every entrance twice: by any route, and step-free. Trails between departments, or back to the exit, aren't checked.
 - **A sign that faces south is read by people who come from the south,** and by nobody else. A corridor takes the nearest of eight headings. If two share one, an arrow along it is reported as unclear. So is a ride to a level where that elevator has two stops.
-- **The visitor knows their destination's name, zone and level.** They look for its name, then for its zone if they're outside that, then for an elevator that stops on both levels. With no such line, they carry on only if there's just one way on and it isn't an elevator. They've arrived on reaching the destination's junction.
+- **The visitor knows their destination's name, zone and level.** They look for its name, then for its zone if they're outside that, then for an elevator that stops on both levels. With no such line, they carry on only if there's just one way on and it isn't an elevator. Every way counts but the one that they came by, even if it leaves on the same side. They've arrived on reaching the destination's junction.
 - **A line points along its easiest route,** where a ride counts as 30 m and each level climbed adds 10 m. It gets a stairs symbol if there are stairs anywhere on that route, and the step-free visitor then ignores it. Step-free blocks and elevator blocks always avoid stairs.
 - **A block that has no route is left off its panel,** with a warning.
 - **A corridor between levels that isn't marked as stairs is a ramp.** Its slope isn't checked.

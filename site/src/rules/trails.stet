@@ -3,7 +3,8 @@ import ./atlas { Atlas }
 import ./panels { Panels }
 import ./parts { DestinationId, JunctionId, Spot }
 import ./plan { Plan }
-import ./visitor { Decision, Step, Trouble, Visitor }
+import ./visitor { Decision, Step, Trouble, Visitor, leads_back }
+import ./ways { Way }
 
 pub data Visit { entrance: Spot, destination: DestinationId, is_step_free: Bool }
 
@@ -18,12 +19,24 @@ spec fn spot_after(entrance: Spot, steps: [Step], count: Int) -> Spot {
   if count == 0 { entrance } else { steps[count - 1].way.to }
 }
 
+// The way that brought the visitor there.
+spec fn way_before(steps: [Step], count: Int) -> Way? {
+  if count == 0 { none } else { steps[count - 1].way }
+}
+
 spec fn visitor_on(plan: Plan, visit: Visit) -> Visitor {
   goal = plan.junctions[plan.destinations[visit.destination].junction]
   Visitor { destination: visit.destination, goal, is_step_free: visit.is_step_free }
 }
 
-fn decide(plan: Plan, atlas: Atlas, panels: Panels, visit: Visit, at: Spot) -> Decision {
+fn decide(
+  plan: Plan,
+  atlas: Atlas,
+  panels: Panels,
+  visit: Visit,
+  at: Spot,
+  came_by: Way?,
+) -> Decision {
   proved require plan.destinations.has(visit.destination) and plan.junctions.has(at.junction)
   claim if result is :go(step) {
     step.at == at
@@ -32,12 +45,19 @@ fn decide(plan: Plan, atlas: Atlas, panels: Panels, visit: Visit, at: Spot) -> D
       and not (visit.is_step_free and step.way.means == :stairs)
   }
 
+  claim if result is :go(step) and step.line is none {
+    every other in atlas.ways {
+      if other.from.junction == at.junction and other != step.way { leads_back(other, came_by) }
+    }
+  }
+
   // The line that's followed, or the reason for being lost, is right for this visit's own visitor.
   spec here = plan.junctions[at.junction]
   spec who = visitor_on(plan, visit)
   claim match result {
     :go(step) => step.line == who.best_line(panels.get(at)?.lines() else [], here)
-    :lost(trouble) => who.is_true_trouble(trouble, at, here, atlas.exits(at.junction), panels)
+    :lost(trouble) =>
+      who.is_true_trouble(trouble, at, came_by, here, atlas.exits(at.junction), panels)
   }
 
   visitor = Visitor {
@@ -46,7 +66,7 @@ fn decide(plan: Plan, atlas: Atlas, panels: Panels, visit: Visit, at: Spot) -> D
     is_step_free: visit.is_step_free,
   }
 
-  visitor.decide(at, plan.junctions[at.junction], atlas.exits(at.junction), panels)
+  visitor.decide(at, came_by, plan.junctions[at.junction], atlas.exits(at.junction), panels)
 }
 
 // Whether every way that a visitor could take ends at one of the plan's junctions.
@@ -62,7 +82,8 @@ pub fn follow(plan: Plan, atlas: Atlas, panels: Panels, visit: Visit) -> Trail {
   // The trail is unbroken from the entrance to its end, and each step is what the visitor decided.
   claim result.end == spot_after(visit.entrance, result.steps, result.steps.size)
   claim every i, step in result.steps {
-    decide(plan, atlas, panels, visit, spot_after(visit.entrance, result.steps, i)) == :go(step)
+    at = spot_after(visit.entrance, result.steps, i)
+    decide(plan, atlas, panels, visit, at, way_before(result.steps, i)) == :go(step)
   }
 
   claim every step in result.steps { atlas.ways.has(step.way) }
@@ -71,7 +92,14 @@ pub fn follow(plan: Plan, atlas: Atlas, panels: Panels, visit: Visit) -> Trail {
   claim (result.trouble is none)
     == (result.end.junction == plan.destinations[visit.destination].junction)
   claim if result.trouble is some(trouble) {
-    match decide(plan, atlas, panels, visit, result.end) {
+    match decide(
+      plan,
+      atlas,
+      panels,
+      visit,
+      result.end,
+      way_before(result.steps, result.steps.size),
+    ) {
       :lost(reason) => trouble == reason
       :go(next) => trouble == :circle and result.steps.any(step => step.way == next.way)
     }
@@ -99,8 +127,22 @@ pub fn follow(plan: Plan, atlas: Atlas, panels: Panels, visit: Visit) -> Trail {
   var steps = List<Step>(), end = visit.entrance
   while end.junction != goal {
     decreases atlas.ways.count(way => not steps.any(step => step.way == way))
+    invariant end == spot_after(visit.entrance, steps, steps.size)
+    invariant every i, step in steps {
+      at = spot_after(visit.entrance, steps, i)
+      decide(plan, atlas, panels, visit, at, way_before(steps, i)) == :go(step)
+    }
 
-    match decide(plan, atlas, panels, visit, end) {
+    invariant every step in steps { step.at.junction == step.way.from.junction }
+    invariant every i, step in steps {
+      every other in atlas.ways {
+        if step.line is none and other.from.junction == step.at.junction and other != step.way {
+          leads_back(other, way_before(steps, i))
+        }
+      }
+    }
+
+    match decide(plan, atlas, panels, visit, end, steps.last()?.way) {
       :lost(trouble) => return Trail { visit, steps, end, trouble }
       :go(next) => {
         if steps.any(step => step.way == next.way) {

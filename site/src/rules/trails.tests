@@ -56,6 +56,14 @@ test "a corridor on the side that a visitor came in by is a choice too" {
   expect walk(by_a_corridor, maternity) == ([lobby, lifts, upper_lifts, landing], :no_sign)
 }
 
+test "the only corridor is taken without a sign, even if it's beside the visitor's way in" {
+  var plan = signed([(lobby, :south, to_pharmacy)])
+  plan.replace_junction(door, Junction { ..plan.junctions[door], entrance: :north })
+  atlas = Atlas(plan)
+  trails = trails_of(plan, atlas, panels_of(plan, atlas))
+  expect trails[0].visit.destination == pharmacy and trails[0].trouble is none
+}
+
 test "a sign is no help from behind, or if it lists something else" {
   expect walk(signed([(lobby, :north, to_pharmacy)]), pharmacy) == ([lobby], :no_sign)
   expect walk(signed([(lobby, :south, to_maternity)]), pharmacy) == ([lobby], :not_listed)

@@ -80,11 +80,20 @@ fn Visitor.is_shown(self, way: Way, line: Line, at: Spot, here: Junction) -> Boo
   way.from.side == heading_for(at.side, arrow) and way.ride() == @ride_for(line, here)
 }
 
+// Whether an exit goes back the way that the visitor came, or into the elevator that they've left.
+// Its side doesn't tell, since a corridor can share one with another, or with doors.
+pub fn leads_back(exit: Way, came_by: Way?) -> Bool {
+  last = came_by else return false
+  if last.ride() is not none { return exit.ride() is not none }
+  exit.ride() is none and exit.to.junction == last.from.junction
+}
+
 // Whether a reason for being lost is true. None is if there's one clear way that they can take.
 pub spec fn Visitor.is_true_trouble(
   self,
   trouble: Trouble,
   at: Spot,
+  came_by: Way?,
   here: Junction,
   exits: [Way],
   panels: Panels,
@@ -100,7 +109,7 @@ pub spec fn Visitor.is_true_trouble(
     }
   }
 
-  onward = exits.filter(way => way.from.side != at.side)
+  onward = exits.filter(way => not leads_back(way, came_by))
   if onward.size == 1 and onward[0].ride() is none {
     return trouble == :only_by_stairs and @is_step_free and onward[0].means == :stairs
   }
@@ -116,7 +125,15 @@ pub spec fn Visitor.is_true_trouble(
 }
 
 // `exits` are the ways out of the junction `here`, which the visitor has come into at `at`.
-pub fn Visitor.decide(self, at: Spot, here: Junction, exits: [Way], panels: Panels) -> Decision {
+// `came_by` is the way that brought them, or none if they've come from the street.
+pub fn Visitor.decide(
+  self,
+  at: Spot,
+  came_by: Way?,
+  here: Junction,
+  exits: [Way],
+  panels: Panels,
+) -> Decision {
   claim if result is :go(step) {
     step.at == at and exits.has(step.way) and @can_take(step.way)
   }
@@ -129,7 +146,7 @@ pub fn Visitor.decide(self, at: Spot, here: Junction, exits: [Way], panels: Pane
         and panels[at].lines().has(line)
         and @can_follow(line, here)
         and every way in exits { @is_shown(way, line, at, here) == (way == step.way) }
-      none => every way in exits { (way.from.side != at.side) == (way == step.way) }
+      none => every way in exits { leads_back(way, came_by) == (way != step.way) }
     }
   }
 
@@ -139,7 +156,7 @@ pub fn Visitor.decide(self, at: Spot, here: Junction, exits: [Way], panels: Pane
     step.line == @best_line(facing, here) and (step.line is not none or step.way.ride() is none)
   }
 
-  claim if result is :lost(trouble) { @is_true_trouble(trouble, at, here, exits, panels) }
+  claim if result is :lost(trouble) { @is_true_trouble(trouble, at, came_by, here, exits, panels) }
 
   lines = panels.get(at)?.lines() else []
   if @best_line(lines, here) is some(line) {
@@ -150,7 +167,7 @@ pub fn Visitor.decide(self, at: Spot, here: Junction, exits: [Way], panels: Pane
   }
 
   // Nobody gets into an elevator without being told to.
-  if exits.filter(exit => exit.from.side != at.side) is [way] and way.ride() is none {
+  if exits.filter(exit => not leads_back(exit, came_by)) is [way] and way.ride() is none {
     return if @can_take(way) { :go(Step { at, line: none, way }) } else { :lost(:only_by_stairs) }
   }
 
