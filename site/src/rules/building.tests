@@ -16,6 +16,13 @@ test "both halves of a corridor that's split have stairs if it had" {
   expect corridors_from(plan, shop) == [(middle, has_stairs)]
 }
 
+test "stairs keep both halves when they're split along with a corridor beside them" {
+  var plan = two_storeys()
+  beside = extend(edit plan, lobby, 1, Point { east: 20, north: 26 }, true)
+  middle = place_junction(edit plan, 1, Point { east: 5, north: 20 })
+  expect corridors_from(plan, middle) == [(lobby, true), (shop, false), (beside, true)]
+}
+
 test "a corridor that's drawn along stairs doesn't make them step-free" {
   var plan = two_storeys()
   plan.set_stairs(lobby, shop, true)

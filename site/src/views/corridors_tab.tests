@@ -91,6 +91,18 @@ test "joining a junction on another level makes stairs, which aren't a step-free
   expect tab.is_visible("Main Entrance to Day Surgery, step-free: breaks at Atrium")
 }
 
+test "moving a junction to another level doesn't make up a ramp to it" {
+  tab = open_corridors()
+  tab.click("Edit Triage")
+  set(tab, "Level", "5")
+  expect corridors(tab) == ["N", "Triage Hall 25 m, to level 1"]
+  expect tally(tab) == "50 of 60 trails arrive" and tab.has_text(css(".toasts"), "marked as stairs")
+
+  tab.click("Stairs to Triage Hall")
+  expect corridors(tab) == ["N", "Triage Hall 25 m, ramp to level 1"]
+  expect tally(tab) == "53 of 60 trails arrive"
+}
+
 test "a corridor needs a length" {
   tab = open_corridors()
   tab.type("Length (m)", "")
