@@ -1,3 +1,4 @@
+import random
 import ./fixtures { door, lobby, shop, two_storeys }
 
 // The far end of each corridor from a junction, and whether it has stairs.
@@ -41,4 +42,24 @@ test "a new corridor has stairs just when they're asked for, on any level" {
   var plan = two_storeys()
   added = extend(edit plan, door, level, Point { east: 30, north: 0 }, has_stairs)
   expect corridors_from(plan, added) == [(door, has_stairs)]
+}
+
+test "however corridors overlap, splitting them loses no stairs" (seed: u64) {
+  var rng = random.new(seed), plan = Plan("Narrow")
+  ids = [0, 1, 2, 4, 5, 6].map(n => {
+    point = Point { east: n * 10, north: rng.below(7) - 3 }
+    plan.add_junction(Junction { name: "Hall", level: 1, point })
+  })
+
+  for _ in 0..8 {
+    (from, to) = (ids[rng.below(6)], ids[rng.below(6)])
+    plan.join(Corridor { from, to, has_stairs: rng.below(2) == 0 }) catch _ { continue }
+  }
+
+  stairs = plan.corridors.filter(it => it.has_stairs)
+  middle = place_junction(edit plan, 1, Point { east: 30, north: 0 })
+  halves = corridors_from(plan, middle)
+  for it in stairs {
+    expect plan.corridors.has(it) or (halves.has((it.from, true)) and halves.has((it.to, true)))
+  }
 }

@@ -129,8 +129,23 @@ pub fn Plan.add_junction(edit self, junction: Junction) -> JunctionId {
   id
 }
 
+spec fn Plan.rise_of(self, corridor: Corridor) -> Int {
+  @junctions[corridor.to].level - @junctions[corridor.from].level
+}
+
 pub fn Plan.replace_junction(edit self, id: JunctionId, junction: Junction) {
   claim if old @is_unambiguous() { @is_unambiguous() }
+
+  // Every corridor stays, and one that's step-free afterwards was before. It's either flat, or the
+  // very ramp that the planner made.
+  claim @corridors.size == old @corridors.size
+  claim every i, before in old @corridors {
+    after = @corridors[i]
+    is_flat_or_as_it_was = @rise_of(after) == 0 or @rise_of(after) == (old self).rise_of(before)
+    after.from == before.from
+      and after.to == before.to
+      and (after.has_stairs or (not before.has_stairs and is_flat_or_as_it_was))
+  }
 
   if not @junctions.has(id) { fail Refusal.gone }
   if @is_crowded(id, junction) { fail Refusal.crowded }
