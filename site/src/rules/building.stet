@@ -17,6 +17,9 @@ pub fn place_junction(edit plan: Plan, level: Level, point: Point) -> JunctionId
     plan.unjoin(corridor.from, corridor.to)
     for end in [corridor.from, corridor.to] {
       if not plan.are_joined(end, id) { plan.join(Corridor { ..corridor, from: end, to: id }) }
+
+      // They're joined already if a corridor beside this one was split first.
+      if corridor.has_stairs { plan.set_stairs(end, id, true) }
     }
   }
 

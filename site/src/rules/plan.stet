@@ -133,11 +133,13 @@ spec fn Plan.rise_of(self, corridor: Corridor) -> Int {
   @junctions[corridor.to].level - @junctions[corridor.from].level
 }
 
+// A corridor that this takes to another level is marked as stairs, since a ramp that isn't there
+// would strand someone.
 pub fn Plan.replace_junction(edit self, id: JunctionId, junction: Junction) {
   claim if old @is_unambiguous() { @is_unambiguous() }
 
   // Every corridor stays, and one that's step-free afterwards was before. It's either flat, or the
-  // very ramp that the planner made.
+  // very ramp that the planner made. No other is marked as stairs.
   claim @corridors.size == old @corridors.size
   claim every i, before in old @corridors {
     after = @corridors[i]
@@ -145,6 +147,7 @@ pub fn Plan.replace_junction(edit self, id: JunctionId, junction: Junction) {
     after.from == before.from
       and after.to == before.to
       and (after.has_stairs or (not before.has_stairs and is_flat_or_as_it_was))
+      and (after == before or not is_flat_or_as_it_was)
   }
 
   if not @junctions.has(id) { fail Refusal.gone }
@@ -153,6 +156,14 @@ pub fn Plan.replace_junction(edit self, id: JunctionId, junction: Junction) {
     if not corridor.touches(id) { continue }
     other = if corridor.from == id { corridor.to } else { corridor.from }
     if @junctions[other].point == junction.point { fail Refusal.no_direction }
+  }
+
+  if junction.level != @junctions[id].level {
+    @corridors = @corridors.map(corridor => {
+      other = if corridor.from == id { corridor.to } else { corridor.from }
+      climbs = corridor.touches(id) and @junctions[other].level != junction.level
+      Corridor { ..corridor, has_stairs: corridor.has_stairs or climbs }
+    })
   }
 
   @junctions[id] = junction
@@ -185,15 +196,6 @@ pub fn Plan.join(edit self, corridor: Corridor) {
   if from.point == to.point { fail Refusal.no_direction }
   if @are_joined(corridor.from, corridor.to) { fail Refusal.already_joined }
   @corridors.push(corridor)
-}
-
-// Whether a corridor from this junction changes level without stairs.
-pub fn Plan.has_ramp_at(self, id: JunctionId) -> Bool {
-  @corridors.any(
-    it => it.touches(id)
-      and not it.has_stairs
-      and @junctions[it.from].level != @junctions[it.to].level
-  )
 }
 
 pub fn Plan.unjoin(edit self, a: JunctionId, b: JunctionId) {

@@ -9,7 +9,7 @@ import ../rules/parts {
 import ../state/project
 import ../state/workspace
 
-fn save(id: JunctionId, junction: Junction) -> ignorable Bool {
+fn save(id: JunctionId, junction: Junction) {
   project.change(plan => plan.replace_junction(id, junction))
 }
 
@@ -20,9 +20,11 @@ pub view JunctionFields(id: JunctionId, junction: Junction) {
   }
 
   fn move_to_level(level: Level) {
-    if save(id, Junction { ..junction, level }) and project.plan.has_ramp_at(id) {
+    before = copy project.plan.corridors
+    save(id, Junction { ..junction, level })
+    if project.plan.corridors != before {
       toasts.show(
-        "Its corridors to other levels count as ramps. Tick Stairs if they aren't.",
+        "Its corridors to other levels are now marked as stairs. Untick any that's a ramp.",
         kind: :warning,
       )
     }
