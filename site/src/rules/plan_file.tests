@@ -37,6 +37,11 @@ test "a file is refused if it's unclear whether a corridor has stairs" {
   expect read(text.replace(stairs, unclear)) fails Damaged { .. }
 }
 
+test "a file is refused if it doesn't say whether a corridor has stairs" {
+  reason = refusal(`,"has_stairs":true`, "") else "it was opened"
+  expect reason.contains("corridors[5]") and reason.contains("has_stairs")
+}
+
 // Why a file is refused once one thing in it has been changed, or none if it's opened.
 fn refusal(before: Str, after: Str) -> Text? {
   text = json.encode(two_storeys())
