@@ -42,6 +42,16 @@ test "a file is refused if it doesn't say whether a corridor has stairs" {
   expect reason.contains("corridors[5]") and reason.contains("has_stairs")
 }
 
+test "whichever line a file loses, it's refused or it has the same stairs and levels" {
+  plan = two_storeys()
+  lines = write(plan).lines().map(line => line.trim())
+  for lost in 0..lines.size {
+    text = (lines[..lost] + lines[lost + 1..]).join("").replace(`,}`, `}`)
+    opened = read(text) catch _ { continue }
+    expect opened.corridors == plan.corridors and opened.levels() == plan.levels()
+  }
+}
+
 // Why a file is refused once one thing in it has been changed, or none if it's opened.
 fn refusal(before: Str, after: Str) -> Text? {
   text = json.encode(two_storeys())
