@@ -27,7 +27,7 @@ It opens on a made-up hospital that has three gaps in its signs. The Plan menu s
 - **A line points along its easiest route,** where a ride counts as 30 m and each level climbed adds 10 m. It gets a stairs symbol if there are stairs anywhere on that route, and the step-free visitor then ignores it. Step-free blocks and elevator blocks always avoid stairs.
 - **A block that has no route is left off its panel,** with a warning.
 - **A corridor between levels that isn't marked as stairs is a ramp.** Its slope isn't checked. Only the planner makes one: a new corridor to another level starts out as stairs, and moving a junction to another level marks the corridors that then climb. Moving it back doesn't unmark them, but Undo does.
-- **A plan file is refused if it has a field that the builder doesn't know.** A corridor with no `has_stairs` at all has none. Names that differ only in case or spacing count as the same.
+- **A plan file is refused if it has a field that the builder doesn't know,** or a corridor that doesn't say whether it has stairs. Names that differ only in case or spacing count as the same.
 - **Limits.** There are six zones, eight elevators and levels from -9 to 99. Names have up to 60 characters. The builder's own controls are in English, and the panels' sizes follow no particular standard.
 
 ## The rules, and what's proved
@@ -47,7 +47,7 @@ The claims are in site/src/rules, where those of `Survey.new` gather most of the
 **A step-free route never uses stairs.**
 - Proved: this holds of the routes behind step-free and elevator lines, and of every step that the step-free visitor takes. Routes are found among all of the plan's corridors, stairs and rides, and no others.
 - Proved: a line's legend has the stairs symbol just when its route has stairs, and never has the wheelchair as well. Adding, marking or removing one corridor leaves the others' stairs alone, and stairs to a new junction are recorded as stairs. Changing a junction loses no stairs, and neither makes a ramp nor changes how many levels one climbs.
-- Only tested: that the forms pass on what was ticked, that both halves of a split corridor keep its stairs, and that a file with a misspelt field is refused.
+- Only tested: that the forms pass on what was ticked, that both halves of a split corridor keep its stairs, and that a file with a misspelt field or a missing `has_stairs` is refused.
 
 **Each destination is reached, or reported with the junction where its trail fails.**
 - Proved: there's exactly one trail for each entrance, destination and kind of visitor. It's unbroken, and each step follows a line facing the visitor or is the only way on. They follow a name before a zone, and a zone before an elevator, and they stop only if they're shown no one way that they can take, or would go round again.

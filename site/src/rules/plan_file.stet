@@ -1,5 +1,5 @@
 // A plan as a file, which someone may have edited by hand before it's opened again.
-import json
+import json { Json }
 import ./parts { DestinationId, as_read }
 import ./plan { Plan }
 
@@ -7,12 +7,17 @@ pub data Damaged { reason: Text }
 
 pub fn write(plan: Plan) -> Text { json.pretty(json.encode(plan)) }
 
-// An unknown field is refused. If it were skipped, a misspelt `has_stairs` would make stairs
-// step-free.
+// What a file has to spell out, although a Corridor has a default for it.
+data StatedCorridors is Json { corridors: List<StatedStairs> = [] }
+data StatedStairs is Json { has_stairs: Bool }
+
+// An unknown field is refused, and so is a corridor with no `has_stairs`. Otherwise a slip in
+// typing that field would make stairs step-free.
 pub fn read(text: Str) -> Plan {
   claim if succeeds { result.is_unambiguous() }
 
   plan = json.decode_strict<Plan>(text) catch problem { fail Damaged { reason: "{problem}" } }
+  _ = json.decode<StatedCorridors>(text) catch problem { fail Damaged { reason: "{problem}" } }
 
   // What the page's forms would refuse is refused in a file too.
   refuse_crowding(plan)
