@@ -45,6 +45,23 @@ test "a plan with nothing in it isn't called a success, and can be built up agai
   expect tab.texts(css(".junction")) == ["1", "2"]
 }
 
+test "a plan whose file has the highest possible numbers can be added to" {
+  tab = open_tab("/")
+  open_file(tab, `
+    {"name":"High",
+    "junctions":[[9223372036854775807,{"name":"Hall","level":1,"point":{"east":0,"north":0}}]],
+    "destinations":[[9223372036854775807,
+      {"wording":{"english":"Chapel","french":"Chapelle"},"junction":9223372036854775807}]]}
+    `)
+  for step in ["Replace", "Corridors", "New junction", "New junction", "Destinations"] {
+    tab.click(step)
+  }
+
+  add_destination(tab, "Dialysis", "Dialyse")
+  expect tab.texts(css(".junction")) == ["9223372036854775807", "1", "2"]
+  expect tab.texts(css(".row-link")) == ["Chapel", "Dialysis"]
+}
+
 test "a change is undone and redone as one step, by the buttons or the keys" {
   tab = open_tab("/")
   expect tab.is_disabled("Undo")
