@@ -84,3 +84,32 @@ test "a plan reads back from JSON, unless it's been damaged" {
     expect json.try_decode<Plan>(text.replace(before, after)) is none
   }
 }
+
+type Number = lowest | negative | zero | one | two | next_to_highest | highest
+
+table value_of(number: Number) -> Int {
+  :lowest          => Int.min_value()
+  :negative        => -1
+  :zero            => 0
+  :one             => 1
+  :two             => 2
+  :next_to_highest => Int.max_value() - 1
+  :highest         => Int.max_value()
+}
+
+test "whatever numbers a plan has, there are more for what's added" (numbers: Set<Number>) {
+  var junctions = Map<JunctionId, Junction>()
+  for number in numbers {
+    junctions[JunctionId(value_of(number))] = junction_at(Int(number), 0)
+  }
+
+  var plan = Plan { name: "Clinic", junctions }
+  for north in 1..=3 {
+    junction = plan.add_junction(junction_at(0, north))
+    wording = Wording { english: "Ward {north}", french: "Unité {north}" }
+    id = if north == 1 { DestinationId(Int(junction)) } else { plan.next_destination_id() }
+    plan.put_destination(id, Destination { wording, junction })
+  }
+
+  expect plan.junctions.size == numbers.size + 3 and plan.destinations.size == 3
+}
