@@ -108,16 +108,26 @@ pub fn Plan.is_crowded(self, id: JunctionId, junction: Junction) -> Bool {
   })
 }
 
+// The number after the highest. A file may have the highest that there is, and then it's the first
+// that's free.
+fn unused_number(taken: [Int]) -> Int {
+  claim not taken.has(result)
+
+  var number = (taken.max() else 0).checked_add(1) else 1
+  while taken.has(number) { number += 1 }
+  number
+}
+
 pub fn Plan.next_junction_id(self) -> JunctionId {
   claim not @junctions.has(result)
 
-  JunctionId((@junctions.keys().map(id => Int(id)).max() else 0) + 1)
+  JunctionId(unused_number(@junctions.keys().map(id => Int(id))))
 }
 
 pub fn Plan.next_destination_id(self) -> DestinationId {
   claim not @destinations.has(result)
 
-  DestinationId((@destinations.keys().map(id => Int(id)).max() else 0) + 1)
+  DestinationId(unused_number(@destinations.keys().map(id => Int(id))))
 }
 
 pub fn Plan.add_junction(edit self, junction: Junction) -> JunctionId {
