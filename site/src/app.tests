@@ -1,4 +1,6 @@
+import json
 import test_tabs { BrowserTab, css, open_blank_tab, open_tab }
+import ./rules/fixtures { two_storeys }
 import ./views/page_helpers { add_destination, lettering_at, tally }
 
 with test_tabs
@@ -156,6 +158,28 @@ test "a destination that was being changed is forgotten when another plan opens"
   tab.click("Replace")
   tab.click("Destinations")
   expect tab.value("English name") == "" and tab.is_visible("New destination")
+}
+
+test "undoing the opening of a plan doesn't aim the form at the other plan's destination" {
+  tab = open_tab("/")
+  open_file(tab, json.encode(two_storeys()))
+  for step in ["Replace", "Destinations", "Edit Maternity"] { tab.click(step) }
+  tab.type("English name", "Birthing Centre")
+  tab.type("French name", "Naissances")
+  tab.click("Undo")
+  tab.press_in("French name", "enter")
+  expect tab.is_visible("Edit Admitting") and tab.is_visible("Edit Birthing Centre")
+}
+
+test "saving the settings doesn't undo what another tab has changed meanwhile" {
+  (first, second) = (open_tab("/"), open_tab("/"))
+  choose(first, "Hospital settings…")
+  choose(second, "Hospital settings…")
+  second.type("Blue Zone in French", "Pavillon Laurier")
+  second.click("Save")
+  first.click("French above English")
+  first.click("Save")
+  expect lettering_at(first, "ahead") == ["Pavillon Laurier", "Blue Zone"]
 }
 
 test "every tab fits a phone" {
