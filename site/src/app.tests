@@ -182,6 +182,24 @@ test "saving the settings doesn't undo what another tab has changed meanwhile" {
   expect lettering_at(first, "ahead") == ["Pavillon Laurier", "Blue Zone"]
 }
 
+test "whichever settings two tabs change at once, both changes are kept" {
+  fields = ["Hospital name", "Blue Zone in English", "Blue Zone in French"]
+  (mine, theirs) = (each(fields), each(fields))
+  if mine == theirs { return }
+  (first, second) = (open_tab("/"), open_tab("/"))
+  choose(first, "Hospital settings…")
+  choose(second, "Hospital settings…")
+  second.type(theirs, "Laurier")
+  second.click("French above English")
+  second.click("Save")
+  first.type(mine, "Cartier")
+  first.click("Save")
+
+  choose(second, "Hospital settings…")
+  expect second.value(mine) == "Cartier" and second.value(theirs) == "Laurier"
+  expect second.is_checked("French above English")
+}
+
 test "every tab fits a phone" {
   tab = open_tab("/")
   tab.resize(360, 740)

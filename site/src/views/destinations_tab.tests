@@ -70,3 +70,22 @@ test "a destination that's removed leaves the signs and the report" {
   tab.click(css("[data-code=J3-S]"))
   expect tab.count(css(".block")) == 5 and lettering_at(tab, "right") == []
 }
+
+test "whatever another tab does to the destination in the form, this tab's save leaves it so" {
+  (first, second) = (open_destinations(), open_destinations())
+  first.click("Edit Pediatrics")
+  first.type("English name", "Children")
+  first.type("French name", "Enfants")
+
+  second.click("Edit Pediatrics")
+  change = each("rename", "move", "remove", "replace")
+  if change == "rename" { second.type("English name", "Child Health") }
+  if change == "move" { second.type("At junction", "4. Dispensary, level 1") }
+  second.click(if change is "rename" | "move" { "Save changes" } else { "Remove" })
+  if change == "replace" { add_destination(second, "Chapel", "Chapelle") }
+
+  theirs = second.texts(css("tbody tr"))
+  first.press_in("French name", "enter")
+  expect second.texts(css("tbody tr"))[..theirs.size] == theirs
+  expect row(second, "Children") == ["Children", "Enfants", "Playroom", "3", "Purple Zone"]
+}
