@@ -6,8 +6,9 @@ import ../rules/parts {
 import ../state/project
 import ../state/workspace
 
+// `original` is the destination that's being changed, as it was when the form was filled in.
 data Draft {
-  id: DestinationId? = none,
+  original: (DestinationId, Destination)? = none,
   english: Text = "",
   french: Text = "",
   is_emergency: Bool = false,
@@ -17,7 +18,10 @@ data Draft {
 var draft = Draft {}
 var problem: Text? = none
 
-pub live editing: DestinationId? = if @draft.id is some(id) and project.plan.destinations.has(id) {
+// After an Undo or another tab's change, the id may be another destination's. The form then adds a
+// new one, so nothing is overwritten unseen.
+pub live editing: DestinationId? = if @draft.original is some((id, destination))
+    and project.plan.destinations.get(id) == destination {
   id
 } else {
   none
@@ -26,7 +30,13 @@ pub live editing: DestinationId? = if @draft.id is some(id) and project.plan.des
 pub fn begin_editing(id: DestinationId) {
   destination = project.plan.destinations.get(id) else return
   (wording, is_emergency) = (destination.wording, destination.is_emergency)
-  @draft = Draft { id, english: wording.english, french: wording.french, is_emergency }
+  @draft = Draft {
+    original: (id, destination),
+    english: wording.english,
+    french: wording.french,
+    is_emergency,
+  }
+
   @problem = none
   workspace.choose_junction(destination.junction)
   Window.focus("english-name")
@@ -41,7 +51,7 @@ pub fn return_to_form() {
 
 pub fn clear() { (@draft, @problem) = (Draft {}, none) }
 
-// In another plan, the same id would be another destination.
+// What was typed for one plan doesn't belong in the next.
 task forget_draft {
   restart on workspace.plans_opened
 

@@ -25,7 +25,13 @@ fn wordings_of(drafts: [ZoneDraft]) -> Map<Zone, Wording>? {
   wordings
 }
 
+// A field that was left alone keeps whatever another tab has put there since the dialog opened.
+fn merged<T: Equal + Copy>(entered: T, opened: T, now: T) -> T {
+  if entered == opened { now } else { entered }
+}
+
 pub view Settings(on.close) {
+  var opened = project.plan
   var name: Text = project.plan.name
   var is_french_first = project.plan.is_french_first
   var zones = Zone.all.map(draft_of)
@@ -37,9 +43,15 @@ pub view Settings(on.close) {
     hospital = name_from(@name) else return refuse("Give the hospital a name.")
     wordings = wordings_of(@zones) else return refuse("Give each zone a name in both languages.")
     project.change(plan => {
-      plan.name = copy hospital
-      plan.is_french_first = @is_french_first
-      plan.zone_wordings = copy wordings
+      plan.name = merged(hospital, @opened.name, plan.name)
+      plan.is_french_first = merged(@is_french_first, @opened.is_french_first, plan.is_french_first)
+      for zone, entered in wordings {
+        (before, now) = (@opened.zone_wording(zone), plan.zone_wording(zone))
+        plan.zone_wordings[zone] = Wording {
+          english: merged(entered.english, before.english, now.english),
+          french: merged(entered.french, before.french, now.french),
+        }
+      }
     })
 
     on.close()
