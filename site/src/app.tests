@@ -129,6 +129,17 @@ test "two destinations with one name aren't opened from a file, but aren't lost 
   expect lettering_at(tab, "right") == ["Cafeteria", "Pharmacie"]
 }
 
+// A test can't kill its browser, so this looks in the one area that Stet brings back after that.
+test "a change is saved where it outlasts a crash, on top of what an earlier version had saved" {
+  tab = open_tab("/")
+  tab.store(:local, "plan", json.encode(two_storeys()))
+  tab.reload()
+  tab.click("Add every missing line")
+  expect (tab.stored(:unsent, "plan") else "").contains("Two storeys")
+  tab.reload()
+  expect tally(tab) == "4 of 4 trails arrive"
+}
+
 test "a saved plan that can't be read is reported" {
   tab = open_tab("/")
   tab.store(:local, "plan", "[oops")
