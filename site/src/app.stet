@@ -63,7 +63,7 @@ view Page() {
     <main>
       if project.is_unreadable {
         <p class="alert warning" role="alert">
-          "The plan that this browser had saved couldn't be read, so this is the example."
+          "The plan that this browser had saved couldn't be read, so this is an older one or the example."
         </p>
       }
       <tabs.Panel id="work">

@@ -1,5 +1,5 @@
 import json
-import test_tabs { BrowserTab, css, open_blank_tab, open_tab }
+import test_tabs { BrowserTab, TabStorageArea, css, open_blank_tab, open_tab }
 import ./rules/fixtures { two_storeys }
 import ./views/page_helpers { add_destination, lettering_at, tally }
 
@@ -142,9 +142,15 @@ test "a change is saved where it outlasts a crash, on top of what an earlier ver
 
 test "a saved plan that can't be read is reported" {
   tab = open_tab("/")
-  tab.store(:local, "plan", "[oops")
+  area = each(TabStorageArea.local, TabStorageArea.unsent)
+  tab.store(area, "plan", "[oops")
   tab.reload()
   expect tab.has_text(css("main > .alert"), "couldn't be read")
+
+  // Its text isn't lost when work goes on.
+  tab.click("Add Pharmacy to J3-E")
+  expect tab.count(css("main > .alert")) == 0
+  expect tab.stored(area, if area == :local { "plan" } else { "plan.unread" }) == "[oops"
 }
 
 test "French goes first on every line, and a zone takes its new names" {

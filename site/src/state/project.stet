@@ -8,14 +8,18 @@ import ../rules/survey { Survey }
 
 var history = undo.History<Plan>.new(max_steps: 200)
 
-// Undoing past another tab's change would erase that tab's work.
-live store = storage.slot("plan", example_plan(), on.outside_change: @history.clear())
+// Earlier versions saved the plan here. It's only read, and stands in until the first change.
+live old_store = storage.slot("plan", example_plan())
+
+// Only this area outlasts a crash. Undoing past another tab's change would erase that tab's work.
+live store =
+  storage.slot("plan", @old_store.value, area: :unsent, on.outside_change: @history.clear())
 
 pub live plan = @store.value
 pub live survey = Survey(@plan)
 pub live can_undo = @history.can_undo()
 pub live can_redo = @history.can_redo()
-pub live is_unreadable = @store.is_unreadable
+pub live is_unreadable = @store.is_unreadable or (@store.found is none and @old_store.is_unreadable)
 
 // Makes a change as one step to undo. If it's refused, nothing changes and the planner is told why.
 pub fn change(make_change: fn(edit Plan) fails Refusal) -> ignorable Bool {
