@@ -39,6 +39,15 @@ test "a destination needs both languages, a junction and names of its own" {
   expect tally(tab) == "53 of 60 trails arrive"
 }
 
+test "characters that can't be seen don't make a name, or make it another" {
+  tab = open_destinations()
+  add_destination(tab, "Chapel", "\u{200b}")
+  expect tab.is_visible("Give its name in French too. Every line has both.")
+  add_destination(tab, "Medical\u{a0}Imaging", "Radiologie")
+  add_destination(tab, "Outpatients", "Chirurgie d'un jour")
+  expect tally(tab) == "53 of 60 trails arrive"
+}
+
 test "a destination that's renamed and moved changes on its signs" {
   tab = open_destinations()
   tab.click("Edit Cafeteria")
