@@ -105,3 +105,19 @@ test "names that differ only in their spaces or in how an accent is typed are th
   expect wording.shares_a_name(Wording { english: "Unit", french: "Unite\u{301}" })
   expect not wording.shares_a_name(Wording { english: "EyeClinic", french: "Unite" })
 }
+
+test "whatever is typed, a name has only what can be lettered" (typed: Text) {
+  name = name_from(typed) else return
+  for letter in name.chars {
+    expect unicode.is_printable(letter) and not unicode.is_default_ignorable(letter)
+  }
+}
+
+test "no space of any kind, and nothing invisible, makes a name or tells two apart" {
+  for code in 0..=0xffff {
+    letter = Char.of(code) else continue
+    if not (letter.is_space() or unicode.is_default_ignorable(letter)) { continue }
+    expect name_from("{letter}") is none
+    expect as_read("Eye {letter}Clinic") == as_read("Eye Clinic")
+  }
+}
