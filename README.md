@@ -27,7 +27,7 @@ It opens on a made-up hospital that has three gaps in its signs. The Plan menu s
 - **A line points along its easiest route,** where a ride counts as 30 m and each level climbed adds 10 m. It gets a stairs symbol if there are stairs anywhere on that route, and the step-free visitor then ignores it. Step-free blocks and elevator blocks always avoid stairs.
 - **A block that has no route is left off its panel,** with a warning.
 - **A corridor between levels that isn't marked as stairs is a ramp.** Its slope isn't checked. Only the planner makes one: a new corridor to another level starts out as stairs, and moving a junction to another level marks the corridors that then climb. Moving it back doesn't unmark them, but Undo does.
-- **A plan file is refused if it has a field that the builder doesn't know,** or a corridor that doesn't say whether it has stairs. Names that differ only in case or spacing count as the same.
+- **A plan file is refused if it has a field that the builder doesn't know,** or a corridor that doesn't say whether it has stairs. Names that differ only in case, spacing, invisible characters or the shape of an apostrophe count as the same.
 - **Limits.** There are six zones, eight elevators and levels from -9 to 99. Names have up to 60 characters. The builder's own controls are in English, and the panels' sizes follow no particular standard.
 
 ## The rules, and what's proved

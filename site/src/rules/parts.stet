@@ -16,7 +16,18 @@ fn is_name(text: Str) -> Bool {
 }
 
 // Makes a name of what someone typed, or returns none if it's blank or too long.
-pub fn name_from(typed: Str) -> Name? { Name.of(unicode.trim(typed).words().list().join(" ")) }
+pub fn name_from(typed: Str) -> Name? { Name.of(visible_words(typed)) }
+
+// Drops what's invisible, and puts one plain space for each run of whatever else can't be lettered.
+fn visible_words(text: Str) -> Text {
+  var visible = ""
+  for letter in text.chars {
+    if unicode.is_default_ignorable(letter) { continue }
+    visible.push_char(if unicode.is_printable(letter) { letter } else { ' ' })
+  }
+
+  visible.words().list().join(" ")
+}
 
 // Whatever goes on a sign has both languages, and neither can be left blank.
 pub data Wording is Json { english: Name, french: Name }
@@ -27,8 +38,8 @@ pub fn Wording.shares_a_name(self, other: Wording) -> Bool {
   as_read(@english) == as_read(other.english) or as_read(@french) == as_read(other.french)
 }
 
-// A key for comparing names. One from a file may have runs of spaces, which a drawing shows as one.
-pub fn as_read(name: Str) -> Text { unicode.name_key(name.words().list().join(" ")) }
+// A key for comparing names. One from a file may have characters that a form would have dropped.
+pub fn as_read(name: Str) -> Text { unicode.name_key(visible_words(name).replace("’", "'")) }
 
 pub table Zone | english: Str  | french: Str {
   blue         | "Blue Zone"   | "Zone bleue"
