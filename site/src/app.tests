@@ -167,6 +167,24 @@ test "French goes first on every line, and a zone takes its new names" {
   expect lettering_at(tab, "right") == ["Cafétéria", "Cafeteria"]
 }
 
+fn clashes(tab: BrowserTab) -> List<Text> { tab.texts(css(".clashes li")) }
+
+test "two zones that read the same are reported, on the page and on paper, until that's mended" {
+  tab = open_tab("/")
+  choose(tab, "Hospital settings…")
+  tab.type("Green Zone in French", "Zone bleue")
+  tab.click("Save")
+  warning = "“Blue Zone / Zone bleue” and “Green Zone / Zone bleue” share a name. Rename one."
+  expect clashes(tab) == [warning]
+
+  tab.click("Drawings")
+  tab.set_printing(true)
+  expect tab.is_visible(warning)
+  tab.set_printing(false)
+  tab.click("Undo")
+  expect clashes(tab) == []
+}
+
 test "a destination that was being changed is forgotten when another plan opens" {
   tab = open_tab("/")
   tab.click("Destinations")
