@@ -185,6 +185,46 @@ test "two zones that read the same are reported, on the page and on paper, until
   expect clashes(tab) == []
 }
 
+test "whatever is unclear in a saved plan is reported, however it got there" {
+  (before, after, warning) = each(
+    (
+      "Maternity",
+      "PHARMACY",
+      "“Pharmacy / Pharmacie” and “PHARMACY / Maternité” share a name. Rename one.",
+    ),
+    (
+      "Maternité",
+      "Pharmacy",
+      "“Pharmacy / Pharmacie” and “Maternity / Pharmacy” share a name. Rename one.",
+    ),
+    (
+      "Pharmacy",
+      "Blue Zone",
+      "“Blue Zone / Pharmacie” and “Blue Zone / Zone bleue” share a name. Rename one.",
+    ),
+    (
+      "Pharmacie",
+      "Ascenseur A",
+      "“Pharmacy / Ascenseur A” and “Elevator A / Ascenseur A” share a name. Rename one.",
+    ),
+    (
+      `"zone_wordings":[]`,
+      `"zone_wordings":[["blue",{"english":"Elevator A","french":"Aile"}]]`,
+      "“Elevator A / Aile” and “Elevator A / Ascenseur A” share a name. Rename one.",
+    ),
+    ("Pharmacie", "\u{200b}", "“Pharmacy / \u{200b}” is blank in one language."),
+    (
+      `{"east":20,"north":20}`,
+      `{"east":-20,"north":20}`,
+      "Junction 3 is at the same point as another. Move one.",
+    ),
+  )
+
+  tab = open_tab("/")
+  tab.store(:unsent, "plan", json.encode(two_storeys()).replace(before, after))
+  expect clashes(tab).first() == warning
+}
+
 test "a destination that was being changed is forgotten when another plan opens" {
   tab = open_tab("/")
   tab.click("Destinations")
