@@ -8,6 +8,7 @@ import ./state/project
 import ./state/sketch
 import ./state/walk
 import ./state/workspace { Tab }
+import ./views/clash_list { ClashList }
 import ./views/corridors_tab { CorridorsTab }
 import ./views/destination_form
 import ./views/destinations_tab { DestinationsTab }
@@ -66,6 +67,7 @@ view Page() {
           "The plan that this browser had saved couldn't be read, so this is an older one or the example."
         </p>
       }
+      <ClashList/>
       <tabs.Panel id="work">
         match workspace.tab {
           :corridors => <CorridorsTab/>

@@ -1,7 +1,8 @@
 // What the page says about panels and trails, in plain words.
+import ./rules/clashes { Clash }
 import ./rules/gaps { Gap }
 import ./rules/panels { Line, Panel, Pointer, wording_of }
-import ./rules/parts { Block, DestinationId, Spot }
+import ./rules/parts { Block, DestinationId, Spot, Subject }
 import ./rules/plan { Plan }
 import ./rules/survey { Survey }
 import ./rules/trails { Trail, Visit, entrances_of }
@@ -93,6 +94,19 @@ pub fn why_no_gaps(plan: Plan) -> Str {
     "There are no trails to follow yet. Add a destination, under Destinations."
   } else {
     "Every destination is reached from every entrance, by any route and step-free."
+  }
+}
+
+fn both_names(plan: Plan, subject: Subject) -> Text {
+  wording = wording_of(plan, subject)
+  "“{wording.english} / {wording.french}”"
+}
+
+pub fn clash_warning(plan: Plan, clash: Clash) -> Text {
+  match clash {
+    :namesakes(one, other) => "{both_names(plan, one)} and {both_names(plan, other)} share a name. Rename one."
+    :blank(subject) => "{both_names(plan, subject)} is blank in one language."
+    :crowded(id) => "Junction {Int(id)} is at the same point as another. Move one."
   }
 }
 

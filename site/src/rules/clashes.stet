@@ -1,0 +1,55 @@
+// What's unclear in a plan, although its trails may all arrive. The visitor in visitor.stet tells
+// lines apart by what they're for, but a real one has only the words.
+import ./atlas { subjects_of }
+import ./panels { wording_of }
+import ./parts { JunctionId, Subject, as_read }
+import ./plan { Plan }
+
+pub type Clash = namesakes(Subject, Subject) | blank(Subject) | crowded(JunctionId)
+
+// Both of a subject's names, as keys to compare.
+data Reading { subject: Subject, english: Text, french: Text }
+
+fn reading_of(plan: Plan, subject: Subject) -> Reading {
+  wording = wording_of(plan, subject)
+  Reading { subject, english: as_read(wording.english), french: as_read(wording.french) }
+}
+
+fn Reading.has(self, name: Str) -> Bool { @english == name or @french == name }
+
+// These are reported and not refused. A planner may mean to name a zone after its one ward, and a
+// plan that was saved with a clash mustn't be lost.
+pub fn clashes_in(plan: Plan) -> List<Clash> {
+  // If there's none, no two things in the building share a name, and no two junctions a point.
+  claim if result.is_empty() {
+    plan.has_junctions_apart() and every one in subjects_of(plan) {
+      every other in subjects_of(plan) {
+        one == other or not wording_of(plan, one).shares_a_name(wording_of(plan, other))
+      }
+    }
+  }
+
+  readings = subjects_of(plan).map(subject => reading_of(plan, subject))
+  namesakes_among(readings)
+    + readings.filter(it => it.has("")).map(it => Clash.blank(it.subject))
+    + plan.junctions.keys().filter(id => plan.is_crowded(id, plan.junctions[id])).map(id => Clash.crowded(id))
+}
+
+fn namesakes_among(readings: [Reading]) -> List<Clash> {
+  claim result.is_empty() == every later in 0..readings.size {
+    every earlier in 0..later {
+      not (readings[earlier].has(readings[later].english) or readings[earlier].has(readings[later].french))
+    }
+  }
+
+  var clashes = List<Clash>()
+  for at, later in readings {
+    for earlier in readings[..at] {
+      if earlier.has(later.english) or earlier.has(later.french) {
+        clashes.push(:namesakes(earlier.subject, later.subject))
+      }
+    }
+  }
+
+  clashes
+}
