@@ -129,6 +129,18 @@ test "two destinations with one name aren't opened from a file, but aren't lost 
   expect lettering_at(tab, "right") == ["Cafeteria", "Pharmacie"]
 }
 
+test "the planner is told if the file that they've saved won't open again" {
+  tab = open_tab("/")
+  choose(tab, "Save to a file")
+  expect tab.count(css(".toasts"), showing: "won't open") == 0
+
+  (before, after) =
+    each(("Maternity", "Pharmacy"), (`{"east":20,"north":20}`, `{"east":-20,"north":20}`))
+  tab.store(:unsent, "plan", json.encode(two_storeys()).replace(before, after))
+  choose(tab, "Save to a file")
+  expect tab.downloads().size == 2 and tab.count(css(".toasts"), showing: "won't open") == 1
+}
+
 // A test can't kill its browser, so this looks in the one area that Stet brings back after that.
 test "a change is saved where it outlasts a crash, on top of what an earlier version had saved" {
   tab = open_tab("/")
