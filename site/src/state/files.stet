@@ -46,5 +46,15 @@ pub action open_file(file: File) {
 }
 
 pub fn save_file() {
-  Files.download(File([plan_file.write(project.plan)], "{project.plan.name}.json"))
+  text = plan_file.write(project.plan)
+  Files.download(File([text], "{project.plan.name}.json"))
+
+  // The browser may have a plan from an earlier version, with a clash that a file can't have.
+  _ = plan_file.read(text) catch problem {
+    return toasts.show(
+      "That file won't open again, so mend the plan and save another: {problem.reason}",
+      kind: :error,
+      duration: 12s,
+    )
+  }
 }
