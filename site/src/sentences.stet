@@ -104,7 +104,8 @@ fn both_names(plan: Plan, subject: Subject) -> Text {
 
 pub fn clash_warning(plan: Plan, clash: Clash) -> Text {
   match clash {
-    :namesakes(one, other) => "{both_names(plan, one)} and {both_names(plan, other)} share a name. Rename one."
+    :namesakes(one, other) =>
+      "{both_names(plan, one)} and {both_names(plan, other)} share a name. Rename one."
     :blank(subject) => "{both_names(plan, subject)} is blank in one language."
     :crowded(id) => "Junction {Int(id)} is at the same point as another. Move one."
   }

@@ -1,7 +1,7 @@
 import ./rules/compass { Point }
 import ./rules/fixtures {
-  lifts, lobby, maternity, pharmacy, shop, step_free_to_maternity, to_maternity, to_pharmacy,
-  two_storeys, upper_lifts,
+  door, lifts, lobby, maternity, pharmacy, shop, step_free_to_maternity, to_elevator, to_maternity,
+  to_pharmacy, two_storeys, upper_lifts,
 }
 import ./rules/parts { Corridor, Junction }
 
@@ -71,4 +71,18 @@ test "the report says when the signs lead round in a circle" {
   plan.add_block(Spot { junction: lifts, side: :east }, to_maternity)
   expect report(plan, maternity)[0]
     == "J2-W The signs lead round in a circle. 1 trail, from Hall (any route)"
+}
+
+test "a drawing doesn't say that there's no route where there's one with stairs" {
+  var plan = two_storeys()
+  spot = Spot { junction: door, side: :south }
+  plan.set_stairs(door, lobby, true)
+  plan.unjoin(lobby, shop)
+  plan.put_sign(spot, [to_elevator, step_free_to_maternity, to_pharmacy])
+  survey = Survey(plan)
+  expect warnings_for(plan, survey, survey.panels[spot]).filter(it => it.contains("left off")) == [
+    "Elevator A is left off, since there's no step-free route.",
+    "Maternity (step-free) is left off, since there's no step-free route.",
+    "Pharmacy is left off, since there's no route.",
+  ]
 }
