@@ -156,7 +156,8 @@ pub fn warnings_for(plan: Plan, survey: Survey, panel: Panel) -> List<Text> {
   if panel.groups.is_empty() { warnings.push("This panel is blank.") }
   if length_warning(panel) is some(warning) { warnings.push(warning) }
   for block in panel.left_off {
-    warnings.push("{block_label(plan, block)} is left off, since there's no route.")
+    route = if block.avoids_stairs() { "step-free route" } else { "route" }
+    warnings.push("{block_label(plan, block)} is left off, since there's no {route}.")
   }
 
   for id, destination in plan.destinations {
