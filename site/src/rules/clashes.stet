@@ -32,13 +32,16 @@ pub fn clashes_in(plan: Plan) -> List<Clash> {
   readings = subjects_of(plan).map(subject => reading_of(plan, subject))
   namesakes_among(readings)
     + readings.filter(it => it.has("")).map(it => Clash.blank(it.subject))
-    + plan.junctions.keys().filter(id => plan.is_crowded(id, plan.junctions[id])).map(id => Clash.crowded(id))
+    + plan.junctions.keys()
+      .filter(id => plan.is_crowded(id, plan.junctions[id]))
+      .map(id => Clash.crowded(id))
 }
 
 fn namesakes_among(readings: [Reading]) -> List<Clash> {
   claim result.is_empty() == every later in 0..readings.size {
     every earlier in 0..later {
-      not (readings[earlier].has(readings[later].english) or readings[earlier].has(readings[later].french))
+      not (readings[earlier].has(readings[later].english)
+        or readings[earlier].has(readings[later].french))
     }
   }
 

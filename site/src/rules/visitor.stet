@@ -1,6 +1,6 @@
 // How a visitor decides where to go next. They know what an appointment letter would tell them,
 // which is their destination's name, zone and level. They never see the atlas's routes.
-import ./compass { heading_for }
+import ./compass { arrow_for, heading_for }
 import ./panels { Line, Panels }
 import ./parts { DestinationId, Junction, Level, Spot }
 import ./ways { Way }
@@ -148,6 +148,13 @@ pub fn Visitor.decide(
         and every way in exits { @is_shown(way, line, at, here) == (way == step.way) }
       none => every way in exits { leads_back(way, came_by) == (way != step.way) }
     }
+  }
+
+  // They go where the arrow points, and not by a line marked for stairs if they can't use those.
+  // This doesn't go through the helpers that the code uses.
+  claim if result is :go(step) and step.line is some(line) {
+    line.pointer.arrow() == arrow_for(at.side, step.way.from.side)
+      and not (@is_step_free and line.has_stairs)
   }
 
   // They don't pass up a line, and nobody gets into an elevator without being told to.
