@@ -117,6 +117,15 @@ test "a junction that's drawn on a corridor splits it, and visitors carry on thr
   expect tab.texts(css(".tally")) == ["53 of 60 trails arrive"]
 }
 
+test "a corridor that's drawn right through a junction is reported, since it only looks joined" {
+  tab = open_corridors()
+  click_at(tab, 0.0, 15.0)
+  tab.click("Draw corridors")
+  click_at(tab, 45.0, 15.0)
+  expect tab.texts(css(".clashes li"))
+    == ["Junction 4 is on the corridor from 2 to 25, but isn't joined to it. Join it, or move it."]
+}
+
 test "the map stays still under the pen, until a junction nears its edge" {
   tab = open_corridors()
   frame = tab.attribute(css("#map"), "viewBox")
