@@ -103,6 +103,39 @@ test "moving a junction to another level doesn't make up a ramp to it" {
   expect tally(tab) == "53 of 60 trails arrive"
 }
 
+test "however a junction comes to lie on a corridor, that's reported" {
+  tab = open_corridors()
+  how = each("join", "extend", "move it", "move the corridor", "change its level")
+  match how {
+    "join" => {
+      tab.type("Add a corridor to", "1. Main Entrance, level 1")
+      tab.click("Add corridor")
+    }
+    "extend" => {
+      tab.type("Heading", "east")
+      tab.type("Length (m)", "50")
+      tab.click("Add corridor")
+    }
+    "move it" => {
+      tab.click("Edit Dispensary")
+      set(tab, "North (m)", "40")
+    }
+    "move the corridor" => {
+      tab.click("Edit Dispensary")
+      set(tab, "East (m)", "-45")
+      set(tab, "North (m)", "22")
+    }
+    else => {
+      tab.click("Edit Gallery")
+      set(tab, "North (m)", "55")
+      set(tab, "East (m)", "35")
+      set(tab, "Level", "1")
+    }
+  }
+
+  expect tab.count(css(".clashes li"), showing: "but isn't joined to it") == 1
+}
+
 test "a corridor needs a length" {
   tab = open_corridors()
   tab.type("Length (m)", "")
