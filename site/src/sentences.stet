@@ -108,6 +108,7 @@ pub fn clash_warning(plan: Plan, clash: Clash) -> Text {
       "{both_names(plan, one)} and {both_names(plan, other)} share a name. Rename one."
     :blank(subject) => "{both_names(plan, subject)} is blank in one language."
     :crowded(id) => "Junction {Int(id)} is at the same point as another. Move one."
+    :unjoined(id, corridor) => "Junction {Int(id)} is on the corridor from {Int(corridor.from)} to {Int(corridor.to)}, but isn't joined to it. Move it, or end the corridor there."
   }
 }
 

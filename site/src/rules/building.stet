@@ -26,7 +26,7 @@ pub fn place_junction(edit plan: Plan, level: Level, point: Point) -> JunctionId
   id
 }
 
-fn passes_through(plan: Plan, corridor: Corridor, junction: Junction) -> Bool {
+pub fn passes_through(plan: Plan, corridor: Corridor, junction: Junction) -> Bool {
   (from, to) = (plan.junctions[corridor.from], plan.junctions[corridor.to])
   from.level == junction.level
     and to.level == junction.level

@@ -1,11 +1,12 @@
-// What's unclear in a plan, although its trails may all arrive. The visitor in visitor.stet tells
-// lines apart by what they're for, but a real one has only the words.
+// What's unclear in a plan, although its trails may all arrive. The visitor in visitor.stet goes by
+// ids, but a real one has only the words on the signs, and a planner goes by the map.
 import ./atlas { subjects_of }
+import ./building { passes_through }
 import ./panels { wording_of }
-import ./parts { JunctionId, Subject, as_read }
+import ./parts { Corridor, JunctionId, Subject, as_read }
 import ./plan { Plan }
 
-pub type Clash = namesakes(Subject, Subject) | blank(Subject) | crowded(JunctionId)
+pub type Clash = namesakes(Subject, Subject) | blank(Subject) | crowded(JunctionId) | unjoined(JunctionId, Corridor)
 
 // Both of a subject's names, as keys to compare.
 data Reading { subject: Subject, english: Text, french: Text }
@@ -35,6 +36,16 @@ pub fn clashes_in(plan: Plan) -> List<Clash> {
     + plan.junctions.keys()
       .filter(id => plan.is_crowded(id, plan.junctions[id]))
       .map(id => Clash.crowded(id))
+    + unjoined_in(plan)
+}
+
+// The junctions that lie on a corridor which runs past them. On the map they look joined to it.
+fn unjoined_in(plan: Plan) -> List<Clash> {
+  plan.corridors.flat_map(corridor => {
+    plan.junctions
+      .filter((_, junction) => passes_through(plan, corridor, junction))
+      .map((id, _) => Clash.unjoined(id, corridor))
+  })
 }
 
 fn namesakes_among(readings: [Reading]) -> List<Clash> {

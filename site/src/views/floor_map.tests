@@ -122,8 +122,9 @@ test "a corridor that's drawn right through a junction is reported, since it onl
   click_at(tab, 0.0, 15.0)
   tab.click("Draw corridors")
   click_at(tab, 45.0, 15.0)
-  expect tab.texts(css(".clashes li"))
-    == ["Junction 4 is on the corridor from 2 to 25, but isn't joined to it. Join it, or move it."]
+  expect tab.texts(css(".clashes li")) == [
+    "Junction 4 is on the corridor from 2 to 25, but isn't joined to it. Move it, or end the corridor there.",
+  ]
 }
 
 test "the map stays still under the pen, until a junction nears its edge" {
