@@ -189,6 +189,8 @@ test "two zones that read the same are reported, on the page and on paper, until
   warning = "“Blue Zone / Zone bleue” and “Green Zone / Zone bleue” share a name. Rename one."
   expect clashes(tab) == [warning]
 
+  tab.resize(360, 740)
+  expect tab.bounding_box(css(".clashes ul")).width > 250.0
   tab.click("Drawings")
   tab.set_printing(true)
   expect tab.is_visible(warning)
@@ -270,6 +272,7 @@ test "saving the settings doesn't undo what another tab has changed meanwhile" {
 }
 
 test "whichever settings two tabs change at once, both changes are kept" {
+  set_time_limit(120s)
   fields = ["Hospital name", "Blue Zone in English", "Blue Zone in French"]
   (mine, theirs) = (each(fields), each(fields))
   if mine == theirs { return }

@@ -6,7 +6,11 @@ import ./panels { wording_of }
 import ./parts { Corridor, JunctionId, Subject, as_read }
 import ./plan { Plan }
 
-pub type Clash = namesakes(Subject, Subject) | blank(Subject) | crowded(JunctionId) | unjoined(JunctionId, Corridor)
+pub type Clash =
+  | namesakes(Subject, Subject)
+  | blank(Subject)
+  | crowded(JunctionId)
+  | unjoined(JunctionId, Corridor)
 
 // Both of a subject's names, as keys to compare.
 data Reading { subject: Subject, english: Text, french: Text }

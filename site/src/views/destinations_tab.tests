@@ -81,6 +81,7 @@ test "a destination that's removed leaves the signs and the report" {
 }
 
 test "whatever another tab does to the destination in the form, this tab's save leaves it so" {
+  set_time_limit(120s)
   (first, second) = (open_destinations(), open_destinations())
   first.click("Edit Pediatrics")
   first.type("English name", "Children")

@@ -1,0 +1,1 @@
+.clashes { flex-wrap: wrap; overflow-wrap: anywhere }
