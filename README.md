@@ -2,12 +2,19 @@
 
 A web page for planning a hospital's direction signs in English and French. You lay out the corridors and choose what each sign names. It works out the arrows, groups the lines, follows the signs from every entrance, and tells you where a destination drops out of the trail.
 
-It's written in Stet, whose pages are experimental, and has been tried only in Chromium. It has no server. The plan is kept in the browser, and can be saved to a file.
+It's written in Stet, whose pages are experimental, and has been tried only in Chromium. It has no server. The plan is kept in the browser, where it outlasts a crash, and can be saved to a file.
 
     stet run --watch    # serves it at http://127.0.0.1:8080
     stet test           # runs the tests, some of them in Chromium
     stet prove          # proves the claims
     stet release        # writes the site to site/dist
+
+## Questions for the owner
+
+- **Should every elevator that a visitor might pick be checked?** If a panel lists two that both stop on their level, only the upper line is followed. The report can then show no gap although the other elevator leads to a cut-off part of that level. Following both would give a visit several trails.
+- **Should the schedule carry all of a panel's wording?** It has each line's names, arrow and whether it has stairs, but not an elevator's levels or the wheelchair symbol. Order signs from the drawings.
+- **Should a sign's code never be used again?** Removing the junction with the highest number frees that number, so a later "J24-S" may not be the one that was ordered.
+- **Should the page offer to download a saved plan that it can't read?** It warns until the next change, and keeps the text in the browser's storage, where only a developer can get at it.
 
 ## Using it
 
@@ -42,8 +49,9 @@ The claims are in site/src/rules, where those of `Survey.new` gather most of the
 - Only tested: a corridor's length in metres, the order of the groups, and the shape that's drawn for each arrow. The tests read each shape's path, and check where its head points, on the page and in the SVG file.
 
 **Both languages point the same way.**
-- By type: a line is one value with two names and one arrow, and neither name can be blank.
+- By type: a line is one value with two names and one arrow, and neither name can be empty or all spaces.
 - Proved: those are the English and French names of the line's own block, and an elevator's line has just the levels that it stops at. The legend that's made for a line has both names, in the hospital's order.
+- Only tested: that a name of invisible characters is refused in a form, and gets a warning if it came from a file.
 - Only tested: that the drawings and the schedule put both names beside that arrow, and how an elevator's levels are worded. Generated panels are checked row by row, and for overlaps and contrast.
 
 **A step-free route never uses stairs.**
@@ -52,7 +60,7 @@ The claims are in site/src/rules, where those of `Survey.new` gather most of the
 - Only tested: that the forms pass on what was ticked, that both halves of a split corridor keep its stairs, and that a file with a misspelt field or a missing `has_stairs` is refused.
 
 **Each destination is reached, or reported with the junction where its trail fails.**
-- Proved: there's exactly one trail for each entrance, destination and kind of visitor. It's unbroken, and each step follows a line facing the visitor or is the only way on. They follow a name before a zone, and a zone before an elevator, and they stop only if they're shown no one way that they can take, or would go round again.
+- Proved: there's exactly one trail for each entrance, destination and kind of visitor. It's unbroken, and each step goes where a line facing the visitor points, or is the only way that doesn't lead back where they came from. They follow a name before a zone, and a zone before an elevator, and they stop only if they're shown no one way that they can take, or would go round again.
 - Proved: a trail that doesn't arrive is reported where it stops, and each gap lists only visits that fail there, once each. The number of arrivals is right, and there are no gaps just when every trail arrives.
 - Proved: the reason that's recorded for a gap is true. That includes "no corridor or elevator leads there" and "every route has stairs", which are judged against every route in the plan, and one of which is recorded whenever the visitor has no route.
 - Only tested: the sentence that's shown for each reason, which of two lines for one place a visitor prefers, and that the line offered for a gap mends it. Mending is proved to leave junctions, corridors and destinations alone. That it ends, and leaves no line missing, is tested on generated hospitals against a plain search of their corridors.
@@ -60,7 +68,8 @@ The claims are in site/src/rules, where those of `Survey.new` gather most of the
 **A plan holds together.**
 - Proved: no change leaves a corridor, a destination or a sign referring to a junction or a destination that has gone. That's checked whenever a file or the browser's saved plan is read.
 - Proved: no file is opened that has two junctions at one point of a level, or two destinations that share a name, and none of the five functions that write junctions or destinations brings that about. A sixth would need the same claim. Which spellings count as one name is only tested.
-- The browser's saved plan isn't checked for those two clashes. Earlier versions opened such files, and the work done on one shouldn't be lost. Mend it in the page before saving it to a file.
+- The browser's saved plan isn't refused for those two clashes, since earlier versions opened such files. They get a warning, and saving one to a file says that the file won't open again.
+- Proved: if no clash is found in the open plan, then no two junctions are at one point, and no two destinations, zones or elevators in the building share an English name or a French one. The other kinds of clash, and that the warning is shown, are only tested.
 
 Everything else is only tested, including the layout of panels, and all that the page shows, saves and downloads.
 
