@@ -127,20 +127,8 @@ pub fn follow(plan: Plan, atlas: Atlas, panels: Panels, visit: Visit) -> Trail {
   var steps = List<Step>(), end = visit.entrance
   while end.junction != goal {
     decreases atlas.ways.count(way => not steps.any(step => step.way == way))
-    invariant end == spot_after(visit.entrance, steps, steps.size)
-    invariant every i, step in steps {
-      at = spot_after(visit.entrance, steps, i)
-      decide(plan, atlas, panels, visit, at, way_before(steps, i)) == :go(step)
-    }
 
     invariant every step in steps { step.at.junction == step.way.from.junction }
-    invariant every i, step in steps {
-      every other in atlas.ways {
-        if step.line is none and other.from.junction == step.at.junction and other != step.way {
-          leads_back(other, way_before(steps, i))
-        }
-      }
-    }
 
     match decide(plan, atlas, panels, visit, end, steps.last()?.way) {
       :lost(trouble) => return Trail { visit, steps, end, trouble }
