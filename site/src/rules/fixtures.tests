@@ -73,6 +73,53 @@ pub const step_free_to_maternity = Block { subject: :destination(maternity), is_
 pub const to_blue_zone = Block { subject: :zone(:blue) }
 pub const to_elevator = Block { subject: :elevator(:a) }
 
+pub fn side_of(junction: Int, side: Heading) -> Spot { Spot { junction: JunctionId(junction), side } }
+
+pub fn between(from: Int, to: Int) -> Corridor {
+  Corridor { from: JunctionId(from), to: JunctionId(to) }
+}
+
+pub fn elevators(listed: [Elevator]) -> List<Block> {
+  listed.map(elevator => Block { subject: :elevator(elevator) })
+}
+
+// The lobby's sign offers both elevators, and each hall's sign has its own. Their doors are all on
+// the north.
+//
+//     Level 2   5 West Landing (A)                6 East Landing (B)
+//                     |
+//               7 Ward (Maternity)
+//
+//     Level 1   3 West Hall (A) ---- 2 Lobby ---- 4 East Hall (B)
+//                                       |
+//                                    1 Door
+pub fn towers() -> Plan {
+  (a, b) = (Stop { elevator: :a, doors: :north }, Stop { elevator: :b, doors: :north })
+  var plan = Plan("Towers")
+  for junction in [
+    Junction { ..at(0, 0, 1), name: "Door", entrance: :south },
+    Junction { ..at(0, 20, 1), name: "Lobby" },
+    Junction { ..at(-20, 20, 1), name: "West Hall", stop: a },
+    Junction { ..at(20, 20, 1), name: "East Hall", stop: b },
+    Junction { ..at(-20, 20, 2), name: "West Landing", stop: a },
+    Junction { ..at(20, 20, 2), name: "East Landing", stop: b },
+    Junction { ..at(-20, 0, 2), name: "Ward" },
+  ] {
+    _ = plan.add_junction(junction)
+  }
+
+  for (from, to) in [(1, 2), (2, 3), (2, 4), (5, 7)] { plan.join(between(from, to)) }
+  plan.put_destination(maternity, Destination {
+    wording: Wording { english: "Maternity", french: "Maternité" },
+    junction: ward,
+  })
+
+  plan.put_sign(side_of(2, :south), elevators([:a, :b]))
+  plan.put_sign(side_of(3, :east), elevators([:a]))
+  plan.put_sign(side_of(4, :west), elevators([:b]))
+  plan
+}
+
 // Eight corridors leave J1, each for a ward that's named by its bearing, as "Ward 90" is to the
 // east. The sign on each side of J1 lists them all.
 pub fn crossroads() -> Plan {

@@ -1,5 +1,6 @@
 import test_tabs { css, open_tab }
-import ./page_helpers { lettering_at, tally }
+import ../rules/fixtures { between, elevators, side_of, to_maternity, towers }
+import ./page_helpers { lettering_at, open_plan, tally }
 
 with test_tabs
 
@@ -47,4 +48,69 @@ test "one button mends every gap, and taking a line off opens one again" {
 
   tab.click("Remove Emergency")
   expect tab.texts(css(".gaps strong")) == ["Emergency drops out at Atrium, level 1"]
+}
+
+test "a trail doesn't arrive if the second elevator on a panel strands its visitor" {
+  tab = open_plan(towers())
+  expect tally(tab) == "0 of 2 trails arrive"
+  expect tab.texts(css(".gaps .code, .gaps .words > *")) == [
+    "J6-N",
+    "Maternity drops out at East Landing, level 2",
+    "No sign faces people who come from the north.",
+    "2 trails, from Door",
+  ]
+
+  tab.click("Show the trail: Maternity drops out at East Landing, level 2")
+  expect tab.texts(css(".stops small")) == [
+    "Takes the only way on",
+    "Follows “Elevator B”: right",
+    "Follows “Elevator B”: left, and rides to level 2",
+    "The trail breaks here",
+  ]
+
+  tab.click("Signs")
+  tab.click("Add every missing line")
+  expect tally(tab) == "2 of 2 trails arrive"
+}
+
+test "each place where a pick breaks is a gap, which shows its own trail and is printed" {
+  var plan = towers()
+  plan.remove_sign(side_of(3, :east))
+  plan.remove_sign(side_of(4, :west))
+  tab = open_plan(plan)
+  expect tally(tab) == "0 of 2 trails arrive"
+  expect tab.texts(css(".gaps .code, .gaps small"))
+    == ["J3-E", "2 trails, from Door", "J4-W", "2 trails, from Door"]
+
+  for hall in ["East Hall", "West Hall"] {
+    tab.click("Signs")
+    tab.click("Show the trail: Maternity drops out at {hall}, level 1")
+    expect tab.texts(css(".stops strong")) == ["Door", "Lobby", hall]
+  }
+
+  tab.click("Drawings")
+  tab.set_printing(true)
+  expect tab.is_visible("Maternity drops out at East Hall, level 1")
+  expect tab.is_visible("Maternity drops out at West Hall, level 1")
+}
+
+test "a destination's name comes before either elevator" {
+  var plan = towers()
+  plan.add_block(side_of(2, :south), to_maternity)
+  tab = open_plan(plan)
+  expect tally(tab) == "2 of 2 trails arrive" and tab.count(css(".gaps li")) == 0
+}
+
+test "nobody turns back for the other elevator" {
+  var plan = towers()
+  plan.join(between(6, 7))
+  for hall in [side_of(3, :east), side_of(4, :west)] { plan.put_sign(hall, elevators([:a, :b])) }
+  expect tally(open_plan(plan)) == "2 of 2 trails arrive"
+}
+
+test "visitors keep to the elevator that they last followed" {
+  var plan = towers()
+  plan.put_sign(side_of(2, :south), elevators([:a]))
+  for hall in [side_of(3, :east), side_of(4, :west)] { plan.put_sign(hall, elevators([:a, :b])) }
+  expect tally(open_plan(plan)) == "2 of 2 trails arrive"
 }

@@ -1,5 +1,13 @@
 // Steps and questions that several of the page's tests share.
-import test_tabs { BrowserTab, css }
+import json
+import test_tabs { BrowserTab, css, open_tab }
+import ../rules/plan { Plan }
+
+pub fn open_plan(plan: Plan) -> BrowserTab {
+  tab = open_tab("/")
+  tab.store(:unsent, "plan", json.encode(plan))
+  tab
+}
 
 pub fn add_block(tab: BrowserTab, typed: Str) {
   tab.type("Add a block", typed)
