@@ -186,3 +186,53 @@ pub fn hospital(seed: u64) -> Plan {
 
   plan
 }
+
+// Two levels of three junctions by three, where most signs list a few of four elevators. Visitors
+// have to pick again and again, and are often sent back.
+pub fn elevator_maze(seed: u64) -> Plan {
+  var rng = random.new(seed), plan = Plan("Generated")
+  for level in 1..=2 {
+    var shafts = List.filled_by(9, n => Elevator.all[..4].get(n))
+    rng.shuffle(edit shafts)
+
+    // This may give an elevator two stops on the level, or none.
+    shafts[0] = Elevator.all[..4].get(rng.below(12))
+    for n, shaft in shafts {
+      _ = plan.add_junction(Junction {
+        ..at(n % 3 * 20, n / 3 * 20, level),
+        zone: Zone.all[..1].get(rng.below(4)),
+        entrance: if level == 1 and n == 1 { :south } else { none },
+        stop: shaft.map(elevator => Stop { elevator, doors: :north }),
+      })
+    }
+  }
+
+  for n in 0..18 {
+    for (step, has_room) in [(1, n % 3 < 2), (3, n % 9 < 6)] {
+      if has_room and rng.below(6) > 0 {
+        plan.join(Corridor { ..between(n + 1, n + 1 + step), has_stairs: rng.below(10) == 0 })
+      }
+    }
+  }
+
+  plan.put_destination(maternity, Destination {
+    wording: Wording { english: "Maternity", french: "Maternité" },
+    junction: JunctionId(10 + rng.below(9)),
+  })
+
+  for junction in 1..=18 {
+    for side in [Heading.north, :east, :south, :west] {
+      spot = side_of(junction, side)
+      if rng.below(12) == 0 { continue }
+      for _ in 0..=rng.below(3) {
+        subject = Subject.elevator(Elevator.all[rng.below(4)])
+        plan.add_block(spot, Block { subject, is_step_free: rng.below(8) == 0 })
+      }
+
+      if rng.below(15) == 0 { plan.add_block(spot, to_blue_zone) }
+      if rng.below(15) < (if junction > 9 { 14 } else { 1 }) { plan.add_block(spot, to_maternity) }
+    }
+  }
+
+  plan
+}
