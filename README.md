@@ -11,7 +11,6 @@ It's written in Stet, whose pages are experimental, and has been tried only in C
 
 ## Questions for the owner
 
-- **Should every elevator that a visitor might pick be checked?** If a panel lists two that both stop on their level, only the upper line is followed. The report can then show no gap although the other elevator leads to a cut-off part of that level. Following both would give a visit several trails.
 - **Should the schedule carry all of a panel's wording?** It has each line's names, arrow and whether it has stairs, but not an elevator's levels or the wheelchair symbol. Order signs from the drawings.
 - **Should a sign's code never be used again?** Removing the junction with the highest number frees that number, so a later "J24-S" may not be the one that was ordered.
 - **Should the page offer to download a saved plan that it can't read?** It warns until the next change, and keeps the text in the browser's storage, where only a developer can get at it.
@@ -31,13 +30,16 @@ It opens on a made-up hospital that has three gaps in its signs. The Plan menu s
 - **Every destination in the list counts as advertised.** It's followed from every entrance twice: by any route, and step-free. Trails between departments, or back to the exit, aren't checked.
 - **A sign that faces south is read by people who come from the south,** and by nobody else. A corridor takes the nearest of eight headings. If two share one, an arrow along it is reported as unclear. So is a ride to a level where that elevator has two stops.
 - **The visitor knows their destination's name, zone and level.** They look for its name, then for its zone if they're outside that, then for an elevator that stops on both levels. With no such line, they carry on only if there's just one way on and it isn't an elevator. Every way counts but the one that they came by, even if it leaves on the same side. They've arrived on reaching the destination's junction.
+- **If their best lines are for several elevators, they may pick any.** They keep to the last elevator whose own line they followed, on any later sign that lists it, while it's of use to them. Following a name or a zone in between doesn't make them forget it. Of two lines for one destination or zone, they take the one that's meant for them.
+- **A trail arrives only if every pick does.** The tally and the table count one trail for each entrance, destination and kind of visitor. Each place where a pick breaks is a gap, which counts that trail once. A gap shows a pick that ends there, and the table one that breaks. The visitor on show keeps their picks while the plan is edited.
+- **A circle is a pick that could go round for ever,** and it's reported where its first lap ends. Walking a corridor again for another elevator isn't one, if they then go on.
 - **A line points along its easiest route,** where a ride counts as 30 m and each level climbed adds 10 m. It gets a stairs symbol if there are stairs anywhere on that route, and the step-free visitor then ignores it. Step-free blocks and elevator blocks always avoid stairs.
 - **A block that has no route is left off its panel,** with a warning.
 - **A corridor between levels that isn't marked as stairs is a ramp.** Its slope isn't checked. Only the planner makes one: a new corridor to another level starts out as stairs, and moving a junction to another level marks the corridors that then climb. Moving it back doesn't unmark them, but Undo does.
 - **A plan file is refused if it has a field that the builder doesn't know,** or a corridor that doesn't say whether it has stairs. Names that differ only in case, spacing, invisible characters or the shape of an apostrophe count as the same.
 - **Any other clash of names gets a warning,** above every tab and on the printout. That's a zone or an elevator that shares a name with something, or one thing's English that's another's French. Trails are followed as if the two could be told apart.
 - **Corridors meet only at their ends.** A new junction splits the corridor that it's put on. One that comes to lie within 2 m of a corridor in any other way gets that warning too. Two corridors that merely cross get none.
-- **Limits.** There are six zones, eight elevators and levels from -9 to 99. Names have up to 60 characters. The builder's own controls are in English, and the panels' sizes follow no particular standard.
+- **Limits.** After 1,000 retraced steps of one trail, a circle that picks can join in several places may be reported at only one of them, until that's mended. There are six zones, eight elevators and levels from -9 to 99. Names have up to 60 characters. The builder's own controls are in English, and the panels' sizes follow no particular standard.
 
 ## The rules, and what's proved
 
@@ -55,13 +57,14 @@ The claims are in site/src/rules, where those of `Survey.new` gather most of the
 - Only tested: that the drawings and the schedule put both names beside that arrow, and how an elevator's levels are worded. Generated panels are checked row by row, and for overlaps and contrast.
 
 **A step-free route never uses stairs.**
-- Proved: this holds of the routes behind step-free and elevator lines, and of every step that the step-free visitor takes. Routes are found among all of the plan's corridors, stairs and rides, and no others.
+- Proved: this holds of the routes behind step-free and elevator lines, and of every step that the step-free visitor takes, whichever elevator they pick. Routes are found among all of the plan's corridors, stairs and rides, and no others.
 - Proved: a line's legend has the stairs symbol just when its route has stairs, and never has the wheelchair as well. Adding, marking or removing one corridor leaves the others' stairs alone, and stairs to a new junction are recorded as stairs. Changing a junction loses no stairs, and neither makes a ramp nor changes how many levels one climbs.
 - Only tested: that the forms pass on what was ticked, that both halves of a split corridor keep its stairs, and that a file with a misspelt field or a missing `has_stairs` is refused.
 
 **Each destination is reached, or reported with the junction where its trail fails.**
-- Proved: there's exactly one trail for each entrance, destination and kind of visitor. It's unbroken, and each step goes where a line facing the visitor points, or is the only way that doesn't lead back where they came from. They follow a name before a zone, and a zone before an elevator, and they stop only if they're shown no one way that they can take, or would go round again.
-- Proved: a trail that doesn't arrive is reported where it stops, and each gap lists only visits that fail there, once each. The number of arrivals is right, and there are no gaps just when every trail arrives.
+- Proved: there's exactly one trail for each entrance, destination and kind of visitor. Whatever they pick, it's unbroken, and each step goes where a line facing the visitor points, or is the only way that doesn't lead back where they came from. They follow a name before a zone, a zone before an elevator, and their own elevator before another, and they stop only if they're shown no one way that they can take, or would go round again.
+- Proved: a trail counts as arriving only if it does whichever elevators are picked. Every place where a pick stops is reported, and if a pick goes in a circle, a circle is reported. Each gap lists only visits that fail there, once each. The number of arrivals is right, and there are no gaps just when every trail arrives.
+- Only tested: that a circle is reported at each place where a pick closes it, against a slow visitor who tries every run of picks, and that the page walks the pick that it should.
 - Proved: the reason that's recorded for a gap is true. That includes "no corridor or elevator leads there" and "every route has stairs", which are judged against every route in the plan, and one of which is recorded whenever the visitor has no route.
 - Only tested: the sentence that's shown for each reason, which of two lines for one place a visitor prefers, and that the line offered for a gap mends it. Mending is proved to leave junctions, corridors and destinations alone. That it ends, and leaves no line missing, is tested on generated hospitals against a plain search of their corridors.
 

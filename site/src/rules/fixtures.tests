@@ -73,7 +73,9 @@ pub const step_free_to_maternity = Block { subject: :destination(maternity), is_
 pub const to_blue_zone = Block { subject: :zone(:blue) }
 pub const to_elevator = Block { subject: :elevator(:a) }
 
-pub fn side_of(junction: Int, side: Heading) -> Spot { Spot { junction: JunctionId(junction), side } }
+pub fn side_of(junction: Int, side: Heading) -> Spot {
+  Spot { junction: JunctionId(junction), side }
+}
 
 pub fn between(from: Int, to: Int) -> Corridor {
   Corridor { from: JunctionId(from), to: JunctionId(to) }

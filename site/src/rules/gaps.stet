@@ -2,6 +2,7 @@
 import ./atlas { Atlas, serves }
 import ./panels { panel_at, panels_of }
 import ./parts { Block, DestinationId, JunctionId, Spot }
+import ./picks { follow_every_pick }
 import ./plan { Plan }
 import ./routes { Route }
 import ./trails { Trail, Visit, follow, visits_to }
@@ -142,11 +143,17 @@ pub fn mend_all(edit plan: Plan) {
   while not is_settled {
     is_settled = true
     for visit in visits {
-      while gap_in(atlas, follow(plan, atlas, panels, visit))?.remedy is some(:add(spot, block)) {
-        if plan.blocks_at(spot).has(block) { panic("a remedy is a block that's missing") }
-        plan.add_block(spot, block)
-        panels[spot] = panel_at(plan, atlas, spot)
-        is_settled = false
+      // A line that's added early on a trail may spare the later picks, so the shortest go first.
+      broken = follow_every_pick(plan, atlas, panels, visit).filter(it => it.trouble is not none)
+      for trail in broken.sorted_by(it => it.steps.size) {
+        loop {
+          gap = gap_in(atlas, follow(plan, atlas, panels, visit, trail.picks)) else break
+          :add(spot, block) = gap.remedy else break
+          if plan.blocks_at(spot).has(block) { panic("a remedy is a block that's missing") }
+          plan.add_block(spot, block)
+          panels[spot] = panel_at(plan, atlas, spot)
+          is_settled = false
+        }
       }
     }
   }

@@ -1,7 +1,7 @@
 // Turns a sign's blocks into a panel, by giving each its arrow and grouping those that agree.
 import ./atlas { Atlas, goals_of, serves }
 import ./compass { Arrow, arrow_for, heading_for }
-import ./parts { Block, Level, Spot, Subject, Wording }
+import ./parts { Block, Elevator, Level, Spot, Subject, Wording }
 import ./plan { Plan }
 import ./routes { Route }
 
@@ -30,6 +30,10 @@ pub type Line {
 }
   // A step-free line never stands for a route that has stairs.
   claim not (@block.avoids_stairs() and @has_stairs)
+
+pub fn Line.elevator(self) -> Elevator? {
+  if @block.subject is :elevator(elevator) { elevator } else { none }
+}
 
 pub data Group { pointer: Pointer, lines: List<Line> }
 

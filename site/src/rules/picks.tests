@@ -1,12 +1,12 @@
 // Compares the report with a slow visitor, who tries every run of picks one by one. They read the
 // panels and walk the atlas's ways, and share no code with visitor.stet or trails.stet.
-import ./compass { arrow_for }
-import ./fixtures { elevator_maze, hospital }
+import ./compass { Heading, Point, arrow_for }
+import ./fixtures { between, elevator_maze, elevators, hospital, side_of, to_blue_zone, towers }
+import ./gaps { gap_in, mend_all }
 import ./panels { Line }
-import ./parts { Elevator, Spot }
-import ./plan { Plan }
+import ./parts { Junction, JunctionId, Spot, Stop }
 import ./survey { Survey }
-import ./trails { Visit }
+import ./visitor { Trouble }
 import ./ways { Way }
 
 type Ending = arrives | stops(Spot) | circles(Spot)
@@ -122,4 +122,86 @@ test "a trail arrives just if every pick does, and its gaps are just where picks
 ) {
   expect_every_pick_reported(elevator_maze(seed))
   expect_every_pick_reported(hospital(seed))
+}
+
+test "each gap's picks lead to it again, and mending leaves no pick short of a line" (seed: u64) {
+  var plan = elevator_maze(seed)
+  survey = Survey(plan)
+  for gap, _ in survey.gaps {
+    trail = survey.trail_to(gap) else panic("a gap has a trail")
+    expect gap_in(survey.atlas, trail) == gap
+    expect survey.retrace(plan, trail.visit, trail.picks) == trail
+  }
+
+  mend_all(edit plan)
+  expect not Survey(plan).gaps.any((gap, _) => gap.remedy is :add(_, _))
+}
+
+// Each gap's sign, its reason, and how many trails it counts.
+fn gaps_of(plan: Plan) -> List<(Text, Trouble, Int)> {
+  Survey(plan).gaps.map((gap, visits) => (gap.at.code(), gap.trouble, visits.size))
+}
+
+fn add_hall(edit plan: Plan, east: Int, north: Int, level: Int = 1, stop: Stop? = none) -> Int {
+  Int(plan.add_junction(Junction { name: "Hall", level, point: Point { east, north }, stop }))
+}
+
+test "two picks that get onto one circle at different places are both reported" {
+  var plan = towers()
+  for spot in [side_of(3, :east), side_of(2, :west)] { plan.put_sign(spot, elevators([:b])) }
+  for spot in [side_of(4, :west), side_of(2, :east)] { plan.put_sign(spot, elevators([:a])) }
+  expect gaps_of(plan) == [("J2-E", :circle, 2), ("J2-W", :circle, 2)]
+}
+
+test "walking a corridor again for another elevator isn't a circle" {
+  var plan = towers()
+  plan.join(between(6, 7))
+  plan.unjoin(JunctionId(2), JunctionId(3))
+  plan.join(between(1, 3))
+  for id in [JunctionId(4), JunctionId(7)] {
+    plan.replace_junction(id, Junction { ..plan.junctions[id], zone: :blue })
+  }
+
+  // Whoever picks A in the lobby is sent back to the door, and from there to B.
+  plan.put_sign(side_of(1, :south), [to_blue_zone])
+  plan.put_sign(side_of(1, :north), elevators([:b]))
+  expect gaps_of(plan) == []
+}
+
+test "a pick that no line can mend doesn't stop the other from being mended" {
+  var plan = towers()
+  plan.join(between(2, add_hall(edit plan, -30, 25)))
+  plan.join(between(6, 7))
+  plan.remove_sign(side_of(4, :west))
+  expect gaps_of(plan) == [("J2-S", :unclear_arrow, 2), ("J4-W", :no_sign, 2)]
+  mend_all(edit plan)
+  expect gaps_of(plan) == [("J2-S", :unclear_arrow, 2)]
+}
+
+test "sixty signs in a row that each call for a new pick are checked, even on a circle" {
+  var plan = towers()
+  for i, elevator in [Elevator.c, :d, :e] {
+    stop = Stop { elevator, doors: :north }
+    north = if elevator == :e { -700 } else { 40 + 20 * i }
+    _ = add_hall(edit plan, 0, north, stop: stop)
+    _ = add_hall(edit plan, 0, north, level: 2, stop: stop)
+  }
+
+  // C and D are beyond the lobby. E is at J12, and J14 to J73 run north from there to J1.
+  var last = 12
+  for n in 0..60 {
+    hall = add_hall(edit plan, 0, 10 * n - 600)
+    plan.join(between(last, hall))
+    plan.put_sign(side_of(hall, :south), elevators(if n % 2 == 0 { [:a, :b] } else { [:c, :d] }))
+    last = hall
+  }
+
+  for (from, to) in [(last, 1), (2, 8), (8, 10)] { plan.join(between(from, to)) }
+  (door, far_end) = (JunctionId(1), JunctionId(14))
+  plan.replace_junction(door, Junction { ..plan.junctions[door], entrance: none })
+  plan.replace_junction(far_end, Junction { ..plan.junctions[far_end], entrance: :south })
+  expect gaps_of(plan) == [("J6-N", :no_sign, 2)]
+  plan.put_sign(side_of(2, :south), elevators([:e]))
+  plan.put_sign(side_of(14, :north), elevators([:a, :b]))
+  expect gaps_of(plan) == [("J14-N", :circle, 2)]
 }

@@ -1,18 +1,22 @@
 // All that's worked out from a plan. The page shows nothing about signs or trails but this.
 import ./atlas { Atlas }
-import ./gaps { Gaps, gap_in, gaps_in, is_right_about_routes }
+import ./gaps { Gap, Gaps, gap_in, gaps_in, is_right_about_routes }
 import ./panels { Panels, panels_of }
 import ./parts { Spot }
+import ./picks { trails_of }
 import ./plan { Plan }
 import ./routes
-import ./trails { Trail, Visit, entrances_of, follow, is_due, trails_of, visits_to }
+import ./trails { Picks, Trail, Visit, entrances_of, follow, is_due, visits_to }
 import ./ways { is_in_plan }
 
-// `approaches` are the sides of junctions that anyone can come in by.
+// `approaches` are the sides of junctions that anyone can come in by. `branches` has a trail for
+// each way that a visit can end, whichever elevators are picked. `trails` has just one for each
+// visit, which breaks if any of them does.
 pub data Survey {
   atlas: Atlas,
   approaches: Set<Spot>,
   panels: Panels,
+  branches: List<Trail>,
   trails: List<Trail>,
   gaps: Gaps,
 }
@@ -40,23 +44,42 @@ pub fn Survey.new(plan: Plan) -> Survey {
   }
 
   claim result.trails.all_distinct(trail => trail.visit)
+  claim every trail in result.trails { result.branches.any(it => identical(it, trail)) }
+  claim every trail in result.branches { trail.is_true_to(plan, result.atlas, result.panels) }
+
+  // A trail counts as arriving only if it does whichever elevators its visitor picks.
   claim every trail in result.trails {
-    trail == follow(plan, result.atlas, result.panels, trail.visit)
+    every other: Trail {
+      if other.visit == trail.visit and other.is_true_to(plan, result.atlas, result.panels) {
+        has_arrived(plan, other) or not has_arrived(plan, trail)
+      }
+    }
   }
 
-  // Every visit either reaches its destination, or is reported at the junction where it stops.
-  claim every visit in visits_to(plan) {
-    trail = follow(plan, result.atlas, result.panels, visit)
+  // Any run of picks either reaches its destination, or is reported at the junction where it stops.
+  // One that goes in a circle doesn't stop, and then a circle is reported.
+  claim every trail: Trail {
+    if is_due(plan, trail.visit) and trail.is_true_to(plan, result.atlas, result.panels) {
+      has_arrived(plan, trail) or any gap, visits in result.gaps {
+        visits.has(trail.visit)
+          and trail.trouble == gap.trouble
+          and (gap.trouble == :circle or gap.at == trail.end)
+      }
+    }
+  }
+
+  claim every trail in result.branches {
     match gap_in(result.atlas, trail) {
-      none => trail.end.junction == plan.destinations[visit.destination].junction
-      some(gap) => gap.at == trail.end and result.gaps.has(gap) and result.gaps[gap].has(visit)
+      none => has_arrived(plan, trail)
+      some(gap) =>
+        gap.at == trail.end and result.gaps.has(gap) and result.gaps[gap].has(trail.visit)
     }
   }
 
   // Each gap is a real failure. Whoever it lists stopped there, short of its destination.
   claim every gap, visits in result.gaps {
     not visits.is_empty() and visits.all_distinct(visit => visit) and every visit in visits {
-      any trail in result.trails {
+      any trail in result.branches {
         trail.visit == visit
           and visit.destination == gap.destination
           and trail.end == gap.at
@@ -76,17 +99,25 @@ pub fn Survey.new(plan: Plan) -> Survey {
   claim result.gaps.is_empty() == every trail in result.trails { has_arrived(plan, trail) }
 
   // Trails use only the corridors, stairs and elevators that are in the plan.
-  claim every trail in result.trails {
+  claim every trail in result.branches {
     every step in trail.steps { is_in_plan(plan, step.way) }
+  }
+
+  // A step-free visitor never uses stairs, whichever they pick.
+  claim every trail: Trail {
+    if trail.visit.is_step_free and trail.is_true_to(plan, result.atlas, result.panels) {
+      every step in trail.steps { step.way.means != :stairs }
+    }
   }
 
   atlas = Atlas(plan)
   panels = panels_of(plan, atlas)
-  trails = trails_of(plan, atlas, panels)
-  gaps = gaps_in(atlas, trails)
-  prove every trail in trails { (gap_in(atlas, trail) is none) == has_arrived(plan, trail) }
-  prove every gap, _ in gaps { trails.any(trail => gap_in(atlas, trail) == gap) }
-  prove every trail in trails {
+  branches = trails_of(plan, atlas, panels)
+  trails = worst_of(branches)
+  gaps = gaps_in(atlas, branches)
+  prove every trail in branches { (gap_in(atlas, trail) is none) == has_arrived(plan, trail) }
+  prove every gap, _ in gaps { branches.any(trail => gap_in(atlas, trail) == gap) }
+  prove every trail in branches {
     if gap_in(atlas, trail) is some(gap) {
       is_right_about_routes(plan, gap.remedy, trail.visit, gap.at)
     }
@@ -94,12 +125,41 @@ pub fn Survey.new(plan: Plan) -> Survey {
 
   prove every gap, visits in gaps {
     every visit in visits {
-      any trail in trails { trail.visit == visit and gap_in(atlas, trail) == gap }
+      any trail in branches { trail.visit == visit and gap_in(atlas, trail) == gap }
     }
   }
 
   approaches = Set.of(entrances_of(plan) + atlas.ways.map(way => way.to))
-  Survey { atlas, approaches, panels, trails, gaps }
+  Survey { atlas, approaches, panels, branches, trails, gaps }
+}
+
+// For each visit, its first trail that breaks, or else its first.
+fn worst_of(branches: [Trail]) -> List<Trail> {
+  claim result.all_distinct(trail => trail.visit)
+  claim every trail in result { branches.any(it => identical(it, trail)) }
+  claim every it in branches {
+    result.any(
+      trail => trail.visit == it.visit and (it.trouble is none or trail.trouble is not none)
+    )
+  }
+
+  var worst = Map<Visit, Trail>()
+  for at, trail in branches {
+    invariant every visit, kept in worst {
+      kept.visit == visit and branches.any(it => identical(it, kept))
+    }
+
+    invariant every it in branches[..at] {
+      worst.has(it.visit) and (it.trouble is none or worst[it.visit].trouble is not none)
+    }
+
+    if not worst.has(trail.visit)
+        or (worst[trail.visit].trouble is none and trail.trouble is not none) {
+      worst[trail.visit] = trail
+    }
+  }
+
+  worst.values()
 }
 
 pub fn Survey.trail(self, visit: Visit) -> Trail? {
@@ -109,6 +169,23 @@ pub fn Survey.trail(self, visit: Visit) -> Trail? {
   }
 
   @trails.first_where(trail => trail.visit == visit)
+}
+
+// A trail whose picks end at this gap.
+pub fn Survey.trail_to(self, gap: Gap) -> Trail? {
+  claim match result {
+    some(trail) => @branches.has(trail) and gap_in(@atlas, trail) == gap
+    none => not @branches.any(trail => gap_in(@atlas, trail) == gap)
+  }
+
+  @branches.first_where(trail => gap_in(@atlas, trail) == gap)
+}
+
+// Follows a visit that was chosen in some earlier plan, if it's still due in the one surveyed.
+pub fn Survey.retrace(self, plan: Plan, visit: Visit, picks: Picks) -> Trail? {
+  require @atlas.ways.all(way => plan.junctions.has(way.to.junction))
+
+  if visits_to(plan).has(visit) { follow(plan, @atlas, @panels, visit, picks) } else { none }
 }
 
 pub fn Survey.arrivals(self) -> Int { @trails.count(trail => trail.trouble is none) }

@@ -29,17 +29,21 @@ test "every trail can be walked, and either arrives or is reported where it stop
   plan = hospital(seed)
   survey = Survey(plan)
   expect survey.trails.size == plan.junctions.count((_, it) => it.entrance is not none) * 6
-  for trail in survey.trails {
+  var stops = List<(Visit, JunctionId)>()
+  for trail in survey.branches {
     var at = trail.visit.entrance.junction
     for step in trail.steps {
       expect can_pass(plan, at, step.way.to.junction, trail.visit.is_step_free)
       at = step.way.to.junction
     }
 
+    if at != plan.destinations[trail.visit.destination].junction { stops.push((trail.visit, at)) }
+  }
+
+  for trail in survey.trails {
     reports =
       survey.gaps.filter((_, visits) => visits.has(trail.visit)).map((gap, _) => gap.at.junction)
-    has_arrived = at == plan.destinations[trail.visit.destination].junction
-    expect reports == if has_arrived { [] } else { [at] }
+    expect reports == stops.filter(it => it.0 == trail.visit).map(it => it.1)
   }
 }
 

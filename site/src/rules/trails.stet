@@ -1,30 +1,34 @@
 // Follows the signs from each entrance to each destination, as a visitor would.
 import ./atlas { Atlas }
 import ./panels { Panels }
-import ./parts { DestinationId, JunctionId, Spot }
+import ./parts { DestinationId, Elevator, JunctionId, Spot }
 import ./plan { Plan }
-import ./visitor { Decision, Step, Trouble, Visitor, leads_back }
-import ./ways { Way }
+import ./visitor { Decision, Stance, Step, Trouble, Visitor, leads_back }
 
 pub data Visit { entrance: Spot, destination: DestinationId, is_step_free: Bool }
 
+// The elevator that a visitor would choose, wherever a sign leaves that to them.
+pub type Picks = Map<Stance, Elevator?>
+
+pub fn pick_at(picks: Picks, stance: Stance) -> Elevator? { try picks.get(stance) }
+
 // `end` is where the visitor stopped, and `trouble` is why, unless they arrived.
-pub data Trail { visit: Visit, steps: List<Step>, end: Spot, trouble: Trouble? }
+pub data Trail { visit: Visit, picks: Picks, steps: List<Step>, end: Spot, trouble: Trouble? }
 
 // Where the visitor is when they've taken `count` steps.
 pub fn Trail.spot_at(self, count: Int) -> Spot { @steps.get(count)?.at else @end }
 
-// The same for claims, worked out from the ways alone.
-spec fn spot_after(entrance: Spot, steps: [Step], count: Int) -> Spot {
-  if count == 0 { entrance } else { steps[count - 1].way.to }
+pub fn last_stance(visit: Visit, steps: [Step]) -> Stance {
+  claim result == stance_after(visit, steps, steps.size)
+
+  steps.last()?.after() else Stance { at: visit.entrance }
 }
 
-// The way that brought the visitor there.
-spec fn way_before(steps: [Step], count: Int) -> Way? {
-  if count == 0 { none } else { steps[count - 1].way }
+pub spec fn stance_after(visit: Visit, steps: [Step], count: Int) -> Stance {
+  if count == 0 { Stance { at: visit.entrance } } else { steps[count - 1].after() }
 }
 
-spec fn visitor_on(plan: Plan, visit: Visit) -> Visitor {
+pub fn visitor_on(plan: Plan, visit: Visit) -> Visitor {
   goal = plan.junctions[plan.destinations[visit.destination].junction]
   Visitor { destination: visit.destination, goal, is_step_free: visit.is_step_free }
 }
@@ -34,39 +38,37 @@ fn decide(
   atlas: Atlas,
   panels: Panels,
   visit: Visit,
-  at: Spot,
-  came_by: Way?,
+  stance: Stance,
+  pick: Elevator?,
 ) -> Decision {
-  proved require plan.destinations.has(visit.destination) and plan.junctions.has(at.junction)
+  proved require plan.destinations.has(visit.destination) and plan.junctions.has(stance.at.junction)
   claim if result is :go(step) {
-    step.at == at
-      and step.way.from.junction == at.junction
+    step.at == stance.at
+      and step.way.from.junction == step.at.junction
       and atlas.ways.has(step.way)
       and not (visit.is_step_free and step.way.means == :stairs)
   }
 
   claim if result is :go(step) and step.line is none {
     every other in atlas.ways {
-      if other.from.junction == at.junction and other != step.way { leads_back(other, came_by) }
+      if other.from.junction == step.at.junction and other != step.way {
+        leads_back(other, stance.came_by)
+      }
     }
   }
 
   // The line that's followed, or the reason for being lost, is right for this visit's own visitor.
-  spec here = plan.junctions[at.junction]
+  spec here = plan.junctions[stance.at.junction]
   spec who = visitor_on(plan, visit)
   claim match result {
-    :go(step) => step.line == who.best_line(panels.get(at)?.lines() else [], here)
+    :go(step) => step.line
+      == who.best_line(panels.get(stance.at)?.lines() else [], here, stance.elevator, pick)
     :lost(trouble) =>
-      who.is_true_trouble(trouble, at, came_by, here, atlas.exits(at.junction), panels)
+      who.is_true_trouble(trouble, stance, pick, here, atlas.exits(stance.at.junction), panels)
   }
 
-  visitor = Visitor {
-    destination: visit.destination,
-    goal: plan.junctions[plan.destinations[visit.destination].junction],
-    is_step_free: visit.is_step_free,
-  }
-
-  visitor.decide(at, came_by, plan.junctions[at.junction], atlas.exits(at.junction), panels)
+  id = stance.at.junction
+  visitor_on(plan, visit).decide(stance, pick, plan.junctions[id], atlas.exits(id), panels)
 }
 
 // Whether every way that a visitor could take ends at one of the plan's junctions.
@@ -74,76 +76,205 @@ pub spec fn stays_in(plan: Plan, atlas: Atlas) -> Bool {
   every way in atlas.ways { plan.junctions.has(way.to.junction) }
 }
 
-pub fn follow(plan: Plan, atlas: Atlas, panels: Panels, visit: Visit) -> Trail {
-  proved require is_due(plan, visit) and stays_in(plan, atlas)
-  claim terminates
-  claim result.visit == visit
-
-  // The trail is unbroken from the entrance to its end, and each step is what the visitor decided.
-  claim result.end == spot_after(visit.entrance, result.steps, result.steps.size)
-  claim every i, step in result.steps {
-    at = spot_after(visit.entrance, result.steps, i)
-    decide(plan, atlas, panels, visit, at, way_before(result.steps, i)) == :go(step)
+// What a visitor decides, or none if they've arrived.
+pub fn decision_at(
+  plan: Plan,
+  atlas: Atlas,
+  panels: Panels,
+  visit: Visit,
+  stance: Stance,
+  pick: Elevator?,
+) -> Decision? {
+  claim if result is some(:go(step)) {
+    step.at == stance.at
+      and step.way.from.junction == step.at.junction
+      and atlas.ways.has(step.way)
+      and not (visit.is_step_free and step.way.means == :stairs)
   }
 
-  claim every step in result.steps { atlas.ways.has(step.way) }
-
-  // Either the destination is reached, or the trail ends just where the visitor is in trouble.
-  claim (result.trouble is none)
-    == (result.end.junction == plan.destinations[visit.destination].junction)
-  claim if result.trouble is some(trouble) {
-    match decide(
-      plan,
-      atlas,
-      panels,
-      visit,
-      result.end,
-      way_before(result.steps, result.steps.size),
-    ) {
-      :lost(reason) => trouble == reason
-      :go(next) => trouble == :circle and result.steps.any(step => step.way == next.way)
+  claim if result is some(:go(step)) and step.line is none {
+    every other in atlas.ways {
+      if other.from.junction == step.at.junction and other != step.way {
+        leads_back(other, stance.came_by)
+      }
     }
   }
 
-  // Nobody is counted as guessing right. Where they went on without a line, every other way led
-  // back to where they'd just been, or into the elevator that they'd just left.
-  claim every i, step in result.steps {
+  claim result != some(:lost(:circle))
+
+  goal = (try plan.destinations.get(visit.destination)).junction
+  if stance.at.junction == goal or not plan.junctions.has(stance.at.junction) { return none }
+  decide(plan, atlas, panels, visit, stance, pick)
+}
+
+// Whether these steps are unbroken from the entrance, and each is what the visitor decided.
+pub spec fn is_walk(
+  plan: Plan,
+  atlas: Atlas,
+  panels: Panels,
+  visit: Visit,
+  picks: Picks,
+  steps: [Step],
+) -> Bool {
+  every i, step in steps {
+    stance = stance_after(visit, steps, i)
+    decision_at(plan, atlas, panels, visit, stance, pick_at(picks, stance)) == some(:go(step))
+  }
+}
+
+// Whether someone with these picks comes to stand just as they did before, and so never stops.
+pub spec fn goes_round(
+  plan: Plan,
+  atlas: Atlas,
+  panels: Panels,
+  visit: Visit,
+  picks: Picks,
+  steps: [Step],
+) -> Bool {
+  opaque
+
+  last = stance_after(visit, steps, steps.size)
+  is_walk(plan, atlas, panels, visit, picks, steps)
+    and decision_at(plan, atlas, panels, visit, last, pick_at(picks, last)) is some(:go(next))
+    and steps.any(step => step.after() == next.after())
+}
+
+// Whether a trail is a walk that either reaches its destination, or ends just where its visitor is
+// in trouble.
+pub spec fn Trail.is_true_to(self, plan: Plan, atlas: Atlas, panels: Panels) -> Bool {
+  opaque
+
+  last = stance_after(@visit, @steps, @steps.size)
+  is_walk(plan, atlas, panels, @visit, @picks, @steps)
+    and @end == last.at
+    and (@trouble is none) == (plan.destinations.get(@visit.destination)?.junction == @end.junction)
+    and match decision_at(plan, atlas, panels, @visit, last, pick_at(@picks, last)) {
+      none => @trouble is none
+      some(:lost(reason)) => @trouble == reason
+      some(:go(next)) => @trouble == :circle
+        and @steps.any(step => step.way == next.way)
+        and any steps: List<Step> { goes_round(plan, atlas, panels, @visit, @picks, steps) }
+    }
+}
+
+// Nobody is counted as guessing right. Where they went on without a line, every other way led back
+// to where they'd just been, or into the elevator that they'd just left.
+pub proof fn nobody_guesses(plan: Plan, atlas: Atlas, panels: Panels, trail: Trail) {
+  require trail.is_true_to(plan, atlas, panels)
+
+  claim every i, step in trail.steps {
     every other in atlas.ways {
       if step.line is none and other.from.junction == step.at.junction and other != step.way {
-        i > 0 and match result.steps[i - 1].way.means {
+        i > 0 and match trail.steps[i - 1].way.means {
           :elevator(_) => other.means is :elevator(_)
-          else => other.to.junction == result.steps[i - 1].at.junction
+          else => other.to.junction == trail.steps[i - 1].at.junction
         }
       }
     }
   }
+}
+
+pub type Progress = step(Step) | end(Trail)
+
+// What becomes of a visitor who has taken these steps.
+pub fn advance(
+  plan: Plan,
+  atlas: Atlas,
+  panels: Panels,
+  visit: Visit,
+  picks: Picks,
+  steps: [Step],
+) -> Progress {
+  proved require is_due(plan, visit) and stays_in(plan, atlas)
+  proved require is_walk(plan, atlas, panels, visit, picks, steps)
+
+  spec here = stance_after(visit, steps, steps.size)
+  spec decision = decision_at(plan, atlas, panels, visit, here, pick_at(picks, here))
+  claim if result is :step(next) {
+    decision == some(:go(next)) and not steps.any(step => step.after() == next.after())
+  }
+
+  claim if result is :end(trail) {
+    trail.visit == visit and identical(trail.picks, picks) and trail.is_true_to(plan, atlas, panels)
+  }
+
+  claim if result is :end(trail) {
+    match decision {
+      none => trail.end == here.at and trail.trouble is none
+      some(:lost(reason)) => trail.end == here.at and trail.trouble == reason
+      some(:go(next)) =>
+        trail.trouble == :circle and steps.any(step => step.after() == next.after())
+    }
+  }
+
+  stance = last_stance(visit, steps)
+  match decision_at(plan, atlas, panels, visit, stance, pick_at(picks, stance)) {
+    none => :end(Trail { visit, picks, steps, end: stance.at, trouble: none })
+    some(:lost(trouble)) => :end(Trail { visit, picks, steps, end: stance.at, trouble })
+    some(:go(next)) => {
+      start = steps.find_where(step => step.after() == next.after()) else return :step(next)
+      prove goes_round(plan, atlas, panels, visit, picks, steps)
+      lap = steps.size - start
+      walked = steps[..end_of_first_lap(steps, lap)]
+      last = last_stance(visit, walked)
+      prove is_walk(plan, atlas, panels, visit, picks, walked)
+      prove decision_at(plan, atlas, panels, visit, last, pick_at(picks, last)) is some(:go(again))
+        and again.way == walked[walked.size - lap].way
+      :end(Trail { visit, picks, steps: walked, end: last.at, trouble: :circle })
+    }
+  }
+}
+
+// A circle is certain only once a visitor repeats a way with the same elevator in mind. They may
+// have been repeating themselves for a while by then, and this counts their steps before that.
+fn end_of_first_lap(steps: [Step], lap: Int) -> Int {
+  proved require 0 < lap <= steps.size
+  claim lap <= result <= steps.size
+  claim every i in result..steps.size { steps[i].way == steps[i - lap].way }
+
+  var count = steps.size
+  while count > lap and steps[count - 1].way == steps[count - 1 - lap].way { count -= 1 }
+  count
+}
+
+// All the stances that a step could lead to. A walk ends because there are only so many.
+pub spec fn stances_in(atlas: Atlas) -> [Stance] {
+  opaque
+
+  claim every step: Step {
+    if atlas.ways.has(step.way) { result.has(step.after()) }
+  }
+
+  atlas.ways.map(way => Stance { at: way.to, came_by: way })
+    + Elevator.all.flat_map(elevator => atlas.ways.map(way => Stance {
+      at: way.to,
+      came_by: way,
+      elevator,
+    }))
+}
+
+// The trail of one visitor, who makes these picks.
+pub fn follow(plan: Plan, atlas: Atlas, panels: Panels, visit: Visit, picks: Picks) -> Trail {
+  proved require is_due(plan, visit) and stays_in(plan, atlas)
+  claim terminates
+  claim result.visit == visit and identical(result.picks, picks)
+  claim result.is_true_to(plan, atlas, panels)
 
   // Nobody who can't use stairs is counted as arriving by them.
   claim if visit.is_step_free {
     every step in result.steps { step.way.means != :stairs }
   }
 
-  goal = plan.destinations[visit.destination].junction
-  var steps = List<Step>(), end = visit.entrance
-  while end.junction != goal {
-    decreases atlas.ways.count(way => not steps.any(step => step.way == way))
+  var steps = List<Step>()
+  loop {
+    invariant is_walk(plan, atlas, panels, visit, picks, steps)
+    decreases stances_in(atlas).count(it => not steps.any(step => step.after() == it))
 
-    invariant every step in steps { step.at.junction == step.way.from.junction }
-
-    match decide(plan, atlas, panels, visit, end, steps.last()?.way) {
-      :lost(trouble) => return Trail { visit, steps, end, trouble }
-      :go(next) => {
-        if steps.any(step => step.way == next.way) {
-          return Trail { visit, steps, end, trouble: :circle }
-        }
-
-        end = next.way.to
-        steps.push(next)
-      }
+    match advance(plan, atlas, panels, visit, picks, steps) {
+      :step(next) => steps.push(next)
+      :end(trail) => return trail
     }
   }
-
-  Trail { visit, steps, end, trouble: none }
 }
 
 // Whether this is a visit that has to be checked: from a street door, to a listed destination.
@@ -205,18 +336,4 @@ pub fn visits_to(plan: Plan) -> List<Visit> {
   }
 
   visits
-}
-
-// Every visit gets its trail, so none can fail without being reported.
-pub fn trails_of(plan: Plan, atlas: Atlas, panels: Panels) -> List<Trail> {
-  proved require stays_in(plan, atlas)
-  claim every visit in visits_to(plan) { result.has(follow(plan, atlas, panels, visit)) }
-  claim every trail in result {
-    every step in trail.steps { atlas.ways.has(step.way) }
-  }
-
-  claim result.map(trail => trail.visit) == visits_to(plan)
-  claim every trail in result { trail == follow(plan, atlas, panels, trail.visit) }
-
-  visits_to(plan).map(visit => follow(plan, atlas, panels, visit))
 }

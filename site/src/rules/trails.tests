@@ -5,6 +5,7 @@ import ./fixtures {
 }
 import ./panels { panels_of }
 import ./parts { Block, Corridor, Junction }
+import ./picks { trails_of }
 
 fn signed(signs: [(JunctionId, Heading, Block)]) -> Plan {
   var plan = two_storeys()
@@ -20,7 +21,7 @@ fn walk(
 ) -> (List<JunctionId>, Trouble?) {
   atlas = Atlas(plan)
   visit = Visit { entrance: Spot { junction: door, side: :south }, destination, is_step_free }
-  trail = follow(plan, atlas, panels_of(plan, atlas), visit)
+  trail = follow(plan, atlas, panels_of(plan, atlas), visit, Picks())
   (trail.steps.map(step => step.way.to.junction), trail.trouble)
 }
 

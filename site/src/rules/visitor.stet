@@ -2,13 +2,20 @@
 // which is their destination's name, zone and level. They never see the atlas's routes.
 import ./compass { arrow_for, heading_for }
 import ./panels { Line, Panels }
-import ./parts { DestinationId, Junction, Level, Spot }
+import ./parts { DestinationId, Elevator, Junction, Level, Spot }
 import ./ways { Way }
 
 pub data Visitor { destination: DestinationId, goal: Junction, is_step_free: Bool }
 
-// `line` is what the visitor followed, or none if there was only one way to go.
-pub data Step { at: Spot, line: Line?, way: Way }
+// Where a visitor stands, and all that they remember. `came_by` is the way that brought them, or
+// none if they've come from the street. `elevator` is the last one whose line they followed.
+pub data Stance { at: Spot, came_by: Way? = none, elevator: Elevator? = none }
+
+// `line` is what the visitor followed, or none if there was only one way to go. `elevator` is the
+// one that they keep to afterwards.
+pub data Step { at: Spot, line: Line?, way: Way, elevator: Elevator? }
+
+pub fn Step.after(self) -> Stance { Stance { at: @way.to, came_by: @way, elevator: @elevator } }
 
 pub type Trouble = no_sign | not_listed | only_by_stairs | unclear_arrow | unclear_stop | circle
 
@@ -43,8 +50,15 @@ fn Visitor.can_follow(self, line: Line, here: Junction) -> Bool {
   @rank(line, here) is not none and not (@is_step_free and line.has_stairs)
 }
 
-// Of two lines for the same place, each visitor takes the one that's meant for them.
-pub fn Visitor.best_line(self, lines: [Line], here: Junction) -> Line? {
+// Of two lines for the same place, each visitor takes the one that's meant for them. `kept` is the
+// elevator that they last followed, and `pick` is the one that they'd choose, if they mind.
+pub fn Visitor.best_line(
+  self,
+  lines: [Line],
+  here: Junction,
+  kept: Elevator?,
+  pick: Elevator?,
+) -> Line? {
   claim (result is none) == not lines.any(line => @can_follow(line, here))
   claim if result is some(line) { lines.has(line) and @can_follow(line, here) }
 
@@ -59,9 +73,41 @@ pub fn Visitor.best_line(self, lines: [Line], here: Junction) -> Line? {
     }
   }
 
-  lines.filter(line => @can_follow(line, here)).min_by(line => {
+  // Among elevators, they keep to their own if it's listed and of use. If not, any may be picked.
+  claim if result is some(line) and line.block.subject is :elevator(taken) {
+    every other in lines.filter(it => @can_follow(it, here)) {
+      (other.elevator() != kept or kept == taken)
+        and (other.elevator() != pick or pick == taken or kept == taken)
+    }
+  }
+
+  usable = lines.filter(line => @can_follow(line, here))
+  best = try usable.min_by(line => {
     (@rank(line, here) else 0, line.block.is_step_free != @is_step_free)
   })
+
+  if best.elevator() is none { return best }
+  usable.first_where(line => line.elevator() == kept)
+    else usable.first_where(line => line.elevator() == pick)
+    else best
+}
+
+// A pick for each line that they might follow, ending with that of someone who doesn't mind.
+pub fn Visitor.picks_among(
+  self,
+  lines: [Line],
+  here: Junction,
+  kept: Elevator?,
+) -> List<Elevator?> {
+  claim result.has(none)
+  claim every pick: Elevator? {
+    result.has(pick) or @best_line(lines, here, kept, pick) == @best_line(lines, here, kept, none)
+  }
+
+  listed = lines.filter_map(line => line.elevator())
+  if listed.size < 2 { return [none] }
+  usual = @best_line(lines, here, kept, none)
+  listed.map(it => some(it)).filter(pick => @best_line(lines, here, kept, pick) != usual) + [none]
 }
 
 // The level that a line has this visitor ride to from here, or none if it has them walk.
@@ -92,14 +138,15 @@ pub fn leads_back(exit: Way, came_by: Way?) -> Bool {
 pub spec fn Visitor.is_true_trouble(
   self,
   trouble: Trouble,
-  at: Spot,
-  came_by: Way?,
+  stance: Stance,
+  pick: Elevator?,
   here: Junction,
   exits: [Way],
   panels: Panels,
 ) -> Bool {
+  at = stance.at
   facing = panels.get(at)?.lines() else []
-  if @best_line(facing, here) is some(line) {
+  if @best_line(facing, here, stance.elevator, pick) is some(line) {
     shown = exits.filter(way => @is_shown(way, line, at, here))
     return match trouble {
       :unclear_arrow => shown.size != 1 and @ride_for(line, here) is none
@@ -109,7 +156,7 @@ pub spec fn Visitor.is_true_trouble(
     }
   }
 
-  onward = exits.filter(way => not leads_back(way, came_by))
+  onward = exits.filter(way => not leads_back(way, stance.came_by))
   if onward.size == 1 and onward[0].ride() is none {
     return trouble == :only_by_stairs and @is_step_free and onward[0].means == :stairs
   }
@@ -124,58 +171,67 @@ pub spec fn Visitor.is_true_trouble(
   }
 }
 
-// `exits` are the ways out of the junction `here`, which the visitor has come into at `at`.
-// `came_by` is the way that brought them, or none if they've come from the street.
+// `exits` are the ways out of the junction `here`, which is where the visitor stands.
 pub fn Visitor.decide(
   self,
-  at: Spot,
-  came_by: Way?,
+  stance: Stance,
+  pick: Elevator?,
   here: Junction,
   exits: [Way],
   panels: Panels,
 ) -> Decision {
   claim if result is :go(step) {
-    step.at == at and exits.has(step.way) and @can_take(step.way)
+    step.at == stance.at and exits.has(step.way) and @can_take(step.way)
+  }
+
+  // Only following another elevator's line makes them forget their own.
+  claim if result is :go(step) {
+    step.elevator
+      == if step.line?.block.subject is some(:elevator(it)) { some(it) } else { stance.elevator }
   }
 
   // A visitor never guesses. They take the one way that a line facing them points to, or else the
   // only way on that there is.
   claim if result is :go(step) {
     match step.line {
-      some(line) => panels.has(at)
-        and panels[at].lines().has(line)
+      some(line) => panels.has(step.at)
+        and panels[step.at].lines().has(line)
         and @can_follow(line, here)
-        and every way in exits { @is_shown(way, line, at, here) == (way == step.way) }
-      none => every way in exits { leads_back(way, came_by) == (way != step.way) }
+        and every way in exits { @is_shown(way, line, step.at, here) == (way == step.way) }
+      none => every way in exits { leads_back(way, stance.came_by) == (way != step.way) }
     }
   }
 
   // They go where the arrow points, and not by a line marked for stairs if they can't use those.
   // This doesn't go through the helpers that the code uses.
   claim if result is :go(step) and step.line is some(line) {
-    line.pointer.arrow() == arrow_for(at.side, step.way.from.side)
+    line.pointer.arrow() == arrow_for(step.at.side, step.way.from.side)
       and not (@is_step_free and line.has_stairs)
   }
 
   // They don't pass up a line, and nobody gets into an elevator without being told to.
-  spec facing = panels.get(at)?.lines() else []
+  spec facing = panels.get(stance.at)?.lines() else []
   claim if result is :go(step) {
-    step.line == @best_line(facing, here) and (step.line is not none or step.way.ride() is none)
+    step.line == @best_line(facing, here, stance.elevator, pick)
+      and (step.line is not none or step.way.ride() is none)
   }
 
-  claim if result is :lost(trouble) { @is_true_trouble(trouble, at, came_by, here, exits, panels) }
+  claim if result is :lost(trouble) { @is_true_trouble(trouble, stance, pick, here, exits, panels) }
 
+  (at, kept) = (stance.at, stance.elevator)
   lines = panels.get(at)?.lines() else []
-  if @best_line(lines, here) is some(line) {
+  if @best_line(lines, here, kept, pick) is some(line) {
     [way] = exits.filter(exit => @is_shown(exit, line, at, here))
       else return :lost(if @ride_for(line, here) is none { :unclear_arrow } else { :unclear_stop })
 
-    return if @can_take(way) { :go(Step { at, line, way }) } else { :lost(:only_by_stairs) }
+    if not @can_take(way) { return :lost(:only_by_stairs) }
+    return :go(Step { at, line, way, elevator: line.elevator() else kept })
   }
 
   // Nobody gets into an elevator without being told to.
-  if exits.filter(exit => not leads_back(exit, came_by)) is [way] and way.ride() is none {
-    return if @can_take(way) { :go(Step { at, line: none, way }) } else { :lost(:only_by_stairs) }
+  if exits.filter(exit => not leads_back(exit, stance.came_by)) is [way] and way.ride() is none {
+    if not @can_take(way) { return :lost(:only_by_stairs) }
+    return :go(Step { at, line: none, way, elevator: kept })
   }
 
   if lines.any(line => @rank(line, here) is not none) { return :lost(:only_by_stairs) }

@@ -1,12 +1,12 @@
 // The trail that's being walked through, a junction at a time.
 import ../rules/parts { Spot }
-import ../rules/trails { Trail, Visit }
+import ../rules/trails { Picks, Trail, Visit }
 import ./project
 import ./workspace
 
 const time_at_each_sign = 1400ms
 
-var chosen: Visit? = none
+var chosen: (Visit, Picks)? = none
 var steps_taken = 0
 
 // Until the planner chooses, it's the first trail that breaks.
@@ -17,16 +17,20 @@ pub live position = min(@steps_taken, @trail?.steps.size else 0)
 pub live spot: Spot? = @trail.map(it => it.spot_at(@position))
 pub live is_at_end = @position == (@trail?.steps.size else 0)
 
-fn trail_for(visit: Visit?) -> Trail? {
+// The visitor makes the same picks after an edit, so a trail that's mended goes on from its break.
+fn trail_for(wanted: (Visit, Picks)?) -> Trail? {
+  if wanted is some((visit, picks))
+      and project.survey.retrace(project.plan, visit, picks) is some(found) {
+    return found
+  }
+
   trails = project.survey.trails
-  index =
-    trails.find_where(it => visit == it.visit) else trails.find_where(it => it.trouble is not none)
-  copy trails.get(index else 0)
+  copy trails.get(trails.find_where(it => it.trouble is not none) else 0)
 }
 
 fn stand_at(count: Int) {
   walked = copy (@trail else return)
-  (@chosen, @steps_taken) = (walked.visit, count.clamp(0, walked.steps.size))
+  (@chosen, @steps_taken) = ((walked.visit, walked.picks), count.clamp(0, walked.steps.size))
   workspace.choose_spot(walked.spot_at(@steps_taken))
 }
 
@@ -36,8 +40,8 @@ pub fn go_to(count: Int) {
 }
 
 // A trail that breaks is opened at the break, and any other at its entrance.
-pub fn open(visit: Visit) {
-  @chosen = visit
+pub fn open(shown: Trail) {
+  @chosen = (shown.visit, shown.picks)
   workspace.open(:trails)
   go_to(if @trail?.trouble is none { 0 } else { Int.max_value() })
 }

@@ -46,6 +46,11 @@ pub view GapList() {
 view GapRow(gap: Gap, visits: List<Visit>) {
   live title = sentences.gap_title(project.plan, gap)
 
+  fn show_trail() {
+    walk.open(project.survey.trail_to(gap) else return)
+    Window.focus("side")
+  }
+
   <li>
     <span class="code">{gap.at.code()}</span>
     <div class="words">
@@ -54,18 +59,9 @@ view GapRow(gap: Gap, visits: List<Visit>) {
       <small>{sentences.who_is_lost(project.plan, visits)}</small>
     </div>
     <div class="buttons screen-only">
-      if visits.first() is some(visit) {
-        <button
-          class="small ghost"
-          aria-label="Show the trail: {@title}"
-          on.click={
-            walk.open(visit)
-            Window.focus("side")
-          }
-        >
-          "Show the trail"
-        </button>
-      }
+      <button class="small ghost" aria-label="Show the trail: {@title}" on.click={show_trail()}>
+        "Show the trail"
+      </button>
       <MendButton gap={gap} on.mend={workspace.choose_spot(value)}/>
     </div>
   </li>

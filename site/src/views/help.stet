@@ -12,6 +12,9 @@ pub view Help(on.close) {
       <ul>
         <li>"reads only the sign that faces them"</li>
         <li>"looks for their destination, then for its zone, then for an elevator to its level"</li>
+        <li>
+          "may pick any such elevator, and keeps to it on later signs that list it. Every pick has to arrive"
+        </li>
         <li>"carries on without a sign if there's just one way on, and never guesses"</li>
         <li>"goes a second time step-free, and ignores any line that has the stairs symbol"</li>
       </ul>

@@ -57,7 +57,7 @@ view Chip(trail: Trail) {
     data-tip={@label}
     aria-pressed={walk.trail?.visit == trail.visit}
     on.click={
-      walk.open(trail.visit)
+      walk.open(trail)
       Window.scroll_into_view("side")
     }
   >

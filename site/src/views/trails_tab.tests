@@ -1,5 +1,6 @@
 import test_tabs { BrowserTab, css, open_tab, wait }
-import ./page_helpers { tally }
+import ../rules/fixtures { towers }
+import ./page_helpers { open_plan, tally }
 
 with test_tabs
 
@@ -97,4 +98,16 @@ test "mending the trail that the tab opened with doesn't swap it for another" {
   tab = open_trails()
   tab.click("Add Cafeteria to J12-W")
   expect tab.texts(css(".side h2")) == ["Main Entrance to Cafeteria"] and tab.is_visible("Arrives")
+}
+
+test "the table has one trail for all its picks, and opens one that breaks, which goes on once mended" {
+  tab = open_plan(towers())
+  tab.click("Trails")
+  expect tab.count(css(".verdict")) == 2 and tab.count(css(".verdict.lost")) == 2
+  tab.click("Door to Maternity, step-free: breaks at East Landing")
+  expect tab.texts(css(".stops strong")) == ["Door", "Lobby", "East Hall", "East Landing"]
+
+  tab.click("Add Maternity to J6-N")
+  expect tab.texts(css(".stops strong"))[3..] == ["East Landing", "East Hall", "Lobby"]
+  expect current_stop(tab) == ["East Landing"]
 }
