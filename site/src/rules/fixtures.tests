@@ -122,6 +122,28 @@ pub fn towers() -> Plan {
   plan
 }
 
+// The corridor from the door (1) to Maternity (2) crosses the one from 3 to 4, at 20 m north.
+pub fn crossed_corridors(west_level: Int = 1, east_level: Int = 1) -> Plan {
+  var plan = Plan("Crossed")
+  for junction in [
+    Junction { ..at(0, 0, 1), entrance: :south },
+    at(0, 40, 1),
+    at(-20, 20, west_level),
+    at(20, 20, east_level),
+  ] {
+    _ = plan.add_junction(junction)
+  }
+
+  plan.join(between(1, 2))
+  plan.join(between(3, 4))
+  plan.put_destination(maternity, Destination {
+    wording: Wording { english: "Maternity", french: "Maternité" },
+    junction: JunctionId(2),
+  })
+
+  plan
+}
+
 // Eight corridors leave J1, each for a ward that's named by its bearing, as "Ward 90" is to the
 // east. The sign on each side of J1 lists them all.
 pub fn crossroads() -> Plan {
