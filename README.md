@@ -38,7 +38,7 @@ It opens on a made-up hospital that has three gaps in its signs. The Plan menu s
 - **A corridor between levels that isn't marked as stairs is a ramp.** Its slope isn't checked. Only the planner makes one: a new corridor to another level starts out as stairs, and moving a junction to another level marks the corridors that then climb. Moving it back doesn't unmark them, but Undo does.
 - **A plan file is refused if it has a field that the builder doesn't know,** or a corridor that doesn't say whether it has stairs. Names that differ only in case, spacing, invisible characters or the shape of an apostrophe count as the same.
 - **Any other clash of names gets a warning,** above every tab and on the printout. That's a zone or an elevator that shares a name with something, or one thing's English that's another's French. Trails are followed as if the two could be told apart.
-- **Corridors meet only at their ends.** A new junction splits the corridor that it's put on. One that comes to lie within 2 m of a corridor in any other way gets that warning too. Two corridors that merely cross get none.
+- **Corridors meet only at their ends.** A new junction splits the corridor that it's put on. One that comes to lie within 2 m of a corridor in any other way gets that warning too. So does each pair of corridors that cross with all four ends on one level, stairs or not, and trails are followed as if they didn't meet.
 - **Limits.** After 1,000 retraced steps of one trail, a circle that picks can join in several places may be reported at only one of them, until that's mended. There are six zones, eight elevators and levels from -9 to 99. Names have up to 60 characters. The builder's own controls are in English, and the panels' sizes follow no particular standard.
 
 ## The rules, and what's proved

@@ -2,7 +2,7 @@
 import ./rules/clashes { Clash }
 import ./rules/gaps { Gap }
 import ./rules/panels { Line, Panel, Pointer, wording_of }
-import ./rules/parts { Block, DestinationId, Spot, Subject }
+import ./rules/parts { Block, Corridor, DestinationId, Spot, Subject }
 import ./rules/plan { Plan }
 import ./rules/survey { Survey }
 import ./rules/trails { Trail, Visit, entrances_of }
@@ -102,13 +102,17 @@ fn both_names(plan: Plan, subject: Subject) -> Text {
   "“{wording.english} / {wording.french}”"
 }
 
+fn ends_of(corridor: Corridor) -> Text { "from {Int(corridor.from)} to {Int(corridor.to)}" }
+
 pub fn clash_warning(plan: Plan, clash: Clash) -> Text {
   match clash {
     :namesakes(one, other) =>
       "{both_names(plan, one)} and {both_names(plan, other)} share a name. Rename one."
     :blank(subject) => "{both_names(plan, subject)} is blank in one language."
     :crowded(id) => "Junction {Int(id)} is at the same point as another. Move one."
-    :unjoined(id, corridor) => "Junction {Int(id)} is on the corridor from {Int(corridor.from)} to {Int(corridor.to)}, but isn't joined to it. Move it, or end the corridor there."
+    :unjoined(id, corridor) => "Junction {Int(id)} is on the corridor {ends_of(corridor)}, but isn't joined to it. Move it, or end the corridor there."
+    :crossing(one, other) =>
+      "The corridor {ends_of(one)} crosses the corridor {ends_of(other)}. Put a junction there."
   }
 }
 

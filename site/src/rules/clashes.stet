@@ -2,8 +2,9 @@
 // ids, but a real one has only the words on the signs, and a planner goes by the map.
 import ./atlas { subjects_of }
 import ./building { passes_through }
+import ./compass { Point, lines_cross }
 import ./panels { wording_of }
-import ./parts { Corridor, JunctionId, Subject, as_read }
+import ./parts { Corridor, JunctionId, Level, Subject, as_read }
 import ./plan { Plan }
 
 pub type Clash =
@@ -11,6 +12,7 @@ pub type Clash =
   | blank(Subject)
   | crowded(JunctionId)
   | unjoined(JunctionId, Corridor)
+  | crossing(Corridor, Corridor)
 
 // Both of a subject's names, as keys to compare.
 data Reading { subject: Subject, english: Text, french: Text }
@@ -41,6 +43,7 @@ pub fn clashes_in(plan: Plan) -> List<Clash> {
       .filter(id => plan.is_crowded(id, plan.junctions[id]))
       .map(id => Clash.crowded(id))
     + unjoined_in(plan)
+    + crossings_in(plan)
 }
 
 // The junctions that lie on a corridor which runs past them. On the map they look joined to it.
@@ -50,6 +53,29 @@ fn unjoined_in(plan: Plan) -> List<Clash> {
       .filter((_, junction) => passes_through(plan, corridor, junction))
       .map((id, _) => Clash.unjoined(id, corridor))
   })
+}
+
+// A corridor that stays on one level, and where its ends are.
+data Span { corridor: Corridor, level: Level, from: Point, to: Point }
+
+// The pairs of corridors that cross. Someone standing there has a choice that no trail knows of.
+fn crossings_in(plan: Plan) -> List<Clash> {
+  spans = plan.corridors.filter_map(corridor => {
+    (from, to) = (plan.junctions[corridor.from], plan.junctions[corridor.to])
+    if from.level != to.level { return none }
+    Span { corridor, level: from.level, from: from.point, to: to.point }
+  })
+
+  var clashes = List<Clash>()
+  for at, one in spans {
+    for other in spans[at + 1..] {
+      if one.level == other.level and lines_cross(one.from, one.to, other.from, other.to) {
+        clashes.push(:crossing(one.corridor, other.corridor))
+      }
+    }
+  }
+
+  clashes
 }
 
 fn namesakes_among(readings: [Reading]) -> List<Clash> {

@@ -116,3 +116,14 @@ pub fn Point.is_between(self, from: Point, to: Point) -> Bool {
   0 < east * line_east + north * line_north < length_squared
     and across * across <= 4 * length_squared
 }
+
+// Whether the line from a to b crosses the one from c to d. Lines that only touch don't.
+pub fn lines_cross(a: Point, b: Point, c: Point, d: Point) -> Bool {
+  c.leftness(a, b) * d.leftness(a, b) < 0 and a.leftness(c, d) * b.leftness(c, d) < 0
+}
+
+// This is positive to the left of a line, negative to its right, and 0 on it.
+fn Point.leftness(self, from: Point, to: Point) -> Int {
+  (line_east, line_north) = (Int(to.east) - from.east, Int(to.north) - from.north)
+  line_east * (Int(@north) - from.north) - line_north * (Int(@east) - from.east)
+}
