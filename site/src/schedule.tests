@@ -1,7 +1,8 @@
 import ./rules/fixtures {
   crossroads, lifts, lobby, shop, step_free_to_maternity, to_blue_zone, to_elevator, to_maternity,
-  to_pharmacy, two_storeys,
+  to_pharmacy, towers, two_storeys,
 }
+import ./rules/parts { Junction, JunctionId }
 import ./rules/survey { Survey }
 
 fn rows_of(plan: Plan) -> List<Text> {
@@ -13,14 +14,14 @@ test "the schedule names all eight arrows as the reader sees them" {
   rows = rows_of(crossroads())
   expect rows.size == 1 + 8 * 8
   expect rows.filter(row => row.starts_with("J1-W|")) == [
-    "J1-W|Hall|1|west|straight ahead|Ward 90|Unité 90|step-free",
-    "J1-W|Hall|1|west|bear left|Ward 45|Unité 45|step-free",
-    "J1-W|Hall|1|west|left|Ward 0|Unité 0|step-free",
-    "J1-W|Hall|1|west|sharp left|Ward 315|Unité 315|step-free",
-    "J1-W|Hall|1|west|bear right|Ward 135|Unité 135|step-free",
-    "J1-W|Hall|1|west|right|Ward 180|Unité 180|step-free",
-    "J1-W|Hall|1|west|sharp right|Ward 225|Unité 225|step-free",
-    "J1-W|Hall|1|west|turn back|Ward 270|Unité 270|step-free",
+    "J1-W|Hall|1|west|straight ahead|Ward 90|Unité 90|step-free|",
+    "J1-W|Hall|1|west|bear left|Ward 45|Unité 45|step-free|",
+    "J1-W|Hall|1|west|left|Ward 0|Unité 0|step-free|",
+    "J1-W|Hall|1|west|sharp left|Ward 315|Unité 315|step-free|",
+    "J1-W|Hall|1|west|bear right|Ward 135|Unité 135|step-free|",
+    "J1-W|Hall|1|west|right|Ward 180|Unité 180|step-free|",
+    "J1-W|Hall|1|west|sharp right|Ward 225|Unité 225|step-free|",
+    "J1-W|Hall|1|west|turn back|Ward 270|Unité 270|step-free|",
   ]
 }
 
@@ -32,12 +33,36 @@ test "the schedule has rides, stairs and what's left off, in its own columns whi
   plan.put_sign(Spot { junction: lifts, side: :south }, [step_free_to_maternity, to_elevator])
   plan.put_sign(Spot { junction: shop, side: :west }, [to_pharmacy, to_maternity])
   expect rows_of(plan) == [
-    "Sign|Junction|Level|Faces|Arrow|English|French|Route",
-    "J2-S|Hall|1|south|straight ahead|Blue Zone|Zone bleue|stairs",
-    "J2-S|Hall|1|south|left off|Pharmacy|Pharmacie|none",
-    "J3-S|Hall|1|south|left|Elevator A|Ascenseur A|step-free",
-    "J3-S|Hall|1|south|left, by elevator to level 2|Maternity|Maternité|step-free",
-    "J4-W|Hall|1|west|here|Pharmacy|Pharmacie|step-free",
-    "J4-W|Hall|1|west|left off|Maternity|Maternité|none",
+    "Sign|Junction|Level|Faces|Arrow|English|French|Route|Symbols",
+    "J2-S|Hall|1|south|straight ahead|Blue Zone|Zone bleue|stairs|Blue Zone; stairs",
+    "J2-S|Hall|1|south|left off|Pharmacy|Pharmacie|none|",
+    "J3-S|Hall|1|south|left|Elevator A · Levels 1, 2|Ascenseur A · Niveaux 1, 2|step-free|elevator",
+    "J3-S|Hall|1|south|left, by elevator to level 2|Maternity|Maternité|step-free|Blue Zone; wheelchair",
+    "J4-W|Hall|1|west|here|Pharmacy|Pharmacie|step-free|",
+    "J4-W|Hall|1|west|left off|Maternity|Maternité|none|",
+  ]
+}
+
+test "an elevator's levels are in one cell with its name, under its own language" {
+  var plan = towers()
+  plan.is_french_first = true
+  expect rows_of(plan).has(
+    "J2-S|Lobby|1|south|right|Elevator B · Levels 1, 2|Ascenseur B · Niveaux 1, 2|step-free|elevator"
+  )
+}
+
+test "levels below ground aren't marked as if they were formulas" {
+  var plan = towers()
+  for (id, level) in [(JunctionId(4), -3), (JunctionId(6), -1)] {
+    plan.replace_junction(id, Junction {
+      ..plan.junctions[id],
+      level,
+      stop: plan.junctions[lifts].stop,
+    })
+  }
+
+  expect rows_of(plan)[1..3] == [
+    "J2-S|Lobby|1|south|left|Elevator A · Levels -3, -1, 1, 2|Ascenseur A · Niveaux -3, -1, 1, 2|step-free|elevator",
+    "J2-S|Lobby|1|south|left off|Elevator B|Ascenseur B|none|",
   ]
 }

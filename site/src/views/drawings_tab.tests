@@ -90,10 +90,13 @@ test "the schedule has a row for each line, with one arrow for both languages" {
   tab.click("Download the schedule")
   rows = csv.rows(tab.downloads()[0].text(), ',').map(row => row.join("|"))
   expect rows.size == 1 + 63
+  expect rows.has(
+    "J2-S|Main Lobby|1|south|straight ahead|Elevator A · Levels 1 to 3|Ascenseur A · Niveaux 1 à 3|step-free|elevator"
+  )
   expect rows.filter(row => row.starts_with("J3-S"))[..3] == [
-    "J3-S|Atrium|1|south|straight ahead|Blue Zone|Zone bleue|stairs",
-    "J3-S|Atrium|1|south|left|Emergency|Urgence|step-free",
-    "J3-S|Atrium|1|south|left|Cardiology|Cardiologie|step-free",
+    "J3-S|Atrium|1|south|straight ahead|Blue Zone|Zone bleue|stairs|Blue Zone; stairs",
+    "J3-S|Atrium|1|south|left|Emergency|Urgence|step-free|",
+    "J3-S|Atrium|1|south|left|Cardiology|Cardiologie|step-free|Blue Zone; wheelchair",
   ]
 }
 
