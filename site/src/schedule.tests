@@ -1,6 +1,7 @@
+import ./artwork/drawing { Area, Band, drawing_of }
 import ./rules/fixtures {
-  crossroads, lifts, lobby, shop, step_free_to_maternity, to_blue_zone, to_elevator, to_maternity,
-  to_pharmacy, towers, two_storeys,
+  crossroads, hospital, lifts, lobby, shop, step_free_to_maternity, to_blue_zone, to_elevator,
+  to_maternity, to_pharmacy, towers, two_storeys,
 }
 import ./rules/parts { Junction, JunctionId }
 import ./rules/survey { Survey }
@@ -65,4 +66,49 @@ test "levels below ground aren't marked as if they were formulas" {
     "J2-S|Lobby|1|south|left|Elevator A · Levels -3, -1, 1, 2|Ascenseur A · Niveaux -3, -1, 1, 2|step-free|elevator",
     "J2-S|Lobby|1|south|left off|Elevator B|Ascenseur B|none|",
   ]
+}
+
+// The words that are drawn in one row of a band, from the top, and the names of its symbols.
+fn drawn_in(band: Band, row: Area) -> (List<Text>, List<Text>) {
+  var words = List<Text>(), symbols = List<Text>()
+  for mark in band.marks {
+    match mark {
+      :words(text, x, y, _, _, _) if holds(row, x, y) => words.push(text)
+      :symbol(symbol, area, _) if holds(row, area.x, area.y) => symbols.push(match symbol {
+        :circle => "Blue Zone"
+        :triangle => "Laurier Pavilion"
+        else => symbol.name
+      })
+      else => {}
+    }
+  }
+
+  (words, symbols)
+}
+
+fn holds(row: Area, x: Int, y: Int) -> Bool {
+  row.x <= x < row.x + row.width and row.y <= y < row.y + row.height
+}
+
+test "the schedule and the drawings agree on every line's words and symbols" (
+  seed: u64,
+  is_french_first: Bool,
+) {
+  var plan = hospital(seed)
+  plan.is_french_first = is_french_first
+  plan.zone_wordings[:green] = Wording { english: "Laurier Pavilion", french: "Pavillon Laurier" }
+  for _, panel in Survey(plan).panels {
+    var drawn = List<(Text, Text, Text)>()
+    for band in drawing_of(plan, panel).bands {
+      for (_, area) in band.rows {
+        (words, symbols) = drawn_in(band, area)
+        [english, french] = (if is_french_first { words.reversed() } else { words })
+          else panic("a row has two languages")
+        drawn.push((english, french, symbols.join("; ")))
+      }
+    }
+
+    rows = csv.rows(schedule_csv(plan, [panel]), ',')[1..].filter(cells => cells[4] != "left off")
+    expect rows.map(cells => (cells[5], cells[6], cells[8..].join("|"))) == drawn
+  }
 }
