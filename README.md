@@ -11,7 +11,6 @@ It's written in Stet, whose pages are experimental, and has been tried only in C
 
 ## Questions for the owner
 
-- **Should the schedule carry all of a panel's wording?** It has each line's names, arrow and whether it has stairs, but not an elevator's levels or the wheelchair symbol. Order signs from the drawings.
 - **Should a sign's code never be used again?** Removing the junction with the highest number frees that number, so a later "J24-S" may not be the one that was ordered.
 - **Should the page offer to download a saved plan that it can't read?** It warns until the next change, and keeps the text in the browser's storage, where only a developer can get at it.
 
@@ -39,6 +38,7 @@ It opens on a made-up hospital that has three gaps in its signs. The Plan menu s
 - **A plan file is refused if it has a field that the builder doesn't know,** or a corridor that doesn't say whether it has stairs. Names that differ only in case, spacing, invisible characters or the shape of an apostrophe count as the same.
 - **Any other clash of names gets a warning,** above every tab and on the printout. That's a zone or an elevator that shares a name with something, or one thing's English that's another's French. Trails are followed as if the two could be told apart.
 - **Corridors meet only at their ends.** A new junction splits the corridor that it's put on. One that comes to lie within 2 m of a corridor in any other way gets that warning too. So does each pair of corridors that cross with all four ends on one level, stairs or not, and trails are followed as if they didn't meet.
+- **The schedule has each line's words as they're lettered,** with an elevator's levels, under English and French whichever is first. Its last column lists the line's pictograms: the zone's by its English name, then "elevator", "stairs" and "wheelchair". A name that a spreadsheet would run as a formula, such as "+15 Walkway", gets a ' before it, which isn't lettered.
 - **Limits.** After 1,000 retraced steps of one trail, a circle that picks can join in several places may be reported at only one of them, until that's mended. There are six zones, eight elevators and levels from -9 to 99. Names have up to 60 characters. The builder's own controls are in English, and the panels' sizes follow no particular standard.
 
 ## The rules, and what's proved
@@ -54,7 +54,7 @@ The claims are in site/src/rules, where those of `Survey.new` gather most of the
 - By type: a line is one value with two names and one arrow, and neither name can be empty or all spaces.
 - Proved: those are the English and French names of the line's own block, and an elevator's line has just the levels that it stops at. The legend that's made for a line has both names, in the hospital's order.
 - Only tested: that a name of invisible characters is refused in a form, and gets a warning if it came from a file.
-- Only tested: that the drawings and the schedule put both names beside that arrow, and how an elevator's levels are worded. Generated panels are checked row by row, and for overlaps and contrast.
+- Only tested: that the drawings and the schedule put both names beside that arrow, and how an elevator's levels are worded. Generated panels are checked row by row, against the schedule's words and symbols, and for overlaps and contrast.
 
 **A step-free route never uses stairs.**
 - Proved: this holds of the routes behind step-free and elevator lines, and of every step that the step-free visitor takes, whichever elevator they pick. Routes are found among all of the plan's corridors, stairs and rides, and no others.

@@ -1,21 +1,27 @@
 // The message schedule, which is a spreadsheet with a row for each line of each sign.
 import csv
-import ./rules/panels { Panel, wording_of }
-import ./rules/parts { Spot, Wording }
+import ./artwork/legends { legend_for }
+import ./artwork/symbols { Symbol, zone_symbol }
+import ./rules/panels { Line, Panel, wording_of }
+import ./rules/parts { Spot, Zone }
 import ./rules/plan { Plan }
 import ./sentences { pointer_label }
 
 pub fn schedule_csv(plan: Plan, panels: [Panel]) -> Text {
   var sheet = csv.Writer.for_people(',')
-  sheet.write_row(["Sign", "Junction", "Level", "Faces", "Arrow", "English", "French", "Route"])
+  sheet.write_row([
+    "Sign", "Junction", "Level", "Faces", "Arrow", "English", "French", "Route", "Symbols",
+  ])
   for panel in panels {
     for line in panel.lines() {
-      route = if line.has_stairs { "stairs" } else { "step-free" }
-      sheet.write_row(row(plan, panel.spot, pointer_label(line.pointer), line.wording, route))
+      sheet.write_row(sign_cells(plan, panel.spot) + line_cells(plan, line))
     }
 
     for block in panel.left_off {
-      sheet.write_row(row(plan, panel.spot, "left off", wording_of(plan, block.subject), "none"))
+      wording = wording_of(plan, block.subject)
+      sheet.write_row(
+        sign_cells(plan, panel.spot) + ["left off", wording.english, wording.french, "none", ""]
+      )
     }
   }
 
@@ -23,16 +29,22 @@ pub fn schedule_csv(plan: Plan, panels: [Panel]) -> Text {
   "\u{feff}{sheet.take_text()}"
 }
 
-fn row(plan: Plan, spot: Spot, arrow: Str, wording: Wording, route: Str) -> List<Text> {
+fn sign_cells(plan: Plan, spot: Spot) -> List<Text> {
   junction = plan.junctions[spot.junction]
-  [
-    spot.code(),
-    junction.name,
-    "{junction.level}",
-    spot.side.label,
-    arrow,
-    wording.english,
-    wording.french,
-    route,
-  ]
+  [spot.code(), junction.name, "{junction.level}", spot.side.label]
+}
+
+// The words and symbols come from the legend that the line is drawn from.
+fn line_cells(plan: Plan, line: Line) -> List<Text> {
+  legend = legend_for(plan, line)
+  (first, second) = (legend.words.first, legend.words.second)
+  (english, french) = if plan.is_french_first { (second, first) } else { (first, second) }
+  route = if line.has_stairs { "stairs" } else { "step-free" }
+  symbols = legend.tiles.map(tile => symbol_name(plan, tile.symbol))
+  [pointer_label(line.pointer), english, french, route, symbols.join("; ")]
+}
+
+fn symbol_name(plan: Plan, symbol: Symbol) -> Text {
+  zone = Zone.all.first_where(it => zone_symbol(it) == symbol) else return symbol.name
+  plan.zone_wording(zone).english
 }

@@ -3,7 +3,7 @@ import ./rules/fixtures {
   crossroads, hospital, lifts, lobby, shop, step_free_to_maternity, to_blue_zone, to_elevator,
   to_maternity, to_pharmacy, towers, two_storeys,
 }
-import ./rules/parts { Junction, JunctionId }
+import ./rules/parts { Junction, JunctionId, Wording }
 import ./rules/survey { Survey }
 
 fn rows_of(plan: Plan) -> List<Text> {
