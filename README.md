@@ -9,11 +9,6 @@ It's written in Stet, whose pages are experimental, and has been tried only in C
     stet prove          # proves the claims
     stet release        # writes the site to site/dist
 
-## Questions for the owner
-
-- **Should a sign's code never be used again?** Removing the junction with the highest number frees that number, so a later "J24-S" may not be the one that was ordered.
-- **Should the page offer to download a saved plan that it can't read?** It warns until the next change, and keeps the text in the browser's storage, where only a developer can get at it.
-
 ## Using it
 
 It opens on a made-up hospital that has three gaps in its signs. The Plan menu starts one of your own, renames the zones, and can put French first.
@@ -39,7 +34,13 @@ It opens on a made-up hospital that has three gaps in its signs. The Plan menu s
 - **Any other clash of names gets a warning,** above every tab and on the printout. That's a zone or an elevator that shares a name with something, or one thing's English that's another's French. Trails are followed as if the two could be told apart.
 - **Corridors meet only at their ends.** A new junction splits the corridor that it's put on. One that comes to lie within 2 m of a corridor in any other way gets that warning too. So does each pair of corridors that cross with all four ends on one level, stairs or not, and trails are followed as if they didn't meet.
 - **The schedule has each line's words as they're lettered,** with an elevator's levels, under English and French whichever is first. Its last column lists the line's pictograms: the zone's by its English name, then "elevator", "stairs" and "wheelchair". A name that a spreadsheet would run as a formula, such as "+15 Walkway", gets a ' before it, which isn't lettered.
-- **Limits.** After 1,000 retraced steps of one trail, a circle that picks can join in several places may be reported at only one of them, until that's mended. There are six zones, eight elevators and levels from -9 to 99. Names have up to 60 characters. The builder's own controls are in English, and the panels' sizes follow no particular standard.
+
+## Limits
+
+- There are six zones, eight elevators and levels from -9 to 99. Names have up to 60 characters. The builder's own controls are in English, and the panels' sizes follow no particular standard.
+- Removing the junction with the highest number frees that number, so a later "J24-S" may not be the one that was ordered.
+- A saved plan that can't be read isn't offered as a download. The page warns until the next change, and keeps the text in the browser's storage, where only a developer can get at it.
+- Finding each place where a trail's picks close a circle stops after 1,000 retraced steps. Past that, the trail still counts as broken and a circle is reported, but some other places where it closes may show only once that's mended.
 
 ## The rules, and what's proved
 
