@@ -172,7 +172,6 @@ pub fn trails_of(plan: Plan, atlas: Atlas, panels: Panels) -> List<Trail> {
     }
 
     invariant every done in visits[..at] { trails.any(trail => trail.visit == done) }
-    invariant trails.all_distinct(trail => (trail.visit, trail.end, trail.trouble))
     invariant every other: Trail {
       if visits[..at].has(other.visit) and other.is_true_to(plan, atlas, panels) {
         trails.any(trail => end_alike(trail, other))

@@ -129,6 +129,11 @@ pub fn Survey.new(plan: Plan) -> Survey {
     }
   }
 
+  // Two branches of one visit never share a gap.
+  prove every gap, _ in gaps {
+    branches.filter(trail => gap_in(atlas, trail) == gap).all_distinct(trail => trail.visit)
+  }
+
   approaches = Set.of(entrances_of(plan) + atlas.ways.map(way => way.to))
   Survey { atlas, approaches, panels, branches, trails, gaps }
 }

@@ -106,7 +106,6 @@ proof fn stays_on_course(maze: Maze, before: Search, after: Search, depth: Int) 
   claim maze.is_on_course(after)
 
   prove every i in 0..before.searched.size { maze.is_searched(after, i) } by {
-    prove maze.is_searched(before, i)
     still_covers(before, after, depth, i, i)
   }
 
@@ -136,7 +135,6 @@ proof fn after_pick(maze: Maze, before: Search, after: Search, pick: Elevator?) 
 
   still_covers(before, after, depth, before.searched.size, after.searched.size)
   prove maze.is_open(before, depth)
-  prove maze.is_open(after, depth)
   stays_on_course(maze, before, after, depth)
 }
 
@@ -151,10 +149,7 @@ proof fn after_going_back(maze: Maze, before: Search, after: Search) {
 
   claim maze.is_on_course(after)
 
-  prove maze.is_searched(after, count) by {
-    prove maze.is_open(before, depth + 1)
-    still_covers(before, after, depth, count, count)
-  }
+  prove maze.is_searched(after, count) by { still_covers(before, after, depth, count, count) }
 
   prove maze.is_open(after, depth) by {
     prove maze.is_open(before, depth)
@@ -181,22 +176,7 @@ proof fn overlooks_nothing(maze: Maze, search: Search) {
   claim has_every_ending(maze.plan, maze.atlas, maze.panels, maze.visit, search.trails)
 
   whole = Search { ..search, path: [], searched: search.searched + search.path }
-  prove every stance: Stance {
-    every decision: Decision? {
-      every i in 0..=search.searched.size {
-        if search.covers(stance, decision, i) { whole.covers(stance, decision, i) }
-      }
-    }
-  }
 
-  prove maze.is_open(search, 0)
-  prove maze.is_searched(whole, search.searched.size)
-  prove every i in 0..search.searched.size { maze.is_searched(whole, i) } by {
-    prove maze.is_searched(search, i)
-  }
-
-  prove maze.is_closed(whole) and maze.is_searched(whole, 0)
-  prove whole.covers(whole.searched[0], maze.decision(whole.searched[0], none), 0)
   prove every other: Trail {
     if other.visit == maze.visit and other.is_true_to(maze.plan, maze.atlas, maze.panels) {
       search.trails.any(trail => end_alike(trail, other))
@@ -216,8 +196,6 @@ proof fn descends(maze: Maze, search: Search, stance: Stance, pick: Elevator?) {
     search.searched.has(next.after())
       and (search.has_circle() or search.rank(next.after()) < search.rank(stance))
   }
-
-  prove maze.is_searched(search, search.rank(stance))
 }
 
 // Any walk stays among the searched stances. If no circle was found, each step is to one that was
