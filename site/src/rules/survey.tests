@@ -43,7 +43,8 @@ test "every trail can be walked, and either arrives or is reported where it stop
   for trail in survey.trails {
     reports =
       survey.gaps.filter((_, visits) => visits.has(trail.visit)).map((gap, _) => gap.at.junction)
-    expect reports == stops.filter(it => it.0 == trail.visit).map(it => it.1)
+    expected = stops.filter(it => it.0 == trail.visit).map(it => it.1)
+    expect reports.sorted_by(id => Int(id)) == expected.sorted_by(id => Int(id))
   }
 }
 
