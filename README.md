@@ -11,11 +11,11 @@ It's written in Stet, whose pages are experimental, and has been tried only in C
 
 ## Using it
 
-It opens on a made-up hospital that has three gaps in its signs. The Plan menu starts one of your own, renames the zones, and can put French first.
+It opens on a made-up hospital that has three gaps in its signs. The Plan menu starts one of your own, renames the zones, sets the most lines on a panel, and can put French first.
 
 1. **Corridors.** Draw, drag or type in the junctions. Mark stairs, street doors, elevators and zones.
 2. **Destinations.** Name each in both languages, and say which junction it's at.
-3. **Signs.** Hang a sign on one side of a junction, and add destination, zone and elevator blocks. The gaps are listed below the map, with a button for each that a line would mend.
+3. **Signs.** Hang a sign on one side of a junction, and add destination, zone and elevator blocks. The gaps are listed below the map, with a button for each that a line would mend. Under them are the panels that are too long, with a button that shortens them.
 4. **Trails.** Walk any trail a sign at a time, and see what its visitor sees.
 5. **Drawings.** Print the dimensioned panels and the report, or download a panel as a full-size SVG and the whole schedule as CSV.
 
@@ -35,11 +35,23 @@ It opens on a made-up hospital that has three gaps in its signs. The Plan menu s
 - **Corridors meet only at their ends.** A new junction splits the corridor that it's put on. One that comes to lie within 2 m of a corridor in any other way gets that warning too. So does each pair of corridors that cross with all four ends on one level, stairs or not, and trails are followed as if they didn't meet.
 - **The schedule has each line's words as they're lettered,** with an elevator's levels, under English and French whichever is first. Its last column lists the line's pictograms: the zone's by its English name, then "elevator", "stairs" and "wheelchair". A name that a spreadsheet would run as a formula, such as "+15 Walkway", gets a ' before it, which isn't lettered.
 
+## Shortening the panels
+
+A panel is too long if it has more lines than the hospital's limit, which is from 3 to 20 and starts at 9. Blocks that are left off don't count. "Shorten the panels" shows what would change, and "Apply" makes that change as one step for Undo.
+
+- **It changes only panels that are too long,** and leaves each alone once it fits. It never removes a block that's marked Keep, names an emergency destination, says "You are here" or is left off.
+- **It swaps names for a zone or an elevator** that their visitors can follow. The line replaces every name that it can. A new one has to replace two, and takes the first one's place. A new zone line is step-free only where the plain one has stairs.
+- **It prefers the swap that saves most lines,** then the one that adds least walking, then the nearer zone or elevator. Where swaps aren't enough it drops lines, the last first.
+- **No trail gains a gap,** whichever elevator is picked, and nobody newly follows one elevator's line and then another's.
+- **No arriving trail ends up both longer than it was and more than 50 m longer than its easiest route.** An emergency trail gets no longer at all. A trail is as long as its longest pick.
+- **It goes on until no long panel can lose a line, or swap two names for one,** within these rules. The same plan always gives the same answer.
+
 ## Limits
 
 - There are six zones, eight elevators and levels from -9 to 99. Names have up to 60 characters. The builder's own controls are in English, and the panels' sizes follow no particular standard.
 - Removing the junction with the highest number frees that number, so a later "J24-S" may not be the one that was ordered.
 - A saved plan that can't be read isn't offered as a download. The page warns until the next change, and keeps the text in the browser's storage, where only a developer can get at it.
+- Shortening takes one step at a time and never takes one back, so it may not find the best answer. A panel that stays too long might fit if other swaps had been made, or if several signs were changed together.
 - Finding each place where a trail's picks close a circle stops after 1,000 retraced steps. Past that, the trail still counts as broken and a circle is reported, but some other places where it closes may show only once that's mended.
 
 ## The rules, and what's proved
