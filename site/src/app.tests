@@ -179,6 +179,27 @@ test "French goes first on every line, and a zone takes its new names" {
   expect lettering_at(tab, "right") == ["Cafétéria", "Cafeteria"]
 }
 
+test "the limit on a panel's lines is from 3 to 20, and decides which get the warning" {
+  tab = open_tab("/")
+  tab.click(css("[data-code=J12-E]"))
+  choose(tab, "Hospital settings…")
+  expect tab.value("Most lines on a panel") == "9"
+  for refused in ["2", "21", "4.5", ""] {
+    tab.type("Most lines on a panel", refused)
+    tab.click("Save")
+    expect tab.is_visible("The most lines on a panel must be a whole number from 3 to 20.")
+  }
+
+  tab.click("Cancel")
+  expect tab.is_disabled("Undo")
+  for (limit, warnings) in [("3", 1), ("20", 0), ("7", 1), ("8", 0)] {
+    choose(tab, "Hospital settings…")
+    tab.type("Most lines on a panel", limit)
+    tab.click("Save")
+    expect tab.count(css(".side .alert"), showing: "8 lines are a lot to read") == warnings
+  }
+}
+
 fn clashes(tab: BrowserTab) -> List<Text> { tab.texts(css(".clashes li")) }
 
 test "two zones that read the same are reported, on the page and on paper, until that's mended" {
@@ -265,10 +286,12 @@ test "saving the settings doesn't undo what another tab has changed meanwhile" {
   choose(first, "Hospital settings…")
   choose(second, "Hospital settings…")
   second.type("Blue Zone in French", "Pavillon Laurier")
+  second.type("Most lines on a panel", "5")
   second.click("Save")
   first.click("French above English")
   first.click("Save")
   expect lettering_at(first, "ahead") == ["Pavillon Laurier", "Blue Zone"]
+  expect first.has_text(css(".side .alert"), "6 lines are a lot to read")
 }
 
 test "whichever settings two tabs change at once, both changes are kept" {

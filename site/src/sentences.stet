@@ -145,13 +145,9 @@ pub fn step_label(step: Step) -> Text {
   "Follows “{line.wording.english}”: {line.pointer.arrow()?.label else "here"}{means}"
 }
 
-// This is a rule of thumb, so a longer panel only gets a warning.
-const most_lines_read_walking = 9
-
-pub fn length_warning(panel: Panel) -> Text? {
-  count = panel.groups.sum(group => group.lines.size)
-  if count <= most_lines_read_walking { return none }
-  "{count} lines are a lot to read while walking. A zone or an elevator can stand for several."
+pub fn length_warning(plan: Plan, panel: Panel) -> Text? {
+  if not panel.is_too_long(plan) { return none }
+  "{panel.line_count()} lines are a lot to read while walking. A zone or an elevator can stand for several."
 }
 
 // What someone should know before they order this panel.
@@ -159,7 +155,7 @@ pub fn warnings_for(plan: Plan, survey: Survey, panel: Panel) -> List<Text> {
   var warnings = List<Text>()
   if not survey.approaches.has(panel.spot) { warnings.push("Nobody comes toward this sign.") }
   if panel.groups.is_empty() { warnings.push("This panel is blank.") }
-  if length_warning(panel) is some(warning) { warnings.push(warning) }
+  if length_warning(plan, panel) is some(warning) { warnings.push(warning) }
   for block in panel.left_off {
     route = if block.avoids_stairs() { "step-free route" } else { "route" }
     warnings.push("{block_label(plan, block)} is left off, since there's no {route}.")

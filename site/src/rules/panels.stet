@@ -44,6 +44,10 @@ pub type Panels = Map<Spot, Panel>
 
 pub fn Panel.lines(self) -> List<Line> { @groups.flat_map(group => group.lines) }
 
+pub fn Panel.line_count(self) -> Int { @groups.sum(group => group.lines.size) }
+
+pub fn Panel.is_too_long(self, plan: Plan) -> Bool { @line_count() > plan.most_lines }
+
 // Whether these are the subject's own names, each in its own language.
 pub spec fn is_wording_of(plan: Plan, subject: Subject, wording: Wording) -> Bool {
   match subject {

@@ -10,6 +10,7 @@ pub const max_name_length = 60
 
 pub type Name = Text where is_name(it), "must have 1 to 60 characters"
 pub type Level = Int where -9 <= it <= 99, "must be from -9 to 99"
+pub type LineLimit = Int where 3 <= it <= 20, "must be from 3 to 20"
 
 fn is_name(text: Str) -> Bool {
   not unicode.trim(text).is_empty() and text.char_count() <= max_name_length

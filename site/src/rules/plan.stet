@@ -3,13 +3,14 @@
 import json { Json }
 import ./compass { Heading }
 import ./parts {
-  Block, Corridor, Destination, DestinationId, Junction, JunctionId, Level, Name, Spot, Wording,
+  Block, Corridor, Destination, DestinationId, Junction, JunctionId, Level, LineLimit, Name, Spot, Wording,
   Zone,
 }
 
 pub type Plan {
   pub name: Name,
   pub is_french_first: Bool = false,
+  pub most_lines: LineLimit = 9,  // A panel with more is too long.
   pub zone_wordings: Map<Zone, Wording> = Map(),
   pub readonly junctions: Map<JunctionId, Junction> = Map(),
   pub readonly corridors: List<Corridor> = [],

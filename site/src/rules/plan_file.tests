@@ -6,6 +6,7 @@ import ./parts { Wording }
 fn full_plan() -> Plan {
   var plan = example_plan()
   plan.is_french_first = true
+  plan.most_lines = 5
   plan.zone_wordings[:blue] = Wording { english: "Laurier “A”", french: "Pavillon Laurier" }
   plan
 }
@@ -72,4 +73,14 @@ test "a file is refused if two destinations share a name in either language, how
   expect refusal("Maternité", " PHARMACIE")
     == "Maternity /  PHARMACIE shares a name with another destination"
   expect refusal("Maternity", "Pharmacy 2") is none
+}
+
+test "a file is refused unless its limit on lines is a whole number from 3 to 20" {
+  for limit in ["2", "21", "4.5"] {
+    expect refusal(`"most_lines":9`, "\"most_lines\":{limit}") is not none
+  }
+
+  for limit in ["3", "20"] {
+    expect refusal(`"most_lines":9`, "\"most_lines\":{limit}") is none
+  }
 }

@@ -1,7 +1,7 @@
-// The dialog for the hospital's name, the order of its languages and the names of its zones.
+// The dialog for the hospital's name, its order of languages, its longest panel and its zones' names.
 import widgets/dialog
 import ../artwork/symbols { zone_ink, zone_symbol }
-import ../rules/parts { Wording, Zone, max_name_length, name_from }
+import ../rules/parts { LineLimit, Wording, Zone, max_name_length, name_from }
 import ../state/project
 import ./panel_drawing { Pictogram }
 
@@ -25,6 +25,8 @@ fn wordings_of(drafts: [ZoneDraft]) -> Map<Zone, Wording>? {
   wordings
 }
 
+fn limit_from(typed: Str) -> LineLimit? { LineLimit.of(try typed.trim().to_int()) }
+
 // A field that was left alone keeps whatever another tab has put there since the dialog opened.
 fn merged<T: Equal + Copy>(entered: T, opened: T, now: T) -> T {
   if entered == opened { now } else { entered }
@@ -34,6 +36,7 @@ pub view Settings(on.close) {
   var opened = project.plan
   var name: Text = project.plan.name
   var is_french_first = project.plan.is_french_first
+  var most_lines = "{project.plan.most_lines}"
   var zones = Zone.all.map(draft_of)
   var problem: Text? = none
 
@@ -41,10 +44,13 @@ pub view Settings(on.close) {
 
   fn save() {
     hospital = name_from(@name) else return refuse("Give the hospital a name.")
+    limit = limit_from(@most_lines)
+      else return refuse("The most lines on a panel must be a whole number from 3 to 20.")
     wordings = wordings_of(@zones) else return refuse("Give each zone a name in both languages.")
     project.change(plan => {
       plan.name = merged(hospital, @opened.name, plan.name)
       plan.is_french_first = merged(@is_french_first, @opened.is_french_first, plan.is_french_first)
+      plan.most_lines = merged(limit, @opened.most_lines, plan.most_lines)
       for zone, entered in wordings {
         (before, now) = (@opened.zone_wording(zone), plan.zone_wording(zone))
         plan.zone_wordings[zone] = Wording {
@@ -64,6 +70,7 @@ pub view Settings(on.close) {
       <label>
         <input type="checkbox" role="switch" checked={edit @is_french_first}/>"French above English"
       </label>
+      <label>"Most lines on a panel" <input inputmode="numeric" value={edit @most_lines}/></label>
       <fieldset class="zones">
         <legend>"Zone names, in English and French"</legend>
         for i, draft in @zones key i {

@@ -90,7 +90,7 @@ view Mounting(spot: Spot) {
     </p>
   }
   if project.survey.panels.get(spot) is some(panel)
-      and sentences.length_warning(panel) is some(warning) {
+      and sentences.length_warning(project.plan, panel) is some(warning) {
     <p class="alert warning">{warning}</p>
   }
   <footer>
