@@ -43,6 +43,7 @@ main > [role=tabpanel] { padding: 0 }
 
 .floor-map { grid-area: map }
 .listing { grid-area: list; display: grid; grid-template-columns: minmax(0, 1fr); gap: 0.625rem }
+.reports { grid-area: list; display: grid; grid-template-columns: minmax(0, 1fr); gap: 1.25rem }
 
 .workbench > .side {
   grid-area: side;

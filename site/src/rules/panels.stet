@@ -267,3 +267,15 @@ pub fn panels_of(plan: Plan, atlas: Atlas) -> Panels {
   for spot, _ in plan.signs { panels[spot] = panel_at(plan, atlas, spot) }
   panels
 }
+
+// The panels that are over the limit, longest first and then in sign order.
+pub fn long_panels(plan: Plan, panels: Panels) -> List<Panel> {
+  claim every panel: Panel {
+    result.has(panel) == (panels.values().has(panel) and panel.line_count() > plan.most_lines)
+  }
+
+  panels
+    .values()
+    .filter(panel => panel.is_too_long(plan))
+    .sorted_by(panel => (-panel.line_count(), panel.spot.order()))
+}

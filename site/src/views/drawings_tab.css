@@ -54,4 +54,5 @@ h2, hgroup p { margin: 0; overflow-wrap: anywhere }
   /* Inline blocks go on to the next page whole, where a grid's rows can be cut in two. */
   .sheet { display: inline-flex; width: 48%; margin: 0 2% 4mm 0; vertical-align: top; break-inside: avoid }
   .sheets { break-after: page }
+  .drawings > :global(.long-panels) { margin-block-start: 8mm }
 }

@@ -9,6 +9,7 @@ import ../sentences
 import ../state/project
 import ../state/workspace
 import ./gap_list { GapList }
+import ./long_panels { LongPanels }
 import ./panel_drawing { PanelDrawing }
 
 pub view DrawingsTab() {
@@ -42,6 +43,7 @@ pub view DrawingsTab() {
       for panel in @panels key panel.spot { <Sheet panel={panel}/> }
     </div>
     <GapList/>
+    <LongPanels/>
   </div>
 }
 

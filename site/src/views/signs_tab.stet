@@ -9,6 +9,7 @@ import ./block_list { BlockList }
 import ./floor_map { FloorMap }
 import ./gap_list { GapList }
 import ./hallway { Hallway }
+import ./long_panels { LongPanels }
 
 pub view SignsTab() {
   <div class="workbench">
@@ -23,7 +24,7 @@ pub view SignsTab() {
         <p class="empty">"Choose a junction on the map to see its signs, or to hang a new one."</p>
       }
     </section>
-    <GapList/>
+    <div class="reports"><GapList/><LongPanels/></div>
   </div>
 }
 

@@ -1,0 +1,44 @@
+import json
+import test_tabs { BrowserTab, css, open_tab }
+import ../rules/example { example_plan }
+import ../rules/fixtures { side_of }
+import ../rules/long_signs { clinic, signed }
+import ../rules/parts { Block, JunctionId }
+import ./page_helpers { open_plan, tally }
+
+with test_tabs
+
+// Each panel's code, and then its number of lines.
+fn listed(tab: BrowserTab) -> List<Text> { tab.texts(css(".long-panels li > :not(div)")) }
+
+test "the long panels are listed, longest first, on screen and on paper" {
+  tab = open_plan(signed(clinic(emergency_at: 7)))
+  expect listed(tab) == ["J2-S", "6 lines", "J4-W", "4 lines"]
+  tab.click("Drawings")
+  tab.set_printing(true)
+  expect listed(tab) == ["J2-S", "6 lines", "J4-W", "4 lines"] and tab.is_visible("4 lines")
+}
+
+test "panels of one length are listed in sign order, and a block that's left off doesn't count" {
+  var plan = signed(clinic())
+  names = plan.blocks_at(side_of(2, :south))
+  for spot in [side_of(10, :east), side_of(2, :west), side_of(2, :north)] {
+    plan.put_sign(spot, names[..4])
+  }
+
+  plan.add_block(side_of(4, :west), Block { subject: :zone(:pink) })
+  expect listed(open_plan(plan))
+    == ["J2-S", "6 lines", "J2-N", "4 lines", "J2-W", "4 lines", "J10-E", "4 lines"]
+}
+
+test "the example has a long panel only if the limit is lowered" {
+  tab = open_tab("/")
+  expect listed(tab) == [] and tab.is_visible("No panel has more than 9 lines.")
+  for step in ["Plan", "Hospital settings…"] { tab.click(step) }
+  tab.type("Most lines on a panel", "6")
+  tab.click("Save")
+  expect listed(tab) == ["J12-E", "8 lines"]
+  tab.click("Drawings")
+  expect tab.count(css(".warning-note"), showing: "lines are a lot") == 1
+  expect tab.has_text(css("#sheet-12-east"), "8 lines are a lot to read")
+}
