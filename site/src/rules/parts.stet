@@ -107,6 +107,9 @@ pub data Block is Json { subject: Subject, is_step_free: Bool = false }
 // Whoever looks for an elevator may be unable to use stairs, so it's always signed step-free.
 pub fn Block.avoids_stairs(self) -> Bool { @is_step_free or @subject is :elevator(_) }
 
+// The planner's "Keep" on one block of one sign, which shortening then leaves there.
+pub data KeepMark is Json { spot: Spot, block: Block }
+
 expect name_from("  Eye \t Clinic ") == "Eye Clinic"
 expect name_from(" \u{a0} ") is none
 expect name_from("é".repeat(60)) is not none and name_from("é".repeat(61)) is none

@@ -3,8 +3,8 @@
 import json { Json }
 import ./compass { Heading }
 import ./parts {
-  Block, Corridor, Destination, DestinationId, Junction, JunctionId, Level, LineLimit, Name, Spot, Wording,
-  Zone,
+  Block, Corridor, Destination, DestinationId, Junction, JunctionId, KeepMark, Level, LineLimit,
+  Name, Spot, Wording, Zone,
 }
 
 pub type Plan {
@@ -16,6 +16,7 @@ pub type Plan {
   pub readonly corridors: List<Corridor> = [],
   pub readonly destinations: Map<DestinationId, Destination> = Map(),
   pub readonly signs: Map<Spot, List<Block>> = Map(),
+  pub readonly keep_marks: Set<KeepMark> = Set(),
 }
   // Nothing refers to a junction or a destination that has gone.
   claim every corridor in @corridors {
@@ -27,6 +28,8 @@ pub type Plan {
       if block.subject is :destination(id) { @destinations.has(id) }
     }
   }
+  // A mark goes with its block, so it can't turn up on one that's added later.
+  claim every mark in @keep_marks { @signs.has(mark.spot) and @signs[mark.spot].has(mark.block) }
   // No corridor is listed twice, and nor is a block on one sign.
   // allow(slow-guard): a large hospital has a few hundred corridors.
   claim every later in 0..@corridors.size {
@@ -192,6 +195,7 @@ pub fn Plan.remove_junction(edit self, id: JunctionId) {
 
   @corridors.retain(corridor => not corridor.touches(id))
   @signs.retain((spot, _) => spot.junction != id)
+  @keep_marks.retain(mark => mark.spot.junction != id)
   @junctions.retain((other, _) => other != id)
 }
 
@@ -255,6 +259,7 @@ pub fn Plan.remove_destination(edit self, id: DestinationId) {
   }
 
   @signs = signs
+  @keep_marks.retain(mark => mark.block.subject != :destination(id))
   @destinations.retain((other, _) => other != id)
 }
 
@@ -263,7 +268,7 @@ pub fn Plan.blocks_at(self, spot: Spot) -> List<Block> { @signs.get(spot) else [
 
 pub fn Plan.block_count(self) -> Int { @signs.values().sum(blocks => blocks.size) }
 
-// Hangs a sign with these blocks, in place of any that's there.
+// Hangs a sign with these blocks, in place of any that's there. A block that stays keeps its mark.
 pub fn Plan.put_sign(edit self, spot: Spot, blocks: List<Block>) {
   if not @junctions.has(spot.junction) { fail Refusal.gone }
   if not has_no_repeats(blocks) { fail Refusal.listed_twice }
@@ -272,6 +277,7 @@ pub fn Plan.put_sign(edit self, spot: Spot, blocks: List<Block>) {
   }
 
   @signs[spot] = blocks
+  @keep_marks.retain(mark => mark.spot != spot or blocks.has(mark.block))
 }
 
 // Adds a block to the sign at a spot, and hangs that sign if there's none.
@@ -280,13 +286,35 @@ pub fn Plan.add_block(edit self, spot: Spot, block: Block) {
   if not blocks.has(block) { @put_sign(spot, blocks + [block]) }
 }
 
-pub fn Plan.remove_sign(edit self, spot: Spot) { @signs.retain((other, _) => other != spot) }
+pub fn Plan.is_kept(self, spot: Spot, block: Block) -> Bool {
+  @keep_marks.has(KeepMark { spot, block })
+}
+
+pub fn Plan.set_kept(edit self, spot: Spot, block: Block, is_kept: Bool) {
+  if not @blocks_at(spot).has(block) { fail Refusal.gone }
+  mark = KeepMark { spot, block }
+  if is_kept { @keep_marks.add(mark) } else { @keep_marks.retain(other => other != mark) }
+}
+
+// Puts another block in this one's place, with its mark.
+pub fn Plan.replace_block(edit self, spot: Spot, block: Block, other: Block) {
+  was_kept = @is_kept(spot, block)
+  @put_sign(spot, @blocks_at(spot).map(it => if it == block { other } else { it }))
+  @set_kept(spot, other, was_kept)
+}
+
+pub fn Plan.remove_sign(edit self, spot: Spot) {
+  @signs.retain((other, _) => other != spot)
+  @keep_marks.retain(mark => mark.spot != spot)
+}
 
 // Turns a sign to face another side of its junction.
 pub fn Plan.turn_sign(edit self, spot: Spot, side: Heading) {
   blocks = copy (@signs.get(spot) else fail Refusal.gone)
   turned = Spot { ..spot, side }
   if @signs.has(turned) { fail Refusal.sign_there }
+  kept = blocks.filter(block => @is_kept(spot, block))
   @remove_sign(spot)
   @put_sign(turned, blocks)
+  for block in kept { @set_kept(turned, block, true) }
 }

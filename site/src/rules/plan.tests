@@ -69,6 +69,42 @@ test "a sign is turned with its blocks, but not onto another sign" {
   expect not plan.signs.has(lobby_sign)
 }
 
+fn marked_plan() -> Plan {
+  var plan = small_plan()
+  plan.add_block(lobby_sign, Block { subject: :zone(:blue) })
+  plan.set_kept(lobby_sign, imaging_block, true)
+  plan
+}
+
+test "a Keep mark follows its block when that's moved, made step-free or turned" {
+  var plan = marked_plan()
+  block = Block { ..imaging_block, is_step_free: true }
+  plan.put_sign(lobby_sign, plan.blocks_at(lobby_sign).reversed())
+  plan.replace_block(lobby_sign, imaging_block, block)
+  plan.turn_sign(lobby_sign, :north)
+  expect plan.keep_marks.keys() == [KeepMark { spot: Spot { ..lobby_sign, side: :north }, block }]
+}
+
+test "a Keep mark goes when its block does, however that is" {
+  var plan = marked_plan()
+  match each(0..4) {
+    0 => plan.put_sign(lobby_sign, [])
+    1 => plan.remove_sign(lobby_sign)
+    2 => plan.remove_destination(imaging)
+    else => plan.remove_junction(lobby)
+  }
+
+  expect plan.keep_marks.is_empty()
+  expect plan.set_kept(lobby_sign, imaging_block, true) fails :gone
+}
+
+test "a Keep mark reads back from JSON, unless its sign lacks that block" {
+  text = json.encode(marked_plan())
+  expect json.try_decode<Plan>(text) == marked_plan()
+  moved = text.replace(`"side":"south"},"block"`, `"side":"west"},"block"`)
+  expect json.try_decode<Plan>(moved) is none
+}
+
 test "a plan reads back from JSON, unless it's been damaged" {
   text = json.encode(small_plan())
   expect json.try_decode<Plan>(text) == small_plan()

@@ -1,5 +1,5 @@
 import ./example { example_plan }
-import ./fixtures { two_storeys }
+import ./fixtures { side_of, to_elevator, two_storeys }
 import ./parts { Wording }
 
 // The example, with something in each field that it leaves alone.
@@ -7,6 +7,7 @@ fn full_plan() -> Plan {
   var plan = example_plan()
   plan.is_french_first = true
   plan.most_lines = 5
+  plan.set_kept(side_of(8, :south), to_elevator, true)
   plan.zone_wordings[:blue] = Wording { english: "Laurier “A”", french: "Pavillon Laurier" }
   plan
 }
@@ -14,6 +15,13 @@ fn full_plan() -> Plan {
 test "a plan reads back from its file, in the same order" {
   opened = read(write(full_plan()))
   expect opened == full_plan() and write(opened) == write(full_plan())
+}
+
+test "a file from before limits and marks opens with a limit of 9 and no marks" {
+  text = json.encode(example_plan()).replace(`"most_lines":9,`, "").replace(`,"keep_marks":[]`, "")
+  expect not text.contains("most_lines") and not text.contains("keep_marks")
+  opened = read(text)
+  expect opened == example_plan() and opened.most_lines == 9 and opened.keep_marks.is_empty()
 }
 
 test "a file is refused if any one of its fields is misspelt" {

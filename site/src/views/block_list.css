@@ -21,4 +21,5 @@
 }
 
 .pointer.missing { background: #c8102e; font-weight: 700 }
+.keep { flex: none; padding-inline: 0.3125rem; font-size: 0.75rem }
 button[aria-pressed=true] { background: #1565d8; color: #fff }

@@ -44,11 +44,10 @@ pub view BlockList(spot: Spot) {
 view BlockRow(spot: Spot, block: Block) {
   live name = block_label(project.plan, block)
   live twin = Block { ..block, is_step_free: not block.is_step_free }
+  live is_kept = project.plan.is_kept(spot, block)
 
-  fn replace_with(others: List<Block>) {
-    blocks =
-      project.plan.blocks_at(spot).flat_map(it => if it == block { copy others } else { [it] })
-    project.change(plan => plan.put_sign(spot, blocks))
+  fn remove() {
+    project.change(plan => plan.put_sign(spot, plan.blocks_at(spot).filter(it => it != block)))
   }
 
   <div class="block">
@@ -60,12 +59,21 @@ view BlockRow(spot: Spot, block: Block) {
         data-tip="Point along the step-free route"
         aria-pressed={block.is_step_free}
         disabled={project.plan.blocks_at(spot).has(@twin)}
-        on.click={replace_with([@twin])}
+        on.click={project.change(plan => plan.replace_block(spot, block, @twin))}
       >
         <Pictogram symbol={:wheelchair}/>
       </button>
     }
-    <button class="ghost icon small" aria-label="Remove {@name}" on.click={replace_with([])}>
+    <button
+      class="ghost small keep"
+      aria-label="Keep {@name}"
+      data-tip="Keep this when panels are shortened"
+      aria-pressed={@is_kept}
+      on.click={project.change(plan => plan.set_kept(spot, block, not @is_kept))}
+    >
+      "Keep"
+    </button>
+    <button class="ghost icon small" aria-label="Remove {@name}" on.click={remove()}>
       <Icon name={icons.x}/>
     </button>
   </div>

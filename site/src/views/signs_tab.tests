@@ -1,5 +1,5 @@
 import test_tabs { css, open_tab }
-import ./page_helpers { add_block, lettering_at }
+import ./page_helpers { add_block, lettering_at, tally }
 
 with test_tabs
 
@@ -103,4 +103,22 @@ test "a tenth line brings a warning that the panel is long" {
   expect tab.count(css(".side .alert")) == 0
   add_block(tab, "Pediatrics")
   expect tab.has_text(css(".side .alert"), "10 lines are a lot to read")
+}
+
+test "a Keep mark is on one block of one sign, is saved, and changes no drawing or trail" {
+  tab = open_tab("/")
+  (panel, marks) = (css(".hallway .panel-drawing"), css(".keep[aria-pressed=true]"))
+  drawn = tab.attribute(panel, "aria-label")
+  expect tab.count(marks) == 0
+  tab.click("Keep Emergency")
+  tab.reload()
+  expect tab.count(marks) == 1 and tab.attribute(marks, "aria-label") == "Keep Emergency"
+  expect tab.attribute(panel, "aria-label") == drawn and tally(tab) == "53 of 60 trails arrive"
+
+  tab.click("Facing east")
+  expect tab.is_visible("Keep Emergency") and tab.count(marks) == 0
+  tab.click("Facing south")
+  tab.click("Step-free route for Emergency")
+  tab.click("Keep Emergency (step-free)")
+  expect tab.count(marks) == 0
 }
