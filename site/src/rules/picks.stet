@@ -17,7 +17,7 @@ part proofs/picks
 const most_steps_retraced = 1000
 
 // The picks that are worth trying at a stance. Any other goes as if the visitor didn't mind.
-fn picks_at(plan: Plan, panels: Panels, visit: Visit, stance: Stance) -> List<Elevator?> {
+pub fn picks_at(plan: Plan, panels: Panels, visit: Visit, stance: Stance) -> List<Elevator?> {
   proved require plan.destinations.has(visit.destination) and plan.junctions.has(stance.at.junction)
   claim result.has(none)
   claim every atlas: Atlas {
