@@ -245,7 +245,11 @@ pub fn panel_at(plan: Plan, atlas: Atlas, spot: Spot) -> Panel {
 
   claim if atlas.is_of(plan) { result.is_true_to(plan, atlas) }
 
-  blocks = plan.blocks_at(spot)
+  panel_of(plan, atlas, spot, plan.blocks_at(spot))
+}
+
+// The panel that these blocks would make at a spot.
+pub fn panel_of(plan: Plan, atlas: Atlas, spot: Spot, blocks: [Block]) -> Panel {
   Panel {
     spot,
     groups: grouped(blocks.filter_map(block => line_for(plan, atlas, spot, block))),

@@ -1,0 +1,81 @@
+// A plan's long panels, partway through being shortened. Each change is judged against the plan as
+// it was at first, so small detours can't add up to a long one.
+import ./atlas { Atlas }
+import ./outcomes { Outcome, is_allowed, outcome_of }
+import ./panels { Line, Panels, line_for, long_panels, panel_of, panels_of }
+import ./parts { Block, Spot }
+import ./plan { Plan }
+import ./trails { Visit, visitor_on, visits_to }
+
+pub type Outcomes = Map<Visit, Outcome>
+
+// `plan` and `at_first` never change. `signs` has the blocks of each panel that began too long.
+pub type Draft {
+  pub readonly plan: Plan,
+  pub readonly atlas: Atlas,
+  pub readonly signs: Map<Spot, List<Block>>,
+  pub readonly outcomes: Outcomes,
+  at_first: Outcomes,
+  panels: Panels,
+}
+
+pub fn Draft.new(plan: Plan) -> Draft {
+  atlas = Atlas(plan)
+  panels = panels_of(plan, atlas)
+  signs = Map.of(long_panels(plan, panels), panel => (panel.spot, plan.blocks_at(panel.spot)))
+  outcomes = Map.of(visits_to(plan), visit => (visit, outcome_of(plan, atlas, panels, visit)))
+  Draft { plan, atlas, signs, outcomes, at_first: outcomes, panels }
+}
+
+pub fn Draft.is_too_long(self, spot: Spot) -> Bool { @panels[spot].is_too_long(@plan) }
+
+pub fn Draft.line(self, spot: Spot, block: Block) -> Line? { line_for(@plan, @atlas, spot, block) }
+
+// The lines of a sign that aren't protected, in the planner's order.
+pub fn Draft.removable(self, spot: Spot) -> List<Line> {
+  @signs[spot].filter_map(block => @line(spot, block)).filter(line => {
+    is_emergency = line.block.subject is :destination(id) and @plan.destinations[id].is_emergency
+    not (is_emergency or line.pointer == :here or @plan.is_kept(spot, line.block))
+  })
+}
+
+// The visits that may come to a sign and have a use for one of these lines. Adding or removing
+// those makes no difference to any other.
+pub fn Draft.readers(self, spot: Spot, lines: [Line]) -> List<Visit> {
+  here = @plan.junctions[spot.junction]
+  @outcomes.keys().filter(visit => {
+    if not @outcomes[visit].spots.has(spot) { return false }
+    visitor = visitor_on(@plan, visit)
+    lines.any(line => visitor.has_use_for(line, here))
+  })
+}
+
+// How these visits would turn out if a sign had these blocks, or none if that isn't allowed. The
+// draft is left as it was.
+pub fn Draft.try_out(edit self, spot: Spot, blocks: [Block], visits: [Visit]) -> Outcomes? {
+  var tried = Outcomes()
+  if visits.is_empty() { return tried }
+  hanging = replace(edit @panels[spot], panel_of(@plan, @atlas, spot, blocks))
+  for visit in visits {
+    outcome = outcome_of(@plan, @atlas, @panels, visit)
+    if not is_allowed(@plan, @atlas, visit, @at_first[visit], outcome) { break }
+    tried[visit] = outcome
+  }
+
+  @panels[spot] = hanging
+  if tried.size == visits.size { tried } else { none }
+}
+
+// Takes blocks off a sign, and puts any that's added in the first one's place. It returns false,
+// and changes nothing, if that isn't allowed.
+pub fn Draft.change(edit self, spot: Spot, removed: [Block], added: Block? = none) -> Bool {
+  new: List<Block> = if added is some(block) { [block] } else { [] }
+  first = @signs[spot].find_where(block => removed.has(block)) else return false
+  blocks = @signs[spot][..first] + new + @signs[spot][first..].filter(it => not removed.has(it))
+  readers = @readers(spot, (removed + new).filter_map(block => @line(spot, block)))
+  outcomes = @try_out(spot, blocks, readers) else return false
+  for visit, outcome in outcomes { @outcomes[visit] = outcome }
+  @panels[spot] = panel_of(@plan, @atlas, spot, blocks)
+  @signs[spot] = blocks
+  true
+}
