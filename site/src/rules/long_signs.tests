@@ -1,6 +1,6 @@
 // Hospitals whose panels are too long.
-import ./compass { Point }
-import ./fixtures { between, side_of }
+import ./compass { Heading, Point }
+import ./fixtures { between, elevators, side_of }
 import ./gaps { mend_all }
 import ./parts {
   Block, Corridor, Destination, DestinationId, Elevator, Junction, JunctionId, Name, Stop, Wording,
@@ -72,4 +72,68 @@ pub fn clinic(emergency_at: Int = 3) -> Plan {
       ("Maternity", 10), ("Pediatrics", 11),
     ],
   )
+}
+
+// The lobby's sign has all five names, and each hall's has its own elevator.
+//
+//     Level 2   5 Maternity, Pediatrics (A) ------- 6 Cardiology, Dialysis (B)
+//
+//     Level 1   3 (A) ---- 2 Admitting ------------ 4 (B)
+//                          |
+//                          1 Door
+pub fn two_shafts(west: Int = -25, east: Int = 30) -> Plan {
+  var plan = built(
+    [
+      Junction { ..hall(1, 0, 0), entrance: :south },
+      hall(1, 0, 20),
+      hall(1, west, 20, lift: :a),
+      hall(1, east, 20, lift: :b),
+      hall(2, west, 20, lift: :a),
+      hall(2, east, 20, lift: :b),
+    ],
+    [(1, 2), (2, 3), (2, 4), (5, 6)],
+    [("Admitting", 2), ("Maternity", 5), ("Pediatrics", 5), ("Cardiology", 6), ("Dialysis", 6)],
+  )
+
+  names = plan.destinations.map((id, _) => Block { subject: :destination(id) })
+  plan.put_sign(side_of(2, :south), names)
+  plan.put_sign(side_of(3, :east), elevators([:a]))
+  plan.put_sign(side_of(4, :west), elevators([:b]))
+  plan
+}
+
+// Each level has a row of junctions, with a room to the north and a ward to the south of each. The
+// third north room has elevator A and the fifth has B. Junction 1 is inside the west doors.
+pub fn tower_block(levels: Int = 5, row: Int = 7) -> Plan {
+  var junctions = List<Junction>(), corridors = List<(Int, Int)>(), names = List<(Text, Int)>()
+  for level in 1..=levels {
+    for i in 0..row {
+      zone: Zone? = if i < 2 { :blue } else if i >= row - 2 { :green } else { none }
+      lift = if i >= 2 and i % 2 == 0 and i < row - 2 { Elevator.all.get(i / 2 - 1) } else { none }
+      doors: Heading? = match (level, i) {
+        (1, 0) => :west
+        (1, _) if i == row - 1 => :east
+        else => none
+      }
+
+      is_way_in = level == 1 and i == row / 2
+      id = junctions.size + 1
+      junctions.push(Junction { ..hall(level, 25 * i, 0, zone: zone), entrance: doors })
+      junctions.push(hall(level, 25 * i, 20, zone: zone, lift: lift))
+      junctions.push(Junction {
+        ..hall(level, 25 * i, -20, zone: zone),
+        entrance: if is_way_in { :south } else { none },
+      })
+
+      if i > 0 { corridors.push((id - 3, id)) }
+      corridors.extend([(id, id + 1), (id, id + 2)])
+      if not is_way_in {
+        names.push((if id == 1 { "Emergency" } else { "Ward {level}.{i + 1}" }, id + 2))
+      }
+    }
+  }
+
+  var plan = built(junctions, corridors, names)
+  plan.most_lines = 9
+  plan
 }

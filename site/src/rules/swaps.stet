@@ -1,0 +1,114 @@
+// Finds the names on a sign that one zone or elevator line could stand for.
+import ./draft { Draft, Outcomes }
+import ./panels { Line }
+import ./parts { Block, Elevator, Spot, Subject, Zone }
+import ./trails { Visit }
+import ./visitor { Visitor }
+
+// `added` is none if the line is there already. `walking` is the metres that it adds, over all the
+// trails that arrive, and `distance` is how far off the zone or the elevator is.
+pub data Swap { names: List<Block>, added: Block?, walking: Int, distance: Int, has_stairs: Bool }
+
+fn Swap.lines_saved(self) -> Int { @names.size - if @added is none { 0 } else { 1 } }
+
+// The swaps that would shorten a sign most, with the one to prefer first.
+pub fn best_swaps(edit draft: Draft, spot: Spot) -> List<Swap> {
+  var swaps = List<Swap>(), most_saved = 1
+  for line in stand_ins(draft, spot) {
+    swap = swap_for(edit draft, spot, line, most_saved) else continue
+    most_saved = swap.lines_saved()
+    swaps.push(swap)
+  }
+
+  swaps.sorted_by(it => (-it.lines_saved(), it.walking, it.distance, it.has_stairs))
+}
+
+// The zone and elevator lines that a sign has, or could be given.
+fn stand_ins(draft: Draft, spot: Spot) -> List<Line> {
+  var blocks = draft.signs[spot].filter(block => block.subject is not :destination(_))
+  subjects = Zone.all.map(it => Subject.zone(it)) + Elevator.all.map(it => Subject.elevator(it))
+  for subject in subjects {
+    (plain, step_free) = (Block { subject }, Block { subject, is_step_free: true })
+    line = draft.line(spot, plain) else continue
+    if not blocks.has(plain) { blocks.push(plain) }
+    if line.has_stairs and not blocks.has(step_free) { blocks.push(step_free) }
+  }
+
+  blocks.filter_map(block => draft.line(spot, block))
+}
+
+// Whether a name's visitors could follow another line. `readers` have a use for that one.
+fn could_follow(draft: Draft, spot: Spot, name: Line, line: Line, readers: [Visit]) -> Bool {
+  :destination(destination) = name.block.subject else return false
+  goal = draft.plan.junctions[draft.plan.destinations[destination].junction]
+  visitor = Visitor { destination, goal, is_step_free: false }
+  needs_no_stairs =
+    not name.has_stairs and readers.any(it => it.destination == destination and it.is_step_free)
+  visitor.has_use_for(line, draft.plan.junctions[spot.junction])
+    and not (line.has_stairs and needs_no_stairs)
+}
+
+// The swap of every name that a line can replace, if that saves `enough` lines. A name matters only
+// to its own visitors, so each destination is settled by itself.
+fn swap_for(edit draft: Draft, spot: Spot, line: Line, enough: Int) -> Swap? {
+  readers = draft.readers(spot, [line])
+  names = draft.removable(spot).filter(name => could_follow(draft, spot, name, line, readers))
+  is_new = not draft.signs[spot].has(line.block)
+  var swap = Swap {
+    names: names.map(name => name.block),
+    added: if is_new { line.block } else { none },
+    walking: 0,
+    distance: distance_to(draft, spot, line.block.subject),
+    has_stairs: line.has_stairs,
+  }
+
+  blocks = if is_new { draft.signs[spot] + [line.block] } else { copy draft.signs[spot] }
+  for destination in Set.of(readers.map(visit => visit.destination)) {
+    if swap.lines_saved() < enough { return none }
+    subject = Subject.destination(destination)
+    (staying, outcomes) = try fewest_to_stay(
+      edit draft,
+      spot,
+      blocks.filter(block => block.subject == subject or block.subject is not :destination(_)),
+      swap.names.filter(name => name.subject == subject),
+      readers.filter(visit => visit.destination == destination),
+    )
+
+    swap.names.retain(name => not staying.has(name))
+    for visit, outcome in outcomes {
+      if outcome.length is some(now) and draft.outcomes[visit].length is some(was) {
+        swap.walking += now - was
+      }
+    }
+  }
+
+  if swap.lines_saved() < enough { none } else { swap }
+}
+
+// Which of one destination's names have to stay among these blocks, and how its visits then turn
+// out. There are two at most, a plain one and a step-free one. It's none if even both won't do,
+// since a new elevator may be picked by visitors whose name was never on the sign.
+fn fewest_to_stay(
+  edit draft: Draft,
+  spot: Spot,
+  blocks: [Block],
+  names: List<Block>,
+  visits: [Visit],
+) -> (List<Block>, Outcomes)? {
+  var choices: List<List<Block>> = [[]]
+  for name in names { choices.push([name]) }
+  if names.size > 1 { choices.push(names) }
+  for staying in choices {
+    left = blocks.filter(block => staying.has(block) or not names.has(block))
+    if draft.try_out(spot, left, visits) is some(outcomes) { return (staying, outcomes) }
+  }
+
+  none
+}
+
+// An elevator is always signed step-free, so a zone is measured that way too if it can be.
+fn distance_to(draft: Draft, spot: Spot, subject: Subject) -> Int {
+  draft.atlas.route(Block { subject, is_step_free: true }, spot.junction)?.effort
+    else draft.atlas.route(Block { subject }, spot.junction)?.effort
+    else panic("a line has a route")
+}
