@@ -4,6 +4,7 @@ import ./rules/gaps { Gap }
 import ./rules/panels { Line, Panel, Pointer, wording_of }
 import ./rules/parts { Block, Corridor, DestinationId, Spot, Subject }
 import ./rules/plan { Plan }
+import ./rules/shortening { Detour }
 import ./rules/survey { Survey }
 import ./rules/trails { Trail, Visit, entrances_of }
 import ./rules/visitor { Step }
@@ -121,17 +122,25 @@ pub fn tally(survey: Survey) -> Text {
   "{survey.arrivals()} of {survey.trails.size} trails arrive"
 }
 
-pub fn trail_label(plan: Plan, trail: Trail) -> Text {
-  visit = trail.visit
+fn visit_label(plan: Plan, visit: Visit) -> Text {
   from = plan.junctions[visit.entrance.junction].name
   manner = if visit.is_step_free { "step-free" } else { "any route" }
+  "{from} to {destination_name(plan, visit.destination)}, {manner}"
+}
+
+pub fn trail_label(plan: Plan, trail: Trail) -> Text {
   outcome = if trail.trouble is none {
     "arrives"
   } else {
     "breaks at {plan.junctions[trail.end.junction].name}"
   }
 
-  "{from} to {destination_name(plan, visit.destination)}, {manner}: {outcome}"
+  "{visit_label(plan, trail.visit)}: {outcome}"
+}
+
+pub fn detour_label(plan: Plan, detour: Detour) -> Text {
+  Detour { visit, before, after } = detour
+  "{visit_label(plan, visit)}: {after - before} m longer, from {before} to {after}"
 }
 
 pub fn step_label(step: Step) -> Text {

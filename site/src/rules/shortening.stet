@@ -1,8 +1,65 @@
 // Shortens the panels that are too long, and says what that would change.
+import ./atlas { Atlas }
 import ./draft { Draft }
-import ./parts { Spot }
+import ./outcomes { is_allowed, outcome_of }
+import ./panels { Panel, long_panels, panels_of }
+import ./parts { Block, Spot }
 import ./plan { Plan }
 import ./swaps { best_swaps }
+import ./trails { Visit, visits_to }
+
+pub data SignChange { spot: Spot, lost: List<Block>, gained: List<Block> }
+
+// A trail that gets longer, with the metres of its longest pick.
+pub data Detour { visit: Visit, before: Int, after: Int }
+
+// `plan` is the shortened one.
+pub data Shortening {
+  plan: Plan,
+  changes: List<SignChange>,
+  detours: List<Detour>,
+  still_long: List<Panel>,
+}
+
+pub fn Shortening.new(plan: Plan) -> Shortening {
+  short = shortened(plan)
+  Shortening {
+    changes: changes_between(plan, short),
+    detours: checked_detours(plan, short),
+    still_long: long_panels(short, panels_of(short, Atlas(short))),
+    plan: short,
+  }
+}
+
+fn changes_between(plan: Plan, short: Plan) -> List<SignChange> {
+  plan.signs.keys().sorted_by(spot => spot.order()).filter_map(spot => {
+    (before, after) = (plan.blocks_at(spot), short.blocks_at(spot))
+    if before == after { return none }
+    SignChange {
+      spot,
+      lost: before.filter(block => not after.has(block)),
+      gained: after.filter(block => not before.has(block)),
+    }
+  })
+}
+
+// The search follows only the trails that it expects a change to touch. This takes nothing from it,
+// and follows every trail again in both plans.
+fn checked_detours(plan: Plan, short: Plan) -> List<Detour> {
+  (atlas, short_atlas) = (Atlas(plan), Atlas(short))
+  (panels, short_panels) = (panels_of(plan, atlas), panels_of(short, short_atlas))
+  var detours = List<Detour>()
+  for visit in visits_to(plan) {
+    was = outcome_of(plan, atlas, panels, visit)
+    now = outcome_of(short, short_atlas, short_panels, visit)
+    if not is_allowed(plan, atlas, visit, was, now) { panic("shortening would harm a trail") }
+    if was.length is some(before) and now.length is some(after) and after > before {
+      detours.push(Detour { visit, before, after })
+    }
+  }
+
+  detours
+}
 
 fn make_a_swap(edit draft: Draft, spot: Spot) -> Bool {
   for swap in best_swaps(edit draft, spot) {

@@ -19,6 +19,9 @@ pub view Help(on.close) {
         <li>"goes a second time step-free, and ignores any line that has the stairs symbol"</li>
       </ul>
       <p>
+        "“Shorten the panels” swaps names for zones and elevators on panels that are over the hospital's limit, and strands nobody. Mark a block “Keep” to have it left alone."
+      </p>
+      <p>
         "On the map, a green triangle is an entrance, and a bar is a sign that faces the way it points. Dotted corridors are on other levels."
       </p>
       <p>"Your plan is kept in this browser alone. Save it to a file to share it or back it up."</p>

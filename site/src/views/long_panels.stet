@@ -1,28 +1,42 @@
 // The list of panels that have more lines than the hospital allows.
-import ../rules/panels { long_panels }
+import icons { Icon }
+import ../rules/panels { Panel, long_panels }
 import ../sentences
 import ../state/project
+import ./shortening_look { ShorteningLook }
 
 pub view LongPanels() {
+  var shows_look = false
+
   live panels = long_panels(project.plan, project.survey.panels)
 
   <section class="long-panels" aria-label="Panels that are too long" tabindex="-1">
     <header class="title-row">
       <h2>"Panels that are too long"</h2>
+      if not @panels.is_empty() {
+        <button class="screen-only" on.click={@shows_look = true}>
+          <Icon name={icons.scissors}/>"Shorten the panels"
+        </button>
+      }
     </header>
     if @panels.is_empty() {
       <p class="muted">"No panel has more than {project.plan.most_lines} lines."</p>
     } else {
       <p class="muted">"A panel may have {project.plan.most_lines} lines."</p>
-      <ul class="list">
-        for panel in @panels key panel.spot {
-          <li>
-            <strong>{panel.spot.code()}</strong>
-            <div class="muted">{sentences.whereabouts(project.plan, panel.spot)}</div>
-            <span class="count">"{panel.line_count()} lines"</span>
-          </li>
-        }
-      </ul>
+      <PanelLengths panels={@panels}/>
     }
   </section>
+  if @shows_look { <ShorteningLook on.close={@shows_look = false}/> }
+}
+
+pub view PanelLengths(panels: List<Panel>) {
+  <ul class="list lengths">
+    for panel in panels key panel.spot {
+      <li>
+        <strong>{panel.spot.code()}</strong>
+        <div class="muted">{sentences.whereabouts(project.plan, panel.spot)}</div>
+        <span class="count">"{panel.line_count()} lines"</span>
+      </li>
+    }
+  </ul>
 }

@@ -1,9 +1,7 @@
-import json
 import test_tabs { BrowserTab, css, open_tab }
-import ../rules/example { example_plan }
 import ../rules/fixtures { side_of }
 import ../rules/long_signs { clinic, signed }
-import ../rules/parts { Block, JunctionId }
+import ../rules/parts { Block }
 import ./page_helpers { open_plan, tally }
 
 with test_tabs

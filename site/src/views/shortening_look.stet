@@ -1,0 +1,70 @@
+// The dialog that shows what shortening would change, before the planner applies it.
+import widgets/dialog
+import ../rules/parts { Block }
+import ../rules/shortening { Shortening }
+import ../sentences
+import ../state/project
+import ./long_panels { PanelLengths }
+
+pub view ShorteningLook(on.close) {
+  // It follows the plan, so Apply can't erase what another tab has changed meanwhile.
+  live shortening = Shortening(project.plan)
+
+  fn apply() {
+    short = copy @shortening.plan
+    project.change(plan => plan = copy short)
+    on.close()
+  }
+
+  <dialog.Dialog class="look" aria-label="What shortening would change" on.close={on.close()}>
+    <div class="stack">
+      <h2 tabindex="-1" autofocus>"What shortening would change"</h2>
+      if @shortening.changes.is_empty() {
+        <p class="alert">"Nothing can be shortened."</p>
+      } else {
+        <Changes shortening={@shortening}/>
+      }
+      if not @shortening.still_long.is_empty() {
+        <h3>"Panels that stay too long"</h3>
+        <PanelLengths panels={@shortening.still_long}/>
+      } else if not @shortening.changes.is_empty() {
+        <p class="alert success">"No panel stays too long."</p>
+      }
+      <footer>
+        <button on.click={on.close()}>"Cancel"</button>
+        if not @shortening.changes.is_empty() {
+          <button class="primary" on.click={apply()}>"Apply"</button>
+        }
+      </footer>
+    </div>
+  </dialog.Dialog>
+}
+
+fn labels(blocks: [Block]) -> Text {
+  blocks.map(block => sentences.block_label(project.plan, block)).join(", ")
+}
+
+view Changes(shortening: Shortening) {
+  <h3>"Signs that change"</h3>
+  <ul class="list changes">
+    for change in shortening.changes key change.spot {
+      <li>
+        <strong>{change.spot.code()}</strong>
+        <div>
+          <p>"Loses {labels(change.lost)}"</p>
+          if not change.gained.is_empty() { <p class="success">"Gains {labels(change.gained)}"</p> }
+        </div>
+      </li>
+    }
+  </ul>
+  if shortening.detours.is_empty() {
+    <p class="alert success">"No trail gets longer."</p>
+  } else {
+    <h3>"Trails that get longer"</h3>
+    <ul class="list detours">
+      for detour in shortening.detours key detour.visit {
+        <li>{sentences.detour_label(project.plan, detour)}</li>
+      }
+    </ul>
+  }
+}

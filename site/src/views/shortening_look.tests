@@ -1,0 +1,105 @@
+import test_tabs { BrowserTab, css, open_tab }
+import ../rules/long_signs { clinic, signed, tower_block, two_shafts }
+import ./page_helpers { open_plan, tally }
+
+with test_tabs
+
+// The blocks of the sign that's being edited.
+fn blocks(tab: BrowserTab) -> List<Text> { tab.texts(css(".block .name")) }
+
+fn listed(tab: BrowserTab) -> List<Text> { tab.texts(css(".long-panels li > :not(div)")) }
+fn changes(tab: BrowserTab) -> List<Text> { tab.texts(css(".changes strong, .changes p")) }
+fn staying(tab: BrowserTab) -> List<Text> { tab.texts(css("dialog .lengths li > :not(div)")) }
+
+test "the look changes nothing until it's applied, and one Undo takes that back" {
+  tab = open_plan(signed(clinic()))
+  tab.click(css("[data-code=J2-S]"))
+  names: List<Text> = ["Emergency", "Laboratory", "Imaging", "Pharmacy", "Maternity", "Pediatrics"]
+  expect listed(tab) == ["J2-S", "6 lines"] and blocks(tab) == names
+
+  tab.click("Shorten the panels")
+  expect changes(tab) == [
+    "J2-S",
+    "Loses Laboratory, Imaging, Pharmacy, Maternity, Pediatrics",
+    "Gains Blue Zone, Elevator A",
+  ]
+  expect tab.is_visible("No trail gets longer.") and tab.is_visible("No panel stays too long.")
+  tab.click("Cancel")
+  expect blocks(tab) == names and tab.is_disabled("Undo")
+
+  tab.click("Shorten the panels")
+  tab.click("Apply")
+  expect blocks(tab) == ["Emergency", "Blue Zone", "Elevator A"] and listed(tab) == []
+  expect tally(tab) == "12 of 12 trails arrive" and tab.count(css("dialog")) == 0
+  tab.press("ctrl+z")
+  expect blocks(tab) == names and tab.is_disabled("Undo")
+}
+
+test "a limit and a mark are kept in a file, and a panel that can't fit stays on the list" {
+  first = open_plan(signed(clinic()))
+  first.click(css("[data-code=J2-S]"))
+  for step in ["Keep Pharmacy", "Plan", "Save to a file"] { first.click(step) }
+
+  tab = open_tab("/", browser: "laptop")
+  tab.add_file("plan.json", "application/json", first.downloads()[0].body)
+  tab.type(css("input[type=file]"), "plan.json")
+  tab.click("Replace")
+  tab.click("Shorten the panels")
+  expect staying(tab) == ["J2-S", "4 lines"]
+  tab.click("Apply")
+  expect blocks(tab) == ["Emergency", "Blue Zone", "Pharmacy", "Elevator A"]
+  expect listed(tab) == ["J2-S", "4 lines"]
+  expect tab.attribute("Keep Pharmacy", "aria-pressed") == "true"
+
+  tab.click("Shorten the panels")
+  expect tab.is_visible("Nothing can be shortened.") and not tab.is_visible("Apply")
+}
+
+test "a long panel that doesn't change is shown as staying too long" {
+  tab = open_plan(signed(clinic(emergency_at: 7)))
+  tab.click("Drawings")
+  tab.click("Shorten the panels")
+  expect tab.texts(css(".changes strong")) == ["J2-S"] and staying(tab) == ["J4-W", "4 lines"]
+  tab.click("Apply")
+  expect listed(tab) == ["J4-W", "4 lines"]
+  tab.set_printing(true)
+  expect tab.is_visible("4 lines") and not tab.is_visible("Shorten the panels")
+}
+
+test "each trail that gets longer is shown with its metres" {
+  tab = open_plan(two_shafts())
+  tab.click("Shorten the panels")
+  expect tab.texts(css(".detours li")) == [
+    "Hall to Cardiology, any route: 50 m longer, from 80 to 130",
+    "Hall to Cardiology, step-free: 50 m longer, from 80 to 130",
+    "Hall to Dialysis, any route: 50 m longer, from 80 to 130",
+    "Hall to Dialysis, step-free: 50 m longer, from 80 to 130",
+  ]
+}
+
+test "no trail is shown as longer when its name stays" {
+  tab = open_plan(two_shafts(west: -26))
+  tab.click("Shorten the panels")
+  expect tab.is_visible("No trail gets longer.") and staying(tab) == ["J2-S", "4 lines"]
+}
+
+test "the look follows what another tab changes, and Apply keeps that" {
+  first = open_plan(signed(clinic()))
+  second = open_tab("/")
+  first.click("Shorten the panels")
+  second.click(css("[data-code=J2-S]"))
+  second.click("Keep Pharmacy")
+  expect changes(first)[1] == "Loses Laboratory, Imaging, Maternity, Pediatrics"
+  first.click("Apply")
+  expect blocks(second) == ["Emergency", "Blue Zone", "Pharmacy", "Elevator A"]
+}
+
+test "a five-level hospital is signed and shortened" {
+  set_time_limit(120s)
+  tab = open_plan(tower_block())
+  tab.click("Add every missing line")
+  expect listed(tab).size == 2 * 11 and listed(tab)[1] == "34 lines"
+  tab.click("Shorten the panels")
+  tab.click("Apply")
+  expect listed(tab) == [] and tally(tab) == "204 of 204 trails arrive"
+}
