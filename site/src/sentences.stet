@@ -4,7 +4,7 @@ import ./rules/gaps { Gap }
 import ./rules/panels { Line, Panel, Pointer, wording_of }
 import ./rules/parts { Block, Corridor, DestinationId, Spot, Subject }
 import ./rules/plan { Plan }
-import ./rules/shortening { Detour }
+import ./rules/shortening { Detour, Shortening }
 import ./rules/survey { Survey }
 import ./rules/trails { Trail, Visit, entrances_of }
 import ./rules/visitor { Step }
@@ -136,6 +136,13 @@ pub fn trail_label(plan: Plan, trail: Trail) -> Text {
   }
 
   "{visit_label(plan, trail.visit)}: {outcome}"
+}
+
+pub fn shortening_summary(shortening: Shortening) -> Text {
+  signs = shortening.changes.size.with_noun("sign changes", "signs change")
+  trails = shortening.detours.size.with_noun("trail gets", "trails get")
+  panels = shortening.still_long.size.with_noun("panel stays", "panels stay")
+  "{signs}, {trails} longer, and {panels} too long."
 }
 
 pub fn detour_label(plan: Plan, detour: Detour) -> Text {

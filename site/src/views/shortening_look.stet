@@ -17,8 +17,11 @@ pub view ShorteningLook(on.close) {
   }
 
   <dialog.Dialog class="look" aria-label="What shortening would change" on.close={on.close()}>
-    <div class="stack">
-      <h2 tabindex="-1" autofocus>"What shortening would change"</h2>
+    <hgroup>
+      <h2>"What shortening would change"</h2>
+      <p>{sentences.shortening_summary(@shortening)}</p>
+    </hgroup>
+    <section class="stack" aria-label="Changes" tabindex="0">
       if @shortening.changes.is_empty() {
         <p class="alert">"Nothing can be shortened."</p>
       } else {
@@ -30,13 +33,13 @@ pub view ShorteningLook(on.close) {
       } else if not @shortening.changes.is_empty() {
         <p class="alert success">"No panel stays too long."</p>
       }
-      <footer>
-        <button on.click={on.close()}>"Cancel"</button>
-        if not @shortening.changes.is_empty() {
-          <button class="primary" on.click={apply()}>"Apply"</button>
-        }
-      </footer>
-    </div>
+    </section>
+    <footer class="row">
+      <button on.click={on.close()}>"Cancel"</button>
+      if not @shortening.changes.is_empty() {
+        <button class="primary" on.click={apply()}>"Apply"</button>
+      }
+    </footer>
   </dialog.Dialog>
 }
 

@@ -69,6 +69,7 @@ test "a long panel that doesn't change is shown as staying too long" {
 test "each trail that gets longer is shown with its metres" {
   tab = open_plan(two_shafts())
   tab.click("Shorten the panels")
+  expect tab.is_visible("1 sign changes, 4 trails get longer, and 0 panels stay too long.")
   expect tab.texts(css(".detours li")) == [
     "Hall to Cardiology, any route: 50 m longer, from 80 to 130",
     "Hall to Cardiology, step-free: 50 m longer, from 80 to 130",
@@ -102,4 +103,12 @@ test "a five-level hospital is signed and shortened" {
   tab.click("Shorten the panels")
   tab.click("Apply")
   expect listed(tab) == [] and tally(tab) == "204 of 204 trails arrive"
+}
+
+test "Apply is in sight on a phone, however much would change" {
+  tab = open_plan(signed(tower_block(levels: 3)))
+  tab.resize(360, 740)
+  tab.click("Shorten the panels")
+  button = tab.bounding_box("Apply")
+  expect button.y + button.height < 740.0 and not tab.overflows_horizontally(css("dialog section"))
 }
