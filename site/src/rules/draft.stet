@@ -66,12 +66,20 @@ pub fn Draft.try_out(edit self, spot: Spot, blocks: [Block], visits: [Visit]) ->
   if tried.size == visits.size { tried } else { none }
 }
 
-// Takes blocks off a sign, and puts any that's added in the first one's place. It returns false,
-// and changes nothing, if that isn't allowed.
+// A new line takes the place of the first that it replaces. One that was dropped earlier isn't new
+// to the planner, so it goes back where they had it.
+fn Draft.place_for(self, spot: Spot, removed: [Block], added: Block?) -> Int {
+  original = @plan.blocks_at(spot)
+  later = if original.find_where(block => added == block) is some(at) { original[at..] } else { removed }
+  @signs[spot].find_where(block => later.has(block)) else @signs[spot].size
+}
+
+// Takes blocks off a sign, and may add one. It returns false, and changes nothing, if that isn't
+// allowed.
 pub fn Draft.change(edit self, spot: Spot, removed: [Block], added: Block? = none) -> Bool {
   new: List<Block> = if added is some(block) { [block] } else { [] }
-  first = @signs[spot].find_where(block => removed.has(block)) else return false
-  blocks = @signs[spot][..first] + new + @signs[spot][first..].filter(it => not removed.has(it))
+  at = @place_for(spot, removed, added)
+  blocks = (@signs[spot][..at] + new + @signs[spot][at..]).filter(block => not removed.has(block))
   readers = @readers(spot, (removed + new).filter_map(block => @line(spot, block)))
   outcomes = @try_out(spot, blocks, readers) else return false
   for visit, outcome in outcomes { @outcomes[visit] = outcome }

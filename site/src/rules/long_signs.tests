@@ -1,6 +1,7 @@
 // Hospitals whose panels are too long.
+import random
 import ./compass { Heading, Point }
-import ./fixtures { between, elevators, side_of }
+import ./fixtures { between, elevator_maze, elevators, hospital, side_of }
 import ./gaps { mend_all }
 import ./parts {
   Block, Corridor, Destination, DestinationId, Elevator, Junction, JunctionId, Name, Stop, Wording,
@@ -135,5 +136,34 @@ pub fn tower_block(levels: Int = 5, row: Int = 7) -> Plan {
 
   var plan = built(junctions, corridors, names)
   plan.most_lines = 9
+  plan
+}
+
+// A generated hospital with six destinations and a limit of three lines. Its missing lines are added,
+// and then a few are lost or marked Keep.
+pub fn busy_hospital(seed: u64) -> Plan {
+  var rng = random.new(seed)
+  var plan = if rng.below(2) == 0 { hospital(seed) } else { elevator_maze(seed) }
+  plan.most_lines = 3
+  share_left = rng.below(4)
+  for spot in plan.signs.keys() {
+    if rng.below(3) >= share_left { plan.remove_sign(spot) }
+  }
+
+  while plan.destinations.size < 6 {
+    id = plan.next_destination_id()
+    plan.put_destination(id, Destination {
+      wording: Wording { english: "Clinic {Int(id)}", french: "Clinique {Int(id)}" },
+      junction: JunctionId(1 + rng.below(18)),
+      is_emergency: rng.below(8) == 0,
+    })
+  }
+
+  mend_all(edit plan)
+  for spot in plan.signs.keys() {
+    plan.put_sign(spot, plan.blocks_at(spot).filter(_ => rng.below(30) > 0))
+    for block in plan.blocks_at(spot) { plan.set_kept(spot, block, rng.below(15) == 0) }
+  }
+
   plan
 }
