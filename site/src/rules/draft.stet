@@ -1,11 +1,12 @@
 // A plan's long panels, partway through being shortened. Each change is judged against the plan as
 // it was at first, so small detours can't add up to a long one.
-import ./atlas { Atlas }
+import ./atlas { Atlas, is_at, serves }
 import ./outcomes { Outcome, is_allowed, outcome_of }
-import ./panels { Line, Panels, line_for, long_panels, panel_of, panels_of }
-import ./parts { Block, Spot }
+import ./panels { Line, Panels, line_for, long_panels, panel_at, panel_of, panels_of }
+import ./parts { Block, KeepMark, Spot }
 import ./plan { Plan }
-import ./trails { Visit, visitor_on, visits_to }
+import ./routes { Route }
+import ./trails { Visit, is_due, stays_in, visitor_on, visits_to }
 
 pub type Outcomes = Map<Visit, Outcome>
 
@@ -18,8 +19,37 @@ pub type Draft {
   at_first: Outcomes,
   panels: Panels,
 }
+  claim @atlas.is_of(@plan) and stays_in(@plan, @atlas)
+  claim every visit, _ in @outcomes { is_due(@plan, visit) }
+  claim every spot, blocks in @signs {
+    was_too_long(@plan, spot) and has_the_protected(@plan, spot, blocks)
+  }
+
+pub spec fn was_too_long(plan: Plan, spot: Spot) -> Bool {
+  opaque
+
+  plan.signs.has(spot) and panel_at(plan, Atlas(plan), spot).line_count() > plan.most_lines
+}
+
+// Whether a block is marked Keep, names an emergency destination, says "You are here" or is left
+// off. It goes by the plan alone.
+pub spec fn is_protected(plan: Plan, spot: Spot, block: Block) -> Bool {
+  opaque
+
+  has_route = any route: Route { serves(plan, block, spot.junction, route) }
+  plan.keep_marks.has(KeepMark { spot, block })
+    or (block.subject is :destination(id) and plan.destinations.get(id)?.is_emergency == true)
+    or (block.subject is not :elevator(_) and is_at(plan, block.subject, spot.junction))
+    or not has_route
+}
+
+pub spec fn has_the_protected(plan: Plan, spot: Spot, blocks: [Block]) -> Bool {
+  every block in plan.blocks_at(spot) { blocks.has(block) or not is_protected(plan, spot, block) }
+}
 
 pub fn Draft.new(plan: Plan) -> Draft {
+  claim identical(result.plan, plan)
+
   atlas = Atlas(plan)
   panels = panels_of(plan, atlas)
   signs = Map.of(long_panels(plan, panels), panel => (panel.spot, plan.blocks_at(panel.spot)))
@@ -31,17 +61,31 @@ pub fn Draft.is_too_long(self, spot: Spot) -> Bool { @panels[spot].is_too_long(@
 
 pub fn Draft.line(self, spot: Spot, block: Block) -> Line? { line_for(@plan, @atlas, spot, block) }
 
-// The lines of a sign that aren't protected, in the planner's order.
-pub fn Draft.removable(self, spot: Spot) -> List<Line> {
-  @signs[spot].filter_map(block => @line(spot, block)).filter(line => {
-    is_emergency = line.block.subject is :destination(id) and @plan.destinations[id].is_emergency
-    not (is_emergency or line.pointer == :here or @plan.is_kept(spot, line.block))
-  })
+fn Draft.may_remove(self, spot: Spot, block: Block) -> Bool {
+  claim if result { not is_protected(@plan, spot, block) }
+
+  route = @atlas.route(block, spot.junction) else return false
+  prove if is_at(@plan, block.subject, spot.junction) {
+    serves(@plan, block, spot.junction, Route { ways: [], goal: spot.junction, effort: 0 })
+  }
+
+  is_here = route.effort <= 0 and block.subject is not :elevator(_)
+  is_emergency = block.subject is :destination(id) and @plan.destinations[id].is_emergency
+  not (is_here or is_emergency or @plan.is_kept(spot, block))
+}
+
+// The blocks of a sign that aren't protected, in the planner's order.
+pub fn Draft.removable(self, spot: Spot) -> List<Block> {
+  claim every block in result { not is_protected(@plan, spot, block) }
+
+  @signs[spot].filter(block => @may_remove(spot, block))
 }
 
 // The visits that may come to a sign and have a use for one of these lines. Adding or removing
 // those makes no difference to any other.
 pub fn Draft.readers(self, spot: Spot, lines: [Line]) -> List<Visit> {
+  claim every visit in result { is_due(@plan, visit) }
+
   here = @plan.junctions[spot.junction]
   @outcomes.keys().filter(visit => {
     if not @outcomes[visit].spots.has(spot) { return false }
@@ -53,6 +97,12 @@ pub fn Draft.readers(self, spot: Spot, lines: [Line]) -> List<Visit> {
 // How these visits would turn out if a sign had these blocks, or none if that isn't allowed. The
 // draft is left as it was.
 pub fn Draft.try_out(edit self, spot: Spot, blocks: [Block], visits: [Visit]) -> Outcomes? {
+  proved require every visit in visits { is_due(@plan, visit) }
+  claim identical(@plan, old @plan)
+  claim if result is some(tried) {
+    every visit, _ in tried { is_due(@plan, visit) }
+  }
+
   var tried = Outcomes()
   if visits.is_empty() { return tried }
   hanging = replace(edit @panels[spot], panel_of(@plan, @atlas, spot, blocks))
@@ -70,13 +120,21 @@ pub fn Draft.try_out(edit self, spot: Spot, blocks: [Block], visits: [Visit]) ->
 // to the planner, so it goes back where they had it.
 fn Draft.place_for(self, spot: Spot, removed: [Block], added: Block?) -> Int {
   original = @plan.blocks_at(spot)
-  later = if original.find_where(block => added == block) is some(at) { original[at..] } else { removed }
+  later = if original.find_where(block => added == block) is some(at) {
+    original[at..]
+  } else {
+    removed
+  }
+
   @signs[spot].find_where(block => later.has(block)) else @signs[spot].size
 }
 
 // Takes blocks off a sign, and may add one. It returns false, and changes nothing, if that isn't
 // allowed.
 pub fn Draft.change(edit self, spot: Spot, removed: [Block], added: Block? = none) -> Bool {
+  proved require every block in removed { not is_protected(@plan, spot, block) }
+  claim identical(@plan, old @plan)
+
   new: List<Block> = if added is some(block) { [block] } else { [] }
   at = @place_for(spot, removed, added)
   blocks = (@signs[spot][..at] + new + @signs[spot][at..]).filter(block => not removed.has(block))

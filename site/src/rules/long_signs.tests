@@ -9,7 +9,13 @@ import ./parts {
 }
 import ./plan { Plan }
 
-pub fn hall(level: Int, east: Int, north: Int, zone: Zone? = none, lift: Elevator? = none) -> Junction {
+pub fn hall(
+  level: Int,
+  east: Int,
+  north: Int,
+  zone: Zone? = none,
+  lift: Elevator? = none,
+) -> Junction {
   stop = lift.map(elevator => Stop { elevator, doors: :north })
   Junction { name: "Hall", level, point: Point { east, north }, zone, stop }
 }
@@ -139,8 +145,8 @@ pub fn tower_block(levels: Int = 5, row: Int = 7) -> Plan {
   plan
 }
 
-// A generated hospital with six destinations and a limit of three lines. Its missing lines are added,
-// and then a few are lost or marked Keep.
+// A generated hospital with six destinations and a limit of three lines. Its missing lines are
+// added, and then a few are lost or marked Keep.
 pub fn busy_hospital(seed: u64) -> Plan {
   var rng = random.new(seed)
   var plan = if rng.below(2) == 0 { hospital(seed) } else { elevator_maze(seed) }

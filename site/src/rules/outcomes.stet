@@ -4,8 +4,10 @@ import ./panels { Panels }
 import ./parts { Block, Elevator, Spot }
 import ./picks { follow_every_pick, picks_at }
 import ./plan { Plan }
-import ./trails { Visit, decision_at, is_due, stays_in }
+import ./trails { Trail, Visit, decision_at, is_due, stance_after, stays_in }
 import ./visitor { Stance, Step, Trouble }
+
+part proofs/outcomes
 
 // How many metres longer than its easiest route a trail may be made.
 const longest_detour = 50
@@ -20,14 +22,80 @@ pub data Outcome {
 // Each stance that a visitor can come to, with the steps that they might take from it.
 type Moves = Map<Stance, List<Step>>
 
+spec data Walk { steps: List<Step> }
+
+pub spec fn metres(steps: [Step]) -> Int { steps.sum(step => Int(step.way.effort)) }
+
+// Whether some pick leads to this step from a stance.
+spec fn may_take(
+  plan: Plan,
+  atlas: Atlas,
+  panels: Panels,
+  visit: Visit,
+  stance: Stance,
+  step: Step,
+) -> Bool {
+  opaque
+
+  any pick: Elevator? {
+    decision_at(plan, atlas, panels, visit, stance, pick) == some(:go(step))
+  }
+}
+
+spec fn is_run(plan: Plan, atlas: Atlas, panels: Panels, visit: Visit, steps: [Step]) -> Bool {
+  every i, step in steps {
+    may_take(plan, atlas, panels, visit, stance_after(visit, steps, i), step)
+  }
+}
+
+// Whether some picks take a visitor this far from their entrance.
+pub spec fn can_go(plan: Plan, atlas: Atlas, panels: Panels, visit: Visit, length: Int) -> Bool {
+  opaque
+
+  any walk: Walk {
+    is_run(plan, atlas, panels, visit, walk.steps) and metres(walk.steps) >= length
+  }
+}
+
+// Whether the gaps are just where this visit's picks break, and the length is that of its longest.
+pub spec fn Outcome.is_of(self, plan: Plan, atlas: Atlas, panels: Panels, visit: Visit) -> Bool {
+  opaque
+
+  has_real_gaps = every (end, trouble) in @gaps {
+    any trail: Trail {
+      trail.visit == visit
+        and trail.is_true_to(plan, atlas, panels)
+        and trail.end == end
+        and trail.trouble == trouble
+    }
+  }
+
+  covers_every_pick = every trail: Trail {
+    if trail.visit == visit and trail.is_true_to(plan, atlas, panels) {
+      (if trail.trouble is some(trouble) {
+        any gap in @gaps {
+          gap.1 == trouble and (trouble == :circle or gap.0 == trail.end)
+        }
+      }) and (if @length is some(longest) { metres(trail.steps) <= longest })
+    }
+  }
+
+  has_real_gaps
+    and covers_every_pick
+    and (@length is none) != @gaps.is_empty()
+    and if @length is some(longest) { can_go(plan, atlas, panels, visit, longest) }
+}
+
 pub fn outcome_of(plan: Plan, atlas: Atlas, panels: Panels, visit: Visit) -> Outcome {
   proved require is_due(plan, visit) and stays_in(plan, atlas)
+  claim result.is_of(plan, atlas, panels, visit)
 
   gaps = follow_every_pick(plan, atlas, panels, visit).filter_map(it => (it.end, try it.trouble))
   moves = moves_of(plan, atlas, panels, visit)
   var lengths = Map<Stance, Int>(), length: Int? = none
   if gaps.is_empty() {
     length = longest_walk(moves, Stance { at: visit.entrance }, edit lengths)
+    proof measures_every_pick(plan, atlas, panels, visit, moves, lengths)
   }
 
   Outcome { gaps, length, switches: switches_in(moves), spots: Set.of(moves.map((it, _) => it.at)) }
@@ -41,6 +109,7 @@ fn steps_from(
   stance: Stance,
 ) -> List<Step> {
   proved require plan.destinations.has(visit.destination) and plan.junctions.has(stance.at.junction)
+  claim are_steps_from(plan, atlas, panels, visit, stance, result)
 
   picks_at(plan, panels, visit, stance).filter_map(pick => {
     if decision_at(plan, atlas, panels, visit, stance, pick) is some(:go(step)) {
@@ -53,9 +122,12 @@ fn steps_from(
 
 fn moves_of(plan: Plan, atlas: Atlas, panels: Panels, visit: Visit) -> Moves {
   proved require is_due(plan, visit) and stays_in(plan, atlas)
+  claim every stance, steps in result { are_steps_from(plan, atlas, panels, visit, stance, steps) }
 
   var moves = Moves(), waiting: List<Stance> = [Stance { at: visit.entrance }]
   while waiting.pop() is some(stance) {
+    invariant every it in waiting { plan.junctions.has(it.at.junction) }
+
     if moves.has(stance) { continue }
     steps = steps_from(plan, atlas, panels, visit, stance)
     waiting.append(steps.map(step => step.after()))
@@ -67,14 +139,24 @@ fn moves_of(plan: Plan, atlas: Atlas, panels: Panels, visit: Visit) -> Moves {
 
 // The moves mustn't go in a circle. `known` spares it from walking on twice from one stance.
 fn longest_walk(moves: Moves, from: Stance, edit known: Map<Stance, Int>) -> Int {
+  proved require are_longest(moves, known)
+  claim are_longest(moves, known) and known.get(from) == result
+  claim every stance, length in old known { known.get(stance) == length }
+
   if known.get(from) is some(length) { return length }
   var longest = 0
-  for step in moves[from] {
-    longest = max(longest, step.way.effort + longest_walk(moves, step.after(), edit known))
+  proof is_a_walk(moves, from, Walk { steps: [] })
+  for at, step in moves[from] {
+    invariant are_longest(moves, known) and longest >= 0 and has_walk(moves, from, longest)
+    invariant every stance, length in old known { known.get(stance) == length }
+    invariant every done in moves[from][..at] { is_within(done, known, longest) }
+
+    onward = longest_walk(moves, step.after(), edit known)
+    proof walks_on(moves, from, step, onward)
+    longest = max(longest, step.way.effort + onward)
   }
 
-  known[from] = longest
-  longest
+  known.get_or_insert(from, longest)
 }
 
 fn switches_in(moves: Moves) -> Set<(Elevator, Elevator)> {

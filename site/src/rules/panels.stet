@@ -249,7 +249,7 @@ pub fn panel_at(plan: Plan, atlas: Atlas, spot: Spot) -> Panel {
 }
 
 // The panel that these blocks would make at a spot.
-pub fn panel_of(plan: Plan, atlas: Atlas, spot: Spot, blocks: [Block]) -> Panel {
+pub inline fn panel_of(plan: Plan, atlas: Atlas, spot: Spot, blocks: [Block]) -> Panel {
   Panel {
     spot,
     groups: grouped(blocks.filter_map(block => line_for(plan, atlas, spot, block))),
@@ -278,8 +278,7 @@ pub fn long_panels(plan: Plan, panels: Panels) -> List<Panel> {
     result.has(panel) == (panels.values().has(panel) and panel.line_count() > plan.most_lines)
   }
 
-  panels
-    .values()
+  panels.values()
     .filter(panel => panel.is_too_long(plan))
     .sorted_by(panel => (-panel.line_count(), panel.spot.order()))
 }

@@ -102,6 +102,17 @@ pub spec fn Plan.has_distinct_names(self) -> Bool {
   }
 }
 
+pub spec fn Plan.is_the_same_but_for_signs(self, other: Plan) -> Bool {
+  @name == other.name
+    and @is_french_first == other.is_french_first
+    and @most_lines == other.most_lines
+    and identical(@zone_wordings, other.zone_wordings)
+    and identical(@junctions, other.junctions)
+    and identical(@corridors, other.corridors)
+    and identical(@destinations, other.destinations)
+    and every mark: KeepMark { @keep_marks.has(mark) == other.keep_marks.has(mark) }
+}
+
 fn Plan.is_name_taken(self, id: DestinationId, wording: Wording) -> Bool {
   @destinations.any((other_id, other) => other_id != id and other.wording.shares_a_name(wording))
 }
@@ -255,6 +266,8 @@ pub fn Plan.remove_destination(edit self, id: DestinationId) {
       @signs.has(at) and kept == @signs[at].filter(block => block.subject != :destination(id))
     }
 
+    invariant every at, _ in @signs { _rest.has(at) or signs.has(at) }
+
     signs[spot] = blocks.filter(block => block.subject != :destination(id))
   }
 
@@ -270,6 +283,18 @@ pub fn Plan.block_count(self) -> Int { @signs.values().sum(blocks => blocks.size
 
 // Hangs a sign with these blocks, in place of any that's there. A block that stays keeps its mark.
 pub fn Plan.put_sign(edit self, spot: Spot, blocks: List<Block>) {
+  // It changes no other sign, and nothing else unless a marked block comes off.
+  spec before = old self
+  claim if succeeds {
+    every other: Spot {
+      @signs.get(other) == if other == spot { some(blocks) } else { before.signs.get(other) }
+    }
+  }
+
+  claim if (every block: Block { blocks.has(block) or not before.is_kept(spot, block) }) {
+    @is_the_same_but_for_signs(before)
+  }
+
   if not @junctions.has(spot.junction) { fail Refusal.gone }
   if not has_no_repeats(blocks) { fail Refusal.listed_twice }
   for block in blocks {

@@ -1,12 +1,13 @@
 // Shortens the panels that are too long, and says what that would change.
-import ./atlas { Atlas }
-import ./draft { Draft }
+import ./draft { Draft, has_the_protected, was_too_long }
 import ./outcomes { is_allowed, outcome_of }
-import ./panels { Panel, long_panels, panels_of }
+import ./panels { Panel, long_panels }
 import ./parts { Block, Spot }
 import ./plan { Plan }
+import ./signage { Signage, allows_nothing_worse, is_no_worse }
+import ./survey { has_arrived }
 import ./swaps { best_swaps }
-import ./trails { Visit, visits_to }
+import ./trails { Trail, Visit, visits_to }
 
 pub data SignChange { spot: Spot, lost: List<Block>, gained: List<Block> }
 
@@ -21,13 +22,40 @@ pub data Shortening {
   still_long: List<Panel>,
 }
 
+// Whether two plans differ only in the blocks of long panels, which have lost no protected one.
+spec fn changes_only_long_panels(plan: Plan, short: Plan) -> Bool {
+  short.is_the_same_but_for_signs(plan) and every spot: Spot {
+    short.signs.has(spot) == plan.signs.has(spot)
+      and (short.blocks_at(spot) == plan.blocks_at(spot)
+        or (was_too_long(plan, spot) and has_the_protected(plan, spot, short.blocks_at(spot))))
+  }
+}
+
 pub fn Shortening.new(plan: Plan) -> Shortening {
-  short = shortened(plan)
+  claim changes_only_long_panels(plan, result.plan)
+
+  // Whatever is picked, no trail gains a gap or is lengthened by more than it may be.
+  spec before = Signage(plan)
+  spec after = Signage(result.plan)
+  claim every trail: Trail {
+    if after.has(trail) { is_no_worse(before, trail) }
+  }
+
+  // Nobody is stranded: a visitor who always arrived still does.
+  claim every trail: Trail {
+    if after.has(trail) and not has_arrived(plan, trail) {
+      any other: Trail {
+        before.has(other) and other.visit == trail.visit and not has_arrived(plan, other)
+      }
+    }
+  }
+
+  short = Signage(shortened(plan))
   Shortening {
-    changes: changes_between(plan, short),
-    detours: checked_detours(plan, short),
-    still_long: long_panels(short, panels_of(short, Atlas(short))),
-    plan: short,
+    plan: short.plan,
+    changes: changes_between(plan, short.plan),
+    detours: checked_detours(Signage(plan), short),
+    still_long: long_panels(short.plan, short.panels),
   }
 }
 
@@ -45,16 +73,28 @@ fn changes_between(plan: Plan, short: Plan) -> List<SignChange> {
 
 // The search follows only the trails that it expects a change to touch. This takes nothing from it,
 // and follows every trail again in both plans.
-fn checked_detours(plan: Plan, short: Plan) -> List<Detour> {
-  (atlas, short_atlas) = (Atlas(plan), Atlas(short))
-  (panels, short_panels) = (panels_of(plan, atlas), panels_of(short, short_atlas))
+fn checked_detours(before: Signage, after: Signage) -> List<Detour> {
+  proved require after.plan.is_the_same_but_for_signs(before.plan)
+  claim every trail: Trail {
+    if after.has(trail) { is_no_worse(before, trail) }
+  }
+
   var detours = List<Detour>()
-  for visit in visits_to(plan) {
-    was = outcome_of(plan, atlas, panels, visit)
-    now = outcome_of(short, short_atlas, short_panels, visit)
-    if not is_allowed(plan, atlas, visit, was, now) { panic("shortening would harm a trail") }
-    if was.length is some(before) and now.length is some(after) and after > before {
-      detours.push(Detour { visit, before, after })
+  visits = visits_to(before.plan)
+  for at, visit in visits {
+    invariant every trail: Trail {
+      if visits[..at].has(trail.visit) and after.has(trail) { is_no_worse(before, trail) }
+    }
+
+    was = outcome_of(before.plan, before.atlas, before.panels, visit)
+    now = outcome_of(after.plan, after.atlas, after.panels, visit)
+    if not is_allowed(before.plan, before.atlas, visit, was, now) {
+      panic("shortening would harm a trail")
+    }
+
+    proof allows_nothing_worse(before, after, visit, was, now)
+    if was.length is some(from) and now.length is some(to) and to > from {
+      detours.push(Detour { visit, before: from, after: to })
     }
   }
 
@@ -71,8 +111,8 @@ fn make_a_swap(edit draft: Draft, spot: Spot) -> Bool {
 
 // Drops the last line that a panel can do without, if there is one.
 fn drop_a_line(edit draft: Draft, spot: Spot) -> Bool {
-  for line in reverse draft.removable(spot) {
-    if draft.change(spot, [line.block]) { return true }
+  for block in reverse draft.removable(spot) {
+    if draft.change(spot, [block]) { return true }
   }
 
   false
@@ -92,6 +132,8 @@ fn make_a_pass(edit draft: Draft, may_drop: Bool = false) -> Bool {
 }
 
 fn shortened(plan: Plan) -> Plan {
+  claim changes_only_long_panels(plan, result)
+
   // A change to one sign can free a line on another, so it goes round until nothing changes. No
   // line is dropped until every panel has run out of swaps.
   var draft = Draft(plan)
@@ -99,6 +141,8 @@ fn shortened(plan: Plan) -> Plan {
 
   var short = copy plan
   for spot, blocks in draft.signs {
+    invariant changes_only_long_panels(plan, short)
+
     short.put_sign(spot, blocks) catch refusal {
       panic("a short sign is refused: {refusal.message}")
     }

@@ -21,7 +21,7 @@ pub data Survey {
   gaps: Gaps,
 }
 
-spec fn has_arrived(plan: Plan, trail: Trail) -> Bool {
+pub spec fn has_arrived(plan: Plan, trail: Trail) -> Bool {
   plan.destinations.get(trail.visit.destination)?.junction == trail.end.junction
 }
 

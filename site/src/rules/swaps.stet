@@ -1,18 +1,28 @@
 // Finds the names on a sign that one zone or elevator line could stand for.
-import ./draft { Draft, Outcomes }
+import ./draft { Draft, Outcomes, is_protected }
 import ./panels { Line }
 import ./parts { Block, Elevator, Spot, Subject, Zone }
-import ./trails { Visit }
+import ./plan { Plan }
+import ./trails { Visit, is_due }
 import ./visitor { Visitor }
 
 // `added` is none if the line is there already. `walking` is the metres that it adds, over all the
 // trails that arrive, and `distance` is how far off the zone or the elevator is.
 pub data Swap { names: List<Block>, added: Block?, walking: Int, distance: Int, has_stairs: Bool }
 
-fn Swap.lines_saved(self) -> Int { @names.size - if @added is none { 0 } else { 1 } }
+fn Swap.lines_saved(self) -> Int {
+  @names.size - if @added is none { 0 } else { 1 }
+}
+
+pub spec fn Swap.spares_the_protected(self, plan: Plan, spot: Spot) -> Bool {
+  every name in @names { not is_protected(plan, spot, name) }
+}
 
 // The swaps that would shorten a sign most, with the one to prefer first.
 pub fn best_swaps(edit draft: Draft, spot: Spot) -> List<Swap> {
+  claim identical(draft.plan, old draft.plan)
+  claim every swap in result { swap.spares_the_protected(draft.plan, spot) }
+
   var swaps = List<Swap>(), most_saved = 1
   for line in stand_ins(draft, spot) {
     swap = swap_for(edit draft, spot, line, most_saved) else continue
@@ -38,12 +48,12 @@ fn stand_ins(draft: Draft, spot: Spot) -> List<Line> {
 }
 
 // Whether a name's visitors could follow another line. `readers` have a use for that one.
-fn could_follow(draft: Draft, spot: Spot, name: Line, line: Line, readers: [Visit]) -> Bool {
-  :destination(destination) = name.block.subject else return false
+fn could_follow(draft: Draft, spot: Spot, name: Block, line: Line, readers: [Visit]) -> Bool {
+  :destination(destination) = name.subject else return false
   goal = draft.plan.junctions[draft.plan.destinations[destination].junction]
   visitor = Visitor { destination, goal, is_step_free: false }
-  needs_no_stairs =
-    not name.has_stairs and readers.any(it => it.destination == destination and it.is_step_free)
+  needs_no_stairs = draft.line(spot, name)?.has_stairs == false
+    and readers.any(it => it.destination == destination and it.is_step_free)
   visitor.has_use_for(line, draft.plan.junctions[spot.junction])
     and not (line.has_stairs and needs_no_stairs)
 }
@@ -51,11 +61,14 @@ fn could_follow(draft: Draft, spot: Spot, name: Line, line: Line, readers: [Visi
 // The swap of every name that a line can replace, if that saves `enough` lines. A name matters only
 // to its own visitors, so each destination is settled by itself.
 fn swap_for(edit draft: Draft, spot: Spot, line: Line, enough: Int) -> Swap? {
+  claim identical(draft.plan, old draft.plan)
+  claim if result is some(swap) { swap.spares_the_protected(draft.plan, spot) }
+
   readers = draft.readers(spot, [line])
   names = draft.removable(spot).filter(name => could_follow(draft, spot, name, line, readers))
   is_new = not draft.signs[spot].has(line.block)
   var swap = Swap {
-    names: names.map(name => name.block),
+    names,
     added: if is_new { line.block } else { none },
     walking: 0,
     distance: distance_to(draft, spot, line.block.subject),
@@ -95,6 +108,9 @@ fn fewest_to_stay(
   names: List<Block>,
   visits: [Visit],
 ) -> (List<Block>, Outcomes)? {
+  proved require every visit in visits { is_due(draft.plan, visit) }
+  claim identical(draft.plan, old draft.plan)
+
   var choices: List<List<Block>> = [[]]
   for name in names { choices.push([name]) }
   if names.size > 1 { choices.push(names) }

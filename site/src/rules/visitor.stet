@@ -46,7 +46,9 @@ fn Visitor.rank(self, line: Line, here: Junction) -> Int? {
   }
 }
 
-pub fn Visitor.has_use_for(self, line: Line, here: Junction) -> Bool { @rank(line, here) is not none }
+pub fn Visitor.has_use_for(self, line: Line, here: Junction) -> Bool {
+  @rank(line, here) is not none
+}
 
 fn Visitor.can_follow(self, line: Line, here: Junction) -> Bool {
   @rank(line, here) is not none and not (@is_step_free and line.has_stairs)

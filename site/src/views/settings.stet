@@ -1,4 +1,5 @@
-// The dialog for the hospital's name, its order of languages, its longest panel and its zones' names.
+// The dialog for the hospital's name, its order of languages, its longest panel and its zones'
+// names.
 import widgets/dialog
 import ../artwork/symbols { zone_ink, zone_symbol }
 import ../rules/parts { LineLimit, Wording, Zone, max_name_length, name_from }
