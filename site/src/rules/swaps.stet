@@ -1,7 +1,7 @@
 // Finds the names on a sign that one zone or elevator line could stand for.
 import ./draft { Draft, Outcomes, is_protected }
 import ./panels { Line }
-import ./parts { Block, Elevator, Spot, Subject, Zone }
+import ./parts { Block, DestinationId, Elevator, Spot, Subject, Zone }
 import ./plan { Plan }
 import ./trails { Visit, is_due }
 import ./visitor { Visitor }
@@ -9,6 +9,13 @@ import ./visitor { Visitor }
 // `added` is none if the line is there already. `walking` is the metres that it adds, over all the
 // trails that arrive, and `distance` is how far off the zone or the elevator is.
 pub data Swap { names: List<Block>, added: Block?, walking: Int, distance: Int, has_stairs: Bool }
+
+// The names of one destination that have to stay, and how its visits then turn out.
+data Verdict { staying: List<Block>, outcomes: Outcomes }
+
+// The verdicts so far, by the names to remove and any block to add. The lines that a sign has
+// already add nothing, so they share theirs.
+type Verdicts = Map<(DestinationId, List<Block>, Block?), Verdict>
 
 fn Swap.lines_saved(self) -> Int {
   @names.size - if @added is none { 0 } else { 1 }
@@ -23,9 +30,9 @@ pub fn best_swaps(edit draft: Draft, spot: Spot) -> List<Swap> {
   claim identical(draft.plan, old draft.plan)
   claim every swap in result { swap.spares_the_protected(draft.plan, spot) }
 
-  var swaps = List<Swap>(), most_saved = 1
+  var swaps = List<Swap>(), most_saved = 1, verdicts = Verdicts()
   for line in stand_ins(draft, spot) {
-    swap = swap_for(edit draft, spot, line, most_saved) else continue
+    swap = swap_for(edit draft, spot, line, most_saved, edit verdicts) else continue
     most_saved = swap.lines_saved()
     swaps.push(swap)
   }
@@ -60,7 +67,7 @@ fn could_follow(draft: Draft, spot: Spot, name: Block, line: Line, readers: [Vis
 
 // The swap of every name that a line can replace, if that saves `enough` lines. A name matters only
 // to its own visitors, so each destination is settled by itself.
-fn swap_for(edit draft: Draft, spot: Spot, line: Line, enough: Int) -> Swap? {
+fn swap_for(edit draft: Draft, spot: Spot, line: Line, enough: Int, edit verdicts: Verdicts) -> Swap? {
   claim identical(draft.plan, old draft.plan)
   claim if result is some(swap) { swap.spares_the_protected(draft.plan, spot) }
 
@@ -79,16 +86,22 @@ fn swap_for(edit draft: Draft, spot: Spot, line: Line, enough: Int) -> Swap? {
   for destination in Set.of(readers.map(visit => visit.destination)) {
     if swap.lines_saved() < enough { return none }
     subject = Subject.destination(destination)
-    (staying, outcomes) = try fewest_to_stay(
-      edit draft,
-      spot,
-      blocks.filter(block => block.subject == subject or block.subject is not :destination(_)),
-      swap.names.filter(name => name.subject == subject),
-      readers.filter(visit => visit.destination == destination),
-    )
+    own_names = swap.names.filter(name => name.subject == subject)
+    if own_names.is_empty() and not is_new { continue }
+    question = (destination, own_names, swap.added)
+    if not verdicts.has(question) {
+      verdicts[question] = try fewest_to_stay(
+        edit draft,
+        spot,
+        blocks.filter(block => block.subject == subject or block.subject is not :destination(_)),
+        own_names,
+        readers.filter(visit => visit.destination == destination),
+      )
+    }
 
-    swap.names.retain(name => not staying.has(name))
-    for visit, outcome in outcomes {
+    verdict = verdicts[question]
+    swap.names.retain(name => not verdict.staying.has(name))
+    for visit, outcome in verdict.outcomes {
       if outcome.length is some(now) and draft.outcomes[visit].length is some(was) {
         swap.walking += now - was
       }
@@ -98,16 +111,16 @@ fn swap_for(edit draft: Draft, spot: Spot, line: Line, enough: Int) -> Swap? {
   if swap.lines_saved() < enough { none } else { swap }
 }
 
-// Which of one destination's names have to stay among these blocks, and how its visits then turn
-// out. There are two at most, a plain one and a step-free one. It's none if even both won't do,
-// since a new elevator may be picked by visitors whose name was never on the sign.
+// Which of one destination's names have to stay among these blocks. There are two at most, a plain
+// one and a step-free one. It's none if even keeping them won't do, since a new elevator may be
+// picked by visitors whose name was never on the sign.
 fn fewest_to_stay(
   edit draft: Draft,
   spot: Spot,
   blocks: [Block],
   names: List<Block>,
   visits: [Visit],
-) -> (List<Block>, Outcomes)? {
+) -> Verdict? {
   proved require every visit in visits { is_due(draft.plan, visit) }
   claim identical(draft.plan, old draft.plan)
 
@@ -116,7 +129,7 @@ fn fewest_to_stay(
   if names.size > 1 { choices.push(names) }
   for staying in choices {
     left = blocks.filter(block => staying.has(block) or not names.has(block))
-    if draft.try_out(spot, left, visits) is some(outcomes) { return (staying, outcomes) }
+    if draft.try_out(spot, left, visits) is some(outcomes) { return Verdict { staying, outcomes } }
   }
 
   none
