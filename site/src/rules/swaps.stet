@@ -67,7 +67,13 @@ fn could_follow(draft: Draft, spot: Spot, name: Block, line: Line, readers: [Vis
 
 // The swap of every name that a line can replace, if that saves `enough` lines. A name matters only
 // to its own visitors, so each destination is settled by itself.
-fn swap_for(edit draft: Draft, spot: Spot, line: Line, enough: Int, edit verdicts: Verdicts) -> Swap? {
+fn swap_for(
+  edit draft: Draft,
+  spot: Spot,
+  line: Line,
+  enough: Int,
+  edit verdicts: Verdicts,
+) -> Swap? {
   claim identical(draft.plan, old draft.plan)
   claim if result is some(swap) { swap.spares_the_protected(draft.plan, spot) }
 
@@ -88,7 +94,7 @@ fn swap_for(edit draft: Draft, spot: Spot, line: Line, enough: Int, edit verdict
     subject = Subject.destination(destination)
     own_names = swap.names.filter(name => name.subject == subject)
     if own_names.is_empty() and not is_new { continue }
-    question = (destination, own_names, swap.added)
+    question = (destination, copy own_names, swap.added)
     if not verdicts.has(question) {
       verdicts[question] = try fewest_to_stay(
         edit draft,
