@@ -46,17 +46,28 @@ A panel is too long if it has more lines than the hospital's limit, which is fro
 - **No arriving trail ends up both longer than it was and more than 50 m longer than its easiest route.** An emergency trail gets no longer at all. A trail is as long as its longest pick.
 - **It goes on until no long panel can lose a line, or swap two names for one,** within these rules. The same plan always gives the same answer.
 
+Where those rules leave a choice:
+
+- **Panels are taken in the list's order,** and a swap is preferred among those of one panel. No line is dropped until every panel has run out of swaps. Each change is judged against the plan as it was before the button was pressed.
+- **A line that's there already may replace a single name.** One that's dropped and then swapped back in keeps its place.
+- **Added walking is summed over the trails that arrive.** How near a zone is goes by its step-free route, if it has one. If a zone's plain and step-free lines do equally well, it gets the step-free one.
+- **A gap is new if its place or its reason is.** A broken trail has no length, so it may be mended by any route, or reach its old gap by a longer one.
+- **A visitor who already gave up elevator A for B** may still do that, but no other pair is allowed them.
+- **A Keep mark belongs to one block of one sign.** It stays when the block is moved or made step-free, or the sign is turned, and goes when the block does.
+- **The look follows the plan,** so it's worked out again if another tab changes that.
+
 ## Limits
 
 - There are six zones, eight elevators and levels from -9 to 99. Names have up to 60 characters. The builder's own controls are in English, and the panels' sizes follow no particular standard.
 - Removing the junction with the highest number frees that number, so a later "J24-S" may not be the one that was ordered.
 - A saved plan that can't be read isn't offered as a download. The page warns until the next change, and keeps the text in the browser's storage, where only a developer can get at it.
-- Shortening takes one step at a time and never takes one back, so it may not find the best answer. A panel that stays too long might fit if other swaps had been made, or if several signs were changed together.
+- Shortening takes one step at a time and never takes one back, so it may not find the best answer. A panel that stays too long might fit if other swaps had been made, or if several signs were changed together. One way that happens: once an entrance's sign says "Elevator A", no later sign can send the same visitors to "Elevator B", so those whose easiest route is by B may keep their names.
+- The page waits while the look is worked out. That's about 0.3 s for five levels and 34 destinations, and 3 s for 306 junctions and 101 destinations. It's 26 s if every ground-floor sign there also lists seven elevators.
 - Finding each place where a trail's picks close a circle stops after 1,000 retraced steps. Past that, the trail still counts as broken and a circle is reported, but some other places where it closes may show only once that's mended.
 
 ## The rules, and what's proved
 
-The claims are in site/src/rules, where those of `Survey.new` gather most of them, and in artwork/legends.stet. Working out a plan's routes, panels and trails is proved to end, and not to panic unless a route's length overflows 64 bits. The claims about editing, mending, files and legends are about calls that return. No claim says what the page draws.
+The claims are in site/src/rules, where those of `Survey.new` gather most of them, and in artwork/legends.stet. Working out a plan's routes, panels and trails is proved to end, and not to panic unless a route's length overflows 64 bits. The claims about editing, mending, shortening, files and legends are about calls that return. No claim says what the page draws.
 
 **Arrows are relative to the person facing the sign.**
 - Proved: an arrow points left, right, forward or back just when its corridor lies that way from the reader's line of sight. A reader who obeys a line sets off along a route of the plan to what the line names, and no route that its block allows is easier. Where that route ends, an elevator's line points at its doors, and any other points nowhere.
@@ -81,8 +92,14 @@ The claims are in site/src/rules, where those of `Survey.new` gather most of the
 - Proved: the reason that's recorded for a gap is true. That includes "no corridor or elevator leads there" and "every route has stairs", which are judged against every route in the plan, and one of which is recorded whenever the visitor has no route.
 - Only tested: the sentence that's shown for each reason, which of two lines for one place a visitor prefers, and that the line offered for a gap mends it. Mending is proved to leave junctions, corridors and destinations alone. That it ends, and leaves no line missing, is tested on generated hospitals against a plain search of their corridors.
 
+**Shortening strands nobody, and touches only what it may.**
+- Proved: it changes nothing but the blocks of panels that are over the limit, and removes none that's marked Keep, names an emergency destination, says "You are here" or is left off.
+- Checked on every call: before the look is shown, every trail is followed again in both plans, and if one is harmed the look fails and offers nothing. It's proved that if that check passes, then whichever elevators are picked, a trail that arrived still does, a pick stops only where and why one did before, and only a trail that had a circle has one. It's also proved that a trail that arrived is then no longer than its longest pick was, or else isn't for an emergency and is within 50 m of its easiest route. That no step-free visitor uses stairs is proved of every plan.
+- Only tested, against the slow visitor on generated hospitals: that the check never fails, that no circle closes in a new place, that nobody newly changes elevators, that the look lists just what changes, and that no long panel is left that could lose a line or swap two names for one.
+- Only tested, by examples: which swap is preferred, where its line goes, which line is dropped first, that a panel is left once it fits, and the count and order of the list of long panels.
+
 **A plan holds together.**
-- Proved: no change leaves a corridor, a destination or a sign referring to a junction or a destination that has gone. That's checked whenever a file or the browser's saved plan is read.
+- Proved: no change leaves a corridor, a destination or a sign referring to a junction or a destination that has gone, or a Keep mark on a block that has. That's checked whenever a file or the browser's saved plan is read.
 - Proved: no file is opened that has two junctions at one point of a level, or two destinations that share a name, and none of the five functions that write junctions or destinations brings that about. A sixth would need the same claim. Which spellings count as one name is only tested.
 - The browser's saved plan isn't refused for those two clashes, since earlier versions opened such files. They get a warning, and saving one to a file says that the file won't open again.
 - Proved: if no clash is found in the open plan, then no two junctions are at one point, and no two destinations, zones or elevators in the building share an English name or a French one. The other kinds of clash, and that the warning is shown, are only tested.
@@ -91,10 +108,12 @@ Everything else is only tested, including the layout of panels, and all that the
 
 ## The code
 
-In site/src, rules/ has the plan and all that's worked out from it, starting from survey.stet. artwork/ lays panels out, state/ has the page's vars, and views/ draws them.
+In site/src, rules/ has the plan and all that's worked out from it, starting from survey.stet, and from shortening.stet for long panels. artwork/ lays panels out, state/ has the page's vars, and views/ draws them.
 
-The page uses Stet's look, tables, sortable list, zoomable frame, undo, file button, icons and widgets. It leaves three parts that might have fitted:
+The page uses Stet's look, tables, sortable list, zoomable frame, undo, file button, icons and widgets. It leaves these parts that might have fitted:
 
 - **extra/panes** fills a fixed height, and these columns have to run on down the page and fold into one on a phone.
 - **MultiSelect** shows its choices as chips, and a sign's blocks need an order and a button each. They're a combobox above a sortable list.
 - **extra/sortable/dragging** has a finger rest before it lifts anything, to leave room for scrolling. A junction is its own handle, so it uses plain pointer events.
+- **extra/diff_view** compares files and documents. The look names the few blocks that a sign loses and gains, in a sentence each.
+- **extra/data_table,** which draws the tables, isn't used for the long panels or the longer trails. Those are lists in a fixed order, like the gaps.
