@@ -15,7 +15,7 @@ It opens on a made-up hospital that has three gaps in its signs. The Plan menu s
 
 1. **Corridors.** Draw, drag or type in the junctions. Mark stairs, street doors, elevators and zones.
 2. **Destinations.** Name each in both languages, and say which junction it's at.
-3. **Signs.** Hang a sign on one side of a junction, and add destination, zone and elevator blocks. The gaps are listed below the map, with a button for each that a line would mend. Under them are the panels that are too long, with a button that shortens them.
+3. **Signs.** Hang a sign on one side of a junction, and add destination, zone and elevator blocks. Each points along its easiest route, or a corridor that you choose. The gaps are listed below the map, with a button for each that a line would mend. Under them are the panels that are too long, with a button that shortens them.
 4. **Trails.** Walk any trail a sign at a time, and see what its visitor sees.
 5. **Drawings.** Print the dimensioned panels and the report, or download a panel as a full-size SVG and the whole schedule as CSV.
 
@@ -27,7 +27,7 @@ It opens on a made-up hospital that has three gaps in its signs. The Plan menu s
 - **If their best lines are for several elevators, they may pick any.** They keep to the last elevator whose own line they followed, on any later sign that lists it, while it's of use to them. Following a name or a zone in between doesn't make them forget it. Of two lines for one destination or zone, they take the one that's meant for them.
 - **A trail arrives only if every pick does.** The tally and the table count one trail for each entrance, destination and kind of visitor. Each place where a pick breaks is a gap, which counts that trail once. A gap shows a pick that ends there, and the table one that breaks. The visitor on show keeps their picks while the plan is edited.
 - **A circle is a pick that could go round for ever,** and it's reported where its first lap ends. Walking a corridor again for another elevator isn't one, if they then go on.
-- **A line points along its easiest route,** where a ride counts as 30 m and each level climbed adds 10 m. It gets a stairs symbol if there are stairs anywhere on that route, and the step-free visitor then ignores it. Step-free blocks and elevator blocks always avoid stairs.
+- **A line points along its easiest route,** unless a corridor is chosen for it. A ride counts as 30 m and each level climbed adds 10 m. It gets a stairs symbol if there are stairs anywhere on that route, and the step-free visitor then ignores it. Step-free blocks and elevator blocks always avoid stairs.
 - **A block that has no route is left off its panel,** with a warning.
 - **A corridor between levels that isn't marked as stairs is a ramp.** Its slope isn't checked. Only the planner makes one: a new corridor to another level starts out as stairs, and moving a junction to another level marks the corridors that then climb. Moving it back doesn't unmark them, but Undo does.
 - **A plan file is refused if it has a field that the builder doesn't know,** or a corridor that doesn't say whether it has stairs. Names that differ only in case, spacing, invisible characters or the shape of an apostrophe count as the same.
@@ -35,11 +35,29 @@ It opens on a made-up hospital that has three gaps in its signs. The Plan menu s
 - **Corridors meet only at their ends.** A new junction splits the corridor that it's put on. One that comes to lie within 2 m of a corridor in any other way gets that warning too. So does each pair of corridors that cross with all four ends on one level, stairs or not, and trails are followed as if they didn't meet.
 - **The schedule has each line's words as they're lettered,** with an elevator's levels, under English and French whichever is first. Its last column lists the line's pictograms: the zone's by its English name, then "elevator", "stairs" and "wheelchair". A name that a spreadsheet would run as a formula, such as "+15 Walkway", gets a ' before it, which isn't lettered.
 
+## Choosing a corridor
+
+Each block on a sign has a choice, "Points along". It starts as "Easiest route", and can be any corridor that leaves the sign's junction.
+
+- **The line has that corridor's arrow,** everywhere that it's shown, and visitors follow it like any other. No other line's arrow changes.
+- **Its route is that corridor, and then the easiest way on that doesn't come back through this junction.** If there's none, the block is left off with a warning.
+- **The choice has no effect while the block's destination, zone or elevator is at this junction.**
+- **It's saved with the plan, and is one step for Undo.** It stays when the block is moved or the sign is turned. It keeps to the near half of a corridor that's split, and goes back to "Easiest route" if the corridor is removed.
+- **"Add every missing line" never changes a choice,** and the lines that it adds take the easiest route.
+
+Where those rules leave a choice:
+
+- **The stairs symbol goes by the chosen route.** A step-free block or an elevator's is left off if its corridor has stairs, or every way on does. Making a block step-free keeps its choice.
+- **A choice belongs to one block of one sign,** and goes when the block does. Later signs don't know of it, so a line that's added further on may send people back.
+- **A gap that needs a line which is there already, with a chosen corridor, has no button.** It names the sign whose choice to look at. A circle gets a button if a line is missing at any of its wrong turns.
+- **A chosen zone or elevator line doesn't stop a name from being added beside it,** and nor does a chosen line with stairs stop a step-free one.
+- **Corridors are listed in the order of their far junctions' numbers,** and the number is shown where two have one name.
+
 ## Shortening the panels
 
 A panel is too long if it has more lines than the hospital's limit, which is from 3 to 20 and starts at 9. Blocks that are left off don't count. "Shorten the panels" shows what would change, and "Apply" makes that change as one step for Undo.
 
-- **It changes only panels that are too long,** and leaves each alone once it fits. It never removes a block that's marked Keep, names an emergency destination, says "You are here" or is left off.
+- **It changes only panels that are too long,** and leaves each alone once it fits. It never removes a block that's marked Keep, has a chosen corridor (even one that has no effect just now), names an emergency destination, says "You are here" or is left off.
 - **It swaps names for a zone or an elevator** that their visitors can follow. The line replaces every name that it can. A new one has to replace two, and takes the first one's place. A new zone line is step-free only where the plain one has stairs.
 - **It prefers the swap that saves most lines,** then the one that adds least walking, then the nearer zone or elevator. Where swaps aren't enough it drops lines, the last first.
 - **No trail gains a gap,** whichever elevator is picked, and nobody newly follows one elevator's line and then another's.
