@@ -343,3 +343,22 @@ test "no run of clicks and typing breaks the page" {
   tab.click(each("Corridors", "Destinations", "Signs", "Trails"))
   tab.run_random_steps(40)
 }
+
+// The builder wrote both of these before a line's corridor could be chosen.
+const old_example: [u8] = embed "golden/example_before_choices.json"
+const old_schedule: [u8] = embed "golden/example_schedule.csv"
+
+test "the example and an old file of it have the schedule that they had, and 53 arrivals" {
+  tab = open_tab("/")
+  if each(false, true) {
+    choose(tab, "Start a new plan…")
+    tab.click("Replace")
+    open_file(tab, old_example)
+    tab.click("Replace")
+  }
+
+  expect tally(tab) == "53 of 60 trails arrive"
+  tab.click("Drawings")
+  tab.click("Download the schedule")
+  expect tab.downloads()[0].body == old_schedule
+}
