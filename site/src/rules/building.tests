@@ -1,5 +1,5 @@
 import random
-import ./fixtures { door, lobby, shop, two_storeys }
+import ./fixtures { door, lifts, lobby, shop, side_of, to_elevator, to_pharmacy, two_storeys }
 
 // The far end of each corridor from a junction, and whether it has stairs.
 fn corridors_from(plan: Plan, id: JunctionId) -> List<(JunctionId, Bool)> {
@@ -15,6 +15,24 @@ test "both halves of a corridor that's split have stairs if it had" {
   middle = place_junction(edit plan, 1, Point { east: 10, north: 20 })
   expect corridors_from(plan, middle) == [(lobby, has_stairs), (shop, has_stairs)]
   expect corridors_from(plan, shop) == [(middle, has_stairs)]
+}
+
+test "a block at either end of a corridor that's split keeps to the near half" {
+  var plan = two_storeys()
+  (near, far) = (side_of(2, :south), side_of(4, :west))
+  for (spot, block, far_end) in [
+    (near, to_pharmacy, shop),
+    (near, to_elevator, lifts),
+    (far, to_elevator, lobby),
+  ] {
+    plan.add_block(spot, block)
+    plan.choose_corridor(spot, block, far_end)
+  }
+
+  middle = place_junction(edit plan, 1, Point { east: 10, north: 20 })
+  expect plan.chosen_corridor(near, to_pharmacy) == middle
+  expect plan.chosen_corridor(far, to_elevator) == middle
+  expect plan.chosen_corridor(near, to_elevator) == lifts
 }
 
 test "stairs keep both halves when they're split along with a corridor beside them" {

@@ -3,7 +3,7 @@
 import ./atlas { Atlas, is_at, serves }
 import ./outcomes { Outcome, is_allowed, outcome_of }
 import ./panels { Line, Panels, line_for, long_panels, panel_at, panel_of, panels_of }
-import ./parts { Block, KeepMark, Spot }
+import ./parts { Block, Placement, Spot }
 import ./plan { Plan }
 import ./routes { Route }
 import ./trails { Visit, is_due, stays_in, visitor_on, visits_to }
@@ -31,13 +31,14 @@ pub spec fn was_too_long(plan: Plan, spot: Spot) -> Bool {
   plan.signs.has(spot) and panel_at(plan, Atlas(plan), spot).line_count() > plan.most_lines
 }
 
-// Whether a block is marked Keep, names an emergency destination, says "You are here" or is left
-// off. It goes by the plan alone.
+// Whether a block is marked Keep, has a chosen corridor, names an emergency destination, says
+// "You are here" or is left off. It goes by the plan alone.
 pub spec fn is_protected(plan: Plan, spot: Spot, block: Block) -> Bool {
   opaque
 
   has_route = any route: Route { serves(plan, block, spot.junction, route) }
-  plan.keep_marks.has(KeepMark { spot, block })
+  plan.keep_marks.has(Placement { spot, block })
+    or plan.chosen_corridors.has(Placement { spot, block })
     or (block.subject is :destination(id) and plan.destinations.get(id)?.is_emergency == true)
     or (block.subject is not :elevator(_) and is_at(plan, block.subject, spot.junction))
     or not has_route
@@ -71,7 +72,7 @@ fn Draft.may_remove(self, spot: Spot, block: Block) -> Bool {
 
   is_here = route.effort <= 0 and block.subject is not :elevator(_)
   is_emergency = block.subject is :destination(id) and @plan.destinations[id].is_emergency
-  not (is_here or is_emergency or @plan.is_kept(spot, block))
+  not (is_here or is_emergency or @plan.is_pinned(spot, block))
 }
 
 // The blocks of a sign that aren't protected, in the planner's order.

@@ -107,8 +107,8 @@ pub data Block is Json { subject: Subject, is_step_free: Bool = false }
 // Whoever looks for an elevator may be unable to use stairs, so it's always signed step-free.
 pub fn Block.avoids_stairs(self) -> Bool { @is_step_free or @subject is :elevator(_) }
 
-// The planner's "Keep" on one block of one sign, which shortening then leaves there.
-pub data KeepMark is Json { spot: Spot, block: Block }
+// One block of one sign, which the planner may mark "Keep" or choose a corridor for.
+pub data Placement is Json { spot: Spot, block: Block }
 
 expect name_from("  Eye \t Clinic ") == "Eye Clinic"
 expect name_from(" \u{a0} ") is none

@@ -3,8 +3,8 @@
 import json { Json }
 import ./compass { Heading }
 import ./parts {
-  Block, Corridor, Destination, DestinationId, Junction, JunctionId, KeepMark, Level, LineLimit,
-  Name, Spot, Wording, Zone,
+  Block, Corridor, Destination, DestinationId, Junction, JunctionId, Level, LineLimit, Name,
+  Placement, Spot, Wording, Zone,
 }
 
 pub type Plan {
@@ -16,7 +16,8 @@ pub type Plan {
   pub readonly corridors: List<Corridor> = [],
   pub readonly destinations: Map<DestinationId, Destination> = Map(),
   pub readonly signs: Map<Spot, List<Block>> = Map(),
-  pub readonly keep_marks: Set<KeepMark> = Set(),
+  pub readonly keep_marks: Set<Placement> = Set(),
+  pub readonly chosen_corridors: Map<Placement, JunctionId> = Map(),  // Each by its far end.
 }
   // Nothing refers to a junction or a destination that has gone.
   claim every corridor in @corridors {
@@ -30,6 +31,13 @@ pub type Plan {
   }
   // A mark goes with its block, so it can't turn up on one that's added later.
   claim every mark in @keep_marks { @signs.has(mark.spot) and @signs[mark.spot].has(mark.block) }
+  // So does a choice, and its corridor is one that leaves the sign's junction.
+  // allow(slow-guard): a large hospital has a few hundred corridors.
+  claim every line, far_end in @chosen_corridors {
+    @signs.has(line.spot)
+      and @signs[line.spot].has(line.block)
+      and any corridor in @corridors { corridor.joins(line.spot.junction, far_end) }
+  }
   // No corridor is listed twice, and nor is a block on one sign.
   // allow(slow-guard): a large hospital has a few hundred corridors.
   claim every later in 0..@corridors.size {
@@ -110,7 +118,14 @@ pub spec fn Plan.is_the_same_but_for_signs(self, other: Plan) -> Bool {
     and identical(@junctions, other.junctions)
     and identical(@corridors, other.corridors)
     and identical(@destinations, other.destinations)
-    and every mark: KeepMark { @keep_marks.has(mark) == other.keep_marks.has(mark) }
+    and every mark: Placement { @keep_marks.has(mark) == other.keep_marks.has(mark) }
+    and @has_the_same_choices(other)
+}
+
+pub spec fn Plan.has_the_same_choices(self, other: Plan) -> Bool {
+  every line: Placement {
+    @chosen_corridors.get(line) == other.chosen_corridors.get(line)
+  }
 }
 
 fn Plan.is_name_taken(self, id: DestinationId, wording: Wording) -> Bool {
@@ -207,6 +222,7 @@ pub fn Plan.remove_junction(edit self, id: JunctionId) {
   @corridors.retain(corridor => not corridor.touches(id))
   @signs.retain((spot, _) => spot.junction != id)
   @keep_marks.retain(mark => mark.spot.junction != id)
+  @chosen_corridors.retain((line, far_end) => line.spot.junction != id and far_end != id)
   @junctions.retain((other, _) => other != id)
 }
 
@@ -224,12 +240,15 @@ pub fn Plan.join(edit self, corridor: Corridor) {
   @corridors.push(corridor)
 }
 
+// A block that pointed along that corridor goes back to its easiest route.
 pub fn Plan.unjoin(edit self, a: JunctionId, b: JunctionId) {
   claim every corridor: Corridor {
     @corridors.has(corridor) == ((old @corridors).has(corridor) and not corridor.joins(a, b))
   }
 
   @corridors.retain(corridor => not corridor.joins(a, b))
+  removed = Corridor { from: a, to: b }
+  @chosen_corridors.retain((line, far_end) => not removed.joins(line.spot.junction, far_end))
 }
 
 pub fn Plan.set_stairs(edit self, a: JunctionId, b: JunctionId, has_stairs: Bool) {
@@ -273,6 +292,7 @@ pub fn Plan.remove_destination(edit self, id: DestinationId) {
 
   @signs = signs
   @keep_marks.retain(mark => mark.block.subject != :destination(id))
+  @chosen_corridors.retain((line, _) => line.block.subject != :destination(id))
   @destinations.retain((other, _) => other != id)
 }
 
@@ -281,9 +301,10 @@ pub fn Plan.blocks_at(self, spot: Spot) -> List<Block> { @signs.get(spot) else [
 
 pub fn Plan.block_count(self) -> Int { @signs.values().sum(blocks => blocks.size) }
 
-// Hangs a sign with these blocks, in place of any that's there. A block that stays keeps its mark.
+// Hangs a sign with these blocks, in place of any that's there. A block that stays keeps its mark
+// and its corridor.
 pub fn Plan.put_sign(edit self, spot: Spot, blocks: List<Block>) {
-  // It changes no other sign, and nothing else unless a marked block comes off.
+  // It changes no other sign, and nothing else unless a block with either comes off.
   spec before = old self
   claim if succeeds {
     every other: Spot {
@@ -291,7 +312,7 @@ pub fn Plan.put_sign(edit self, spot: Spot, blocks: List<Block>) {
     }
   }
 
-  claim if (every block: Block { blocks.has(block) or not before.is_kept(spot, block) }) {
+  claim if (every block: Block { blocks.has(block) or not before.is_pinned(spot, block) }) {
     @is_the_same_but_for_signs(before)
   }
 
@@ -303,6 +324,7 @@ pub fn Plan.put_sign(edit self, spot: Spot, blocks: List<Block>) {
 
   @signs[spot] = blocks
   @keep_marks.retain(mark => mark.spot != spot or blocks.has(mark.block))
+  @chosen_corridors.retain((line, _) => line.spot != spot or blocks.has(line.block))
 }
 
 // Adds a block to the sign at a spot, and hangs that sign if there's none.
@@ -312,25 +334,48 @@ pub fn Plan.add_block(edit self, spot: Spot, block: Block) {
 }
 
 pub fn Plan.is_kept(self, spot: Spot, block: Block) -> Bool {
-  @keep_marks.has(KeepMark { spot, block })
+  @keep_marks.has(Placement { spot, block })
 }
 
 pub fn Plan.set_kept(edit self, spot: Spot, block: Block, is_kept: Bool) {
   if not @blocks_at(spot).has(block) { fail Refusal.gone }
-  mark = KeepMark { spot, block }
+  mark = Placement { spot, block }
   if is_kept { @keep_marks.add(mark) } else { @keep_marks.retain(other => other != mark) }
 }
 
-// Puts another block in this one's place, with its mark.
+// The far end of the corridor that a block points along, or none if it takes its easiest route.
+pub fn Plan.chosen_corridor(self, spot: Spot, block: Block) -> JunctionId? {
+  @chosen_corridors.get(Placement { spot, block })
+}
+
+pub fn Plan.choose_corridor(edit self, spot: Spot, block: Block, far_end: JunctionId?) {
+  if not @blocks_at(spot).has(block) { fail Refusal.gone }
+  line = Placement { spot, block }
+  if far_end is some(junction) {
+    if not @are_joined(spot.junction, junction) { fail Refusal.gone }
+    @chosen_corridors[line] = junction
+  } else {
+    @chosen_corridors.retain((other, _) => other != line)
+  }
+}
+
+// Whether the planner has marked a block Keep or chosen its corridor. Shortening leaves it there.
+pub fn Plan.is_pinned(self, spot: Spot, block: Block) -> Bool {
+  @is_kept(spot, block) or @chosen_corridor(spot, block) is not none
+}
+
+// Puts another block in this one's place, with its mark and its corridor.
 pub fn Plan.replace_block(edit self, spot: Spot, block: Block, other: Block) {
-  was_kept = @is_kept(spot, block)
+  (was_kept, far_end) = (@is_kept(spot, block), @chosen_corridor(spot, block))
   @put_sign(spot, @blocks_at(spot).map(it => if it == block { other } else { it }))
   @set_kept(spot, other, was_kept)
+  @choose_corridor(spot, other, far_end)
 }
 
 pub fn Plan.remove_sign(edit self, spot: Spot) {
   @signs.retain((other, _) => other != spot)
   @keep_marks.retain(mark => mark.spot != spot)
+  @chosen_corridors.retain((line, _) => line.spot != spot)
 }
 
 // Turns a sign to face another side of its junction.
@@ -339,7 +384,9 @@ pub fn Plan.turn_sign(edit self, spot: Spot, side: Heading) {
   turned = Spot { ..spot, side }
   if @signs.has(turned) { fail Refusal.sign_there }
   kept = blocks.filter(block => @is_kept(spot, block))
+  choices = blocks.map(block => (block, @chosen_corridor(spot, block)))
   @remove_sign(spot)
   @put_sign(turned, blocks)
   for block in kept { @set_kept(turned, block, true) }
+  for (block, far_end) in choices { @choose_corridor(turned, block, far_end) }
 }

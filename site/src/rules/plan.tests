@@ -82,7 +82,7 @@ test "a Keep mark follows its block when that's moved, made step-free or turned"
   plan.put_sign(lobby_sign, plan.blocks_at(lobby_sign).reversed())
   plan.replace_block(lobby_sign, imaging_block, block)
   plan.turn_sign(lobby_sign, :north)
-  expect plan.keep_marks.keys() == [KeepMark { spot: Spot { ..lobby_sign, side: :north }, block }]
+  expect plan.keep_marks.keys() == [Placement { spot: Spot { ..lobby_sign, side: :north }, block }]
 }
 
 test "a Keep mark goes when its block does, however that is" {
@@ -103,6 +103,58 @@ test "a Keep mark reads back from JSON, unless its sign lacks that block" {
   expect json.try_decode<Plan>(text) == marked_plan()
   moved = text.replace(`"side":"south"},"block"`, `"side":"west"},"block"`)
   expect json.try_decode<Plan>(moved) is none
+}
+
+// Imaging points along the corridor to the ward, and Blue Zone takes its easiest route.
+fn plan_with_choices() -> Plan {
+  var plan = small_plan()
+  plan.add_block(lobby_sign, Block { subject: :zone(:blue) })
+  plan.choose_corridor(lobby_sign, imaging_block, ward)
+  plan
+}
+
+test "a choice follows its block when that's moved, made step-free or turned" {
+  var plan = plan_with_choices()
+  block = Block { ..imaging_block, is_step_free: true }
+  plan.put_sign(lobby_sign, plan.blocks_at(lobby_sign).reversed())
+  plan.replace_block(lobby_sign, imaging_block, block)
+  plan.turn_sign(lobby_sign, :north)
+  expect plan.chosen_corridors.into_list()
+    == [(Placement { spot: Spot { ..lobby_sign, side: :north }, block }, ward)]
+}
+
+test "a choice that's taken back leaves no trace" {
+  var plan = small_plan()
+  plan.choose_corridor(lobby_sign, imaging_block, ward)
+  plan.choose_corridor(lobby_sign, imaging_block, none)
+  expect plan == small_plan()
+}
+
+test "a choice goes when its block or its corridor does, however that is" {
+  var plan = plan_with_choices()
+  match each(1..8) {
+    1 => plan.put_sign(lobby_sign, [])
+    2 => plan.remove_sign(lobby_sign)
+    3 => plan.remove_destination(imaging)
+    4 => plan.remove_junction(lobby)
+    5 => plan.unjoin(lobby, ward)
+    6 => plan.unjoin(ward, lobby)
+    else => {
+      plan.put_destination(imaging, Destination { ..plan.destinations[imaging], junction: lobby })
+      plan.remove_junction(ward)
+    }
+  }
+
+  expect plan.chosen_corridors.is_empty()
+  expect plan.choose_corridor(lobby_sign, imaging_block, ward) fails :gone
+}
+
+test "a choice reads back from JSON, unless its sign lacks that block or its junction that corridor" {
+  text = json.encode(plan_with_choices())
+  expect json.try_decode<Plan>(text) == plan_with_choices()
+  (before, after) =
+    each((`"south"},"block"`, `"west"},"block"`), (`}},2]`, `}},1]`), (`}},2]`, `}},7]`))
+  expect text.contains(before) and json.try_decode<Plan>(text.replace(before, after)) is none
 }
 
 test "a plan reads back from JSON, unless it's been damaged" {

@@ -1,6 +1,6 @@
 import ./example { example_plan }
 import ./fixtures { side_of, to_elevator, two_storeys }
-import ./parts { Wording }
+import ./parts { JunctionId, Wording }
 
 // The example, with something in each field that it leaves alone.
 fn full_plan() -> Plan {
@@ -8,6 +8,7 @@ fn full_plan() -> Plan {
   plan.is_french_first = true
   plan.most_lines = 5
   plan.set_kept(side_of(8, :south), to_elevator, true)
+  plan.choose_corridor(side_of(2, :south), to_elevator, JunctionId(3))
   plan.zone_wordings[:blue] = Wording { english: "Laurier “A”", french: "Pavillon Laurier" }
   plan
 }
@@ -18,7 +19,9 @@ test "a plan reads back from its file, in the same order" {
 }
 
 test "a file from before limits and marks opens with a limit of 9 and no marks" {
-  text = json.encode(example_plan()).replace(`"most_lines":9,`, "").replace(`,"keep_marks":[]`, "")
+  text = json.encode(example_plan())
+    .replace(`"most_lines":9,`, "")
+    .replace(`,"keep_marks":[],"chosen_corridors":[]`, "")
   expect not text.contains("most_lines") and not text.contains("keep_marks")
   opened = read(text)
   expect opened == example_plan() and opened.most_lines == 9 and opened.keep_marks.is_empty()

@@ -37,6 +37,17 @@ test "a block stays if it's kept, is for an emergency, says You are here or is l
   expect shortened(plan).blocks_at(unread) == protected
 }
 
+test "a block with a chosen corridor stays as if it were kept, even if the choice has no effect" {
+  var plan = signed(clinic())
+  unread = side_of(8, :north)
+  chosen: List<Block> = [named(plan, "Pharmacy"), to_elevator]
+  plan.put_sign(unread, [to_blue_zone, named(plan, "Imaging"), step_free_elevator] + chosen)
+  for block in chosen { plan.choose_corridor(unread, block, JunctionId(2)) }
+  short = shortened(plan)
+  expect short.blocks_at(unread) == [to_blue_zone] + chosen
+  expect short.chosen_corridors == plan.chosen_corridors
+}
+
 test "a line stays if it's needed by a trail that breaks further on" {
   var plan = signed(clinic())
   plan.remove_sign(side_of(9, :north))
