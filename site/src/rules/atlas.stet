@@ -1,14 +1,24 @@
-// The routes for every block that a plan could have. They depend on the building and not on its
-// signs, so one atlas serves while signs are being added.
-import ./parts { Block, Elevator, Junction, JunctionId, Subject, Zone }
+// The routes for every block that a plan could have. They depend only on the building and the
+// chosen corridors, so one atlas serves while other lines are being added or removed.
+import ./parts { Block, Elevator, Junction, JunctionId, Placement, Spot, Subject, Zone }
 import ./plan { Plan }
-import ./routes { Route, Routes, are_settled, are_sound, finds_the_easiest, leads, routes_to }
+import ./routes {
+  Route, Routes, are_settled, are_sound, finds_the_easiest, leads, route_along, routes_to,
+}
 import ./ways { Way, is_in_plan, ways_of }
 
-pub type Atlas { pub readonly ways: List<Way>, pub readonly routes: Map<Block, Routes> }
+// `chosen` has the route of each block that has a chosen corridor, or none if that leads nowhere.
+pub type Atlas {
+  pub readonly ways: List<Way>,
+  pub readonly routes: Map<Block, Routes>,
+  chosen: Map<Placement, Route?>,
+}
   // A step-free route never uses stairs.
   claim every block, routes in @routes {
     every _, route in routes { not (block.avoids_stairs() and route.has_stairs()) }
+  }
+  claim every line, found in @chosen {
+    not (line.block.avoids_stairs() and found is some(route) and route.has_stairs())
   }
 
 // Whether someone at this junction has arrived at a subject.
@@ -67,9 +77,26 @@ pub fn Atlas.new(plan: Plan) -> Atlas {
     routes[block] = routes_to(goals_of(plan, block.subject), ways, block.avoids_stairs())
   }
 
-  atlas = Atlas { ways, routes }
+  var chosen = Map<Placement, Route?>()
+  for line, far_end in plan.chosen_corridors {
+    chosen[line] = chosen_route(plan, ways, line, far_end)
+  }
+
+  atlas = Atlas { ways, routes, chosen }
   proof is_of_when_settled(plan, atlas)
   atlas
+}
+
+fn chosen_route(plan: Plan, ways: [Way], line: Placement, far_end: JunctionId) -> Route? {
+  (here, goals) = (line.spot.junction, goals_of(plan, line.block.subject))
+  if goals.has(here) { return Route { ways: [], goal: here, effort: 0 } }
+
+  // An elevator may join the same two junctions.
+  corridor = try ways.first_where(way => {
+    way.from.junction == here and way.to.junction == far_end and way.ride() is none
+  })
+
+  route_along(corridor, goals, ways, line.block.avoids_stairs())
 }
 
 proof fn is_of_when_settled(plan: Plan, atlas: Atlas) {
@@ -115,9 +142,14 @@ proof fn is_of_when_settled(plan: Plan, atlas: Atlas) {
   }
 }
 
-// The route that a block stands for, on a sign at this junction.
+// The easiest route from a junction to what a block names.
 pub fn Atlas.route(self, block: Block, from: JunctionId) -> read Route? {
   (try @routes.get(block)).get(from)
+}
+
+// The route that a block stands for, on the sign at a spot.
+pub fn Atlas.line_route(self, spot: Spot, block: Block) -> read Route? {
+  @chosen.get(Placement { spot, block }) else @route(block, spot.junction)
 }
 
 pub fn Atlas.exits(self, junction: JunctionId) -> List<Way> {

@@ -1,4 +1,4 @@
-// Hospitals whose panels are too long.
+// Hospitals whose panels are too long, or whose lines have a choice of corridors.
 import random
 import ./compass { Heading, Point }
 import ./fixtures { between, elevator_maze, elevators, hospital, side_of }
@@ -106,6 +106,53 @@ pub fn two_shafts(west: Int = -25, east: Int = 30) -> Plan {
   plan.put_sign(side_of(2, :south), names)
   plan.put_sign(side_of(3, :east), elevators([:a]))
   plan.put_sign(side_of(4, :west), elevators([:b]))
+  plan
+}
+
+// Pharmacy's easiest route from the lobby is the diagonal. Junctions 4 and 7 are the blue zone.
+//
+//     6 Scan (Imaging) ------- 3 Main Hall --- 4 Corner (Pharmacy) --- 7 Lab (Laboratory)
+//                              |             /
+//     5 Triage (Emergency) --- 2 Lobby -----
+//                              |
+//                              1 Door
+pub fn loop_clinic() -> Plan {
+  var plan = built(
+    [
+      Junction { ..hall(1, 0, 0), name: "Door", entrance: :south },
+      Junction { ..hall(1, 0, 20), name: "Lobby" },
+      Junction { ..hall(1, 0, 60), name: "Main Hall" },
+      Junction { ..hall(1, 30, 60, zone: :blue), name: "Corner" },
+      Junction { ..hall(1, -20, 20), name: "Triage" },
+      Junction { ..hall(1, -20, 60), name: "Scan" },
+      Junction { ..hall(1, 60, 60, zone: :blue), name: "Lab" },
+    ],
+    [(1, 2), (2, 3), (2, 4), (2, 5), (3, 4), (3, 6), (4, 7)],
+    [("Emergency", 5), ("Imaging", 6), ("Pharmacy", 4), ("Laboratory", 7)],
+  )
+
+  plan.most_lines = 9
+  plan.put_sign(
+    side_of(2, :south),
+    plan.destinations.map((id, _) => Block { subject: :destination(id) }),
+  )
+  plan.add_block(side_of(3, :south), named(plan, "Imaging"))
+  plan.add_block(side_of(4, :south_west), named(plan, "Laboratory"))
+  plan
+}
+
+// Chooses any corridor for about one block in every few.
+pub fn with_choices(take plan: Plan, seed: u64) -> Plan {
+  var rng = random.new(seed)
+  rarity = 1 + rng.below(6)
+  for spot in plan.signs.keys() {
+    far_ends = plan.junctions.keys().filter(id => plan.are_joined(spot.junction, id))
+    for block in plan.blocks_at(spot) {
+      if far_ends.is_empty() or rng.below(rarity) > 0 { continue }
+      plan.choose_corridor(spot, block, far_ends[rng.below(far_ends.size)])
+    }
+  }
+
   plan
 }
 

@@ -85,15 +85,15 @@ pub fn wording_of(plan: Plan, subject: Subject) -> Wording {
 
 // The line that a block makes on the sign at a spot, or none if no route leads from there.
 pub fn line_for(plan: Plan, atlas: Atlas, spot: Spot, block: Block) -> Line? {
-  claim (result is none) == (atlas.route(block, spot.junction) is none)
-  claim if result is some(line) and atlas.route(block, spot.junction) is some(route) {
+  claim (result is none) == (atlas.line_route(spot, block) is none)
+  claim if result is some(line) and atlas.line_route(spot, block) is some(route) {
     line.block == block
       and line.has_stairs == route.has_stairs()
       and starts(route, spot, line.pointer)
   }
 
   claim if atlas.is_of(plan) and result is some(line) {
-    atlas.route(block, spot.junction) is some(route) and stands_for(plan, spot, line, route)
+    atlas.line_route(spot, block) is some(route) and stands_for(plan, spot, line, route)
   }
 
   claim if result is some(line) {
@@ -101,7 +101,7 @@ pub fn line_for(plan: Plan, atlas: Atlas, spot: Spot, block: Block) -> Line? {
       and are_levels_of(plan, block.subject, line.levels)
   }
 
-  route = try atlas.route(block, spot.junction)
+  route = try atlas.line_route(spot, block)
   Line {
     block,
     wording: wording_of(plan, block.subject),
@@ -201,7 +201,7 @@ pub spec fn Panel.is_true_to(self, plan: Plan, atlas: Atlas) -> Bool {
 
   has_true_lines = every group in @groups {
     every line in group.lines {
-      atlas.route(line.block, @spot.junction) is some(route)
+      atlas.line_route(@spot, line.block) is some(route)
         and stands_for(plan, @spot, line, route)
         and is_wording_of(plan, line.block.subject, line.wording)
         and are_levels_of(plan, line.block.subject, line.levels)
@@ -240,7 +240,7 @@ pub fn panel_at(plan: Plan, atlas: Atlas, spot: Spot) -> Panel {
   }
 
   claim every block in result.left_off {
-    plan.blocks_at(spot).has(block) and atlas.route(block, spot.junction) is none
+    plan.blocks_at(spot).has(block) and atlas.line_route(spot, block) is none
   }
 
   claim if atlas.is_of(plan) { result.is_true_to(plan, atlas) }
@@ -253,7 +253,7 @@ pub inline fn panel_of(plan: Plan, atlas: Atlas, spot: Spot, blocks: [Block]) ->
   Panel {
     spot,
     groups: grouped(blocks.filter_map(block => line_for(plan, atlas, spot, block))),
-    left_off: blocks.filter(block => atlas.route(block, spot.junction) is none),
+    left_off: blocks.filter(block => atlas.line_route(spot, block) is none),
   }
 }
 

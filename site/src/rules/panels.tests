@@ -1,9 +1,10 @@
 import ./compass { Heading }
 import ./fixtures {
-  lifts, lobby, shop, step_free_to_maternity, to_blue_zone, to_elevator, to_maternity, to_pharmacy,
-  two_storeys, upper_lifts,
+  between, landing, lifts, lobby, shop, side_of, step_free_to_maternity, to_blue_zone, to_elevator,
+  to_maternity, to_pharmacy, two_storeys, upper_lifts,
 }
-import ./parts { JunctionId }
+import ./long_signs { loop_clinic, named }
+import ./parts { Corridor, JunctionId }
 
 const every_block = [to_pharmacy, to_elevator, to_maternity, step_free_to_maternity, to_blue_zone]
 
@@ -54,4 +55,63 @@ test "a step-free block is left off when only stairs lead there" {
   panel = panel_with(plan, lobby, :south, [step_free_to_maternity, to_maternity])
   expect outline(panel) == [(:go(:ahead), [to_maternity])]
   expect panel.left_off == [step_free_to_maternity]
+}
+
+// The line that a block makes once it's on a sign, and points along the corridor to a junction.
+fn line_along(take plan: Plan, spot: Spot, block: Block, far_end: JunctionId) -> Line? {
+  plan.add_block(spot, block)
+  plan.choose_corridor(spot, block, far_end)
+  panel = panel_at(plan, Atlas(plan), spot)
+  line = panel.lines().first_where(it => it.block == block)
+  expect panel.left_off.has(block) == (line is none)
+  line
+}
+
+test "a line is grouped under its chosen corridor's arrow, and the others stay" {
+  var plan = loop_clinic()
+  [emergency, imaging, pharmacy, laboratory] =
+    copy plan.blocks_at(side_of(2, :south)) else panic("it has four")
+  plan.choose_corridor(side_of(2, :south), pharmacy, JunctionId(3))
+  expect outline(panel_at(plan, Atlas(plan), side_of(2, :south))) == [
+    (:go(:ahead), [imaging, pharmacy]),
+    (:go(:left), [emergency]),
+    (:go(:ahead_right), [laboratory]),
+  ]
+}
+
+test "a block is left off if its only way on comes back through the junction" {
+  var plan = loop_clinic()
+  (sign, pharmacy, triage) = (side_of(2, :south), named(plan, "Pharmacy"), JunctionId(5))
+  expect line_along(plan, sign, pharmacy, triage) is none
+
+  // Coming back is still easier, at 70 m from Triage against 90.
+  plan.join(between(5, 6))
+  expect line_along(plan, sign, pharmacy, triage)?.pointer == some(:go(:left))
+}
+
+test "a choice has no effect where a block's destination, zone or elevator is" {
+  plan = two_storeys()
+  expect line_along(plan, side_of(4, :west), to_pharmacy, lobby)?.pointer == some(:here)
+  expect line_along(plan, side_of(7, :west), to_blue_zone, landing)?.pointer == some(:here)
+  expect line_along(plan, side_of(3, :east), to_elevator, lobby)?.pointer == some(:go(:ahead))
+}
+
+test "stairs go by the chosen route, and a step-free block is left off sooner than take them" {
+  (plan, sign) = (two_storeys(), side_of(2, :south))
+  expect line_along(plan, sign, to_maternity, lifts)?.has_stairs == false
+  expect line_along(plan, sign, to_maternity, landing)?.has_stairs == true
+  expect line_along(plan, sign, step_free_to_maternity, landing) is none
+  expect line_along(plan, sign, to_elevator, landing) is none
+
+  // Here the corridor is level, and the stairs are further on.
+  expect line_along(plan, side_of(3, :east), to_maternity, lobby)?.has_stairs == true
+  expect line_along(plan, side_of(3, :east), step_free_to_maternity, lobby) is none
+}
+
+test "a chosen corridor is walked, even if an elevator joins the same two junctions" {
+  var plan = two_storeys()
+  plan.join(Corridor { from: lifts, to: upper_lifts, has_stairs: true })
+  sign = side_of(3, :south)
+  expect line_along(plan, sign, to_maternity, upper_lifts)?.pointer == some(:go(:ahead))
+  expect line_along(plan, sign, step_free_to_maternity, upper_lifts) is none
 }

@@ -90,6 +90,13 @@ pub fn routes_to(goals: [JunctionId], ways: [Way], avoids_stairs: Bool) -> Route
   routes
 }
 
+// The easiest route that begins with this way, and never comes back to where that starts.
+pub fn route_along(first: Way, goals: [JunctionId], ways: [Way], avoids_stairs: Bool) -> Route? {
+  if avoids_stairs and first.means == :stairs { return none }
+  ways_on = ways.filter(way => way.to.junction != first.from.junction)
+  (try routes_to(goals, ways_on, avoids_stairs).get(first.to.junction)).preceded_by(first)
+}
+
 spec fn unreached(ways: [Way], routes: Routes) -> Int {
   ways.count(way => not routes.has(way.from.junction))
 }
