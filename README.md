@@ -51,6 +51,7 @@ Where those rules leave a choice:
 - **A choice belongs to one block of one sign,** and goes when the block does. Later signs don't know of it, so a line that's added further on may send people back.
 - **A gap that needs a line which is there already, with a chosen corridor, has no button.** It names the sign whose choice to look at. A circle gets a button if a line is missing at any of its wrong turns.
 - **A chosen zone or elevator line doesn't stop a name from being added beside it,** and nor does a chosen line with stairs stop a step-free one.
+- **Of two lines for one elevator that point apart,** which only a file can give a sign, each visitor takes the one that's meant for them.
 - **Corridors are listed in the order of their far junctions' numbers,** and the number is shown where two have one name.
 
 ## Shortening the panels

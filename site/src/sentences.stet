@@ -63,7 +63,7 @@ pub fn gap_reason(gap: Gap) -> Text {
   }
 
   side = gap.at.side.label
-  match gap.trouble {
+  reason: Text = match gap.trouble {
     :no_sign => "No sign faces people who come from the {side}."
     :not_listed => "The sign that faces {side} has nothing that leads there."
     :only_by_stairs => "People who come from the {side} are shown only a way with stairs."
@@ -71,6 +71,9 @@ pub fn gap_reason(gap: Gap) -> Text {
     :unclear_stop => "The elevator has two stops on the level to ride to. Take it off one of them."
     :circle => "The signs lead round in a circle."
   }
+
+  :change_choice(spot, _) = gap.remedy else return reason
+  "{reason} Check the corridor that's chosen for its line on {spot.code()}."
 }
 
 // Such as "3 trails, from Main Entrance and West Entrance (step-free)".
@@ -166,6 +169,13 @@ pub fn length_warning(plan: Plan, panel: Panel) -> Text? {
   "{panel.line_count()} lines are a lot to read while walking. A zone or an elevator can stand for several."
 }
 
+// What a block that's left off would need, such as "step-free route by way of Triage".
+pub fn lacking_route(plan: Plan, spot: Spot, block: Block) -> Text {
+  route = if block.avoids_stairs() { "step-free route" } else { "route" }
+  far_end = plan.chosen_corridor(spot, block) else return route
+  "{route} by way of {plan.junctions[far_end].name}"
+}
+
 // What someone should know before they order this panel.
 pub fn warnings_for(plan: Plan, survey: Survey, panel: Panel) -> List<Text> {
   var warnings = List<Text>()
@@ -173,7 +183,7 @@ pub fn warnings_for(plan: Plan, survey: Survey, panel: Panel) -> List<Text> {
   if panel.groups.is_empty() { warnings.push("This panel is blank.") }
   if length_warning(plan, panel) is some(warning) { warnings.push(warning) }
   for block in panel.left_off {
-    route = if block.avoids_stairs() { "step-free route" } else { "route" }
+    route = lacking_route(plan, panel.spot, block)
     warnings.push("{block_label(plan, block)} is left off, since there's no {route}.")
   }
 

@@ -86,3 +86,16 @@ test "a drawing doesn't say that there's no route where there's one with stairs"
     "Pharmacy is left off, since there's no route.",
   ]
 }
+
+test "a block that its choice leaves off isn't said to have no route at all" {
+  var plan = two_storeys()
+  plan.replace_junction(lifts, Junction { ..plan.junctions[lifts], name: "Lifts" })
+  plan.add_block(lobby_sign, to_pharmacy)
+  plan.choose_corridor(lobby_sign, to_pharmacy, lifts)
+  survey = Survey(plan)
+  expect warnings_for(plan, survey, survey.panels[lobby_sign])
+    .has("Pharmacy is left off, since there's no route by way of Lifts.")
+  expect report(plan, pharmacy) == [
+    "J2-S The sign that faces south has nothing that leads there. Check the corridor that's chosen for its line on J2-S. 2 trails, from Hall",
+  ]
+}

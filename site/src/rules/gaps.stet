@@ -8,9 +8,10 @@ import ./routes { Route }
 import ./trails { Trail, Visit, follow, visits_to }
 import ./visitor { Trouble }
 
-// Only the first can be done with signs. The others need a change to the building.
+// Only the first two can be done with signs. The others need a change to the building.
 pub type Remedy =
   | add(Spot, Block)
+  | change_choice(Spot, Block)
   | separate_corridors
   | separate_stops
   | build_route
@@ -22,7 +23,7 @@ pub data Gap { at: Spot, destination: DestinationId, trouble: Trouble, remedy: R
 // Each gap, with the visits that fail there.
 pub type Gaps = Map<Gap, List<Visit>>
 
-pub fn gap_in(atlas: Atlas, trail: Trail) -> Gap? {
+pub fn gap_in(plan: Plan, atlas: Atlas, trail: Trail) -> Gap? {
   claim result?.trouble == trail.trouble
   claim if result is some(gap) {
     gap.at == trail.end and gap.destination == trail.visit.destination
@@ -33,7 +34,7 @@ pub fn gap_in(atlas: Atlas, trail: Trail) -> Gap? {
     at: trail.end,
     destination: trail.visit.destination,
     trouble,
-    remedy: remedy_for(atlas, trail),
+    remedy: remedy_for(plan, atlas, trail),
   }
 }
 
@@ -56,14 +57,12 @@ pub spec fn is_right_about_routes(plan: Plan, remedy: Remedy, visit: Visit, at: 
   }
 }
 
-fn remedy_for(atlas: Atlas, trail: Trail) -> Remedy {
-  claim every plan: Plan {
-    if atlas.is_of(plan) { is_right_about_routes(plan, result, trail.visit, trail.end) }
-  }
-
+fn remedy_for(plan: Plan, atlas: Atlas, trail: Trail) -> Remedy {
+  claim if atlas.is_of(plan) { is_right_about_routes(plan, result, trail.visit, trail.end) }
   claim if result == :separate_corridors { trail.trouble == :unclear_arrow }
   claim if result == :separate_stops { trail.trouble == :unclear_stop }
-  claim if result is :add(spot, block) {
+  claim if result is :change_choice(spot, block) { plan.chosen_corridor(spot, block) is not none }
+  claim if result is :add(spot, block) | :change_choice(spot, block) {
     block.subject == :destination(trail.visit.destination)
       and (spot == trail.end or trail.trouble == :circle)
   }
@@ -75,13 +74,32 @@ fn remedy_for(atlas: Atlas, trail: Trail) -> Remedy {
   if trail.trouble == :unclear_arrow { return :separate_corridors }
   if trail.trouble == :unclear_stop { return :separate_stops }
 
-  spot = if trail.trouble == :circle { wrong_turn(atlas, trail) } else { trail.end }
-  ordinary_serves_everyone =
-    atlas.route(ordinary, spot.junction) is some(route) and not route.has_stairs()
-  :add(spot, Block {
-    ..ordinary,
-    is_step_free: visit.is_step_free and not ordinary_serves_everyone,
-  })
+  // A choice is the planner's own, so it's blamed only if no line is missing.
+  spots: List<Spot> = if trail.trouble == :circle { wrong_turns(atlas, trail) } else { [] }
+  spot = spots.last_where(it => not plan.blocks_at(it).has(needed_at(plan, atlas, visit, it)))
+    else spots.last()
+    else trail.end
+  block = needed_at(plan, atlas, visit, spot)
+  if plan.chosen_corridor(spot, block) is none {
+    :add(spot, block)
+  } else {
+    :change_choice(spot, block)
+  }
+}
+
+// The block for their destination that a visitor would go by, if a sign had it.
+fn needed_at(plan: Plan, atlas: Atlas, visit: Visit, spot: Spot) -> Block {
+  ordinary = Block { subject: :destination(visit.destination) }
+  step_free = Block { ..ordinary, is_step_free: true }
+  if not visit.is_step_free { return ordinary }
+  if plan.blocks_at(spot).has(step_free) and atlas.line_route(spot, step_free) is not none {
+    return step_free
+  }
+
+  // One that its choice leaves off would serve everyone again if it took a level route.
+  has_stairs = atlas.line_route(spot, ordinary)?.has_stairs()
+    else atlas.route(ordinary, spot.junction)?.has_stairs()
+  if has_stairs == false { ordinary } else { step_free }
 }
 
 fn effort_left(atlas: Atlas, visit: Visit, from: JunctionId) -> Int? {
@@ -89,36 +107,40 @@ fn effort_left(atlas: Atlas, visit: Visit, from: JunctionId) -> Int? {
   atlas.route(block, from)?.effort
 }
 
-// The last place where a trail that goes in a circle leads no closer to its destination.
-fn wrong_turn(atlas: Atlas, trail: Trail) -> Spot {
-  wrong = trail.steps.find_last_where(step => {
+// The places where a trail's circle leads no closer to its destination, ending with the last.
+fn wrong_turns(atlas: Atlas, trail: Trail) -> List<Spot> {
+  start = trail.steps.find_where(step => step.at.junction == trail.end.junction) else 0
+  wrong = trail.steps[start..].filter(step => {
     before = effort_left(atlas, trail.visit, step.at.junction) else return true
     after = effort_left(atlas, trail.visit, step.way.to.junction) else return true
     after >= before
   })
 
-  if wrong is some(index) { trail.steps[index].at } else { trail.end }
+  // The next lap may make the same turn, by the sign on another side of that junction.
+  spots = wrong.map(step => step.at)
+  if spots.any(it => it.junction == trail.end.junction) { [trail.end] + spots } else { spots }
 }
 
-pub fn gaps_in(atlas: Atlas, trails: [Trail]) -> Gaps {
+pub fn gaps_in(plan: Plan, atlas: Atlas, trails: [Trail]) -> Gaps {
   claim every trail in trails {
-    if gap_in(atlas, trail) is some(gap) { result.has(gap) and result[gap].has(trail.visit) }
+    if gap_in(plan, atlas, trail) is some(gap) { result.has(gap) and result[gap].has(trail.visit) }
   }
 
   // No gap is made up, and each lists just the visits that fail there.
   claim every gap, visits in result {
     not visits.is_empty()
-      and visits == trails.filter(trail => gap_in(atlas, trail) == gap).map(trail => trail.visit)
+      and visits
+        == trails.filter(trail => gap_in(plan, atlas, trail) == gap).map(trail => trail.visit)
   }
 
   var gaps = Gaps()
   for at, trail in trails {
     invariant every gap: Gap {
       (gaps.get(gap) else [])
-        == trails[..at].filter(it => gap_in(atlas, it) == gap).map(it => it.visit)
+        == trails[..at].filter(it => gap_in(plan, atlas, it) == gap).map(it => it.visit)
     }
 
-    if gap_in(atlas, trail) is some(gap) { gaps.get_or_insert(gap, []).push(trail.visit) }
+    if gap_in(plan, atlas, trail) is some(gap) { gaps.get_or_insert(gap, []).push(trail.visit) }
   }
 
   gaps
@@ -133,7 +155,7 @@ spec fn has_the_same_building(plan: Plan, other: Plan) -> Bool {
 // Adds blocks, and the signs to hold them, until no trail breaks for want of one. A new line can
 // divert a trail that was already checked, so it goes round until a pass adds nothing.
 pub fn mend_all(edit plan: Plan) {
-  claim has_the_same_building(plan, old plan)
+  claim has_the_same_building(plan, old plan) and plan.has_the_same_choices(old plan)
 
   atlas = Atlas(plan)
 
@@ -147,7 +169,7 @@ pub fn mend_all(edit plan: Plan) {
       broken = follow_every_pick(plan, atlas, panels, visit).filter(it => it.trouble is not none)
       for trail in broken.sorted_by(it => it.steps.size) {
         loop {
-          gap = gap_in(atlas, follow(plan, atlas, panels, visit, trail.picks)) else break
+          gap = gap_in(plan, atlas, follow(plan, atlas, panels, visit, trail.picks)) else break
           :add(spot, block) = gap.remedy else break
           if plan.blocks_at(spot).has(block) { panic("a remedy is a block that's missing") }
           plan.add_block(spot, block)

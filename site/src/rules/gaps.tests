@@ -1,8 +1,9 @@
 import ./compass { Point }
 import ./fixtures {
-  landing, lifts, lobby, maternity, shop, step_free_to_maternity, to_maternity, to_pharmacy,
-  two_storeys, upper_lifts,
+  between, landing, lifts, lobby, maternity, shop, side_of, step_free_to_maternity, to_blue_zone,
+  to_maternity, to_pharmacy, two_storeys, upper_lifts,
 }
+import ./long_signs { loop_clinic, named }
 import ./parts { Junction }
 import ./survey { Survey }
 
@@ -53,4 +54,52 @@ test "mending hangs signs only where there's a choice, and one trail serves both
     (Spot { junction: lifts, side: :east }, [step_free_to_maternity]),
     (Spot { junction: landing, side: :west }, [to_maternity]),
   ]
+}
+
+fn point(edit plan: Plan, spot: Spot, block: Block, far_end: Int) {
+  plan.add_block(spot, block)
+  plan.choose_corridor(spot, block, JunctionId(far_end))
+}
+
+fn mended(take plan: Plan) -> Plan {
+  mend_all(edit plan)
+  plan
+}
+
+test "mending leaves a block that its choice leaves off, and doesn't go round it" {
+  var plan = loop_clinic()
+  pharmacy = named(plan, "Pharmacy")
+  point(edit plan, lobby_sign, pharmacy, 5)
+  expect remedies(plan) == [(:change_choice(lobby_sign, pharmacy), 2)] and mended(plan) == plan
+}
+
+test "a circle of chosen lines is blamed on the one that leads away" {
+  var plan = loop_clinic()
+  pharmacy = named(plan, "Pharmacy")
+  point(edit plan, lobby_sign, pharmacy, 3)
+  point(edit plan, side_of(3, :south), pharmacy, 2)
+  point(edit plan, side_of(2, :north), pharmacy, 3)
+  expect remedies(plan) == [(:change_choice(side_of(3, :south), pharmacy), 2)]
+  expect mended(plan) == plan
+}
+
+test "a circle that a chosen line only leads into is mended by a line" {
+  var plan = loop_clinic()
+  pharmacy = named(plan, "Pharmacy")
+  plan.join(between(5, 6))
+  point(edit plan, lobby_sign, pharmacy, 5)
+  plan.add_block(side_of(5, :east), pharmacy)
+  point(edit plan, side_of(2, :west), to_blue_zone, 5)
+  expect remedies(plan) == [(:add(side_of(2, :west), pharmacy), 2)]
+  expect remedies(mended(plan)) == []
+}
+
+test "a chosen route with stairs needs a step-free line beside it, though the easiest has none" {
+  var plan = loop_clinic()
+  pharmacy = named(plan, "Pharmacy")
+  plan.set_stairs(JunctionId(3), JunctionId(4), true)
+  point(edit plan, lobby_sign, pharmacy, 3)
+  plan.add_block(side_of(3, :south), pharmacy)
+  expect remedies(plan) == [(:add(lobby_sign, Block { ..pharmacy, is_step_free: true }), 1)]
+  expect remedies(mended(plan)) == []
 }

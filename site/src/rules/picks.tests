@@ -1,8 +1,11 @@
 // Compares the report with a slow visitor, who tries every run of picks one by one.
 import ./compass { Point }
-import ./fixtures { between, elevator_maze, elevators, hospital, side_of, to_blue_zone, towers }
+import ./fixtures {
+  between, elevator_maze, elevators, hospital, side_of, to_blue_zone, to_elevator, towers,
+}
 import ./gaps { gap_in, mend_all }
-import ./parts { Junction, JunctionId, Stop }
+import ./long_signs { with_choices }
+import ./parts { Block, Junction, JunctionId, Stop }
 import ./slow_visitor { Ending, runs_of }
 import ./survey { Survey }
 import ./visitor { Trouble }
@@ -31,12 +34,17 @@ test "a trail arrives just if every pick does, and its gaps are just where picks
   expect_every_pick_reported(hospital(seed))
 }
 
+test "so it is when some lines have chosen corridors" (seed: u64) {
+  expect_every_pick_reported(with_choices(hospital(seed), seed))
+  expect_every_pick_reported(with_choices(elevator_maze(seed), seed))
+}
+
 test "each gap's picks lead to it again, and mending leaves no pick short of a line" (seed: u64) {
   var plan = elevator_maze(seed)
   survey = Survey(plan)
   for gap, _ in survey.gaps {
-    trail = survey.trail_to(gap) else panic("a gap has a trail")
-    expect gap_in(survey.atlas, trail) == gap
+    trail = survey.trail_to(plan, gap) else panic("a gap has a trail")
+    expect gap_in(plan, survey.atlas, trail) == gap
     expect survey.retrace(plan, trail.visit, trail.picks) == trail
   }
 
@@ -51,6 +59,19 @@ fn gaps_of(plan: Plan) -> List<(Text, Trouble, Int)> {
 
 fn add_hall(edit plan: Plan, east: Int, north: Int, level: Int = 1, stop: Stop? = none) -> Int {
   Int(plan.add_junction(Junction { name: "Hall", level, point: Point { east, north }, stop }))
+}
+
+test "of two lines for one elevator that point apart, each visitor takes their own" {
+  var plan = towers()
+  step_free = Block { ..to_elevator, is_step_free: true }
+  sign = side_of(2, :south)
+  plan.join(between(3, 1))
+  plan.put_sign(side_of(1, :south), [to_elevator])
+  plan.choose_corridor(side_of(1, :south), to_elevator, JunctionId(2))
+  plan.put_sign(sign, each([step_free, to_elevator], [to_elevator, step_free]))
+  plan.choose_corridor(sign, step_free, JunctionId(1))
+  expect gaps_of(plan) == [("J3-SE", :no_sign, 1)]
+  expect_every_pick_reported(plan)
 }
 
 test "two picks that get onto one circle at different places are both reported" {

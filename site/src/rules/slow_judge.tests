@@ -1,7 +1,7 @@
 // Judges the shortening of generated hospitals by the owner's rules, with the slow visitor. It
 // shares no code with outcomes.stet, draft.stet or swaps.stet.
 import ./atlas { subjects_of }
-import ./long_signs { busy_hospital }
+import ./long_signs { busy_hospital, signed, with_choices }
 import ./panels { Line, line_for }
 import ./parts { Block, Elevator, Spot }
 import ./plan { Plan }
@@ -72,6 +72,9 @@ fn unprotected(plan: Plan, survey: Survey, spot: Spot) -> List<Block> {
     .filter(line => line.pointer != :here)
     .map(line => line.block)
     .filter(block => not plan.keep_marks.any(it => it.spot == spot and it.block == block))
+    .filter(
+      block => not plan.chosen_corridors.any((it, _) => it.spot == spot and it.block == block)
+    )
     .filter(it => not (it.subject is :destination(id) and plan.destinations[id].is_emergency))
 }
 
@@ -117,13 +120,25 @@ test "shortening harms no trail, touches only what it may, and says just what it
   expect_rules_kept(busy_hospital(seed))
 }
 
+test "it keeps those rules, and every choice, when some lines have chosen corridors" (seed: u64) {
+  expect_rules_kept(signed(with_choices(busy_hospital(seed), seed)))
+}
+
 test "an elevator's line that's dropped and then swapped back in keeps its place" {
   expect_rules_kept(busy_hospital(each(4902, 11529)))
 }
 
 test "no panel that stays too long could lose a line, or swap two names for one" (seed: u64) {
   set_time_limit(120s)
-  plan = busy_hospital(seed)
+  expect_nothing_left(busy_hospital(seed))
+}
+
+test "nor could one when some lines have chosen corridors" (seed: u64) {
+  set_time_limit(120s)
+  expect_nothing_left(signed(with_choices(busy_hospital(seed), seed)))
+}
+
+fn expect_nothing_left(plan: Plan) {
   (survey, look, before) = (Survey(plan), Shortening(plan), journeys_in(plan))
   for panel in look.still_long {
     spot = panel.spot

@@ -41,8 +41,10 @@ fn lines_to_pick(
     here.level != goal.level and line.levels.has(here.level) and line.levels.has(goal.level)
   })
 
-  same = useful.filter(line => elevator_of(line) == kept)
-  if same.is_empty() { useful } else { same }
+  // Of two lines for one elevator, theirs is the first.
+  theirs = Elevator.all.filter_map(it => useful.first_where(line => elevator_of(line) == it))
+  same = theirs.filter(line => elevator_of(line) == kept)
+  if same.is_empty() { theirs } else { same }
 }
 
 // Where someone who does the lap from `moves[start]` for ever first begins to repeat themselves.

@@ -69,7 +69,7 @@ pub fn Survey.new(plan: Plan) -> Survey {
   }
 
   claim every trail in result.branches {
-    match gap_in(result.atlas, trail) {
+    match gap_in(plan, result.atlas, trail) {
       none => has_arrived(plan, trail)
       some(gap) =>
         gap.at == trail.end and result.gaps.has(gap) and result.gaps[gap].has(trail.visit)
@@ -114,24 +114,27 @@ pub fn Survey.new(plan: Plan) -> Survey {
   panels = panels_of(plan, atlas)
   branches = trails_of(plan, atlas, panels)
   trails = worst_of(branches)
-  gaps = gaps_in(atlas, branches)
-  prove every trail in branches { (gap_in(atlas, trail) is none) == has_arrived(plan, trail) }
-  prove every gap, _ in gaps { branches.any(trail => gap_in(atlas, trail) == gap) }
+  gaps = gaps_in(plan, atlas, branches)
   prove every trail in branches {
-    if gap_in(atlas, trail) is some(gap) {
+    (gap_in(plan, atlas, trail) is none) == has_arrived(plan, trail)
+  }
+
+  prove every gap, _ in gaps { branches.any(trail => gap_in(plan, atlas, trail) == gap) }
+  prove every trail in branches {
+    if gap_in(plan, atlas, trail) is some(gap) {
       is_right_about_routes(plan, gap.remedy, trail.visit, gap.at)
     }
   }
 
   prove every gap, visits in gaps {
     every visit in visits {
-      any trail in branches { trail.visit == visit and gap_in(atlas, trail) == gap }
+      any trail in branches { trail.visit == visit and gap_in(plan, atlas, trail) == gap }
     }
   }
 
   // Two branches of one visit never share a gap.
   prove every gap, _ in gaps {
-    branches.filter(trail => gap_in(atlas, trail) == gap).all_distinct(trail => trail.visit)
+    branches.filter(trail => gap_in(plan, atlas, trail) == gap).all_distinct(trail => trail.visit)
   }
 
   approaches = Set.of(entrances_of(plan) + atlas.ways.map(way => way.to))
@@ -177,13 +180,13 @@ pub fn Survey.trail(self, visit: Visit) -> Trail? {
 }
 
 // A trail whose picks end at this gap.
-pub fn Survey.trail_to(self, gap: Gap) -> Trail? {
+pub fn Survey.trail_to(self, plan: Plan, gap: Gap) -> Trail? {
   claim match result {
-    some(trail) => @branches.has(trail) and gap_in(@atlas, trail) == gap
-    none => not @branches.any(trail => gap_in(@atlas, trail) == gap)
+    some(trail) => @branches.has(trail) and gap_in(plan, @atlas, trail) == gap
+    none => not @branches.any(trail => gap_in(plan, @atlas, trail) == gap)
   }
 
-  @branches.first_where(trail => gap_in(@atlas, trail) == gap)
+  @branches.first_where(trail => gap_in(plan, @atlas, trail) == gap)
 }
 
 // Follows a visit that was chosen in some earlier plan, if it's still due in the one surveyed.

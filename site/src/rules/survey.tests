@@ -1,6 +1,7 @@
 // Checks whole surveys of generated hospitals against the plan itself, without the atlas.
-import ./fixtures { hospital }
+import ./fixtures { elevator_maze, hospital }
 import ./gaps { mend_all }
+import ./long_signs { signed, with_choices }
 import ./parts { JunctionId }
 
 fn can_pass(plan: Plan, a: JunctionId, b: JunctionId, is_step_free: Bool) -> Bool {
@@ -58,10 +59,31 @@ test "after mending, a trail fails only if there's no route or an arrow is uncle
     for visit in visits {
       match gap.remedy {
         :add(_, _) => panic("a missing block was left out")
+        :change_choice(_, _) => panic("there's no choice to change")
         :separate_corridors | :separate_stops => expect is_reachable(plan, visit)
         :build_route => expect not is_reachable(plan, Visit { ..visit, is_step_free: false })
         :build_step_free_route => expect visit.is_step_free and not is_reachable(plan, visit)
       }
+    }
+  }
+}
+
+test "whatever is chosen, mending ends, changes no choice and leaves no line missing" (seed: u64) {
+  for generated in [hospital(seed), elevator_maze(seed), signed(hospital(seed))] {
+    before = with_choices(generated, seed)
+    plan = signed(before)
+    expect plan.chosen_corridors == before.chosen_corridors
+    for spot, blocks in before.signs { expect plan.blocks_at(spot)[..blocks.size] == blocks }
+
+    // A choice is blamed only if it leaves its block off, or the visitor followed it into a circle.
+    survey = Survey(plan)
+    for gap, _ in survey.gaps {
+      expect gap.remedy is not :add(_, _)
+      :change_choice(spot, block) = gap.remedy else continue
+      steps = survey.trail_to(plan, gap)?.steps else []
+      expect survey.panels[spot].left_off.has(block)
+        or (gap.trouble == :circle
+          and steps.any(step => step.at == spot and step.line?.block == block))
     }
   }
 }

@@ -91,9 +91,16 @@ pub fn Visitor.best_line(
   })
 
   if best.elevator() is none { return best }
-  usable.first_where(line => line.elevator() == kept)
+  picked = usable.first_where(line => line.elevator() == kept)
     else usable.first_where(line => line.elevator() == pick)
     else best
+
+  // A file can list one elevator twice, and a chosen corridor can set those lines apart.
+  usable.first_where(line => {
+    line.elevator() == picked.elevator()
+      and line.pointer != picked.pointer
+      and line.block.is_step_free == @is_step_free
+  }) else picked
 }
 
 // A pick for each line that they might follow, ending with that of someone who doesn't mind.
