@@ -358,6 +358,8 @@ test "the example and an old file of it have the schedule that they had, and 53 
   }
 
   expect tally(tab) == "53 of 60 trails arrive"
+  tab.click(css("[data-code=J3-S]"))
+  expect tab.texts(css(".along option:checked")) == List.filled(6, "Easiest route")
   tab.click("Drawings")
   tab.click("Download the schedule")
   expect tab.downloads()[0].body == old_schedule

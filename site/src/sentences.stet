@@ -2,7 +2,7 @@
 import ./rules/clashes { Clash }
 import ./rules/gaps { Gap }
 import ./rules/panels { Line, Panel, Pointer, wording_of }
-import ./rules/parts { Block, Corridor, DestinationId, Spot, Subject }
+import ./rules/parts { Block, Corridor, DestinationId, JunctionId, Spot, Subject, as_read }
 import ./rules/plan { Plan }
 import ./rules/shortening { Detour, Shortening }
 import ./rules/survey { Survey }
@@ -45,6 +45,14 @@ pub fn whereabouts(plan: Plan, spot: Spot) -> Text {
 pub fn block_label(plan: Plan, block: Block) -> Text {
   name = wording_of(plan, block.subject).english
   if block.is_step_free { "{name} (step-free)" } else { copy name }
+}
+
+// A corridor goes by the name of its far end, and by its number too if that name isn't enough.
+pub fn corridor_label(plan: Plan, from: JunctionId, far_end: JunctionId) -> Text {
+  name = plan.junctions[far_end].name
+  is_shared = plan.far_ends(from)
+    .any(it => it != far_end and as_read(plan.junctions[it].name) == as_read(name))
+  if is_shared { "{name} (junction {Int(far_end)})" } else { copy name }
 }
 
 pub fn destination_name(plan: Plan, id: DestinationId) -> Str {
@@ -173,7 +181,7 @@ pub fn length_warning(plan: Plan, panel: Panel) -> Text? {
 pub fn lacking_route(plan: Plan, spot: Spot, block: Block) -> Text {
   route = if block.avoids_stairs() { "step-free route" } else { "route" }
   far_end = plan.chosen_corridor(spot, block) else return route
-  "{route} by way of {plan.junctions[far_end].name}"
+  "{route} by way of {corridor_label(plan, spot.junction, far_end)}"
 }
 
 // What someone should know before they order this panel.

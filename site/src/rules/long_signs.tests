@@ -146,7 +146,7 @@ pub fn with_choices(take plan: Plan, seed: u64) -> Plan {
   var rng = random.new(seed)
   rarity = 1 + rng.below(6)
   for spot in plan.signs.keys() {
-    far_ends = plan.junctions.keys().filter(id => plan.are_joined(spot.junction, id))
+    far_ends = plan.far_ends(spot.junction)
     for block in plan.blocks_at(spot) {
       if far_ends.is_empty() or rng.below(rarity) > 0 { continue }
       plan.choose_corridor(spot, block, far_ends[rng.below(far_ends.size)])

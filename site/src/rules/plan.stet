@@ -230,6 +230,16 @@ pub fn Plan.are_joined(self, a: JunctionId, b: JunctionId) -> Bool {
   @corridors.any(corridor => corridor.joins(a, b))
 }
 
+// The junction at the other end of each corridor from this one, in the order of their numbers.
+pub fn Plan.far_ends(self, id: JunctionId) -> List<JunctionId> {
+  claim every other: JunctionId { result.has(other) == @are_joined(id, other) }
+
+  @corridors
+    .filter(corridor => corridor.touches(id))
+    .map(corridor => if corridor.from == id { corridor.to } else { corridor.from })
+    .sorted_by(other => Int(other))
+}
+
 pub fn Plan.join(edit self, corridor: Corridor) {
   claim @corridors == if succeeds { old @corridors + [corridor] } else { old @corridors }
 

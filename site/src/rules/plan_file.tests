@@ -2,6 +2,8 @@ import ./example { example_plan }
 import ./fixtures { side_of, to_elevator, two_storeys }
 import ./parts { JunctionId, Wording }
 
+const old_example: [u8] = embed "../golden/example_before_choices.json"
+
 // The example, with something in each field that it leaves alone.
 fn full_plan() -> Plan {
   var plan = example_plan()
@@ -25,6 +27,11 @@ test "a file from before limits and marks opens with a limit of 9 and no marks" 
   expect not text.contains("most_lines") and not text.contains("keep_marks")
   opened = read(text)
   expect opened == example_plan() and opened.most_lines == 9 and opened.keep_marks.is_empty()
+}
+
+test "a file of the example from before corridors could be chosen opens with no choices" {
+  opened = read(old_example.utf8() else panic("it's text"))
+  expect opened == example_plan() and opened.chosen_corridors.is_empty()
 }
 
 test "a file is refused if any one of its fields is misspelt" {

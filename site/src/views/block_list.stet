@@ -4,10 +4,10 @@ import text_search
 import extra/sortable { Sortable }
 import widgets/combobox { Combobox }
 import ../artwork/symbols { arrow_symbol }
-import ../rules/atlas { subjects_of }
+import ../rules/atlas { goals_of, subjects_of }
 import ../rules/panels { line_for, wording_of }
-import ../rules/parts { Block, Spot, Subject }
-import ../sentences { block_label }
+import ../rules/parts { Block, JunctionId, Spot, Subject }
+import ../sentences { block_label, corridor_label, lacking_route }
 import ../state/project
 import ./panel_drawing { Pictogram }
 
@@ -76,7 +76,35 @@ view BlockRow(spot: Spot, block: Block) {
     <button class="ghost icon small" aria-label="Remove {@name}" on.click={remove()}>
       <Icon name={icons.x}/>
     </button>
+    <PointsAlong spot={spot} block={block}/>
   </div>
+}
+
+view PointsAlong(spot: Spot, block: Block) {
+  live chosen = project.plan.chosen_corridor(spot, block)
+
+  fn choose(number: Int?) {
+    project.change(plan => plan.choose_corridor(spot, block, number.map(it => JunctionId(it))))
+  }
+
+  <label class="along" class.chosen={@chosen is not none}>
+    "Points along"
+    <select
+      aria-label="{block_label(project.plan, block)} points along"
+      value={@chosen.map(it => Int(it))}
+      on.change={choose(value)}
+    >
+      <option value="">"Easiest route"</option>
+      for far_end in project.plan.far_ends(spot.junction) key far_end {
+        <option value="{Int(far_end)}">
+          {corridor_label(project.plan, spot.junction, far_end)}
+        </option>
+      }
+    </select>
+    if @chosen is not none and goals_of(project.plan, block.subject).has(spot.junction) {
+      <small>"No effect while it's at this junction"</small>
+    }
+  </label>
 }
 
 // A block's name, beside the arrow that it gets on this sign.
@@ -92,13 +120,7 @@ view BlockSummary(spot: Spot, block: Block) {
     <span class="name">
       {wording_of(project.plan, block.subject).english}
       if @line is none {
-        <small class="danger">
-          if block.avoids_stairs() {
-            "No step-free route, so left off"
-          } else {
-            "No route, so left off"
-          }
-        </small>
+        <small class="danger">"No {lacking_route(project.plan, spot, block)}, so left off"</small>
       } else if @line?.has_stairs == true {
         <small>"By stairs"</small>
       } else if block.is_step_free {
@@ -108,13 +130,15 @@ view BlockSummary(spot: Spot, block: Block) {
   </span>
 }
 
-// The blocks that a sign lacks. A step-free one is offered where the ordinary route has stairs.
+// The blocks that a sign lacks. A step-free one is offered where the easiest route has stairs,
+// or the one that's chosen for the ordinary block.
 fn blocks_to_offer(spot: Spot) -> List<Block> {
   var blocks = List<Block>()
   for subject in subjects_of(project.plan) {
     ordinary = Block { subject }
     blocks.push(ordinary)
-    if project.survey.atlas.route(ordinary, spot.junction) is some(route) and route.has_stairs() {
+    if project.survey.atlas.route(ordinary, spot.junction)?.has_stairs() == true
+        or project.survey.atlas.line_route(spot, ordinary)?.has_stairs() == true {
       blocks.push(Block { subject, is_step_free: true })
     }
   }

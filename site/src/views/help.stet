@@ -6,7 +6,7 @@ pub view Help(on.close) {
     <div class="stack">
       <h2>"How it works"</h2>
       <p>
-        "You lay out the corridors and choose what each sign names. The builder gives each line the arrow of its easiest route, as seen by whoever faces the sign."
+        "You lay out the corridors and choose what each sign names. The builder gives each line the arrow of its easiest route, as seen by whoever faces the sign. To send people another way, choose a corridor under “Points along”."
       </p>
       <p>"It then sends a visitor from every entrance to every destination. That visitor:"</p>
       <ul>
@@ -19,7 +19,7 @@ pub view Help(on.close) {
         <li>"goes a second time step-free, and ignores any line that has the stairs symbol"</li>
       </ul>
       <p>
-        "“Shorten the panels” swaps names for zones and elevators on panels that are over the hospital's limit, and strands nobody. Mark a block “Keep” to have it left alone."
+        "“Shorten the panels” swaps names for zones and elevators on panels that are over the hospital's limit, and strands nobody. It leaves alone a block that's marked “Keep”, or has a chosen corridor."
       </p>
       <p>
         "On the map, a green triangle is an entrance, and a bar is a sign that faces the way it points. Dotted corridors are on other levels."
