@@ -3,7 +3,8 @@
 import ./parts { Block, Elevator, Junction, JunctionId, Placement, Spot, Subject, Zone }
 import ./plan { Plan }
 import ./routes {
-  Route, Routes, are_settled, are_sound, finds_the_easiest, leads, route_along, routes_to,
+  Route, Routes, are_settled, are_sound, finds_the_easiest, goes_along, leads, route_along,
+  routes_to,
 }
 import ./ways { Way, is_in_plan, ways_of }
 
@@ -43,9 +44,43 @@ pub spec fn serves(plan: Plan, block: Block, from: JunctionId, route: Route) -> 
     }
 }
 
+// Whether a block on the sign at a spot may stand for a route. With a chosen corridor that has an
+// effect, the route has to set off along that, and never come back through the sign's junction.
+pub spec fn serves_line(plan: Plan, spot: Spot, block: Block, route: Route) -> Bool {
+  if not serves(plan, block, spot.junction, route) { return false }
+  far_end = plan.chosen_corridor(spot, block) else return true
+  if is_at(plan, block.subject, spot.junction) { return true }
+  route.ways.first() is some(first)
+    and first.ride() is none
+    and first.to.junction == far_end
+    and every way in route.ways { way.to.junction != spot.junction }
+}
+
+// Whether this is the easiest route that a block may stand for, or none if it has no route.
+pub spec fn is_line_route(plan: Plan, spot: Spot, block: Block, found: Route?) -> Bool {
+  (if found is some(route) { serves_line(plan, spot, block, route) }) and every other: Route {
+    if serves_line(plan, spot, block, other) {
+      found is some(route) and route.effort <= other.effort
+    }
+  }
+}
+
+pub spec fn Atlas.is_of(self, plan: Plan) -> Bool {
+  @has_the_easiest_routes(plan) and @has_the_chosen_routes(plan)
+}
+
+spec fn Atlas.has_the_chosen_routes(self, plan: Plan) -> Bool {
+  opaque
+
+  every line: Placement {
+    @chosen.has(line) == plan.chosen_corridors.has(line)
+      and if @chosen.get(line) is some(found) { is_line_route(plan, line.spot, line.block, found) }
+  }
+}
+
 // Whether this atlas has just the plan's ways, and the easiest route for each block from each
 // junction that has any.
-pub spec fn Atlas.is_of(self, plan: Plan) -> Bool {
+spec fn Atlas.has_the_easiest_routes(self, plan: Plan) -> Bool {
   has_the_ways = every way: Way { @ways.has(way) == is_in_plan(plan, way) }
   has_real_routes = every block: Block {
     every from: JunctionId {
@@ -79,6 +114,12 @@ pub fn Atlas.new(plan: Plan) -> Atlas {
 
   var chosen = Map<Placement, Route?>()
   for line, far_end in plan.chosen_corridors {
+    invariant every it: Placement {
+      chosen.has(it) == (plan.chosen_corridors.has(it) and not _rest.has(it))
+    }
+
+    invariant every it, found in chosen { is_line_route(plan, it.spot, it.block, found) }
+
     chosen[line] = chosen_route(plan, ways, line, far_end)
   }
 
@@ -88,6 +129,10 @@ pub fn Atlas.new(plan: Plan) -> Atlas {
 }
 
 fn chosen_route(plan: Plan, ways: [Way], line: Placement, far_end: JunctionId) -> Route? {
+  proved require plan.chosen_corridors.get(line) == far_end
+  proved require every way: Way { ways.has(way) == is_in_plan(plan, way) }
+  claim is_line_route(plan, line.spot, line.block, result)
+
   (here, goals) = (line.spot.junction, goals_of(plan, line.block.subject))
   if goals.has(here) { return Route { ways: [], goal: here, effort: 0 } }
 
@@ -113,7 +158,7 @@ proof fn is_of_when_settled(plan: Plan, atlas: Atlas) {
       and are_settled(routes, atlas.ways, goals, block.avoids_stairs())
   }
 
-  claim atlas.is_of(plan)
+  claim atlas.has_the_easiest_routes(plan)
 
   prove every block: Block {
     every from: JunctionId {
@@ -149,6 +194,14 @@ pub fn Atlas.route(self, block: Block, from: JunctionId) -> read Route? {
 
 // The route that a block stands for, on the sign at a spot.
 pub fn Atlas.line_route(self, spot: Spot, block: Block) -> read Route? {
+  claim every plan: Plan {
+    if @is_of(plan) {
+      is_line_route(plan, spot, block, result)
+        and (plan.chosen_corridor(spot, block) is not none
+          or result == @route(block, spot.junction))
+    }
+  }
+
   @chosen.get(Placement { spot, block }) else @route(block, spot.junction)
 }
 

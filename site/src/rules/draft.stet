@@ -48,6 +48,11 @@ pub spec fn has_the_protected(plan: Plan, spot: Spot, blocks: [Block]) -> Bool {
   every block in plan.blocks_at(spot) { blocks.has(block) or not is_protected(plan, spot, block) }
 }
 
+pub proof fn keeps_the_pinned(plan: Plan, spot: Spot, blocks: [Block]) {
+  require has_the_protected(plan, spot, blocks)
+  claim every block: Block { blocks.has(block) or not plan.is_pinned(spot, block) }
+}
+
 pub fn Draft.new(plan: Plan) -> Draft {
   claim identical(result.plan, plan)
 

@@ -74,11 +74,7 @@ fn remedy_for(plan: Plan, atlas: Atlas, trail: Trail) -> Remedy {
   if trail.trouble == :unclear_arrow { return :separate_corridors }
   if trail.trouble == :unclear_stop { return :separate_stops }
 
-  // A choice is the planner's own, so it's blamed only if no line is missing.
-  spots: List<Spot> = if trail.trouble == :circle { wrong_turns(atlas, trail) } else { [] }
-  spot = spots.last_where(it => not plan.blocks_at(it).has(needed_at(plan, atlas, visit, it)))
-    else spots.last()
-    else trail.end
+  spot = if trail.trouble == :circle { wrong_turn(plan, atlas, trail) } else { trail.end }
   block = needed_at(plan, atlas, visit, spot)
   if plan.chosen_corridor(spot, block) is none {
     :add(spot, block)
@@ -96,7 +92,7 @@ fn needed_at(plan: Plan, atlas: Atlas, visit: Visit, spot: Spot) -> Block {
     return step_free
   }
 
-  // One that its choice leaves off would serve everyone again if it took a level route.
+  // An ordinary block that its choice leaves off is judged by its easiest route.
   has_stairs = atlas.line_route(spot, ordinary)?.has_stairs()
     else atlas.route(ordinary, spot.junction)?.has_stairs()
   if has_stairs == false { ordinary } else { step_free }
@@ -107,8 +103,9 @@ fn effort_left(atlas: Atlas, visit: Visit, from: JunctionId) -> Int? {
   atlas.route(block, from)?.effort
 }
 
-// The places where a trail's circle leads no closer to its destination, ending with the last.
-fn wrong_turns(atlas: Atlas, trail: Trail) -> List<Spot> {
+// The last place where a trail's circle leads no closer to its destination. A choice is the
+// planner's own, so a place that lacks a line comes first.
+fn wrong_turn(plan: Plan, atlas: Atlas, trail: Trail) -> Spot {
   start = trail.steps.find_where(step => step.at.junction == trail.end.junction) else 0
   wrong = trail.steps[start..].filter(step => {
     before = effort_left(atlas, trail.visit, step.at.junction) else return true
@@ -116,9 +113,18 @@ fn wrong_turns(atlas: Atlas, trail: Trail) -> List<Spot> {
     after >= before
   })
 
+  if wrong.last_where(step => lacks_a_line(plan, atlas, trail.visit, step.at)) is some(step) {
+    return step.at
+  }
+
   // The next lap may make the same turn, by the sign on another side of that junction.
-  spots = wrong.map(step => step.at)
-  if spots.any(it => it.junction == trail.end.junction) { [trail.end] + spots } else { spots }
+  turns_at_end = wrong.any(step => step.at.junction == trail.end.junction)
+  if turns_at_end and lacks_a_line(plan, atlas, trail.visit, trail.end) { return trail.end }
+  wrong.last()?.at else trail.end
+}
+
+fn lacks_a_line(plan: Plan, atlas: Atlas, visit: Visit, spot: Spot) -> Bool {
+  not plan.blocks_at(spot).has(needed_at(plan, atlas, visit, spot))
 }
 
 pub fn gaps_in(plan: Plan, atlas: Atlas, trails: [Trail]) -> Gaps {
@@ -155,7 +161,8 @@ spec fn has_the_same_building(plan: Plan, other: Plan) -> Bool {
 // Adds blocks, and the signs to hold them, until no trail breaks for want of one. A new line can
 // divert a trail that was already checked, so it goes round until a pass adds nothing.
 pub fn mend_all(edit plan: Plan) {
-  claim has_the_same_building(plan, old plan) and plan.has_the_same_choices(old plan)
+  claim has_the_same_building(plan, old plan)
+  claim plan.has_the_same_choices(old plan)
 
   atlas = Atlas(plan)
 

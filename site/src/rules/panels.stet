@@ -1,6 +1,6 @@
 // Turns a sign's blocks into a panel, by giving each its arrow and grouping those that agree.
-import ./atlas { Atlas, goals_of, serves }
-import ./compass { Arrow, arrow_for, heading_for }
+import ./atlas { Atlas, goals_of, is_at, serves_line }
+import ./compass { Arrow, arrow_for, bearing, heading_for }
 import ./parts { Block, Elevator, Level, Spot, Subject, Wording }
 import ./plan { Plan }
 import ./routes { Route }
@@ -96,6 +96,14 @@ pub fn line_for(plan: Plan, atlas: Atlas, spot: Spot, block: Block) -> Line? {
     atlas.line_route(spot, block) is some(route) and stands_for(plan, spot, line, route)
   }
 
+  // Whichever way its sign faces, a line never sends anyone down any but its chosen corridor.
+  claim if atlas.is_of(plan)
+      and result is some(line)
+      and plan.chosen_corridor(spot, block) is some(far_end) {
+    heading = bearing(plan.junctions[spot.junction].point, plan.junctions[far_end].point)
+    is_at(plan, block.subject, spot.junction) or line.pointer == :go(arrow_for(spot.side, heading))
+  }
+
   claim if result is some(line) {
     is_wording_of(plan, block.subject, line.wording)
       and are_levels_of(plan, block.subject, line.levels)
@@ -182,20 +190,20 @@ spec fn shows_arrival(plan: Plan, spot: Spot, line: Line) -> Bool {
     and plan.junctions.get(spot.junction)?.stop?.doors == heading_for(spot.side, arrow)
 }
 
-// Whether a line sets its reader off along a route of the plan, than which none is easier, and is
+// Whether a line sets its reader off along the easiest route that its block may stand for, and is
 // marked for stairs just when that route has some.
 pub spec fn stands_for(plan: Plan, spot: Spot, line: Line, route: Route) -> Bool {
-  serves(plan, line.block, spot.junction, route)
+  serves_line(plan, spot, line.block, route)
     and starts(route, spot, line.pointer)
     and (not route.ways.is_empty() or shows_arrival(plan, spot, line))
     and line.has_stairs == route.ways.any(way => way.means == :stairs)
     and every other: Route {
-      if serves(plan, line.block, spot.junction, other) { route.effort <= other.effort }
+      if serves_line(plan, spot, line.block, other) { route.effort <= other.effort }
     }
 }
 
 // Whether each line has its block's names and levels and stands for its easiest route, and no block
-// is left off that the plan has any route for.
+// is left off that has any route to stand for.
 pub spec fn Panel.is_true_to(self, plan: Plan, atlas: Atlas) -> Bool {
   opaque
 
@@ -210,7 +218,7 @@ pub spec fn Panel.is_true_to(self, plan: Plan, atlas: Atlas) -> Bool {
 
   has_true_lines and every block in plan.blocks_at(@spot) {
     every route: Route {
-      if serves(plan, block, @spot.junction, route) {
+      if serves_line(plan, @spot, block, route) {
         not @left_off.has(block) and any group in @groups {
           any line in group.lines { line.block == block }
         }

@@ -339,6 +339,8 @@ pub fn Plan.put_sign(edit self, spot: Spot, blocks: List<Block>) {
 
 // Adds a block to the sign at a spot, and hangs that sign if there's none.
 pub fn Plan.add_block(edit self, spot: Spot, block: Block) {
+  claim @has_the_same_choices(old self)
+
   blocks = @blocks_at(spot)
   if not blocks.has(block) { @put_sign(spot, blocks + [block]) }
 }
@@ -359,6 +361,17 @@ pub fn Plan.chosen_corridor(self, spot: Spot, block: Block) -> JunctionId? {
 }
 
 pub fn Plan.choose_corridor(edit self, spot: Spot, block: Block, far_end: JunctionId?) {
+  // It changes that one choice, and nothing else in the plan.
+  spec before = old self
+  claim succeeds
+    == (before.blocks_at(spot).has(block)
+      and if far_end is some(it) { before.are_joined(spot.junction, it) })
+  claim identical(self, Plan { ..before, chosen_corridors: @chosen_corridors })
+  claim every it: Placement {
+    is_changed = succeeds and it == Placement { spot, block }
+    @chosen_corridors.get(it) == if is_changed { far_end } else { before.chosen_corridors.get(it) }
+  }
+
   if not @blocks_at(spot).has(block) { fail Refusal.gone }
   line = Placement { spot, block }
   if far_end is some(junction) {

@@ -90,11 +90,44 @@ pub fn routes_to(goals: [JunctionId], ways: [Way], avoids_stairs: Bool) -> Route
   routes
 }
 
-// The easiest route that begins with this way, and never comes back to where that starts.
+// Whether a route begins with this way, and goes on to a goal without coming back to its start.
+pub spec fn goes_along(
+  route: Route,
+  first: Way,
+  goals: [JunctionId],
+  ways: [Way],
+  avoids_stairs: Bool,
+) -> Bool {
+  route.ways.first() == first
+    and goals.has(route.goal)
+    and leads(route.ways, first.from.junction, route.goal)
+    and can_walk(route.ways, ways, avoids_stairs)
+    and route.effort == route.ways.sum(way => Int(way.effort))
+    and every way in route.ways { way.to.junction != first.from.junction }
+}
+
+// The easiest such route.
 pub fn route_along(first: Way, goals: [JunctionId], ways: [Way], avoids_stairs: Bool) -> Route? {
+  proved require ways.has(first) and first.to.junction != first.from.junction
+  claim if result is some(route) { goes_along(route, first, goals, ways, avoids_stairs) }
+  claim every other: Route {
+    if goes_along(other, first, goals, ways, avoids_stairs) {
+      result is some(route) and route.effort <= other.effort
+    }
+  }
+
   if avoids_stairs and first.means == :stairs { return none }
-  ways_on = ways.filter(way => way.to.junction != first.from.junction)
-  (try routes_to(goals, ways_on, avoids_stairs).get(first.to.junction)).preceded_by(first)
+  (ways_on, next) = (ways.filter(way => way.to.junction != first.from.junction), first.to.junction)
+  onward = routes_to(goals, ways_on, avoids_stairs)
+  prove every other: Route {
+    if goes_along(other, first, goals, ways, avoids_stairs) {
+      onward.has(next) and first.effort + onward[next].effort <= other.effort
+    }
+  } by {
+    finds_the_easiest(onward, goals, ways_on, avoids_stairs, other.ways[1..], next, other.goal)
+  }
+
+  (try onward.get(next)).preceded_by(first)
 }
 
 spec fn unreached(ways: [Way], routes: Routes) -> Int {

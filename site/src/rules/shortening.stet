@@ -1,5 +1,5 @@
 // Shortens the panels that are too long, and says what that would change.
-import ./draft { Draft, has_the_protected, was_too_long }
+import ./draft { Draft, has_the_protected, keeps_the_pinned, was_too_long }
 import ./outcomes { is_allowed, outcome_of }
 import ./panels { Panel, long_panels }
 import ./parts { Block, Spot }
@@ -143,6 +143,9 @@ fn shortened(plan: Plan) -> Plan {
   for spot, blocks in draft.signs {
     invariant changes_only_long_panels(plan, short)
 
+    prove has_the_protected(plan, spot, blocks)
+    proof keeps_the_pinned(plan, spot, blocks)
+    prove every block: Block { blocks.has(block) or not short.is_pinned(spot, block) }
     short.put_sign(spot, blocks) catch refusal {
       panic("a short sign is refused: {refusal.message}")
     }
