@@ -106,6 +106,19 @@ pub fn Atlas.new(plan: Plan) -> Atlas {
     are_sound(routes, result.ways, goals_of(plan, block.subject), block.avoids_stairs())
   }
 
+  // Ties between routes are settled by the building alone, and a chosen route by its own choice.
+  claim every block: Block {
+    result.routes.has(block) or goals_of(plan, block.subject).is_empty()
+  }
+
+  claim every block, routes in result.routes {
+    identical(routes, routes_to(goals_of(plan, block.subject), result.ways, block.avoids_stairs()))
+  }
+
+  claim every line, far_end in plan.chosen_corridors {
+    result.line_route(line.spot, line.block) == chosen_route(plan, result.ways, line, far_end)
+  }
+
   ways = ways_of(plan)
   var routes = Map<Block, Routes>()
   for block in possible_blocks(plan) {

@@ -4,6 +4,7 @@ import ./compass { Arrow, arrow_for, bearing, heading_for }
 import ./parts { Block, Elevator, Level, Spot, Subject, Wording }
 import ./plan { Plan }
 import ./routes { Route }
+import ./ways { has_the_same_ways }
 
 // What stands beside a line. `ride` points at an elevator's doors, and names the level to go to.
 pub type Pointer = here | go(Arrow) | ride(Arrow, level: Level)
@@ -278,6 +279,35 @@ pub fn panels_of(plan: Plan, atlas: Atlas) -> Panels {
   var panels = Panels()
   for spot, _ in plan.signs { panels[spot] = panel_at(plan, atlas, spot) }
   panels
+}
+
+// A line's arrow goes by the building and its own choice, whatever is chosen for any other.
+pub proof fn ignores_other_choices(plan: Plan, other: Plan, spot: Spot, block: Block) {
+  require identical(plan.junctions, other.junctions) and identical(plan.corridors, other.corridors)
+  require identical(plan.destinations, other.destinations)
+  require plan.chosen_corridor(spot, block) == other.chosen_corridor(spot, block)
+  claim if line_for(plan, Atlas(plan), spot, block) returns one {
+    if line_for(other, Atlas(other), spot, block) returns another {
+      one?.pointer == another?.pointer
+    }
+  }
+
+  proof has_the_same_ways(plan, other)
+  prove goals_of(plan, block.subject) == goals_of(other, block.subject)
+  prove if Atlas(plan).route(block, spot.junction) is some(route) {
+    is_at(other, block.subject, route.goal) and Atlas(other).routes.has(block)
+  }
+
+  prove if Atlas(other).route(block, spot.junction) is some(route) {
+    is_at(plan, block.subject, route.goal) and Atlas(plan).routes.has(block)
+  }
+
+  prove if Atlas(plan).routes.has(block) and Atlas(other).routes.has(block) {
+    identical(Atlas(plan).routes[block], Atlas(other).routes[block])
+  }
+
+  prove Atlas(plan).route(block, spot.junction) == Atlas(other).route(block, spot.junction)
+  prove Atlas(plan).line_route(spot, block) == Atlas(other).line_route(spot, block)
 }
 
 // The panels that are over the limit, longest first and then in sign order.

@@ -55,6 +55,22 @@ pub fn ways_of(plan: Plan) -> List<Way> {
   walks(plan) + rides(plan)
 }
 
+pub proof fn has_the_same_ways(plan: Plan, other: Plan) {
+  require identical(plan.junctions, other.junctions) and identical(plan.corridors, other.corridors)
+  claim ways_of(plan) == ways_of(other)
+
+  prove walks(plan) == walks(other)
+  prove every from: JunctionId {
+    every to: JunctionId {
+      if plan.junctions.has(from) and plan.junctions.has(to) {
+        ride(plan, from, to) == ride(other, from, to)
+      }
+    }
+  }
+
+  prove rides(plan) == rides(other)
+}
+
 fn walks(plan: Plan) -> List<Way> {
   claim every way in result { is_in_plan(plan, way) and way.ride() is none }
   claim every way: Way {
@@ -74,6 +90,8 @@ fn rides(plan: Plan) -> List<Way> {
   }
 
   claim result.all_distinct(way => way)
+  spec lobbies = plan.junctions.keys().filter(id => plan.junctions[id].stop is not none)
+  claim result == lobbies.flat_map(from => lobbies.filter_map(to => ride(plan, from, to)))
 
   stops = plan.junctions.keys().filter(id => plan.junctions[id].stop is not none)
   var ways = List<Way>()
@@ -82,6 +100,8 @@ fn rides(plan: Plan) -> List<Way> {
     invariant every way: Way {
       if is_ride(plan, way) and stops[..at].has(way.from.junction) { ways.has(way) }
     }
+
+    invariant ways == stops[..at].flat_map(it => stops.filter_map(to => ride(plan, it, to)))
 
     ways.append(rides_from(plan, from, stops))
   }
@@ -102,6 +122,7 @@ fn rides_from(plan: Plan, from: JunctionId, stops: [JunctionId]) -> List<Way> {
   }
 
   claim result.all_distinct(way => way)
+  claim result == stops.filter_map(to => ride(plan, from, to))
 
   var ways = List<Way>()
   for at, to in stops {
