@@ -144,6 +144,8 @@ pub fn Draft.change(edit self, spot: Spot, removed: [Block], added: Block? = non
   new: List<Block> = if added is some(block) { [block] } else { [] }
   at = @place_for(spot, removed, added)
   blocks = (@signs[spot][..at] + new + @signs[spot][at..]).filter(block => not removed.has(block))
+  prove every block in @signs[spot] { blocks.has(block) or removed.has(block) }
+  prove has_the_protected(@plan, spot, blocks)
   readers = @readers(spot, (removed + new).filter_map(block => @line(spot, block)))
   outcomes = @try_out(spot, blocks, readers) else return false
   for visit, outcome in outcomes { @outcomes[visit] = outcome }
