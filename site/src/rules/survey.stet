@@ -132,6 +132,9 @@ pub fn Survey.new(plan: Plan) -> Survey {
     }
   }
 
+  // A gap's visit has a broken branch, so its own trail is broken too.
+  prove gaps.is_empty() or trails.any(trail => trail.trouble is not none)
+
   // Two branches of one visit never share a gap.
   prove every gap, _ in gaps {
     branches.filter(trail => gap_in(plan, atlas, trail) == gap).all_distinct(trail => trail.visit)

@@ -58,17 +58,6 @@ pub fn ways_of(plan: Plan) -> List<Way> {
 pub proof fn has_the_same_ways(plan: Plan, other: Plan) {
   require identical(plan.junctions, other.junctions) and identical(plan.corridors, other.corridors)
   claim ways_of(plan) == ways_of(other)
-
-  prove walks(plan) == walks(other)
-  prove every from: JunctionId {
-    every to: JunctionId {
-      if plan.junctions.has(from) and plan.junctions.has(to) {
-        ride(plan, from, to) == ride(other, from, to)
-      }
-    }
-  }
-
-  prove rides(plan) == rides(other)
 }
 
 fn walks(plan: Plan) -> List<Way> {
