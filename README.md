@@ -48,8 +48,8 @@ Each block on a sign has a choice, "Points along". It starts as "Easiest route",
 Where those rules leave a choice:
 
 - **The stairs symbol goes by the chosen route.** A step-free block or an elevator's is left off if its corridor has stairs, or every way on does. Making a block step-free keeps its choice.
-- **A choice belongs to one block of one sign,** and goes when the block does. Later signs don't know of it, so a line that's added further on may send people back.
-- **A gap that needs a line which is there already, with a chosen corridor, has no button.** It names the sign whose choice to look at. A circle gets a button if a line is missing at any of its wrong turns.
+- **A choice belongs to one block of one sign,** and goes when the block does. Later signs don't know of it, so a line that's added further on may send people back. Shortening keeps the block, but its changes to other signs may take visitors round it.
+- **A gap has no "Add the line" if that line is there already, with a chosen corridor.** It names the sign whose choice to look at. A circle gets a button if a line is missing at any of its wrong turns.
 - **A chosen zone or elevator line doesn't stop a name from being added beside it,** and nor does a chosen line with stairs stop a step-free one.
 - **Of two lines for one elevator that point apart,** which only a file can give a sign, each visitor takes the one that's meant for them.
 - **Corridors are listed in the order of their far junctions' numbers,** and the number is shown where two have one name.
@@ -82,6 +82,7 @@ Where those rules leave a choice:
 - A saved plan that can't be read isn't offered as a download. The page warns until the next change, and keeps the text in the browser's storage, where only a developer can get at it.
 - Shortening takes one step at a time and never takes one back, so it may not find the best answer. A panel that stays too long might fit if other swaps had been made, or if several signs were changed together. One way that happens: once an entrance's sign says "Elevator A", no later sign can send the same visitors to "Elevator B", so those whose easiest route is by B may keep their names.
 - The page waits while the look is worked out. That's about 0.3 s for five levels and 34 destinations, and 3 s for 306 junctions and 101 destinations. It's 26 s if every ground-floor sign there also lists seven elevators.
+- Each chosen corridor has its own search, after every edit. At 306 junctions an edit takes about 0.7 s with up to 70 choices, and 2 s with 2,200.
 - Finding each place where a trail's picks close a circle stops after 1,000 retraced steps. Past that, the trail still counts as broken and a circle is reported, but some other places where it closes may show only once that's mended.
 
 ## The rules, and what's proved
@@ -89,9 +90,15 @@ Where those rules leave a choice:
 The claims are in site/src/rules, where those of `Survey.new` gather most of them, and in artwork/legends.stet. Working out a plan's routes, panels and trails is proved to end, and not to panic unless a route's length overflows 64 bits. The claims about editing, mending, shortening, files and legends are about calls that return. No claim says what the page draws.
 
 **Arrows are relative to the person facing the sign.**
-- Proved: an arrow points left, right, forward or back just when its corridor lies that way from the reader's line of sight. A reader who obeys a line sets off along a route of the plan to what the line names, and no route that its block allows is easier. Where that route ends, an elevator's line points at its doors, and any other points nowhere.
-- Proved: every line is grouped under its own arrow. A block is on its panel if the plan has any route for it, and is listed as left off if it has none.
+- Proved: an arrow points left, right, forward or back just when its corridor lies that way from the reader's line of sight. A reader who obeys a line sets off along a route of the plan to what the line names, and no route that its block and its choice allow is easier. Where that route ends, an elevator's line points at its doors, and any other points nowhere.
+- Proved: every line is grouped under its own arrow. A block is on its panel if the plan has any route that it and its choice allow, and is listed as left off if it has none.
 - Only tested: a corridor's length in metres, the order of the groups, and the shape that's drawn for each arrow. The tests read each shape's path, and check where its head points, on the page and in the SVG file.
+
+**A line points along the corridor that's chosen for it.**
+- Proved: whichever way its sign faces, a line with a chosen corridor has that corridor's arrow, unless what it names is at this junction. Its route is the easiest that sets off along that corridor and doesn't come back through the junction, and the block is left off just when there's none.
+- Proved: choosing a corridor changes that one choice and nothing else in the plan, and no line's arrow depends on another's choice. A line with no choice takes its easiest route. Mending and shortening change no choice.
+- Only tested: that a choice stays when its block is moved or made step-free or its sign is turned, that it keeps to the near half of a split corridor, which choice a gap blames, and that the page lists the corridors and passes on the one that's picked.
+- Only tested: that a plan with no choices comes out as it did before. The example's schedule is compared with one that the earlier builder wrote.
 
 **Both languages point the same way.**
 - By type: a line is one value with two names and one arrow, and neither name can be empty or all spaces.
@@ -109,16 +116,16 @@ The claims are in site/src/rules, where those of `Survey.new` gather most of the
 - Proved: a trail counts as arriving only if it does whichever elevators are picked. Every place where a pick stops is reported, and if a pick goes in a circle, a circle is reported. Each gap lists only visits that fail there, once each. The number of arrivals is right, and there are no gaps just when every trail arrives.
 - Only tested: that a circle is reported at each place where a pick closes it, against a slow visitor who tries every run of picks, and that the page walks the pick that it should.
 - Proved: the reason that's recorded for a gap is true. That includes "no corridor or elevator leads there" and "every route has stairs", which are judged against every route in the plan, and one of which is recorded whenever the visitor has no route.
-- Only tested: the sentence that's shown for each reason, which of two lines for one place a visitor prefers, and that the line offered for a gap mends it. Mending is proved to leave junctions, corridors and destinations alone. That it ends, and leaves no line missing, is tested on generated hospitals against a plain search of their corridors.
+- Only tested: the sentence that's shown for each reason, which of two lines for one place a visitor prefers, and that the line offered for a gap mends it. Mending is proved to leave junctions, corridors and destinations alone. That it ends, and leaves no line missing, is tested on generated hospitals against a plain search of their corridors. With chosen corridors, it's tested that it ends, and that a choice is blamed only if it leaves its block off or is followed into a circle.
 
 **Shortening strands nobody, and touches only what it may.**
-- Proved: it changes nothing but the blocks of panels that are over the limit, and removes none that's marked Keep, names an emergency destination, says "You are here" or is left off.
+- Proved: it changes nothing but the blocks of panels that are over the limit, and removes none that's marked Keep, has a chosen corridor, names an emergency destination, says "You are here" or is left off.
 - Checked on every call: before the look is shown, every trail is followed again in both plans, and if one is harmed the look fails and offers nothing. It's proved that if that check passes, then whichever elevators are picked, a trail that arrived still does, a pick stops only where and why one did before, and only a trail that had a circle has one. It's also proved that a trail that arrived is then no longer than its longest pick was, or else isn't for an emergency and is within 50 m of its easiest route. That no step-free visitor uses stairs is proved of every plan.
 - Only tested, against the slow visitor on generated hospitals: that the check never fails, that no circle closes in a new place, that nobody newly changes elevators, that the look lists just what changes, and that no long panel is left that could lose a line or swap two names for one.
 - Only tested, by examples: which swap is preferred, where its line goes, which line is dropped first, that a panel is left once it fits, and the count and order of the list of long panels.
 
 **A plan holds together.**
-- Proved: no change leaves a corridor, a destination or a sign referring to a junction or a destination that has gone, or a Keep mark on a block that has. That's checked whenever a file or the browser's saved plan is read.
+- Proved: no change leaves a corridor, a destination or a sign referring to a junction or a destination that has gone. Nor does any leave a Keep mark or a choice on a block that has, or a choice of a corridor that doesn't leave its sign's junction. That's checked whenever a file or the browser's saved plan is read.
 - Proved: no file is opened that has two junctions at one point of a level, or two destinations that share a name, and none of the five functions that write junctions or destinations brings that about. A sixth would need the same claim. Which spellings count as one name is only tested.
 - The browser's saved plan isn't refused for those two clashes, since earlier versions opened such files. They get a warning, and saving one to a file says that the file won't open again.
 - Proved: if no clash is found in the open plan, then no two junctions are at one point, and no two destinations, zones or elevators in the building share an English name or a French one. The other kinds of clash, and that the warning is shown, are only tested.
