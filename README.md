@@ -87,50 +87,62 @@ Where those rules leave a choice:
 
 ## The rules, and what's proved
 
-The claims are in site/src/rules, where those of `Survey.new` gather most of them, and in artwork/legends.stet. Working out a plan's routes, panels and trails is proved to end, and not to panic unless a route's length overflows 64 bits. The claims about editing, mending, shortening, files and legends are about calls that return. No claim says what the page draws.
+The claims are in site/src/rules, where those of `Survey.new` gather most of them, and in artwork/legends.stet. Four limits apply to all the rules below.
+
+- **Nothing is proved of what the page shows, prints, saves or downloads.** That's only tested, as is anything else that isn't called proved here.
+- **Trails run only from an entrance to a listed destination.** Nothing checks the way between departments, or the way out.
+- **An arrow is proved to have its corridor's heading, which is the nearest of eight.** If two corridors share a heading, it fits both, even if one is stairs. That's reported only where a trail follows that line.
+- **Only working out routes, panels and trails is proved to finish,** and not to crash unless a route's length overflows 64 bits. What's proved of anything else, such as mending or shortening, holds if it does finish.
 
 **Arrows are relative to the person facing the sign.**
-- Proved: an arrow points left, right, forward or back just when its corridor lies that way from the reader's line of sight. A reader who obeys a line sets off along a route of the plan to what the line names, and no route that its block and its choice allow is easier. Where that route ends, an elevator's line points at its doors, and any other points nowhere.
-- Proved: every line is grouped under its own arrow. A block is on its panel if the plan has any route that it and its choice allow, and is listed as left off if it has none.
-- Only tested: a corridor's length in metres, the order of the groups, and the shape that's drawn for each arrow. The tests read each shape's path, and check where its head points, on the page and in the SVG file.
+- Proved: an arrow points left, right, forward or back just when its corridor heads that way for the reader. It starts them on the easiest route to what the line names, allowing for a step-free block or a chosen corridor. At the route's end, an elevator's line points at its doors, and any other has no arrow.
+- Proved: every line is grouped under its own arrow. A block is on its panel if it has such a route, and is listed as left off if it has none.
+- Only tested: a corridor's length in metres, the order of the groups, and that each arrow is drawn pointing the right way, on the page and in the SVG file.
 
 **A line points along the corridor that's chosen for it.**
-- Proved: whichever way its sign faces, a line with a chosen corridor has that corridor's arrow, unless what it names is at this junction. Its route is the easiest that sets off along that corridor and doesn't come back through the junction, and the block is left off just when there's none.
-- Proved: choosing a corridor changes that one choice and nothing else in the plan, and no line's arrow depends on another's choice. A line with no choice takes its easiest route. Mending and shortening change no choice.
-- Only tested: that a choice stays when its block is moved or made step-free or its sign is turned, that it keeps to the near half of a split corridor, which choice a gap blames, and that the page lists the corridors and passes on the one that's picked.
+- Proved: it has that corridor's arrow whichever way its sign faces, unless what it names is at this junction. Its route is the easiest that starts along that corridor and doesn't come back through the junction. It's left off just when there's none.
+- Proved: choosing a corridor changes nothing else in the plan, and no other line's arrow. A line with no choice takes its easiest route. Mending and shortening change no choice.
+- Not promised: that visitors keep to the chosen route. A later sign may send them back, and an earlier one may take them round it.
+- Only tested: that a choice stays when its block is moved or made step-free or its sign is turned, that it keeps to the near half of a split corridor, and which choice a gap blames.
 - Only tested: that a plan with no choices comes out as it did before. The example's schedule is compared with one that the earlier builder wrote.
 
 **Both languages point the same way.**
-- By type: a line is one value with two names and one arrow, and neither name can be empty or all spaces.
-- Proved: those are the English and French names of the line's own block, and an elevator's line has just the levels that it stops at. The legend that's made for a line has both names, in the hospital's order.
+- Proved: a line has one arrow for both of its names, and neither name is empty or all spaces. They're its own block's English and French, in the hospital's order. An elevator's line has just the levels that it stops at.
+- Only tested: that the drawings and the schedule put both names beside that arrow, and how an elevator's levels are worded. Generated panels are checked against the schedule, and for overlaps and contrast.
 - Only tested: that a name of invisible characters is refused in a form, and gets a warning if it came from a file.
-- Only tested: that the drawings and the schedule put both names beside that arrow, and how an elevator's levels are worded. Generated panels are checked row by row, against the schedule's words and symbols, and for overlaps and contrast.
 
 **A step-free route never uses stairs.**
-- Proved: this holds of the routes behind step-free and elevator lines, and of every step that the step-free visitor takes, whichever elevator they pick. Routes are found among all of the plan's corridors, stairs and rides, and no others.
-- Proved: a line's legend has the stairs symbol just when its route has stairs, and never has the wheelchair as well. Adding, marking or removing one corridor leaves the others' stairs alone, and stairs to a new junction are recorded as stairs. Changing a junction loses no stairs, and neither makes a ramp nor changes how many levels one climbs.
+- Proved: the route of a step-free line or an elevator's line has no stairs, and the step-free visitor never takes any, whichever elevator they pick. Routes use the plan's own corridors, stairs and elevators, and overlook none.
+- Proved: a line is given the stairs symbol just when its route has stairs, and never the wheelchair as well.
+- Proved: adding, marking or removing one corridor leaves the others' stairs alone, and stairs to a new junction are recorded as stairs. Moving a junction never removes stairs, makes a ramp or makes one climb more levels.
 - Only tested: that the forms pass on what was ticked, that both halves of a split corridor keep its stairs, and that a file with a misspelt field or a missing `has_stairs` is refused.
 
 **Each destination is reached, or reported with the junction where its trail fails.**
-- Proved: there's exactly one trail for each entrance, destination and kind of visitor. Whatever they pick, it's unbroken, and each step goes where a line facing the visitor points, or is the only way that doesn't lead back where they came from. They follow a name before a zone, a zone before an elevator, and their own elevator before another, and they stop only if they're shown no one way that they can take, or would go round again.
-- Proved: a trail counts as arriving only if it does whichever elevators are picked. Every place where a pick stops is reported, and if a pick goes in a circle, a circle is reported. Each gap lists only visits that fail there, once each. The number of arrivals is right, and there are no gaps just when every trail arrives.
-- Only tested: that a circle is reported at each place where a pick closes it, against a slow visitor who tries every run of picks, and that the page walks the pick that it should.
-- Proved: the reason that's recorded for a gap is true. That includes "no corridor or elevator leads there" and "every route has stairs", which are judged against every route in the plan, and one of which is recorded whenever the visitor has no route.
-- Only tested: the sentence that's shown for each reason, which of two lines for one place a visitor prefers, and that the line offered for a gap mends it. Mending is proved to leave junctions, corridors and destinations alone. That it ends, and leaves no line missing, is tested on generated hospitals against a plain search of their corridors. With chosen corridors, it's tested that it ends, and that a choice is blamed only if it leaves its block off or is followed into a circle.
+- Proved: there's exactly one trail for each entrance, destination and kind of visitor. It counts as arriving only if it does whichever elevators they pick. The tally is right, and there are no gaps just when every trail arrives.
+- Proved: the visitor never guesses. Each step follows a line that faces them, or is the only way on. They go by a name before a zone, a zone before an elevator, and the elevator that they last followed before another. They stop short only if they have no one clear way that they can take, or are going in a circle.
+- Proved: every place where a visitor can be stopped short is reported, and if they can go in a circle, a circle is reported. Each gap lists only trails that fail there, once each.
+- Proved: a gap's reason is true. If the visitor has no route from there, the reason is "no corridor or elevator leads there" or "every route has stairs".
+- Only tested: the sentence that's shown for each reason, which of two lines for one place a visitor prefers, that an elevator's line has them ride to their destination's level, and that a circle is reported at every place where it closes.
+
+**Mending adds the lines that are missing.**
+- Proved: it changes no junction, corridor or destination.
+- Only tested, on generated hospitals: that it ends and leaves no line missing, and that a gap blames a choice only if that leaves its block off or leads into a circle.
+- Not proved: that an added line helps. If its arrow could mean two corridors, the gap stays, and a trail that arrived may break there too. That's then reported like any other gap.
 
 **Shortening strands nobody, and touches only what it may.**
 - Proved: it changes nothing but the blocks of panels that are over the limit, and removes none that's marked Keep, has a chosen corridor, names an emergency destination, says "You are here" or is left off.
-- Checked on every call: before the look is shown, every trail is followed again in both plans, and if one is harmed the look fails and offers nothing. It's proved that if that check passes, then whichever elevators are picked, a trail that arrived still does, a pick stops only where and why one did before, and only a trail that had a circle has one. It's also proved that a trail that arrived is then no longer than its longest pick was, or else isn't for an emergency and is within 50 m of its easiest route. That no step-free visitor uses stairs is proved of every plan.
-- Only tested, against the slow visitor on generated hospitals: that the check never fails, that no circle closes in a new place, that nobody newly changes elevators, that the look lists just what changes, and that no long panel is left that could lose a line or swap two names for one.
+- Checked on every call: every trail is followed in the plan before and after, and if one is harmed, no change is offered. That check is proved to let through only plans in which, whichever elevators are picked:
+  - a trail that arrived still does, nobody is stopped in a new place or for a new reason, and only a trail that had a circle has one;
+  - a trail that arrived is no longer than it was, or else isn't for an emergency and is within 50 m of its easiest route.
+- Only tested, on generated hospitals: that the check never fails, that no circle closes in a new place, that nobody newly changes elevators, that the look lists just what changes, and that no long panel is left that could lose a line or swap two names for one.
 - Only tested, by examples: which swap is preferred, where its line goes, which line is dropped first, that a panel is left once it fits, and the count and order of the list of long panels.
 
 **A plan holds together.**
-- Proved: no change leaves a corridor, a destination or a sign referring to a junction or a destination that has gone. Nor does any leave a Keep mark or a choice on a block that has, or a choice of a corridor that doesn't leave its sign's junction. That's checked whenever a file or the browser's saved plan is read.
-- Proved: no file is opened that has two junctions at one point of a level, or two destinations that share a name, and none of the five functions that write junctions or destinations brings that about. A sixth would need the same claim. Which spellings count as one name is only tested.
-- The browser's saved plan isn't refused for those two clashes, since earlier versions opened such files. They get a warning, and saving one to a file says that the file won't open again.
-- Proved: if no clash is found in the open plan, then no two junctions are at one point, and no two destinations, zones or elevators in the building share an English name or a French one. The other kinds of clash, and that the warning is shown, are only tested.
-
-Everything else is only tested, including the layout of panels, and all that the page shows, saves and downloads.
+- Proved: after any change, no corridor, destination, sign, Keep mark or choice refers to something that has gone, and each chosen corridor leaves its sign's junction. That's also checked whenever a file or the browser's saved plan is read.
+- Proved: no file is opened that has two junctions at one point of a level, or two destinations that share a name, and none of the builder's edits brings that about.
+- A plan that an earlier version saved in the browser may have those two clashes, and still opens. It gets a warning, and saving it to a file says that the file won't open again.
+- Proved: if no clash is found, the open plan has neither of those, and no zone or elevator in the building shares its English or its French name with something else.
+- Only tested: the other kinds of clash, and which spellings count as one name. Of the apostrophes, only ' and ’ count as the same just now.
 
 ## The code
 
