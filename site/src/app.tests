@@ -1,18 +1,13 @@
 import json
 import test_tabs { BrowserTab, TabStorageArea, css, open_blank_tab, open_tab }
 import ./rules/fixtures { two_storeys }
-import ./views/page_helpers { add_destination, lettering_at, tally }
+import ./views/page_helpers { add_destination, clashes, lettering_at, open_file, tally }
 
 with test_tabs
 
 fn choose(tab: BrowserTab, item: Str) {
   tab.click("Plan")
   tab.click(item)
-}
-
-fn open_file(tab: BrowserTab, contents: [u8]) {
-  tab.add_file("plan.json", "application/json", contents)
-  tab.type(css("input[type=file]"), "plan.json")
 }
 
 test "a hospital is signed from scratch" {
@@ -199,8 +194,6 @@ test "the limit on a panel's lines is from 3 to 20, and decides which get the wa
     expect tab.count(css(".side .alert"), showing: "8 lines are a lot to read") == warnings
   }
 }
-
-fn clashes(tab: BrowserTab) -> List<Text> { tab.texts(css(".clashes li")) }
 
 test "two zones that read the same are reported, on the page and on paper, until that's mended" {
   tab = open_tab("/")

@@ -37,6 +37,16 @@ pub fn built(junctions: [Junction], corridors: [(Int, Int)], names: [(Text, Int)
   plan
 }
 
+// The same, beginning with 1 Door at (0, 0) and a corridor to 2 Lobby at (0, 20).
+pub fn past_the_lobby(junctions: [Junction], corridors: [(Int, Int)], names: [(Text, Int)]) -> Plan {
+  way_in: List<Junction> = [
+    Junction { ..hall(1, 0, 0), name: "Door", entrance: :south },
+    Junction { ..hall(1, 0, 20), name: "Lobby" },
+  ]
+  first: List<(Int, Int)> = [(1, 2)]
+  built(way_in + junctions, first + corridors, names)
+}
+
 // The block for the destination that has this name.
 pub fn named(plan: Plan, name: Str) -> Block {
   [id] = plan.destinations.keys().filter(it => plan.destinations[it].wording.english == name)

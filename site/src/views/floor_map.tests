@@ -1,4 +1,7 @@
+import json
 import test_tabs { BrowserTab, css, open_tab, wait }
+import ../rules/long_signs { hall, past_the_lobby }
+import ./page_helpers { clashes, open_file, open_plan, tally }
 
 with test_tabs
 
@@ -135,4 +138,48 @@ test "the map stays still under the pen, until a junction nears its edge" {
   expect tab.attribute(css("#map"), "viewBox") == frame
   click_at(tab, 80.0, 10.0)
   expect tab.attribute(css("#map"), "viewBox") != frame and tab.count(css(".junction")) == 17
+}
+
+fn draw_from_junction_4(plan: Plan, east: F64, north: F64) -> BrowserTab {
+  tab = open_plan(plan)
+  tab.resize(1400, 900)
+  for step in ["Corridors", "Level 1", "Junction 4, Hall", "Draw corridors"] { tab.click(step) }
+  click_at(tab, east, north)
+  tab
+}
+
+fn far_ends(tab: BrowserTab) -> List<Text> { tab.texts(css(".far-end button")) }
+
+const unjoined_warning = "Junction 5 is on the corridor from 2 to 3, but isn't joined to it. Move it, or end the corridor there."
+
+test "a click on a slanting corridor splits it, and the fork's gap is reported" {
+  plan = past_the_lobby([hall(1, 60, 50), hall(1, 25, 70)], [(2, 3)], [("Pharmacy", 3)])
+  tab = draw_from_junction_4(plan, 26.0, 33.0)
+  expect far_ends(tab) == ["Hall", "Hall", "Lobby"]
+  expect clashes(tab) == [] and tally(tab) == "0 of 2 trails arrive"
+  tab.click("Signs")
+  expect tab.texts(css(".gaps .code, .gaps strong"))
+    == ["J5-SW", "Pharmacy drops out at Junction 5, level 1"]
+  tab.click("Undo")
+  expect tally(tab) == "2 of 2 trails arrive" and tab.is_disabled("Undo")
+}
+
+test "a file's junction gets a warning if it's drawn on a slanting corridor" {
+  north = each(35, 40)
+  junctions = [hall(1, 60, 50), hall(1, 25, 70), hall(1, 25, north)]
+  tab = open_tab("/")
+  open_file(tab, json.encode(past_the_lobby(junctions, [(2, 3), (4, 5)], [("Pharmacy", 3)])))
+  tab.click("Replace")
+  expect tally(tab) == "2 of 2 trails arrive"
+  expect clashes(tab) == if north == 35 { [unjoined_warning] } else { [] }
+}
+
+test "a click on a ramp doesn't split it, and gets a warning until that junction goes" {
+  plan = past_the_lobby([hall(2, 0, 80), hall(1, 30, 50)], [(2, 3)], [("Pharmacy", 3)])
+  tab = draw_from_junction_4(plan, 0.0, 50.0)
+  expect far_ends(tab) == ["Hall"] and clashes(tab) == [unjoined_warning]
+  for step in ["Edit Lobby", "Stairs to Hall"] { tab.click(step) }
+  expect tally(tab) == "1 of 2 trails arrive" and clashes(tab) == [unjoined_warning]
+  for step in ["Edit Junction 5", "Remove junction"] { tab.click(step) }
+  expect clashes(tab) == []
 }

@@ -9,6 +9,11 @@ pub fn open_plan(plan: Plan) -> BrowserTab {
   tab
 }
 
+pub fn open_file(tab: BrowserTab, contents: [u8]) {
+  tab.add_file("plan.json", "application/json", contents)
+  tab.type(css("input[type=file]"), "plan.json")
+}
+
 pub fn add_block(tab: BrowserTab, typed: Str) {
   tab.type("Add a block", typed)
   tab.press("enter")
@@ -20,6 +25,8 @@ pub fn lettering_at(tab: BrowserTab, arrow: Str) -> List<Text> {
 }
 
 pub fn tally(tab: BrowserTab) -> Text { tab.texts(css(".tally")).join("") }
+
+pub fn clashes(tab: BrowserTab) -> List<Text> { tab.texts(css(".clashes li")) }
 
 pub fn add_destination(tab: BrowserTab, english: Str, french: Str) {
   tab.type("English name", english)
