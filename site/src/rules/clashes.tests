@@ -43,3 +43,47 @@ test "just the pairs of corridors that cross on one level are warned of, once ea
   warnings = clashes_in(plan).map(clash => clash_warning(plan, clash))
   expect warnings.filter(it => it.contains("crosses")).sorted() == expected.sorted()
 }
+
+// Whether the map of a junction's level has its centre inside the walls of a corridor that runs
+// past it. The walls are 31 units apart, at 5 to the metre.
+fn is_drawn_on(plan: Plan, id: JunctionId, corridor: Corridor) -> Bool {
+  junction = plan.junctions[id]
+  (from, to) = (plan.junctions[corridor.from], plan.junctions[corridor.to])
+  if corridor.touches(id) or not [from.level, to.level].has(junction.level) { return false }
+  (x, y) =
+    (F64(junction.point.east - from.point.east), F64(junction.point.north - from.point.north))
+  (run, rise) = (F64(to.point.east - from.point.east), F64(to.point.north - from.point.north))
+  share = (x * run + y * rise) / (run * run + rise * rise)
+  nearest = share.clamp(0.0, 1.0)
+  if (x - nearest * run).hypot(y - nearest * rise) > 31.0 / 5.0 / 2.0 { return false }
+  if 0.0 < share < 1.0 { return true }
+
+  // At its end, it runs past only if another corridor carries on from there on this level's map.
+  end = if share <= 0.0 { corridor.from } else { corridor.to }
+  plan.junctions[end].level == junction.level
+    and plan.corridors.count(it => it.touches(end)) > 1
+    and not plan.corridors.any(it => it.joins(end, id))
+}
+
+test "just the junctions that the map draws on a corridor, unjoined, are warned of" (seed: u64) {
+  var rng = random.new(seed), plan = Plan("Generated")
+  for _ in 0..16 {
+    point = Point { east: rng.below(25), north: rng.below(25) }
+    _ = plan.add_junction(Junction { name: "Hall", level: 1 + rng.below(3), point }) catch _ {
+      continue
+    }
+  }
+
+  for _ in 0..12 {
+    corridor = between(rng.below(16) + 1, rng.below(16) + 1)
+    plan.join(Corridor { ..corridor, has_stairs: rng.below(4) == 0 }) catch _ { continue }
+  }
+
+  expected = plan.corridors.flat_map(corridor => {
+    plan.junctions.keys()
+      .filter(id => is_drawn_on(plan, id, corridor))
+      .map(id => Clash.unjoined(id, corridor))
+  })
+
+  expect clashes_in(plan).filter(it => it is :unjoined(_, _)) == expected
+}

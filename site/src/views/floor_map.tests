@@ -183,3 +183,25 @@ test "a click on a ramp doesn't split it, and gets a warning until that junction
   for step in ["Edit Junction 5", "Remove junction"] { tab.click(step) }
   expect clashes(tab) == []
 }
+
+test "a click anywhere between a corridor's walls splits it, whichever way it runs" {
+  set_time_limit(120s)
+  (east, north) = each((60, 50), (-23, 71), (3, 75))
+  plan = past_the_lobby([hall(1, east, north), hall(1, 40, 90)], [(2, 3)], [("Pharmacy", 3)])
+  tab = open_plan(plan)
+  tab.resize(1400, 900)
+  for step in ["Corridors", "Draw corridors"] { tab.click(step) }
+  (run, rise) = (F64(east), F64(north - 20))
+  length = run.hypot(rise)
+  for along in [4.0, 17.5, 33.0] {
+    for across in [-2.9, 0.0, 2.9] {
+      click_at(
+        tab,
+        (along * run + across * rise) / length,
+        20.0 + (along * rise - across * run) / length,
+      )
+      expect far_ends(tab).has("Lobby") and far_ends(tab).has("Hall") and clashes(tab) == []
+      tab.click("Undo")
+    }
+  }
+}
