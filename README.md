@@ -32,7 +32,8 @@ It opens on a made-up hospital that has three gaps in its signs. The Plan menu s
 - **A corridor between levels that isn't marked as stairs is a ramp.** Its slope isn't checked. Only the planner makes one: a new corridor to another level starts out as stairs, and moving a junction to another level marks the corridors that then climb. Moving it back doesn't unmark them, but Undo does.
 - **A plan file is refused if it has a field that the builder doesn't know,** or a corridor that doesn't say whether it has stairs. Names that differ only in case, spacing, invisible characters or the shape of an apostrophe count as the same.
 - **Any other clash of names gets a warning,** above every tab and on the printout. That's a zone or an elevator that shares a name with something, or one thing's English that's another's French. Trails are followed as if the two could be told apart.
-- **Corridors meet only at their ends.** A new junction splits the corridor that it's put on. One that comes to lie within 2 m of a corridor in any other way gets that warning too. So does each pair of corridors that cross with all four ends on one level, stairs or not, and trails are followed as if they didn't meet.
+- **Corridors meet only at their ends.** A click of the pen splits each level corridor that it or its junction is on, across the 6.2 m that the map draws. The junction goes to the nearest 5 m, or to the centre line if that would miss the corridor or change its heading. A corridor that's typed in splits one that it ends within 2 m of. A ramp or stairs between levels is never split.
+- **A junction that's drawn on a corridor, unjoined, gets that warning too,** on both levels of one that climbs. That includes a junction that's drawn where two corridors meet, but not one just beyond a dead end. Each pair of corridors that cross with all four ends on one level gets one as well, stairs or not, and trails are followed as if they didn't meet.
 - **The schedule has each line's words as they're lettered,** with an elevator's levels, under English and French whichever is first. Its last column lists the line's pictograms: the zone's by its English name, then "elevator", "stairs" and "wheelchair". A name that a spreadsheet would run as a formula, such as "+15 Walkway", gets a ' before it, which isn't lettered.
 
 ## Choosing a corridor
@@ -143,6 +144,9 @@ The claims are in site/src/rules, where those of `Survey.new` gather most of the
 - A plan that an earlier version saved in the browser may have those two clashes, and still opens. It gets a warning, and saving it to a file says that the file won't open again.
 - Proved: if no clash is found, the open plan has neither of those, and no zone or elevator in the building shares its English or its French name with something else.
 - Only tested: the other kinds of clash, and which spellings count as one name. Of the apostrophes, only ' and ’ count as the same just now.
+
+**No junction lies unjoined on a corridor without a warning.**
+- Only tested, on generated plans: that just the junctions that the map draws on a corridor are warned of, and that a click anywhere on a level corridor splits it.
 
 ## The code
 

@@ -9,29 +9,33 @@ fn new_junction(plan: Plan, level: Level, point: Point) -> Junction {
   Junction { name: "Junction {Int(plan.next_junction_id())}", level, point }
 }
 
-// A junction that's put on a corridor splits it in two, since on the map it would look joined. A
-// block that pointed along it keeps to the near half.
+// A junction that's put on a corridor splits it in two, since on the map it would look joined.
 pub fn place_junction(edit plan: Plan, level: Level, point: Point) -> JunctionId {
   junction = new_junction(plan, level, point)
   id = plan.add_junction(junction)
   for corridor in plan.corridors.filter(it => passes_through(plan, it, junction)) {
-    along =
-      plan.chosen_corridors.filter((line, far_end) => corridor.joins(line.spot.junction, far_end))
-    plan.unjoin(corridor.from, corridor.to)
-    for end in [corridor.from, corridor.to] {
-      if not plan.are_joined(end, id) { plan.join(Corridor { ..corridor, from: end, to: id }) }
-
-      // They're joined already if a corridor beside this one was split first.
-      if corridor.has_stairs { plan.set_stairs(end, id, true) }
-    }
-
-    for line, _ in along { plan.choose_corridor(line.spot, line.block, id) }
+    split(edit plan, corridor, id)
   }
 
   id
 }
 
-pub fn passes_through(plan: Plan, corridor: Corridor, junction: Junction) -> Bool {
+// Runs a corridor by way of a junction. A block that pointed along it keeps to the near half.
+pub fn split(edit plan: Plan, corridor: Corridor, id: JunctionId) {
+  along =
+    plan.chosen_corridors.filter((line, far_end) => corridor.joins(line.spot.junction, far_end))
+  plan.unjoin(corridor.from, corridor.to)
+  for end in [corridor.from, corridor.to] {
+    if not plan.are_joined(end, id) { plan.join(Corridor { ..corridor, from: end, to: id }) }
+
+    // They're joined already if a corridor beside this one was split first.
+    if corridor.has_stairs { plan.set_stairs(end, id, true) }
+  }
+
+  for line, _ in along { plan.choose_corridor(line.spot, line.block, id) }
+}
+
+fn passes_through(plan: Plan, corridor: Corridor, junction: Junction) -> Bool {
   (from, to) = (plan.junctions[corridor.from], plan.junctions[corridor.to])
   from.level == junction.level
     and to.level == junction.level

@@ -1,10 +1,9 @@
 // What's unclear in a plan, although its trails may all arrive. The visitor in visitor.stet goes by
 // ids, but a real one has only the words on the signs, and a planner goes by the map.
 import ./atlas { subjects_of }
-import ./building { passes_through }
 import ./compass { Point, lines_cross }
 import ./panels { wording_of }
-import ./parts { Corridor, JunctionId, Level, Subject, as_read }
+import ./parts { Corridor, Junction, JunctionId, Level, Subject, as_read }
 import ./plan { Plan }
 
 pub type Clash =
@@ -46,13 +45,37 @@ pub fn clashes_in(plan: Plan) -> List<Clash> {
     + crossings_in(plan)
 }
 
-// The junctions that lie on a corridor which runs past them. On the map they look joined to it.
+// The junctions that lie on a corridor which runs past them. On the map they look joined to it. A
+// corridor between levels is drawn on both.
 fn unjoined_in(plan: Plan) -> List<Clash> {
   plan.corridors.flat_map(corridor => {
+    (from, to) = (plan.junctions[corridor.from], plan.junctions[corridor.to])
     plan.junctions
-      .filter((_, junction) => passes_through(plan, corridor, junction))
+      .filter((id, it) => {
+        if corridor.touches(id) or (it.level != from.level and it.level != to.level) {
+          return false
+        }
+
+        it.point.place().is_on(from.point, to.point)
+          or is_at_a_joint(plan, id, it, corridor.from, from)
+          or is_at_a_joint(plan, id, it, corridor.to, to)
+      })
       .map((id, _) => Clash.unjoined(id, corridor))
   })
+}
+
+// Whether a junction lies where two corridors meet, and isn't joined there.
+fn is_at_a_joint(
+  plan: Plan,
+  id: JunctionId,
+  it: Junction,
+  end_id: JunctionId,
+  end: Junction,
+) -> Bool {
+  it.level == end.level
+    and it.point.is_on_end(end.point)
+    and plan.far_ends(end_id).size > 1
+    and not plan.are_joined(id, end_id)
 }
 
 // A corridor that stays on one level, and where its ends are.

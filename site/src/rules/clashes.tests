@@ -54,15 +54,16 @@ fn is_drawn_on(plan: Plan, id: JunctionId, corridor: Corridor) -> Bool {
     (F64(junction.point.east - from.point.east), F64(junction.point.north - from.point.north))
   (run, rise) = (F64(to.point.east - from.point.east), F64(to.point.north - from.point.north))
   share = (x * run + y * rise) / (run * run + rise * rise)
-  nearest = share.clamp(0.0, 1.0)
-  if (x - nearest * run).hypot(y - nearest * rise) > 31.0 / 5.0 / 2.0 { return false }
-  if 0.0 < share < 1.0 { return true }
+  radius = 31.0 / 5.0 / 2.0
+  if 0.0 < share < 1.0 and (x - share * run).hypot(y - share * rise) <= radius { return true }
 
-  // At its end, it runs past only if another corridor carries on from there on this level's map.
-  end = if share <= 0.0 { corridor.from } else { corridor.to }
-  plan.junctions[end].level == junction.level
-    and plan.corridors.count(it => it.touches(end)) > 1
-    and not plan.corridors.any(it => it.joins(end, id))
+  // At an end on this level, it runs past if another corridor carries on from there.
+  [(corridor.from, x.hypot(y)), (corridor.to, (x - run).hypot(y - rise))].any(((end, metres)) => {
+    metres <= radius
+      and plan.junctions[end].level == junction.level
+      and plan.corridors.count(it => it.touches(end)) > 1
+      and not plan.corridors.any(it => it.joins(end, id))
+  })
 }
 
 test "just the junctions that the map draws on a corridor, unjoined, are warned of" (seed: u64) {

@@ -117,13 +117,37 @@ pub fn Point.is_between(self, from: Point, to: Point) -> Bool {
     and across * across <= 4 * length_squared
 }
 
+// How many metres wide the map draws a corridor, with its walls.
+pub const corridor_width = 6.2
+
+// Anywhere on the map, in metres that needn't be whole.
+pub data Place { east: F64, north: F64 }
+
+pub fn Point.place(self) -> Place { Place { east: F64(@east), north: F64(@north) } }
+
+// Whether the map draws this place on a corridor between two points, and not beyond either.
+pub fn Place.is_on(self, from: Point, to: Point) -> Bool {
+  (line_east, line_north) = (F64(to.east - from.east), F64(to.north - from.north))
+  (east, north) = (@east - F64(from.east), @north - F64(from.north))
+  length_squared = line_east * line_east + line_north * line_north
+  0.0 < east * line_east + north * line_north < length_squared
+    and (east * line_north - north * line_east).abs()
+      <= length_squared.sqrt() * corridor_width / 2.0
+}
+
+// Whether the map draws this point on the rounded end of a corridor.
+pub fn Point.is_on_end(self, end: Point) -> Bool {
+  (east, north) = (F64(@east - end.east), F64(@north - end.north))
+  (east * east + north * north).sqrt() <= corridor_width / 2.0
+}
+
 // Whether the line from a to b crosses the one from c to d. Lines that only touch don't.
 pub fn lines_cross(a: Point, b: Point, c: Point, d: Point) -> Bool {
   c.leftness(a, b) * d.leftness(a, b) < 0 and a.leftness(c, d) * b.leftness(c, d) < 0
 }
 
 // This is positive to the left of a line, negative to its right, and 0 on it.
-fn Point.leftness(self, from: Point, to: Point) -> Int {
+pub fn Point.leftness(self, from: Point, to: Point) -> Int {
   (line_east, line_north) = (Int(to.east) - from.east, Int(to.north) - from.north)
   line_east * (Int(@north) - from.north) - line_north * (Int(@east) - from.east)
 }

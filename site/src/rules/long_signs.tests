@@ -38,7 +38,11 @@ pub fn built(junctions: [Junction], corridors: [(Int, Int)], names: [(Text, Int)
 }
 
 // The same, beginning with 1 Door at (0, 0) and a corridor to 2 Lobby at (0, 20).
-pub fn past_the_lobby(junctions: [Junction], corridors: [(Int, Int)], names: [(Text, Int)]) -> Plan {
+pub fn past_the_lobby(
+  junctions: [Junction],
+  corridors: [(Int, Int)],
+  names: [(Text, Int)],
+) -> Plan {
   way_in: List<Junction> = [
     Junction { ..hall(1, 0, 0), name: "Door", entrance: :south },
     Junction { ..hall(1, 0, 20), name: "Lobby" },

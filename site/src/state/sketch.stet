@@ -1,8 +1,9 @@
 // Dragging junctions and drawing corridors on the map. The plan changes only when a gesture ends,
 // so one that's interrupted leaves nothing behind.
 import ../rules/building
-import ../rules/compass { Point }
+import ../rules/compass { Place, Point }
 import ../rules/parts { Corridor, JunctionId }
+import ../rules/pen
 import ../rules/plan { Plan }
 import ./project
 import ./workspace
@@ -12,14 +13,18 @@ import ./workspace
 data Drag { junction: JunctionId, pressed: Point? = none, to: Point? = none }
 
 var drag: Drag? = none
-var pointer: Point? = none
+var pointer: Place? = none
 var has_pen = false
 
 pub live is_drawing = @has_pen and workspace.tab == :corridors
 pub live can_drag = not @has_pen and workspace.tab == :corridors
 
 // Where a click would put a junction.
-pub live pen_point: Point? = if @is_drawing { @pointer } else { none }
+pub live pen_point: Point? = if @is_drawing and @pointer is some(place) {
+  pen.point_for(project.plan, workspace.level, place)
+} else {
+  none
+}
 
 // The plan as the map shows it, with the junction that's held under the pointer.
 pub live plan = with_drag()
@@ -42,9 +47,10 @@ pub fn cancel() { (@drag, @has_pen) = (none, false) }
 
 pub fn grab(junction: JunctionId) { @drag = Drag { junction } }
 
-pub fn point_at(point: Point?) {
-  @pointer = point
-  if edit @drag is some(held) and point is not none {
+pub fn point_at(place: Place?) {
+  @pointer = place
+  point = pen.snapped(place else return) else return
+  if edit @drag is some(held) {
     if held.pressed is none { held.pressed = point }
     if held.to is not none or point != held.pressed { held.to = point }
   }
@@ -58,13 +64,10 @@ pub fn release() {
 }
 
 // With the pen, a click on empty floor adds a junction, and joins it to the chosen one.
-pub fn click_floor(point: Point) {
-  if not @is_drawing { return }
+pub fn click_floor(place: Place) {
+  if not @is_drawing or pen.snapped(place) is none { return }
   (level, from) = (workspace.level, workspace.junction)
-  workspace.build(it => match from {
-    some(id) => building.extend(edit it, id, level, point, false)
-    none => building.place_junction(edit it, level, point)
-  })
+  workspace.build(it => pen.draw(edit it, from, level, place))
 }
 
 pub fn click_junction(to: JunctionId) {

@@ -26,7 +26,7 @@ pattern circle { fill: var(--map-wall); opacity: 0.55 }
 
 .other-levels, .walls, .floor, .treads { fill: none; stroke-linecap: round }
 .other-levels { stroke: var(--map-wall); stroke-width: 3; stroke-dasharray: 1 7; opacity: 0.7 }
-.walls { stroke: var(--map-wall); stroke-width: 31 }
+.walls { stroke: var(--map-wall) }
 .floor { stroke: var(--map-floor); stroke-width: 26 }
 .treads { stroke: var(--map-wall); stroke-width: 26; stroke-dasharray: 2 7; stroke-linecap: butt }
 

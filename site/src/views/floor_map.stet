@@ -1,18 +1,21 @@
 // The map of one level, with its corridors, junctions and signs.
 import extra/zoomable { Zoomable }
 import ../artwork/symbols { zone_ink }
-import ../rules/compass { Point }
+import ../rules/compass { Place, Point }
 import ../rules/parts { Corridor, JunctionId }
 import ../rules/plan { Plan }
 import ../state/project
 import ../state/sketch
 import ../state/workspace
 import ./map_junction { JunctionMarker }
-import ./map_layout { frame_of, position_of }
+import ./map_layout { corridor_units, frame_of, position_of }
 
 // `children` are drawn over the corridors and under the junctions.
 pub view FloorMap(hint: Str, children: view(), tools: view()) {
   var frame = frame_of(project.plan)
+
+  // A click's own position is cut to whole pixels, which can take it off a corridor's edge.
+  var pressed: Place? = none
 
   live fitted_frame = frame_of(project.plan)
 
@@ -23,8 +26,8 @@ pub view FloorMap(hint: Str, children: view(), tools: view()) {
     if not (sketch.is_drawing and @frame.holds(project.plan)) { @frame = @fitted_frame }
   }
 
-  fn point_under(pointer: PointerEvent) -> Point? {
-    @frame.point_at(pointer.x / pointer.width, pointer.y / pointer.height)
+  fn place_under(pointer: PointerEvent) -> Place? {
+    @frame.place_at(pointer.x / pointer.width, pointer.y / pointer.height)
   }
 
   <section class="floor-map" aria-label="Map">
@@ -44,7 +47,7 @@ pub view FloorMap(hint: Str, children: view(), tools: view()) {
         id="map"
         viewBox="{@frame.left} {@frame.top} {@frame.width} {@frame.height}"
         class.drawing={sketch.is_drawing}
-        on.pointermove={sketch.point_at(point_under(event))}
+        on.pointermove={sketch.point_at(place_under(event))}
         on.pointerleave={sketch.point_at(none)}
       >
         <defs>
@@ -62,7 +65,8 @@ pub view FloorMap(hint: Str, children: view(), tools: view()) {
         <rect
           class="ground"
           role="presentation"
-          on.click={if point_under(event) is some(point) { sketch.click_floor(point) }}
+          on.pointerdown={@pressed = place_under(event)}
+          on.click={if @pressed is some(place) { sketch.click_floor(place) }}
           x={@frame.left}
           y={@frame.top}
           width={@frame.width}
@@ -123,7 +127,7 @@ view Floor(plan: Plan) {
         <circle class="zone" cx={at.x} cy={at.y} r="62" fill={zone_ink(zone).colour}/>
       }
     }
-    <path class="walls" d={outline(plan, @corridors)}/>
+    <path class="walls" stroke-width={corridor_units} d={outline(plan, @corridors)}/>
     <path class="floor" d={outline(plan, @corridors)}/>
     <path class="treads" d={outline(plan, @corridors.filter(it => it.has_stairs))}/>
     for i, corridor in @corridors key i {

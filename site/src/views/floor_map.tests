@@ -1,5 +1,5 @@
 import json
-import test_tabs { BrowserTab, css, open_tab, wait }
+import test_tabs { BrowserTab, css, open_blank_tab, open_tab, wait }
 import ../rules/long_signs { hall, past_the_lobby }
 import ./page_helpers { clashes, open_file, open_plan, tally }
 
@@ -204,4 +204,15 @@ test "a click anywhere between a corridor's walls splits it, whichever way it ru
       tab.click("Undo")
     }
   }
+}
+
+test "a tap on a corridor splits it too" {
+  tab = open_blank_tab()
+  tab.add_touch_screen()
+  tab.visit("/")
+  tab.resize(1400, 900)
+  for step in ["Corridors", "Draw corridors"] { tab.click(step) }
+  tab.finger_down(css("#map"), 75.0, -212.0)
+  tab.finger_up()
+  expect far_ends(tab) == ["East Crossing", "Atrium"]
 }

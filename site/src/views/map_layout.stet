@@ -1,11 +1,12 @@
 // Where things go on the map. Its units run right and down, as an SVG's do.
-import ../rules/compass { Heading, Metres, Point }
+import ../rules/compass { Heading, Place, Point, corridor_width }
 import ../rules/plan { Plan }
 
 const units_per_metre = 5
 const padding = 90
 const least_width = 900
-const grid_metres = 5
+
+pub const corridor_units = corridor_width * F64(units_per_metre)
 
 pub data Position { x: F64, y: F64 }
 
@@ -43,19 +44,14 @@ pub fn Frame.holds(self, plan: Plan) -> Bool {
   })
 }
 
-// The grid point that's nearest to a place given in shares of the frame's width and height, or none
-// if that's outside the frame.
-pub fn Frame.point_at(self, across: F64, down: F64) -> Point? {
+// The place that's given in shares of the frame's width and height, or none if that's outside the
+// frame.
+pub fn Frame.place_at(self, across: F64, down: F64) -> Place? {
   if not (0.0 <= across <= 1.0 and 0.0 <= down <= 1.0) { return none }
-  Point {
-    east: try snapped(F64(@left) + across * F64(@width)),
-    north: try snapped(-F64(@top) - down * F64(@height)),
+  Place {
+    east: (F64(@left) + across * F64(@width)) / F64(units_per_metre),
+    north: (-F64(@top) - down * F64(@height)) / F64(units_per_metre),
   }
-}
-
-fn snapped(units: F64) -> Metres? {
-  steps = try (units / F64(units_per_metre * grid_metres)).round().to_int()
-  Metres.of(steps * grid_metres)
 }
 
 // The side of a junction on which its label is clear of whatever is on the `busy` sides.
