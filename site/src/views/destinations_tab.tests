@@ -1,5 +1,7 @@
 import test_tabs { BrowserTab, css, open_tab }
-import ./page_helpers { add_destination, lettering_at, tally }
+import ../rules/long_signs { hall, past_the_lobby, signed }
+import ./page_helpers { add_destination, lettering_at, open_plan, tally }
+import ../rules/plan { Plan }
 
 with test_tabs
 
@@ -98,4 +100,64 @@ test "whatever another tab does to the destination in the form, this tab's save 
   first.press_in("French name", "enter")
   expect second.texts(css("tbody tr"))[..theirs.size] == theirs
   expect row(second, "Children") == ["Children", "Enfants", "Playroom", "3", "Purple Zone"]
+}
+
+// J2-S has all three names.
+fn three_wings() -> Plan {
+  signed(
+    past_the_lobby(
+      [
+        hall(1, 0, 60),
+        parts.Junction { ..hall(1, -20, 20), name: "West Wing" },
+        parts.Junction { ..hall(1, 30, 20), name: "East Wing" },
+      ],
+      [(2, 3), (2, 4), (2, 5)],
+      [("Pharmacy", 3), ("Lab", 4), ("Cafe", 5)],
+    )
+  )
+}
+
+fn type_mri(tab: BrowserTab, junction: Str) {
+  tab.click("Destinations")
+  tab.type("English name", "MRI")
+  tab.type("French name", "IRM")
+  tab.type("At junction", junction)
+}
+
+test "a new destination keeps its junction through a look at other tabs" {
+  tab = open_plan(three_wings())
+  type_mri(tab, "3. Hall, level 1")
+  for step in ["Trails", "Corridors", "Edit East Wing", "Destinations", "Add destination"] {
+    tab.click(step)
+  }
+
+  expect row(tab, "MRI") == ["MRI", "IRM", "Hall", "1", ""] and tally(tab) == "6 of 8 trails arrive"
+  tab.click("Signs")
+  expect tab.texts(css(".gaps .code, .gaps strong")) == ["J2-S", "MRI drops out at Lobby, level 1"]
+}
+
+test "a destination's move outlasts a look at another tab" {
+  tab = open_plan(three_wings())
+  for step in ["Destinations", "Edit Lab"] { tab.click(step) }
+  tab.type("At junction", "3. Hall, level 1")
+  tab.type("French name", "Labo")
+  for step in ["Corridors", "Destinations", "Save changes"] { tab.click(step) }
+  expect row(tab, "Lab") == ["Lab", "Labo", "Hall", "1", ""]
+    and tally(tab) == "6 of 6 trails arrive"
+  tab.click(css("[data-code=J2-S]"))
+  expect lettering_at(tab, "ahead") == ["Pharmacy", "Pharmacy (fr)", "Lab", "Labo"]
+
+  // Nothing is at the west wing now, so it can be removed from under the form.
+  type_mri(tab, "4. West Wing, level 1")
+  for step in ["Corridors", "Edit West Wing", "Remove junction", "Edit Door", "Destinations"] {
+    tab.click(step)
+  }
+
+  expect ["English name", "French name", "At junction"].map(it => tab.value(it))
+    == ["MRI", "IRM", ""]
+  tab.click("Add destination")
+  expect tab.is_visible("Choose the junction that it's at.") and row(tab, "MRI") == []
+  tab.type("At junction", "2. Lobby, level 1")
+  tab.click("Add destination")
+  expect row(tab, "MRI") == ["MRI", "IRM", "Lobby", "1", ""]
 }
