@@ -1,7 +1,10 @@
+import json
 import test_tabs { BrowserTab, css, open_tab }
+import ../rules/fixtures { two_storeys }
 import ../rules/long_signs { hall, past_the_lobby, signed }
-import ./page_helpers { add_destination, lettering_at, open_plan, tally }
+import ../rules/parts { Junction }
 import ../rules/plan { Plan }
+import ./page_helpers { add_destination, lettering_at, open_file, open_plan, tally }
 
 with test_tabs
 
@@ -108,8 +111,8 @@ fn three_wings() -> Plan {
     past_the_lobby(
       [
         hall(1, 0, 60),
-        parts.Junction { ..hall(1, -20, 20), name: "West Wing" },
-        parts.Junction { ..hall(1, 30, 20), name: "East Wing" },
+        Junction { ..hall(1, -20, 20), name: "West Wing" },
+        Junction { ..hall(1, 30, 20), name: "East Wing" },
       ],
       [(2, 3), (2, 4), (2, 5)],
       [("Pharmacy", 3), ("Lab", 4), ("Cafe", 5)],
@@ -160,4 +163,82 @@ test "a destination's move outlasts a look at another tab" {
   tab.type("At junction", "2. Lobby, level 1")
   tab.click("Add destination")
   expect row(tab, "MRI") == ["MRI", "IRM", "Lobby", "1", ""]
+}
+
+// Each starts from Destinations, and looks at or chooses another junction of the example.
+const errands: List<List<Text>> = [
+  ["Trails"],
+  ["Trails", "Main Entrance to Maternity, any route: arrives"],
+  ["Corridors", "Edit Gallery"],
+  ["Corridors", "Level 3"],
+  ["Corridors", "New junction"],
+  ["Signs", "Add Pharmacy to J3-E"],
+  ["Drawings", "Edit J12-E"],
+]
+
+fn form(tab: BrowserTab) -> (List<Text>, Bool) {
+  fields: List<Text> = ["English name", "French name", "At junction"]
+  (fields.map(it => tab.value(it)), tab.is_checked("Show it in emergency red"))
+}
+
+test "whatever has been entered in the form, no errand under another tab changes it" {
+  set_time_limit(120s)
+  tab = open_destinations()
+  match each("English", "French", "red", "list", "map", "the junction on show", "edit") {
+    "English" => tab.type("English name", "MRI")
+    "French" => tab.type("French name", "IRM")
+    "red" => tab.click("Show it in emergency red")
+    "list" => tab.type("At junction", "4. Dispensary, level 1")
+    "map" => tab.click("Junction 5, West Crossing")
+    "the junction on show" => tab.click(css(".junction[aria-pressed=true]"))
+    else => tab.click("Edit Pharmacy")
+  }
+
+  entered = form(tab)
+  tab.click(css("[data-code=J2-S]"))
+  tab.click("Destinations")
+  expect form(tab) == entered
+  for errand in errands {
+    for step in errand { tab.click(step) }
+    tab.click("Destinations")
+    expect form(tab) == entered
+  }
+}
+
+test "however the form's junction goes, another that takes its number doesn't stand in for it" {
+  set_time_limit(120s)
+  tab = open_plan(three_wings())
+  how = each("removed", "undone", "removed in another window", "its plan is undone")
+  if how == "its plan is undone" {
+    open_file(tab, json.encode(two_storeys()))
+    tab.click("Replace")
+    type_mri(tab, "5. Hall, level 2")
+    tab.click("Undo")
+  } else {
+    for step in ["Corridors", "New junction"] { tab.click(step) }
+    type_mri(tab, "6. Junction 6, level 1")
+    window = if how == "removed in another window" { open_tab("/") } else { copy tab }
+    for step in ["Corridors", "Edit Junction 6"] { window.click(step) }
+    window.click(if how == "undone" { "Undo" } else { "Remove junction" })
+    window.click("New junction")
+    tab.click("Destinations")
+  }
+
+  tab.click("Add destination")
+  expect form(tab) == (["MRI", "IRM", ""], false) and row(tab, "MRI") == []
+}
+
+test "the form keeps a junction that's renamed and moved, and lets go once it's saved" {
+  tab = open_plan(three_wings())
+  type_mri(tab, "5. East Wing, level 1")
+  tab.click("Corridors")
+  for (field, text) in [("Name", "Annex"), ("East (m)", "45"), ("Level", "2")] {
+    tab.type(field, text)
+    tab.press("enter")
+  }
+
+  for step in ["Edit Door", "Destinations", "Add destination"] { tab.click(step) }
+  expect row(tab, "MRI") == ["MRI", "IRM", "Annex", "2", ""] and tab.value("At junction") == "5"
+  for step in ["Corridors", "Edit Lobby", "Destinations"] { tab.click(step) }
+  expect tab.value("At junction") == "2"
 }
