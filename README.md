@@ -34,6 +34,7 @@ It opens on a made-up hospital that has three gaps in its signs. The Plan menu s
 - **Any other clash of names gets a warning,** above every tab and on the printout. That's a zone or an elevator that shares a name with something, or one thing's English that's another's French. Trails are followed as if the two could be told apart.
 - **Corridors meet only at their ends.** A click of the pen splits each level corridor that it or its junction is on, across the 6.2 m that the map draws. The junction goes to the nearest 5 m, or to the centre line if that would miss the corridor or change its heading. A corridor that's typed in splits one that it ends within 2 m of. A ramp or stairs between levels is never split.
 - **A junction that's drawn on a corridor, unjoined, gets that warning too,** on both levels of one that climbs. That includes a junction that's drawn where two corridors meet, but not one just beyond a dead end. Each pair of corridors that cross with all four ends on one level gets one as well, stairs or not, and trails are followed as if they didn't meet.
+- **The destination form starts at the junction that's chosen,** and keeps it from the first thing that's entered until the form is saved. Only its own list, or the map beside it, changes that. If the junction is removed, or Undo brings back a plan in which its number is another's, the form keeps the rest and asks for a junction. Undoing the removal doesn't put it back in the form.
 - **The schedule has each line's words as they're lettered,** with an elevator's levels, under English and French whichever is first. Its last column lists the line's pictograms: the zone's by its English name, then "elevator", "stairs" and "wheelchair". A name that a spreadsheet would run as a formula, such as "+15 Walkway", gets a ' before it, which isn't lettered.
 
 ## Choosing a corridor
@@ -147,6 +148,9 @@ The claims are in site/src/rules, where those of `Survey.new` gather most of the
 
 **No junction lies unjoined on a corridor without a warning.**
 - Only tested, on generated plans: that just the junctions that the map draws on a corridor are warned of, and that a click anywhere on a level corridor splits it.
+
+**A destination is saved at the junction that was chosen for it.**
+- Only tested: each way of starting the form against a list of errands under other tabs, and four ways for its junction to go.
 
 ## The code
 

@@ -10,7 +10,6 @@ import ./state/walk
 import ./state/workspace { Tab }
 import ./views/clash_list { ClashList }
 import ./views/corridors_tab { CorridorsTab }
-import ./views/destination_form
 import ./views/destinations_tab { DestinationsTab }
 import ./views/drawings_tab { DrawingsTab }
 import ./views/masthead { Masthead }
@@ -31,7 +30,6 @@ fn open(tab: Tab) {
 
   // The map goes back to where this tab's work was.
   if tab == :trails { walk.go_to(walk.position) }
-  if tab == :destinations { destination_form.return_to_form() }
 }
 
 view Page() {

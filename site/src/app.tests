@@ -270,6 +270,8 @@ test "undoing the opening of a plan doesn't aim the form at the other plan's des
   tab.type("English name", "Birthing Centre")
   tab.type("French name", "Naissances")
   tab.click("Undo")
+  expect tab.value("At junction") == ""
+  tab.type("At junction", "4. Dispensary, level 1")
   tab.press_in("French name", "enter")
   expect tab.is_visible("Edit Admitting") and tab.is_visible("Edit Birthing Centre")
 }

@@ -1,7 +1,7 @@
 // What the planner is looking at. A choice can outlive what it names, as after an Undo, so the
 // live values here give only what's still in the plan.
 import ../rules/compass { Heading }
-import ../rules/parts { JunctionId, Level, Spot }
+import ../rules/parts { Junction, JunctionId, Level, Spot }
 import ../rules/plan { Plan, Refusal }
 import ./project
 
@@ -21,7 +21,19 @@ var chosen_junction: JunctionId? = JunctionId(3)
 var chosen_side: Heading? = :south
 var chosen_level: Level = 1
 
-pub live junction: JunctionId? = if @chosen_junction is some(id)
+// Once anything is entered in its form, the Destinations tab holds a junction of its own, or none,
+// whatever other tabs choose. `seen` is that junction as it was after the last change to the plan.
+type Hold = free | nothing | at(id: JunctionId, seen: Junction)
+
+var hold = Hold.free
+
+live wanted_junction: JunctionId? = match (@tab, @hold) {
+  (:destinations, :at(id, _)) => id
+  (:destinations, :nothing) => none
+  else => @chosen_junction
+}
+
+pub live junction: JunctionId? = if @wanted_junction is some(id)
     and project.plan.junctions.has(id) {
   id
 } else {
@@ -59,13 +71,43 @@ fn spot_at(id: JunctionId) -> Spot? {
 pub fn open(chosen: Tab) { @tab = chosen }
 
 pub fn show_level(chosen: Level) {
-  if chosen != @level { @chosen_junction = none }
+  if chosen != @level {
+    @chosen_junction = none
+    if @tab == :destinations and @hold != :free { @hold = :nothing }
+  }
+
   @chosen_level = chosen
 }
 
 pub fn choose_junction(id: JunctionId) {
-  @chosen_level = project.plan.junctions.get(id)?.level else return
-  (@chosen_junction, @chosen_side) = (id, none)
+  chosen = project.plan.junctions.get(id) else return
+  (@chosen_junction, @chosen_side, @chosen_level) = (id, none, chosen.level)
+  if @tab == :destinations { @hold = :at(id, chosen) }
+}
+
+pub fn hold_junction() {
+  @hold = if @junction is some(id) { :at(id, project.plan.junctions[id]) } else { :nothing }
+}
+
+// The junction that was held stays chosen, until any tab chooses another.
+pub fn release_junction() {
+  if @hold == :free { return }
+  (@chosen_junction, @chosen_level) = (@junction, @level)
+  @hold = :free
+}
+
+// A junction's number can pass to another, after a removal or when Undo brings back another plan.
+// No one edit both renames and moves a junction, so one that differs in both ways is another.
+task follow_held_junction {
+  restart on project.plan.junctions
+
+  :at(id, seen) = copy @hold else return
+  @hold = if project.plan.junctions.get(id) is some(now)
+      and (now.name == seen.name or (now.level, now.point) == (seen.level, seen.point)) {
+    :at(id, now)
+  } else {
+    :nothing
+  }
 }
 
 pub fn choose_spot(chosen: Spot) {
@@ -74,8 +116,8 @@ pub fn choose_spot(chosen: Spot) {
 }
 
 pub fn open_sign(chosen: Spot) {
+  @tab = :signs  // This comes first, so that the sign's junction isn't chosen for a destination.
   choose_spot(chosen)
-  @tab = :signs
 }
 
 // Makes a change that adds a junction, and then chooses that one.
@@ -88,6 +130,6 @@ pub fn build(add: fn(edit Plan) -> JunctionId fails Refusal) {
 // Forgets what was chosen in another plan.
 pub fn start_over(first: Tab) {
   @plans_opened += 1
-  (@tab, @chosen_junction, @chosen_level) = (first, none, 1)
+  (@tab, @chosen_junction, @chosen_level, @hold) = (first, none, 1, :free)
   if project.plan.corridors.first() is some(corridor) { choose_junction(corridor.to) }
 }

@@ -1,4 +1,5 @@
-// The form that adds a destination or changes one. Its place is the junction that's chosen.
+// The form that adds a destination or changes one. Its place is the junction that's chosen, which
+// the workspace holds for it from the first thing that's entered.
 import icons { Icon }
 import ../rules/parts {
   Destination, DestinationId, JunctionId, Wording, max_name_length, name_from,
@@ -42,14 +43,10 @@ pub fn begin_editing(id: DestinationId) {
   Window.focus("english-name")
 }
 
-// Other tabs choose junctions too, which mustn't move the destination that's being changed.
-pub fn return_to_form() {
-  if @editing is some(id) {
-    workspace.choose_junction(project.plan.destinations[id].junction)
-  }
+pub fn clear() {
+  (@draft, @problem) = (Draft {}, none)
+  workspace.release_junction()
 }
-
-pub fn clear() { (@draft, @problem) = (Draft {}, none) }
 
 // What was typed for one plan doesn't belong in the next.
 task forget_draft {
@@ -92,7 +89,7 @@ pub view DestinationForm() {
       <button class="ghost" on.click={remove(id)}><Icon name={icons.trash_2}/>"Remove"</button>
     }
   </header>
-  <form class="fields" on.submit={save()}>
+  <form class="fields" on.input={workspace.hold_junction()} on.submit={save()}>
     <label class="whole">
       "English name"
       <input id="english-name" maxlength={max_name_length} value={edit @draft.english}/>
