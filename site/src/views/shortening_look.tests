@@ -1,5 +1,7 @@
 import test_tabs { BrowserTab, css, open_tab }
-import ../rules/long_signs { clinic, signed, tower_block, two_shafts }
+import ../rules/fixtures { between, side_of, to_blue_zone }
+import ../rules/long_signs { clinic, hall, named, past_the_lobby, signed, tower_block, two_shafts }
+import ../rules/parts { Block, Corridor, Junction }
 import ./page_helpers { open_plan, tally }
 
 with test_tabs
@@ -111,4 +113,57 @@ test "Apply is in sight on a phone, however much would change" {
   tab.click("Shorten the panels")
   button = tab.bounding_box("Apply")
   expect button.y + button.height < 740.0 and not tab.overflows_horizontally(css("dialog section"))
+}
+
+fn reasons(tab: BrowserTab) -> List<Text> { tab.texts(css("dialog .unfollowed")) }
+
+test "a sign for those who leave a ward keeps its names, until trails start from there" {
+  var plan = signed(
+    past_the_lobby(
+      [
+        Junction { ..hall(1, 0, 60), name: "Ward" },
+        hall(1, -10, 20, lift: :a),
+        hall(1, 40, 20, lift: :b),
+        hall(2, -10, 20, lift: :a),
+        hall(2, 40, 20, lift: :b),
+      ],
+      [(2, 3), (2, 4), (2, 5)],
+      [("Ward", 3), ("Imaging", 7), ("Lab", 7), ("Admitting", 1)],
+    )
+  )
+  plan.put_sign(
+    side_of(2, :north),
+    ["Imaging", "Lab", "Ward", "Admitting"].map(it => named(plan, it)),
+  )
+  tab = open_plan(plan)
+  tab.click("Shorten the panels")
+  expect changes(tab) == [] and staying(tab) == ["J2-N", "4 lines"]
+  expect reasons(tab)
+    == ["J2-N stays too long, with lines that no trail follows: Imaging, Lab, Ward, Admitting."]
+  expect tally(tab) == "8 of 8 trails arrive"
+
+  for step in ["Cancel", "Corridors", "Edit Ward"] { tab.click(step) }
+  tab.type("Street doors", "north")
+  tab.click(css("[data-code=J2-N]"))
+  tab.click("Shorten the panels")
+  expect reasons(tab) == []
+  tab.click("Apply")
+  expect blocks(tab) == ["Elevator B", "Ward", "Admitting"]
+    and tally(tab) == "16 of 16 trails arrive"
+}
+
+test "a sign that no trail reads keeps its wheelchair lines" {
+  var plan = past_the_lobby(
+    [hall(1, 0, 60), hall(1, 20, 20, zone: :blue), hall(1, -20, 0), hall(1, 20, -20)],
+    [(2, 3), (2, 5), (5, 6), (6, 4)],
+    [("Ward", 3), ("Imaging", 4), ("Lab", 4)],
+  )
+  plan.join(Corridor { ..between(2, 4), has_stairs: true })
+  step_free = ["Imaging", "Lab"].map(it => Block { ..named(plan, it), is_step_free: true })
+  plan.put_sign(side_of(2, :north), [named(plan, "Ward"), to_blue_zone] + step_free)
+  tab = open_plan(plan)
+  tab.click("Shorten the panels")
+  expect changes(tab) == [] and staying(tab) == ["J2-N", "4 lines"]
+  tab.click("Cancel")
+  expect listed(tab) == ["J2-N", "4 lines"]
 }
