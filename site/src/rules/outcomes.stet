@@ -22,7 +22,7 @@ pub data Outcome {
 // Each stance that a visitor can come to, with the steps that they might take from it.
 type Moves = Map<Stance, List<Step>>
 
-spec data Walk { steps: List<Step> }
+pub spec data Walk { steps: List<Step> }
 
 pub spec fn metres(steps: [Step]) -> Int { steps.sum(step => Int(step.way.effort)) }
 
@@ -42,7 +42,7 @@ spec fn may_take(
   }
 }
 
-spec fn is_run(plan: Plan, atlas: Atlas, panels: Panels, visit: Visit, steps: [Step]) -> Bool {
+pub spec fn is_run(plan: Plan, atlas: Atlas, panels: Panels, visit: Visit, steps: [Step]) -> Bool {
   every i, step in steps {
     may_take(plan, atlas, panels, visit, stance_after(visit, steps, i), step)
   }

@@ -1,8 +1,9 @@
 // Shortens the panels that are too long, and says what that would change.
 import ./draft { Draft, has_the_protected, keeps_the_pinned, was_too_long }
+import ./following { is_followed }
 import ./outcomes { is_allowed, outcome_of }
 import ./panels { Panel, long_panels }
-import ./parts { Block, Spot }
+import ./parts { Block, Placement, Spot }
 import ./plan { Plan }
 import ./signage { Signage, allows_nothing_worse, is_no_worse }
 import ./survey { has_arrived }
@@ -33,6 +34,13 @@ spec fn changes_only_long_panels(plan: Plan, short: Plan) -> Bool {
 
 pub fn Shortening.new(plan: Plan) -> Shortening {
   claim changes_only_long_panels(plan, result.plan)
+
+  // Only a line that some trail followed is removed, since nothing checks who reads any other.
+  claim every spot: Spot {
+    every block in plan.blocks_at(spot) {
+      result.plan.blocks_at(spot).has(block) or is_followed(plan, Placement { spot, block })
+    }
+  }
 
   // Whatever is picked, no trail gains a gap or is lengthened by more than it may be.
   spec before = Signage(plan)

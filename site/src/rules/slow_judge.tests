@@ -3,7 +3,7 @@
 import ./atlas { subjects_of }
 import ./long_signs { busy_hospital, signed, with_choices }
 import ./panels { Line, line_for }
-import ./parts { Block, Elevator, Spot }
+import ./parts { Block, Elevator, Placement, Spot }
 import ./plan { Plan }
 import ./shortening { Shortening }
 import ./slow_visitor { Ending, runs_of }
@@ -16,6 +16,7 @@ data Journey {
   reasons: List<(Spot, Trouble)>,
   longest: Int,
   switches: List<(Elevator, Elevator)>,
+  followed: Set<Placement>,
 }
 
 type Journeys = Map<Visit, Journey>
@@ -42,6 +43,7 @@ fn journeys_in(plan: Plan) -> Journeys {
           .map((gap, _) => (gap.at, gap.trouble)),
         longest: runs.map(run => run.moves.sum(move => Int(move.way.effort))).max() else 0,
         switches,
+        followed: Set.of(runs.flat_map(run => run.lines.filter_map(it => it))),
       },
     )
   })
@@ -78,6 +80,13 @@ fn unprotected(plan: Plan, survey: Survey, spot: Spot) -> List<Block> {
     .filter(it => not (it.subject is :destination(id) and plan.destinations[id].is_emergency))
 }
 
+// The blocks of a sign that nobody followed on any of these journeys.
+fn unfollowed(plan: Plan, journeys: Journeys, spot: Spot) -> List<Block> {
+  plan.blocks_at(spot).filter(block => {
+    not journeys.any((_, journey) => journey.followed.has(Placement { spot, block }))
+  })
+}
+
 // The zone and elevator blocks that shortening may add to a sign.
 fn addable(plan: Plan, survey: Survey, spot: Spot) -> List<Block> {
   subjects_of(plan).filter(it => it is not :destination(_)).flat_map(subject => {
@@ -105,6 +114,7 @@ fn expect_rules_kept(plan: Plan) {
     expect lines_at(plan, survey, spot).size > plan.most_lines and now.size < was.size
     expect was.filter(it => not change.lost.has(it)) == now.filter(it => not change.gained.has(it))
     expect change.lost.all(it => unprotected(plan, survey, spot).has(it) and not now.has(it))
+    expect unfollowed(plan, before, spot).all(it => now.has(it))
     expect change.gained.all(it => addable(plan, survey, spot).has(it) and now.has(it))
     restored.put_sign(spot, was)
   }
@@ -142,7 +152,9 @@ fn expect_nothing_left(plan: Plan) {
   (survey, look, before) = (Survey(plan), Shortening(plan), journeys_in(plan))
   for panel in look.still_long {
     spot = panel.spot
-    (blocks, spare) = (look.plan.blocks_at(spot), unprotected(look.plan, survey, spot))
+    blocks = look.plan.blocks_at(spot)
+    spare =
+      unprotected(look.plan, survey, spot).filter(it => not unfollowed(plan, before, spot).has(it))
     var shorter = spare.map(block => blocks.filter(it => it != block))
     names = spare.filter(block => block.subject is :destination(_))
     for added in addable(plan, survey, spot).filter(it => not blocks.has(it)) {

@@ -2,7 +2,7 @@
 // atlas's ways, and share no code with visitor.stet or trails.stet.
 import ./compass { arrow_for }
 import ./panels { Line }
-import ./parts { Elevator, Spot }
+import ./parts { Elevator, Placement, Spot }
 import ./plan { Plan }
 import ./survey { Survey }
 import ./trails { Visit }
@@ -13,7 +13,8 @@ pub type Ending = arrives | stops(Spot) | circles(Spot)
 // A way that was taken, and the last elevator that the visitor had followed by then.
 pub data Move { way: Way, elevator: Elevator? }
 
-pub data Run { moves: List<Move>, ending: Ending }
+// `lines` has the line that was followed for each move, if one was.
+pub data Run { moves: List<Move>, lines: List<Placement?>, ending: Ending }
 
 fn elevator_of(line: Line) -> Elevator? {
   if line.block.subject is :elevator(elevator) { elevator } else { none }
@@ -60,14 +61,21 @@ fn where_it_closes(moves: [Move], start: Int) -> Spot {
 }
 
 // Each run of picks that begins with these moves.
-pub fn runs_of(plan: Plan, survey: Survey, visit: Visit, moves: List<Move> = []) -> List<Run> {
+pub fn runs_of(
+  plan: Plan,
+  survey: Survey,
+  visit: Visit,
+  moves: List<Move> = [],
+  lines: List<Placement?> = [],
+) -> List<Run> {
   (at, kept) = (moves.last()?.way.to else visit.entrance, moves.last()?.elevator)
   goal = plan.destinations[visit.destination].junction
-  if at.junction == goal { return [Run { moves, ending: :arrives }] }
+  if at.junction == goal { return [Run { moves, lines, ending: :arrives }] }
 
   // For each line that they may pick, the moves that it could mean.
   exits = survey.atlas.ways.filter(way => way.from.junction == at.junction)
-  var meanings = lines_to_pick(plan, survey, visit, at, kept).map(line => {
+  offered = lines_to_pick(plan, survey, visit, at, kept)
+  var meanings = offered.map(line => {
     elevator = elevator_of(line)
     is_at_doors = elevator is not none and elevator == plan.junctions[at.junction].stop?.elevator
     ride = if is_at_doors { some(plan.junctions[goal].level) } else { line.pointer.level() }
@@ -86,21 +94,28 @@ pub fn runs_of(plan: Plan, survey: Survey, visit: Visit, moves: List<Move> = [])
       some(_) => way.ride() is none
     })
 
-    if onward.any(way => way.ride() is not none) { return [Run { moves, ending: :stops(at) }] }
+    if onward.any(way => way.ride() is not none) {
+      return [Run { moves, lines, ending: :stops(at) }]
+    }
+
     meanings.push(onward.map(way => Move { way, elevator: kept }))
   }
 
   var found = List<Run>()
-  for meaning in meanings {
+  for i, meaning in meanings {
     if meaning is [move] and not (visit.is_step_free and move.way.means == :stairs) {
       further = moves + [move]
+      followed = lines + [offered.get(i).map(line => Placement { spot: at, block: line.block })]
       match moves.find(move) {
-        some(start) =>
-          found.push(Run { moves: further, ending: :circles(where_it_closes(moves, start)) })
-        none => found.append(runs_of(plan, survey, visit, moves: further))
+        some(start) => found.push(Run {
+          moves: further,
+          lines: followed,
+          ending: :circles(where_it_closes(moves, start)),
+        })
+        none => found.append(runs_of(plan, survey, visit, moves: further, lines: followed))
       }
     } else {
-      found.push(Run { moves, ending: :stops(at) })
+      found.push(Run { moves, lines, ending: :stops(at) })
     }
   }
 

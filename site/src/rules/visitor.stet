@@ -2,7 +2,7 @@
 // which is their destination's name, zone and level. They never see the atlas's routes.
 import ./compass { arrow_for, heading_for }
 import ./panels { Line, Panels }
-import ./parts { DestinationId, Elevator, Junction, Level, Spot }
+import ./parts { DestinationId, Elevator, Junction, Level, Placement, Spot }
 import ./ways { Way }
 
 pub data Visitor { destination: DestinationId, goal: Junction, is_step_free: Bool }
@@ -16,6 +16,9 @@ pub data Stance { at: Spot, came_by: Way? = none, elevator: Elevator? = none }
 pub data Step { at: Spot, line: Line?, way: Way, elevator: Elevator? }
 
 pub fn Step.after(self) -> Stance { Stance { at: @way.to, came_by: @way, elevator: @elevator } }
+
+// The block that was followed, on its sign.
+pub fn Step.placement(self) -> Placement? { Placement { spot: @at, block: (try @line).block } }
 
 pub type Trouble = no_sign | not_listed | only_by_stairs | unclear_arrow | unclear_stop | circle
 
