@@ -53,7 +53,7 @@ Where those rules leave a choice:
 - **A choice belongs to one block of one sign,** and goes when the block does. Later signs don't know of it, so a line that's added further on may send people back. Shortening keeps the block, but its changes to other signs may take visitors round it.
 - **A gap has no "Add the line" if that line is there already, with a chosen corridor.** It names the sign whose choice to look at. A circle gets a button if a line is missing at any of its wrong turns.
 - **A chosen zone or elevator line doesn't stop a name from being added beside it,** and nor does a chosen line with stairs stop a step-free one.
-- **Of two lines for one elevator that point apart,** which only a file can give a sign, each visitor takes the one that's meant for them.
+- **Of two lines for one elevator,** which only a file can give a sign, each visitor takes the one that's meant for them.
 - **Corridors are listed in the order of their far junctions' numbers,** and the number is shown where two have one name.
 
 ## Shortening the panels
@@ -61,6 +61,7 @@ Where those rules leave a choice:
 A panel is too long if it has more lines than the hospital's limit, which is from 3 to 20 and starts at 9. Blocks that are left off don't count. "Shorten the panels" shows what would change, and "Apply" makes that change as one step for Undo.
 
 - **It changes only panels that are too long,** and leaves each alone once it fits. It never removes a block that's marked Keep, has a chosen corridor (even one that has no effect just now), names an emergency destination, says "You are here" or is left off.
+- **It never removes a line that no trail follows,** as the plan stood when the button was pressed, since nothing checks the people who read that one. Such a line may still serve in a swap. The look names those that a panel which stays too long had to keep.
 - **It swaps names for a zone or an elevator** that their visitors can follow. The line replaces every name that it can. A new one has to replace two, and takes the first one's place. A new zone line is step-free only where the plain one has stairs.
 - **It prefers the swap that saves most lines,** then the one that adds least walking, then the nearer zone or elevator. Where swaps aren't enough it drops lines, the last first.
 - **No trail gains a gap,** whichever elevator is picked, and nobody newly follows one elevator's line and then another's.
@@ -70,6 +71,7 @@ A panel is too long if it has more lines than the hospital's limit, which is fro
 Where those rules leave a choice:
 
 - **Panels are taken in the list's order,** and a swap is preferred among those of one panel. No line is dropped until every panel has run out of swaps. Each change is judged against the plan as it was before the button was pressed.
+- **A trail follows a line if any pick goes on by it,** even if it breaks later. A line that stops its visitors with an unclear arrow isn't followed. Shortening may bring trails to a line that had none, and a second press may then remove it.
 - **A line that's there already may replace a single name.** One that's dropped and then swapped back in keeps its place.
 - **Added walking is summed over the trails that arrive.** How near a zone is goes by its step-free route, if it has one. If a zone's plain and step-free lines do equally well, it gets the step-free one.
 - **A gap is new if its place or its reason is.** A broken trail has no length, so it may be mended by any route, or reach its old gap by a longer one.
@@ -133,6 +135,7 @@ The claims are in site/src/rules, where those of `Survey.new` gather most of the
 
 **Shortening strands nobody, and touches only what it may.**
 - Proved: it changes nothing but the blocks of panels that are over the limit, and removes none that's marked Keep, has a chosen corridor, names an emergency destination, says "You are here" or is left off.
+- Proved: every line that it removes was followed, in the plan as it stood, by a visitor from an entrance.
 - Checked on every call: every trail is followed in the plan before and after, and if one is harmed, no change is offered. That check is proved to let through only plans in which, whichever elevators are picked:
   - a trail that arrived still does, nobody is stopped in a new place or for a new reason, and only a trail that had a circle has one;
   - a trail that arrived is no longer than it was, or else isn't for an emergency and is within 50 m of its easiest route.

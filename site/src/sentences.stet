@@ -156,6 +156,11 @@ pub fn shortening_summary(shortening: Shortening) -> Text {
   "{signs}, {trails} longer, and {panels} too long."
 }
 
+pub fn unfollowed_reason(plan: Plan, spot: Spot, blocks: [Block]) -> Text {
+  lines = blocks.map(block => block_label(plan, block)).join(", ")
+  "{spot.code()} stays too long, with lines that no trail follows: {lines}."
+}
+
 pub fn detour_label(plan: Plan, detour: Detour) -> Text {
   Detour { visit, before, after } = detour
   "{visit_label(plan, visit)}: {after - before} m longer, from {before} to {after}"

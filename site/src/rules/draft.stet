@@ -1,6 +1,7 @@
 // A plan's long panels, partway through being shortened. Each change is judged against the plan as
 // it was at first, so small detours can't add up to a long one.
 import ./atlas { Atlas, is_at, serves }
+import ./following { followed_lines, is_followed }
 import ./outcomes { Outcome, is_allowed, outcome_of }
 import ./panels { Line, Panels, line_for, long_panels, panel_at, panel_of, panels_of }
 import ./parts { Block, Placement, Spot }
@@ -10,17 +11,20 @@ import ./trails { Visit, is_due, stays_in, visitor_on, visits_to }
 
 pub type Outcomes = Map<Visit, Outcome>
 
-// `plan` and `at_first` never change. `signs` has the blocks of each panel that began too long.
+// `plan`, `at_first` and `followed` never change.
+// `signs` has the blocks of each panel that began too long.
 pub type Draft {
   pub readonly plan: Plan,
   pub readonly atlas: Atlas,
   pub readonly signs: Map<Spot, List<Block>>,
   pub readonly outcomes: Outcomes,
   at_first: Outcomes,
+  followed: Set<Placement>,
   panels: Panels,
 }
   claim @atlas.is_of(@plan) and stays_in(@plan, @atlas)
   claim every visit, _ in @outcomes { is_due(@plan, visit) }
+  claim every line in @followed { is_followed(@plan, line) }
   claim every spot, blocks in @signs {
     was_too_long(@plan, spot) and has_the_protected(@plan, spot, blocks)
   }
@@ -32,7 +36,8 @@ pub spec fn was_too_long(plan: Plan, spot: Spot) -> Bool {
 }
 
 // Whether a block is marked Keep, has a chosen corridor, names an emergency destination, says
-// "You are here" or is left off. It goes by the plan alone.
+// "You are here", is left off or is in the plan and followed by no trail. It goes by the plan
+// alone.
 pub spec fn is_protected(plan: Plan, spot: Spot, block: Block) -> Bool {
   opaque
 
@@ -42,6 +47,7 @@ pub spec fn is_protected(plan: Plan, spot: Spot, block: Block) -> Bool {
     or (block.subject is :destination(id) and plan.destinations.get(id)?.is_emergency == true)
     or (block.subject is not :elevator(_) and is_at(plan, block.subject, spot.junction))
     or not has_route
+    or (plan.blocks_at(spot).has(block) and not is_followed(plan, Placement { spot, block }))
 }
 
 pub spec fn has_the_protected(plan: Plan, spot: Spot, blocks: [Block]) -> Bool {
@@ -60,15 +66,22 @@ pub fn Draft.new(plan: Plan) -> Draft {
   panels = panels_of(plan, atlas)
   signs = Map.of(long_panels(plan, panels), panel => (panel.spot, plan.blocks_at(panel.spot)))
   outcomes = Map.of(visits_to(plan), visit => (visit, outcome_of(plan, atlas, panels, visit)))
-  Draft { plan, atlas, signs, outcomes, at_first: outcomes, panels }
+  followed = followed_lines(plan, atlas, panels)
+  Draft { plan, atlas, signs, outcomes, at_first: outcomes, followed, panels }
 }
 
 pub fn Draft.is_too_long(self, spot: Spot) -> Bool { @panels[spot].is_too_long(@plan) }
 
 pub fn Draft.line(self, spot: Spot, block: Block) -> Line? { line_for(@plan, @atlas, spot, block) }
 
-fn Draft.may_remove(self, spot: Spot, block: Block) -> Bool {
-  claim if result { not is_protected(@plan, spot, block) }
+// A line that shortening has added isn't the planner's, and may go again.
+fn Draft.is_unfollowed(self, spot: Spot, block: Block) -> Bool {
+  @plan.blocks_at(spot).has(block) and not @followed.has(Placement { spot, block })
+}
+
+// Whether a block may be removed, so long as some trail followed it.
+fn Draft.is_ordinary(self, spot: Spot, block: Block) -> Bool {
+  claim if result and not @is_unfollowed(spot, block) { not is_protected(@plan, spot, block) }
 
   route = @atlas.route(block, spot.junction) else return false
   prove if is_at(@plan, block.subject, spot.junction) {
@@ -84,7 +97,12 @@ fn Draft.may_remove(self, spot: Spot, block: Block) -> Bool {
 pub fn Draft.removable(self, spot: Spot) -> List<Block> {
   claim every block in result { not is_protected(@plan, spot, block) }
 
-  @signs[spot].filter(block => @may_remove(spot, block))
+  @signs[spot].filter(block => @is_ordinary(spot, block) and not @is_unfollowed(spot, block))
+}
+
+// The blocks of a sign that are protected only because no trail follows them.
+pub fn Draft.unfollowed(self, spot: Spot) -> List<Block> {
+  @plan.blocks_at(spot).filter(block => @is_ordinary(spot, block) and @is_unfollowed(spot, block))
 }
 
 // The visits that may come to a sign and have a use for one of these lines. Adding or removing

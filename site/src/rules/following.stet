@@ -1,20 +1,49 @@
 // Which lines visitors follow, whichever elevators they pick.
 import ./atlas { Atlas }
-import ./outcomes { Walk, is_run }
-import ./panels { panels_of }
+import ./outcomes { can_take, moves_of }
+import ./panels { Panels, panels_of }
 import ./parts { Placement }
 import ./plan { Plan }
-import ./trails { Visit, is_due }
+import ./trails { Visit, is_due, stays_in, visits_to }
+import ./visitor { Step }
 
 // Whether some picks take a visitor from an entrance to this line, and on by it.
 pub spec fn is_followed(plan: Plan, line: Placement) -> Bool {
   opaque
 
-  atlas = Atlas(plan)
+  if Atlas(plan) returns atlas {
+    if panels_of(plan, atlas) returns panels { is_followed_on(plan, atlas, panels, line) }
+  }
+}
+
+spec fn is_followed_on(plan: Plan, atlas: Atlas, panels: Panels, line: Placement) -> Bool {
+  opaque
+
   any visit: Visit {
-    is_due(plan, visit) and any walk: Walk {
-      is_run(plan, atlas, panels_of(plan, atlas), visit, walk.steps)
-        and walk.steps.last()?.placement() == line
+    is_due(plan, visit) and any step: Step {
+      step.placement() == line and can_take(plan, atlas, panels, visit, step)
     }
   }
+}
+
+pub fn followed_lines(plan: Plan, atlas: Atlas, panels: Panels) -> Set<Placement> {
+  proved require stays_in(plan, atlas)
+  claim every line in result { is_followed_on(plan, atlas, panels, line) }
+
+  var lines = Set<Placement>()
+  for visit in visits_to(plan) {
+    invariant every line in lines { is_followed_on(plan, atlas, panels, line) }
+
+    for _, steps in moves_of(plan, atlas, panels, visit) {
+      invariant every line in lines { is_followed_on(plan, atlas, panels, line) }
+
+      for step in steps {
+        invariant every line in lines { is_followed_on(plan, atlas, panels, line) }
+
+        if step.placement() is some(line) { lines.add(line) }
+      }
+    }
+  }
+
+  lines
 }

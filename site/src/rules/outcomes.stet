@@ -20,7 +20,7 @@ pub data Outcome {
 }
 
 // Each stance that a visitor can come to, with the steps that they might take from it.
-type Moves = Map<Stance, List<Step>>
+pub type Moves = Map<Stance, List<Step>>
 
 pub spec data Walk { steps: List<Step> }
 
@@ -54,6 +54,15 @@ pub spec fn can_go(plan: Plan, atlas: Atlas, panels: Panels, visit: Visit, lengt
 
   any walk: Walk {
     is_run(plan, atlas, panels, visit, walk.steps) and metres(walk.steps) >= length
+  }
+}
+
+// Whether some picks take a visitor from their entrance to this step, and along it.
+pub spec fn can_take(plan: Plan, atlas: Atlas, panels: Panels, visit: Visit, step: Step) -> Bool {
+  opaque
+
+  any walk: Walk {
+    is_run(plan, atlas, panels, visit, walk.steps) and walk.steps.last() == step
   }
 }
 
@@ -120,16 +129,27 @@ fn steps_from(
   })
 }
 
-fn moves_of(plan: Plan, atlas: Atlas, panels: Panels, visit: Visit) -> Moves {
+pub fn moves_of(plan: Plan, atlas: Atlas, panels: Panels, visit: Visit) -> Moves {
   proved require is_due(plan, visit) and stays_in(plan, atlas)
   claim every stance, steps in result { are_steps_from(plan, atlas, panels, visit, stance, steps) }
+  claim every _, steps in result {
+    every step in steps { can_take(plan, atlas, panels, visit, step) }
+  }
 
   var moves = Moves(), waiting: List<Stance> = [Stance { at: visit.entrance }]
   while waiting.pop() is some(stance) {
     invariant every it in waiting { plan.junctions.has(it.at.junction) }
+    invariant every it in waiting { can_reach(plan, atlas, panels, visit, it) }
+    invariant every _, steps in moves {
+      every step in steps { can_take(plan, atlas, panels, visit, step) }
+    }
 
     if moves.has(stance) { continue }
     steps = steps_from(plan, atlas, panels, visit, stance)
+    prove every step in steps { can_take(plan, atlas, panels, visit, step) } by {
+      goes_on(plan, atlas, panels, visit, stance, step)
+    }
+
     waiting.append(steps.map(step => step.after()))
     moves[stance] = steps
   }

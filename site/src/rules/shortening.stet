@@ -15,12 +15,14 @@ pub data SignChange { spot: Spot, lost: List<Block>, gained: List<Block> }
 // A trail that gets longer, with the metres of its longest pick.
 pub data Detour { visit: Visit, before: Int, after: Int }
 
-// `plan` is the shortened one.
+// `plan` is the shortened one. `unfollowed` has the lines that a panel which is still long had to
+// keep, since no trail follows them.
 pub data Shortening {
   plan: Plan,
   changes: List<SignChange>,
   detours: List<Detour>,
   still_long: List<Panel>,
+  unfollowed: List<(Spot, List<Block>)>,
 }
 
 // Whether two plans differ only in the blocks of long panels, which have lost no protected one.
@@ -58,12 +60,17 @@ pub fn Shortening.new(plan: Plan) -> Shortening {
     }
   }
 
-  short = Signage(shortened(plan))
+  draft = Draft(plan)
+  short = Signage(shortened(draft))
+  still_long = long_panels(short.plan, short.panels)
   Shortening {
     plan: short.plan,
     changes: changes_between(plan, short.plan),
     detours: checked_detours(Signage(plan), short),
-    still_long: long_panels(short.plan, short.panels),
+    still_long,
+    unfollowed: still_long
+      .map(it => (it.spot, draft.unfollowed(it.spot)))
+      .filter(it => not it.1.is_empty()),
   }
 }
 
@@ -139,14 +146,15 @@ fn make_a_pass(edit draft: Draft, may_drop: Bool = false) -> Bool {
   has_changed
 }
 
-fn shortened(plan: Plan) -> Plan {
-  claim changes_only_long_panels(plan, result)
+fn shortened(start: Draft) -> Plan {
+  claim changes_only_long_panels(start.plan, result)
 
   // A change to one sign can free a line on another, so it goes round until nothing changes. No
   // line is dropped until every panel has run out of swaps.
-  var draft = Draft(plan)
+  var draft = copy start
   while make_a_pass(edit draft) or make_a_pass(edit draft, may_drop: true) {}
 
+  plan = start.plan
   var short = copy plan
   for spot, blocks in draft.signs {
     invariant changes_only_long_panels(plan, short)

@@ -1,7 +1,7 @@
 import ./fixtures { between, elevators, side_of, to_blue_zone, to_elevator }
 import ./long_signs { clinic, named, signed, tower_block, two_shafts }
 import ./panels { long_panels, wording_of }
-import ./parts { Block, Destination, DestinationId, JunctionId }
+import ./parts { Block, Destination, DestinationId, Junction, JunctionId }
 import ./survey { Survey }
 
 const step_free_elevator = Block { ..to_elevator, is_step_free: true }
@@ -14,17 +14,31 @@ fn names_at(plan: Plan, spot: Spot) -> List<Text> {
   })
 }
 
+fn step_free(plan: Plan, name: Str) -> Block { Block { ..named(plan, name), is_step_free: true } }
+
+// The clinic, with street doors on this side of a junction, so that trails start at its sign.
+fn entered_at(spot: Spot) -> Plan {
+  var plan = clinic()
+  plan.replace_junction(spot.junction, Junction {
+    ..plan.junctions[spot.junction],
+    entrance: spot.side,
+  })
+
+  signed(plan)
+}
+
 test "of the lines that nobody needs, the last is dropped, and just enough to fit" {
   var plan = signed(clinic())
   plan.most_lines = 4
-  plan.put_sign(zone_sign, [to_elevator, step_free_elevator] + plan.blocks_at(zone_sign))
-  expect shortened(plan).blocks_at(zone_sign)
-    == plan.blocks_at(zone_sign).filter(it => it != step_free_elevator)
+  doubles: List<Block> = [step_free(plan, "Laboratory"), step_free(plan, "Imaging")]
+  plan.put_sign(zone_sign, doubles + plan.blocks_at(zone_sign))
+  expect shortened(Draft(plan)).blocks_at(zone_sign)
+    == plan.blocks_at(zone_sign).filter(it => it != named(plan, "Imaging"))
 }
 
 test "a block stays if it's kept, is for an emergency, says You are here or is left off" {
-  var plan = signed(clinic())
-  unread = side_of(5, :north)
+  spot = side_of(5, :north)
+  var plan = entered_at(spot)
   protected = [
     named(plan, "Emergency"),
     named(plan, "Laboratory"),
@@ -32,19 +46,22 @@ test "a block stays if it's kept, is for an emergency, says You are here or is l
     named(plan, "Imaging"),
     Block { subject: :zone(:pink) },
   ]
-  plan.put_sign(unread, [to_elevator] + protected + [named(plan, "Pharmacy")])
-  plan.set_kept(unread, named(plan, "Imaging"), true)
-  expect shortened(plan).blocks_at(unread) == protected
+  plan.put_sign(spot, [to_elevator] + protected + [named(plan, "Pharmacy")])
+  plan.set_kept(spot, named(plan, "Imaging"), true)
+  expect shortened(Draft(plan)).blocks_at(spot) == protected
+
+  // No trail follows some of those, but that isn't why they stay.
+  expect Shortening(plan).unfollowed == []
 }
 
 test "a block with a chosen corridor stays as if it were kept, even if the choice has no effect" {
-  var plan = signed(clinic())
-  unread = side_of(8, :north)
+  spot = side_of(8, :north)
+  var plan = entered_at(spot)
   chosen: List<Block> = [named(plan, "Pharmacy"), to_elevator]
-  plan.put_sign(unread, [to_blue_zone, named(plan, "Imaging"), step_free_elevator] + chosen)
-  for block in chosen { plan.choose_corridor(unread, block, JunctionId(2)) }
-  short = shortened(plan)
-  expect short.blocks_at(unread) == [to_blue_zone] + chosen
+  plan.put_sign(spot, [to_blue_zone, step_free(plan, "Pharmacy"), step_free_elevator] + chosen)
+  for block in chosen { plan.choose_corridor(spot, block, JunctionId(2)) }
+  short = shortened(Draft(plan))
+  expect short.blocks_at(spot) == [to_blue_zone] + chosen
   expect short.chosen_corridors == plan.chosen_corridors
 }
 
@@ -52,17 +69,25 @@ test "a line stays if it's needed by a trail that breaks further on" {
   var plan = signed(clinic())
   plan.remove_sign(side_of(9, :north))
   lift_sign = side_of(8, :south)
-  plan.put_sign(
-    lift_sign,
-    ["Laboratory", "Imaging", "Emergency", "Maternity"].map(it => named(plan, it)),
-  )
-  plan.set_kept(lift_sign, named(plan, "Laboratory"), true)
-  expect names_at(shortened(plan), lift_sign) == ["Laboratory", "Emergency", "Maternity"]
+  others = ["Laboratory", "Imaging", "Emergency"].map(it => named(plan, it))
+  plan.put_sign(lift_sign, others + [step_free(plan, "Maternity"), named(plan, "Maternity")])
+  expect shortened(Draft(plan)).blocks_at(lift_sign) == others + [step_free(plan, "Maternity")]
+}
+
+test "an elevator's line that's dropped and then swapped back in keeps its place" {
+  var plan = two_shafts()
+  door_sign = side_of(1, :south)
+  wards = [named(plan, "Maternity"), named(plan, "Pediatrics")]
+  plan.put_sign(door_sign, wards + [named(plan, "Admitting"), to_elevator])
+  var draft = Draft(plan)
+  expect draft.change(door_sign, [to_elevator])
+    and draft.change(door_sign, wards, added: to_elevator)
+  expect draft.signs[door_sign] == [named(plan, "Admitting"), to_elevator]
 }
 
 // The names on each sign that shortening changes.
 fn changes(plan: Plan) -> List<(Text, Text)> {
-  short = shortened(plan)
+  short = shortened(Draft(plan))
   spots = plan.signs.keys().filter(spot => short.blocks_at(spot) != plan.blocks_at(spot))
   spots.map(spot => (spot.code(), names_at(short, spot).join(", ")))
 }
@@ -70,7 +95,7 @@ fn changes(plan: Plan) -> List<(Text, Text)> {
 test "names are swapped for their zone and their elevator, but an emergency's stays" {
   plan = signed(clinic(emergency_at: each(3, 7)))
   expect changes(plan) == [("J2-S", "Emergency, Blue Zone, Elevator A")]
-  expect Survey(shortened(plan)).arrivals() == 12
+  expect Survey(shortened(Draft(plan))).arrivals() == 12
 }
 
 test "a panel is left alone once it fits, so only the swap that saves most is made" {
@@ -87,7 +112,7 @@ test "a line that's there already can stand for a single name, before any line i
     plan.set_kept(lobby_sign, named(plan, name), true)
   }
 
-  expect shortened(plan).blocks_at(lobby_sign)
+  expect shortened(Draft(plan)).blocks_at(lobby_sign)
     == plan.blocks_at(lobby_sign).filter(it => it != named(plan, "Maternity"))
 }
 
@@ -101,22 +126,24 @@ test "a new zone line is step-free only where the plain one has stairs" {
     ("J2-S", "Emergency, Blue Zone (step-free), Elevator A"),
     ("J8-S", "Blue Zone, Maternity, Pediatrics"),
   ]
-  expect Survey(shortened(plan)).arrivals() == 12
+  expect Survey(shortened(Draft(plan))).arrivals() == 12
 }
 
-test "broken trails keep just the gaps that they had" {
+test "broken trails keep just the gaps that they had, and a line that no trail follows stays" {
   var plan = signed(clinic())
   plan.remove_sign(side_of(9, :north))
   plan.add_block(zone_sign, named(plan, "Maternity"))
-  expect changes(plan)
-    == [("J2-S", "Emergency, Blue Zone, Elevator A"), ("J4-W", "Laboratory, Imaging, Pharmacy")]
-  (before, after) = (Survey(plan), Survey(shortened(plan)))
+  expect changes(plan) == [("J2-S", "Emergency, Blue Zone, Elevator A")]
+  look = Shortening(plan)
+  expect look.still_long.map(it => (it.spot, it.line_count())) == [(zone_sign, 4)]
+  expect look.unfollowed == [(zone_sign, [named(plan, "Maternity")])]
+  (before, after) = (Survey(plan), Survey(shortened(Draft(plan))))
   expect before.arrivals() == 8 and before.gaps.size == 2 and after.gaps == before.gaps
 }
 
 test "an elevator stands for a name that's 50 m further by it, and not for one that's 52" {
   expect changes(two_shafts()) == [("J2-S", "Admitting, Elevator A")]
-  expect Survey(shortened(two_shafts())).arrivals() == 10
+  expect Survey(shortened(Draft(two_shafts()))).arrivals() == 10
   expect changes(two_shafts(west: -26)) == [("J2-S", "Admitting, Elevator A, Cardiology, Dialysis")]
 }
 
@@ -150,7 +177,7 @@ test "every panel of a five-level hospital comes to fit" {
   long = long_panels(plan, Survey(plan).panels)
   expect long.size == 11 and long[0].line_count() == 34
 
-  short = shortened(plan)
+  short = shortened(Draft(plan))
   survey = Survey(short)
   expect long_panels(short, survey.panels) == []
   expect survey.arrivals() == 204 and survey.trails.size == 204

@@ -123,7 +123,19 @@ fn expect_rules_kept(plan: Plan) {
   expect Set.of(look.still_long.map(panel => panel.spot)) == Set.of(
     plan.signs.keys().filter(it => lines_at(look.plan, survey, it).size > plan.most_lines)
   )
-  expect Shortening(plan) == look and Shortening(look.plan).changes.is_empty()
+  expect look.unfollowed == look.still_long.filter_map(panel => {
+    held = unfollowed(plan, before, panel.spot)
+      .filter(it => unprotected(plan, survey, panel.spot).has(it))
+    if held.is_empty() { none } else { (panel.spot, held) }
+  })
+
+  // A second press has nothing to do, but for lines that trails have only now come to follow.
+  var again = copy look.plan
+  for (spot, blocks) in look.unfollowed {
+    for block in blocks { again.set_kept(spot, block, true) }
+  }
+
+  expect Shortening(plan) == look and Shortening(again).changes.is_empty()
 }
 
 test "shortening harms no trail, touches only what it may, and says just what it does" (seed: u64) {
@@ -134,8 +146,8 @@ test "it keeps those rules, and every choice, when some lines have chosen corrid
   expect_rules_kept(signed(with_choices(busy_hospital(seed), seed)))
 }
 
-test "an elevator's line that's dropped and then swapped back in keeps its place" {
-  expect_rules_kept(busy_hospital(each(4902, 11529)))
+test "it keeps those rules in the hospitals that once broke them" {
+  expect_rules_kept(busy_hospital(each(168, 4902, 11529)))
 }
 
 test "no panel that stays too long could lose a line, or swap two names for one" (seed: u64) {

@@ -98,11 +98,9 @@ pub fn Visitor.best_line(
     else usable.first_where(line => line.elevator() == pick)
     else best
 
-  // A file can list one elevator twice, and a chosen corridor can set those lines apart.
+  // A file can list one elevator twice.
   usable.first_where(line => {
-    line.elevator() == picked.elevator()
-      and line.pointer != picked.pointer
-      and line.block.is_step_free == @is_step_free
+    line.elevator() == picked.elevator() and line.block.is_step_free == @is_step_free
   }) else picked
 }
 

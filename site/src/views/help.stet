@@ -19,7 +19,7 @@ pub view Help(on.close) {
         <li>"goes a second time step-free, and ignores any line that has the stairs symbol"</li>
       </ul>
       <p>
-        "“Shorten the panels” swaps names for zones and elevators on panels that are over the hospital's limit, and strands nobody. It leaves alone a block that's marked “Keep”, or has a chosen corridor."
+        "“Shorten the panels” swaps names for zones and elevators on panels that are over the hospital's limit, and strands nobody. It leaves alone a block that's marked “Keep”, has a chosen corridor, or is followed by no trail."
       </p>
       <p>
         "On the map, a green triangle is an entrance, and a bar is a sign that faces the way it points. Dotted corridors are on other levels."

@@ -11,4 +11,5 @@ section { --gap: 0.5rem; min-height: 0; overflow-y: auto }
 footer { justify-content: end; margin: 0 }
 h2, h3, p, ul { margin: 0 }
 li { align-items: baseline; overflow-wrap: anywhere }
+.unfollowed { overflow-wrap: anywhere }
 li > strong { min-width: 3.25rem; white-space: nowrap }

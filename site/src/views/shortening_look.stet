@@ -30,6 +30,9 @@ pub view ShorteningLook(on.close) {
       if not @shortening.still_long.is_empty() {
         <h3>"Panels that stay too long"</h3>
         <PanelLengths panels={@shortening.still_long}/>
+        for (spot, blocks) in @shortening.unfollowed key spot {
+          <p class="unfollowed">{sentences.unfollowed_reason(project.plan, spot, blocks)}</p>
+        }
       } else if not @shortening.changes.is_empty() {
         <p class="alert success">"No panel stays too long."</p>
       }

@@ -1,4 +1,5 @@
-// Why an outcome's length is that of its longest pick.
+// Why each move is one that a visitor can make, and an outcome's length is that of its longest
+// pick.
 part of outcomes
 
 // Whether these are just the steps that some pick leads to from a stance.
@@ -12,6 +13,75 @@ spec fn are_steps_from(
 ) -> Bool {
   every step: Step {
     steps.has(step) == may_take(plan, atlas, panels, visit, stance, step)
+  }
+}
+
+spec fn can_reach(plan: Plan, atlas: Atlas, panels: Panels, visit: Visit, stance: Stance) -> Bool {
+  stance == Stance { at: visit.entrance } or any step: Step {
+    step.after() == stance and can_take(plan, atlas, panels, visit, step)
+  }
+}
+
+proof fn extends_a_run(
+  plan: Plan,
+  atlas: Atlas,
+  panels: Panels,
+  visit: Visit,
+  walk: Walk,
+  step: Step,
+) {
+  require is_run(plan, atlas, panels, visit, walk.steps)
+  require may_take(
+    plan,
+    atlas,
+    panels,
+    visit,
+    stance_after(visit, walk.steps, walk.steps.size),
+    step,
+  )
+
+  claim can_take(plan, atlas, panels, visit, step)
+
+  longer = Walk { steps: walk.steps + [step] }
+  prove every i, it in longer.steps {
+    every stance: Stance {
+      if stance == stance_after(visit, longer.steps, i) {
+        may_take(plan, atlas, panels, visit, stance, it)
+      }
+    }
+  } by {
+    cases i < walk.steps.size
+    cases i == 0
+  }
+
+  prove is_run(plan, atlas, panels, visit, longer.steps)
+  prove longer.steps.last() == step
+}
+
+proof fn goes_on(
+  plan: Plan,
+  atlas: Atlas,
+  panels: Panels,
+  visit: Visit,
+  stance: Stance,
+  step: Step,
+) {
+  require can_reach(plan, atlas, panels, visit, stance)
+  require may_take(plan, atlas, panels, visit, stance, step)
+
+  claim can_take(plan, atlas, panels, visit, step)
+
+  if stance == Stance { at: visit.entrance } {
+    extends_a_run(plan, atlas, panels, visit, Walk { steps: [] }, step)
+  }
+
+  prove every walk: Walk {
+    if is_run(plan, atlas, panels, visit, walk.steps)
+        and stance_after(visit, walk.steps, walk.steps.size) == stance {
+      can_take(plan, atlas, panels, visit, step)
+    }
+  } by {
+    extends_a_run(plan, atlas, panels, visit, walk, step)
   }
 }
 
