@@ -1,9 +1,12 @@
 import csv
 import test_tabs { BrowserTab, css, open_tab }
+import ../rules/building { extend, place_junction }
+import ../rules/compass { Point }
 import ../rules/fixtures { side_of, to_pharmacy, two_storeys }
 import ../rules/long_signs { loop_clinic, named, signed }
+import ../rules/parts { Junction }
 import ../rules/plan { Plan }
-import ./page_helpers { add_block, lettering_at, open_plan, tally }
+import ./page_helpers { add_block, clashes, lettering_at, open_plan, tally }
 
 with test_tabs
 
@@ -183,4 +186,32 @@ test "a step-free block is offered beside a line whose chosen route has stairs" 
   add_block(tab, "Pharmacy")
   expect tab.value("Pharmacy (step-free) points along") == "" and tab.value(choice) == "3"
   expect names_at(tab, "ahead_right") == ["Laboratory", "Pharmacy"]
+}
+
+fn stops_to_pharmacy(tab: BrowserTab) -> List<Text> {
+  for step in ["Trails", "Door to Pharmacy, any route: arrives"] { tab.click(step) }
+  tab.texts(css(".stops strong"))
+}
+
+test "visitors who are sent back from a chosen corridor get a warning, until they're sent on" {
+  var plan = loop_clinic()
+  nook = place_junction(edit plan, 1, Point { east: 0, north: 28 })
+  plan.replace_junction(nook, Junction { ..plan.junctions[nook], name: "Nook" })
+  _ = extend(edit plan, nook, 1, Point { east: -20, north: 28 }, false)
+  tab = open_lobby(signed(plan))
+  tab.type(choice, "Nook")
+  expect clashes(tab) == []
+  tab.click("Add every missing line")
+  expect stops_to_pharmacy(tab) == ["Door", "Lobby", "Nook", "Lobby", "Corner"]
+  expect tally(tab) == "8 of 8 trails arrive"
+    and clashes(tab) == [
+      "Visitors who follow Pharmacy on J2-S along its chosen corridor come back to that junction. Choose a corridor on the later signs too.",
+    ]
+
+  tab.click(css("[data-code=J8-S]"))
+  expect names_at(tab, "back") == ["Pharmacy"]
+  tab.type(choice, "Main Hall")
+  tab.click("Add every missing line")
+  expect stops_to_pharmacy(tab) == ["Door", "Lobby", "Nook", "Main Hall", "Corner"]
+  expect tally(tab) == "8 of 8 trails arrive" and clashes(tab) == []
 }
