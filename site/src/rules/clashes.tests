@@ -1,8 +1,18 @@
 import random
-import ../sentences { clash_warning }
+import ../sentences { block_label, clash_warning }
 import ./compass { Point }
-import ./fixtures { between }
-import ./parts { Junction }
+import ./fixtures { between, elevator_maze, hospital }
+import ./long_signs { signed, with_choices }
+import ./parts { Junction, Placement }
+import ./slow_visitor { runs_of }
+import ./survey { Survey }
+
+fn warnings_of(plan: Plan, about: Str) -> List<Text> {
+  clashes_in(plan)
+    .map(clash => clash_warning(plan, clash))
+    .filter(it => it.contains(about))
+    .sorted()
+}
 
 // Solves for how far along each corridor their two lines meet.
 fn meet_midway(plan: Plan, one: Corridor, other: Corridor) -> Bool {
@@ -40,8 +50,7 @@ test "just the pairs of corridors that cross on one level are warned of, once ea
     }
   }
 
-  warnings = clashes_in(plan).map(clash => clash_warning(plan, clash))
-  expect warnings.filter(it => it.contains("crosses")).sorted() == expected.sorted()
+  expect warnings_of(plan, "crosses") == expected.sorted()
 }
 
 // Whether the map of a junction's level has its centre inside the walls of a corridor that runs
@@ -87,4 +96,36 @@ test "just the junctions that the map draws on a corridor, unjoined, are warned 
   })
 
   expect clashes_in(plan).filter(it => it is :unjoined(_, _)) == expected
+}
+
+// Half of these have had their missing lines added since their corridors were chosen.
+fn hospital_with_choices(seed: u64) -> Plan {
+  plan = with_choices(if seed % 2 == 0 { hospital(seed) } else { elevator_maze(seed) }, seed)
+  if seed / 2 % 2 == 0 { signed(plan) } else { plan }
+}
+
+test "just the chosen lines that some pick comes back from are warned of, once each" (seed: u64) {
+  plan = hospital_with_choices(seed)
+  survey = Survey(plan)
+  var lines = Set<Placement>()
+  for run in survey.trails.flat_map(trail => runs_of(plan, survey, trail.visit)) {
+    // A run that circles ends with a move that it has made before, and goes on as it did then.
+    lap = match (run.ending, run.moves.last()) {
+      (:circles(_), some(last)) => run.moves[run.moves.find(last) else panic("it's there")..]
+      else => run.moves[..0]
+    }
+
+    for i, move in run.moves {
+      line = run.lines[i] else continue
+      is_along = move.way.ride() is none and plan.chosen_corridors.get(line) == move.way.to.junction
+      comes_back = (run.moves[i..] + lap).any(it => it.way.to.junction == line.spot.junction)
+      if is_along and comes_back { lines.add(line) }
+    }
+  }
+
+  expected = lines.keys().map(line => {
+    "Visitors who follow {block_label(plan, line.block)} on {line.spot.code()} along its chosen corridor come back to that junction. Choose a corridor on the later signs too."
+  })
+
+  expect warnings_of(plan, "come back") == expected.sorted()
 }
