@@ -46,11 +46,12 @@ Each block on a sign has a choice, "Points along". It starts as "Easiest route",
 - **The choice has no effect while the block's destination, zone or elevator is at this junction.**
 - **It's saved with the plan, and is one step for Undo.** It stays when the block is moved or the sign is turned. It keeps to the near half of a corridor that's split, and goes back to "Easiest route" if the corridor is removed.
 - **"Add every missing line" never changes a choice,** and the lines that it adds take the easiest route.
+- **A line gets a warning if a visitor follows it along its chosen corridor, and later comes back to that junction,** from any side and whichever elevator they pick. The warning stands above every tab and on the printout, and changes no trail.
 
 Where those rules leave a choice:
 
 - **The stairs symbol goes by the chosen route.** A step-free block or an elevator's is left off if its corridor has stairs, or every way on does. Making a block step-free keeps its choice.
-- **A choice belongs to one block of one sign,** and goes when the block does. Later signs don't know of it, so a line that's added further on may send people back. Shortening keeps the block, but its changes to other signs may take visitors round it.
+- **A choice belongs to one block of one sign,** and goes when the block does. Later signs don't know of it, so a line that's added further on may send people back, with that warning. Shortening keeps the block, but its changes to other signs may take visitors round it.
 - **A gap has no "Add the line" if that line is there already, with a chosen corridor.** It names the sign whose choice to look at. A circle gets a button if a line is missing at any of its wrong turns.
 - **A chosen zone or elevator line doesn't stop a name from being added beside it,** and nor does a chosen line with stairs stop a step-free one.
 - **Of two lines for one elevator,** which only a file can give a sign, each visitor takes the one that's meant for them.
@@ -106,7 +107,8 @@ The claims are in site/src/rules, where those of `Survey.new` gather most of the
 **A line points along the corridor that's chosen for it.**
 - Proved: it has that corridor's arrow whichever way its sign faces, unless what it names is at this junction. Its route is the easiest that starts along that corridor and doesn't come back through the junction. It's left off just when there's none.
 - Proved: choosing a corridor changes nothing else in the plan, and no other line's arrow. A line with no choice takes its easiest route. Mending and shortening change no choice.
-- Not promised: that visitors keep to the chosen route. A later sign may send them back, and an earlier one may take them round it.
+- Proved: if any picks have a visitor follow it along that corridor and later come back to its junction, it's among the warnings. That no other line is, is only tested.
+- Not promised: that visitors keep to the chosen route. An earlier sign may take them round it, and a later one may take them off it without passing that junction again. Neither gets a warning.
 - Only tested: that a choice stays when its block is moved or made step-free or its sign is turned, that it keeps to the near half of a split corridor, and which choice a gap blames.
 - Only tested: that a plan with no choices comes out as it did before. The example's schedule is compared with one that the earlier builder wrote.
 

@@ -2,9 +2,12 @@
 // ids, but a real one has only the words on the signs, and a planner goes by the map.
 import ./atlas { subjects_of }
 import ./compass { Point, lines_cross }
+import ./following { can_come_back, undone_lines }
 import ./panels { wording_of }
-import ./parts { Corridor, Junction, JunctionId, Level, Subject, as_read }
+import ./parts { Corridor, Junction, JunctionId, Level, Placement, Subject, as_read }
 import ./plan { Plan }
+import ./survey { Survey }
+import ./trails { Visit, is_due }
 
 pub type Clash =
   | namesakes(Subject, Subject)
@@ -12,6 +15,7 @@ pub type Clash =
   | crowded(JunctionId)
   | unjoined(JunctionId, Corridor)
   | crossing(Corridor, Corridor)
+  | undone(Placement)
 
 // Both of a subject's names, as keys to compare.
 data Reading { subject: Subject, english: Text, french: Text }
@@ -25,12 +29,23 @@ fn Reading.has(self, name: Str) -> Bool { @english == name or @french == name }
 
 // These are reported and not refused. A planner may mean to name a zone after its one ward, and a
 // plan that was saved with a clash mustn't be lost.
-pub fn clashes_in(plan: Plan) -> List<Clash> {
+pub fn clashes_in(plan: Plan, survey: Survey) -> List<Clash> {
+  require survey.atlas.ways.all(way => plan.junctions.has(way.to.junction))
+
   // If there's none, no two things in the building share a name, and no two junctions a point.
   claim if result.is_empty() {
     plan.has_junctions_apart() and every one in subjects_of(plan) {
       every other in subjects_of(plan) {
         one == other or not wording_of(plan, one).shares_a_name(wording_of(plan, other))
+      }
+    }
+  }
+
+  // Whichever elevators are picked, nobody comes back from a chosen corridor without a warning.
+  claim every visit: Visit {
+    every line: Placement {
+      if is_due(plan, visit) and can_come_back(plan, survey.atlas, survey.panels, visit, line) {
+        result.has(:undone(line))
       }
     }
   }
@@ -43,6 +58,7 @@ pub fn clashes_in(plan: Plan) -> List<Clash> {
       .map(id => Clash.crowded(id))
     + unjoined_in(plan)
     + crossings_in(plan)
+    + undone_lines(plan, survey.atlas, survey.panels).keys().map(line => Clash.undone(line))
 }
 
 // The junctions that lie on a corridor which runs past them. On the map they look joined to it. A

@@ -8,7 +8,7 @@ import ./slow_visitor { runs_of }
 import ./survey { Survey }
 
 fn warnings_of(plan: Plan, about: Str) -> List<Text> {
-  clashes_in(plan)
+  clashes_in(plan, Survey(plan))
     .map(clash => clash_warning(plan, clash))
     .filter(it => it.contains(about))
     .sorted()
@@ -95,7 +95,7 @@ test "just the junctions that the map draws on a corridor, unjoined, are warned 
       .map(id => Clash.unjoined(id, corridor))
   })
 
-  expect clashes_in(plan).filter(it => it is :unjoined(_, _)) == expected
+  expect clashes_in(plan, Survey(plan)).filter(it => it is :unjoined(_, _)) == expected
 }
 
 // Half of these have had their missing lines added since their corridors were chosen.

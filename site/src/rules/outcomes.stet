@@ -136,12 +136,23 @@ pub fn moves_of(plan: Plan, atlas: Atlas, panels: Panels, visit: Visit) -> Moves
     every step in steps { can_take(plan, atlas, panels, visit, step) }
   }
 
+  claim every walk: Walk {
+    if is_run(plan, atlas, panels, visit, walk.steps) {
+      is_path(result, Stance { at: visit.entrance }, walk.steps)
+    }
+  }
+
   var moves = Moves(), waiting: List<Stance> = [Stance { at: visit.entrance }]
   while waiting.pop() is some(stance) {
     invariant every it in waiting { plan.junctions.has(it.at.junction) }
     invariant every it in waiting { can_reach(plan, atlas, panels, visit, it) }
     invariant every _, steps in moves {
       every step in steps { can_take(plan, atlas, panels, visit, step) }
+    }
+
+    invariant moves.has(Stance { at: visit.entrance }) or waiting.has(Stance { at: visit.entrance })
+    invariant every _, steps in moves {
+      every step in steps { moves.has(step.after()) or waiting.has(step.after()) }
     }
 
     if moves.has(stance) { continue }
@@ -152,6 +163,14 @@ pub fn moves_of(plan: Plan, atlas: Atlas, panels: Panels, visit: Visit) -> Moves
 
     waiting.append(steps.map(step => step.after()))
     moves[stance] = steps
+  }
+
+  prove every walk: Walk {
+    if is_run(plan, atlas, panels, visit, walk.steps) {
+      is_path(moves, Stance { at: visit.entrance }, walk.steps)
+    }
+  } by {
+    has_the_run(plan, atlas, panels, visit, moves, walk, walk.steps.size)
   }
 
   moves

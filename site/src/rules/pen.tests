@@ -2,6 +2,7 @@ import random
 import ./clashes { clashes_in }
 import ./fixtures { between }
 import ./long_signs { hall, past_the_lobby }
+import ./survey { Survey }
 
 fn slanting() -> Plan { past_the_lobby([hall(1, 60, 50)], [(2, 3)], []) }
 
@@ -22,7 +23,8 @@ test "a click beside a junction splits only the corridor that it's on" {
   var plan =
     past_the_lobby([hall(1, 2, 42), hall(1, 2, 70), hall(1, -30, 42)], [(3, 4), (3, 5)], [])
   id = draw(edit plan, none, 1, Place { east: 2.0, north: 46.0 })
-  expect plan.far_ends(id) == [JunctionId(3), JunctionId(4)] and clashes_in(plan) == []
+  expect plan.far_ends(id) == [JunctionId(3), JunctionId(4)]
+    and clashes_in(plan, Survey(plan)) == []
 }
 
 test "a click anywhere on a level corridor splits it, whatever else is there" (seed: u64) {

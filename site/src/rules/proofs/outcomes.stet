@@ -85,10 +85,47 @@ proof fn goes_on(
   }
 }
 
-spec fn is_path(moves: Moves, from: Stance, steps: [Step]) -> Bool {
+pub spec fn is_path(moves: Moves, from: Stance, steps: [Step]) -> Bool {
   every i, step in steps {
     stance = if i == 0 { from } else { steps[i - 1].after() }
     moves.has(stance) and moves[stance].has(step)
+  }
+}
+
+proof fn has_the_run(
+  plan: Plan,
+  atlas: Atlas,
+  panels: Panels,
+  visit: Visit,
+  moves: Moves,
+  walk: Walk,
+  count: Int,
+) {
+  require is_run(plan, atlas, panels, visit, walk.steps) and 0 <= count <= walk.steps.size
+  require every stance, steps in moves { are_steps_from(plan, atlas, panels, visit, stance, steps) }
+  require moves.has(Stance { at: visit.entrance }) and every _, steps in moves {
+    every step in steps { moves.has(step.after()) }
+  }
+
+  claim moves.has(stance_after(visit, walk.steps, count))
+  claim every i, step in walk.steps {
+    stance = stance_after(visit, walk.steps, i)
+    i >= count or (moves.has(stance) and moves[stance].has(step))
+  }
+
+  if count > 0 {
+    has_the_run(plan, atlas, panels, visit, moves, walk, count - 1)
+    prove every i, step in walk.steps {
+      every stance: Stance {
+        if stance == stance_after(visit, walk.steps, i) {
+          may_take(plan, atlas, panels, visit, stance, step)
+        }
+      }
+    }
+
+    before = stance_after(visit, walk.steps, count - 1)
+    prove are_steps_from(plan, atlas, panels, visit, before, moves[before])
+    prove moves[before].has(walk.steps[count - 1])
   }
 }
 
