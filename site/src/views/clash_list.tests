@@ -1,6 +1,8 @@
 import test_tabs { css, open_tab }
-import ../rules/fixtures { crossed_corridors }
-import ./page_helpers { open_plan, tally }
+import ../rules/fixtures { between, crossed_corridors, side_of, to_blue_zone }
+import ../rules/long_signs { hall, named, past_the_lobby }
+import ../rules/parts { Block, Corridor, Junction, JunctionId }
+import ./page_helpers { clashes, open_plan, tally }
 
 with test_tabs
 
@@ -36,3 +38,32 @@ test "a corridor on another level, or on its way to one, crosses nothing" {
 }
 
 test "the example has no clash" { expect open_tab("/").count(css(".clashes")) == 0 }
+
+test "a wheelchair arrow that also fits the stairs gets a warning, though no trail follows it" {
+  var plan = past_the_lobby(
+    [
+      hall(1, 0, 60, zone: :blue),
+      Junction { ..hall(1, 10, 60), name: "Stairhead" },
+      hall(1, -20, 20),
+    ],
+    [(2, 3), (2, 5)],
+    [("Pharmacy", 5)],
+  )
+  plan.join(Corridor { ..between(2, 4), has_stairs: true })
+  (spot, step_free) = (side_of(2, :south), Block { ..to_blue_zone, is_step_free: true })
+  plan.put_sign(spot, [named(plan, "Pharmacy"), step_free])
+  plan.choose_corridor(spot, step_free, each(none, some(JunctionId(3))))
+
+  tab = open_plan(plan)
+  unclear = "The arrow for Blue Zone (step-free) on J2-S could mean two corridors. Move a junction so that they run apart."
+  expect clashes(tab) == [unclear] and tally(tab) == "2 of 2 trails arrive"
+  tab.click("Drawings")
+  tab.set_printing(true)
+  expect tab.is_visible(unclear)
+  tab.set_printing(false)
+
+  for step in ["Corridors", "Edit Stairhead"] { tab.click(step) }
+  tab.type("East (m)", "30")
+  tab.press("enter")
+  expect clashes(tab) == [] and tally(tab) == "2 of 2 trails arrive"
+}
