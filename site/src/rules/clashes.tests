@@ -1,6 +1,6 @@
 import random
 import ../sentences { block_label, clash_warning }
-import ./compass { Point }
+import ./compass { Point, bearing, heading_for }
 import ./fixtures { between, elevator_maze, hospital }
 import ./long_signs { signed, with_choices }
 import ./parts { Junction, Placement }
@@ -128,4 +128,25 @@ test "just the chosen lines that some pick comes back from are warned of, once e
   })
 
   expect warnings_of(plan, "come back") == expected.sorted()
+}
+
+test "just the lines whose arrow fits two corridors are warned of, followed or not" (seed: u64) {
+  plan = hospital_with_choices(seed)
+  var expected = List<Text>()
+  for spot, panel in Survey(plan).panels {
+    here = plan.junctions[spot.junction].point
+    for line in panel.lines() {
+      heading = heading_for(spot.side, line.pointer.arrow() else continue)
+      fitting = plan.junctions.count((id, it) => {
+        plan.are_joined(spot.junction, id) and bearing(here, it.point) == heading
+      })
+
+      if fitting < 2 { continue }
+      expected.push(
+        "The arrow for {block_label(plan, line.block)} on {spot.code()} could mean two corridors. Move a junction so that they run apart."
+      )
+    }
+  }
+
+  expect warnings_of(plan, "two corridors") == expected.sorted()
 }
