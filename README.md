@@ -22,7 +22,7 @@ It opens on a made-up hospital that has three gaps in its signs. The Plan menu s
 ## What the brief left open
 
 - **Every destination in the list counts as advertised.** It's followed from every entrance twice: by any route, and step-free. Trails between departments, or back to the exit, aren't checked.
-- **A sign that faces south is read by people who come from the south,** and by nobody else. A corridor takes the nearest of eight headings. If two share one, an arrow along it is reported as unclear. So is a ride to a level where that elevator has two stops.
+- **A sign that faces south is read by people who come from the south,** and by nobody else. A corridor takes the nearest of eight headings. If two share one, every line whose arrow points that way gets a warning, above every tab and on the printout, and a trail that follows it has a gap there. So does a trail that rides to a level where its elevator has two stops.
 - **The visitor knows their destination's name, zone and level.** They look for its name, then for its zone if they're outside that, then for an elevator that stops on both levels. With no such line, they carry on only if there's just one way on and it isn't an elevator. Every way counts but the one that they came by, even if it leaves on the same side. They've arrived on reaching the destination's junction.
 - **If their best lines are for several elevators, they may pick any.** They keep to the last elevator whose own line they followed, on any later sign that lists it, while it's of use to them. Following a name or a zone in between doesn't make them forget it. Of two lines for one destination or zone, they take the one that's meant for them.
 - **A trail arrives only if every pick does.** The tally and the table count one trail for each entrance, destination and kind of visitor. Each place where a pick breaks is a gap, which counts that trail once. A gap shows a pick that ends there, and the table one that breaks. The visitor on show keeps their picks while the plan is edited.
@@ -96,12 +96,13 @@ The claims are in site/src/rules, where those of `Survey.new` gather most of the
 
 - **Nothing is proved of what the page shows, prints, saves or downloads.** That's only tested, as is anything else that isn't called proved here.
 - **Trails run only from an entrance to a listed destination.** Nothing checks the way between departments, or the way out.
-- **An arrow is proved to have its corridor's heading, which is the nearest of eight.** If two corridors share a heading, it fits both, even if one is stairs. That's reported only where a trail follows that line.
+- **An arrow is proved to have its corridor's heading, which is the nearest of eight.** If two corridors share a heading, it fits both, even if one is stairs, and gets a warning.
 - **Only working out routes, panels and trails is proved to finish,** and not to crash unless a route's length overflows 64 bits. What's proved of anything else, such as mending or shortening, holds if it does finish.
 
 **Arrows are relative to the person facing the sign.**
 - Proved: an arrow points left, right, forward or back just when its corridor heads that way for the reader. It starts them on the easiest route to what the line names, allowing for a step-free block or a chosen corridor. At the route's end, an elevator's line points at its doors, and any other has no arrow.
 - Proved: every line is grouped under its own arrow. A block is on its panel if it has such a route, and is listed as left off if it has none.
+- Proved: every line whose arrow fits two corridors is among the warnings, whether or not a trail follows it. That no other line is, is only tested.
 - Only tested: a corridor's length in metres, the order of the groups, and that each arrow is drawn pointing the right way, on the page and in the SVG file.
 
 **A line points along the corridor that's chosen for it.**

@@ -126,6 +126,7 @@ pub fn clash_warning(plan: Plan, clash: Clash) -> Text {
     :crossing(one, other) =>
       "The corridor {ends_of(one)} crosses the corridor {ends_of(other)}. Put a junction there."
     :undone(line) => "Visitors who follow {block_label(plan, line.block)} on {line.spot.code()} along its chosen corridor come back to that junction. Choose a corridor on the later signs too."
+    :unclear(line) => "The arrow for {block_label(plan, line.block)} on {line.spot.code()} could mean two corridors. Move a junction so that they run apart."
   }
 }
 

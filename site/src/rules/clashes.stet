@@ -1,13 +1,14 @@
 // What's unclear in a plan, although its trails may all arrive. The visitor in visitor.stet goes by
 // ids, but a real one has only the words on the signs, and a planner goes by the map.
-import ./atlas { subjects_of }
-import ./compass { Point, lines_cross }
+import ./atlas { Atlas, subjects_of }
+import ./compass { Point, heading_for, lines_cross }
 import ./following { can_come_back, undone_lines }
-import ./panels { wording_of }
-import ./parts { Corridor, Junction, JunctionId, Level, Placement, Subject, as_read }
+import ./panels { Line, Panels, wording_of }
+import ./parts { Corridor, Junction, JunctionId, Level, Placement, Spot, Subject, as_read }
 import ./plan { Plan }
 import ./survey { Survey }
 import ./trails { Visit, is_due }
+import ./ways { Way, is_in_plan }
 
 pub type Clash =
   | namesakes(Subject, Subject)
@@ -16,6 +17,7 @@ pub type Clash =
   | unjoined(JunctionId, Corridor)
   | crossing(Corridor, Corridor)
   | undone(Placement)
+  | unclear(Placement)
 
 // Both of a subject's names, as keys to compare.
 data Reading { subject: Subject, english: Text, french: Text }
@@ -50,6 +52,15 @@ pub fn clashes_in(plan: Plan, survey: Survey) -> List<Clash> {
     }
   }
 
+  // Nor does any arrow fit two corridors without one.
+  claim every spot, panel in survey.panels {
+    every line in panel.lines() {
+      if survey.atlas.is_of(plan) and fits_two_corridors(plan, spot, line) {
+        result.has(:unclear(Placement { spot, block: line.block }))
+      }
+    }
+  }
+
   readings = subjects_of(plan).map(subject => reading_of(plan, subject))
   namesakes_among(readings)
     + readings.filter(it => it.has("")).map(it => Clash.blank(it.subject))
@@ -59,6 +70,77 @@ pub fn clashes_in(plan: Plan, survey: Survey) -> List<Clash> {
     + unjoined_in(plan)
     + crossings_in(plan)
     + undone_lines(plan, survey.atlas, survey.panels).keys().map(line => Clash.undone(line))
+    + unclear_lines(survey.atlas, survey.panels).map(line => Clash.unclear(line))
+}
+
+// Whether two corridors, stairs or not, leave a junction by this side.
+spec fn is_shared(plan: Plan, exit: Spot) -> Bool {
+  opaque
+
+  any one: Way {
+    is_in_plan(plan, one) and one.ride() is none and one.from == exit and any other: Way {
+      is_in_plan(plan, other) and other.ride() is none and other.from == exit and other != one
+    }
+  }
+}
+
+spec fn fits_two_corridors(plan: Plan, spot: Spot, line: Line) -> Bool {
+  line.pointer.arrow() is some(arrow)
+    and is_shared(plan, Spot { ..spot, side: heading_for(spot.side, arrow) })
+}
+
+// The sides of junctions that two corridors leave by.
+fn shared_exits(atlas: Atlas) -> Set<Spot> {
+  claim every plan: Plan {
+    every exit: Spot {
+      if atlas.is_of(plan) and is_shared(plan, exit) { result.has(exit) }
+    }
+  }
+
+  var first = Map<Spot, Way>(), shared = Set<Spot>()
+  for at, way in atlas.ways {
+    invariant every it in atlas.ways[..at] {
+      it.ride() is not none or first.get(it.from) == it or shared.has(it.from)
+    }
+
+    if way.ride() is not none { continue }
+    if first.has(way.from) { shared.add(way.from) } else { first[way.from] = way }
+  }
+
+  shared
+}
+
+// The lines whose arrows fit two corridors.
+fn unclear_lines(atlas: Atlas, panels: Panels) -> List<Placement> {
+  claim every plan: Plan {
+    every spot, panel in panels {
+      every line in panel.lines() {
+        if atlas.is_of(plan) and fits_two_corridors(plan, spot, line) {
+          result.has(Placement { spot, block: line.block })
+        }
+      }
+    }
+  }
+
+  shared = shared_exits(atlas)
+  var unclear = List<Placement>()
+  for spot, panel in panels {
+    invariant every at, it in panels {
+      _rest.has(at) or every line in it.lines() {
+        unclear.has(Placement { spot: at, block: line.block }) or not points_at(line, at, shared)
+      }
+    }
+
+    lines = panel.lines().filter(line => points_at(line, spot, shared))
+    unclear.append(lines.map(line => Placement { spot, block: line.block }))
+  }
+
+  unclear
+}
+
+fn points_at(line: Line, spot: Spot, exits: Set<Spot>) -> Bool {
+  arrow = line.pointer.arrow() else return false
+  exits.has(Spot { ..spot, side: heading_for(spot.side, arrow) })
 }
 
 // The junctions that lie on a corridor which runs past them. On the map they look joined to it. A
