@@ -30,7 +30,7 @@ It opens on a made-up hospital that has three gaps in its signs. The Plan menu s
 - **A line points along its easiest route,** unless a corridor is chosen for it. A ride counts as 30 m and each level climbed adds 10 m. It gets a stairs symbol if there are stairs anywhere on that route, and the step-free visitor then ignores it. Step-free blocks and elevator blocks always avoid stairs.
 - **A block that has no route is left off its panel,** with a warning.
 - **A corridor between levels that isn't marked as stairs is a ramp.** Its slope isn't checked. Only the planner makes one: a new corridor to another level starts out as stairs, and moving a junction to another level marks the corridors that then climb. Moving it back doesn't unmark them, but Undo does.
-- **A plan file is refused if it has a field that the builder doesn't know,** or a corridor that doesn't say whether it has stairs. Names that differ only in case, spacing, invisible characters or the shape of an apostrophe count as the same.
+- **A plan file is refused if it has a field that the builder doesn't know,** or a corridor that doesn't say whether it has stairs. Names that differ only in case, spacing, invisible characters or ' for ’ count as the same.
 - **Any other clash of names gets a warning,** above every tab and on the printout. That's a zone or an elevator that shares a name with something, or one thing's English that's another's French. Trails are followed as if the two could be told apart.
 - **Corridors meet only at their ends.** A click of the pen splits each level corridor that it or its junction is on, across the 6.2 m that the map draws. The junction goes to the nearest 5 m, or to the centre line if that would miss the corridor or change its heading. A corridor that's typed in splits one that it ends within 2 m of. A ramp or stairs between levels is never split.
 - **A junction that's drawn on a corridor, unjoined, gets that warning too,** on both levels of one that climbs. That includes a junction that's drawn where two corridors meet, but not one just beyond a dead end. Each pair of corridors that cross with all four ends on one level gets one as well, stairs or not, and trails are followed as if they didn't meet.
@@ -83,12 +83,25 @@ Where those rules leave a choice:
 ## Limits
 
 - There are six zones, eight elevators and levels from -9 to 99. Names have up to 60 characters. The builder's own controls are in English, and the panels' sizes follow no particular standard.
-- Removing the junction with the highest number frees that number, so a later "J24-S" may not be the one that was ordered.
-- A saved plan that can't be read isn't offered as a download. The page warns until the next change, and keeps the text in the browser's storage, where only a developer can get at it.
+- Shortening never removes a line that no trail follows, so a sign for people who are leaving stays as long as it was. Such a panel has to be shortened by hand. A line that some trail does follow may still go, though people on their way between departments read it too.
 - Shortening takes one step at a time and never takes one back, so it may not find the best answer. A panel that stays too long might fit if other swaps had been made, or if several signs were changed together. One way that happens: once an entrance's sign says "Elevator A", no later sign can send the same visitors to "Elevator B", so those whose easiest route is by B may keep their names.
 - The page waits while the look is worked out. That's about 0.3 s for five levels and 34 destinations, and 3 s for 306 junctions and 101 destinations. It's 26 s if every ground-floor sign there also lists seven elevators.
 - Each chosen corridor has its own search, after every edit. At 306 junctions an edit takes about 0.7 s with up to 70 choices, and 2 s with 2,200.
 - Finding each place where a trail's picks close a circle stops after 1,000 retraced steps. Past that, the trail still counts as broken and a circle is reported, but some other places where it closes may show only once that's mended.
+
+The reviews in REVIEWS.md found these limits too:
+
+- **An added line may not mend its gap,** and may break a trail that arrived, if its arrow fits two corridors. The arrow is then reported, and Undo takes the line back.
+- **Only ' and ’ count as the same apostrophe.** Two names that differ only by ‘ or ʼ can both be added.
+- **A click on a junction that slips by two or three pixels can move it** by up to 5 m, and change an arrow. Undo puts it back.
+- **Shortening can take visitors round a chosen line,** by changing an earlier sign. The look says only that their trail gets longer, if it does.
+- **A ramp's slope isn't checked.** One that's 1 m long and climbs four levels counts as step-free.
+- **An elevator's stops needn't be above each other.** With one wrong letter, a trail arrives by a ride between stops that are 300 m apart.
+- **Street doors don't count as a way on.** At an unsigned junction with doors ahead and one corridor, a visitor is counted as taking the corridor.
+- **An arrow that fits both an elevator's doors and one corridor isn't reported as unclear.**
+- **A pasted name is cut to 60 characters,** and not refused.
+- **Removing the junction with the highest number frees that number,** so a later "J24-S" may not be the one that was ordered.
+- **A saved plan that can't be read isn't offered as a download.** The page says so until the next change, and keeps the text in the browser's storage, where only a developer can get at it.
 
 ## The rules, and what's proved
 
@@ -150,7 +163,7 @@ The claims are in site/src/rules, where those of `Survey.new` gather most of the
 - Proved: no file is opened that has two junctions at one point of a level, or two destinations that share a name, and none of the builder's edits brings that about.
 - A plan that an earlier version saved in the browser may have those two clashes, and still opens. It gets a warning, and saving it to a file says that the file won't open again.
 - Proved: if no clash is found, the open plan has neither of those, and no zone or elevator in the building shares its English or its French name with something else.
-- Only tested: the other kinds of clash, and which spellings count as one name. Of the apostrophes, only ' and ’ count as the same just now.
+- Only tested: the other kinds of clash, and which spellings count as one name.
 
 **No junction lies unjoined on a corridor without a warning.**
 - Only tested, on generated plans: that just the junctions that the map draws on a corridor are warned of, and that a click anywhere on a level corridor splits it.
@@ -160,7 +173,7 @@ The claims are in site/src/rules, where those of `Survey.new` gather most of the
 
 ## The code
 
-In site/src, rules/ has the plan and all that's worked out from it, starting from survey.stet, and from shortening.stet for long panels. artwork/ lays panels out, state/ has the page's vars, and views/ draws them.
+In site/src, rules/ has the plan and all that's worked out from it, starting from survey.stet, from clashes.stet for the warnings, and from shortening.stet for long panels. artwork/ lays panels out, state/ has the page's vars, and views/ draws them.
 
 The page uses Stet's look, tables, sortable list, zoomable frame, undo, file button, icons and widgets. It leaves these parts that might have fitted:
 
