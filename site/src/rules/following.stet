@@ -32,14 +32,8 @@ pub fn followed_lines(plan: Plan, atlas: Atlas, panels: Panels) -> Set<Placement
 
   var lines = Set<Placement>()
   for visit in visits_to(plan) {
-    invariant every line in lines { is_followed_on(plan, atlas, panels, line) }
-
     for _, steps in moves_of(plan, atlas, panels, visit) {
-      invariant every line in lines { is_followed_on(plan, atlas, panels, line) }
-
       for step in steps {
-        invariant every line in lines { is_followed_on(plan, atlas, panels, line) }
-
         if step.placement() is some(line) { lines.add(line) }
       }
     }

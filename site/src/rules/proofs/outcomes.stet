@@ -115,16 +115,8 @@ proof fn has_the_run(
 
   if count > 0 {
     has_the_run(plan, atlas, panels, visit, moves, walk, count - 1)
-    prove every i, step in walk.steps {
-      every stance: Stance {
-        if stance == stance_after(visit, walk.steps, i) {
-          may_take(plan, atlas, panels, visit, stance, step)
-        }
-      }
-    }
 
     before = stance_after(visit, walk.steps, count - 1)
-    prove are_steps_from(plan, atlas, panels, visit, before, moves[before])
     prove moves[before].has(walk.steps[count - 1])
   }
 }
