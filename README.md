@@ -33,7 +33,7 @@ It opens on a made-up hospital that has three gaps in its signs. The Plan menu s
 - **A plan file is refused if it has a field that the builder doesn't know,** or a corridor that doesn't say whether it has stairs. Names that differ only in case, spacing, invisible characters or ' for ’ count as the same.
 - **Any other clash of names gets a warning,** above every tab and on the printout. That's a zone or an elevator that shares a name with something, or one thing's English that's another's French. Trails are followed as if the two could be told apart.
 - **Corridors meet only at their ends.** A click of the pen splits each level corridor that it or its junction is on, across the 6.2 m that the map draws. The junction goes to the nearest 5 m, or to the centre line if that would miss the corridor or change its heading. A corridor that's typed in splits one that it ends within 2 m of. A ramp or stairs between levels is never split.
-- **A junction that's drawn on a corridor, unjoined, gets that warning too,** on both levels of one that climbs. That includes a junction that's drawn where two corridors meet, but not one just beyond a dead end. Each pair of corridors that cross with all four ends on one level gets one as well, stairs or not, and trails are followed as if they didn't meet.
+- **A junction whose centre is drawn on a corridor, unjoined, gets that warning too,** on both levels of one that climbs. That includes a junction that's drawn where two corridors meet, but not one just beyond a dead end. Each pair of corridors that cross with all four ends on one level gets one as well, stairs or not, and trails are followed as if they didn't meet.
 - **The destination form starts at the junction that's chosen,** and keeps it from the first thing that's entered until the form is saved. Only its own list, or the map beside it, changes that. If the junction is removed, or Undo brings back a plan in which its number is another's, the form keeps the rest and asks for a junction. Undoing the removal doesn't put it back in the form.
 - **The schedule has each line's words as they're lettered,** with an elevator's levels, under English and French whichever is first. Its last column lists the line's pictograms: the zone's by its English name, then "elevator", "stairs" and "wheelchair". A name that a spreadsheet would run as a formula, such as "+15 Walkway", gets a ' before it, which isn't lettered.
 
@@ -86,7 +86,7 @@ Where those rules leave a choice:
 - Shortening never removes a line that no trail follows, so a sign for people who are leaving stays as long as it was. Such a panel has to be shortened by hand. A line that some trail does follow may still go, though people on their way between departments read it too.
 - Shortening takes one step at a time and never takes one back, so it may not find the best answer. A panel that stays too long might fit if other swaps had been made, or if several signs were changed together. One way that happens: once an entrance's sign says "Elevator A", no later sign can send the same visitors to "Elevator B", so those whose easiest route is by B may keep their names.
 - The page waits while the look is worked out. That's about 0.3 s for five levels and 34 destinations, and 3 s for 306 junctions and 101 destinations. It's 26 s if every ground-floor sign there also lists seven elevators.
-- Each chosen corridor has its own search, after every edit. At 306 junctions an edit takes about 0.7 s with up to 70 choices, and 2 s with 2,200.
+- Each chosen corridor has its own search, after every edit. At 306 junctions an edit takes about 0.7 s with up to 70 choices, and 2 s with 2,200. Looking for visitors who come back adds about a fifth to the first of those, and nothing if there are no choices.
 - Finding each place where a trail's picks close a circle stops after 1,000 retraced steps. Past that, the trail still counts as broken and a circle is reported, but some other places where it closes may show only once that's mended.
 
 The reviews in REVIEWS.md found these limits too:
@@ -115,13 +115,13 @@ The claims are in site/src/rules, where those of `Survey.new` gather most of the
 **Arrows are relative to the person facing the sign.**
 - Proved: an arrow points left, right, forward or back just when its corridor heads that way for the reader. It starts them on the easiest route to what the line names, allowing for a step-free block or a chosen corridor. At the route's end, an elevator's line points at its doors, and any other has no arrow.
 - Proved: every line is grouped under its own arrow. A block is on its panel if it has such a route, and is listed as left off if it has none.
-- Proved: every line whose arrow fits two corridors is among the warnings, whether or not a trail follows it. That no other line is, is only tested.
+- Proved: every line whose arrow fits two corridors is among the warnings, whether or not a trail follows it. It's only tested that no other line gets that warning.
 - Only tested: a corridor's length in metres, the order of the groups, and that each arrow is drawn pointing the right way, on the page and in the SVG file.
 
 **A line points along the corridor that's chosen for it.**
 - Proved: it has that corridor's arrow whichever way its sign faces, unless what it names is at this junction. Its route is the easiest that starts along that corridor and doesn't come back through the junction. It's left off just when there's none.
 - Proved: choosing a corridor changes nothing else in the plan, and no other line's arrow. A line with no choice takes its easiest route. Mending and shortening change no choice.
-- Proved: if any picks have a visitor follow it along that corridor and later come back to its junction, it's among the warnings. That no other line is, is only tested.
+- Proved: if any picks have a visitor follow it along that corridor and later come back to its junction, it's among the warnings. It's only tested that no other line gets that warning.
 - Not promised: that visitors keep to the chosen route. An earlier sign may take them round it, and a later one may take them off it without passing that junction again. Neither gets a warning.
 - Only tested: that a choice stays when its block is moved or made step-free or its sign is turned, that it keeps to the near half of a split corridor, and which choice a gap blames.
 - Only tested: that a plan with no choices comes out as it did before. The example's schedule is compared with one that the earlier builder wrote.
@@ -155,7 +155,7 @@ The claims are in site/src/rules, where those of `Survey.new` gather most of the
 - Checked on every call: every trail is followed in the plan before and after, and if one is harmed, no change is offered. That check is proved to let through only plans in which, whichever elevators are picked:
   - a trail that arrived still does, nobody is stopped in a new place or for a new reason, and only a trail that had a circle has one;
   - a trail that arrived is no longer than it was, or else isn't for an emergency and is within 50 m of its easiest route.
-- Only tested, on generated hospitals: that the check never fails, that no circle closes in a new place, that nobody newly changes elevators, that the look lists just what changes, and that no long panel is left that could lose a line or swap two names for one.
+- Only tested, on generated hospitals: that the check never fails, that no circle closes in a new place, that nobody newly changes elevators, that the look lists just what changes and just the lines that stay because no trail follows them, and that no long panel is left that could lose a line or swap two names for one.
 - Only tested, by examples: which swap is preferred, where its line goes, which line is dropped first, that a panel is left once it fits, and the count and order of the list of long panels.
 
 **A plan holds together.**
