@@ -127,6 +127,8 @@ test "a corridor that's drawn right through a junction is reported, since it onl
   click_at(tab, 45.0, 15.0)
   expect tab.texts(css(".clashes li")) == [
     "Junction 4 is on the corridor from 2 to 25, but isn't joined to it. Move it, or end the corridor there.",
+    "The arrow for Pharmacy on J2-S could mean two corridors. Move a junction so that they run apart.",
+    "The arrow for Pharmacy on J2-N could mean two corridors. Move a junction so that they run apart.",
   ]
 }
 
