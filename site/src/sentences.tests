@@ -1,3 +1,4 @@
+import ./rules/builders { add_spur }
 import ./rules/compass { Point }
 import ./rules/fixtures {
   door, lifts, lobby, maternity, pharmacy, shop, step_free_to_maternity, to_elevator, to_maternity,
@@ -37,9 +38,7 @@ test "the report tells a missing step-free line from a missing step-free route" 
 test "the report says when an arrow could mean two corridors" {
   var plan = two_storeys()
   plan.add_block(lobby_sign, to_pharmacy)
-  store =
-    plan.add_junction(Junction { name: "Store", level: 1, point: Point { east: 30, north: 25 } })
-  plan.join(Corridor { from: lobby, to: store })
+  add_spur(edit plan, lobby, 30, 25)
   expect report(plan, pharmacy) == [
     "J2-S The arrow could mean two ways. Move a junction so that they run apart. 2 trails, from Hall",
   ]

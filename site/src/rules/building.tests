@@ -1,5 +1,6 @@
 import random
-import ./fixtures { door, lifts, lobby, shop, side_of, to_elevator, to_pharmacy, two_storeys }
+import ./builders { hall, side_of }
+import ./fixtures { door, lifts, lobby, shop, to_elevator, to_pharmacy, two_storeys }
 
 // The far end of each corridor from a junction, and whether it has stairs.
 fn corridors_from(plan: Plan, id: JunctionId) -> List<(JunctionId, Bool)> {
@@ -64,11 +65,7 @@ test "a new corridor has stairs just when they're asked for, on any level" {
 
 test "however corridors overlap, splitting them loses no stairs" (seed: u64) {
   var rng = random.new(seed), plan = Plan("Narrow")
-  ids = [0, 1, 2, 4, 5, 6].map(n => {
-    point = Point { east: n * 10, north: rng.below(7) - 3 }
-    plan.add_junction(Junction { name: "Hall", level: 1, point })
-  })
-
+  ids = [0, 1, 2, 4, 5, 6].map(n => plan.add_junction(hall(n * 10, rng.below(7) - 3)))
   for _ in 0..8 {
     (from, to) = (ids[rng.below(6)], ids[rng.below(6)])
     plan.join(Corridor { from, to, has_stairs: rng.below(2) == 0 }) catch _ { continue }

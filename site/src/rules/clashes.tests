@@ -1,8 +1,9 @@
 import random
 import ../sentences { block_label, clash_warning }
+import ./builders { between, hall, mended }
 import ./compass { Point, bearing, heading_for }
-import ./fixtures { between, elevator_maze, hospital }
-import ./long_signs { signed, with_choices }
+import ./fixtures { elevator_maze, hospital }
+import ./long_signs { with_choices }
 import ./parts { Junction, Placement }
 import ./slow_visitor { runs_of }
 import ./survey { Survey }
@@ -30,10 +31,8 @@ test "just the pairs of corridors that cross on one level are warned of, once ea
   var rng = random.new(seed), plan = Plan("Generated")
   scale = [1, 10, 1000][rng.below(3)]
   for _ in 0..14 {
-    point = Point { east: (rng.below(5) - 2) * scale, north: (rng.below(5) - 2) * scale }
-    _ = plan.add_junction(Junction { name: "Hall", level: 1 + rng.below(4) / 3, point }) catch _ {
-      continue
-    }
+    (east, north) = ((rng.below(5) - 2) * scale, (rng.below(5) - 2) * scale)
+    _ = plan.add_junction(hall(east, north, level: 1 + rng.below(4) / 3)) catch _ { continue }
   }
 
   for _ in 0..30 {
@@ -78,10 +77,8 @@ fn is_drawn_on(plan: Plan, id: JunctionId, corridor: Corridor) -> Bool {
 test "just the junctions that the map draws on a corridor, unjoined, are warned of" (seed: u64) {
   var rng = random.new(seed), plan = Plan("Generated")
   for _ in 0..16 {
-    point = Point { east: rng.below(25), north: rng.below(25) }
-    _ = plan.add_junction(Junction { name: "Hall", level: 1 + rng.below(3), point }) catch _ {
-      continue
-    }
+    junction = hall(rng.below(25), rng.below(25), level: 1 + rng.below(3))
+    _ = plan.add_junction(junction) catch _ { continue }
   }
 
   for _ in 0..12 {
@@ -101,7 +98,7 @@ test "just the junctions that the map draws on a corridor, unjoined, are warned 
 // Half of these have had their missing lines added since their corridors were chosen.
 fn hospital_with_choices(seed: u64) -> Plan {
   plan = with_choices(if seed % 2 == 0 { hospital(seed) } else { elevator_maze(seed) }, seed)
-  if seed / 2 % 2 == 0 { signed(plan) } else { plan }
+  if seed / 2 % 2 == 0 { mended(plan) } else { plan }
 }
 
 test "just the chosen lines that some pick comes back from are warned of, once each" (seed: u64) {

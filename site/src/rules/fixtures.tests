@@ -1,5 +1,6 @@
 // Small hospitals for the rules' tests.
 import random
+import ./builders { between, elevators, hall, side_of }
 import ./compass { Heading, Point }
 import ./parts {
   Block, Corridor, Destination, DestinationId, Elevator, Junction, JunctionId, Spot, Stop, Subject,
@@ -18,10 +19,6 @@ pub const ward = JunctionId(7)
 pub const pharmacy = DestinationId(1)
 pub const maternity = DestinationId(2)
 
-fn at(east: Int, north: Int, level: Int) -> Junction {
-  Junction { name: "Hall", level, point: Point { east, north } }
-}
-
 // It has no signs yet. The elevator's doors are to the west on level 1, and the north on level 2.
 //
 //     Level 2   upper_lifts --- landing --- ward (Maternity, in the blue zone)
@@ -32,13 +29,13 @@ fn at(east: Int, north: Int, level: Int) -> Junction {
 pub fn two_storeys() -> Plan {
   var plan = Plan("Two storeys")
   for junction in [
-    Junction { ..at(0, 0, 1), entrance: :south },
-    at(0, 20, 1),
-    Junction { ..at(-20, 20, 1), stop: Stop { elevator: :a, doors: :west } },
-    at(20, 20, 1),
-    at(0, 30, 2),
-    Junction { ..at(-20, 30, 2), stop: Stop { elevator: :a, doors: :north } },
-    Junction { ..at(20, 30, 2), zone: :blue },
+    Junction { ..hall(0, 0), entrance: :south },
+    hall(0, 20),
+    Junction { ..hall(-20, 20), stop: Stop { elevator: :a, doors: :west } },
+    hall(20, 20),
+    hall(0, 30, level: 2),
+    hall(-20, 30, level: 2, lift: :a),
+    hall(20, 30, level: 2, zone: :blue),
   ] {
     _ = plan.add_junction(junction)
   }
@@ -73,18 +70,6 @@ pub const step_free_to_maternity = Block { subject: :destination(maternity), is_
 pub const to_blue_zone = Block { subject: :zone(:blue) }
 pub const to_elevator = Block { subject: :elevator(:a) }
 
-pub fn side_of(junction: Int, side: Heading) -> Spot {
-  Spot { junction: JunctionId(junction), side }
-}
-
-pub fn between(from: Int, to: Int) -> Corridor {
-  Corridor { from: JunctionId(from), to: JunctionId(to) }
-}
-
-pub fn elevators(listed: [Elevator]) -> List<Block> {
-  listed.map(elevator => Block { subject: :elevator(elevator) })
-}
-
 // The lobby's sign offers both elevators, and each hall's sign has its own. Their doors are all on
 // the north.
 //
@@ -96,16 +81,15 @@ pub fn elevators(listed: [Elevator]) -> List<Block> {
 //                                       |
 //                                    1 Door
 pub fn towers() -> Plan {
-  (a, b) = (Stop { elevator: :a, doors: :north }, Stop { elevator: :b, doors: :north })
   var plan = Plan("Towers")
   for junction in [
-    Junction { ..at(0, 0, 1), name: "Door", entrance: :south },
-    Junction { ..at(0, 20, 1), name: "Lobby" },
-    Junction { ..at(-20, 20, 1), name: "West Hall", stop: a },
-    Junction { ..at(20, 20, 1), name: "East Hall", stop: b },
-    Junction { ..at(-20, 20, 2), name: "West Landing", stop: a },
-    Junction { ..at(20, 20, 2), name: "East Landing", stop: b },
-    Junction { ..at(-20, 0, 2), name: "Ward" },
+    Junction { ..hall(0, 0), name: "Door", entrance: :south },
+    Junction { ..hall(0, 20), name: "Lobby" },
+    Junction { ..hall(-20, 20, lift: :a), name: "West Hall" },
+    Junction { ..hall(20, 20, lift: :b), name: "East Hall" },
+    Junction { ..hall(-20, 20, level: 2, lift: :a), name: "West Landing" },
+    Junction { ..hall(20, 20, level: 2, lift: :b), name: "East Landing" },
+    Junction { ..hall(-20, 0, level: 2), name: "Ward" },
   ] {
     _ = plan.add_junction(junction)
   }
@@ -126,10 +110,10 @@ pub fn towers() -> Plan {
 pub fn crossed_corridors(west_level: Int = 1, east_level: Int = 1) -> Plan {
   var plan = Plan("Crossed")
   for junction in [
-    Junction { ..at(0, 0, 1), entrance: :south },
-    at(0, 40, 1),
-    at(-20, 20, west_level),
-    at(20, 20, east_level),
+    Junction { ..hall(0, 0), entrance: :south },
+    hall(0, 40),
+    hall(-20, 20, level: west_level),
+    hall(20, 20, level: east_level),
   ] {
     _ = plan.add_junction(junction)
   }
@@ -148,11 +132,11 @@ pub fn crossed_corridors(west_level: Int = 1, east_level: Int = 1) -> Plan {
 // east. The sign on each side of J1 lists them all.
 pub fn crossroads() -> Plan {
   var plan = Plan("Crossroads")
-  middle = plan.add_junction(at(0, 0, 1))
+  middle = plan.add_junction(hall(0, 0))
   for index, (east, north) in [
     (0, 9), (9, 9), (9, 0), (9, -9), (0, -9), (-9, -9), (-9, 0), (-9, 9),
   ] {
-    junction = plan.add_junction(at(east, north, 1))
+    junction = plan.add_junction(hall(east, north))
     plan.join(Corridor { from: middle, to: junction })
     id = plan.next_destination_id()
     wording = Wording { english: "Ward {index * 45}", french: "Unité {index * 45}" }
@@ -170,9 +154,7 @@ pub fn hospital(seed: u64) -> Plan {
   var rng = random.new(seed), plan = Plan("Generated")
   for n in 0..18 {
     _ = plan.add_junction(Junction {
-      name: "Hall",
-      level: n / 9 + 1,
-      point: Point { east: n % 3 * 20 + n / 9, north: n / 3 % 3 * 20 },
+      ..hall(n % 3 * 20 + n / 9, n / 3 % 3 * 20, level: n / 9 + 1),
       zone: Zone.all[..2].get(rng.below(5)),
       entrance: Heading.all.get(rng.below(50)),
       stop: Elevator.all[..2].get(rng.below(8))
@@ -223,10 +205,9 @@ pub fn elevator_maze(seed: u64) -> Plan {
     shafts[0] = Elevator.all[..4].get(rng.below(12))
     for n, shaft in shafts {
       _ = plan.add_junction(Junction {
-        ..at(n % 3 * 20, n / 3 * 20, level),
+        ..hall(n % 3 * 20, n / 3 * 20, level: level, lift: shaft),
         zone: Zone.all[..1].get(rng.below(4)),
         entrance: if level == 1 and n == 1 { :south } else { none },
-        stop: shaft.map(elevator => Stop { elevator, doors: :north }),
       })
     }
   }

@@ -1,9 +1,10 @@
+import ./builders { between, mended, named, side_of }
 import ./compass { Point }
 import ./fixtures {
-  between, landing, lifts, lobby, maternity, shop, side_of, step_free_to_maternity, to_blue_zone,
-  to_maternity, to_pharmacy, two_storeys, upper_lifts,
+  landing, lifts, lobby, maternity, shop, step_free_to_maternity, to_blue_zone, to_maternity,
+  to_pharmacy, two_storeys, upper_lifts,
 }
-import ./long_signs { loop_clinic, named }
+import ./long_signs { loop_clinic }
 import ./parts { Junction }
 import ./survey { Survey }
 
@@ -59,11 +60,6 @@ test "mending hangs signs only where there's a choice, and one trail serves both
 fn point(edit plan: Plan, spot: Spot, block: Block, far_end: Int) {
   plan.add_block(spot, block)
   plan.choose_corridor(spot, block, JunctionId(far_end))
-}
-
-fn mended(take plan: Plan) -> Plan {
-  mend_all(edit plan)
-  plan
 }
 
 test "mending leaves a block that its choice leaves off, and doesn't go round it" {

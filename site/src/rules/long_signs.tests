@@ -1,67 +1,14 @@
 // Hospitals whose panels are too long, or whose lines have a choice of corridors.
 import random
+import ./builders { between, built, elevators, hall, named, side_of }
 import ./compass { Heading, Point }
-import ./fixtures { between, elevator_maze, elevators, hospital, side_of }
+import ./fixtures { elevator_maze, hospital }
 import ./gaps { mend_all }
 import ./parts {
   Block, Corridor, Destination, DestinationId, Elevator, Junction, JunctionId, Name, Stop, Wording,
   Zone,
 }
 import ./plan { Plan }
-
-pub fn hall(
-  level: Int,
-  east: Int,
-  north: Int,
-  zone: Zone? = none,
-  lift: Elevator? = none,
-) -> Junction {
-  stop = lift.map(elevator => Stop { elevator, doors: :north })
-  Junction { name: "Hall", level, point: Point { east, north }, zone, stop }
-}
-
-// A plan with no signs and a limit of three lines. "Emergency" is an emergency destination.
-pub fn built(junctions: [Junction], corridors: [(Int, Int)], names: [(Text, Int)]) -> Plan {
-  var plan = Plan("Clinic")
-  plan.most_lines = 3
-  for junction in junctions { _ = plan.add_junction(junction) }
-  for (from, to) in corridors { plan.join(between(from, to)) }
-  for (name, junction) in names {
-    plan.put_destination(plan.next_destination_id(), Destination {
-      wording: Wording { english: name, french: "{name} (fr)" },
-      junction: JunctionId(junction),
-      is_emergency: name == "Emergency",
-    })
-  }
-
-  plan
-}
-
-// The same, beginning with 1 Door at (0, 0) and a corridor to 2 Lobby at (0, 20).
-pub fn past_the_lobby(
-  junctions: [Junction],
-  corridors: [(Int, Int)],
-  names: [(Text, Int)],
-) -> Plan {
-  way_in: List<Junction> = [
-    Junction { ..hall(1, 0, 0), name: "Door", entrance: :south },
-    Junction { ..hall(1, 0, 20), name: "Lobby" },
-  ]
-  first: List<(Int, Int)> = [(1, 2)]
-  built(way_in + junctions, first + corridors, names)
-}
-
-// The block for the destination that has this name.
-pub fn named(plan: Plan, name: Str) -> Block {
-  [id] = plan.destinations.keys().filter(it => plan.destinations[it].wording.english == name)
-    else panic("there's no {name}")
-  Block { subject: :destination(id) }
-}
-
-pub fn signed(take plan: Plan) -> Plan {
-  mend_all(edit plan)
-  plan
-}
 
 // It has no signs yet. Junctions 4 to 7 are the blue zone.
 //
@@ -75,17 +22,17 @@ pub fn signed(take plan: Plan) -> Plan {
 pub fn clinic(emergency_at: Int = 3) -> Plan {
   built(
     [
-      Junction { ..hall(1, 0, 0), entrance: :south },
-      hall(1, 0, 20),
-      hall(1, -20, 20),
-      hall(1, 20, 20, zone: :blue),
-      hall(1, 20, 45, zone: :blue),
-      hall(1, 20, 0, zone: :blue),
-      hall(1, 40, 20, zone: :blue),
-      hall(1, 0, 45, lift: :a),
-      hall(2, 0, 45, lift: :a),
-      hall(2, -20, 45),
-      hall(2, 20, 45),
+      Junction { ..hall(0, 0), entrance: :south },
+      hall(0, 20),
+      hall(-20, 20),
+      hall(20, 20, zone: :blue),
+      hall(20, 45, zone: :blue),
+      hall(20, 0, zone: :blue),
+      hall(40, 20, zone: :blue),
+      hall(0, 45, lift: :a),
+      hall(0, 45, level: 2, lift: :a),
+      hall(-20, 45, level: 2),
+      hall(20, 45, level: 2),
     ],
     [(1, 2), (2, 3), (2, 4), (4, 5), (4, 6), (4, 7), (2, 8), (9, 10), (9, 11)],
     [
@@ -105,12 +52,12 @@ pub fn clinic(emergency_at: Int = 3) -> Plan {
 pub fn two_shafts(west: Int = -25, east: Int = 30) -> Plan {
   var plan = built(
     [
-      Junction { ..hall(1, 0, 0), entrance: :south },
-      hall(1, 0, 20),
-      hall(1, west, 20, lift: :a),
-      hall(1, east, 20, lift: :b),
-      hall(2, west, 20, lift: :a),
-      hall(2, east, 20, lift: :b),
+      Junction { ..hall(0, 0), entrance: :south },
+      hall(0, 20),
+      hall(west, 20, lift: :a),
+      hall(east, 20, lift: :b),
+      hall(west, 20, level: 2, lift: :a),
+      hall(east, 20, level: 2, lift: :b),
     ],
     [(1, 2), (2, 3), (2, 4), (5, 6)],
     [("Admitting", 2), ("Maternity", 5), ("Pediatrics", 5), ("Cardiology", 6), ("Dialysis", 6)],
@@ -133,13 +80,13 @@ pub fn two_shafts(west: Int = -25, east: Int = 30) -> Plan {
 pub fn loop_clinic() -> Plan {
   var plan = built(
     [
-      Junction { ..hall(1, 0, 0), name: "Door", entrance: :south },
-      Junction { ..hall(1, 0, 20), name: "Lobby" },
-      Junction { ..hall(1, 0, 60), name: "Main Hall" },
-      Junction { ..hall(1, 30, 60, zone: :blue), name: "Corner" },
-      Junction { ..hall(1, -20, 20), name: "Triage" },
-      Junction { ..hall(1, -20, 60), name: "Scan" },
-      Junction { ..hall(1, 60, 60, zone: :blue), name: "Lab" },
+      Junction { ..hall(0, 0), name: "Door", entrance: :south },
+      Junction { ..hall(0, 20), name: "Lobby" },
+      Junction { ..hall(0, 60), name: "Main Hall" },
+      Junction { ..hall(30, 60, zone: :blue), name: "Corner" },
+      Junction { ..hall(-20, 20), name: "Triage" },
+      Junction { ..hall(-20, 60), name: "Scan" },
+      Junction { ..hall(60, 60, zone: :blue), name: "Lab" },
     ],
     [(1, 2), (2, 3), (2, 4), (2, 5), (3, 4), (3, 6), (4, 7)],
     [("Emergency", 5), ("Imaging", 6), ("Pharmacy", 4), ("Laboratory", 7)],
@@ -186,10 +133,10 @@ pub fn tower_block(levels: Int = 5, row: Int = 7) -> Plan {
 
       is_way_in = level == 1 and i == row / 2
       id = junctions.size + 1
-      junctions.push(Junction { ..hall(level, 25 * i, 0, zone: zone), entrance: doors })
-      junctions.push(hall(level, 25 * i, 20, zone: zone, lift: lift))
+      junctions.push(Junction { ..hall(25 * i, 0, level: level, zone: zone), entrance: doors })
+      junctions.push(hall(25 * i, 20, level: level, zone: zone, lift: lift))
       junctions.push(Junction {
-        ..hall(level, 25 * i, -20, zone: zone),
+        ..hall(25 * i, -20, level: level, zone: zone),
         entrance: if is_way_in { :south } else { none },
       })
 

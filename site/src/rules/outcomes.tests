@@ -1,4 +1,5 @@
-import ./fixtures { between, elevators, maternity, side_of, to_maternity, towers }
+import ./builders { between, elevators, side_of }
+import ./fixtures { maternity, to_maternity, towers }
 import ./panels { panels_of }
 import ./parts { Destination }
 

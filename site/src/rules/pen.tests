@@ -1,10 +1,9 @@
 import random
+import ./builders { between, hall, past_the_lobby }
 import ./clashes { clashes_in }
-import ./fixtures { between }
-import ./long_signs { hall, past_the_lobby }
 import ./survey { Survey }
 
-fn slanting() -> Plan { past_the_lobby([hall(1, 60, 50)], [(2, 3)], []) }
+fn slanting() -> Plan { past_the_lobby([hall(60, 50)], [(2, 3)], []) }
 
 test "a click goes to its grid point, unless that would miss the corridor or change its arrow" {
   for (east, north, expected) in [
@@ -20,8 +19,7 @@ test "a click goes to its grid point, unless that would miss the corridor or cha
 }
 
 test "a click beside a junction splits only the corridor that it's on" {
-  var plan =
-    past_the_lobby([hall(1, 2, 42), hall(1, 2, 70), hall(1, -30, 42)], [(3, 4), (3, 5)], [])
+  var plan = past_the_lobby([hall(2, 42), hall(2, 70), hall(-30, 42)], [(3, 4), (3, 5)], [])
   id = draw(edit plan, none, 1, Place { east: 2.0, north: 46.0 })
   expect plan.far_ends(id) == [JunctionId(3), JunctionId(4)]
     and clashes_in(plan, Survey(plan)) == []
@@ -31,7 +29,7 @@ test "a click anywhere on a level corridor splits it, whatever else is there" (s
   var rng = random.new(seed), plan = Plan("Generated")
   size = [20, 60, 3990][rng.below(3)]
   for n in 0..8 {
-    junction = hall(1 + n / 7, rng.below(size) - size / 2, rng.below(size) - size / 2)
+    junction = hall(rng.below(size) - size / 2, rng.below(size) - size / 2, level: 1 + n / 7)
     _ = plan.add_junction(junction) catch _ { continue }
   }
 

@@ -1,8 +1,6 @@
 // Compares the report with a slow visitor, who tries every run of picks one by one.
-import ./compass { Point }
-import ./fixtures {
-  between, elevator_maze, elevators, hospital, side_of, to_blue_zone, to_elevator, towers,
-}
+import ./builders { add_spur, between, elevators, hall, side_of }
+import ./fixtures { elevator_maze, hospital, lobby, to_blue_zone, to_elevator, towers }
 import ./gaps { gap_in, mend_all }
 import ./long_signs { with_choices }
 import ./parts { Block, Junction, JunctionId, Stop }
@@ -57,10 +55,6 @@ fn gaps_of(plan: Plan) -> List<(Text, Trouble, Int)> {
   Survey(plan).gaps.map((gap, visits) => (gap.at.code(), gap.trouble, visits.size))
 }
 
-fn add_hall(edit plan: Plan, east: Int, north: Int, level: Int = 1, stop: Stop? = none) -> Int {
-  Int(plan.add_junction(Junction { name: "Hall", level, point: Point { east, north }, stop }))
-}
-
 test "of two lines for one elevator that point apart, each visitor takes their own" {
   var plan = towers()
   step_free = Block { ..to_elevator, is_step_free: true }
@@ -98,7 +92,7 @@ test "walking a corridor again for another elevator isn't a circle" {
 
 test "a pick that no line can mend doesn't stop the other from being mended" {
   var plan = towers()
-  plan.join(between(2, add_hall(edit plan, -30, 25)))
+  add_spur(edit plan, lobby, -30, 25)
   plan.join(between(6, 7))
   plan.remove_sign(side_of(4, :west))
   expect gaps_of(plan) == [("J2-S", :unclear_arrow, 2), ("J4-W", :no_sign, 2)]
@@ -109,22 +103,21 @@ test "a pick that no line can mend doesn't stop the other from being mended" {
 test "sixty signs in a row that each call for a new pick are checked, even on a circle" {
   var plan = towers()
   for i, elevator in [Elevator.c, :d, :e] {
-    stop = Stop { elevator, doors: :north }
     north = if elevator == :e { -700 } else { 40 + 20 * i }
-    _ = add_hall(edit plan, 0, north, stop: stop)
-    _ = add_hall(edit plan, 0, north, level: 2, stop: stop)
+    for level in 1..=2 {
+      _ = plan.add_junction(hall(0, north, level: level, lift: elevator))
+    }
   }
 
   // C and D are beyond the lobby. E is at J12, and J14 to J73 run north from there to J1.
-  var last = 12
+  var last = JunctionId(12)
   for n in 0..60 {
-    hall = add_hall(edit plan, 0, 10 * n - 600)
-    plan.join(between(last, hall))
-    plan.put_sign(side_of(hall, :south), elevators(if n % 2 == 0 { [:a, :b] } else { [:c, :d] }))
-    last = hall
+    last = add_spur(edit plan, last, 0, 10 * n - 600)
+    listed = elevators(if n % 2 == 0 { [:a, :b] } else { [:c, :d] })
+    plan.put_sign(side_of(Int(last), :south), listed)
   }
 
-  for (from, to) in [(last, 1), (2, 8), (8, 10)] { plan.join(between(from, to)) }
+  for (from, to) in [(Int(last), 1), (2, 8), (8, 10)] { plan.join(between(from, to)) }
   (door, far_end) = (JunctionId(1), JunctionId(14))
   plan.replace_junction(door, Junction { ..plan.junctions[door], entrance: none })
   plan.replace_junction(far_end, Junction { ..plan.junctions[far_end], entrance: :south })

@@ -1,5 +1,5 @@
 import json
-import ./compass { Point }
+import ./builders { hall }
 
 const lobby = JunctionId(1)
 const ward = JunctionId(2)
@@ -7,15 +7,11 @@ const imaging = DestinationId(1)
 const imaging_block = Block { subject: :destination(imaging) }
 const lobby_sign = Spot { junction: lobby, side: :south }
 
-fn junction_at(east: Int, north: Int, level: Int = 1) -> Junction {
-  Junction { name: "Hall", level, point: Point { east, north } }
-}
-
 // A lobby with a sign for Imaging, which is 20 m to the north.
 fn small_plan() -> Plan {
   var plan = Plan("Clinic")
-  _ = plan.add_junction(junction_at(0, 0))
-  _ = plan.add_junction(junction_at(0, 20))
+  _ = plan.add_junction(hall(0, 0))
+  _ = plan.add_junction(hall(0, 20))
   plan.join(Corridor { from: lobby, to: ward })
   wording = Wording { english: "Imaging", french: "Imagerie" }
   plan.put_destination(imaging, Destination { wording, junction: ward })
@@ -25,11 +21,11 @@ fn small_plan() -> Plan {
 
 test "two junctions can share a point only on different levels, and can't then be joined" {
   var plan = small_plan()
-  expect plan.add_junction(junction_at(0, 0)) fails :crowded
-  upstairs = plan.add_junction(junction_at(0, 0, level: 2))
+  expect plan.add_junction(hall(0, 0)) fails :crowded
+  upstairs = plan.add_junction(hall(0, 0, level: 2))
   expect plan.join(Corridor { from: lobby, to: upstairs, has_stairs: true }) fails :no_direction
   plan.join(Corridor { from: ward, to: upstairs, has_stairs: true })
-  expect plan.replace_junction(upstairs, junction_at(0, 20, level: 2)) fails :no_direction
+  expect plan.replace_junction(upstairs, hall(0, 20, level: 2)) fails :no_direction
 }
 
 test "junctions are joined only once, and never to themselves" {
@@ -188,12 +184,12 @@ table value_of(number: Number) -> Int {
 test "whatever numbers a plan has, there are more for what's added" (numbers: Set<Number>) {
   var junctions = Map<JunctionId, Junction>()
   for number in numbers {
-    junctions[JunctionId(value_of(number))] = junction_at(Int(number), 0)
+    junctions[JunctionId(value_of(number))] = hall(Int(number), 0)
   }
 
   var plan = Plan { name: "Clinic", junctions }
   for north in 1..=3 {
-    junction = plan.add_junction(junction_at(0, north))
+    junction = plan.add_junction(hall(0, north))
     wording = Wording { english: "Ward {north}", french: "Unité {north}" }
     id = if north == 1 { DestinationId(Int(junction)) } else { plan.next_destination_id() }
     plan.put_destination(id, Destination { wording, junction })

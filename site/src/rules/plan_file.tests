@@ -1,5 +1,6 @@
+import ./builders { side_of }
 import ./example { example_plan }
-import ./fixtures { side_of, to_elevator, two_storeys }
+import ./fixtures { to_elevator, two_storeys }
 import ./parts { JunctionId, Wording }
 
 const old_example: [u8] = embed "../golden/example_before_choices.json"

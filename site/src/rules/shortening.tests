@@ -1,5 +1,6 @@
-import ./fixtures { between, elevators, side_of, to_blue_zone, to_elevator }
-import ./long_signs { clinic, named, signed, tower_block, two_shafts }
+import ./builders { between, elevators, mended, named, side_of }
+import ./fixtures { to_blue_zone, to_elevator }
+import ./long_signs { clinic, tower_block, two_shafts }
 import ./panels { long_panels, wording_of }
 import ./parts { Block, Destination, DestinationId, Junction, JunctionId }
 import ./survey { Survey }
@@ -24,11 +25,11 @@ fn entered_at(spot: Spot) -> Plan {
     entrance: spot.side,
   })
 
-  signed(plan)
+  mended(plan)
 }
 
 test "of the lines that nobody needs, the last is dropped, and just enough to fit" {
-  var plan = signed(clinic())
+  var plan = mended(clinic())
   plan.most_lines = 4
   doubles: List<Block> = [step_free(plan, "Laboratory"), step_free(plan, "Imaging")]
   plan.put_sign(zone_sign, doubles + plan.blocks_at(zone_sign))
@@ -66,7 +67,7 @@ test "a block with a chosen corridor stays as if it were kept, even if the choic
 }
 
 test "a line stays if it's needed by a trail that breaks further on" {
-  var plan = signed(clinic())
+  var plan = mended(clinic())
   plan.remove_sign(side_of(9, :north))
   lift_sign = side_of(8, :south)
   others = ["Laboratory", "Imaging", "Emergency"].map(it => named(plan, it))
@@ -93,19 +94,19 @@ fn changes(plan: Plan) -> List<(Text, Text)> {
 }
 
 test "names are swapped for their zone and their elevator, but an emergency's stays" {
-  plan = signed(clinic(emergency_at: each(3, 7)))
+  plan = mended(clinic(emergency_at: each(3, 7)))
   expect changes(plan) == [("J2-S", "Emergency, Blue Zone, Elevator A")]
   expect Survey(shortened(Draft(plan))).arrivals() == 12
 }
 
 test "a panel is left alone once it fits, so only the swap that saves most is made" {
-  var plan = signed(clinic())
+  var plan = mended(clinic())
   plan.most_lines = 5
   expect changes(plan) == [("J2-S", "Emergency, Blue Zone, Maternity, Pediatrics")]
 }
 
 test "a line that's there already can stand for a single name, before any line is dropped" {
-  var plan = signed(clinic())
+  var plan = mended(clinic())
   plan.most_lines = 7
   plan.put_sign(lobby_sign, plan.blocks_at(lobby_sign) + [to_elevator, step_free_elevator])
   for name in ["Laboratory", "Imaging", "Pediatrics"] {
@@ -120,7 +121,7 @@ test "a new zone line is step-free only where the plain one has stairs" {
   var plan = clinic()
   plan.set_stairs(JunctionId(2), JunctionId(4), true)
   plan.join(between(8, 5))
-  plan = signed(plan)
+  plan = mended(plan)
   expect plan.blocks_at(side_of(8, :south)).size == 5
   expect changes(plan) == [
     ("J2-S", "Emergency, Blue Zone (step-free), Elevator A"),
@@ -130,7 +131,7 @@ test "a new zone line is step-free only where the plain one has stairs" {
 }
 
 test "broken trails keep just the gaps that they had, and a line that no trail follows stays" {
-  var plan = signed(clinic())
+  var plan = mended(clinic())
   plan.remove_sign(side_of(9, :north))
   plan.add_block(zone_sign, named(plan, "Maternity"))
   expect changes(plan) == [("J2-S", "Emergency, Blue Zone, Elevator A")]
@@ -173,7 +174,7 @@ test "of two swaps that save as much, the one that adds less walking is made, th
 }
 
 test "every panel of a five-level hospital comes to fit" {
-  plan = signed(tower_block())
+  plan = mended(tower_block())
   long = long_panels(plan, Survey(plan).panels)
   expect long.size == 11 and long[0].line_count() == 34
 

@@ -1,7 +1,8 @@
 // Judges the shortening of generated hospitals by the owner's rules, with the slow visitor. It
 // shares no code with outcomes.stet, draft.stet or swaps.stet.
 import ./atlas { subjects_of }
-import ./long_signs { busy_hospital, signed, with_choices }
+import ./builders { mended }
+import ./long_signs { busy_hospital, with_choices }
 import ./panels { Line, line_for }
 import ./parts { Block, Elevator, Placement, Spot }
 import ./plan { Plan }
@@ -143,7 +144,7 @@ test "shortening harms no trail, touches only what it may, and says just what it
 }
 
 test "it keeps those rules, and every choice, when some lines have chosen corridors" (seed: u64) {
-  expect_rules_kept(signed(with_choices(busy_hospital(seed), seed)))
+  expect_rules_kept(mended(with_choices(busy_hospital(seed), seed)))
 }
 
 test "it keeps those rules in the hospitals that once broke them" {
@@ -157,7 +158,7 @@ test "no panel that stays too long could lose a line, or swap two names for one"
 
 test "nor could one when some lines have chosen corridors" (seed: u64) {
   set_time_limit(120s)
-  expect_nothing_left(signed(with_choices(busy_hospital(seed), seed)))
+  expect_nothing_left(mended(with_choices(busy_hospital(seed), seed)))
 }
 
 fn expect_nothing_left(plan: Plan) {

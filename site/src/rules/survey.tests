@@ -1,7 +1,8 @@
 // Checks whole surveys of generated hospitals against the plan itself, without the atlas.
+import ./builders { mended }
 import ./fixtures { elevator_maze, hospital }
 import ./gaps { mend_all }
-import ./long_signs { signed, with_choices }
+import ./long_signs { with_choices }
 import ./parts { JunctionId }
 
 fn can_pass(plan: Plan, a: JunctionId, b: JunctionId, is_step_free: Bool) -> Bool {
@@ -69,9 +70,9 @@ test "after mending, a trail fails only if there's no route or an arrow is uncle
 }
 
 test "whatever is chosen, mending ends, changes no choice and leaves no line missing" (seed: u64) {
-  for generated in [hospital(seed), elevator_maze(seed), signed(hospital(seed))] {
+  for generated in [hospital(seed), elevator_maze(seed), mended(hospital(seed))] {
     before = with_choices(generated, seed)
-    plan = signed(before)
+    plan = mended(before)
     expect plan.chosen_corridors == before.chosen_corridors
     for spot, blocks in before.signs { expect plan.blocks_at(spot)[..blocks.size] == blocks }
 

@@ -1,3 +1,4 @@
+import ./builders { add_spur }
 import ./compass { Heading, Point }
 import ./fixtures {
   door, landing, lifts, lobby, maternity, pharmacy, shop, step_free_to_maternity, to_blue_zone,
@@ -7,7 +8,7 @@ import ./panels { panels_of }
 import ./parts { Block, Corridor, Junction }
 import ./picks { trails_of }
 
-fn signed(signs: [(JunctionId, Heading, Block)]) -> Plan {
+fn two_storeys_with(signs: [(JunctionId, Heading, Block)]) -> Plan {
   var plan = two_storeys()
   for (junction, side, block) in signs { plan.add_block(Spot { junction, side }, block) }
   plan
@@ -27,22 +28,15 @@ fn walk(
 
 test "a visitor carries on without signs until there's a choice" {
   expect walk(two_storeys(), pharmacy) == ([lobby], :no_sign)
-  expect walk(signed([(lobby, :south, to_pharmacy)]), pharmacy) == ([lobby, shop], none)
-}
-
-// Runs a corridor to a new junction on the same level.
-fn add_spur(edit plan: Plan, from: JunctionId, east: Int, north: Int) {
-  level = plan.junctions[from].level
-  to = plan.add_junction(Junction { name: "Store", level, point: Point { east, north } })
-  plan.join(Corridor { from, to })
+  expect walk(two_storeys_with([(lobby, :south, to_pharmacy)]), pharmacy) == ([lobby, shop], none)
 }
 
 test "a corridor on the side that a visitor came in by is a choice too" {
-  var by_the_street_doors = signed([(lobby, :south, to_pharmacy)])
+  var by_the_street_doors = two_storeys_with([(lobby, :south, to_pharmacy)])
   add_spur(edit by_the_street_doors, door, 5, -20)
   expect walk(by_the_street_doors, pharmacy) == ([], :no_sign)
 
-  var by_the_elevator = signed([
+  var by_the_elevator = two_storeys_with([
     (lobby, :south, to_elevator),
     (lifts, :east, to_elevator),
     (landing, :west, to_maternity),
@@ -58,7 +52,7 @@ test "a corridor on the side that a visitor came in by is a choice too" {
 }
 
 test "the only corridor is taken without a sign, even if it's beside the visitor's way in" {
-  var plan = signed([(lobby, :south, to_pharmacy)])
+  var plan = two_storeys_with([(lobby, :south, to_pharmacy)])
   plan.replace_junction(door, Junction { ..plan.junctions[door], entrance: :north })
   atlas = Atlas(plan)
   trails = trails_of(plan, atlas, panels_of(plan, atlas))
@@ -66,30 +60,30 @@ test "the only corridor is taken without a sign, even if it's beside the visitor
 }
 
 test "a sign is no help from behind, or if it lists something else" {
-  expect walk(signed([(lobby, :north, to_pharmacy)]), pharmacy) == ([lobby], :no_sign)
-  expect walk(signed([(lobby, :south, to_maternity)]), pharmacy) == ([lobby], :not_listed)
+  expect walk(two_storeys_with([(lobby, :north, to_pharmacy)]), pharmacy) == ([lobby], :no_sign)
+  expect walk(two_storeys_with([(lobby, :south, to_maternity)]), pharmacy) == ([lobby], :not_listed)
 }
 
 test "a visitor follows their destination's zone, and no other" {
-  plan = signed([(lobby, :south, to_blue_zone), (landing, :south, to_blue_zone)])
+  plan = two_storeys_with([(lobby, :south, to_blue_zone), (landing, :south, to_blue_zone)])
   expect walk(plan, maternity) == ([lobby, landing, ward], none)
   expect walk(plan, pharmacy) == ([lobby], :not_listed)
 }
 
 test "inside the zone, a visitor needs the destination's own name" {
-  var plan = signed([(lobby, :south, to_blue_zone), (landing, :south, to_blue_zone)])
+  var plan = two_storeys_with([(lobby, :south, to_blue_zone), (landing, :south, to_blue_zone)])
   plan.replace_junction(landing, Junction { ..plan.junctions[landing], zone: :blue })
   expect walk(plan, maternity) == ([lobby, landing], :not_listed)
 }
 
 test "a step-free visitor won't follow a line that has stairs" {
-  plan = signed([(lobby, :south, to_maternity), (landing, :south, to_maternity)])
+  plan = two_storeys_with([(lobby, :south, to_maternity), (landing, :south, to_maternity)])
   expect walk(plan, maternity) == ([lobby, landing, ward], none)
   expect walk(plan, maternity, is_step_free: true) == ([lobby], :only_by_stairs)
 }
 
 test "a visitor on the wrong level follows the elevator, and rides to their own" {
-  plan = signed([
+  plan = two_storeys_with([
     (lobby, :south, to_elevator),
     (lifts, :east, to_elevator),
     (landing, :west, to_maternity),
@@ -100,7 +94,7 @@ test "a visitor on the wrong level follows the elevator, and rides to their own"
 }
 
 test "each visitor takes the line that's meant for them, and nobody rides without being told" {
-  plan = signed([(lobby, :south, step_free_to_maternity), (lobby, :south, to_maternity)])
+  plan = two_storeys_with([(lobby, :south, step_free_to_maternity), (lobby, :south, to_maternity)])
   expect walk(plan, maternity) == ([lobby, landing], :no_sign)
   expect walk(plan, maternity, is_step_free: true) == ([lobby, lifts], :no_sign)
 }
@@ -112,15 +106,13 @@ test "a step-free visitor stops where stairs are the only way on" {
 }
 
 test "an arrow that could mean two corridors is reported" {
-  var plan = signed([(lobby, :south, to_pharmacy)])
-  store =
-    plan.add_junction(Junction { name: "Store", level: 1, point: Point { east: 30, north: 25 } })
-  plan.join(Corridor { from: lobby, to: store })
+  var plan = two_storeys_with([(lobby, :south, to_pharmacy)])
+  add_spur(edit plan, lobby, 30, 25)
   expect walk(plan, pharmacy) == ([lobby], :unclear_arrow)
 }
 
 test "signs that send a visitor back and forth are reported" {
-  plan = signed([
+  plan = two_storeys_with([
     (lobby, :south, step_free_to_maternity),
     (lifts, :east, to_maternity),
     (lobby, :west, step_free_to_maternity),
@@ -144,12 +136,12 @@ test "there's a trail from each entrance to each destination, with stairs and wi
 }
 
 test "a visitor ignores an elevator that doesn't stop at their level" {
-  var plan = signed([(lobby, :south, to_elevator)])
+  var plan = two_storeys_with([(lobby, :south, to_elevator)])
   plan.replace_junction(ward, Junction { ..plan.junctions[ward], level: 3 })
   expect walk(plan, maternity) == ([lobby], :not_listed)
 }
 
 test "a destination's own name counts for more than its zone" {
-  plan = signed([(lobby, :south, to_blue_zone), (lobby, :south, step_free_to_maternity)])
+  plan = two_storeys_with([(lobby, :south, to_blue_zone), (lobby, :south, step_free_to_maternity)])
   expect walk(plan, maternity) == ([lobby, lifts], :no_sign)
 }

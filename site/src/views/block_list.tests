@@ -1,9 +1,10 @@
 import csv
 import test_tabs { BrowserTab, css, open_tab }
+import ../rules/builders { mended, named, side_of }
 import ../rules/building { extend, place_junction }
 import ../rules/compass { Point }
-import ../rules/fixtures { side_of, to_pharmacy, two_storeys }
-import ../rules/long_signs { loop_clinic, named, signed }
+import ../rules/fixtures { to_pharmacy, two_storeys }
+import ../rules/long_signs { loop_clinic }
 import ../rules/parts { Junction }
 import ../rules/plan { Plan }
 import ./page_helpers { add_block, clashes, lettering_at, open_plan, tally }
@@ -22,7 +23,7 @@ fn open_lobby(plan: Plan) -> BrowserTab {
 fn by_the_main_hall() -> Plan {
   var plan = loop_clinic()
   plan.choose_corridor(side_of(2, :south), named(plan, "Pharmacy"), JunctionId(3))
-  signed(plan)
+  mended(plan)
 }
 
 // The names beside an arrow, each of which has to have its French beside it too.
@@ -198,7 +199,7 @@ test "visitors who are sent back from a chosen corridor get a warning, until the
   nook = place_junction(edit plan, 1, Point { east: 0, north: 28 })
   plan.replace_junction(nook, Junction { ..plan.junctions[nook], name: "Nook" })
   _ = extend(edit plan, nook, 1, Point { east: -20, north: 28 }, false)
-  tab = open_lobby(signed(plan))
+  tab = open_lobby(mended(plan))
   tab.type(choice, "Nook")
   expect clashes(tab) == []
   tab.click("Add every missing line")

@@ -1,6 +1,6 @@
 import test_tabs { css, open_tab }
-import ../rules/fixtures { between, crossed_corridors, side_of, to_blue_zone }
-import ../rules/long_signs { hall, named, past_the_lobby }
+import ../rules/builders { between, hall, named, past_the_lobby, side_of }
+import ../rules/fixtures { crossed_corridors, to_blue_zone }
 import ../rules/parts { Block, Corridor, Junction, JunctionId }
 import ./page_helpers { clashes, open_plan, tally }
 
@@ -41,11 +41,7 @@ test "the example has no clash" { expect open_tab("/").count(css(".clashes")) ==
 
 test "a wheelchair arrow that also fits the stairs gets a warning, though no trail follows it" {
   var plan = past_the_lobby(
-    [
-      hall(1, 0, 60, zone: :blue),
-      Junction { ..hall(1, 10, 60), name: "Stairhead" },
-      hall(1, -20, 20),
-    ],
+    [hall(0, 60, zone: :blue), Junction { ..hall(10, 60), name: "Stairhead" }, hall(-20, 20)],
     [(2, 3), (2, 5)],
     [("Pharmacy", 5)],
   )

@@ -1,7 +1,7 @@
 import json
 import test_tabs { BrowserTab, css, open_tab }
+import ../rules/builders { hall, mended, past_the_lobby }
 import ../rules/fixtures { two_storeys }
-import ../rules/long_signs { hall, past_the_lobby, signed }
 import ../rules/parts { Junction }
 import ../rules/plan { Plan }
 import ./page_helpers { add_destination, lettering_at, open_file, open_plan, tally }
@@ -107,12 +107,12 @@ test "whatever another tab does to the destination in the form, this tab's save 
 
 // J2-S has all three names.
 fn three_wings() -> Plan {
-  signed(
+  mended(
     past_the_lobby(
       [
-        hall(1, 0, 60),
-        Junction { ..hall(1, -20, 20), name: "West Wing" },
-        Junction { ..hall(1, 30, 20), name: "East Wing" },
+        hall(0, 60),
+        Junction { ..hall(-20, 20), name: "West Wing" },
+        Junction { ..hall(30, 20), name: "East Wing" },
       ],
       [(2, 3), (2, 4), (2, 5)],
       [("Pharmacy", 3), ("Lab", 4), ("Cafe", 5)],

@@ -1,6 +1,6 @@
 import json
 import test_tabs { BrowserTab, css, open_blank_tab, open_tab, wait }
-import ../rules/long_signs { hall, past_the_lobby }
+import ../rules/builders { hall, past_the_lobby }
 import ./page_helpers { clashes, open_file, open_plan, tally }
 
 with test_tabs
@@ -155,7 +155,7 @@ fn far_ends(tab: BrowserTab) -> List<Text> { tab.texts(css(".far-end button")) }
 const unjoined_warning = "Junction 5 is on the corridor from 2 to 3, but isn't joined to it. Move it, or end the corridor there."
 
 test "a click on a slanting corridor splits it, and the fork's gap is reported" {
-  plan = past_the_lobby([hall(1, 60, 50), hall(1, 25, 70)], [(2, 3)], [("Pharmacy", 3)])
+  plan = past_the_lobby([hall(60, 50), hall(25, 70)], [(2, 3)], [("Pharmacy", 3)])
   tab = draw_from_junction_4(plan, 26.0, 33.0)
   expect far_ends(tab) == ["Hall", "Hall", "Lobby"]
   expect clashes(tab) == [] and tally(tab) == "0 of 2 trails arrive"
@@ -168,7 +168,7 @@ test "a click on a slanting corridor splits it, and the fork's gap is reported" 
 
 test "a file's junction gets a warning if it's drawn on a slanting corridor" {
   north = each(35, 40)
-  junctions = [hall(1, 60, 50), hall(1, 25, 70), hall(1, 25, north)]
+  junctions = [hall(60, 50), hall(25, 70), hall(25, north)]
   tab = open_tab("/")
   open_file(tab, json.encode(past_the_lobby(junctions, [(2, 3), (4, 5)], [("Pharmacy", 3)])))
   tab.click("Replace")
@@ -177,7 +177,7 @@ test "a file's junction gets a warning if it's drawn on a slanting corridor" {
 }
 
 test "a click on a ramp doesn't split it, and gets a warning until that junction goes" {
-  plan = past_the_lobby([hall(2, 0, 80), hall(1, 30, 50)], [(2, 3)], [("Pharmacy", 3)])
+  plan = past_the_lobby([hall(0, 80, level: 2), hall(30, 50)], [(2, 3)], [("Pharmacy", 3)])
   tab = draw_from_junction_4(plan, 0.0, 50.0)
   expect far_ends(tab) == ["Hall"] and clashes(tab) == [unjoined_warning]
   for step in ["Edit Lobby", "Stairs to Hall"] { tab.click(step) }
@@ -189,7 +189,7 @@ test "a click on a ramp doesn't split it, and gets a warning until that junction
 test "a click anywhere between a corridor's walls splits it, whichever way it runs" {
   set_time_limit(120s)
   (east, north) = each((60, 50), (-23, 71), (3, 75))
-  plan = past_the_lobby([hall(1, east, north), hall(1, 40, 90)], [(2, 3)], [("Pharmacy", 3)])
+  plan = past_the_lobby([hall(east, north), hall(40, 90)], [(2, 3)], [("Pharmacy", 3)])
   tab = open_plan(plan)
   tab.resize(1400, 900)
   for step in ["Corridors", "Draw corridors"] { tab.click(step) }

@@ -1,5 +1,6 @@
 import test_tabs { css, open_tab }
-import ../rules/fixtures { between, elevators, side_of, to_maternity, towers }
+import ../rules/builders { between, elevators, side_of }
+import ../rules/fixtures { to_maternity, towers }
 import ./page_helpers { lettering_at, open_plan, tally }
 
 with test_tabs

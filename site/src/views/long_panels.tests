@@ -1,6 +1,6 @@
 import test_tabs { BrowserTab, css, open_tab }
-import ../rules/fixtures { side_of }
-import ../rules/long_signs { clinic, signed }
+import ../rules/builders { mended, side_of }
+import ../rules/long_signs { clinic }
 import ../rules/parts { Block }
 import ./page_helpers { open_plan, tally }
 
@@ -10,7 +10,7 @@ with test_tabs
 fn listed(tab: BrowserTab) -> List<Text> { tab.texts(css(".long-panels li > :not(div)")) }
 
 test "the long panels are listed, longest first, on screen and on paper" {
-  tab = open_plan(signed(clinic(emergency_at: 7)))
+  tab = open_plan(mended(clinic(emergency_at: 7)))
   expect listed(tab) == ["J2-S", "6 lines", "J4-W", "4 lines"]
   tab.click("Drawings")
   tab.set_printing(true)
@@ -18,7 +18,7 @@ test "the long panels are listed, longest first, on screen and on paper" {
 }
 
 test "panels of one length are listed in sign order, and a block that's left off doesn't count" {
-  var plan = signed(clinic())
+  var plan = mended(clinic())
   names = plan.blocks_at(side_of(2, :south))
   for spot in [side_of(10, :east), side_of(2, :west), side_of(2, :north)] {
     plan.put_sign(spot, names[..4])

@@ -1,6 +1,7 @@
 import test_tabs { BrowserTab, css, open_tab }
-import ../rules/fixtures { between, side_of, to_blue_zone }
-import ../rules/long_signs { clinic, hall, named, past_the_lobby, signed, tower_block, two_shafts }
+import ../rules/builders { between, hall, mended, named, past_the_lobby, side_of }
+import ../rules/fixtures { to_blue_zone }
+import ../rules/long_signs { clinic, tower_block, two_shafts }
 import ../rules/parts { Block, Corridor, Junction }
 import ./page_helpers { open_plan, tally }
 
@@ -14,7 +15,7 @@ fn changes(tab: BrowserTab) -> List<Text> { tab.texts(css(".changes strong, .cha
 fn staying(tab: BrowserTab) -> List<Text> { tab.texts(css("dialog .lengths li > :not(div)")) }
 
 test "the look changes nothing until it's applied, and one Undo takes that back" {
-  tab = open_plan(signed(clinic()))
+  tab = open_plan(mended(clinic()))
   tab.click(css("[data-code=J2-S]"))
   names: List<Text> = ["Emergency", "Laboratory", "Imaging", "Pharmacy", "Maternity", "Pediatrics"]
   expect listed(tab) == ["J2-S", "6 lines"] and blocks(tab) == names
@@ -38,7 +39,7 @@ test "the look changes nothing until it's applied, and one Undo takes that back"
 }
 
 test "a limit and a mark are kept in a file, and a panel that can't fit stays on the list" {
-  first = open_plan(signed(clinic()))
+  first = open_plan(mended(clinic()))
   first.click(css("[data-code=J2-S]"))
   for step in ["Keep Pharmacy", "Plan", "Save to a file"] { first.click(step) }
 
@@ -58,7 +59,7 @@ test "a limit and a mark are kept in a file, and a panel that can't fit stays on
 }
 
 test "a long panel that doesn't change is shown as staying too long" {
-  tab = open_plan(signed(clinic(emergency_at: 7)))
+  tab = open_plan(mended(clinic(emergency_at: 7)))
   tab.click("Drawings")
   tab.click("Shorten the panels")
   expect tab.texts(css(".changes strong")) == ["J2-S"] and staying(tab) == ["J4-W", "4 lines"]
@@ -87,7 +88,7 @@ test "no trail is shown as longer when its name stays" {
 }
 
 test "the look follows what another tab changes, and Apply keeps that" {
-  first = open_plan(signed(clinic()))
+  first = open_plan(mended(clinic()))
   second = open_tab("/")
   first.click("Shorten the panels")
   second.click(css("[data-code=J2-S]"))
@@ -108,7 +109,7 @@ test "a five-level hospital is signed and shortened" {
 }
 
 test "Apply is in sight on a phone, however much would change" {
-  tab = open_plan(signed(tower_block(levels: 3)))
+  tab = open_plan(mended(tower_block(levels: 3)))
   tab.resize(360, 740)
   tab.click("Shorten the panels")
   button = tab.bounding_box("Apply")
@@ -118,14 +119,14 @@ test "Apply is in sight on a phone, however much would change" {
 fn reasons(tab: BrowserTab) -> List<Text> { tab.texts(css("dialog .unfollowed")) }
 
 test "a sign for those who leave a ward keeps its names, until trails start from there" {
-  var plan = signed(
+  var plan = mended(
     past_the_lobby(
       [
-        Junction { ..hall(1, 0, 60), name: "Ward" },
-        hall(1, -10, 20, lift: :a),
-        hall(1, 40, 20, lift: :b),
-        hall(2, -10, 20, lift: :a),
-        hall(2, 40, 20, lift: :b),
+        Junction { ..hall(0, 60), name: "Ward" },
+        hall(-10, 20, lift: :a),
+        hall(40, 20, lift: :b),
+        hall(-10, 20, level: 2, lift: :a),
+        hall(40, 20, level: 2, lift: :b),
       ],
       [(2, 3), (2, 4), (2, 5)],
       [("Ward", 3), ("Imaging", 7), ("Lab", 7), ("Admitting", 1)],
@@ -154,7 +155,7 @@ test "a sign for those who leave a ward keeps its names, until trails start from
 
 test "a sign that no trail reads keeps its wheelchair lines" {
   var plan = past_the_lobby(
-    [hall(1, 0, 60), hall(1, 20, 20, zone: :blue), hall(1, -20, 0), hall(1, 20, -20)],
+    [hall(0, 60), hall(20, 20, zone: :blue), hall(-20, 0), hall(20, -20)],
     [(2, 3), (2, 5), (5, 6), (6, 4)],
     [("Ward", 3), ("Imaging", 4), ("Lab", 4)],
   )
