@@ -1,6 +1,6 @@
 import json
 import test_tabs { BrowserTab, TabStorageArea, css, open_blank_tab, open_tab }
-import ./rules/fixtures { two_storeys }
+import ./rules/fixtures { old_example, two_storeys }
 import ./views/page_helpers { add_destination, clashes, lettering_at, open_file, tally }
 
 with test_tabs
@@ -339,8 +339,7 @@ test "no run of clicks and typing breaks the page" {
   tab.run_random_steps(40)
 }
 
-// The builder wrote both of these before a line's corridor could be chosen.
-const old_example: [u8] = embed "golden/example_before_choices.json"
+// The builder wrote this at the same time as `old_example`.
 const old_schedule: [u8] = embed "golden/example_schedule.csv"
 
 test "the example and an old file of it have the schedule that they had, and 53 arrivals" {

@@ -1,8 +1,9 @@
 import ./artwork/drawing { Area, Band, drawing_of }
 import ./rules/fixtures {
-  crossroads, hospital, lifts, lobby, shop, step_free_to_maternity, to_blue_zone, to_elevator,
-  to_maternity, to_pharmacy, towers, two_storeys,
+  crossroads, lifts, lobby, shop, step_free_to_maternity, to_blue_zone, to_elevator, to_maternity,
+  to_pharmacy, towers, two_storeys,
 }
+import ./rules/generated { hospital }
 import ./rules/parts { Junction, JunctionId, Wording }
 import ./rules/survey { Survey }
 

@@ -1,12 +1,10 @@
 import ./rules/builders { add_spur }
 import ./rules/compass { Point }
 import ./rules/fixtures {
-  door, lifts, lobby, maternity, pharmacy, shop, step_free_to_maternity, to_elevator, to_maternity,
-  to_pharmacy, two_storeys, upper_lifts,
+  door, lifts, lobby, lobby_sign, maternity, pharmacy, shop, step_free_to_maternity, to_elevator,
+  to_maternity, to_pharmacy, two_storeys, upper_lifts,
 }
 import ./rules/parts { Corridor, Junction }
-
-const lobby_sign = Spot { junction: lobby, side: :south }
 
 // What the report says of one destination: where it drops out, why, and for whom.
 fn report(plan: Plan, destination: DestinationId) -> List<Text> {

@@ -1,6 +1,6 @@
 import ../rules/example { example_plan }
-import ../rules/fixtures { hospital }
 import ../rules/gaps { mend_all }
+import ../rules/generated { hospital }
 import ../rules/panels { Line }
 import ../rules/parts { Destination, DestinationId, JunctionId, Spot, Wording }
 import ../rules/survey { Survey }

@@ -2,8 +2,7 @@ import random
 import ../sentences { block_label, clash_warning }
 import ./builders { between, hall, mended }
 import ./compass { Point, bearing, heading_for }
-import ./fixtures { elevator_maze, hospital }
-import ./long_signs { with_choices }
+import ./generated { elevator_maze, hospital, with_choices }
 import ./parts { Junction, Placement }
 import ./slow_visitor { runs_of }
 import ./survey { Survey }

@@ -1,6 +1,5 @@
-// Small hospitals for the rules' tests.
-import random
-import ./builders { between, elevators, hall, side_of }
+// The hospitals that the tests draw by hand. Those that come from a seed are in generated.tests.
+import ./builders { between, built, elevators, hall, named, side_of }
 import ./compass { Heading, Point }
 import ./parts {
   Block, Corridor, Destination, DestinationId, Elevator, Junction, JunctionId, Spot, Stop, Subject,
@@ -15,6 +14,8 @@ pub const shop = JunctionId(4)
 pub const landing = JunctionId(5)
 pub const upper_lifts = JunctionId(6)
 pub const ward = JunctionId(7)
+
+pub const lobby_sign = Spot { junction: lobby, side: :south }
 
 pub const pharmacy = DestinationId(1)
 pub const maternity = DestinationId(2)
@@ -149,95 +150,133 @@ pub fn crossroads() -> Plan {
   plan
 }
 
-// Two levels of three junctions by three, with corridors, stairs, zones and signs strewn about.
-pub fn hospital(seed: u64) -> Plan {
-  var rng = random.new(seed), plan = Plan("Generated")
-  for n in 0..18 {
-    _ = plan.add_junction(Junction {
-      ..hall(n % 3 * 20 + n / 9, n / 3 % 3 * 20, level: n / 9 + 1),
-      zone: Zone.all[..2].get(rng.below(5)),
-      entrance: Heading.all.get(rng.below(50)),
-      stop: Elevator.all[..2].get(rng.below(8))
-        .map(elevator => Stop { elevator, doors: Heading.all[rng.below(8)] }),
-    })
-  }
+// It has no signs yet. Junctions 4 to 7 are the blue zone.
+//
+//     Level 2   10 Maternity --- 9 (A) --- 11 Pediatrics
+//
+//     Level 1                    8 (A)     5 Laboratory
+//                                |         |
+//                3 Emergency --- 2 ------- 4 --- 7 Pharmacy
+//                                |         |
+//                                1 Door    6 Imaging
+pub fn clinic(emergency_at: Int = 3) -> Plan {
+  built(
+    [
+      Junction { ..hall(0, 0), entrance: :south },
+      hall(0, 20),
+      hall(-20, 20),
+      hall(20, 20, zone: :blue),
+      hall(20, 45, zone: :blue),
+      hall(20, 0, zone: :blue),
+      hall(40, 20, zone: :blue),
+      hall(0, 45, lift: :a),
+      hall(0, 45, level: 2, lift: :a),
+      hall(-20, 45, level: 2),
+      hall(20, 45, level: 2),
+    ],
+    [(1, 2), (2, 3), (2, 4), (4, 5), (4, 6), (4, 7), (2, 8), (9, 10), (9, 11)],
+    [
+      ("Emergency", emergency_at), ("Laboratory", 5), ("Imaging", 6), ("Pharmacy", 7),
+      ("Maternity", 10), ("Pediatrics", 11),
+    ],
+  )
+}
 
-  for _ in 0..30 {
-    (from, step) = (rng.below(18) + 1, [1, 1, 3, 3, 2, 4, 9][rng.below(7)])
-    corridor = Corridor {
-      from: JunctionId(from),
-      to: JunctionId(from + step),
-      has_stairs: rng.below(4) == 0,
-    }
+// The lobby's sign has all five names, and each hall's has its own elevator.
+//
+//     Level 2   5 Maternity, Pediatrics (A) ------- 6 Cardiology, Dialysis (B)
+//
+//     Level 1   3 (A) ---- 2 Admitting ------------ 4 (B)
+//                          |
+//                          1 Door
+pub fn two_shafts(west: Int = -25, east: Int = 30) -> Plan {
+  var plan = built(
+    [
+      Junction { ..hall(0, 0), entrance: :south },
+      hall(0, 20),
+      hall(west, 20, lift: :a),
+      hall(east, 20, lift: :b),
+      hall(west, 20, level: 2, lift: :a),
+      hall(east, 20, level: 2, lift: :b),
+    ],
+    [(1, 2), (2, 3), (2, 4), (5, 6)],
+    [("Admitting", 2), ("Maternity", 5), ("Pediatrics", 5), ("Cardiology", 6), ("Dialysis", 6)],
+  )
 
-    // Some run off the plan or are there already, and those are refused.
-    plan.join(corridor) catch _ { continue }
-  }
-
-  var subjects: List<Subject> = [:zone(:blue), :zone(:green), :elevator(:a), :elevator(:b)]
-  for n in 1..=3 {
-    wording = Wording { english: "Ward {n}", french: "Unité {n}" }
-    plan.put_destination(DestinationId(n), Destination {
-      wording,
-      junction: JunctionId(rng.below(18) + 1),
-    })
-
-    subjects.push(:destination(DestinationId(n)))
-  }
-
-  for _ in 0..rng.below(500) {
-    spot = Spot { junction: JunctionId(rng.below(18) + 1), side: Heading.all[rng.below(8)] }
-    plan.add_block(spot, Block { subject: subjects[rng.below(7)], is_step_free: rng.below(3) == 0 })
-  }
-
+  names = plan.destinations.map((id, _) => Block { subject: :destination(id) })
+  plan.put_sign(side_of(2, :south), names)
+  plan.put_sign(side_of(3, :east), elevators([:a]))
+  plan.put_sign(side_of(4, :west), elevators([:b]))
   plan
 }
 
-// Two levels of three junctions by three, where most signs list a few of four elevators. Visitors
-// have to pick again and again, and are often sent back.
-pub fn elevator_maze(seed: u64) -> Plan {
-  var rng = random.new(seed), plan = Plan("Generated")
-  for level in 1..=2 {
-    var shafts = List.filled_by(9, n => Elevator.all[..4].get(n))
-    rng.shuffle(edit shafts)
+// Pharmacy's easiest route from the lobby is the diagonal. Junctions 4 and 7 are the blue zone.
+//
+//     6 Scan (Imaging) ------- 3 Main Hall --- 4 Corner (Pharmacy) --- 7 Lab (Laboratory)
+//                              |             /
+//     5 Triage (Emergency) --- 2 Lobby -----
+//                              |
+//                              1 Door
+pub fn loop_clinic() -> Plan {
+  var plan = built(
+    [
+      Junction { ..hall(0, 0), name: "Door", entrance: :south },
+      Junction { ..hall(0, 20), name: "Lobby" },
+      Junction { ..hall(0, 60), name: "Main Hall" },
+      Junction { ..hall(30, 60, zone: :blue), name: "Corner" },
+      Junction { ..hall(-20, 20), name: "Triage" },
+      Junction { ..hall(-20, 60), name: "Scan" },
+      Junction { ..hall(60, 60, zone: :blue), name: "Lab" },
+    ],
+    [(1, 2), (2, 3), (2, 4), (2, 5), (3, 4), (3, 6), (4, 7)],
+    [("Emergency", 5), ("Imaging", 6), ("Pharmacy", 4), ("Laboratory", 7)],
+  )
 
-    // This may give an elevator two stops on the level, or none.
-    shafts[0] = Elevator.all[..4].get(rng.below(12))
-    for n, shaft in shafts {
-      _ = plan.add_junction(Junction {
-        ..hall(n % 3 * 20, n / 3 * 20, level: level, lift: shaft),
-        zone: Zone.all[..1].get(rng.below(4)),
-        entrance: if level == 1 and n == 1 { :south } else { none },
+  plan.most_lines = 9
+  plan.put_sign(
+    side_of(2, :south),
+    plan.destinations.map((id, _) => Block { subject: :destination(id) }),
+  )
+  plan.add_block(side_of(3, :south), named(plan, "Imaging"))
+  plan.add_block(side_of(4, :south_west), named(plan, "Laboratory"))
+  plan
+}
+
+// Each level has a row of junctions, with a room to the north and a ward to the south of each. The
+// third north room has elevator A and the fifth has B. Junction 1 is inside the west doors.
+pub fn tower_block(levels: Int = 5, row: Int = 7) -> Plan {
+  var junctions = List<Junction>(), corridors = List<(Int, Int)>(), names = List<(Text, Int)>()
+  for level in 1..=levels {
+    for i in 0..row {
+      zone: Zone? = if i < 2 { :blue } else if i >= row - 2 { :green } else { none }
+      lift = if i >= 2 and i % 2 == 0 and i < row - 2 { Elevator.all.get(i / 2 - 1) } else { none }
+      doors: Heading? = match (level, i) {
+        (1, 0) => :west
+        (1, _) if i == row - 1 => :east
+        else => none
+      }
+
+      is_way_in = level == 1 and i == row / 2
+      id = junctions.size + 1
+      junctions.push(Junction { ..hall(25 * i, 0, level: level, zone: zone), entrance: doors })
+      junctions.push(hall(25 * i, 20, level: level, zone: zone, lift: lift))
+      junctions.push(Junction {
+        ..hall(25 * i, -20, level: level, zone: zone),
+        entrance: if is_way_in { :south } else { none },
       })
-    }
-  }
 
-  for n in 0..18 {
-    for (step, has_room) in [(1, n % 3 < 2), (3, n % 9 < 6)] {
-      if has_room and rng.below(6) > 0 {
-        plan.join(Corridor { ..between(n + 1, n + 1 + step), has_stairs: rng.below(10) == 0 })
+      if i > 0 { corridors.push((id - 3, id)) }
+      corridors.extend([(id, id + 1), (id, id + 2)])
+      if not is_way_in {
+        names.push((if id == 1 { "Emergency" } else { "Ward {level}.{i + 1}" }, id + 2))
       }
     }
   }
 
-  plan.put_destination(maternity, Destination {
-    wording: Wording { english: "Maternity", french: "Maternité" },
-    junction: JunctionId(10 + rng.below(9)),
-  })
-
-  for junction in 1..=18 {
-    for side in [Heading.north, :east, :south, :west] {
-      spot = side_of(junction, side)
-      if rng.below(12) == 0 { continue }
-      for _ in 0..=rng.below(3) {
-        subject = Subject.elevator(Elevator.all[rng.below(4)])
-        plan.add_block(spot, Block { subject, is_step_free: rng.below(8) == 0 })
-      }
-
-      if rng.below(15) == 0 { plan.add_block(spot, to_blue_zone) }
-      if rng.below(15) < (if junction > 9 { 14 } else { 1 }) { plan.add_block(spot, to_maternity) }
-    }
-  }
-
+  var plan = built(junctions, corridors, names)
+  plan.most_lines = 9
   plan
 }
+
+// The builder wrote this file of the example before a line's corridor could be chosen.
+pub const old_example: [u8] = embed "../golden/example_before_choices.json"

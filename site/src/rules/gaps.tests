@@ -1,14 +1,11 @@
 import ./builders { between, mended, named, side_of }
 import ./compass { Point }
 import ./fixtures {
-  landing, lifts, lobby, maternity, shop, step_free_to_maternity, to_blue_zone, to_maternity,
-  to_pharmacy, two_storeys, upper_lifts,
+  landing, lifts, lobby, lobby_sign, loop_clinic, maternity, shop, step_free_to_maternity,
+  to_blue_zone, to_maternity, to_pharmacy, two_storeys, upper_lifts,
 }
-import ./long_signs { loop_clinic }
 import ./parts { Junction }
 import ./survey { Survey }
-
-const lobby_sign = Spot { junction: lobby, side: :south }
 
 // Each gap's remedy, and how many trails are waiting for it.
 fn remedies(plan: Plan) -> List<(Remedy, Int)> {

@@ -1,10 +1,9 @@
 import ./builders { between, named, side_of }
 import ./compass { Heading }
 import ./fixtures {
-  landing, lifts, lobby, shop, step_free_to_maternity, to_blue_zone, to_elevator, to_maternity,
-  to_pharmacy, two_storeys, upper_lifts,
+  landing, lifts, lobby, loop_clinic, shop, step_free_to_maternity, to_blue_zone, to_elevator,
+  to_maternity, to_pharmacy, two_storeys, upper_lifts,
 }
-import ./long_signs { loop_clinic }
 import ./parts { Corridor, JunctionId }
 
 const every_block = [to_pharmacy, to_elevator, to_maternity, step_free_to_maternity, to_blue_zone]

@@ -1,8 +1,8 @@
 // Compares the report with a slow visitor, who tries every run of picks one by one.
 import ./builders { add_spur, between, elevators, hall, side_of }
-import ./fixtures { elevator_maze, hospital, lobby, to_blue_zone, to_elevator, towers }
+import ./fixtures { lobby, to_blue_zone, to_elevator, towers }
 import ./gaps { gap_in, mend_all }
-import ./long_signs { with_choices }
+import ./generated { elevator_maze, hospital, with_choices }
 import ./parts { Block, Junction, JunctionId, Stop }
 import ./slow_visitor { Ending, runs_of }
 import ./survey { Survey }

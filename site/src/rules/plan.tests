@@ -1,21 +1,20 @@
 import json
 import ./builders { hall }
+import ./fixtures { door, lobby }
 
-const lobby = JunctionId(1)
-const ward = JunctionId(2)
 const imaging = DestinationId(1)
 const imaging_block = Block { subject: :destination(imaging) }
-const lobby_sign = Spot { junction: lobby, side: :south }
+const door_sign = Spot { junction: door, side: :south }
 
-// A lobby with a sign for Imaging, which is 20 m to the north.
+// The door has a sign for Imaging, which is in the lobby.
 fn small_plan() -> Plan {
   var plan = Plan("Clinic")
   _ = plan.add_junction(hall(0, 0))
   _ = plan.add_junction(hall(0, 20))
-  plan.join(Corridor { from: lobby, to: ward })
+  plan.join(Corridor { from: door, to: lobby })
   wording = Wording { english: "Imaging", french: "Imagerie" }
-  plan.put_destination(imaging, Destination { wording, junction: ward })
-  plan.add_block(lobby_sign, imaging_block)
+  plan.put_destination(imaging, Destination { wording, junction: lobby })
+  plan.add_block(door_sign, imaging_block)
   plan
 }
 
@@ -23,75 +22,75 @@ test "two junctions can share a point only on different levels, and can't then b
   var plan = small_plan()
   expect plan.add_junction(hall(0, 0)) fails :crowded
   upstairs = plan.add_junction(hall(0, 0, level: 2))
-  expect plan.join(Corridor { from: lobby, to: upstairs, has_stairs: true }) fails :no_direction
-  plan.join(Corridor { from: ward, to: upstairs, has_stairs: true })
+  expect plan.join(Corridor { from: door, to: upstairs, has_stairs: true }) fails :no_direction
+  plan.join(Corridor { from: lobby, to: upstairs, has_stairs: true })
   expect plan.replace_junction(upstairs, hall(0, 20, level: 2)) fails :no_direction
 }
 
 test "junctions are joined only once, and never to themselves" {
   var plan = small_plan()
-  expect plan.join(Corridor { from: ward, to: lobby }) fails :already_joined
-  expect plan.join(Corridor { from: ward, to: ward }) fails :no_direction
+  expect plan.join(Corridor { from: lobby, to: door }) fails :already_joined
+  expect plan.join(Corridor { from: lobby, to: lobby }) fails :no_direction
   expect plan == small_plan()
 }
 
 test "a junction takes its corridors and signs with it, but not its destinations" {
   var plan = small_plan()
-  expect plan.remove_junction(ward) fails :has_destinations
-  plan.remove_junction(lobby)
-  expect plan.junctions.keys() == [ward] and plan.corridors == [] and plan.signs.is_empty()
+  expect plan.remove_junction(lobby) fails :has_destinations
+  plan.remove_junction(door)
+  expect plan.junctions.keys() == [lobby] and plan.corridors == [] and plan.signs.is_empty()
 }
 
 test "a destination that's removed comes off its signs" {
   var plan = small_plan()
-  plan.add_block(lobby_sign, Block { subject: :zone(:blue) })
+  plan.add_block(door_sign, Block { subject: :zone(:blue) })
   plan.remove_destination(imaging)
-  expect plan.blocks_at(lobby_sign) == [Block { subject: :zone(:blue) }]
-  expect plan.add_block(lobby_sign, imaging_block) fails :gone
+  expect plan.blocks_at(door_sign) == [Block { subject: :zone(:blue) }]
+  expect plan.add_block(door_sign, imaging_block) fails :gone
 }
 
 test "a block is added only once" {
   var plan = small_plan()
-  plan.add_block(lobby_sign, imaging_block)
-  expect plan.blocks_at(lobby_sign) == [imaging_block]
+  plan.add_block(door_sign, imaging_block)
+  expect plan.blocks_at(door_sign) == [imaging_block]
 }
 
 test "a sign is turned with its blocks, but not onto another sign" {
   var plan = small_plan()
-  plan.put_sign(Spot { junction: lobby, side: :west }, [])
-  expect plan.turn_sign(lobby_sign, :west) fails :sign_there
-  plan.turn_sign(lobby_sign, :north)
-  expect plan.blocks_at(Spot { junction: lobby, side: :north }) == [imaging_block]
-  expect not plan.signs.has(lobby_sign)
+  plan.put_sign(Spot { junction: door, side: :west }, [])
+  expect plan.turn_sign(door_sign, :west) fails :sign_there
+  plan.turn_sign(door_sign, :north)
+  expect plan.blocks_at(Spot { junction: door, side: :north }) == [imaging_block]
+  expect not plan.signs.has(door_sign)
 }
 
 fn marked_plan() -> Plan {
   var plan = small_plan()
-  plan.add_block(lobby_sign, Block { subject: :zone(:blue) })
-  plan.set_kept(lobby_sign, imaging_block, true)
+  plan.add_block(door_sign, Block { subject: :zone(:blue) })
+  plan.set_kept(door_sign, imaging_block, true)
   plan
 }
 
 test "a Keep mark follows its block when that's moved, made step-free or turned" {
   var plan = marked_plan()
   block = Block { ..imaging_block, is_step_free: true }
-  plan.put_sign(lobby_sign, plan.blocks_at(lobby_sign).reversed())
-  plan.replace_block(lobby_sign, imaging_block, block)
-  plan.turn_sign(lobby_sign, :north)
-  expect plan.keep_marks.keys() == [Placement { spot: Spot { ..lobby_sign, side: :north }, block }]
+  plan.put_sign(door_sign, plan.blocks_at(door_sign).reversed())
+  plan.replace_block(door_sign, imaging_block, block)
+  plan.turn_sign(door_sign, :north)
+  expect plan.keep_marks.keys() == [Placement { spot: Spot { ..door_sign, side: :north }, block }]
 }
 
 test "a Keep mark goes when its block does, however that is" {
   var plan = marked_plan()
   match each(0..4) {
-    0 => plan.put_sign(lobby_sign, [])
-    1 => plan.remove_sign(lobby_sign)
+    0 => plan.put_sign(door_sign, [])
+    1 => plan.remove_sign(door_sign)
     2 => plan.remove_destination(imaging)
-    else => plan.remove_junction(lobby)
+    else => plan.remove_junction(door)
   }
 
   expect plan.keep_marks.is_empty()
-  expect plan.set_kept(lobby_sign, imaging_block, true) fails :gone
+  expect plan.set_kept(door_sign, imaging_block, true) fails :gone
 }
 
 test "a Keep mark reads back from JSON, unless its sign lacks that block" {
@@ -101,48 +100,48 @@ test "a Keep mark reads back from JSON, unless its sign lacks that block" {
   expect json.try_decode<Plan>(moved) is none
 }
 
-// Imaging points along the corridor to the ward, and Blue Zone takes its easiest route.
+// Imaging points along the corridor to the lobby, and Blue Zone takes its easiest route.
 fn plan_with_choices() -> Plan {
   var plan = small_plan()
-  plan.add_block(lobby_sign, Block { subject: :zone(:blue) })
-  plan.choose_corridor(lobby_sign, imaging_block, ward)
+  plan.add_block(door_sign, Block { subject: :zone(:blue) })
+  plan.choose_corridor(door_sign, imaging_block, lobby)
   plan
 }
 
 test "a choice follows its block when that's moved, made step-free or turned" {
   var plan = plan_with_choices()
   block = Block { ..imaging_block, is_step_free: true }
-  plan.put_sign(lobby_sign, plan.blocks_at(lobby_sign).reversed())
-  plan.replace_block(lobby_sign, imaging_block, block)
-  plan.turn_sign(lobby_sign, :north)
+  plan.put_sign(door_sign, plan.blocks_at(door_sign).reversed())
+  plan.replace_block(door_sign, imaging_block, block)
+  plan.turn_sign(door_sign, :north)
   expect plan.chosen_corridors.into_list()
-    == [(Placement { spot: Spot { ..lobby_sign, side: :north }, block }, ward)]
+    == [(Placement { spot: Spot { ..door_sign, side: :north }, block }, lobby)]
 }
 
 test "a choice that's taken back leaves no trace" {
   var plan = small_plan()
-  plan.choose_corridor(lobby_sign, imaging_block, ward)
-  plan.choose_corridor(lobby_sign, imaging_block, none)
+  plan.choose_corridor(door_sign, imaging_block, lobby)
+  plan.choose_corridor(door_sign, imaging_block, none)
   expect plan == small_plan()
 }
 
 test "a choice goes when its block or its corridor does, however that is" {
   var plan = plan_with_choices()
   match each(1..8) {
-    1 => plan.put_sign(lobby_sign, [])
-    2 => plan.remove_sign(lobby_sign)
+    1 => plan.put_sign(door_sign, [])
+    2 => plan.remove_sign(door_sign)
     3 => plan.remove_destination(imaging)
-    4 => plan.remove_junction(lobby)
-    5 => plan.unjoin(lobby, ward)
-    6 => plan.unjoin(ward, lobby)
+    4 => plan.remove_junction(door)
+    5 => plan.unjoin(door, lobby)
+    6 => plan.unjoin(lobby, door)
     else => {
-      plan.put_destination(imaging, Destination { ..plan.destinations[imaging], junction: lobby })
-      plan.remove_junction(ward)
+      plan.put_destination(imaging, Destination { ..plan.destinations[imaging], junction: door })
+      plan.remove_junction(lobby)
     }
   }
 
   expect plan.chosen_corridors.is_empty()
-  expect plan.choose_corridor(lobby_sign, imaging_block, ward) fails :gone
+  expect plan.choose_corridor(door_sign, imaging_block, lobby) fails :gone
 }
 
 test "a choice reads back from JSON, unless its sign lacks that block or its junction that corridor" {

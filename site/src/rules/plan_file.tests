@@ -1,9 +1,7 @@
 import ./builders { side_of }
 import ./example { example_plan }
-import ./fixtures { to_elevator, two_storeys }
+import ./fixtures { old_example, to_elevator, two_storeys }
 import ./parts { JunctionId, Wording }
-
-const old_example: [u8] = embed "../golden/example_before_choices.json"
 
 // The example, with something in each field that it leaves alone.
 fn full_plan() -> Plan {

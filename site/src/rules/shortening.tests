@@ -1,12 +1,10 @@
 import ./builders { between, elevators, mended, named, side_of }
-import ./fixtures { to_blue_zone, to_elevator }
-import ./long_signs { clinic, tower_block, two_shafts }
+import ./fixtures { clinic, lobby_sign, to_blue_zone, to_elevator, tower_block, two_shafts }
 import ./panels { long_panels, wording_of }
 import ./parts { Block, Destination, DestinationId, Junction, JunctionId }
 import ./survey { Survey }
 
 const step_free_elevator = Block { ..to_elevator, is_step_free: true }
-const lobby_sign = side_of(2, :south)
 const zone_sign = side_of(4, :west)
 
 fn names_at(plan: Plan, spot: Spot) -> List<Text> {

@@ -2,7 +2,7 @@
 // shares no code with outcomes.stet, draft.stet or swaps.stet.
 import ./atlas { subjects_of }
 import ./builders { mended }
-import ./long_signs { busy_hospital, with_choices }
+import ./generated { busy_hospital, with_choices }
 import ./panels { Line, line_for }
 import ./parts { Block, Elevator, Placement, Spot }
 import ./plan { Plan }

@@ -2,8 +2,7 @@
 // It shares no code with ways.stet, routes.stet or atlas.stet.
 import ./atlas { Atlas }
 import ./compass { arrow_for, bearing, distance }
-import ./fixtures { elevator_maze, hospital }
-import ./long_signs { with_choices }
+import ./generated { elevator_maze, hospital, with_choices }
 import ./panels { Pointer, line_for, panels_of }
 import ./parts { Block, JunctionId, Placement, Subject }
 import ./plan { Plan }

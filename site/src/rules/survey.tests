@@ -1,8 +1,7 @@
 // Checks whole surveys of generated hospitals against the plan itself, without the atlas.
 import ./builders { mended }
-import ./fixtures { elevator_maze, hospital }
 import ./gaps { mend_all }
-import ./long_signs { with_choices }
+import ./generated { elevator_maze, hospital, with_choices }
 import ./parts { JunctionId }
 
 fn can_pass(plan: Plan, a: JunctionId, b: JunctionId, is_step_free: Bool) -> Bool {

@@ -3,8 +3,7 @@ import test_tabs { BrowserTab, css, open_tab }
 import ../rules/builders { mended, named, side_of }
 import ../rules/building { extend, place_junction }
 import ../rules/compass { Point }
-import ../rules/fixtures { to_pharmacy, two_storeys }
-import ../rules/long_signs { loop_clinic }
+import ../rules/fixtures { loop_clinic, to_pharmacy, two_storeys }
 import ../rules/parts { Junction }
 import ../rules/plan { Plan }
 import ./page_helpers { add_block, clashes, lettering_at, open_plan, tally }

@@ -1,6 +1,6 @@
 import test_tabs { BrowserTab, css, open_tab }
 import ../rules/builders { mended, side_of }
-import ../rules/long_signs { clinic }
+import ../rules/fixtures { clinic }
 import ../rules/parts { Block }
 import ./page_helpers { open_plan, tally }
 

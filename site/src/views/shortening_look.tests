@@ -1,7 +1,6 @@
 import test_tabs { BrowserTab, css, open_tab }
 import ../rules/builders { between, hall, mended, named, past_the_lobby, side_of }
-import ../rules/fixtures { to_blue_zone }
-import ../rules/long_signs { clinic, tower_block, two_shafts }
+import ../rules/fixtures { clinic, to_blue_zone, tower_block, two_shafts }
 import ../rules/parts { Block, Corridor, Junction }
 import ./page_helpers { open_plan, tally }
 
