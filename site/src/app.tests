@@ -1,18 +1,16 @@
 import json
 import test_tabs { BrowserTab, TabStorageArea, css, open_blank_tab, open_tab }
 import ./rules/fixtures { old_example, two_storeys }
-import ./views/page_helpers { add_destination, clashes, lettering_at, open_file, tally }
+import ./views/page_helpers {
+  add_destination, carry_by_file, choose_from_menu, clashes, lettering_at, open_file, open_step,
+  tally,
+}
 
 with test_tabs
 
-fn choose(tab: BrowserTab, item: Str) {
-  tab.click("Plan")
-  tab.click(item)
-}
-
 test "a hospital is signed from scratch" {
   tab = open_tab("/")
-  choose(tab, "Start a new plan…")
+  choose_from_menu(tab, "Start a new plan…")
   tab.click("Replace")
   expect tally(tab) == "No trails yet"
   for heading in ["west", "east"] {
@@ -83,25 +81,21 @@ test "two tabs add to each other's work, and neither can undo the other's" {
 test "a plan that's saved to a file opens in another browser" {
   tab = open_tab("/")
   tab.click("Add Pharmacy to J3-E")
-  choose(tab, "Save to a file")
-  other = open_tab("/", browser: "laptop")
-  open_file(other, tab.downloads()[0].body)
-  other.click("Replace")
-  expect tally(other) == "55 of 60 trails arrive"
+  expect tally(carry_by_file(tab)) == "55 of 60 trails arrive"
 }
 
 test "a plan isn't replaced by a damaged file, or without a yes" {
   tab = open_tab("/")
   open_file(tab, `{"name":"Bad","corridors":[{"from":1,"to":2}]}`)
   expect tab.has_text(css(".toasts"), "That file isn't a sign plan")
-  choose(tab, "Start a new plan…")
+  choose_from_menu(tab, "Start a new plan…")
   tab.click("Cancel")
   expect tally(tab) == "53 of 60 trails arrive" and tab.is_disabled("Undo")
 }
 
 test "a file that misspells has_stairs is refused, and the planner is told where" {
   tab = open_tab("/")
-  choose(tab, "Save to a file")
+  choose_from_menu(tab, "Save to a file")
   open_file(tab, tab.downloads()[0].text().replace(`"has_stairs": true`, `"has_stair": true`))
   expect tab.has_text(css(".toasts"), "has_stair isn't allowed here. Did you mean has_stairs?")
   expect tab.count(css("dialog")) == 0 and tab.is_disabled("Undo")
@@ -109,7 +103,7 @@ test "a file that misspells has_stairs is refused, and the planner is told where
 
 test "two destinations with one name aren't opened from a file, but aren't lost from the browser" {
   tab = open_tab("/")
-  choose(tab, "Save to a file")
+  choose_from_menu(tab, "Save to a file")
   twins = tab.downloads()[0].text().replace("Cafétéria", "Pharmacie")
   open_file(tab, twins)
   expect tab.has_text(
@@ -126,13 +120,13 @@ test "two destinations with one name aren't opened from a file, but aren't lost 
 
 test "the planner is told if the file that they've saved won't open again" {
   tab = open_tab("/")
-  choose(tab, "Save to a file")
+  choose_from_menu(tab, "Save to a file")
   expect tab.count(css(".toasts"), showing: "won't open") == 0
 
   (before, after) =
     each(("Maternity", "Pharmacy"), (`{"east":20,"north":20}`, `{"east":-20,"north":20}`))
   tab.store(:unsent, "plan", json.encode(two_storeys()).replace(before, after))
-  choose(tab, "Save to a file")
+  choose_from_menu(tab, "Save to a file")
   expect tab.downloads().size == 2 and tab.count(css(".toasts"), showing: "won't open") == 1
 }
 
@@ -162,7 +156,7 @@ test "a saved plan that can't be read is reported" {
 
 test "French goes first on every line, and a zone takes its new names" {
   tab = open_tab("/")
-  choose(tab, "Hospital settings…")
+  choose_from_menu(tab, "Hospital settings…")
   tab.click("French above English")
   tab.type("Blue Zone in English", "Laurier Pavilion")
   tab.type("Blue Zone in French", "")
@@ -177,7 +171,7 @@ test "French goes first on every line, and a zone takes its new names" {
 test "the limit on a panel's lines is from 3 to 20, and decides which get the warning" {
   tab = open_tab("/")
   tab.click(css("[data-code=J12-E]"))
-  choose(tab, "Hospital settings…")
+  choose_from_menu(tab, "Hospital settings…")
   expect tab.value("Most lines on a panel") == "9"
   for refused in ["2", "21", "4.5", ""] {
     tab.type("Most lines on a panel", refused)
@@ -188,7 +182,7 @@ test "the limit on a panel's lines is from 3 to 20, and decides which get the wa
   tab.click("Cancel")
   expect tab.is_disabled("Undo")
   for (limit, warnings) in [("3", 1), ("20", 0), ("7", 1), ("8", 0)] {
-    choose(tab, "Hospital settings…")
+    choose_from_menu(tab, "Hospital settings…")
     tab.type("Most lines on a panel", limit)
     tab.click("Save")
     expect tab.count(css(".side .alert"), showing: "8 lines are a lot to read") == warnings
@@ -197,7 +191,7 @@ test "the limit on a panel's lines is from 3 to 20, and decides which get the wa
 
 test "two zones that read the same are reported, on the page and on paper, until that's mended" {
   tab = open_tab("/")
-  choose(tab, "Hospital settings…")
+  choose_from_menu(tab, "Hospital settings…")
   tab.type("Green Zone in French", "Zone bleue")
   tab.click("Save")
   warning = "“Blue Zone / Zone bleue” and “Green Zone / Zone bleue” share a name. Rename one."
@@ -254,10 +248,9 @@ test "whatever is unclear in a saved plan is reported, however it got there" {
 }
 
 test "a destination that was being changed is forgotten when another plan opens" {
-  tab = open_tab("/")
-  tab.click("Destinations")
+  tab = open_step("Destinations")
   tab.click("Edit Maternity")
-  choose(tab, "Open the example…")
+  choose_from_menu(tab, "Open the example…")
   tab.click("Replace")
   tab.click("Destinations")
   expect tab.value("English name") == "" and tab.is_visible("New destination")
@@ -278,8 +271,8 @@ test "undoing the opening of a plan doesn't aim the form at the other plan's des
 
 test "saving the settings doesn't undo what another tab has changed meanwhile" {
   (first, second) = (open_tab("/"), open_tab("/"))
-  choose(first, "Hospital settings…")
-  choose(second, "Hospital settings…")
+  choose_from_menu(first, "Hospital settings…")
+  choose_from_menu(second, "Hospital settings…")
   second.type("Blue Zone in French", "Pavillon Laurier")
   second.type("Most lines on a panel", "5")
   second.click("Save")
@@ -295,15 +288,15 @@ test "whichever settings two tabs change at once, both changes are kept" {
   (mine, theirs) = (each(fields), each(fields))
   if mine == theirs { return }
   (first, second) = (open_tab("/"), open_tab("/"))
-  choose(first, "Hospital settings…")
-  choose(second, "Hospital settings…")
+  choose_from_menu(first, "Hospital settings…")
+  choose_from_menu(second, "Hospital settings…")
   second.type(theirs, "Laurier")
   second.click("French above English")
   second.click("Save")
   first.type(mine, "Cartier")
   first.click("Save")
 
-  choose(second, "Hospital settings…")
+  choose_from_menu(second, "Hospital settings…")
   expect second.value(mine) == "Cartier" and second.value(theirs) == "Laurier"
   expect second.is_checked("French above English")
 }
@@ -345,7 +338,7 @@ const old_schedule: [u8] = embed "golden/example_schedule.csv"
 test "the example and an old file of it have the schedule that they had, and 53 arrivals" {
   tab = open_tab("/")
   if each(false, true) {
-    choose(tab, "Start a new plan…")
+    choose_from_menu(tab, "Start a new plan…")
     tab.click("Replace")
     open_file(tab, old_example)
     tab.click("Replace")

@@ -6,7 +6,9 @@ import ../rules/compass { Point }
 import ../rules/fixtures { loop_clinic, to_pharmacy, two_storeys }
 import ../rules/parts { Junction }
 import ../rules/plan { Plan }
-import ./page_helpers { add_block, clashes, lettering_at, open_plan, tally }
+import ./page_helpers {
+  add_block, blocks, carry_by_file, clashes, gaps, lettering_at, open_plan, tally, too_long,
+}
 
 with test_tabs
 
@@ -26,7 +28,7 @@ fn by_the_main_hall() -> Plan {
 }
 
 // The names beside an arrow, each of which has to have its French beside it too.
-fn names_at(tab: BrowserTab, arrow: Str) -> List<Text> {
+fn names_beside(tab: BrowserTab, arrow: Str) -> List<Text> {
   lettering = lettering_at(tab, arrow)
   names = lettering.filter(it => not it.ends_with("(fr)"))
   expect lettering == names.flat_map(name => [copy name, "{name} (fr)"])
@@ -34,15 +36,14 @@ fn names_at(tab: BrowserTab, arrow: Str) -> List<Text> {
 }
 
 fn options(tab: BrowserTab) -> List<Text> { tab.texts(css("[aria-label='{choice}'] option")) }
-fn gaps(tab: BrowserTab) -> List<Text> { tab.texts(css(".gaps .code, .gaps .words > :not(small)")) }
 
 test "a line takes the corridor that's chosen for it, as one step for Undo" {
   tab = open_lobby(loop_clinic())
   expect options(tab) == ["Easiest route", "Door", "Main Hall", "Corner", "Triage"]
   expect tab.value(choice) == "" and tally(tab) == "8 of 8 trails arrive"
   tab.type(choice, "Main Hall")
-  expect names_at(tab, "ahead") == ["Imaging", "Pharmacy"]
-  expect names_at(tab, "ahead_right") == ["Laboratory"] and tally(tab) == "6 of 8 trails arrive"
+  expect names_beside(tab, "ahead") == ["Imaging", "Pharmacy"]
+  expect names_beside(tab, "ahead_right") == ["Laboratory"] and tally(tab) == "6 of 8 trails arrive"
   expect gaps(tab) == [
     "J3-S",
     "Pharmacy drops out at Main Hall, level 1",
@@ -50,7 +51,7 @@ test "a line takes the corridor that's chosen for it, as one step for Undo" {
   ]
 
   tab.press("ctrl+z")
-  expect names_at(tab, "ahead_right") == ["Pharmacy", "Laboratory"] and tab.value(choice) == ""
+  expect names_beside(tab, "ahead_right") == ["Pharmacy", "Laboratory"] and tab.value(choice) == ""
   expect tally(tab) == "8 of 8 trails arrive" and tab.is_disabled("Undo")
 }
 
@@ -81,7 +82,7 @@ test "adding every missing line takes visitors on from the chosen corridor" {
   tab.click("Add every missing line")
   expect tab.is_visible("Added 1 line, and hung 0 new signs.") and tab.value(choice) == "3"
   tab.click(css("[data-code=J3-S]"))
-  expect names_at(tab, "right") == ["Pharmacy"] and tab.value(choice) == ""
+  expect names_beside(tab, "right") == ["Pharmacy"] and tab.value(choice) == ""
   expect tally(tab) == "8 of 8 trails arrive"
   tab.click("Trails")
   tab.click("Door to Pharmacy, any route: arrives")
@@ -89,21 +90,17 @@ test "adding every missing line takes visitors on from the chosen corridor" {
 }
 
 test "a choice is kept in a file, and when its sign is turned" {
-  first = open_plan(by_the_main_hall())
-  for step in ["Plan", "Save to a file"] { first.click(step) }
-  tab = open_tab("/", browser: "laptop")
-  tab.add_file("plan.json", "application/json", first.downloads()[0].body)
-  tab.type(css("input[type=file]"), "plan.json")
-  tab.click("Replace")
+  tab = carry_by_file(open_plan(by_the_main_hall()))
   tab.reload()
   tab.click(css("[data-code=J2-S]"))
   expect tab.value(choice) == "3"
 
   tab.type("Sign J2-S faces", "west")
-  expect names_at(tab, "left") == ["Imaging", "Pharmacy"]
-  expect names_at(tab, "ahead_left") == ["Laboratory"] and names_at(tab, "back") == ["Emergency"]
+  expect names_beside(tab, "left") == ["Imaging", "Pharmacy"]
+  expect names_beside(tab, "ahead_left") == ["Laboratory"]
+    and names_beside(tab, "back") == ["Emergency"]
   tab.type(choice, "Easiest route")
-  expect names_at(tab, "ahead_left") == ["Pharmacy", "Laboratory"]
+  expect names_beside(tab, "ahead_left") == ["Pharmacy", "Laboratory"]
 }
 
 test "a choice keeps to the near half of a split corridor, and goes with one that's removed" {
@@ -111,14 +108,14 @@ test "a choice keeps to the near half of a split corridor, and goes with one tha
   for step in ["Corridors", "Edit Lobby", "Add corridor"] { tab.click(step) }
   tab.click(css("[data-code=J2-S]"))
   expect options(tab) == ["Easiest route", "Door", "Corner", "Triage", "Junction 8"]
-  expect tab.value(choice) == "8" and names_at(tab, "ahead") == ["Imaging", "Pharmacy"]
+  expect tab.value(choice) == "8" and names_beside(tab, "ahead") == ["Imaging", "Pharmacy"]
   expect tally(tab) == "8 of 8 trails arrive"
 
   tab.click("Undo")
   expect tab.value(choice) == "3"
   for step in ["Corridors", "Edit Lobby", "Remove the corridor to Main Hall"] { tab.click(step) }
   tab.click(css("[data-code=J2-S]"))
-  expect tab.value(choice) == "" and names_at(tab, "ahead_right").has("Pharmacy")
+  expect tab.value(choice) == "" and names_beside(tab, "ahead_right").has("Pharmacy")
 }
 
 test "a chosen line isn't swapped for its zone until it's back on its easiest route" {
@@ -128,23 +125,23 @@ test "a chosen line isn't swapped for its zone until it's back on its easiest ro
   tab.click("Shorten the panels")
   expect tab.is_visible("Nothing can be shortened.")
   tab.click("Cancel")
-  expect tab.texts(css(".long-panels li > :not(div)")) == ["J2-S", "4 lines"]
+  expect too_long(tab) == ["J2-S", "4 lines"]
 
   tab.type(choice, "Easiest route")
   for step in ["Shorten the panels", "Apply"] { tab.click(step) }
-  expect tab.texts(css(".block .name")) == ["Emergency", "Imaging", "Blue Zone"]
+  expect blocks(tab) == ["Emergency", "Imaging", "Blue Zone"]
 }
 
 test "chosen lines that lead in a circle are reported, and no line is offered" {
   tab = open_plan(by_the_main_hall())
   tab.click(css("[data-code=J3-S]"))
   tab.type(choice, "Lobby")
-  expect names_at(tab, "back") == ["Pharmacy"]
+  expect names_beside(tab, "back") == ["Pharmacy"]
   tab.click(css("[data-code=J2-S]"))
   for step in ["Facing north", "Hang a sign here"] { tab.click(step) }
   add_block(tab, "Pharmacy")
   tab.type(choice, "Main Hall")
-  expect names_at(tab, "back") == ["Pharmacy"] and tally(tab) == "6 of 8 trails arrive"
+  expect names_beside(tab, "back") == ["Pharmacy"] and tally(tab) == "6 of 8 trails arrive"
   expect gaps(tab) == [
     "J2-N",
     "Pharmacy drops out at Lobby, level 1",
@@ -164,7 +161,7 @@ test "a block is left off until its corridor has a way on" {
   tab.type("Add a corridor to", "6. Scan, level 1")
   tab.click("Add corridor")
   tab.click(css("[data-code=J2-S]"))
-  expect names_at(tab, "left") == ["Emergency", "Pharmacy"]
+  expect names_beside(tab, "left") == ["Emergency", "Pharmacy"]
 }
 
 test "far ends that share a name are told apart, and a choice with no effect says so" {
@@ -185,7 +182,7 @@ test "a step-free block is offered beside a line whose chosen route has stairs" 
   tab = open_lobby(plan)
   add_block(tab, "Pharmacy")
   expect tab.value("Pharmacy (step-free) points along") == "" and tab.value(choice) == "3"
-  expect names_at(tab, "ahead_right") == ["Laboratory", "Pharmacy"]
+  expect names_beside(tab, "ahead_right") == ["Laboratory", "Pharmacy"]
 }
 
 fn stops_to_pharmacy(tab: BrowserTab) -> List<Text> {
@@ -209,7 +206,7 @@ test "visitors who are sent back from a chosen corridor get a warning, until the
     ]
 
   tab.click(css("[data-code=J8-S]"))
-  expect names_at(tab, "back") == ["Pharmacy"]
+  expect names_beside(tab, "back") == ["Pharmacy"]
   tab.type(choice, "Main Hall")
   tab.click("Add every missing line")
   expect stops_to_pharmacy(tab) == ["Door", "Lobby", "Nook", "Main Hall", "Corner"]

@@ -2,7 +2,7 @@ import test_tabs { css, open_tab }
 import ../rules/builders { between, hall, named, past_the_lobby, side_of }
 import ../rules/fixtures { crossed_corridors, to_blue_zone }
 import ../rules/parts { Block, Corridor, Junction, JunctionId }
-import ./page_helpers { clashes, open_plan, tally }
+import ./page_helpers { clashes, click_at, open_map, open_plan, set_field, tally }
 
 with test_tabs
 
@@ -12,7 +12,7 @@ test "corridors that cross get one warning, above every tab and on paper" {
   tab = open_plan(crossed_corridors())
   for step in ["Corridors", "Destinations", "Signs", "Trails", "Drawings"] {
     tab.click(step)
-    expect tab.texts(css(".clashes li")) == [warning] and tally(tab) == "2 of 2 trails arrive"
+    expect clashes(tab) == [warning] and tally(tab) == "2 of 2 trails arrive"
   }
 
   tab.set_printing(true)
@@ -20,13 +20,9 @@ test "corridors that cross get one warning, above every tab and on paper" {
 }
 
 test "a junction at the crossing ends the warning, and needs a sign" {
-  tab = open_plan(crossed_corridors())
-  tab.resize(1400, 900)
-  tab.click("Corridors")
+  tab = open_map(plan: crossed_corridors())
   tab.click("Draw corridors")
-  tab.point_at(css("#map"), 0.0, -100.0)  // The map has 5 units to the metre, and they run down.
-  tab.pointer_down()
-  tab.pointer_up()
+  click_at(tab, 0.0, 20.0)
   expect tab.count(css(".clashes")) == 0 and tally(tab) == "0 of 2 trails arrive"
   tab.click("Signs")
   expect tab.texts(css(".gaps .code")) == ["J5-S"]
@@ -59,7 +55,6 @@ test "a wheelchair arrow that also fits the stairs gets a warning, though no tra
   tab.set_printing(false)
 
   for step in ["Corridors", "Edit Stairhead"] { tab.click(step) }
-  tab.type("East (m)", "30")
-  tab.press("enter")
+  set_field(tab, "East (m)", "30")
   expect clashes(tab) == [] and tally(tab) == "2 of 2 trails arrive"
 }

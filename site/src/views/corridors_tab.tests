@@ -1,23 +1,12 @@
 import test_tabs { BrowserTab, css, open_tab }
-import ./page_helpers { lettering_at, tally }
+import ./page_helpers { lettering_at, open_step, set_field, tally }
 
 with test_tabs
-
-fn open_corridors() -> BrowserTab {
-  tab = open_tab("/")
-  tab.click("Corridors")
-  tab
-}
-
-fn set(tab: BrowserTab, field: Str, text: Str) {
-  tab.type(field, text)
-  tab.press("enter")
-}
 
 fn corridors(tab: BrowserTab) -> List<Text> { tab.texts(css(".corridors .heading, .far-end")) }
 
 test "a junction lists its corridors clockwise, with their headings and lengths" {
-  tab = open_corridors()
+  tab = open_step("Corridors")
   expect corridors(tab) == [
     "N",
     "Gallery 25 m, to level 2",
@@ -34,15 +23,15 @@ test "a junction lists its corridors clockwise, with their headings and lengths"
 }
 
 test "moving a junction changes the arrows that point to it" {
-  tab = open_corridors()
+  tab = open_step("Corridors")
   tab.click("Edit Dispensary")
-  set(tab, "East (m)", "-20")
+  set_field(tab, "East (m)", "-20")
   tab.click(css("[data-code=J2-S]"))
   expect lettering_at(tab, "left") == ["Pharmacy", "Pharmacie"]
 }
 
 test "stairs on the only way to a destination break its step-free trails" {
-  tab = open_corridors()
+  tab = open_step("Corridors")
   tab.click("Edit Triage")
   tab.click("Stairs to Triage Hall")
   expect tally(tab) == "50 of 60 trails arrive"
@@ -51,25 +40,25 @@ test "stairs on the only way to a destination break its step-free trails" {
 }
 
 test "a change that's refused says why, and the field goes back" {
-  tab = open_corridors()
-  set(tab, "North (m)", "15")
+  tab = open_step("Corridors")
+  set_field(tab, "North (m)", "15")
   expect tab.is_visible("There's already a junction at that point.")
     and tab.value("North (m)") == "40"
-  set(tab, "Name", "  ")
+  set_field(tab, "Name", "  ")
   expect tab.is_visible("A junction needs a name.") and tab.value("Name") == "Atrium"
-  set(tab, "Level", "500")
+  set_field(tab, "Level", "500")
   expect tab.texts(css("[aria-label=Level] button")) == ["Level 1", "Level 2", "Level 3"]
 }
 
 test "a name that's being typed goes to its own junction when another is chosen" {
-  tab = open_corridors()
+  tab = open_step("Corridors")
   tab.type("Name", "Winter Garden")
   tab.click("Junction 1, Main Entrance")
   expect tab.value("Name") == "Main Entrance" and tab.is_visible("Edit Winter Garden")
 }
 
 test "a corridor to another level has stairs unless it's said to be a ramp" {
-  tab = open_corridors()
+  tab = open_step("Corridors")
   tab.type("Heading", "south-east")
   tab.type("Ends on", "One down")
   expect tab.is_checked("It has stairs")
@@ -83,7 +72,7 @@ test "a corridor to another level has stairs unless it's said to be a ramp" {
 }
 
 test "joining a junction on another level makes stairs, which aren't a step-free route" {
-  tab = open_corridors()
+  tab = open_step("Corridors")
   tab.type("Add a corridor to", "20. Surgical Wing, level 2")
   tab.click("Add corridor")
   expect tab.is_checked("Stairs to Surgical Wing")
@@ -92,9 +81,9 @@ test "joining a junction on another level makes stairs, which aren't a step-free
 }
 
 test "moving a junction to another level doesn't make up a ramp to it" {
-  tab = open_corridors()
+  tab = open_step("Corridors")
   tab.click("Edit Triage")
-  set(tab, "Level", "5")
+  set_field(tab, "Level", "5")
   expect corridors(tab) == ["N", "Triage Hall 25 m, to level 1"]
   expect tally(tab) == "50 of 60 trails arrive" and tab.has_text(css(".toasts"), "marked as stairs")
 
@@ -104,7 +93,7 @@ test "moving a junction to another level doesn't make up a ramp to it" {
 }
 
 test "however a junction comes to lie on a corridor, that's reported" {
-  tab = open_corridors()
+  tab = open_step("Corridors")
   how = each("join", "extend", "move it", "move the corridor", "change its level")
   match how {
     "join" => {
@@ -118,18 +107,18 @@ test "however a junction comes to lie on a corridor, that's reported" {
     }
     "move it" => {
       tab.click("Edit Dispensary")
-      set(tab, "North (m)", "40")
+      set_field(tab, "North (m)", "40")
     }
     "move the corridor" => {
       tab.click("Edit Dispensary")
-      set(tab, "East (m)", "-45")
-      set(tab, "North (m)", "22")
+      set_field(tab, "East (m)", "-45")
+      set_field(tab, "North (m)", "22")
     }
     else => {
       tab.click("Edit Gallery")
-      set(tab, "North (m)", "55")
-      set(tab, "East (m)", "35")
-      set(tab, "Level", "1")
+      set_field(tab, "North (m)", "55")
+      set_field(tab, "East (m)", "35")
+      set_field(tab, "Level", "1")
     }
   }
 
@@ -137,7 +126,7 @@ test "however a junction comes to lie on a corridor, that's reported" {
 }
 
 test "a corridor needs a length" {
-  tab = open_corridors()
+  tab = open_step("Corridors")
   tab.type("Length (m)", "")
   tab.click("Add corridor")
   expect tab.count(css(".junction")) == 15
@@ -145,13 +134,13 @@ test "a corridor needs a length" {
 }
 
 test "a double click removes one corridor, and not the next as well" {
-  tab = open_corridors()
+  tab = open_step("Corridors")
   tab.double_click("Remove the corridor to Gallery")
   expect tab.count(css(".corridors li")) == 3
 }
 
 test "an elevator's new landing is listed on the signs for it" {
-  tab = open_corridors()
+  tab = open_step("Corridors")
   tab.click("Edit West Lobby")
   tab.click("Add a landing on top")
   expect tab.value("Level") == "4" and tab.texts(css("#map .elevator")) == ["A"]
@@ -161,7 +150,7 @@ test "an elevator's new landing is listed on the signs for it" {
 }
 
 test "a junction can't be removed while a destination is there" {
-  tab = open_corridors()
+  tab = open_step("Corridors")
   tab.click("Edit Triage")
   tab.click("Remove junction")
   expect tab.is_visible("Move or remove this junction's destinations first.")

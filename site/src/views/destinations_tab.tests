@@ -4,22 +4,18 @@ import ../rules/builders { hall, mended, past_the_lobby }
 import ../rules/fixtures { two_storeys }
 import ../rules/parts { Junction }
 import ../rules/plan { Plan }
-import ./page_helpers { add_destination, lettering_at, open_file, open_plan, tally }
+import ./page_helpers {
+  add_destination, lettering_at, open_file, open_plan, open_step, set_field, tally,
+}
 
 with test_tabs
-
-fn open_destinations() -> BrowserTab {
-  tab = open_tab("/")
-  tab.click("Destinations")
-  tab
-}
 
 fn row(tab: BrowserTab, name: Str) -> List<Text> {
   tab.texts(css("tr:has([aria-label='Edit {name}']) :is(td, th)"))
 }
 
 test "a new destination is listed, and is checked before any sign has it" {
-  tab = open_destinations()
+  tab = open_step("Destinations")
   tab.click("Junction 5, West Crossing")
   add_destination(tab, " Gift  Shop", "Boutique")
   expect row(tab, "Gift Shop") == ["Gift Shop", "Boutique", "West Crossing", "1", "Green Zone"]
@@ -30,7 +26,7 @@ test "a new destination is listed, and is checked before any sign has it" {
 }
 
 test "a destination needs both languages, a junction and names of its own" {
-  tab = open_destinations()
+  tab = open_step("Destinations")
   add_destination(tab, "Chapel", " ")
   expect tab.texts(css(".side [role=alert]"))
     == ["Give its name in French too. Every line has both."]
@@ -45,7 +41,7 @@ test "a destination needs both languages, a junction and names of its own" {
 }
 
 test "characters that can't be seen don't make a name, or make it another" {
-  tab = open_destinations()
+  tab = open_step("Destinations")
   add_destination(tab, "Chapel", "\u{200b}")
   expect tab.is_visible("Give its name in French too. Every line has both.")
   add_destination(tab, "Medical\u{a0}Imaging", "Radiologie")
@@ -54,7 +50,7 @@ test "characters that can't be seen don't make a name, or make it another" {
 }
 
 test "a destination that's renamed and moved changes on its signs" {
-  tab = open_destinations()
+  tab = open_step("Destinations")
   tab.click("Edit Cafeteria")
   tab.type("French name", "Casse-croûte")
   tab.type("At junction", "4. Dispensary, level 1")
@@ -65,7 +61,7 @@ test "a destination that's renamed and moved changes on its signs" {
 }
 
 test "a half-filled form waits while another tab is open, and Cancel drops it" {
-  tab = open_destinations()
+  tab = open_step("Destinations")
   tab.click("Edit Maternity")
   tab.type("English name", "Birthing Centre")
   tab.click("Trails")
@@ -77,7 +73,7 @@ test "a half-filled form waits while another tab is open, and Cancel drops it" {
 }
 
 test "a destination that's removed leaves the signs and the report" {
-  tab = open_destinations()
+  tab = open_step("Destinations")
   tab.click("Edit Cafeteria")
   tab.click("Remove")
   expect tally(tab) == "51 of 54 trails arrive"
@@ -87,7 +83,7 @@ test "a destination that's removed leaves the signs and the report" {
 
 test "whatever another tab does to the destination in the form, this tab's save leaves it so" {
   set_time_limit(120s)
-  (first, second) = (open_destinations(), open_destinations())
+  (first, second) = (open_step("Destinations"), open_step("Destinations"))
   first.click("Edit Pediatrics")
   first.type("English name", "Children")
   first.type("French name", "Enfants")
@@ -183,7 +179,7 @@ fn form(tab: BrowserTab) -> (List<Text>, Bool) {
 
 test "whatever has been entered in the form, no errand under another tab changes it" {
   set_time_limit(120s)
-  tab = open_destinations()
+  tab = open_step("Destinations")
   match each("English", "French", "red", "list", "map", "the junction on show", "edit") {
     "English" => tab.type("English name", "MRI")
     "French" => tab.type("French name", "IRM")
@@ -233,8 +229,7 @@ test "the form keeps a junction that's renamed and moved, and lets go once it's 
   type_mri(tab, "5. East Wing, level 1")
   tab.click("Corridors")
   for (field, text) in [("Name", "Annex"), ("East (m)", "45"), ("Level", "2")] {
-    tab.type(field, text)
-    tab.press("enter")
+    set_field(tab, field, text)
   }
 
   for step in ["Edit Door", "Destinations", "Add destination"] { tab.click(step) }

@@ -1,15 +1,14 @@
 import csv
-import json
 import test_tabs { BrowserTab, css, open_tab }
 import ../artwork/strokes { pointing }
 import ../artwork/symbols { Symbol }
 import ../rules/fixtures { crossroads }
+import ./page_helpers { open_plan, open_step }
 
 with test_tabs
 
 test "each sign has a dimensioned drawing, with both languages under each arrow" {
-  tab = open_tab("/")
-  tab.click("Drawings")
+  tab = open_step("Drawings")
   expect tab.count(css(".sheet")) == 20
   expect tab.texts(css("#sheet-2-south header > *"))
     == ["J2-S", "Main Lobby, level 1, facing south"]
@@ -21,8 +20,7 @@ test "each sign has a dimensioned drawing, with both languages under each arrow"
 }
 
 fn open_crossroads() -> BrowserTab {
-  tab = open_tab("/")
-  tab.store(:local, "plan", json.encode(crossroads()))
+  tab = open_plan(crossroads())
   tab.click("Drawings")
   tab
 }
@@ -54,7 +52,7 @@ test "each drawn arrow points at its corridor, as the reader of that sign stands
   }
 }
 
-fn between(text: Str, start: Str, end: Str) -> Str {
+fn text_between(text: Str, start: Str, end: Str) -> Str {
   (text.cut_text(start).1 else panic("there's no {start}")).cut_text(end).0
 }
 
@@ -66,15 +64,14 @@ test "so does each arrow in the sign maker's file" {
   groups = file.split_text("<path").list()[1..]
   expect groups.size == 8
   for group in groups {
-    names = group.split_text("<text").list()[1..].map(text => copy between(text, ">", "<"))
-    expect names == names_for(between(group, ` d="`, `"`), looking)
-    expect keeps_shape(between(group, `transform="`, `"`))
+    names = group.split_text("<text").list()[1..].map(text => copy text_between(text, ">", "<"))
+    expect names == names_for(text_between(group, ` d="`, `"`), looking)
+    expect keeps_shape(text_between(group, `transform="`, `"`))
   }
 }
 
 test "a drawing warns of trails that break at it, and of blocks that it leaves off" {
-  tab = open_tab("/")
-  tab.click("Corridors")
+  tab = open_step("Corridors")
   tab.click("Edit Garden Court")
   tab.click("Remove the corridor to East Crossing")
   tab.click("Drawings")
@@ -85,8 +82,7 @@ test "a drawing warns of trails that break at it, and of blocks that it leaves o
 }
 
 test "the schedule has a row for each line, with one arrow for both languages" {
-  tab = open_tab("/")
-  tab.click("Drawings")
+  tab = open_step("Drawings")
   tab.click("Download the schedule")
   rows = csv.rows(tab.downloads()[0].text(), ',').map(row => row.join("|"))
   expect rows.size == 1 + 63
@@ -101,8 +97,7 @@ test "the schedule has a row for each line, with one arrow for both languages" {
 }
 
 test "a panel's SVG file is at full size, with its arrow and its names escaped" {
-  tab = open_tab("/")
-  tab.click("Destinations")
+  tab = open_step("Destinations")
   tab.click("Edit Emergency")
   tab.type("English name", "A&E <24 h>")
   tab.click("Save changes")
@@ -119,8 +114,7 @@ test "a panel's SVG file is at full size, with its arrow and its names escaped" 
 }
 
 test "in the file and on the page, words end before a right arrow, and arrows aren't filled in" {
-  tab = open_tab("/")
-  tab.click("Drawings")
+  tab = open_step("Drawings")
   band = "#sheet-3-south .band:has([data-symbol=right])"
   expect tab.count(css("{band} text[x='730'][text-anchor=end]")) == 2
   expect tab.attribute(css("{band} path"), "fill") == "none"
@@ -134,8 +128,7 @@ test "in the file and on the page, words end before a right arrow, and arrows ar
 }
 
 test "the longest names stay on their panel, clear of the pictograms" {
-  tab = open_tab("/")
-  tab.click("Destinations")
+  tab = open_step("Destinations")
   tab.click("Edit Cardiology")
   tab.type(
     "French name",
@@ -149,8 +142,7 @@ test "the longest names stay on their panel, clear of the pictograms" {
 }
 
 test "the printout has the drawings and the report, and no buttons" {
-  tab = open_tab("/")
-  tab.click("Drawings")
+  tab = open_step("Drawings")
   tab.set_printing(true)
   expect tab.is_visible("Pharmacy drops out at Atrium, level 1")
     and tab.is_visible(css("#sheet-3-east"))

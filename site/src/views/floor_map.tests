@@ -1,7 +1,9 @@
 import json
 import test_tabs { BrowserTab, css, open_blank_tab, open_tab, wait }
 import ../rules/builders { hall, past_the_lobby }
-import ./page_helpers { clashes, open_file, open_plan, tally }
+import ./page_helpers {
+  clashes, click_at, far_ends, open_file, open_map, point_at, position, tally,
+}
 
 with test_tabs
 
@@ -21,24 +23,6 @@ test "the map shows one level's junctions, signs and gaps" {
   expect tab.texts(css("#map .elevator")) == ["A"]
 }
 
-fn open_corridors() -> BrowserTab {
-  tab = open_tab("/")
-  tab.resize(1400, 900)
-  tab.click("Corridors")
-  tab
-}
-
-// The map has 5 units to the metre, and they run down.
-fn point_at(tab: BrowserTab, east: F64, north: F64) {
-  tab.point_at(css("#map"), east * 5.0, north * -5.0)
-}
-
-fn click_at(tab: BrowserTab, east: F64, north: F64) {
-  point_at(tab, east, north)
-  tab.pointer_down()
-  tab.pointer_up()
-}
-
 fn start_dragging_dispensary(tab: BrowserTab) {
   point_at(tab, 25.0, 15.0)
   tab.pointer_down()
@@ -46,10 +30,8 @@ fn start_dragging_dispensary(tab: BrowserTab) {
   point_at(tab, 31.0, 4.0)
 }
 
-fn position(tab: BrowserTab) -> (Text, Text) { (tab.value("East (m)"), tab.value("North (m)")) }
-
 test "a junction is dragged to the nearest grid point" {
-  tab = open_corridors()
+  tab = open_map()
   start_dragging_dispensary(tab)
   expect tab.count(css("#map g[transform='translate(150 -25)'] .junction")) == 1
   tab.pointer_up()
@@ -57,7 +39,7 @@ test "a junction is dragged to the nearest grid point" {
 }
 
 test "a junction is dragged just as well on a map that's zoomed in" {
-  tab = open_corridors()
+  tab = open_map()
   tab.click("Zoom in")
   wait(1s)
   start_dragging_dispensary(tab)
@@ -66,7 +48,7 @@ test "a junction is dragged just as well on a map that's zoomed in" {
 }
 
 test "Escape drops a drag, and so does letting go on another junction" {
-  tab = open_corridors()
+  tab = open_map()
   start_dragging_dispensary(tab)
   tab.press("escape")
   tab.pointer_up()
@@ -80,7 +62,7 @@ test "Escape drops a drag, and so does letting go on another junction" {
 }
 
 test "junctions stay put in the other tabs" {
-  tab = open_corridors()
+  tab = open_map()
   tab.click("Signs")
   start_dragging_dispensary(tab)
   tab.pointer_up()
@@ -88,7 +70,7 @@ test "junctions stay put in the other tabs" {
 }
 
 test "the pen draws a chain of corridors, until Escape" {
-  tab = open_corridors()
+  tab = open_map()
   click_at(tab, 25.0, 15.0)
   tab.click("Draw corridors")
   click_at(tab, 41.0, 1.0)
@@ -97,11 +79,11 @@ test "the pen draws a chain of corridors, until Escape" {
   tab.press("escape")
   click_at(tab, 60.0, 0.0)
   expect tab.count(css(".junction")) == 16
-  expect tab.texts(css(".far-end button")) == ["Junction 25", "East Crossing"]
+  expect far_ends(tab) == ["Junction 25", "East Crossing"]
 }
 
 test "panning with the pen in hand draws nothing" {
-  tab = open_corridors()
+  tab = open_map()
   tab.click("Draw corridors")
   tab.click("Zoom in")
   wait(1s)
@@ -113,19 +95,19 @@ test "panning with the pen in hand draws nothing" {
 }
 
 test "a junction that's drawn on a corridor splits it, and visitors carry on through" {
-  tab = open_corridors()
+  tab = open_map()
   tab.click("Draw corridors")
   click_at(tab, 15.0, 40.0)
   expect tab.texts(css(".far-end")) == ["East Crossing 20 m", "Atrium 15 m"]
-  expect tab.texts(css(".tally")) == ["53 of 60 trails arrive"]
+  expect tally(tab) == "53 of 60 trails arrive"
 }
 
 test "a corridor that's drawn right through a junction is reported, since it only looks joined" {
-  tab = open_corridors()
+  tab = open_map()
   click_at(tab, 0.0, 15.0)
   tab.click("Draw corridors")
   click_at(tab, 45.0, 15.0)
-  expect tab.texts(css(".clashes li")) == [
+  expect clashes(tab) == [
     "Junction 4 is on the corridor from 2 to 25, but isn't joined to it. Move it, or end the corridor there.",
     "The arrow for Pharmacy on J2-S could mean two corridors. Move a junction so that they run apart.",
     "The arrow for Pharmacy on J2-N could mean two corridors. Move a junction so that they run apart.",
@@ -133,7 +115,7 @@ test "a corridor that's drawn right through a junction is reported, since it onl
 }
 
 test "the map stays still under the pen, until a junction nears its edge" {
-  tab = open_corridors()
+  tab = open_map()
   frame = tab.attribute(css("#map"), "viewBox")
   tab.click("Draw corridors")
   click_at(tab, 70.0, 10.0)
@@ -143,14 +125,11 @@ test "the map stays still under the pen, until a junction nears its edge" {
 }
 
 fn draw_from_junction_4(plan: Plan, east: F64, north: F64) -> BrowserTab {
-  tab = open_plan(plan)
-  tab.resize(1400, 900)
-  for step in ["Corridors", "Level 1", "Junction 4, Hall", "Draw corridors"] { tab.click(step) }
+  tab = open_map(plan: plan)
+  for step in ["Level 1", "Junction 4, Hall", "Draw corridors"] { tab.click(step) }
   click_at(tab, east, north)
   tab
 }
-
-fn far_ends(tab: BrowserTab) -> List<Text> { tab.texts(css(".far-end button")) }
 
 const unjoined_warning = "Junction 5 is on the corridor from 2 to 3, but isn't joined to it. Move it, or end the corridor there."
 
@@ -190,9 +169,8 @@ test "a click anywhere between a corridor's walls splits it, whichever way it ru
   set_time_limit(120s)
   (east, north) = each((60, 50), (-23, 71), (3, 75))
   plan = past_the_lobby([hall(east, north), hall(40, 90)], [(2, 3)], [("Pharmacy", 3)])
-  tab = open_plan(plan)
-  tab.resize(1400, 900)
-  for step in ["Corridors", "Draw corridors"] { tab.click(step) }
+  tab = open_map(plan: plan)
+  tab.click("Draw corridors")
   (run, rise) = (F64(east), F64(north - 20))
   length = run.hypot(rise)
   for along in [4.0, 17.5, 33.0] {

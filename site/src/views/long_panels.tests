@@ -2,19 +2,16 @@ import test_tabs { BrowserTab, css, open_tab }
 import ../rules/builders { mended, side_of }
 import ../rules/fixtures { clinic }
 import ../rules/parts { Block }
-import ./page_helpers { open_plan, tally }
+import ./page_helpers { choose_from_menu, open_plan, too_long }
 
 with test_tabs
 
-// Each panel's code, and then its number of lines.
-fn listed(tab: BrowserTab) -> List<Text> { tab.texts(css(".long-panels li > :not(div)")) }
-
 test "the long panels are listed, longest first, on screen and on paper" {
   tab = open_plan(mended(clinic(emergency_at: 7)))
-  expect listed(tab) == ["J2-S", "6 lines", "J4-W", "4 lines"]
+  expect too_long(tab) == ["J2-S", "6 lines", "J4-W", "4 lines"]
   tab.click("Drawings")
   tab.set_printing(true)
-  expect listed(tab) == ["J2-S", "6 lines", "J4-W", "4 lines"] and tab.is_visible("4 lines")
+  expect too_long(tab) == ["J2-S", "6 lines", "J4-W", "4 lines"] and tab.is_visible("4 lines")
 }
 
 test "panels of one length are listed in sign order, and a block that's left off doesn't count" {
@@ -25,17 +22,17 @@ test "panels of one length are listed in sign order, and a block that's left off
   }
 
   plan.add_block(side_of(4, :west), Block { subject: :zone(:pink) })
-  expect listed(open_plan(plan))
+  expect too_long(open_plan(plan))
     == ["J2-S", "6 lines", "J2-N", "4 lines", "J2-W", "4 lines", "J10-E", "4 lines"]
 }
 
 test "the example has a long panel only if the limit is lowered" {
   tab = open_tab("/")
-  expect listed(tab) == [] and tab.is_visible("No panel has more than 9 lines.")
-  for step in ["Plan", "Hospital settings…"] { tab.click(step) }
+  expect too_long(tab) == [] and tab.is_visible("No panel has more than 9 lines.")
+  choose_from_menu(tab, "Hospital settings…")
   tab.type("Most lines on a panel", "6")
   tab.click("Save")
-  expect listed(tab) == ["J12-E", "8 lines"]
+  expect too_long(tab) == ["J12-E", "8 lines"]
   tab.click("Drawings")
   expect tab.count(css(".warning-note"), showing: "lines are a lot") == 1
   expect tab.has_text(css("#sheet-12-east"), "8 lines are a lot to read")

@@ -2,14 +2,10 @@ import test_tabs { BrowserTab, css, open_tab }
 import ../rules/builders { between, hall, mended, named, past_the_lobby, side_of }
 import ../rules/fixtures { clinic, to_blue_zone, tower_block, two_shafts }
 import ../rules/parts { Block, Corridor, Junction }
-import ./page_helpers { open_plan, tally }
+import ./page_helpers { blocks, carry_by_file, open_plan, tally, too_long }
 
 with test_tabs
 
-// The blocks of the sign that's being edited.
-fn blocks(tab: BrowserTab) -> List<Text> { tab.texts(css(".block .name")) }
-
-fn listed(tab: BrowserTab) -> List<Text> { tab.texts(css(".long-panels li > :not(div)")) }
 fn changes(tab: BrowserTab) -> List<Text> { tab.texts(css(".changes strong, .changes p")) }
 fn staying(tab: BrowserTab) -> List<Text> { tab.texts(css("dialog .lengths li > :not(div)")) }
 
@@ -17,7 +13,7 @@ test "the look changes nothing until it's applied, and one Undo takes that back"
   tab = open_plan(mended(clinic()))
   tab.click(css("[data-code=J2-S]"))
   names: List<Text> = ["Emergency", "Laboratory", "Imaging", "Pharmacy", "Maternity", "Pediatrics"]
-  expect listed(tab) == ["J2-S", "6 lines"] and blocks(tab) == names
+  expect too_long(tab) == ["J2-S", "6 lines"] and blocks(tab) == names
 
   tab.click("Shorten the panels")
   expect changes(tab) == [
@@ -31,7 +27,7 @@ test "the look changes nothing until it's applied, and one Undo takes that back"
 
   tab.click("Shorten the panels")
   tab.click("Apply")
-  expect blocks(tab) == ["Emergency", "Blue Zone", "Elevator A"] and listed(tab) == []
+  expect blocks(tab) == ["Emergency", "Blue Zone", "Elevator A"] and too_long(tab) == []
   expect tally(tab) == "12 of 12 trails arrive" and tab.count(css("dialog")) == 0
   tab.press("ctrl+z")
   expect blocks(tab) == names and tab.is_disabled("Undo")
@@ -40,17 +36,13 @@ test "the look changes nothing until it's applied, and one Undo takes that back"
 test "a limit and a mark are kept in a file, and a panel that can't fit stays on the list" {
   first = open_plan(mended(clinic()))
   first.click(css("[data-code=J2-S]"))
-  for step in ["Keep Pharmacy", "Plan", "Save to a file"] { first.click(step) }
-
-  tab = open_tab("/", browser: "laptop")
-  tab.add_file("plan.json", "application/json", first.downloads()[0].body)
-  tab.type(css("input[type=file]"), "plan.json")
-  tab.click("Replace")
+  first.click("Keep Pharmacy")
+  tab = carry_by_file(first)
   tab.click("Shorten the panels")
   expect staying(tab) == ["J2-S", "4 lines"]
   tab.click("Apply")
   expect blocks(tab) == ["Emergency", "Blue Zone", "Pharmacy", "Elevator A"]
-  expect listed(tab) == ["J2-S", "4 lines"]
+  expect too_long(tab) == ["J2-S", "4 lines"]
   expect tab.attribute("Keep Pharmacy", "aria-pressed") == "true"
 
   tab.click("Shorten the panels")
@@ -63,7 +55,7 @@ test "a long panel that doesn't change is shown as staying too long" {
   tab.click("Shorten the panels")
   expect tab.texts(css(".changes strong")) == ["J2-S"] and staying(tab) == ["J4-W", "4 lines"]
   tab.click("Apply")
-  expect listed(tab) == ["J4-W", "4 lines"]
+  expect too_long(tab) == ["J4-W", "4 lines"]
   tab.set_printing(true)
   expect tab.is_visible("4 lines") and not tab.is_visible("Shorten the panels")
 }
@@ -101,10 +93,10 @@ test "a five-level hospital is signed and shortened" {
   set_time_limit(120s)
   tab = open_plan(tower_block())
   tab.click("Add every missing line")
-  expect listed(tab).size == 2 * 11 and listed(tab)[1] == "34 lines"
+  expect too_long(tab).size == 2 * 11 and too_long(tab)[1] == "34 lines"
   tab.click("Shorten the panels")
   tab.click("Apply")
-  expect listed(tab) == [] and tally(tab) == "204 of 204 trails arrive"
+  expect too_long(tab) == [] and tally(tab) == "204 of 204 trails arrive"
 }
 
 test "Apply is in sight on a phone, however much would change" {
@@ -165,5 +157,5 @@ test "a sign that no trail reads keeps its wheelchair lines" {
   tab.click("Shorten the panels")
   expect changes(tab) == [] and staying(tab) == ["J2-N", "4 lines"]
   tab.click("Cancel")
-  expect listed(tab) == ["J2-N", "4 lines"]
+  expect too_long(tab) == ["J2-N", "4 lines"]
 }

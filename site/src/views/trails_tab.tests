@@ -1,19 +1,13 @@
 import test_tabs { BrowserTab, css, open_tab, wait }
 import ../rules/fixtures { towers }
-import ./page_helpers { open_plan, tally }
+import ./page_helpers { open_plan, open_step, tally }
 
 with test_tabs
-
-fn open_trails() -> BrowserTab {
-  tab = open_tab("/")
-  tab.click("Trails")
-  tab
-}
 
 fn current_stop(tab: BrowserTab) -> List<Text> { tab.texts(css(".stops [aria-current] strong")) }
 
 test "the table marks just the trails that break" {
-  tab = open_trails()
+  tab = open_step("Trails")
   expect tab.count(css(".verdict")) == 60 and tab.count(css(".verdict.lost")) == 7
   expect tab.count(css("tbody tr:nth-child(1 of :has(.verdict.lost)) td:last-child .lost")) == 2
   expect tab.is_visible("Main Entrance to Day Surgery, any route: arrives")
@@ -32,7 +26,7 @@ test "each verdict shows whose trail it is, with a cross if it breaks and only t
 }
 
 test "the two visitors to one destination go different ways" {
-  tab = open_trails()
+  tab = open_step("Trails")
   tab.click("Main Entrance to Cardiology, step-free: arrives")
   expect tab.texts(css(".stops button > *")) == [
     "Main Entrance",
@@ -56,7 +50,7 @@ test "the two visitors to one destination go different ways" {
 }
 
 test "walking a trail moves through its signs, and the map follows it upstairs" {
-  tab = open_trails()
+  tab = open_step("Trails")
   tab.click("West Entrance to Maternity, step-free: arrives")
   tab.click("Walk it")
   wait(1500ms)
@@ -71,7 +65,7 @@ test "walking a trail moves through its signs, and the map follows it upstairs" 
 }
 
 test "a walk stops when it's paused, stepped or left" {
-  tab = open_trails()
+  tab = open_step("Trails")
   tab.click("West Entrance to Maternity, step-free: arrives")
   for interruption in ["Pause", "Next junction", "Signs"] {
     tab.click("Walk it")
@@ -95,7 +89,7 @@ test "a gap opens its trail at the break, and the trail goes on once that's mend
 }
 
 test "mending the trail that the tab opened with doesn't swap it for another" {
-  tab = open_trails()
+  tab = open_step("Trails")
   tab.click("Add Cafeteria to J12-W")
   expect tab.texts(css(".side h2")) == ["Main Entrance to Cafeteria"] and tab.is_visible("Arrives")
 }
