@@ -1,5 +1,5 @@
 // The hospitals that the tests draw by hand. Those that come from a seed are in generated.tests.
-import ./builders { between, built, elevators, hall, named, side_of }
+import ./builders { between, built, elevators, hall, named, past_the_lobby, side_of }
 import ./compass { Heading, Point }
 import ./parts {
   Block, Corridor, Destination, DestinationId, Elevator, Junction, JunctionId, Spot, Stop, Subject,
@@ -280,3 +280,6 @@ pub fn tower_block(levels: Int = 5, row: Int = 7) -> Plan {
 
 // The builder wrote this file of the example before a line's corridor could be chosen.
 pub const old_example: [u8] = embed "../golden/example_before_choices.json"
+
+// 3 Store is 30 m east of the corridor from the door to the lobby, and joined to nothing.
+pub fn lone_store() -> Plan { past_the_lobby([Junction { ..hall(30, 10), name: "Store" }], [], []) }

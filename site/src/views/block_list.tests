@@ -212,3 +212,21 @@ test "visitors who are sent back from a chosen corridor get a warning, until the
   expect stops_to_pharmacy(tab) == ["Door", "Lobby", "Nook", "Main Hall", "Corner"]
   expect tally(tab) == "8 of 8 trails arrive" and clashes(tab) == []
 }
+
+test "a block keeps its mark and its choice through every edit, and its mark when the corridor goes" {
+  first = open_lobby(loop_clinic())
+  first.type(choice, "Main Hall")
+  for step in ["Keep Pharmacy", "Step-free route for Pharmacy"] { first.click(step) }
+  first.type("Sign J2-S faces", "west")
+
+  tab = carry_by_file(first)
+  (keep, along) = ("Keep Pharmacy (step-free)", "Pharmacy (step-free) points along")
+  tab.click(css("[data-code=J2-W]"))
+  expect tab.attribute(keep, "aria-pressed") == "true" and tab.value(along) == "3"
+  expect names_beside(tab, "left") == ["Imaging", "Pharmacy"]
+
+  for step in ["Corridors", "Edit Lobby", "Remove the corridor to Main Hall"] { tab.click(step) }
+  tab.click(css("[data-code=J2-W]"))
+  expect tab.attribute(keep, "aria-pressed") == "true" and tab.value(along) == ""
+  expect names_beside(tab, "ahead_left") == ["Imaging", "Pharmacy", "Laboratory"]
+}

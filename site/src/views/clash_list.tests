@@ -1,8 +1,11 @@
+import json
 import test_tabs { css, open_tab }
 import ../rules/builders { between, hall, named, past_the_lobby, side_of }
 import ../rules/fixtures { crossed_corridors, to_blue_zone }
 import ../rules/parts { Block, Corridor, Junction, JunctionId }
-import ./page_helpers { clashes, click_at, open_map, open_plan, set_field, tally }
+import ./page_helpers {
+  clashes, click_at, open_file, open_map, open_plan, set_field, tally, unjoined_warning,
+}
 
 with test_tabs
 
@@ -57,4 +60,15 @@ test "a wheelchair arrow that also fits the stairs gets a warning, though no tra
   for step in ["Corridors", "Edit Stairhead"] { tab.click(step) }
   set_field(tab, "East (m)", "30")
   expect clashes(tab) == [] and tally(tab) == "2 of 2 trails arrive"
+}
+
+test "a junction that's drawn where two corridors meet is warned of for each, until it's joined" {
+  corridors: List<(Int, Int)> = [(2, 4), (2, 3)]
+  count = each(0..=2)
+  tab = open_tab("/")
+  open_file(tab, json.encode(past_the_lobby([hall(-1, 22), hall(30, 20)], corridors[..count], [])))
+  tab.click("Replace")
+  expect tab.count(css(".junction")) == 4
+  expect clashes(tab)
+    == if count == 1 { [unjoined_warning(3, 1, 2), unjoined_warning(3, 2, 4)] } else { [] }
 }

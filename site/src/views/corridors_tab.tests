@@ -1,5 +1,10 @@
 import test_tabs { BrowserTab, css, open_tab }
-import ./page_helpers { lettering_at, open_step, set_field, tally }
+import ../rules/builders { past_the_lobby }
+import ../rules/fixtures { lone_store }
+import ./page_helpers {
+  clashes, far_ends, lettering_at, open_plan, open_step, position, set_field, tally,
+  unjoined_warning,
+}
 
 with test_tabs
 
@@ -157,4 +162,35 @@ test "a junction can't be removed while a destination is there" {
   tab.click("Edit Parkade Entrance")
   tab.click("Remove junction")
   expect tally(tab) == "35 of 40 trails arrive" and tab.count(css(".junction")) == 14
+}
+
+test "a typed corridor splits one that it ends within 2 m of, and is warned of up to the wall" {
+  (metres, east) = each(("28", "2"), ("27", "3"), ("26", "4"))
+  tab = open_plan(lone_store())
+  for step in ["Corridors", "Edit Store"] { tab.click(step) }
+  tab.type("Heading", "west")
+  tab.type("Length (m)", metres)
+  tab.click("Add corridor")
+  expect tab.value("Name") == "Junction 4" and position(tab) == (east, "10")
+  expect far_ends(tab) == if east == "2" { ["Lobby", "Store", "Door"] } else { ["Store"] }
+  expect clashes(tab) == if east == "3" { [unjoined_warning(4, 1, 2)] } else { [] }
+}
+
+test "an elevator's doors start on a clear side and stay put, and no landing goes above level 99" {
+  tab = open_plan(past_the_lobby([], [], []))
+  for step in ["Corridors", "Edit Door"] { tab.click(step) }
+  tab.type("Elevator", "A")
+  expect tab.value("Elevator doors") == "east"
+
+  tab.click("Edit Lobby")
+  for (field, text) in [("Elevator", "B"), ("Elevator doors", "west"), ("Elevator", "C")] {
+    tab.type(field, text)
+  }
+
+  expect tab.value("Elevator") == "c" and tab.value("Elevator doors") == "west"
+
+  set_field(tab, "Level", "99")
+  tab.click("Add a landing on top")
+  expect tab.is_visible("That would be off the edge of the plan.")
+  expect tab.texts(css(".row-link")) == ["Door", "Lobby"]
 }

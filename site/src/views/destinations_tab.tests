@@ -1,7 +1,7 @@
 import json
 import test_tabs { BrowserTab, css, open_tab }
 import ../rules/builders { hall, mended, past_the_lobby }
-import ../rules/fixtures { two_storeys }
+import ../rules/fixtures { lone_store, two_storeys }
 import ../rules/parts { Junction }
 import ../rules/plan { Plan }
 import ./page_helpers {
@@ -236,4 +236,15 @@ test "the form keeps a junction that's renamed and moved, and lets go once it's 
   expect row(tab, "MRI") == ["MRI", "IRM", "Annex", "2", ""] and tab.value("At junction") == "5"
   for step in ["Corridors", "Edit Lobby", "Destinations"] { tab.click(step) }
   expect tab.value("At junction") == "2"
+}
+
+test "undoing the removal of the form's junction doesn't put it back in the form" {
+  tab = open_plan(lone_store())
+  type_mri(tab, "3. Store, level 1")
+  for step in ["Corridors", "Edit Store", "Remove junction", "Undo"] { tab.click(step) }
+  expect tab.is_visible("Edit Store")
+  tab.click("Destinations")
+  expect form(tab) == (["MRI", "IRM", ""], false)
+  tab.click("Add destination")
+  expect tab.is_visible("Choose the junction that it's at.")
 }

@@ -2,7 +2,9 @@ import csv
 import test_tabs { BrowserTab, css, open_tab }
 import ../artwork/strokes { pointing }
 import ../artwork/symbols { Symbol }
-import ../rules/fixtures { crossroads }
+import ../rules/builders { named, past_the_lobby, side_of }
+import ../rules/fixtures { crossroads, lobby }
+import ../rules/parts { Destination, Wording }
 import ./page_helpers { open_plan, open_step }
 
 with test_tabs
@@ -149,4 +151,20 @@ test "the printout has the drawings and the report, and no buttons" {
   expect not tab.is_visible("Add Pharmacy to J3-E")
     and not tab.is_visible("Print")
     and not tab.is_visible("Corridors")
+}
+
+test "only the schedule marks a name that looks like a formula, and a blank sign has no row there" {
+  var plan = past_the_lobby([], [], [])
+  wording = Wording { english: "+15 Walkway", french: "Passerelle +15" }
+  plan.put_destination(plan.next_destination_id(), Destination { wording, junction: lobby })
+  plan.put_sign(side_of(1, :south), [named(plan, "+15 Walkway")])
+  plan.put_sign(side_of(2, :east), [])
+  tab = open_plan(plan)
+  for step in ["Drawings", "Download the schedule"] { tab.click(step) }
+  expect tab.texts(css("#sheet-1-south .band:has([data-symbol=ahead]) text"))
+    == ["+15 Walkway", "Passerelle +15"]
+  expect csv.rows(tab.downloads()[0].text(), ',').map(row => "{row[5]}|{row[6]}")
+    == ["English|French", "'+15 Walkway|Passerelle +15"]
+  expect tab.texts(css("#sheet-2-east :is(.dimension, .warning-note)"))
+    == ["900 mm", "194 mm", "Nobody comes toward this sign.", "This panel is blank."]
 }

@@ -1,8 +1,9 @@
 import json
 import test_tabs { BrowserTab, css, open_blank_tab, open_tab, wait }
 import ../rules/builders { hall, past_the_lobby }
+import ../rules/fixtures { lone_store }
 import ./page_helpers {
-  clashes, click_at, far_ends, open_file, open_map, point_at, position, tally,
+  clashes, click_at, far_ends, open_file, open_map, point_at, position, tally, unjoined_warning,
 }
 
 with test_tabs
@@ -131,8 +132,6 @@ fn draw_from_junction_4(plan: Plan, east: F64, north: F64) -> BrowserTab {
   tab
 }
 
-const unjoined_warning = "Junction 5 is on the corridor from 2 to 3, but isn't joined to it. Move it, or end the corridor there."
-
 test "a click on a slanting corridor splits it, and the fork's gap is reported" {
   plan = past_the_lobby([hall(60, 50), hall(25, 70)], [(2, 3)], [("Pharmacy", 3)])
   tab = draw_from_junction_4(plan, 26.0, 33.0)
@@ -152,15 +151,15 @@ test "a file's junction gets a warning if it's drawn on a slanting corridor" {
   open_file(tab, json.encode(past_the_lobby(junctions, [(2, 3), (4, 5)], [("Pharmacy", 3)])))
   tab.click("Replace")
   expect tally(tab) == "2 of 2 trails arrive"
-  expect clashes(tab) == if north == 35 { [unjoined_warning] } else { [] }
+  expect clashes(tab) == if north == 35 { [unjoined_warning(5, 2, 3)] } else { [] }
 }
 
 test "a click on a ramp doesn't split it, and gets a warning until that junction goes" {
   plan = past_the_lobby([hall(0, 80, level: 2), hall(30, 50)], [(2, 3)], [("Pharmacy", 3)])
   tab = draw_from_junction_4(plan, 0.0, 50.0)
-  expect far_ends(tab) == ["Hall"] and clashes(tab) == [unjoined_warning]
+  expect far_ends(tab) == ["Hall"] and clashes(tab) == [unjoined_warning(5, 2, 3)]
   for step in ["Edit Lobby", "Stairs to Hall"] { tab.click(step) }
-  expect tally(tab) == "1 of 2 trails arrive" and clashes(tab) == [unjoined_warning]
+  expect tally(tab) == "1 of 2 trails arrive" and clashes(tab) == [unjoined_warning(5, 2, 3)]
   for step in ["Edit Junction 5", "Remove junction"] { tab.click(step) }
   expect clashes(tab) == []
 }
@@ -195,4 +194,12 @@ test "a tap on a corridor splits it too" {
   tab.finger_down(css("#map"), 75.0, -212.0)
   tab.finger_up()
   expect far_ends(tab) == ["East Crossing", "Atrium"]
+}
+
+test "a click splits a corridor from further off than a typed junction does" {
+  tab = open_map(plan: lone_store())
+  for step in ["Edit Store", "Draw corridors"] { tab.click(step) }
+  click_at(tab, 2.8, 10.0)
+  expect tab.value("Name") == "Junction 4" and position(tab) == ("0", "10")
+  expect far_ends(tab) == ["Lobby", "Store", "Door"] and clashes(tab) == []
 }

@@ -80,6 +80,10 @@ pub fn tally(tab: BrowserTab) -> Text { tab.texts(css(".tally")).join("") }
 
 pub fn clashes(tab: BrowserTab) -> List<Text> { tab.texts(css(".clashes li")) }
 
+pub fn unjoined_warning(junction: Int, from: Int, to: Int) -> Text {
+  "Junction {junction} is on the corridor from {from} to {to}, but isn't joined to it. Move it, or end the corridor there."
+}
+
 // Each gap's code, title and reason.
 pub fn gaps(tab: BrowserTab) -> List<Text> {
   tab.texts(css(".gaps .code, .gaps .words > :not(small)"))

@@ -1,8 +1,8 @@
 import test_tabs { BrowserTab, css, open_tab }
-import ../rules/builders { between, hall, mended, named, past_the_lobby, side_of }
-import ../rules/fixtures { clinic, to_blue_zone, tower_block, two_shafts }
+import ../rules/builders { add_spur, between, hall, mended, named, past_the_lobby, side_of }
+import ../rules/fixtures { clinic, lobby, to_blue_zone, tower_block, two_shafts }
 import ../rules/parts { Block, Corridor, Junction }
-import ./page_helpers { blocks, carry_by_file, open_plan, tally, too_long }
+import ./page_helpers { blocks, carry_by_file, clashes, gaps, open_plan, tally, too_long }
 
 with test_tabs
 
@@ -158,4 +158,32 @@ test "a sign that no trail reads keeps its wheelchair lines" {
   expect changes(tab) == [] and staying(tab) == ["J2-N", "4 lines"]
   tab.click("Cancel")
   expect too_long(tab) == ["J2-N", "4 lines"]
+}
+
+test "lines that stop their visitors with an unclear arrow stay, and so do their gaps and warnings" {
+  var plan = mended(clinic())
+  add_spur(edit plan, lobby, 12, 24)
+  tab = open_plan(plan)
+  tab.click(css("[data-code=J2-S]"))
+  unclear = ["Laboratory", "Imaging", "Pharmacy"]
+  expected_gaps: List<Text> = unclear.flat_map(name => [
+    "J2-S",
+    "{name} drops out at Hall, level 1",
+    "The arrow could mean two ways. Move a junction so that they run apart.",
+  ])
+
+  warnings = unclear.map(name => {
+    "The arrow for {name} on J2-S could mean two corridors. Move a junction so that they run apart."
+  })
+
+  expect tally(tab) == "6 of 12 trails arrive"
+  expect gaps(tab) == expected_gaps and clashes(tab) == warnings
+
+  tab.click("Shorten the panels")
+  expect reasons(tab)
+    == ["J2-S stays too long, with lines that no trail follows: Laboratory, Imaging, Pharmacy."]
+  tab.click("Apply")
+  expect blocks(tab) == ["Emergency", "Laboratory", "Imaging", "Pharmacy", "Elevator A"]
+  expect tally(tab) == "6 of 12 trails arrive"
+  expect gaps(tab) == expected_gaps and clashes(tab) == warnings
 }
