@@ -1,6 +1,7 @@
 // Changes to the building that take several steps. Each can be refused partway, so make it on a
 // copy of the plan.
 import ./compass { Heading, Metres, Point }
+import ./geometry { place_of, spans_on }
 import ./parts { Corridor, Elevator, Junction, JunctionId, Level, Stop }
 import ./plan { Plan, Refusal }
 import ./ways { ways_of }
@@ -11,10 +12,9 @@ fn new_junction(plan: Plan, level: Level, point: Point) -> Junction {
 
 // A junction that's put on a corridor splits it in two, since on the map it would look joined.
 pub fn place_junction(edit plan: Plan, level: Level, point: Point) -> JunctionId {
-  junction = new_junction(plan, level, point)
-  id = plan.add_junction(junction)
-  for corridor in plan.corridors.filter(it => passes_through(plan, it, junction)) {
-    split(edit plan, corridor, id)
+  id = plan.add_junction(new_junction(plan, level, point))
+  for span in spans_on(plan, level) {
+    if span.covers(place_of(point), :typed) { split(edit plan, span.corridor, id) }
   }
 
   id
@@ -33,13 +33,6 @@ pub fn split(edit plan: Plan, corridor: Corridor, id: JunctionId) {
   }
 
   for line, _ in along { plan.choose_corridor(line.spot, line.block, id) }
-}
-
-fn passes_through(plan: Plan, corridor: Corridor, junction: Junction) -> Bool {
-  (from, to) = (plan.junctions[corridor.from], plan.junctions[corridor.to])
-  from.level == junction.level
-    and to.level == junction.level
-    and junction.point.is_between(from.point, to.point)
 }
 
 pub fn move_junction(edit plan: Plan, id: JunctionId, point: Point) {

@@ -1,10 +1,11 @@
 // What's unclear in a plan, although its trails may all arrive. The visitor in visitor.stet goes by
 // ids, but a real one has only the words on the signs, and a planner goes by the map.
 import ./atlas { Atlas, subjects_of }
-import ./compass { Point, heading_for, lines_cross }
+import ./compass { heading_for }
 import ./following { can_come_back, undone_lines }
+import ./geometry { End, place_of, spans_of }
 import ./panels { Line, Panels, wording_of }
-import ./parts { Corridor, Junction, JunctionId, Level, Placement, Spot, Subject, as_read }
+import ./parts { Corridor, Junction, JunctionId, Placement, Spot, Subject, as_read }
 import ./plan { Plan }
 import ./survey { Survey }
 import ./trails { Visit, is_due }
@@ -143,56 +144,33 @@ fn points_at(line: Line, spot: Spot, exits: Set<Spot>) -> Bool {
   exits.has(Spot { ..spot, side: heading_for(spot.side, arrow) })
 }
 
-// The junctions that lie on a corridor which runs past them. On the map they look joined to it. A
-// corridor between levels is drawn on both.
+// The junctions that lie on a corridor which runs past them. On the map they look joined to it.
 fn unjoined_in(plan: Plan) -> List<Clash> {
-  plan.corridors.flat_map(corridor => {
-    (from, to) = (plan.junctions[corridor.from], plan.junctions[corridor.to])
+  spans_of(plan).flat_map(span => {
+    corridor = span.corridor
     plan.junctions
       .filter((id, it) => {
-        if corridor.touches(id) or (it.level != from.level and it.level != to.level) {
-          return false
-        }
-
-        it.point.place().is_on(from.point, to.point)
-          or is_at_a_joint(plan, id, it, corridor.from, from)
-          or is_at_a_joint(plan, id, it, corridor.to, to)
+        if corridor.touches(id) or not span.is_drawn_on(it.level) { return false }
+        span.covers(place_of(it.point), :drawn)
+          or is_at_a_joint(plan, id, it, span.from)
+          or is_at_a_joint(plan, id, it, span.to)
       })
       .map((id, _) => Clash.unjoined(id, corridor))
   })
 }
 
 // Whether a junction lies where two corridors meet, and isn't joined there.
-fn is_at_a_joint(
-  plan: Plan,
-  id: JunctionId,
-  it: Junction,
-  end_id: JunctionId,
-  end: Junction,
-) -> Bool {
-  it.level == end.level
-    and it.point.is_on_end(end.point)
-    and plan.far_ends(end_id).size > 1
-    and not plan.are_joined(id, end_id)
+fn is_at_a_joint(plan: Plan, id: JunctionId, junction: Junction, end: End) -> Bool {
+  end.covers(junction) and plan.far_ends(end.id).size > 1 and not plan.are_joined(id, end.id)
 }
-
-// A corridor that stays on one level, and where its ends are.
-data Span { corridor: Corridor, level: Level, from: Point, to: Point }
 
 // The pairs of corridors that cross. Someone standing there has a choice that no trail knows of.
 fn crossings_in(plan: Plan) -> List<Clash> {
-  spans = plan.corridors.filter_map(corridor => {
-    (from, to) = (plan.junctions[corridor.from], plan.junctions[corridor.to])
-    if from.level != to.level { return none }
-    Span { corridor, level: from.level, from: from.point, to: to.point }
-  })
-
+  spans = spans_of(plan)
   var clashes = List<Clash>()
   for at, one in spans {
     for other in spans[at + 1..] {
-      if one.level == other.level and lines_cross(one.from, one.to, other.from, other.to) {
-        clashes.push(:crossing(one.corridor, other.corridor))
-      }
+      if one.crosses(other) { clashes.push(:crossing(one.corridor, other.corridor)) }
     }
   }
 

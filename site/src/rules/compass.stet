@@ -1,4 +1,5 @@
-// Compass headings, and the arrows that stand for them on a sign.
+// Compass headings, the arrows that stand for them on a sign, and the heading and the distance from
+// one point to another.
 import json { Json }
 
 // Clockwise from north. `eastward` and `northward` are one step in that direction.
@@ -62,6 +63,9 @@ pub fn heading_for(sign_faces: Heading, arrow: Arrow) -> Heading {
 pub const max_metres = 2000
 
 pub type Metres = Int where -max_metres <= it <= max_metres, "must be from -2000 to 2000"
+
+// Saved plans know this type by its file, and the compiler can't prove that they'd open if it
+// moved.
 pub data Point is Json { east: Metres, north: Metres }
 
 // The nearest of the eight headings to the line between two different points.
@@ -105,49 +109,4 @@ pub fn Point.toward(self, heading: Heading, metres: Metres) -> Point? {
     east: try Metres.of(@east + heading.eastward * reach),
     north: try Metres.of(@north + heading.northward * reach),
   }
-}
-
-// Whether this point is within 2 m of the line between two others, and not beyond either.
-pub fn Point.is_between(self, from: Point, to: Point) -> Bool {
-  (line_east, line_north) = (Int(to.east) - from.east, Int(to.north) - from.north)
-  (east, north) = (Int(@east) - from.east, Int(@north) - from.north)
-  length_squared = line_east * line_east + line_north * line_north
-  across = east * line_north - north * line_east
-  0 < east * line_east + north * line_north < length_squared
-    and across * across <= 4 * length_squared
-}
-
-// How many metres wide the map draws a corridor, with its walls.
-pub const corridor_width = 6.2
-
-// Anywhere on the map, in metres that needn't be whole.
-pub data Place { east: F64, north: F64 }
-
-pub fn Point.place(self) -> Place { Place { east: F64(@east), north: F64(@north) } }
-
-// Whether the map draws this place on a corridor between two points, and not beyond either.
-pub fn Place.is_on(self, from: Point, to: Point) -> Bool {
-  (line_east, line_north) = (F64(to.east - from.east), F64(to.north - from.north))
-  (east, north) = (@east - F64(from.east), @north - F64(from.north))
-  length_squared = line_east * line_east + line_north * line_north
-  0.0 < east * line_east + north * line_north < length_squared
-    and (east * line_north - north * line_east).abs()
-      <= length_squared.sqrt() * corridor_width / 2.0
-}
-
-// Whether the map draws this point on the rounded end of a corridor.
-pub fn Point.is_on_end(self, end: Point) -> Bool {
-  (east, north) = (F64(@east - end.east), F64(@north - end.north))
-  (east * east + north * north).sqrt() <= corridor_width / 2.0
-}
-
-// Whether the line from a to b crosses the one from c to d. Lines that only touch don't.
-pub fn lines_cross(a: Point, b: Point, c: Point, d: Point) -> Bool {
-  c.leftness(a, b) * d.leftness(a, b) < 0 and a.leftness(c, d) * b.leftness(c, d) < 0
-}
-
-// This is positive to the left of a line, negative to its right, and 0 on it.
-pub fn Point.leftness(self, from: Point, to: Point) -> Int {
-  (line_east, line_north) = (Int(to.east) - from.east, Int(to.north) - from.north)
-  line_east * (Int(@north) - from.north) - line_north * (Int(@east) - from.east)
 }

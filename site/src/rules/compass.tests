@@ -27,11 +27,3 @@ test "a point along a heading is that way, and about that far" {
 
 expect distance(origin, Point { east: -30, north: 40 }) == 50
 expect Point { east: 1990, north: 0 }.toward(:east, 20) is none
-
-test "a point is between two others only near the line that joins them" {
-  end = Point { east: 30, north: 0 }
-  expect Point { east: 10, north: 2 }.is_between(origin, end)
-  for (east, north) in [(10, 3), (30, 0), (31, 0), (-1, 0)] {
-    expect not Point { east, north }.is_between(origin, end)
-  }
-}

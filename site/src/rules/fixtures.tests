@@ -282,4 +282,6 @@ pub fn tower_block(levels: Int = 5, row: Int = 7) -> Plan {
 pub const old_example: [u8] = embed "../golden/example_before_choices.json"
 
 // 3 Store is 30 m east of the corridor from the door to the lobby, and joined to nothing.
-pub fn lone_store() -> Plan { past_the_lobby([Junction { ..hall(30, 10), name: "Store" }], [], []) }
+pub fn lone_store() -> Plan {
+  past_the_lobby([Junction { ..hall(30, 10), name: "Store" }], [], [])
+}

@@ -1,7 +1,8 @@
 // Where a click of the pen puts a junction, and which corridors that splits.
 import ./building { extend, place_junction, split }
-import ./compass { Metres, Place, Point, bearing }
-import ./parts { Corridor, JunctionId, Level }
+import ./compass { Metres, Point, bearing }
+import ./geometry { Place, Span, place_of, spans_on }
+import ./parts { JunctionId, Level }
 import ./plan { Plan, Refusal }
 
 const grid_metres = 5
@@ -32,21 +33,14 @@ fn points_around(middle: Point) -> List<Point> {
   points
 }
 
-fn ends_of(plan: Plan, corridor: Corridor) -> (Point, Point) {
-  (plan.junctions[corridor.from].point, plan.junctions[corridor.to].point)
-}
-
-// The corridors at a place that stay on its level.
-fn corridors_at(plan: Plan, level: Level, place: Place) -> List<Corridor> {
-  plan.corridors.filter(corridor => {
-    (from, to) = (plan.junctions[corridor.from], plan.junctions[corridor.to])
-    from.level == level and to.level == level and place.is_on(from.point, to.point)
-  })
+fn spans_under(spans: [Span], place: Place) -> List<Span> {
+  spans.filter(span => span.covers(place, :drawn))
 }
 
 // Whether a junction at this point would give half of a corridor another heading, and so change an
 // arrow.
-fn would_turn(point: Point, from: Point, to: Point) -> Bool {
+fn would_turn(span: Span, point: Point) -> Bool {
+  (from, to) = (span.from.point, span.to.point)
   bearing(from, point) != bearing(from, to) or bearing(point, to) != bearing(from, to)
 }
 
@@ -54,19 +48,19 @@ fn would_turn(point: Point, from: Point, to: Point) -> Bool {
 // it's the whole metre that keeps best to the corridor's centre line.
 pub fn point_for(plan: Plan, level: Level, click: Place) -> Point? {
   grid = try snapped(click)
-  clicked = corridors_at(plan, level, click)
-  wanted = if clicked.is_empty() { corridors_at(plan, level, grid.place()) } else { clicked }
+  spans = spans_on(plan, level)
+  clicked = spans_under(spans, click)
+  wanted = if clicked.is_empty() { spans_under(spans, place_of(grid)) } else { clicked }
   if wanted.is_empty() { return grid }
 
-  lines = wanted.map(corridor => ends_of(plan, corridor))
   middle = snapped(click, step: 1) else grid
   points_around(middle).min_by(point => {
-    under = corridors_at(plan, level, point.place())
+    under = spans_under(spans, place_of(point))
     (
       wanted.count(it => not under.has(it)) + under.count(it => not wanted.has(it)),
-      lines.count(((from, to)) => would_turn(point, from, to)),
+      wanted.count(span => would_turn(span, point)),
       point != grid,
-      lines.sum(((from, to)) => point.leftness(from, to).abs()),
+      wanted.sum(span => span.leftness(point).abs()),
       (point.east - middle.east).pow(2) + (point.north - middle.north).pow(2),
     )
   })
@@ -76,14 +70,16 @@ pub fn point_for(plan: Plan, level: Level, click: Place) -> Point? {
 // or the junction is on.
 pub fn draw(edit plan: Plan, from: JunctionId?, level: Level, click: Place) -> JunctionId {
   point = point_for(plan, level, click) else fail Refusal.off_the_plan
-  met = corridors_at(plan, level, click) + corridors_at(plan, level, point.place())
   id = match from {
     some(start) => extend(edit plan, start, level, point, false)
     none => place_junction(edit plan, level, point)
   }
 
-  for corridor in met {
-    if plan.are_joined(corridor.from, corridor.to) { split(edit plan, corridor, id) }
+  // That split all that a typed junction would, and this splits the rest of the drawn width. Doing
+  // both at once would list the corridors in another order, which settles ties between routes.
+  whole = spans_on(plan, level).filter(span => not span.corridor.touches(id))
+  for span in Set.of(spans_under(whole, click) + spans_under(whole, place_of(point))) {
+    split(edit plan, span.corridor, id)
   }
 
   id

@@ -1,6 +1,7 @@
 import random
 import ./builders { between, hall, past_the_lobby }
 import ./clashes { clashes_in }
+import ./parts { Corridor }
 import ./survey { Survey }
 
 fn slanting() -> Plan { past_the_lobby([hall(60, 50)], [(2, 3)], []) }
@@ -23,6 +24,12 @@ test "a click beside a junction splits only the corridor that it's on" {
   id = draw(edit plan, none, 1, Place { east: 2.0, north: 46.0 })
   expect plan.far_ends(id) == [JunctionId(3), JunctionId(4)]
     and clashes_in(plan, Survey(plan)) == []
+}
+
+test "a corridor that only the drawn width reaches is split after the new one is added" {
+  var plan = past_the_lobby([hall(60, 50), hall(25, 70)], [(2, 3)], [])
+  _ = draw(edit plan, JunctionId(4), 1, Place { east: 26.0, north: 33.0 })
+  expect plan.corridors == [between(1, 2), between(4, 5), between(2, 5), between(3, 5)]
 }
 
 test "a click anywhere on a level corridor splits it, whatever else is there" (seed: u64) {

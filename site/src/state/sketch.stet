@@ -1,7 +1,8 @@
 // Dragging junctions and drawing corridors on the map. The plan changes only when a gesture ends,
 // so one that's interrupted leaves nothing behind.
 import ../rules/building
-import ../rules/compass { Place, Point }
+import ../rules/compass { Point }
+import ../rules/geometry { Place }
 import ../rules/parts { Corridor, JunctionId }
 import ../rules/pen
 import ../rules/plan { Plan }

@@ -1,7 +1,8 @@
 // The map of one level, with its corridors, junctions and signs.
 import extra/zoomable { Zoomable }
 import ../artwork/symbols { zone_ink }
-import ../rules/compass { Place, Point }
+import ../rules/compass { Point }
+import ../rules/geometry { Place }
 import ../rules/parts { Corridor, JunctionId }
 import ../rules/plan { Plan }
 import ../state/project

@@ -1,12 +1,13 @@
 // Where things go on the map. Its units run right and down, as an SVG's do.
-import ../rules/compass { Heading, Place, Point, corridor_width }
+import ../rules/compass { Heading, Point }
+import ../rules/geometry { Place, Width }
 import ../rules/plan { Plan }
 
 const units_per_metre = 5
 const padding = 90
 const least_width = 900
 
-pub const corridor_units = corridor_width * F64(units_per_metre)
+pub const corridor_units = Width.drawn.metres * F64(units_per_metre)
 
 pub data Position { x: F64, y: F64 }
 
