@@ -125,7 +125,7 @@ pub fn clash_warning(plan: Plan, clash: Clash) -> Text {
     :unjoined(id, corridor) => "Junction {Int(id)} is on the corridor {ends_of(corridor)}, but isn't joined to it. Move it, or end the corridor there."
     :crossing(one, other) =>
       "The corridor {ends_of(one)} crosses the corridor {ends_of(other)}. Put a junction there."
-    :undone(line) => "Visitors who follow {block_label(plan, line.block)} on {line.spot.code()} along its chosen corridor come back to that junction. Choose a corridor on the later signs too."
+    :round_trip(line) => "Visitors who follow {block_label(plan, line.block)} on {line.spot.code()} along its chosen corridor come back to that junction. Choose a corridor on the later signs too."
     :unclear(line) => "The arrow for {block_label(plan, line.block)} on {line.spot.code()} could mean two corridors. Move a junction so that they run apart."
   }
 }

@@ -1,11 +1,11 @@
-// Which lines visitors follow, and which they come back from, whichever elevators they pick.
+// Which lines visitors follow, whichever elevators they pick.
 import ./atlas { Atlas }
-import ./outcomes { Moves, Walk, can_take, is_path, is_run, moves_of }
+import ./outcomes { can_take, moves_of }
 import ./panels { Panels, panels_of }
-import ./parts { JunctionId, Placement }
+import ./parts { Placement }
 import ./plan { Plan }
 import ./trails { Visit, is_due, stays_in, visits_to }
-import ./visitor { Stance, Step }
+import ./visitor { Step }
 
 // Whether some picks take a visitor from an entrance to this line, and on by it.
 pub spec fn is_followed(plan: Plan, line: Placement) -> Bool {
@@ -40,172 +40,4 @@ pub fn followed_lines(plan: Plan, atlas: Atlas, panels: Panels) -> Set<Placement
   }
 
   lines
-}
-
-// Whether a step follows this line along its chosen corridor. In an elevator's own lobby the choice
-// has no effect, though the ride may end where the corridor does.
-fn takes_choice(plan: Plan, step: Step, line: Placement) -> Bool {
-  step.placement() == line
-    and step.way.ride() is none
-    and plan.chosen_corridors.get(line) == step.way.to.junction
-}
-
-// Whether a walk takes this step, and later comes to a junction.
-spec fn goes_by(walk: Walk, step: Step, junction: JunctionId) -> Bool {
-  opaque
-
-  any first in 0..walk.steps.size {
-    walk.steps[first] == step
-      and any last in first..walk.steps.size { walk.steps[last].way.to.junction == junction }
-  }
-}
-
-// Whether some picks have this visitor come back from a line's chosen corridor.
-pub spec fn can_come_back(
-  plan: Plan,
-  atlas: Atlas,
-  panels: Panels,
-  visit: Visit,
-  line: Placement,
-) -> Bool {
-  opaque
-
-  any walk: Walk {
-    is_run(plan, atlas, panels, visit, walk.steps) and any step in walk.steps {
-      takes_choice(plan, step, line) and goes_by(walk, step, line.spot.junction)
-    }
-  }
-}
-
-// The lines whose visitors may set off along a chosen corridor, and come back to where they were.
-pub fn undone_lines(plan: Plan, atlas: Atlas, panels: Panels) -> Set<Placement> {
-  proved require stays_in(plan, atlas)
-  claim every visit: Visit {
-    every line: Placement {
-      if is_due(plan, visit) and can_come_back(plan, atlas, panels, visit, line) {
-        result.has(line)
-      }
-    }
-  }
-
-  var lines = Set<Placement>()
-  if plan.chosen_corridors.is_empty() { return lines }
-  visits = visits_to(plan)
-  for at, visit in visits {
-    invariant every done in visits[..at] {
-      every line: Placement {
-        if can_come_back(plan, atlas, panels, done, line) { lines.has(line) }
-      }
-    }
-
-    lines.extend(undone_on(plan, atlas, panels, visit))
-  }
-
-  lines
-}
-
-fn undone_on(plan: Plan, atlas: Atlas, panels: Panels, visit: Visit) -> List<Placement> {
-  proved require is_due(plan, visit) and stays_in(plan, atlas)
-  claim every line: Placement {
-    if can_come_back(plan, atlas, panels, visit, line) { result.has(line) }
-  }
-
-  spec start = Stance { at: visit.entrance }
-  moves = moves_of(plan, atlas, panels, visit)
-  steps = moves.values().flat_map(it => copy it)
-  prove every walk: Walk {
-    if is_path(moves, start, walk.steps) {
-      every step in walk.steps { steps.has(step) }
-    }
-  }
-
-  var lines = List<Placement>()
-  for at, step in steps {
-    invariant every walk: Walk {
-      every line: Placement {
-        every done in steps[..at] {
-          if is_path(moves, start, walk.steps)
-              and takes_choice(plan, done, line)
-              and goes_by(walk, done, line.spot.junction) {
-            lines.has(line)
-          }
-        }
-      }
-    }
-
-    line = step.placement() else continue
-    if takes_choice(plan, step, line) and leads_to(moves, step, line.spot.junction) {
-      lines.push(line)
-    }
-  }
-
-  lines
-}
-
-// Whether a visitor who takes this step may then come to a junction.
-fn leads_to(moves: Moves, step: Step, junction: JunctionId) -> Bool {
-  claim every start: Stance {
-    every walk: Walk {
-      if is_path(moves, start, walk.steps) and goes_by(walk, step, junction) { result }
-    }
-  }
-
-  stances = stances_from(moves, step.after())
-  prove every start: Stance {
-    every walk: Walk {
-      every first in 0..walk.steps.size {
-        every last in first..walk.steps.size {
-          if is_path(moves, start, walk.steps) and walk.steps[first] == step {
-            stances.has(walk.steps[last].after())
-          }
-        }
-      }
-    }
-  } by {
-    stays_among(moves, stances, start, walk, first, last)
-  }
-
-  stances.any(it => it.at.junction == junction)
-}
-
-spec fn is_closed(moves: Moves, stances: Set<Stance>) -> Bool {
-  every stance in stances {
-    moves.has(stance) and every step in moves[stance] { stances.has(step.after()) }
-  }
-}
-
-// A stance, and all that a visitor can come to from there.
-fn stances_from(moves: Moves, start: Stance) -> Set<Stance> {
-  claim result.has(start) and is_closed(moves, result)
-
-  var found = Set<Stance>(), waiting: List<Stance> = [start]
-  while waiting.pop() is some(stance) {
-    invariant found.has(start) or waiting.has(start)
-    invariant every it in found {
-      moves.has(it)
-        and every step in moves[it] { found.has(step.after()) or waiting.has(step.after()) }
-    }
-
-    if found.has(stance) { continue }
-    found.add(stance)
-    waiting.append(moves[stance].map(step => step.after()))
-  }
-
-  found
-}
-
-proof fn stays_among(
-  moves: Moves,
-  stances: Set<Stance>,
-  start: Stance,
-  walk: Walk,
-  first: Int,
-  last: Int,
-) {
-  require is_path(moves, start, walk.steps) and 0 <= first <= last < walk.steps.size
-  require is_closed(moves, stances) and stances.has(walk.steps[first].after())
-
-  claim stances.has(walk.steps[last].after())
-
-  if last > first { stays_among(moves, stances, start, walk, first, last - 1) }
 }
