@@ -2,7 +2,9 @@
 import ./rules/clashes { Clash }
 import ./rules/gaps { Gap }
 import ./rules/panels { Line, Panel, Pointer, wording_of }
-import ./rules/parts { Block, Corridor, DestinationId, JunctionId, Spot, Subject, as_read }
+import ./rules/parts {
+  Block, Corridor, DestinationId, JunctionId, Placement, Spot, Subject, as_read,
+}
 import ./rules/plan { Plan }
 import ./rules/shortening { Detour, Shortening }
 import ./rules/survey { Survey }
@@ -47,6 +49,10 @@ pub fn block_label(plan: Plan, block: Block) -> Text {
   if block.is_step_free { "{name} (step-free)" } else { copy name }
 }
 
+fn placement_label(plan: Plan, placement: Placement) -> Text {
+  "{block_label(plan, placement.block)} on {placement.spot.code()}"
+}
+
 // A corridor goes by the name of its far end, and by its number too if that name isn't enough.
 pub fn corridor_label(plan: Plan, from: JunctionId, far_end: JunctionId) -> Text {
   name = plan.junctions[far_end].name
@@ -80,8 +86,8 @@ pub fn gap_reason(gap: Gap) -> Text {
     :circle => "The signs lead round in a circle."
   }
 
-  :change_choice(spot, _) = gap.remedy else return reason
-  "{reason} Check the corridor that's chosen for its line on {spot.code()}."
+  :change_choice(placement) = gap.remedy else return reason
+  "{reason} Check the corridor that's chosen for its line on {placement.spot.code()}."
 }
 
 // Such as "3 trails, from Main Entrance and West Entrance (step-free)".
@@ -125,8 +131,8 @@ pub fn clash_warning(plan: Plan, clash: Clash) -> Text {
     :unjoined(id, corridor) => "Junction {Int(id)} is on the corridor {ends_of(corridor)}, but isn't joined to it. Move it, or end the corridor there."
     :crossing(one, other) =>
       "The corridor {ends_of(one)} crosses the corridor {ends_of(other)}. Put a junction there."
-    :round_trip(line) => "Visitors who follow {block_label(plan, line.block)} on {line.spot.code()} along its chosen corridor come back to that junction. Choose a corridor on the later signs too."
-    :unclear(line) => "The arrow for {block_label(plan, line.block)} on {line.spot.code()} could mean two corridors. Move a junction so that they run apart."
+    :round_trip(it) => "Visitors who follow {placement_label(plan, it)} along its chosen corridor come back to that junction. Choose a corridor on the later signs too."
+    :unclear(it) => "The arrow for {placement_label(plan, it)} could mean two corridors. Move a junction so that they run apart."
   }
 }
 
@@ -185,10 +191,10 @@ pub fn length_warning(plan: Plan, panel: Panel) -> Text? {
 }
 
 // What a block that's left off would need, such as "step-free route by way of Triage".
-pub fn lacking_route(plan: Plan, spot: Spot, block: Block) -> Text {
-  route = if block.avoids_stairs() { "step-free route" } else { "route" }
-  far_end = plan.chosen_corridor(spot, block) else return route
-  "{route} by way of {corridor_label(plan, spot.junction, far_end)}"
+pub fn lacking_route(plan: Plan, placement: Placement) -> Text {
+  route = if placement.block.avoids_stairs() { "step-free route" } else { "route" }
+  far_end = plan.chosen_corridor(placement) else return route
+  "{route} by way of {corridor_label(plan, placement.spot.junction, far_end)}"
 }
 
 // What someone should know before they order this panel.
@@ -198,7 +204,7 @@ pub fn warnings_for(plan: Plan, survey: Survey, panel: Panel) -> List<Text> {
   if panel.groups.is_empty() { warnings.push("This panel is blank.") }
   if length_warning(plan, panel) is some(warning) { warnings.push(warning) }
   for block in panel.left_off {
-    route = lacking_route(plan, panel.spot, block)
+    route = lacking_route(plan, block.at(panel.spot))
     warnings.push("{block_label(plan, block)} is left off, since there's no {route}.")
   }
 

@@ -24,7 +24,7 @@ test "the report says that nothing leads there only if nothing does" {
 
 test "the report tells a missing step-free line from a missing step-free route" {
   var plan = two_storeys()
-  plan.add_block(lobby_sign, to_maternity)
+  plan.add_block(to_maternity.at(lobby_sign))
   expect report(plan, maternity).last()
     == "J2-S People who come from the south are shown only a way with stairs. 1 trail, from Hall (step-free)"
   plan.remove_junction(upper_lifts)
@@ -35,7 +35,7 @@ test "the report tells a missing step-free line from a missing step-free route" 
 
 test "the report says when an arrow could mean two corridors" {
   var plan = two_storeys()
-  plan.add_block(lobby_sign, to_pharmacy)
+  plan.add_block(to_pharmacy.at(lobby_sign))
   add_spur(edit plan, lobby, 30, 25)
   expect report(plan, pharmacy) == [
     "J2-S The arrow could mean two ways. Move a junction so that they run apart. 2 trails, from Hall",
@@ -44,8 +44,8 @@ test "the report says when an arrow could mean two corridors" {
 
 test "an elevator with two stops on one level isn't blamed on the corridors" {
   var plan = two_storeys()
-  plan.add_block(lobby_sign, step_free_to_maternity)
-  plan.add_block(Spot { junction: lifts, side: :east }, step_free_to_maternity)
+  plan.add_block(step_free_to_maternity.at(lobby_sign))
+  plan.add_block(step_free_to_maternity.at(Spot { junction: lifts, side: :east }))
   _ = plan.add_junction(Junction {
     ..plan.junctions[upper_lifts],
     point: Point { east: -90, north: 90 },
@@ -63,9 +63,9 @@ test "the report says when the signs lead round in a circle" {
     point: Point { east: -5, north: 20 },
   })
 
-  plan.add_block(lobby_sign, step_free_to_maternity)
-  plan.add_block(Spot { junction: lobby, side: :west }, step_free_to_maternity)
-  plan.add_block(Spot { junction: lifts, side: :east }, to_maternity)
+  plan.add_block(step_free_to_maternity.at(lobby_sign))
+  plan.add_block(step_free_to_maternity.at(Spot { junction: lobby, side: :west }))
+  plan.add_block(to_maternity.at(Spot { junction: lifts, side: :east }))
   expect report(plan, maternity)[0]
     == "J2-W The signs lead round in a circle. 1 trail, from Hall (any route)"
 }
@@ -87,8 +87,8 @@ test "a drawing doesn't say that there's no route where there's one with stairs"
 test "a block that its choice leaves off isn't said to have no route at all" {
   var plan = two_storeys()
   plan.replace_junction(lifts, Junction { ..plan.junctions[lifts], name: "Lifts" })
-  plan.add_block(lobby_sign, to_pharmacy)
-  plan.choose_corridor(lobby_sign, to_pharmacy, lifts)
+  plan.add_block(to_pharmacy.at(lobby_sign))
+  plan.choose_corridor(to_pharmacy.at(lobby_sign), lifts)
   survey = Survey(plan)
   expect warnings_for(plan, survey, survey.panels[lobby_sign])
     .has("Pharmacy is left off, since there's no route by way of Lifts.")

@@ -18,8 +18,8 @@ pub type Atlas {
   claim every block, routes in @routes {
     every _, route in routes { not (block.avoids_stairs() and route.has_stairs()) }
   }
-  claim every line, found in @chosen {
-    not (line.block.avoids_stairs() and found is some(route) and route.has_stairs())
+  claim every placement, found in @chosen {
+    not (placement.block.avoids_stairs() and found is some(route) and route.has_stairs())
   }
 
 // Whether someone at this junction has arrived at a subject.
@@ -44,24 +44,23 @@ pub spec fn serves(plan: Plan, block: Block, from: JunctionId, route: Route) -> 
     }
 }
 
-// Whether a block on the sign at a spot may stand for a route. With a chosen corridor that has an
-// effect, the route has to set off along that, and never come back through the sign's junction.
-pub spec fn serves_line(plan: Plan, spot: Spot, block: Block, route: Route) -> Bool {
-  if not serves(plan, block, spot.junction, route) { return false }
-  far_end = plan.chosen_corridor(spot, block) else return true
-  if is_at(plan, block.subject, spot.junction) { return true }
+// Whether a block on a sign may stand for a route. With a chosen corridor that has an effect, the
+// route has to set off along that, and never come back through the sign's junction.
+pub spec fn serves_line(plan: Plan, placement: Placement, route: Route) -> Bool {
+  (block, here) = (placement.block, placement.spot.junction)
+  if not serves(plan, block, here, route) { return false }
+  far_end = plan.chosen_corridor(placement) else return true
+  if is_at(plan, block.subject, here) { return true }
   route.ways.first() is some(first)
     and first.ride() is none
     and first.to.junction == far_end
-    and every way in route.ways { way.to.junction != spot.junction }
+    and every way in route.ways { way.to.junction != here }
 }
 
 // Whether this is the easiest route that a block may stand for, or none if it has no route.
-pub spec fn is_line_route(plan: Plan, spot: Spot, block: Block, found: Route?) -> Bool {
-  (if found is some(route) { serves_line(plan, spot, block, route) }) and every other: Route {
-    if serves_line(plan, spot, block, other) {
-      found is some(route) and route.effort <= other.effort
-    }
+pub spec fn is_line_route(plan: Plan, placement: Placement, found: Route?) -> Bool {
+  (if found is some(route) { serves_line(plan, placement, route) }) and every other: Route {
+    if serves_line(plan, placement, other) { found is some(route) and route.effort <= other.effort }
   }
 }
 
@@ -72,9 +71,9 @@ pub spec fn Atlas.is_of(self, plan: Plan) -> Bool {
 spec fn Atlas.has_the_chosen_routes(self, plan: Plan) -> Bool {
   opaque
 
-  every line: Placement {
-    @chosen.has(line) == plan.chosen_corridors.has(line)
-      and if @chosen.get(line) is some(found) { is_line_route(plan, line.spot, line.block, found) }
+  every placement: Placement {
+    @chosen.has(placement) == plan.chosen_corridors.has(placement)
+      and if @chosen.get(placement) is some(found) { is_line_route(plan, placement, found) }
   }
 }
 
@@ -115,8 +114,8 @@ pub fn Atlas.new(plan: Plan) -> Atlas {
     identical(routes, routes_to(goals_of(plan, block.subject), result.ways, block.avoids_stairs()))
   }
 
-  claim every line, far_end in plan.chosen_corridors {
-    result.line_route(line.spot, line.block) == chosen_route(plan, result.ways, line, far_end)
+  claim every placement, far_end in plan.chosen_corridors {
+    result.line_route(placement) == chosen_route(plan, result.ways, placement, far_end)
   }
 
   ways = ways_of(plan)
@@ -126,14 +125,14 @@ pub fn Atlas.new(plan: Plan) -> Atlas {
   }
 
   var chosen = Map<Placement, Route?>()
-  for line, far_end in plan.chosen_corridors {
+  for placement, far_end in plan.chosen_corridors {
     invariant every it: Placement {
       chosen.has(it) == (plan.chosen_corridors.has(it) and not _rest.has(it))
     }
 
-    invariant every it, found in chosen { is_line_route(plan, it.spot, it.block, found) }
+    invariant every it, found in chosen { is_line_route(plan, it, found) }
 
-    chosen[line] = chosen_route(plan, ways, line, far_end)
+    chosen[placement] = chosen_route(plan, ways, placement, far_end)
   }
 
   atlas = Atlas { ways, routes, chosen }
@@ -141,12 +140,12 @@ pub fn Atlas.new(plan: Plan) -> Atlas {
   atlas
 }
 
-fn chosen_route(plan: Plan, ways: [Way], line: Placement, far_end: JunctionId) -> Route? {
-  proved require plan.chosen_corridors.get(line) == far_end
+fn chosen_route(plan: Plan, ways: [Way], placement: Placement, far_end: JunctionId) -> Route? {
+  proved require plan.chosen_corridors.get(placement) == far_end
   proved require every way: Way { ways.has(way) == is_in_plan(plan, way) }
-  claim is_line_route(plan, line.spot, line.block, result)
+  claim is_line_route(plan, placement, result)
 
-  (here, goals) = (line.spot.junction, goals_of(plan, line.block.subject))
+  (here, goals) = (placement.spot.junction, goals_of(plan, placement.block.subject))
   if goals.has(here) { return Route { ways: [], goal: here, effort: 0 } }
 
   // An elevator may join the same two junctions.
@@ -154,7 +153,7 @@ fn chosen_route(plan: Plan, ways: [Way], line: Placement, far_end: JunctionId) -
     way.from.junction == here and way.to.junction == far_end and way.ride() is none
   })
 
-  route_along(corridor, goals, ways, line.block.avoids_stairs())
+  route_along(corridor, goals, ways, placement.block.avoids_stairs())
 }
 
 proof fn is_of_when_settled(plan: Plan, atlas: Atlas) {
@@ -205,17 +204,17 @@ pub fn Atlas.route(self, block: Block, from: JunctionId) -> read Route? {
   (try @routes.get(block)).get(from)
 }
 
-// The route that a block stands for, on the sign at a spot.
-pub fn Atlas.line_route(self, spot: Spot, block: Block) -> read Route? {
+// The route that a block on a sign stands for.
+pub fn Atlas.line_route(self, placement: Placement) -> read Route? {
   claim every plan: Plan {
     if @is_of(plan) {
-      is_line_route(plan, spot, block, result)
-        and (plan.chosen_corridor(spot, block) is not none
-          or result == @route(block, spot.junction))
+      is_line_route(plan, placement, result)
+        and (plan.chosen_corridor(placement) is not none
+          or result == @route(placement.block, placement.spot.junction))
     }
   }
 
-  @chosen.get(Placement { spot, block }) else @route(block, spot.junction)
+  @chosen.get(placement) else @route(placement.block, placement.spot.junction)
 }
 
 pub fn Atlas.exits(self, junction: JunctionId) -> List<Way> {

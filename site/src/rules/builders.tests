@@ -2,7 +2,8 @@
 import ./compass { Heading, Point }
 import ./gaps { mend_all }
 import ./parts {
-  Block, Corridor, Destination, Elevator, Junction, JunctionId, Spot, Stop, Wording, Zone,
+  Block, Corridor, Destination, Elevator, Junction, JunctionId, Placement, Spot, Stop, Wording,
+  Zone,
 }
 import ./plan { Plan }
 
@@ -23,6 +24,12 @@ pub fn add_spur(edit plan: Plan, from: JunctionId, east: Int, north: Int) -> ign
   to = plan.add_junction(hall(east, north, level: plan.junctions[from].level))
   plan.join(Corridor { from, to })
   to
+}
+
+// Puts a block on its sign, and points it along the corridor to a junction.
+pub fn add_along(edit plan: Plan, placement: Placement, far_end: JunctionId) {
+  plan.add_block(placement)
+  plan.choose_corridor(placement, far_end)
 }
 
 pub fn side_of(junction: Int, side: Heading) -> Spot {

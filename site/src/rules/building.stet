@@ -22,8 +22,7 @@ pub fn place_junction(edit plan: Plan, level: Level, point: Point) -> JunctionId
 
 // Runs a corridor by way of a junction. A block that pointed along it keeps to the near half.
 pub fn split(edit plan: Plan, corridor: Corridor, id: JunctionId) {
-  along =
-    plan.chosen_corridors.filter((line, far_end) => corridor.joins(line.spot.junction, far_end))
+  along = plan.chosen_corridors.filter((it, far_end) => corridor.joins(it.spot.junction, far_end))
   plan.unjoin(corridor.from, corridor.to)
   for end in [corridor.from, corridor.to] {
     if not plan.are_joined(end, id) { plan.join(Corridor { ..corridor, from: end, to: id }) }
@@ -32,7 +31,7 @@ pub fn split(edit plan: Plan, corridor: Corridor, id: JunctionId) {
     if corridor.has_stairs { plan.set_stairs(end, id, true) }
   }
 
-  for line, _ in along { plan.choose_corridor(line.spot, line.block, id) }
+  for placement, _ in along { plan.choose_corridor(placement, id) }
 }
 
 pub fn move_junction(edit plan: Plan, id: JunctionId, point: Point) {

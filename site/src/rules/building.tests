@@ -1,5 +1,5 @@
 import random
-import ./builders { hall, side_of }
+import ./builders { add_along, hall, side_of }
 import ./fixtures { door, lifts, lobby, shop, to_elevator, to_pharmacy, two_storeys }
 
 // The far end of each corridor from a junction, and whether it has stairs.
@@ -26,14 +26,13 @@ test "a block at either end of a corridor that's split keeps to the near half" {
     (near, to_elevator, lifts),
     (far, to_elevator, lobby),
   ] {
-    plan.add_block(spot, block)
-    plan.choose_corridor(spot, block, far_end)
+    add_along(edit plan, block.at(spot), far_end)
   }
 
   middle = place_junction(edit plan, 1, Point { east: 10, north: 20 })
-  expect plan.chosen_corridor(near, to_pharmacy) == middle
-  expect plan.chosen_corridor(far, to_elevator) == middle
-  expect plan.chosen_corridor(near, to_elevator) == lifts
+  expect plan.chosen_corridor(to_pharmacy.at(near)) == middle
+  expect plan.chosen_corridor(to_elevator.at(far)) == middle
+  expect plan.chosen_corridor(to_elevator.at(near)) == lifts
 }
 
 test "stairs keep both halves when they're split along with a corridor beside them" {

@@ -35,9 +35,10 @@ pub fn clashes_in(plan: Plan, survey: Survey) -> List<Clash> {
 
   // Whichever elevators are picked, nobody comes back from a chosen corridor without a warning.
   claim every visit: Visit {
-    every line: Placement {
-      if is_due(plan, visit) and can_come_back(plan, survey.atlas, survey.panels, visit, line) {
-        result.has(:round_trip(line))
+    every placement: Placement {
+      if is_due(plan, visit)
+          and can_come_back(plan, survey.atlas, survey.panels, visit, placement) {
+        result.has(:round_trip(placement))
       }
     }
   }
@@ -46,7 +47,7 @@ pub fn clashes_in(plan: Plan, survey: Survey) -> List<Clash> {
   claim every spot, panel in survey.panels {
     every line in panel.lines() {
       if survey.atlas.is_of(plan) and fits_two_corridors(plan, spot, line) {
-        result.has(:unclear(Placement { spot, block: line.block }))
+        result.has(:unclear(line.block.at(spot)))
       }
     }
   }
@@ -57,6 +58,6 @@ pub fn clashes_in(plan: Plan, survey: Survey) -> List<Clash> {
     + crowded_in(plan).map(id => Clash.crowded(id))
     + unjoined_in(plan).map(((id, corridor)) => Clash.unjoined(id, corridor))
     + crossings_in(plan).map(((one, other)) => Clash.crossing(one, other))
-    + round_trips_in(plan, survey.atlas, survey.panels).keys().map(line => Clash.round_trip(line))
-    + unclear_lines(survey.atlas, survey.panels).map(line => Clash.unclear(line))
+    + round_trips_in(plan, survey.atlas, survey.panels).keys().map(it => Clash.round_trip(it))
+    + unclear_lines(survey.atlas, survey.panels).map(it => Clash.unclear(it))
 }

@@ -24,7 +24,7 @@ pub type Draft {
 }
   claim @atlas.is_of(@plan) and stays_in(@plan, @atlas)
   claim every visit, _ in @outcomes { is_due(@plan, visit) }
-  claim every line in @followed { is_followed(@plan, line) }
+  claim every placement in @followed { is_followed(@plan, placement) }
   claim every spot, blocks in @signs {
     was_too_long(@plan, spot) and has_the_protected(@plan, spot, blocks)
   }
@@ -38,25 +38,28 @@ pub spec fn was_too_long(plan: Plan, spot: Spot) -> Bool {
 // Whether a block is marked Keep, has a chosen corridor, names an emergency destination, says
 // "You are here", is left off or is in the plan and followed by no trail. It goes by the plan
 // alone.
-pub spec fn is_protected(plan: Plan, spot: Spot, block: Block) -> Bool {
+pub spec fn is_protected(plan: Plan, placement: Placement) -> Bool {
   opaque
 
+  Placement { spot, block } = placement
   has_route = any route: Route { serves(plan, block, spot.junction, route) }
-  plan.keep_marks.has(Placement { spot, block })
-    or plan.chosen_corridors.has(Placement { spot, block })
+  plan.keep_marks.has(placement)
+    or plan.chosen_corridors.has(placement)
     or (block.subject is :destination(id) and plan.destinations.get(id)?.is_emergency == true)
     or (block.subject is not :elevator(_) and is_at(plan, block.subject, spot.junction))
     or not has_route
-    or (plan.blocks_at(spot).has(block) and not is_followed(plan, Placement { spot, block }))
+    or (plan.blocks_at(spot).has(block) and not is_followed(plan, placement))
 }
 
 pub spec fn has_the_protected(plan: Plan, spot: Spot, blocks: [Block]) -> Bool {
-  every block in plan.blocks_at(spot) { blocks.has(block) or not is_protected(plan, spot, block) }
+  every block in plan.blocks_at(spot) {
+    blocks.has(block) or not is_protected(plan, block.at(spot))
+  }
 }
 
 pub proof fn keeps_the_pinned(plan: Plan, spot: Spot, blocks: [Block]) {
   require has_the_protected(plan, spot, blocks)
-  claim every block: Block { blocks.has(block) or not plan.is_pinned(spot, block) }
+  claim every block: Block { blocks.has(block) or not plan.is_pinned(block.at(spot)) }
 }
 
 pub fn Draft.new(plan: Plan) -> Draft {
@@ -72,17 +75,18 @@ pub fn Draft.new(plan: Plan) -> Draft {
 
 pub fn Draft.is_too_long(self, spot: Spot) -> Bool { @panels[spot].is_too_long(@plan) }
 
-pub fn Draft.line(self, spot: Spot, block: Block) -> Line? { line_for(@plan, @atlas, spot, block) }
+pub fn Draft.line(self, placement: Placement) -> Line? { line_for(@plan, @atlas, placement) }
 
 // A line that shortening has added isn't the planner's, and may go again.
-fn Draft.is_unfollowed(self, spot: Spot, block: Block) -> Bool {
-  @plan.blocks_at(spot).has(block) and not @followed.has(Placement { spot, block })
+fn Draft.is_unfollowed(self, placement: Placement) -> Bool {
+  @plan.has_block(placement) and not @followed.has(placement)
 }
 
 // Whether a block may be removed, so long as some trail followed it.
-fn Draft.is_ordinary(self, spot: Spot, block: Block) -> Bool {
-  claim if result and not @is_unfollowed(spot, block) { not is_protected(@plan, spot, block) }
+fn Draft.is_ordinary(self, placement: Placement) -> Bool {
+  claim if result and not @is_unfollowed(placement) { not is_protected(@plan, placement) }
 
+  Placement { spot, block } = placement
   route = @atlas.route(block, spot.junction) else return false
   prove if is_at(@plan, block.subject, spot.junction) {
     serves(@plan, block, spot.junction, Route { ways: [], goal: spot.junction, effort: 0 })
@@ -90,19 +94,20 @@ fn Draft.is_ordinary(self, spot: Spot, block: Block) -> Bool {
 
   is_here = route.effort <= 0 and block.subject is not :elevator(_)
   is_emergency = block.subject is :destination(id) and @plan.destinations[id].is_emergency
-  not (is_here or is_emergency or @plan.is_pinned(spot, block))
+  not (is_here or is_emergency or @plan.is_pinned(placement))
 }
 
 // The blocks of a sign that aren't protected, in the planner's order.
 pub fn Draft.removable(self, spot: Spot) -> List<Block> {
-  claim every block in result { not is_protected(@plan, spot, block) }
+  claim every block in result { not is_protected(@plan, block.at(spot)) }
 
-  @signs[spot].filter(block => @is_ordinary(spot, block) and not @is_unfollowed(spot, block))
+  @signs[spot].filter(block => @is_ordinary(block.at(spot)) and not @is_unfollowed(block.at(spot)))
 }
 
 // The blocks of a sign that are protected only because no trail follows them.
 pub fn Draft.unfollowed(self, spot: Spot) -> List<Block> {
-  @plan.blocks_at(spot).filter(block => @is_ordinary(spot, block) and @is_unfollowed(spot, block))
+  @plan.blocks_at(spot)
+    .filter(block => @is_ordinary(block.at(spot)) and @is_unfollowed(block.at(spot)))
 }
 
 // The visits that may come to a sign and have a use for one of these lines. Adding or removing
@@ -156,7 +161,7 @@ fn Draft.place_for(self, spot: Spot, removed: [Block], added: Block?) -> Int {
 // Takes blocks off a sign, and may add one. It returns false, and changes nothing, if that isn't
 // allowed.
 pub fn Draft.change(edit self, spot: Spot, removed: [Block], added: Block? = none) -> Bool {
-  proved require every block in removed { not is_protected(@plan, spot, block) }
+  proved require every block in removed { not is_protected(@plan, block.at(spot)) }
   claim identical(@plan, old @plan)
 
   new: List<Block> = if added is some(block) { [block] } else { [] }
@@ -164,7 +169,7 @@ pub fn Draft.change(edit self, spot: Spot, removed: [Block], added: Block? = non
   blocks = (@signs[spot][..at] + new + @signs[spot][at..]).filter(block => not removed.has(block))
   prove every block in @signs[spot] { blocks.has(block) or removed.has(block) }
   prove has_the_protected(@plan, spot, blocks)
-  readers = @readers(spot, (removed + new).filter_map(block => @line(spot, block)))
+  readers = @readers(spot, (removed + new).filter_map(block => @line(block.at(spot))))
   outcomes = @try_out(spot, blocks, readers) else return false
   for visit, outcome in outcomes { @outcomes[visit] = outcome }
   @panels[spot] = panel_of(@plan, @atlas, spot, blocks)

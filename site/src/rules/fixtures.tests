@@ -143,7 +143,7 @@ pub fn crossroads() -> Plan {
     wording = Wording { english: "Ward {index * 45}", french: "Unité {index * 45}" }
     plan.put_destination(id, Destination { wording, junction })
     for side in Heading.all {
-      plan.add_block(Spot { junction: middle, side }, Block { subject: :destination(id) })
+      plan.add_block(Block { subject: :destination(id) }.at(Spot { junction: middle, side }))
     }
   }
 
@@ -237,8 +237,8 @@ pub fn loop_clinic() -> Plan {
     side_of(2, :south),
     plan.destinations.map((id, _) => Block { subject: :destination(id) }),
   )
-  plan.add_block(side_of(3, :south), named(plan, "Imaging"))
-  plan.add_block(side_of(4, :south_west), named(plan, "Laboratory"))
+  plan.add_block(named(plan, "Imaging").at(side_of(3, :south)))
+  plan.add_block(named(plan, "Laboratory").at(side_of(4, :south_west)))
   plan
 }
 

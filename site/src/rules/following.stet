@@ -8,36 +8,36 @@ import ./trails { Visit, is_due, stays_in, visits_to }
 import ./visitor { Step }
 
 // Whether some picks take a visitor from an entrance to this line, and on by it.
-pub spec fn is_followed(plan: Plan, line: Placement) -> Bool {
+pub spec fn is_followed(plan: Plan, placement: Placement) -> Bool {
   opaque
 
   if Atlas(plan) returns atlas {
-    if panels_of(plan, atlas) returns panels { is_followed_on(plan, atlas, panels, line) }
+    if panels_of(plan, atlas) returns panels { is_followed_on(plan, atlas, panels, placement) }
   }
 }
 
-spec fn is_followed_on(plan: Plan, atlas: Atlas, panels: Panels, line: Placement) -> Bool {
+spec fn is_followed_on(plan: Plan, atlas: Atlas, panels: Panels, placement: Placement) -> Bool {
   opaque
 
   any visit: Visit {
     is_due(plan, visit) and any step: Step {
-      step.placement() == line and can_take(plan, atlas, panels, visit, step)
+      step.placement() == placement and can_take(plan, atlas, panels, visit, step)
     }
   }
 }
 
 pub fn followed_lines(plan: Plan, atlas: Atlas, panels: Panels) -> Set<Placement> {
   proved require stays_in(plan, atlas)
-  claim every line in result { is_followed_on(plan, atlas, panels, line) }
+  claim every placement in result { is_followed_on(plan, atlas, panels, placement) }
 
-  var lines = Set<Placement>()
+  var placements = Set<Placement>()
   for visit in visits_to(plan) {
     for _, steps in moves_of(plan, atlas, panels, visit) {
       for step in steps {
-        if step.placement() is some(line) { lines.add(line) }
+        if step.placement() is some(placement) { placements.add(placement) }
       }
     }
   }
 
-  lines
+  placements
 }

@@ -1,7 +1,7 @@
 // Where the trails break, and what would mend them.
 import ./atlas { Atlas, serves }
 import ./panels { panel_at, panels_of }
-import ./parts { Block, DestinationId, JunctionId, Spot }
+import ./parts { Block, DestinationId, JunctionId, Placement, Spot }
 import ./picks { follow_every_pick }
 import ./plan { Plan }
 import ./routes { Route }
@@ -10,8 +10,8 @@ import ./visitor { Trouble }
 
 // Only the first two can be done with signs. The others need a change to the building.
 pub type Remedy =
-  | add(Spot, Block)
-  | change_choice(Spot, Block)
+  | add(Placement)
+  | change_choice(Placement)
   | separate_corridors
   | separate_stops
   | build_route
@@ -61,10 +61,10 @@ fn remedy_for(plan: Plan, atlas: Atlas, trail: Trail) -> Remedy {
   claim if atlas.is_of(plan) { is_right_about_routes(plan, result, trail.visit, trail.end) }
   claim if result == :separate_corridors { trail.trouble == :unclear_arrow }
   claim if result == :separate_stops { trail.trouble == :unclear_stop }
-  claim if result is :change_choice(spot, block) { plan.chosen_corridor(spot, block) is not none }
-  claim if result is :add(spot, block) | :change_choice(spot, block) {
-    block.subject == :destination(trail.visit.destination)
-      and (spot == trail.end or trail.trouble == :circle)
+  claim if result is :change_choice(placement) { plan.chosen_corridor(placement) is not none }
+  claim if result is :add(placement) | :change_choice(placement) {
+    placement.block.subject == :destination(trail.visit.destination)
+      and (placement.spot == trail.end or trail.trouble == :circle)
   }
 
   visit = trail.visit
@@ -75,12 +75,8 @@ fn remedy_for(plan: Plan, atlas: Atlas, trail: Trail) -> Remedy {
   if trail.trouble == :unclear_stop { return :separate_stops }
 
   spot = if trail.trouble == :circle { wrong_turn(plan, atlas, trail) } else { trail.end }
-  block = needed_at(plan, atlas, visit, spot)
-  if plan.chosen_corridor(spot, block) is none {
-    :add(spot, block)
-  } else {
-    :change_choice(spot, block)
-  }
+  placement = needed_at(plan, atlas, visit, spot).at(spot)
+  if plan.chosen_corridor(placement) is none { :add(placement) } else { :change_choice(placement) }
 }
 
 // The block for their destination that a visitor would go by, if a sign had it.
@@ -88,12 +84,12 @@ fn needed_at(plan: Plan, atlas: Atlas, visit: Visit, spot: Spot) -> Block {
   ordinary = Block { subject: :destination(visit.destination) }
   step_free = Block { ..ordinary, is_step_free: true }
   if not visit.is_step_free { return ordinary }
-  if plan.blocks_at(spot).has(step_free) and atlas.line_route(spot, step_free) is not none {
+  if plan.blocks_at(spot).has(step_free) and atlas.line_route(step_free.at(spot)) is not none {
     return step_free
   }
 
   // An ordinary block that its choice leaves off is judged by its easiest route.
-  has_stairs = atlas.line_route(spot, ordinary)?.has_stairs()
+  has_stairs = atlas.line_route(ordinary.at(spot))?.has_stairs()
     else atlas.route(ordinary, spot.junction)?.has_stairs()
   if has_stairs == false { ordinary } else { step_free }
 }
@@ -177,10 +173,10 @@ pub fn mend_all(edit plan: Plan) {
       for trail in broken.sorted_by(it => it.steps.size) {
         loop {
           gap = gap_in(plan, atlas, follow(plan, atlas, panels, visit, trail.picks)) else break
-          :add(spot, block) = gap.remedy else break
-          if plan.blocks_at(spot).has(block) { panic("a remedy is a block that's missing") }
-          plan.add_block(spot, block)
-          panels[spot] = panel_at(plan, atlas, spot)
+          :add(placement) = gap.remedy else break
+          if plan.has_block(placement) { panic("a remedy is a block that's missing") }
+          plan.add_block(placement)
+          panels[placement.spot] = panel_at(plan, atlas, placement.spot)
           is_settled = false
         }
       }

@@ -1,4 +1,4 @@
-import ./builders { between, mended, named, side_of }
+import ./builders { add_along, between, mended, named, side_of }
 import ./compass { Point }
 import ./fixtures {
   landing, lifts, lobby, lobby_sign, loop_clinic, maternity, shop, step_free_to_maternity,
@@ -14,9 +14,9 @@ fn remedies(plan: Plan) -> List<(Remedy, Int)> {
 
 test "trails share a gap when one block would mend them both" {
   expect remedies(two_storeys()) == [
-    (:add(lobby_sign, to_pharmacy), 2),
-    (:add(lobby_sign, to_maternity), 1),
-    (:add(lobby_sign, step_free_to_maternity), 1),
+    (:add(to_pharmacy.at(lobby_sign)), 2),
+    (:add(to_maternity.at(lobby_sign)), 1),
+    (:add(step_free_to_maternity.at(lobby_sign)), 1),
   ]
 }
 
@@ -25,7 +25,7 @@ test "no sign is offered where there's no route" {
   plan.remove_junction(upper_lifts)
   plan.unjoin(lobby, shop)
   expect remedies(plan)
-    == [(:build_route, 2), (:add(lobby_sign, to_maternity), 1), (:build_step_free_route, 1)]
+    == [(:build_route, 2), (:add(to_maternity.at(lobby_sign)), 1), (:build_step_free_route, 1)]
 }
 
 test "a circle is mended where it turns the wrong way" {
@@ -36,11 +36,11 @@ test "a circle is mended where it turns the wrong way" {
   })
 
   back_in_lobby = Spot { junction: lobby, side: :west }
-  plan.add_block(lobby_sign, step_free_to_maternity)
-  plan.add_block(back_in_lobby, step_free_to_maternity)
-  plan.add_block(Spot { junction: lifts, side: :east }, to_maternity)
+  plan.add_block(step_free_to_maternity.at(lobby_sign))
+  plan.add_block(step_free_to_maternity.at(back_in_lobby))
+  plan.add_block(to_maternity.at(Spot { junction: lifts, side: :east }))
   circle = Survey(plan).gaps.keys().first_where(gap => gap.trouble == :circle)
-  expect circle?.remedy == some(:add(lobby_sign, to_maternity))
+  expect circle?.remedy == some(:add(to_maternity.at(lobby_sign)))
 }
 
 test "mending hangs signs only where there's a choice, and one trail serves both visitors" {
@@ -54,25 +54,20 @@ test "mending hangs signs only where there's a choice, and one trail serves both
   ]
 }
 
-fn point(edit plan: Plan, spot: Spot, block: Block, far_end: Int) {
-  plan.add_block(spot, block)
-  plan.choose_corridor(spot, block, JunctionId(far_end))
-}
-
 test "mending leaves a block that its choice leaves off, and doesn't go round it" {
   var plan = loop_clinic()
   pharmacy = named(plan, "Pharmacy")
-  point(edit plan, lobby_sign, pharmacy, 5)
-  expect remedies(plan) == [(:change_choice(lobby_sign, pharmacy), 2)] and mended(plan) == plan
+  add_along(edit plan, pharmacy.at(lobby_sign), JunctionId(5))
+  expect remedies(plan) == [(:change_choice(pharmacy.at(lobby_sign)), 2)] and mended(plan) == plan
 }
 
 test "a circle of chosen lines is blamed on the one that leads away" {
   var plan = loop_clinic()
   pharmacy = named(plan, "Pharmacy")
-  point(edit plan, lobby_sign, pharmacy, 3)
-  point(edit plan, side_of(3, :south), pharmacy, 2)
-  point(edit plan, side_of(2, :north), pharmacy, 3)
-  expect remedies(plan) == [(:change_choice(side_of(3, :south), pharmacy), 2)]
+  add_along(edit plan, pharmacy.at(lobby_sign), JunctionId(3))
+  add_along(edit plan, pharmacy.at(side_of(3, :south)), JunctionId(2))
+  add_along(edit plan, pharmacy.at(side_of(2, :north)), JunctionId(3))
+  expect remedies(plan) == [(:change_choice(pharmacy.at(side_of(3, :south))), 2)]
   expect mended(plan) == plan
 }
 
@@ -80,10 +75,10 @@ test "a circle that a chosen line only leads into is mended by a line" {
   var plan = loop_clinic()
   pharmacy = named(plan, "Pharmacy")
   plan.join(between(5, 6))
-  point(edit plan, lobby_sign, pharmacy, 5)
-  plan.add_block(side_of(5, :east), pharmacy)
-  point(edit plan, side_of(2, :west), to_blue_zone, 5)
-  expect remedies(plan) == [(:add(side_of(2, :west), pharmacy), 2)]
+  add_along(edit plan, pharmacy.at(lobby_sign), JunctionId(5))
+  plan.add_block(pharmacy.at(side_of(5, :east)))
+  add_along(edit plan, to_blue_zone.at(side_of(2, :west)), JunctionId(5))
+  expect remedies(plan) == [(:add(pharmacy.at(side_of(2, :west))), 2)]
   expect remedies(mended(plan)) == []
 }
 
@@ -91,8 +86,8 @@ test "a chosen route with stairs needs a step-free line beside it, though the ea
   var plan = loop_clinic()
   pharmacy = named(plan, "Pharmacy")
   plan.set_stairs(JunctionId(3), JunctionId(4), true)
-  point(edit plan, lobby_sign, pharmacy, 3)
-  plan.add_block(side_of(3, :south), pharmacy)
-  expect remedies(plan) == [(:add(lobby_sign, Block { ..pharmacy, is_step_free: true }), 1)]
+  add_along(edit plan, pharmacy.at(lobby_sign), JunctionId(3))
+  plan.add_block(pharmacy.at(side_of(3, :south)))
+  expect remedies(plan) == [(:add(Block { ..pharmacy, is_step_free: true }.at(lobby_sign)), 1)]
   expect remedies(mended(plan)) == []
 }

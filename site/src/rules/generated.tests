@@ -49,7 +49,8 @@ pub fn hospital(seed: u64) -> Plan {
 
   for _ in 0..rng.below(500) {
     spot = Spot { junction: JunctionId(rng.below(18) + 1), side: Heading.all[rng.below(8)] }
-    plan.add_block(spot, Block { subject: subjects[rng.below(7)], is_step_free: rng.below(3) == 0 })
+    block = Block { subject: subjects[rng.below(7)], is_step_free: rng.below(3) == 0 }
+    plan.add_block(block.at(spot))
   }
 
   plan
@@ -93,11 +94,13 @@ pub fn elevator_maze(seed: u64) -> Plan {
       if rng.below(12) == 0 { continue }
       for _ in 0..=rng.below(3) {
         subject = Subject.elevator(Elevator.all[rng.below(4)])
-        plan.add_block(spot, Block { subject, is_step_free: rng.below(8) == 0 })
+        plan.add_block(Block { subject, is_step_free: rng.below(8) == 0 }.at(spot))
       }
 
-      if rng.below(15) == 0 { plan.add_block(spot, to_blue_zone) }
-      if rng.below(15) < (if junction > 9 { 14 } else { 1 }) { plan.add_block(spot, to_maternity) }
+      if rng.below(15) == 0 { plan.add_block(to_blue_zone.at(spot)) }
+      if rng.below(15) < (if junction > 9 { 14 } else { 1 }) {
+        plan.add_block(to_maternity.at(spot))
+      }
     }
   }
 
@@ -127,7 +130,7 @@ pub fn busy_hospital(seed: u64) -> Plan {
   mend_all(edit plan)
   for spot in plan.signs.keys() {
     plan.put_sign(spot, plan.blocks_at(spot).filter(_ => rng.below(30) > 0))
-    for block in plan.blocks_at(spot) { plan.set_kept(spot, block, rng.below(15) == 0) }
+    for block in plan.blocks_at(spot) { plan.set_kept(block.at(spot), rng.below(15) == 0) }
   }
 
   plan
@@ -141,7 +144,7 @@ pub fn with_choices(take plan: Plan, seed: u64) -> Plan {
     far_ends = plan.far_ends(spot.junction)
     for block in plan.blocks_at(spot) {
       if far_ends.is_empty() or rng.below(rarity) > 0 { continue }
-      plan.choose_corridor(spot, block, far_ends[rng.below(far_ends.size)])
+      plan.choose_corridor(block.at(spot), far_ends[rng.below(far_ends.size)])
     }
   }
 

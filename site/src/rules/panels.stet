@@ -1,7 +1,7 @@
 // Turns a sign's blocks into a panel, by giving each its arrow and grouping those that agree.
 import ./atlas { Atlas, goals_of, is_at, serves_line }
 import ./compass { Arrow, arrow_for, bearing, heading_for }
-import ./parts { Block, Elevator, Level, Spot, Subject, Wording }
+import ./parts { Block, Elevator, Level, Placement, Spot, Subject, Wording }
 import ./plan { Plan }
 import ./routes { Route }
 import ./ways { has_the_same_ways }
@@ -84,23 +84,25 @@ pub fn wording_of(plan: Plan, subject: Subject) -> Wording {
   }
 }
 
-// The line that a block makes on the sign at a spot, or none if no route leads from there.
-pub fn line_for(plan: Plan, atlas: Atlas, spot: Spot, block: Block) -> Line? {
-  claim (result is none) == (atlas.line_route(spot, block) is none)
-  claim if result is some(line) and atlas.line_route(spot, block) is some(route) {
+// The line that a block makes on its sign, or none if no route leads from there.
+pub fn line_for(plan: Plan, atlas: Atlas, placement: Placement) -> Line? {
+  spec spot = placement.spot
+  spec block = placement.block
+  claim (result is none) == (atlas.line_route(placement) is none)
+  claim if result is some(line) and atlas.line_route(placement) is some(route) {
     line.block == block
       and line.has_stairs == route.has_stairs()
       and starts(route, spot, line.pointer)
   }
 
   claim if atlas.is_of(plan) and result is some(line) {
-    atlas.line_route(spot, block) is some(route) and stands_for(plan, spot, line, route)
+    atlas.line_route(placement) is some(route) and stands_for(plan, spot, line, route)
   }
 
   // Whichever way its sign faces, a line never sends anyone down any but its chosen corridor.
   claim if atlas.is_of(plan)
       and result is some(line)
-      and plan.chosen_corridor(spot, block) is some(far_end) {
+      and plan.chosen_corridor(placement) is some(far_end) {
     heading = bearing(plan.junctions[spot.junction].point, plan.junctions[far_end].point)
     is_at(plan, block.subject, spot.junction) or line.pointer == :go(arrow_for(spot.side, heading))
   }
@@ -110,13 +112,13 @@ pub fn line_for(plan: Plan, atlas: Atlas, spot: Spot, block: Block) -> Line? {
       and are_levels_of(plan, block.subject, line.levels)
   }
 
-  route = try atlas.line_route(spot, block)
+  route = try atlas.line_route(placement)
   Line {
-    block,
-    wording: wording_of(plan, block.subject),
-    pointer: pointer_for(plan, spot, block, route),
+    block: placement.block,
+    wording: wording_of(plan, placement.block.subject),
+    pointer: pointer_for(plan, placement, route),
     has_stairs: route.has_stairs(),
-    levels: levels_served(plan, block.subject),
+    levels: levels_served(plan, placement.block.subject),
   }
 }
 
@@ -127,7 +129,8 @@ pub spec fn starts(route: Route, spot: Spot, pointer: Pointer) -> Bool {
   heading_for(spot.side, arrow) == first.from.side and pointer.level() == first.ride()
 }
 
-fn pointer_for(plan: Plan, spot: Spot, block: Block, route: Route) -> Pointer {
+fn pointer_for(plan: Plan, placement: Placement, route: Route) -> Pointer {
+  Placement { spot, block } = placement
   if route.ways.first() is some(way) {
     arrow = arrow_for(spot.side, way.from.side)
     return if way.ride() is some(level) { :ride(arrow, level) } else { :go(arrow) }
@@ -194,12 +197,12 @@ spec fn shows_arrival(plan: Plan, spot: Spot, line: Line) -> Bool {
 // Whether a line sets its reader off along the easiest route that its block may stand for, and is
 // marked for stairs just when that route has some.
 pub spec fn stands_for(plan: Plan, spot: Spot, line: Line, route: Route) -> Bool {
-  serves_line(plan, spot, line.block, route)
+  serves_line(plan, line.block.at(spot), route)
     and starts(route, spot, line.pointer)
     and (not route.ways.is_empty() or shows_arrival(plan, spot, line))
     and line.has_stairs == route.ways.any(way => way.means == :stairs)
     and every other: Route {
-      if serves_line(plan, spot, line.block, other) { route.effort <= other.effort }
+      if serves_line(plan, line.block.at(spot), other) { route.effort <= other.effort }
     }
 }
 
@@ -210,7 +213,7 @@ pub spec fn Panel.is_true_to(self, plan: Plan, atlas: Atlas) -> Bool {
 
   has_true_lines = every group in @groups {
     every line in group.lines {
-      atlas.line_route(@spot, line.block) is some(route)
+      atlas.line_route(line.block.at(@spot)) is some(route)
         and stands_for(plan, @spot, line, route)
         and is_wording_of(plan, line.block.subject, line.wording)
         and are_levels_of(plan, line.block.subject, line.levels)
@@ -219,7 +222,7 @@ pub spec fn Panel.is_true_to(self, plan: Plan, atlas: Atlas) -> Bool {
 
   has_true_lines and every block in plan.blocks_at(@spot) {
     every route: Route {
-      if serves_line(plan, @spot, block, route) {
+      if serves_line(plan, block.at(@spot), route) {
         not @left_off.has(block) and any group in @groups {
           any line in group.lines { line.block == block }
         }
@@ -236,20 +239,20 @@ pub fn panel_at(plan: Plan, atlas: Atlas, spot: Spot) -> Panel {
     every line in group.lines {
       line.pointer == group.pointer
         and plan.blocks_at(spot).has(line.block)
-        and line_for(plan, atlas, spot, line.block) == line
+        and line_for(plan, atlas, line.block.at(spot)) == line
     }
   }
 
   // No block goes missing without a word.
   claim every block in plan.blocks_at(spot) {
-    match line_for(plan, atlas, spot, block) {
+    match line_for(plan, atlas, block.at(spot)) {
       some(line) => result.groups.any(group => group.lines.has(line))
       none => result.left_off.has(block)
     }
   }
 
   claim every block in result.left_off {
-    plan.blocks_at(spot).has(block) and atlas.line_route(spot, block) is none
+    plan.blocks_at(spot).has(block) and atlas.line_route(block.at(spot)) is none
   }
 
   claim if atlas.is_of(plan) { result.is_true_to(plan, atlas) }
@@ -261,8 +264,8 @@ pub fn panel_at(plan: Plan, atlas: Atlas, spot: Spot) -> Panel {
 pub inline fn panel_of(plan: Plan, atlas: Atlas, spot: Spot, blocks: [Block]) -> Panel {
   Panel {
     spot,
-    groups: grouped(blocks.filter_map(block => line_for(plan, atlas, spot, block))),
-    left_off: blocks.filter(block => atlas.line_route(spot, block) is none),
+    groups: grouped(blocks.filter_map(block => line_for(plan, atlas, block.at(spot)))),
+    left_off: blocks.filter(block => atlas.line_route(block.at(spot)) is none),
   }
 }
 
@@ -282,16 +285,15 @@ pub fn panels_of(plan: Plan, atlas: Atlas) -> Panels {
 }
 
 // A line's arrow goes by the building and its own choice, whatever is chosen for any other.
-pub proof fn ignores_other_choices(plan: Plan, other: Plan, spot: Spot, block: Block) {
+pub proof fn ignores_other_choices(plan: Plan, other: Plan, placement: Placement) {
   require identical(plan.junctions, other.junctions) and identical(plan.corridors, other.corridors)
   require identical(plan.destinations, other.destinations)
-  require plan.chosen_corridor(spot, block) == other.chosen_corridor(spot, block)
-  claim if line_for(plan, Atlas(plan), spot, block) returns one {
-    if line_for(other, Atlas(other), spot, block) returns another {
-      one?.pointer == another?.pointer
-    }
+  require plan.chosen_corridor(placement) == other.chosen_corridor(placement)
+  claim if line_for(plan, Atlas(plan), placement) returns one {
+    if line_for(other, Atlas(other), placement) returns another { one?.pointer == another?.pointer }
   }
 
+  Placement { spot, block } = placement
   proof has_the_same_ways(plan, other)
   prove goals_of(plan, block.subject) == goals_of(other, block.subject)
   prove if Atlas(plan).route(block, spot.junction) is some(route) {
@@ -307,7 +309,7 @@ pub proof fn ignores_other_choices(plan: Plan, other: Plan, spot: Spot, block: B
   }
 
   prove Atlas(plan).route(block, spot.junction) == Atlas(other).route(block, spot.junction)
-  prove Atlas(plan).line_route(spot, block) == Atlas(other).line_route(spot, block)
+  prove Atlas(plan).line_route(placement) == Atlas(other).line_route(placement)
 }
 
 // The panels that are over the limit, longest first and then in sign order.

@@ -1,4 +1,4 @@
-import ./builders { between, named, side_of }
+import ./builders { add_along, between, named, side_of }
 import ./compass { Heading }
 import ./fixtures {
   landing, lifts, lobby, loop_clinic, shop, step_free_to_maternity, to_blue_zone, to_elevator,
@@ -58,12 +58,11 @@ test "a step-free block is left off when only stairs lead there" {
 }
 
 // The line that a block makes once it's on a sign, and points along the corridor to a junction.
-fn line_along(take plan: Plan, spot: Spot, block: Block, far_end: JunctionId) -> Line? {
-  plan.add_block(spot, block)
-  plan.choose_corridor(spot, block, far_end)
-  panel = panel_at(plan, Atlas(plan), spot)
-  line = panel.lines().first_where(it => it.block == block)
-  expect panel.left_off.has(block) == (line is none)
+fn line_along(take plan: Plan, placement: Placement, far_end: JunctionId) -> Line? {
+  add_along(edit plan, placement, far_end)
+  panel = panel_at(plan, Atlas(plan), placement.spot)
+  line = panel.lines().first_where(it => it.block == placement.block)
+  expect panel.left_off.has(placement.block) == (line is none)
   line
 }
 
@@ -71,7 +70,7 @@ test "a line is grouped under its chosen corridor's arrow, and the others stay" 
   var plan = loop_clinic()
   [emergency, imaging, pharmacy, laboratory] =
     copy plan.blocks_at(side_of(2, :south)) else panic("it has four")
-  plan.choose_corridor(side_of(2, :south), pharmacy, JunctionId(3))
+  plan.choose_corridor(pharmacy.at(side_of(2, :south)), JunctionId(3))
   expect outline(panel_at(plan, Atlas(plan), side_of(2, :south))) == [
     (:go(:ahead), [imaging, pharmacy]),
     (:go(:left), [emergency]),
@@ -82,36 +81,36 @@ test "a line is grouped under its chosen corridor's arrow, and the others stay" 
 test "a block is left off if its only way on comes back through the junction" {
   var plan = loop_clinic()
   (sign, pharmacy, triage) = (side_of(2, :south), named(plan, "Pharmacy"), JunctionId(5))
-  expect line_along(plan, sign, pharmacy, triage) is none
+  expect line_along(plan, pharmacy.at(sign), triage) is none
 
   // Coming back is still easier, at 70 m from Triage against 90.
   plan.join(between(5, 6))
-  expect line_along(plan, sign, pharmacy, triage)?.pointer == some(:go(:left))
+  expect line_along(plan, pharmacy.at(sign), triage)?.pointer == some(:go(:left))
 }
 
 test "a choice has no effect where a block's destination, zone or elevator is" {
   plan = two_storeys()
-  expect line_along(plan, side_of(4, :west), to_pharmacy, lobby)?.pointer == some(:here)
-  expect line_along(plan, side_of(7, :west), to_blue_zone, landing)?.pointer == some(:here)
-  expect line_along(plan, side_of(3, :east), to_elevator, lobby)?.pointer == some(:go(:ahead))
+  expect line_along(plan, to_pharmacy.at(side_of(4, :west)), lobby)?.pointer == some(:here)
+  expect line_along(plan, to_blue_zone.at(side_of(7, :west)), landing)?.pointer == some(:here)
+  expect line_along(plan, to_elevator.at(side_of(3, :east)), lobby)?.pointer == some(:go(:ahead))
 }
 
 test "stairs go by the chosen route, and a step-free block is left off sooner than take them" {
   (plan, sign) = (two_storeys(), side_of(2, :south))
-  expect line_along(plan, sign, to_maternity, lifts)?.has_stairs == false
-  expect line_along(plan, sign, to_maternity, landing)?.has_stairs == true
-  expect line_along(plan, sign, step_free_to_maternity, landing) is none
-  expect line_along(plan, sign, to_elevator, landing) is none
+  expect line_along(plan, to_maternity.at(sign), lifts)?.has_stairs == false
+  expect line_along(plan, to_maternity.at(sign), landing)?.has_stairs == true
+  expect line_along(plan, step_free_to_maternity.at(sign), landing) is none
+  expect line_along(plan, to_elevator.at(sign), landing) is none
 
   // Here the corridor is level, and the stairs are further on.
-  expect line_along(plan, side_of(3, :east), to_maternity, lobby)?.has_stairs == true
-  expect line_along(plan, side_of(3, :east), step_free_to_maternity, lobby) is none
+  expect line_along(plan, to_maternity.at(side_of(3, :east)), lobby)?.has_stairs == true
+  expect line_along(plan, step_free_to_maternity.at(side_of(3, :east)), lobby) is none
 }
 
 test "a chosen corridor is walked, even if an elevator joins the same two junctions" {
   var plan = two_storeys()
   plan.join(Corridor { from: lifts, to: upper_lifts, has_stairs: true })
   sign = side_of(3, :south)
-  expect line_along(plan, sign, to_maternity, upper_lifts)?.pointer == some(:go(:ahead))
-  expect line_along(plan, sign, step_free_to_maternity, upper_lifts) is none
+  expect line_along(plan, to_maternity.at(sign), upper_lifts)?.pointer == some(:go(:ahead))
+  expect line_along(plan, step_free_to_maternity.at(sign), upper_lifts) is none
 }

@@ -107,8 +107,11 @@ pub data Block is Json { subject: Subject, is_step_free: Bool = false }
 // Whoever looks for an elevator may be unable to use stairs, so it's always signed step-free.
 pub fn Block.avoids_stairs(self) -> Bool { @is_step_free or @subject is :elevator(_) }
 
-// One block of one sign, which the planner may mark "Keep" or choose a corridor for.
+// One block of one sign, which the planner may mark "Keep" or choose a corridor for. What it puts
+// on the panel, with its words and its arrow, is a Line.
 pub data Placement is Json { spot: Spot, block: Block }
+
+pub fn Block.at(self, spot: Spot) -> Placement { Placement { spot, block: self } }
 
 expect name_from("  Eye \t Clinic ") == "Eye Clinic"
 expect name_from(" \u{a0} ") is none

@@ -47,7 +47,7 @@ test "each gap's picks lead to it again, and mending leaves no pick short of a l
   }
 
   mend_all(edit plan)
-  expect not Survey(plan).gaps.any((gap, _) => gap.remedy is :add(_, _))
+  expect not Survey(plan).gaps.any((gap, _) => gap.remedy is :add(_))
 }
 
 // Each gap's sign, its reason, and how many trails it counts.
@@ -61,9 +61,9 @@ test "of two lines for one elevator that point apart, each visitor takes their o
   sign = side_of(2, :south)
   plan.join(between(3, 1))
   plan.put_sign(side_of(1, :south), [to_elevator])
-  plan.choose_corridor(side_of(1, :south), to_elevator, JunctionId(2))
+  plan.choose_corridor(to_elevator.at(side_of(1, :south)), JunctionId(2))
   plan.put_sign(sign, each([step_free, to_elevator], [to_elevator, step_free]))
-  plan.choose_corridor(sign, step_free, JunctionId(1))
+  plan.choose_corridor(step_free.at(sign), JunctionId(1))
   expect gaps_of(plan) == [("J3-SE", :no_sign, 1)]
   expect_every_pick_reported(plan)
 }

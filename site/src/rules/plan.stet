@@ -33,10 +33,10 @@ pub type Plan {
   claim every mark in @keep_marks { @signs.has(mark.spot) and @signs[mark.spot].has(mark.block) }
   // So does a choice, and its corridor is one that leaves the sign's junction.
   // allow(slow-guard): a large hospital has a few hundred corridors.
-  claim every line, far_end in @chosen_corridors {
-    @signs.has(line.spot)
-      and @signs[line.spot].has(line.block)
-      and any corridor in @corridors { corridor.joins(line.spot.junction, far_end) }
+  claim every placement, far_end in @chosen_corridors {
+    @signs.has(placement.spot)
+      and @signs[placement.spot].has(placement.block)
+      and any corridor in @corridors { corridor.joins(placement.spot.junction, far_end) }
   }
   // No corridor is listed twice, and nor is a block on one sign.
   // allow(slow-guard): a large hospital has a few hundred corridors.
@@ -123,8 +123,8 @@ pub spec fn Plan.is_the_same_but_for_signs(self, other: Plan) -> Bool {
 }
 
 pub spec fn Plan.has_the_same_choices(self, other: Plan) -> Bool {
-  every line: Placement {
-    @chosen_corridors.get(line) == other.chosen_corridors.get(line)
+  every placement: Placement {
+    @chosen_corridors.get(placement) == other.chosen_corridors.get(placement)
   }
 }
 
@@ -222,7 +222,7 @@ pub fn Plan.remove_junction(edit self, id: JunctionId) {
   @corridors.retain(corridor => not corridor.touches(id))
   @signs.retain((spot, _) => spot.junction != id)
   @keep_marks.retain(mark => mark.spot.junction != id)
-  @chosen_corridors.retain((line, far_end) => line.spot.junction != id and far_end != id)
+  @chosen_corridors.retain((it, far_end) => it.spot.junction != id and far_end != id)
   @junctions.retain((other, _) => other != id)
 }
 
@@ -258,7 +258,7 @@ pub fn Plan.unjoin(edit self, a: JunctionId, b: JunctionId) {
 
   @corridors.retain(corridor => not corridor.joins(a, b))
   removed = Corridor { from: a, to: b }
-  @chosen_corridors.retain((line, far_end) => not removed.joins(line.spot.junction, far_end))
+  @chosen_corridors.retain((it, far_end) => not removed.joins(it.spot.junction, far_end))
 }
 
 pub fn Plan.set_stairs(edit self, a: JunctionId, b: JunctionId, has_stairs: Bool) {
@@ -302,12 +302,16 @@ pub fn Plan.remove_destination(edit self, id: DestinationId) {
 
   @signs = signs
   @keep_marks.retain(mark => mark.block.subject != :destination(id))
-  @chosen_corridors.retain((line, _) => line.block.subject != :destination(id))
+  @chosen_corridors.retain((it, _) => it.block.subject != :destination(id))
   @destinations.retain((other, _) => other != id)
 }
 
 // The blocks of the sign at a spot, which are none if no sign hangs there.
 pub fn Plan.blocks_at(self, spot: Spot) -> List<Block> { @signs.get(spot) else [] }
+
+pub fn Plan.has_block(self, placement: Placement) -> Bool {
+  @blocks_at(placement.spot).has(placement.block)
+}
 
 pub fn Plan.block_count(self) -> Int { @signs.values().sum(blocks => blocks.size) }
 
@@ -322,7 +326,7 @@ pub fn Plan.put_sign(edit self, spot: Spot, blocks: List<Block>) {
     }
   }
 
-  claim if (every block: Block { blocks.has(block) or not before.is_pinned(spot, block) }) {
+  claim if (every block: Block { blocks.has(block) or not before.is_pinned(block.at(spot)) }) {
     @is_the_same_but_for_signs(before)
   }
 
@@ -334,71 +338,69 @@ pub fn Plan.put_sign(edit self, spot: Spot, blocks: List<Block>) {
 
   @signs[spot] = blocks
   @keep_marks.retain(mark => mark.spot != spot or blocks.has(mark.block))
-  @chosen_corridors.retain((line, _) => line.spot != spot or blocks.has(line.block))
+  @chosen_corridors.retain((it, _) => it.spot != spot or blocks.has(it.block))
 }
 
-// Adds a block to the sign at a spot, and hangs that sign if there's none.
-pub fn Plan.add_block(edit self, spot: Spot, block: Block) {
+// Adds a block to its sign, and hangs that sign if there's none.
+pub fn Plan.add_block(edit self, placement: Placement) {
   claim @has_the_same_choices(old self)
 
+  Placement { spot, block } = placement
   blocks = @blocks_at(spot)
   if not blocks.has(block) { @put_sign(spot, blocks + [block]) }
 }
 
-pub fn Plan.is_kept(self, spot: Spot, block: Block) -> Bool {
-  @keep_marks.has(Placement { spot, block })
-}
+pub fn Plan.is_kept(self, placement: Placement) -> Bool { @keep_marks.has(placement) }
 
-pub fn Plan.set_kept(edit self, spot: Spot, block: Block, is_kept: Bool) {
-  if not @blocks_at(spot).has(block) { fail Refusal.gone }
-  mark = Placement { spot, block }
-  if is_kept { @keep_marks.add(mark) } else { @keep_marks.retain(other => other != mark) }
+pub fn Plan.set_kept(edit self, placement: Placement, is_kept: Bool) {
+  if not @has_block(placement) { fail Refusal.gone }
+  if is_kept { @keep_marks.add(placement) } else { @keep_marks.retain(other => other != placement) }
 }
 
 // The far end of the corridor that a block points along, or none if it takes its easiest route.
-pub fn Plan.chosen_corridor(self, spot: Spot, block: Block) -> JunctionId? {
-  @chosen_corridors.get(Placement { spot, block })
+pub fn Plan.chosen_corridor(self, placement: Placement) -> JunctionId? {
+  @chosen_corridors.get(placement)
 }
 
-pub fn Plan.choose_corridor(edit self, spot: Spot, block: Block, far_end: JunctionId?) {
+pub fn Plan.choose_corridor(edit self, placement: Placement, far_end: JunctionId?) {
   // It changes that one choice, and nothing else in the plan.
   spec before = old self
   claim succeeds
-    == (before.blocks_at(spot).has(block)
-      and if far_end is some(it) { before.are_joined(spot.junction, it) })
+    == (before.blocks_at(placement.spot).has(placement.block)
+      and if far_end is some(it) { before.are_joined(placement.spot.junction, it) })
   claim identical(self, Plan { ..before, chosen_corridors: @chosen_corridors })
   claim every it: Placement {
-    is_changed = succeeds and it == Placement { spot, block }
+    is_changed = succeeds and it == placement
     @chosen_corridors.get(it) == if is_changed { far_end } else { before.chosen_corridors.get(it) }
   }
 
-  if not @blocks_at(spot).has(block) { fail Refusal.gone }
-  line = Placement { spot, block }
+  if not @has_block(placement) { fail Refusal.gone }
   if far_end is some(junction) {
-    if not @are_joined(spot.junction, junction) { fail Refusal.gone }
-    @chosen_corridors[line] = junction
+    if not @are_joined(placement.spot.junction, junction) { fail Refusal.gone }
+    @chosen_corridors[placement] = junction
   } else {
-    @chosen_corridors.retain((other, _) => other != line)
+    @chosen_corridors.retain((other, _) => other != placement)
   }
 }
 
 // Whether the planner has marked a block Keep or chosen its corridor. Shortening leaves it there.
-pub fn Plan.is_pinned(self, spot: Spot, block: Block) -> Bool {
-  @is_kept(spot, block) or @chosen_corridor(spot, block) is not none
+pub fn Plan.is_pinned(self, placement: Placement) -> Bool {
+  @is_kept(placement) or @chosen_corridor(placement) is not none
 }
 
 // Puts another block in this one's place, with its mark and its corridor.
-pub fn Plan.replace_block(edit self, spot: Spot, block: Block, other: Block) {
-  (was_kept, far_end) = (@is_kept(spot, block), @chosen_corridor(spot, block))
+pub fn Plan.replace_block(edit self, placement: Placement, other: Block) {
+  Placement { spot, block } = placement
+  (was_kept, far_end) = (@is_kept(placement), @chosen_corridor(placement))
   @put_sign(spot, @blocks_at(spot).map(it => if it == block { other } else { it }))
-  @set_kept(spot, other, was_kept)
-  @choose_corridor(spot, other, far_end)
+  @set_kept(other.at(spot), was_kept)
+  @choose_corridor(other.at(spot), far_end)
 }
 
 pub fn Plan.remove_sign(edit self, spot: Spot) {
   @signs.retain((other, _) => other != spot)
   @keep_marks.retain(mark => mark.spot != spot)
-  @chosen_corridors.retain((line, _) => line.spot != spot)
+  @chosen_corridors.retain((it, _) => it.spot != spot)
 }
 
 // Turns a sign to face another side of its junction.
@@ -406,10 +408,10 @@ pub fn Plan.turn_sign(edit self, spot: Spot, side: Heading) {
   blocks = copy (@signs.get(spot) else fail Refusal.gone)
   turned = Spot { ..spot, side }
   if @signs.has(turned) { fail Refusal.sign_there }
-  kept = blocks.filter(block => @is_kept(spot, block))
-  choices = blocks.map(block => (block, @chosen_corridor(spot, block)))
+  kept = blocks.filter(block => @is_kept(block.at(spot)))
+  choices = blocks.map(block => (block, @chosen_corridor(block.at(spot))))
   @remove_sign(spot)
   @put_sign(turned, blocks)
-  for block in kept { @set_kept(turned, block, true) }
-  for (block, far_end) in choices { @choose_corridor(turned, block, far_end) }
+  for block in kept { @set_kept(block.at(turned), true) }
+  for (block, far_end) in choices { @choose_corridor(block.at(turned), far_end) }
 }

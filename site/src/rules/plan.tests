@@ -14,7 +14,7 @@ fn small_plan() -> Plan {
   plan.join(Corridor { from: door, to: lobby })
   wording = Wording { english: "Imaging", french: "Imagerie" }
   plan.put_destination(imaging, Destination { wording, junction: lobby })
-  plan.add_block(door_sign, imaging_block)
+  plan.add_block(imaging_block.at(door_sign))
   plan
 }
 
@@ -43,15 +43,15 @@ test "a junction takes its corridors and signs with it, but not its destinations
 
 test "a destination that's removed comes off its signs" {
   var plan = small_plan()
-  plan.add_block(door_sign, Block { subject: :zone(:blue) })
+  plan.add_block(Block { subject: :zone(:blue) }.at(door_sign))
   plan.remove_destination(imaging)
   expect plan.blocks_at(door_sign) == [Block { subject: :zone(:blue) }]
-  expect plan.add_block(door_sign, imaging_block) fails :gone
+  expect plan.add_block(imaging_block.at(door_sign)) fails :gone
 }
 
 test "a block is added only once" {
   var plan = small_plan()
-  plan.add_block(door_sign, imaging_block)
+  plan.add_block(imaging_block.at(door_sign))
   expect plan.blocks_at(door_sign) == [imaging_block]
 }
 
@@ -66,8 +66,8 @@ test "a sign is turned with its blocks, but not onto another sign" {
 
 fn marked_plan() -> Plan {
   var plan = small_plan()
-  plan.add_block(door_sign, Block { subject: :zone(:blue) })
-  plan.set_kept(door_sign, imaging_block, true)
+  plan.add_block(Block { subject: :zone(:blue) }.at(door_sign))
+  plan.set_kept(imaging_block.at(door_sign), true)
   plan
 }
 
@@ -75,7 +75,7 @@ test "a Keep mark follows its block when that's moved, made step-free or turned"
   var plan = marked_plan()
   block = Block { ..imaging_block, is_step_free: true }
   plan.put_sign(door_sign, plan.blocks_at(door_sign).reversed())
-  plan.replace_block(door_sign, imaging_block, block)
+  plan.replace_block(imaging_block.at(door_sign), block)
   plan.turn_sign(door_sign, :north)
   expect plan.keep_marks.keys() == [Placement { spot: Spot { ..door_sign, side: :north }, block }]
 }
@@ -90,7 +90,7 @@ test "a Keep mark goes when its block does, however that is" {
   }
 
   expect plan.keep_marks.is_empty()
-  expect plan.set_kept(door_sign, imaging_block, true) fails :gone
+  expect plan.set_kept(imaging_block.at(door_sign), true) fails :gone
 }
 
 test "a Keep mark reads back from JSON, unless its sign lacks that block" {
@@ -103,8 +103,8 @@ test "a Keep mark reads back from JSON, unless its sign lacks that block" {
 // Imaging points along the corridor to the lobby, and Blue Zone takes its easiest route.
 fn plan_with_choices() -> Plan {
   var plan = small_plan()
-  plan.add_block(door_sign, Block { subject: :zone(:blue) })
-  plan.choose_corridor(door_sign, imaging_block, lobby)
+  plan.add_block(Block { subject: :zone(:blue) }.at(door_sign))
+  plan.choose_corridor(imaging_block.at(door_sign), lobby)
   plan
 }
 
@@ -112,7 +112,7 @@ test "a choice follows its block when that's moved, made step-free or turned" {
   var plan = plan_with_choices()
   block = Block { ..imaging_block, is_step_free: true }
   plan.put_sign(door_sign, plan.blocks_at(door_sign).reversed())
-  plan.replace_block(door_sign, imaging_block, block)
+  plan.replace_block(imaging_block.at(door_sign), block)
   plan.turn_sign(door_sign, :north)
   expect plan.chosen_corridors.into_list()
     == [(Placement { spot: Spot { ..door_sign, side: :north }, block }, lobby)]
@@ -120,8 +120,8 @@ test "a choice follows its block when that's moved, made step-free or turned" {
 
 test "a choice that's taken back leaves no trace" {
   var plan = small_plan()
-  plan.choose_corridor(door_sign, imaging_block, lobby)
-  plan.choose_corridor(door_sign, imaging_block, none)
+  plan.choose_corridor(imaging_block.at(door_sign), lobby)
+  plan.choose_corridor(imaging_block.at(door_sign), none)
   expect plan == small_plan()
 }
 
@@ -141,7 +141,7 @@ test "a choice goes when its block or its corridor does, however that is" {
   }
 
   expect plan.chosen_corridors.is_empty()
-  expect plan.choose_corridor(door_sign, imaging_block, lobby) fails :gone
+  expect plan.choose_corridor(imaging_block.at(door_sign), lobby) fails :gone
 }
 
 test "a choice reads back from JSON, unless its sign lacks that block or its junction that corridor" {

@@ -8,8 +8,8 @@ fn full_plan() -> Plan {
   var plan = example_plan()
   plan.is_french_first = true
   plan.most_lines = 5
-  plan.set_kept(side_of(8, :south), to_elevator, true)
-  plan.choose_corridor(side_of(2, :south), to_elevator, JunctionId(3))
+  plan.set_kept(to_elevator.at(side_of(8, :south)), true)
+  plan.choose_corridor(to_elevator.at(side_of(2, :south)), JunctionId(3))
   plan.zone_wordings[:blue] = Wording { english: "Laurier “A”", french: "Pavillon Laurier" }
   plan
 }

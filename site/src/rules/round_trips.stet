@@ -10,10 +10,10 @@ import ./visitor { Stance, Step }
 
 // Whether a step follows this line along its chosen corridor. In an elevator's own lobby the choice
 // has no effect, though the ride may end where the corridor does.
-fn takes_choice(plan: Plan, step: Step, line: Placement) -> Bool {
-  step.placement() == line
+fn takes_choice(plan: Plan, step: Step, placement: Placement) -> Bool {
+  step.placement() == placement
     and step.way.ride() is none
-    and plan.chosen_corridors.get(line) == step.way.to.junction
+    and plan.chosen_corridors.get(placement) == step.way.to.junction
 }
 
 // Whether a walk takes this step, and later comes to a junction.
@@ -32,13 +32,13 @@ pub spec fn can_come_back(
   atlas: Atlas,
   panels: Panels,
   visit: Visit,
-  line: Placement,
+  placement: Placement,
 ) -> Bool {
   opaque
 
   any walk: Walk {
     is_run(plan, atlas, panels, visit, walk.steps) and any step in walk.steps {
-      takes_choice(plan, step, line) and goes_by(walk, step, line.spot.junction)
+      takes_choice(plan, step, placement) and goes_by(walk, step, placement.spot.junction)
     }
   }
 }
@@ -46,33 +46,33 @@ pub spec fn can_come_back(
 pub fn round_trips_in(plan: Plan, atlas: Atlas, panels: Panels) -> Set<Placement> {
   proved require stays_in(plan, atlas)
   claim every visit: Visit {
-    every line: Placement {
-      if is_due(plan, visit) and can_come_back(plan, atlas, panels, visit, line) {
-        result.has(line)
+    every placement: Placement {
+      if is_due(plan, visit) and can_come_back(plan, atlas, panels, visit, placement) {
+        result.has(placement)
       }
     }
   }
 
-  var lines = Set<Placement>()
-  if plan.chosen_corridors.is_empty() { return lines }
+  var placements = Set<Placement>()
+  if plan.chosen_corridors.is_empty() { return placements }
   visits = visits_to(plan)
   for at, visit in visits {
     invariant every done in visits[..at] {
-      every line: Placement {
-        if can_come_back(plan, atlas, panels, done, line) { lines.has(line) }
+      every placement: Placement {
+        if can_come_back(plan, atlas, panels, done, placement) { placements.has(placement) }
       }
     }
 
-    lines.extend(round_trips_on(plan, atlas, panels, visit))
+    placements.extend(round_trips_on(plan, atlas, panels, visit))
   }
 
-  lines
+  placements
 }
 
 fn round_trips_on(plan: Plan, atlas: Atlas, panels: Panels, visit: Visit) -> List<Placement> {
   proved require is_due(plan, visit) and stays_in(plan, atlas)
-  claim every line: Placement {
-    if can_come_back(plan, atlas, panels, visit, line) { result.has(line) }
+  claim every placement: Placement {
+    if can_come_back(plan, atlas, panels, visit, placement) { result.has(placement) }
   }
 
   spec start = Stance { at: visit.entrance }
@@ -84,27 +84,27 @@ fn round_trips_on(plan: Plan, atlas: Atlas, panels: Panels, visit: Visit) -> Lis
     }
   }
 
-  var lines = List<Placement>()
+  var placements = List<Placement>()
   for at, step in steps {
     invariant every walk: Walk {
-      every line: Placement {
+      every placement: Placement {
         every done in steps[..at] {
           if is_path(moves, start, walk.steps)
-              and takes_choice(plan, done, line)
-              and goes_by(walk, done, line.spot.junction) {
-            lines.has(line)
+              and takes_choice(plan, done, placement)
+              and goes_by(walk, done, placement.spot.junction) {
+            placements.has(placement)
           }
         }
       }
     }
 
-    line = step.placement() else continue
-    if takes_choice(plan, step, line) and leads_to(moves, step, line.spot.junction) {
-      lines.push(line)
+    placement = step.placement() else continue
+    if takes_choice(plan, step, placement) and leads_to(moves, step, placement.spot.junction) {
+      placements.push(placement)
     }
   }
 
-  lines
+  placements
 }
 
 // Whether a visitor who takes this step may then come to a junction.

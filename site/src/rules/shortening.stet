@@ -40,7 +40,7 @@ pub fn Shortening.new(plan: Plan) -> Shortening {
   // Only a line that some trail followed is removed, since nothing checks who reads any other.
   claim every spot: Spot {
     every block in plan.blocks_at(spot) {
-      result.plan.blocks_at(spot).has(block) or is_followed(plan, Placement { spot, block })
+      result.plan.blocks_at(spot).has(block) or is_followed(plan, block.at(spot))
     }
   }
 
@@ -161,7 +161,7 @@ fn shortened(start: Draft) -> Plan {
 
     prove has_the_protected(plan, spot, blocks)
     proof keeps_the_pinned(plan, spot, blocks)
-    prove every block: Block { blocks.has(block) or not short.is_pinned(spot, block) }
+    prove every block: Block { blocks.has(block) or not short.is_pinned(block.at(spot)) }
     short.put_sign(spot, blocks) catch refusal {
       panic("a short sign is refused: {refusal.message}")
     }

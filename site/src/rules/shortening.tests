@@ -46,7 +46,7 @@ test "a block stays if it's kept, is for an emergency, says You are here or is l
     Block { subject: :zone(:pink) },
   ]
   plan.put_sign(spot, [to_elevator] + protected + [named(plan, "Pharmacy")])
-  plan.set_kept(spot, named(plan, "Imaging"), true)
+  plan.set_kept(named(plan, "Imaging").at(spot), true)
   expect shortened(Draft(plan)).blocks_at(spot) == protected
 
   // No trail follows some of those, but that isn't why they stay.
@@ -58,7 +58,7 @@ test "a block with a chosen corridor stays as if it were kept, even if the choic
   var plan = entered_at(spot)
   chosen: List<Block> = [named(plan, "Pharmacy"), to_elevator]
   plan.put_sign(spot, [to_blue_zone, step_free(plan, "Pharmacy"), step_free_elevator] + chosen)
-  for block in chosen { plan.choose_corridor(spot, block, JunctionId(2)) }
+  for block in chosen { plan.choose_corridor(block.at(spot), JunctionId(2)) }
   short = shortened(Draft(plan))
   expect short.blocks_at(spot) == [to_blue_zone] + chosen
   expect short.chosen_corridors == plan.chosen_corridors
@@ -108,7 +108,7 @@ test "a line that's there already can stand for a single name, before any line i
   plan.most_lines = 7
   plan.put_sign(lobby_sign, plan.blocks_at(lobby_sign) + [to_elevator, step_free_elevator])
   for name in ["Laboratory", "Imaging", "Pediatrics"] {
-    plan.set_kept(lobby_sign, named(plan, name), true)
+    plan.set_kept(named(plan, name).at(lobby_sign), true)
   }
 
   expect shortened(Draft(plan)).blocks_at(lobby_sign)
@@ -131,7 +131,7 @@ test "a new zone line is step-free only where the plain one has stairs" {
 test "broken trails keep just the gaps that they had, and a line that no trail follows stays" {
   var plan = mended(clinic())
   plan.remove_sign(side_of(9, :north))
-  plan.add_block(zone_sign, named(plan, "Maternity"))
+  plan.add_block(named(plan, "Maternity").at(zone_sign))
   expect changes(plan) == [("J2-S", "Emergency, Blue Zone, Elevator A")]
   look = Shortening(plan)
   expect look.still_long.map(it => (it.spot, it.line_count())) == [(zone_sign, 4)]

@@ -67,7 +67,7 @@ fn does_harm(plan: Plan, survey: Survey, before: Journeys, after: Journeys) -> B
 }
 
 fn lines_at(plan: Plan, survey: Survey, spot: Spot) -> List<Line> {
-  plan.blocks_at(spot).filter_map(block => line_for(plan, survey.atlas, spot, block))
+  plan.blocks_at(spot).filter_map(block => line_for(plan, survey.atlas, block.at(spot)))
 }
 
 fn unprotected(plan: Plan, survey: Survey, spot: Spot) -> List<Block> {
@@ -92,7 +92,7 @@ fn unfollowed(plan: Plan, journeys: Journeys, spot: Spot) -> List<Block> {
 fn addable(plan: Plan, survey: Survey, spot: Spot) -> List<Block> {
   subjects_of(plan).filter(it => it is not :destination(_)).flat_map(subject => {
     (plain, step_free) = (Block { subject }, Block { subject, is_step_free: true })
-    has_stairs = line_for(plan, survey.atlas, spot, plain)?.has_stairs == true
+    has_stairs = line_for(plan, survey.atlas, plain.at(spot))?.has_stairs == true
     [plain, step_free].filter(block => {
       (has_stairs or block == plain) and survey.atlas.route(block, spot.junction) is not none
     })
@@ -133,7 +133,7 @@ fn expect_rules_kept(plan: Plan) {
   // A second press has nothing to do, but for lines that trails have only now come to follow.
   var again = copy look.plan
   for (spot, blocks) in look.unfollowed {
-    for block in blocks { again.set_kept(spot, block, true) }
+    for block in blocks { again.set_kept(block.at(spot), true) }
   }
 
   expect Shortening(plan) == look and Shortening(again).changes.is_empty()

@@ -32,18 +32,18 @@ fn riding(plan: Plan, a: JunctionId, b: JunctionId) -> Int? {
 }
 
 // The least effort along a corridor and on to a block's subject, without coming back.
-fn effort_along(plan: Plan, line: Placement, far_end: JunctionId) -> Int? {
+fn effort_along(plan: Plan, placement: Placement, far_end: JunctionId) -> Int? {
   var waiting: List<(Int, JunctionId)> = [
-    (try walking(plan, line.spot.junction, far_end, line.block), far_end),
+    (try walking(plan, placement.spot.junction, far_end, placement.block), far_end),
   ]
-  var done: List<JunctionId> = [line.spot.junction]
+  var done: List<JunctionId> = [placement.spot.junction]
   loop {
     waiting.retain(it => not done.has(it.1))
     (effort, at) = copy (try waiting.min_by(it => it.0))
-    if has_subject(plan, at, line.block.subject) { return effort }
+    if has_subject(plan, at, placement.block.subject) { return effort }
     done.push(at)
     for next, _ in plan.junctions {
-      for step in [walking(plan, at, next, line.block), riding(plan, at, next)] {
+      for step in [walking(plan, at, next, placement.block), riding(plan, at, next)] {
         if step is some(more) { waiting.push((effort + more, next)) }
       }
     }
@@ -60,14 +60,14 @@ test "a chosen line points along its corridor by the easiest way on, and no othe
     for block in plan.blocks_at(spot) {
       line = panel.lines().first_where(it => it.block == block)
       expect panel.left_off.has(block) == (line is none)
-      if plan.chosen_corridor(spot, block) is some(far_end)
+      if plan.chosen_corridor(block.at(spot)) is some(far_end)
           and not has_subject(plan, spot.junction, block.subject) {
         effort = effort_along(plan, Placement { spot, block }, far_end)
-        expect atlas.line_route(spot, block)?.effort == effort
+        expect atlas.line_route(block.at(spot))?.effort == effort
         heading = bearing(plan.junctions[spot.junction].point, plan.junctions[far_end].point)
         expect line?.pointer == effort.map(_ => Pointer.go(arrow_for(spot.side, heading)))
       } else {
-        expect line == line_for(before, old_atlas, spot, block)
+        expect line == line_for(before, old_atlas, block.at(spot))
       }
     }
   }

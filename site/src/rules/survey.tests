@@ -2,7 +2,7 @@
 import ./builders { mended }
 import ./gaps { mend_all }
 import ./generated { elevator_maze, hospital, with_choices }
-import ./parts { JunctionId }
+import ./parts { JunctionId, Placement }
 
 fn can_pass(plan: Plan, a: JunctionId, b: JunctionId, is_step_free: Bool) -> Bool {
   (from, to) = (plan.junctions[a], plan.junctions[b])
@@ -58,8 +58,8 @@ test "after mending, a trail fails only if there's no route or an arrow is uncle
   for gap, visits in Survey(plan).gaps {
     for visit in visits {
       match gap.remedy {
-        :add(_, _) => panic("a missing block was left out")
-        :change_choice(_, _) => panic("there's no choice to change")
+        :add(_) => panic("a missing block was left out")
+        :change_choice(_) => panic("there's no choice to change")
         :separate_corridors | :separate_stops => expect is_reachable(plan, visit)
         :build_route => expect not is_reachable(plan, Visit { ..visit, is_step_free: false })
         :build_step_free_route => expect visit.is_step_free and not is_reachable(plan, visit)
@@ -78,8 +78,9 @@ test "whatever is chosen, mending ends, changes no choice and leaves no line mis
     // A choice is blamed only if it leaves its block off, or the visitor followed it into a circle.
     survey = Survey(plan)
     for gap, _ in survey.gaps {
-      expect gap.remedy is not :add(_, _)
-      :change_choice(spot, block) = gap.remedy else continue
+      expect gap.remedy is not :add(_)
+      :change_choice(placement) = gap.remedy else continue
+      Placement { spot, block } = placement
       steps = survey.trail_to(plan, gap)?.steps else []
       expect survey.panels[spot].left_off.has(block)
         or (gap.trouble == :circle

@@ -22,7 +22,7 @@ fn Swap.lines_saved(self) -> Int {
 }
 
 pub spec fn Swap.spares_the_protected(self, plan: Plan, spot: Spot) -> Bool {
-  every name in @names { not is_protected(plan, spot, name) }
+  every name in @names { not is_protected(plan, name.at(spot)) }
 }
 
 // The swaps that would shorten a sign most, with the one to prefer first.
@@ -46,12 +46,12 @@ fn stand_ins(draft: Draft, spot: Spot) -> List<Line> {
   subjects = Zone.all.map(it => Subject.zone(it)) + Elevator.all.map(it => Subject.elevator(it))
   for subject in subjects {
     (plain, step_free) = (Block { subject }, Block { subject, is_step_free: true })
-    line = draft.line(spot, plain) else continue
+    line = draft.line(plain.at(spot)) else continue
     if not blocks.has(plain) { blocks.push(plain) }
     if line.has_stairs and not blocks.has(step_free) { blocks.push(step_free) }
   }
 
-  blocks.filter_map(block => draft.line(spot, block))
+  blocks.filter_map(block => draft.line(block.at(spot)))
 }
 
 // Whether a name's visitors could follow another line. `readers` have a use for that one.
@@ -59,7 +59,7 @@ fn could_follow(draft: Draft, spot: Spot, name: Block, line: Line, readers: [Vis
   :destination(destination) = name.subject else return false
   goal = draft.plan.junctions[draft.plan.destinations[destination].junction]
   visitor = Visitor { destination, goal, is_step_free: false }
-  needs_no_stairs = draft.line(spot, name)?.has_stairs == false
+  needs_no_stairs = draft.line(name.at(spot))?.has_stairs == false
     and readers.any(it => it.destination == destination and it.is_step_free)
   visitor.has_use_for(line, draft.plan.junctions[spot.junction])
     and not (line.has_stairs and needs_no_stairs)

@@ -10,7 +10,7 @@ import ./picks { trails_of }
 
 fn two_storeys_with(signs: [(JunctionId, Heading, Block)]) -> Plan {
   var plan = two_storeys()
-  for (junction, side, block) in signs { plan.add_block(Spot { junction, side }, block) }
+  for (junction, side, block) in signs { plan.add_block(block.at(Spot { junction, side })) }
   plan
 }
 

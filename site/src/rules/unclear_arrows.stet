@@ -48,7 +48,7 @@ pub fn unclear_lines(atlas: Atlas, panels: Panels) -> List<Placement> {
     every spot, panel in panels {
       every line in panel.lines() {
         if atlas.is_of(plan) and fits_two_corridors(plan, spot, line) {
-          result.has(Placement { spot, block: line.block })
+          result.has(line.block.at(spot))
         }
       }
     }
@@ -57,14 +57,14 @@ pub fn unclear_lines(atlas: Atlas, panels: Panels) -> List<Placement> {
   shared = shared_exits(atlas)
   var unclear = List<Placement>()
   for spot, panel in panels {
-    invariant every at, it in panels {
-      _rest.has(at) or every line in it.lines() {
-        unclear.has(Placement { spot: at, block: line.block }) or not points_at(line, at, shared)
+    invariant every done, it in panels {
+      _rest.has(done) or every line in it.lines() {
+        unclear.has(line.block.at(done)) or not points_at(line, done, shared)
       }
     }
 
     lines = panel.lines().filter(line => points_at(line, spot, shared))
-    unclear.append(lines.map(line => Placement { spot, block: line.block }))
+    unclear.append(lines.map(line => line.block.at(spot)))
   }
 
   unclear

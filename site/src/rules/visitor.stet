@@ -18,7 +18,7 @@ pub data Step { at: Spot, line: Line?, way: Way, elevator: Elevator? }
 pub fn Step.after(self) -> Stance { Stance { at: @way.to, came_by: @way, elevator: @elevator } }
 
 // The block that was followed, on its sign.
-pub fn Step.placement(self) -> Placement? { Placement { spot: @at, block: (try @line).block } }
+pub fn Step.placement(self) -> Placement? { (try @line).block.at(@at) }
 
 pub type Trouble = no_sign | not_listed | only_by_stairs | unclear_arrow | unclear_stop | circle
 

@@ -6,7 +6,7 @@ import widgets/combobox { Combobox }
 import ../artwork/symbols { arrow_symbol }
 import ../rules/atlas { goals_of, subjects_of }
 import ../rules/panels { line_for, wording_of }
-import ../rules/parts { Block, JunctionId, Spot, Subject }
+import ../rules/parts { Block, JunctionId, Placement, Spot, Subject }
 import ../sentences { block_label, corridor_label, lacking_route }
 import ../state/project
 import ./panel_drawing { Pictogram }
@@ -35,31 +35,32 @@ pub view BlockList(spot: Spot) {
         label="Blocks"
         on.move={reorder(value)}
       >
-        view row(block) { <BlockRow spot={spot} block={block}/> }
+        view row(block) { <BlockRow placement={block.at(spot)}/> }
       </Sortable>
     }
   </div>
 }
 
-view BlockRow(spot: Spot, block: Block) {
-  live name = block_label(project.plan, block)
-  live twin = Block { ..block, is_step_free: not block.is_step_free }
-  live is_kept = project.plan.is_kept(spot, block)
+view BlockRow(placement: Placement) {
+  live name = block_label(project.plan, placement.block)
+  live twin = Block { ..placement.block, is_step_free: not placement.block.is_step_free }
+  live is_kept = project.plan.is_kept(placement)
 
   fn remove() {
+    Placement { spot, block } = placement
     project.change(plan => plan.put_sign(spot, plan.blocks_at(spot).filter(it => it != block)))
   }
 
   <div class="block">
-    <BlockSummary spot={spot} block={block}/>
-    if block.subject is not :elevator(_) {
+    <BlockSummary placement={placement}/>
+    if placement.block.subject is not :elevator(_) {
       <button
         class="ghost icon small"
         aria-label="Step-free route for {@name}"
         data-tip="Point along the step-free route"
-        aria-pressed={block.is_step_free}
-        disabled={project.plan.blocks_at(spot).has(@twin)}
-        on.click={project.change(plan => plan.replace_block(spot, block, @twin))}
+        aria-pressed={placement.block.is_step_free}
+        disabled={project.plan.blocks_at(placement.spot).has(@twin)}
+        on.click={project.change(plan => plan.replace_block(placement, @twin))}
       >
         <Pictogram symbol={:wheelchair}/>
       </button>
@@ -69,47 +70,48 @@ view BlockRow(spot: Spot, block: Block) {
       aria-label="Keep {@name}"
       data-tip="Keep this when panels are shortened"
       aria-pressed={@is_kept}
-      on.click={project.change(plan => plan.set_kept(spot, block, not @is_kept))}
+      on.click={project.change(plan => plan.set_kept(placement, not @is_kept))}
     >
       "Keep"
     </button>
     <button class="ghost icon small" aria-label="Remove {@name}" on.click={remove()}>
       <Icon name={icons.x}/>
     </button>
-    <PointsAlong spot={spot} block={block}/>
+    <PointsAlong placement={placement}/>
   </div>
 }
 
-view PointsAlong(spot: Spot, block: Block) {
-  live chosen = project.plan.chosen_corridor(spot, block)
+view PointsAlong(placement: Placement) {
+  live chosen = project.plan.chosen_corridor(placement)
 
   fn choose(number: Int?) {
-    project.change(plan => plan.choose_corridor(spot, block, number.map(it => JunctionId(it))))
+    project.change(plan => plan.choose_corridor(placement, number.map(it => JunctionId(it))))
   }
 
   <label class="along" class.chosen={@chosen is not none}>
     "Points along"
     <select
-      aria-label="{block_label(project.plan, block)} points along"
+      aria-label="{block_label(project.plan, placement.block)} points along"
       value={@chosen.map(it => Int(it))}
       on.change={choose(value)}
     >
       <option value="">"Easiest route"</option>
-      for far_end in project.plan.far_ends(spot.junction) key far_end {
+      for far_end in project.plan.far_ends(placement.spot.junction) key far_end {
         <option value="{Int(far_end)}">
-          {corridor_label(project.plan, spot.junction, far_end)}
+          {corridor_label(project.plan, placement.spot.junction, far_end)}
         </option>
       }
     </select>
-    if @chosen is not none and goals_of(project.plan, block.subject).has(spot.junction) {
+    if @chosen is not none
+        and goals_of(project.plan, placement.block.subject).has(placement.spot.junction) {
       <small>"No effect while it's at this junction"</small>
     }
   </label>
 }
 
 // A block's name, beside the arrow that it gets on this sign.
-view BlockSummary(spot: Spot, block: Block) {
-  live line = line_for(project.plan, project.survey.atlas, spot, block)
+view BlockSummary(placement: Placement) {
+  live line = line_for(project.plan, project.survey.atlas, placement)
 
   <span class="summary">
     if @line is some(line) {
@@ -118,12 +120,12 @@ view BlockSummary(spot: Spot, block: Block) {
       <span class="pointer missing">"?"</span>
     }
     <span class="name">
-      {wording_of(project.plan, block.subject).english}
+      {wording_of(project.plan, placement.block.subject).english}
       if @line is none {
-        <small class="danger">"No {lacking_route(project.plan, spot, block)}, so left off"</small>
+        <small class="danger">"No {lacking_route(project.plan, placement)}, so left off"</small>
       } else if @line?.has_stairs == true {
         <small>"By stairs"</small>
-      } else if block.is_step_free {
+      } else if placement.block.is_step_free {
         <small>"Step-free"</small>
       }
     </span>
@@ -138,7 +140,7 @@ fn blocks_to_offer(spot: Spot) -> List<Block> {
     ordinary = Block { subject }
     blocks.push(ordinary)
     if project.survey.atlas.route(ordinary, spot.junction)?.has_stairs() == true
-        or project.survey.atlas.line_route(spot, ordinary)?.has_stairs() == true {
+        or project.survey.atlas.line_route(ordinary.at(spot))?.has_stairs() == true {
       blocks.push(Block { subject, is_step_free: true })
     }
   }
@@ -162,7 +164,7 @@ view BlockPicker(spot: Spot) {
   })
 
   fn add(block: Block) {
-    project.change(plan => plan.add_block(spot, block))
+    project.change(plan => plan.add_block(block.at(spot)))
     @typed = ""
   }
 
@@ -175,7 +177,7 @@ view BlockPicker(spot: Spot) {
     on.input={@typed = value}
     on.pick={add(value)}
   >
-    view row(block) { <BlockSummary spot={spot} block={block}/> }
+    view row(block) { <BlockSummary placement={block.at(spot)}/> }
     view heading(block, index) {
       if index == 0
           or @offered.get(index - 1).map(it => kind_of(it.subject)) != kind_of(block.subject) {

@@ -23,7 +23,7 @@ fn open_lobby(plan: Plan) -> BrowserTab {
 // Pharmacy's visitors are sent by the main hall, whose sign has been given its line.
 fn by_the_main_hall() -> Plan {
   var plan = loop_clinic()
-  plan.choose_corridor(side_of(2, :south), named(plan, "Pharmacy"), JunctionId(3))
+  plan.choose_corridor(named(plan, "Pharmacy").at(side_of(2, :south)), JunctionId(3))
   mended(plan)
 }
 
@@ -166,8 +166,8 @@ test "a block is left off until its corridor has a way on" {
 
 test "far ends that share a name are told apart, and a choice with no effect says so" {
   var plan = two_storeys()
-  plan.add_block(side_of(2, :south), to_pharmacy)
-  plan.add_block(side_of(4, :west), to_pharmacy)
+  plan.add_block(to_pharmacy.at(side_of(2, :south)))
+  plan.add_block(to_pharmacy.at(side_of(4, :west)))
   tab = open_lobby(plan)
   expect options(tab)[1..] == [1, 3, 4, 5].map(it => "Hall (junction {it})")
   tab.click(css("[data-code=J4-W]"))

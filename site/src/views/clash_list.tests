@@ -47,7 +47,7 @@ test "a wheelchair arrow that also fits the stairs gets a warning, though no tra
   plan.join(Corridor { ..between(2, 4), has_stairs: true })
   (spot, step_free) = (side_of(2, :south), Block { ..to_blue_zone, is_step_free: true })
   plan.put_sign(spot, [named(plan, "Pharmacy"), step_free])
-  plan.choose_corridor(spot, step_free, each(none, some(JunctionId(3))))
+  plan.choose_corridor(step_free.at(spot), each(none, some(JunctionId(3))))
 
   tab = open_plan(plan)
   unclear = "The arrow for Blue Zone (step-free) on J2-S could mean two corridors. Move a junction so that they run apart."

@@ -2,7 +2,7 @@
 import icons { Icon }
 import widgets/toasts
 import ../rules/gaps { Gap, mend_all }
-import ../rules/parts { Block, Spot }
+import ../rules/parts { Placement, Spot }
 import ../rules/trails { Visit }
 import ../sentences
 import ../state/project
@@ -23,7 +23,7 @@ pub view GapList() {
   <section class="gaps" aria-label="Where trails break" tabindex="-1">
     <header class="title-row">
       <h2>"Where trails break"</h2>
-      if @gaps.any(gap => gap.remedy is :add(_, _)) {
+      if @gaps.any(gap => gap.remedy is :add(_)) {
         <button class="primary screen-only" on.click={add_missing_lines()}>
           <Icon name={icons.wand_sparkles}/>"Add every missing line"
         </button>
@@ -69,16 +69,16 @@ view GapRow(gap: Gap, visits: List<Visit>) {
 
 // It's drawn only for a gap that a line on a sign would mend.
 pub view MendButton(gap: Gap, on.mend: Spot) {
-  fn mend(spot: Spot, block: Block) {
-    on.mend(spot)
-    project.change(plan => plan.add_block(spot, block))
+  fn mend(placement: Placement) {
+    on.mend(placement.spot)
+    project.change(plan => plan.add_block(placement))
   }
 
-  if gap.remedy is :add(spot, block) {
+  if gap.remedy is :add(placement) {
     <button
       class="small"
-      aria-label="Add {sentences.block_label(project.plan, block)} to {spot.code()}"
-      on.click={mend(spot, block)}
+      aria-label="Add {sentences.block_label(project.plan, placement.block)} to {placement.spot.code()}"
+      on.click={mend(placement)}
     >
       <Icon name={icons.plus}/>"Add the line"
     </button>

@@ -97,7 +97,7 @@ test "each place where a pick breaks is a gap, which shows its own trail and is 
 
 test "a destination's name comes before either elevator" {
   var plan = towers()
-  plan.add_block(side_of(2, :south), to_maternity)
+  plan.add_block(to_maternity.at(side_of(2, :south)))
   tab = open_plan(plan)
   expect tally(tab) == "2 of 2 trails arrive" and tab.count(css(".gaps li")) == 0
 }

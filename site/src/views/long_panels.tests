@@ -21,7 +21,7 @@ test "panels of one length are listed in sign order, and a block that's left off
     plan.put_sign(spot, names[..4])
   }
 
-  plan.add_block(side_of(4, :west), Block { subject: :zone(:pink) })
+  plan.add_block(Block { subject: :zone(:pink) }.at(side_of(4, :west)))
   expect too_long(open_plan(plan))
     == ["J2-S", "6 lines", "J2-N", "4 lines", "J2-W", "4 lines", "J10-E", "4 lines"]
 }
