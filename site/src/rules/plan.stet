@@ -219,10 +219,9 @@ pub fn Plan.remove_junction(edit self, id: JunctionId) {
     fail Refusal.has_destinations
   }
 
-  @corridors.retain(corridor => not corridor.touches(id))
+  @drop_pins(it => it.spot.junction == id)
+  @drop_corridors(corridor => corridor.touches(id))
   @signs.retain((spot, _) => spot.junction != id)
-  @keep_marks.retain(mark => mark.spot.junction != id)
-  @chosen_corridors.retain((it, far_end) => it.spot.junction != id and far_end != id)
   @junctions.retain((other, _) => other != id)
 }
 
@@ -250,15 +249,19 @@ pub fn Plan.join(edit self, corridor: Corridor) {
   @corridors.push(corridor)
 }
 
-// A block that pointed along that corridor goes back to its easiest route.
+// A block that pointed along one of these goes back to its easiest route, and keeps any Keep mark.
+// `is_gone` has to give the same answer from either end.
+inline fn Plan.drop_corridors(edit self, is_gone: fn(Corridor) -> Bool) {
+  @chosen_corridors.retain((it, to) => not is_gone(Corridor { from: it.spot.junction, to }))
+  @corridors.retain(corridor => not is_gone(corridor))
+}
+
 pub fn Plan.unjoin(edit self, a: JunctionId, b: JunctionId) {
   claim every corridor: Corridor {
     @corridors.has(corridor) == ((old @corridors).has(corridor) and not corridor.joins(a, b))
   }
 
-  @corridors.retain(corridor => not corridor.joins(a, b))
-  removed = Corridor { from: a, to: b }
-  @chosen_corridors.retain((it, far_end) => not removed.joins(it.spot.junction, far_end))
+  @drop_corridors(corridor => corridor.joins(a, b))
 }
 
 pub fn Plan.set_stairs(edit self, a: JunctionId, b: JunctionId, has_stairs: Bool) {
@@ -289,6 +292,7 @@ pub fn Plan.put_destination(edit self, id: DestinationId, destination: Destinati
 pub fn Plan.remove_destination(edit self, id: DestinationId) {
   claim if old @is_unambiguous() { @is_unambiguous() }
 
+  @drop_pins(it => it.block.subject == :destination(id))
   var signs = Map<Spot, List<Block>>()
   for spot, blocks in @signs {
     invariant every at, kept in signs {
@@ -301,8 +305,6 @@ pub fn Plan.remove_destination(edit self, id: DestinationId) {
   }
 
   @signs = signs
-  @keep_marks.retain(mark => mark.block.subject != :destination(id))
-  @chosen_corridors.retain((it, _) => it.block.subject != :destination(id))
   @destinations.retain((other, _) => other != id)
 }
 
@@ -315,10 +317,9 @@ pub fn Plan.has_block(self, placement: Placement) -> Bool {
 
 pub fn Plan.block_count(self) -> Int { @signs.values().sum(blocks => blocks.size) }
 
-// Hangs a sign with these blocks, in place of any that's there. A block that stays keeps its mark
-// and its corridor.
+// Hangs a sign with these blocks, in place of any that's there. A block that stays keeps its pins.
 pub fn Plan.put_sign(edit self, spot: Spot, blocks: List<Block>) {
-  // It changes no other sign, and nothing else unless a block with either comes off.
+  // It changes no other sign, and nothing else unless a pinned block comes off.
   spec before = old self
   claim if succeeds {
     every other: Spot {
@@ -336,9 +337,8 @@ pub fn Plan.put_sign(edit self, spot: Spot, blocks: List<Block>) {
     if block.subject is :destination(id) and not @destinations.has(id) { fail Refusal.gone }
   }
 
+  @drop_pins(it => it.spot == spot and not blocks.has(it.block))
   @signs[spot] = blocks
-  @keep_marks.retain(mark => mark.spot != spot or blocks.has(mark.block))
-  @chosen_corridors.retain((it, _) => it.spot != spot or blocks.has(it.block))
 }
 
 // Adds a block to its sign, and hangs that sign if there's none.
@@ -383,24 +383,39 @@ pub fn Plan.choose_corridor(edit self, placement: Placement, far_end: JunctionId
   }
 }
 
-// Whether the planner has marked a block Keep or chosen its corridor. Shortening leaves it there.
-pub fn Plan.is_pinned(self, placement: Placement) -> Bool {
-  @is_kept(placement) or @chosen_corridor(placement) is not none
+// All that the planner can attach to a block on a sign. An edit that moves or removes blocks goes
+// through the three functions below, so it can't carry or drop one of these and forget another.
+data Pins { is_kept: Bool = false, far_end: JunctionId? = none }
+
+fn Plan.pins_on(self, placement: Placement) -> Pins {
+  Pins { is_kept: @is_kept(placement), far_end: @chosen_corridor(placement) }
 }
 
-// Puts another block in this one's place, with its mark and its corridor.
+fn Plan.set_pins(edit self, placement: Placement, pins: Pins) {
+  @set_kept(placement, pins.is_kept)
+  @choose_corridor(placement, pins.far_end)
+}
+
+// Call this before the blocks go, since a Plan never has a pin without its block.
+inline fn Plan.drop_pins(edit self, is_gone: fn(Placement) -> Bool) {
+  @keep_marks.retain(placement => not is_gone(placement))
+  @chosen_corridors.retain((placement, _) => not is_gone(placement))
+}
+
+// Shortening leaves a pinned block where it is.
+pub fn Plan.is_pinned(self, placement: Placement) -> Bool { @pins_on(placement) != Pins {} }
+
+// Puts another block in this one's place, with its pins.
 pub fn Plan.replace_block(edit self, placement: Placement, other: Block) {
   Placement { spot, block } = placement
-  (was_kept, far_end) = (@is_kept(placement), @chosen_corridor(placement))
+  pins = @pins_on(placement)
   @put_sign(spot, @blocks_at(spot).map(it => if it == block { other } else { it }))
-  @set_kept(other.at(spot), was_kept)
-  @choose_corridor(other.at(spot), far_end)
+  @set_pins(other.at(spot), pins)
 }
 
 pub fn Plan.remove_sign(edit self, spot: Spot) {
+  @drop_pins(it => it.spot == spot)
   @signs.retain((other, _) => other != spot)
-  @keep_marks.retain(mark => mark.spot != spot)
-  @chosen_corridors.retain((it, _) => it.spot != spot)
 }
 
 // Turns a sign to face another side of its junction.
@@ -408,10 +423,7 @@ pub fn Plan.turn_sign(edit self, spot: Spot, side: Heading) {
   blocks = copy (@signs.get(spot) else fail Refusal.gone)
   turned = Spot { ..spot, side }
   if @signs.has(turned) { fail Refusal.sign_there }
-  kept = blocks.filter(block => @is_kept(block.at(spot)))
-  choices = blocks.map(block => (block, @chosen_corridor(block.at(spot))))
-  @remove_sign(spot)
   @put_sign(turned, blocks)
-  for block in kept { @set_kept(block.at(turned), true) }
-  for (block, far_end) in choices { @choose_corridor(block.at(turned), far_end) }
+  for block in blocks { @set_pins(block.at(turned), @pins_on(block.at(spot))) }
+  @remove_sign(spot)
 }
