@@ -82,8 +82,8 @@ fn Draft.is_unfollowed(self, placement: Placement) -> Bool {
   @plan.has_block(placement) and not @followed.has(placement)
 }
 
-// Whether a block may be removed, so long as some trail followed it.
-fn Draft.is_ordinary(self, placement: Placement) -> Bool {
+// Whether nothing protects a block, unless it's that no trail followed it.
+fn Draft.may_go_if_followed(self, placement: Placement) -> Bool {
   claim if result and not @is_unfollowed(placement) { not is_protected(@plan, placement) }
 
   Placement { spot, block } = placement
@@ -101,13 +101,15 @@ fn Draft.is_ordinary(self, placement: Placement) -> Bool {
 pub fn Draft.removable(self, spot: Spot) -> List<Block> {
   claim every block in result { not is_protected(@plan, block.at(spot)) }
 
-  @signs[spot].filter(block => @is_ordinary(block.at(spot)) and not @is_unfollowed(block.at(spot)))
+  @signs[spot].filter(
+    block => @may_go_if_followed(block.at(spot)) and not @is_unfollowed(block.at(spot))
+  )
 }
 
 // The blocks of a sign that are protected only because no trail follows them.
 pub fn Draft.unfollowed(self, spot: Spot) -> List<Block> {
   @plan.blocks_at(spot)
-    .filter(block => @is_ordinary(block.at(spot)) and @is_unfollowed(block.at(spot)))
+    .filter(block => @may_go_if_followed(block.at(spot)) and @is_unfollowed(block.at(spot)))
 }
 
 // The visits that may come to a sign and have a use for one of these lines. Adding or removing

@@ -44,10 +44,10 @@ pub fn gap_in(plan: Plan, atlas: Atlas, trail: Trail) -> Gap? {
 pub spec fn is_right_about_routes(plan: Plan, remedy: Remedy, visit: Visit, at: Spot) -> Bool {
   opaque
 
-  ordinary = Block { subject: :destination(visit.destination) }
-  has_route = any route: Route { serves(plan, ordinary, at.junction, route) }
+  plain = Block { subject: :destination(visit.destination) }
+  has_route = any route: Route { serves(plan, plain, at.junction, route) }
   has_step_free_route = any route: Route {
-    serves(plan, ordinary, at.junction, route) and every way in route.ways { way.means != :stairs }
+    serves(plan, plain, at.junction, route) and every way in route.ways { way.means != :stairs }
   }
 
   match remedy {
@@ -68,8 +68,8 @@ fn remedy_for(plan: Plan, atlas: Atlas, trail: Trail) -> Remedy {
   }
 
   visit = trail.visit
-  ordinary = Block { subject: :destination(visit.destination) }
-  if atlas.route(ordinary, trail.end.junction) is none { return :build_route }
+  plain = Block { subject: :destination(visit.destination) }
+  if atlas.route(plain, trail.end.junction) is none { return :build_route }
   if effort_left(atlas, visit, trail.end.junction) is none { return :build_step_free_route }
   if trail.trouble == :unclear_arrow { return :separate_corridors }
   if trail.trouble == :unclear_stop { return :separate_stops }
@@ -81,17 +81,17 @@ fn remedy_for(plan: Plan, atlas: Atlas, trail: Trail) -> Remedy {
 
 // The block for their destination that a visitor would go by, if a sign had it.
 fn needed_at(plan: Plan, atlas: Atlas, visit: Visit, spot: Spot) -> Block {
-  ordinary = Block { subject: :destination(visit.destination) }
-  step_free = Block { ..ordinary, is_step_free: true }
-  if not visit.is_step_free { return ordinary }
+  plain = Block { subject: :destination(visit.destination) }
+  step_free = Block { ..plain, is_step_free: true }
+  if not visit.is_step_free { return plain }
   if plan.blocks_at(spot).has(step_free) and atlas.line_route(step_free.at(spot)) is not none {
     return step_free
   }
 
-  // An ordinary block that its choice leaves off is judged by its easiest route.
-  has_stairs = atlas.line_route(ordinary.at(spot))?.has_stairs()
-    else atlas.route(ordinary, spot.junction)?.has_stairs()
-  if has_stairs == false { ordinary } else { step_free }
+  // A plain block that its choice leaves off is judged by its easiest route.
+  has_stairs = atlas.line_route(plain.at(spot))?.has_stairs()
+    else atlas.route(plain, spot.junction)?.has_stairs()
+  if has_stairs == false { plain } else { step_free }
 }
 
 fn effort_left(atlas: Atlas, visit: Visit, from: JunctionId) -> Int? {

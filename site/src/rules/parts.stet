@@ -101,7 +101,8 @@ pub fn Spot.order(self) -> (Int, Int) { (Int(@junction), Int(@side)) }
 pub type Subject = destination(DestinationId) | zone(Zone) | elevator(Elevator)
 pub Subject is Json
 
-// What a planner puts on a panel. It has no arrow, since that's worked out from the corridors.
+// What a planner puts on a panel. It has no arrow, since that's worked out from the corridors. One
+// that isn't step-free is called plain.
 pub data Block is Json { subject: Subject, is_step_free: Bool = false }
 
 // Whoever looks for an elevator may be unable to use stairs, so it's always signed step-free.

@@ -133,14 +133,14 @@ view BlockSummary(placement: Placement) {
 }
 
 // The blocks that a sign lacks. A step-free one is offered where the easiest route has stairs,
-// or the one that's chosen for the ordinary block.
+// or the one that's chosen for the plain block.
 fn blocks_to_offer(spot: Spot) -> List<Block> {
   var blocks = List<Block>()
   for subject in subjects_of(project.plan) {
-    ordinary = Block { subject }
-    blocks.push(ordinary)
-    if project.survey.atlas.route(ordinary, spot.junction)?.has_stairs() == true
-        or project.survey.atlas.line_route(ordinary.at(spot))?.has_stairs() == true {
+    plain = Block { subject }
+    blocks.push(plain)
+    if project.survey.atlas.route(plain, spot.junction)?.has_stairs() == true
+        or project.survey.atlas.line_route(plain.at(spot))?.has_stairs() == true {
       blocks.push(Block { subject, is_step_free: true })
     }
   }
