@@ -2,7 +2,8 @@
 // it was at first, so small detours can't add up to a long one.
 import ./atlas { Atlas, is_at, serves }
 import ./following { followed_lines, is_followed }
-import ./outcomes { Outcome, is_allowed, outcome_of }
+import ./harm { is_allowed }
+import ./outcomes { Outcome, outcome_of }
 import ./panels { Line, Panels, line_for, long_panels, panel_at, panel_of, panels_of }
 import ./parts { Block, Placement, Spot }
 import ./plan { Plan }

@@ -1,6 +1,6 @@
 // Which lines visitors follow, whichever elevators they pick.
 import ./atlas { Atlas }
-import ./outcomes { can_take, moves_of }
+import ./moves { is_on_a_walk, moves_of }
 import ./panels { Panels, panels_of }
 import ./parts { Placement }
 import ./plan { Plan }
@@ -21,7 +21,7 @@ spec fn is_followed_on(plan: Plan, atlas: Atlas, panels: Panels, placement: Plac
 
   any visit: Visit {
     is_due(plan, visit) and any step: Step {
-      step.placement() == placement and can_take(plan, atlas, panels, visit, step)
+      step.placement() == placement and is_on_a_walk(plan, atlas, panels, visit, step)
     }
   }
 }

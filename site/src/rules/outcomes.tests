@@ -1,5 +1,6 @@
 import ./builders { between, elevators, side_of }
 import ./fixtures { maternity, to_maternity, towers }
+import ./harm { is_allowed }
 import ./panels { panels_of }
 import ./parts { Destination }
 

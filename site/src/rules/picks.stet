@@ -4,8 +4,8 @@ import ./panels { Panels }
 import ./parts { Elevator }
 import ./plan { Plan }
 import ./trails {
-  Picks, Trail, Visit, advance, decision_at, goes_round, is_due, is_walk, last_stance, pick_at,
-  stance_after, stances_in, stays_in, visitor_on, visits_to,
+  Picks, Trail, Visit, advance, decision_at, goes_round, is_due, follows_picks, last_stance,
+  pick_at, stance_after, stances_in, stays_in, visitor_on, visits_to,
 }
 import ./visitor { Decision, Stance, Step }
 
@@ -82,7 +82,7 @@ pub fn follow_every_pick(plan: Plan, atlas: Atlas, panels: Panels, visit: Visit)
   spec var searched: List<Stance> = []
   loop {
     invariant untried.size == steps.size + 1 and retraced <= most_steps_retraced
-    invariant is_walk(plan, atlas, panels, visit, picks, steps)
+    invariant follows_picks(plan, atlas, panels, visit, picks, steps)
     invariant steps.all_distinct(step => step.after())
     invariant every step in steps { atlas.ways.has(step.way) and not finished.has(step.after()) }
     invariant every stance in finished { searched.has(stance) }

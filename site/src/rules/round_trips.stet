@@ -1,7 +1,7 @@
 // The lines whose visitors may set off along a chosen corridor, and come back to that junction,
 // whichever elevators they pick.
 import ./atlas { Atlas }
-import ./outcomes { Moves, Walk, is_path, is_run, moves_of }
+import ./moves { Moves, Walk, follows_moves, follows_some_picks, moves_of }
 import ./panels { Panels }
 import ./parts { JunctionId, Placement }
 import ./plan { Plan }
@@ -37,7 +37,7 @@ pub spec fn can_come_back(
   opaque
 
   any walk: Walk {
-    is_run(plan, atlas, panels, visit, walk.steps) and any step in walk.steps {
+    follows_some_picks(plan, atlas, panels, visit, walk.steps) and any step in walk.steps {
       takes_choice(plan, step, placement) and goes_by(walk, step, placement.spot.junction)
     }
   }
@@ -79,7 +79,7 @@ fn round_trips_on(plan: Plan, atlas: Atlas, panels: Panels, visit: Visit) -> Lis
   moves = moves_of(plan, atlas, panels, visit)
   steps = moves.values().flat_map(it => copy it)
   prove every walk: Walk {
-    if is_path(moves, start, walk.steps) {
+    if follows_moves(moves, start, walk.steps) {
       every step in walk.steps { steps.has(step) }
     }
   }
@@ -89,7 +89,7 @@ fn round_trips_on(plan: Plan, atlas: Atlas, panels: Panels, visit: Visit) -> Lis
     invariant every walk: Walk {
       every placement: Placement {
         every done in steps[..at] {
-          if is_path(moves, start, walk.steps)
+          if follows_moves(moves, start, walk.steps)
               and takes_choice(plan, done, placement)
               and goes_by(walk, done, placement.spot.junction) {
             placements.has(placement)
@@ -111,7 +111,7 @@ fn round_trips_on(plan: Plan, atlas: Atlas, panels: Panels, visit: Visit) -> Lis
 fn leads_to(moves: Moves, step: Step, junction: JunctionId) -> Bool {
   claim every start: Stance {
     every walk: Walk {
-      if is_path(moves, start, walk.steps) and goes_by(walk, step, junction) { result }
+      if follows_moves(moves, start, walk.steps) and goes_by(walk, step, junction) { result }
     }
   }
 
@@ -120,7 +120,7 @@ fn leads_to(moves: Moves, step: Step, junction: JunctionId) -> Bool {
     every walk: Walk {
       every first in 0..walk.steps.size {
         every last in first..walk.steps.size {
-          if is_path(moves, start, walk.steps) and walk.steps[first] == step {
+          if follows_moves(moves, start, walk.steps) and walk.steps[first] == step {
             stances.has(walk.steps[last].after())
           }
         }
@@ -167,7 +167,7 @@ proof fn stays_among(
   first: Int,
   last: Int,
 ) {
-  require is_path(moves, start, walk.steps) and 0 <= first <= last < walk.steps.size
+  require follows_moves(moves, start, walk.steps) and 0 <= first <= last < walk.steps.size
   require is_closed(moves, stances) and stances.has(walk.steps[first].after())
 
   claim stances.has(walk.steps[last].after())

@@ -1,11 +1,12 @@
 // Shortens the panels that are too long, and says what that would change.
 import ./draft { Draft, has_the_protected, keeps_the_pinned, was_too_long }
 import ./following { is_followed }
-import ./outcomes { is_allowed, outcome_of }
+import ./harm { allows_nothing_worse, is_allowed, is_no_worse }
+import ./outcomes { outcome_of }
 import ./panels { Panel, long_panels }
 import ./parts { Block, Placement, Spot }
 import ./plan { Plan }
-import ./signage { Signage, allows_nothing_worse, is_no_worse }
+import ./signage { Signage }
 import ./survey { has_arrived }
 import ./swaps { best_swaps }
 import ./trails { Trail, Visit, visits_to }

@@ -108,7 +108,7 @@ pub fn decision_at(
 }
 
 // Whether these steps are unbroken from the entrance, and each is what the visitor decided.
-pub spec fn is_walk(
+pub spec fn follows_picks(
   plan: Plan,
   atlas: Atlas,
   panels: Panels,
@@ -134,7 +134,7 @@ pub spec fn goes_round(
   opaque
 
   last = stance_after(visit, steps, steps.size)
-  is_walk(plan, atlas, panels, visit, picks, steps)
+  follows_picks(plan, atlas, panels, visit, picks, steps)
     and decision_at(plan, atlas, panels, visit, last, pick_at(picks, last)) is some(:go(next))
     and steps.any(step => step.after() == next.after())
 }
@@ -145,7 +145,7 @@ pub spec fn Trail.is_true_to(self, plan: Plan, atlas: Atlas, panels: Panels) -> 
   opaque
 
   last = stance_after(@visit, @steps, @steps.size)
-  is_walk(plan, atlas, panels, @visit, @picks, @steps)
+  follows_picks(plan, atlas, panels, @visit, @picks, @steps)
     and @end == last.at
     and (@trouble is none) == (plan.destinations.get(@visit.destination)?.junction == @end.junction)
     and match decision_at(plan, atlas, panels, @visit, last, pick_at(@picks, last)) {
@@ -186,7 +186,7 @@ pub fn advance(
   steps: [Step],
 ) -> Progress {
   proved require is_due(plan, visit) and stays_in(plan, atlas)
-  proved require is_walk(plan, atlas, panels, visit, picks, steps)
+  proved require follows_picks(plan, atlas, panels, visit, picks, steps)
 
   spec here = stance_after(visit, steps, steps.size)
   spec decision = decision_at(plan, atlas, panels, visit, here, pick_at(picks, here))
@@ -217,7 +217,7 @@ pub fn advance(
       lap = steps.size - start
       walked = steps[..end_of_first_lap(steps, lap)]
       last = last_stance(visit, walked)
-      prove is_walk(plan, atlas, panels, visit, picks, walked)
+      prove follows_picks(plan, atlas, panels, visit, picks, walked)
       prove decision_at(plan, atlas, panels, visit, last, pick_at(picks, last)) is some(:go(again))
         and again.way == walked[walked.size - lap].way
       :end(Trail { visit, picks, steps: walked, end: last.at, trouble: :circle })
@@ -267,7 +267,7 @@ pub fn follow(plan: Plan, atlas: Atlas, panels: Panels, visit: Visit, picks: Pic
 
   var steps = List<Step>()
   loop {
-    invariant is_walk(plan, atlas, panels, visit, picks, steps)
+    invariant follows_picks(plan, atlas, panels, visit, picks, steps)
     decreases stances_in(atlas).count(it => not steps.any(step => step.after() == it))
 
     match advance(plan, atlas, panels, visit, picks, steps) {

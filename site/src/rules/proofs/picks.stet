@@ -204,7 +204,7 @@ proof fn stays_searched(maze: Maze, search: Search, picks: Picks, steps: [Step],
   spec here = stance_after(maze.visit, steps, count)
 
   require maze.is_closed(search) and 0 <= count <= steps.size
-  require is_walk(maze.plan, maze.atlas, maze.panels, maze.visit, picks, steps)
+  require follows_picks(maze.plan, maze.atlas, maze.panels, maze.visit, picks, steps)
 
   claim search.searched.has(here)
   claim search.has_circle()
