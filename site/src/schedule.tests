@@ -5,10 +5,10 @@ import ./rules/fixtures {
 }
 import ./rules/generated { hospital }
 import ./rules/parts { Junction, JunctionId, Wording }
-import ./rules/survey { Survey }
+import ./rules/signage { Signage }
 
 fn rows_of(plan: Plan) -> List<Text> {
-  text = schedule_csv(plan, Survey(plan).panels.values())
+  text = schedule_csv(plan, Signage(plan).panels.values())
   csv.rows(text, ',').map(row => row.join("|"))
 }
 
@@ -98,7 +98,7 @@ test "the schedule and the drawings agree on every line's words and symbols" (
   var plan = hospital(seed)
   plan.is_french_first = is_french_first
   plan.zone_wordings[:green] = Wording { english: "Laurier Pavilion", french: "Pavillon Laurier" }
-  for _, panel in Survey(plan).panels {
+  for _, panel in Signage(plan).panels {
     var drawn = List<(Text, Text, Text)>()
     for band in drawing_of(plan, panel).bands {
       for (_, area) in band.rows {

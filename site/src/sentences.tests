@@ -4,7 +4,7 @@ import ./rules/fixtures {
   door, lifts, lobby, lobby_sign, maternity, pharmacy, shop, step_free_to_maternity, to_elevator,
   to_maternity, to_pharmacy, two_storeys, upper_lifts,
 }
-import ./rules/parts { Corridor, Junction }
+import ./rules/parts { Junction }
 
 // What the report says of one destination: where it drops out, why, and for whom.
 fn report(plan: Plan, destination: DestinationId) -> List<Text> {
@@ -77,11 +77,13 @@ test "a drawing doesn't say that there's no route where there's one with stairs"
   plan.unjoin(lobby, shop)
   plan.put_sign(spot, [to_elevator, step_free_to_maternity, to_pharmacy])
   survey = Survey(plan)
-  expect warnings_for(plan, survey, survey.panels[spot]).filter(it => it.contains("left off")) == [
-    "Elevator A is left off, since there's no step-free route.",
-    "Maternity (step-free) is left off, since there's no step-free route.",
-    "Pharmacy is left off, since there's no route.",
-  ]
+  expect warnings_for(plan, survey, survey.signage.panels[spot])
+      .filter(it => it.contains("left off"))
+    == [
+      "Elevator A is left off, since there's no step-free route.",
+      "Maternity (step-free) is left off, since there's no step-free route.",
+      "Pharmacy is left off, since there's no route.",
+    ]
 }
 
 test "a block that its choice leaves off isn't said to have no route at all" {
@@ -90,7 +92,7 @@ test "a block that its choice leaves off isn't said to have no route at all" {
   plan.add_block(to_pharmacy.at(lobby_sign))
   plan.choose_corridor(to_pharmacy.at(lobby_sign), lifts)
   survey = Survey(plan)
-  expect warnings_for(plan, survey, survey.panels[lobby_sign])
+  expect warnings_for(plan, survey, survey.signage.panels[lobby_sign])
     .has("Pharmacy is left off, since there's no route by way of Lifts.")
   expect report(plan, pharmacy) == [
     "J2-S The sign that faces south has nothing that leads there. Check the corridor that's chosen for its line on J2-S. 2 trails, from Hall",

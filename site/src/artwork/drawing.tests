@@ -3,13 +3,13 @@ import ../rules/gaps { mend_all }
 import ../rules/generated { hospital }
 import ../rules/panels { Line }
 import ../rules/parts { Destination, DestinationId, JunctionId, Spot, Wording }
-import ../rules/survey { Survey }
+import ../rules/signage { Signage }
 import ./strokes { pointing }
 import ./symbols { zone_symbol }
 
 const atrium_sign = Spot { junction: JunctionId(3), side: :south }
 
-fn draw(plan: Plan, spot: Spot) -> Drawing { drawing_of(plan, Survey(plan).panels[spot]) }
+fn draw(plan: Plan, spot: Spot) -> Drawing { drawing_of(plan, Signage(plan).panels[spot]) }
 
 // A band's words and the names of its symbols, in the order they're drawn.
 fn contents(band: Band) -> Text {
@@ -66,7 +66,7 @@ test "a panel grows by a stock width to fit the longer language" {
 test "on every panel, each line's two languages are in the band of its arrow" {
   var plan = example_plan()
   mend_all(edit plan)
-  for _, panel in Survey(plan).panels {
+  for _, panel in Signage(plan).panels {
     bands = drawing_of(plan, panel).bands
     for index, group in panel.groups {
       drawn = contents(bands[index + 1])
@@ -136,7 +136,7 @@ test "on any panel, a band has one arrow, and each row has its own line's names 
 ) {
   var plan = hospital(seed)
   plan.is_french_first = is_french_first
-  for _, panel in Survey(plan).panels {
+  for _, panel in Signage(plan).panels {
     bands = drawing_of(plan, panel).bands[1..]
     expect bands.size == panel.groups.size
     for index, group in panel.groups {
@@ -167,7 +167,7 @@ test "on any panel, the bands are stacked apart, and no words or symbols overlap
   seed: u64,
 ) {
   plan = hospital(seed)
-  for _, panel in Survey(plan).panels {
+  for _, panel in Signage(plan).panels {
     drawing = drawing_of(plan, panel)
     whole = Area { x: 0, y: 0, width: drawing.width, height: drawing.height }
     var top = 0
@@ -216,7 +216,7 @@ fn is_legible(band: Band) -> Bool {
 
 test "on any panel, both languages and every symbol stand out from what's behind them" (seed: u64) {
   for plan in [hospital(seed), example_plan()] {
-    for _, panel in Survey(plan).panels { expect drawing_of(plan, panel).bands.all(is_legible) }
+    for _, panel in Signage(plan).panels { expect drawing_of(plan, panel).bands.all(is_legible) }
   }
 }
 

@@ -1,14 +1,15 @@
 import random
 import ../sentences { block_label, clash_warning }
 import ./builders { between, hall, mended }
-import ./compass { Point, bearing, heading_for }
+import ./compass { bearing, heading_for }
 import ./generated { elevator_maze, hospital, with_choices }
-import ./parts { Junction, Placement }
+import ./parts { Placement }
 import ./slow_visitor { runs_of }
 import ./survey { Survey }
+import ./plan { Plan }
 
 fn warnings_of(plan: Plan, about: Str) -> List<Text> {
-  clashes_in(plan, Survey(plan))
+  clashes_in(Signage(plan))
     .map(clash => clash_warning(plan, clash))
     .filter(it => it.contains(about))
     .sorted()
@@ -91,7 +92,7 @@ test "just the junctions that the map draws on a corridor, unjoined, are warned 
       .map(id => Clash.unjoined(id, corridor))
   })
 
-  expect clashes_in(plan, Survey(plan)).filter(it => it is :unjoined(_, _)) == expected
+  expect clashes_in(Signage(plan)).filter(it => it is :unjoined(_, _)) == expected
 }
 
 // Half of these have had their missing lines added since their corridors were chosen.
@@ -129,7 +130,7 @@ test "just the chosen lines that some pick comes back from are warned of, once e
 test "just the lines whose arrow fits two corridors are warned of, followed or not" (seed: u64) {
   plan = hospital_with_choices(seed)
   var expected = List<Text>()
-  for spot, panel in Survey(plan).panels {
+  for spot, panel in Signage(plan).panels {
     here = plan.junctions[spot.junction].point
     for line in panel.lines() {
       heading = heading_for(spot.side, line.pointer.arrow() else continue)

@@ -4,30 +4,28 @@ import ./atlas { Atlas, is_at, serves }
 import ./following { followed_lines, is_followed }
 import ./harm { is_allowed }
 import ./outcomes { Outcome, outcome_of }
-import ./panels { Line, Panels, line_for, long_panels, panel_at, panel_of, panels_of }
+import ./panels { Line, Panel, line_for, long_panels, panel_at, panel_of }
 import ./parts { Block, Placement, Spot }
 import ./plan { Plan }
 import ./routes { Route }
-import ./trails { Visit, is_due, stays_in, visitor_on, visits_to }
+import ./signage { Signage }
+import ./trails { Visit, is_due, visitor_on, visits_to }
 
 pub type Outcomes = Map<Visit, Outcome>
 
-// `plan`, `at_first` and `followed` never change.
-// `signs` has the blocks of each panel that began too long.
+// `signs` has the blocks of each panel that began too long, and `signage` has the panels that those
+// now make. Its plan never changes, and nor do `at_first` and `followed`.
 pub type Draft {
-  pub readonly plan: Plan,
-  pub readonly atlas: Atlas,
+  pub readonly signage: Signage,
   pub readonly signs: Map<Spot, List<Block>>,
   pub readonly outcomes: Outcomes,
   at_first: Outcomes,
   followed: Set<Placement>,
-  panels: Panels,
 }
-  claim @atlas.is_of(@plan) and stays_in(@plan, @atlas)
-  claim every visit, _ in @outcomes { is_due(@plan, visit) }
-  claim every placement in @followed { is_followed(@plan, placement) }
+  claim every visit, _ in @outcomes { is_due(@signage.plan, visit) }
+  claim every placement in @followed { is_followed(@signage.plan, placement) }
   claim every spot, blocks in @signs {
-    was_too_long(@plan, spot) and has_the_protected(@plan, spot, blocks)
+    was_too_long(@signage.plan, spot) and has_the_protected(@signage.plan, spot, blocks)
   }
 
 pub spec fn was_too_long(plan: Plan, spot: Spot) -> Bool {
@@ -64,43 +62,51 @@ pub proof fn keeps_the_pinned(plan: Plan, spot: Spot, blocks: [Block]) {
 }
 
 pub fn Draft.new(plan: Plan) -> Draft {
-  claim identical(result.plan, plan)
+  claim identical(result.signage.plan, plan)
 
-  atlas = Atlas(plan)
-  panels = panels_of(plan, atlas)
-  signs = Map.of(long_panels(plan, panels), panel => (panel.spot, plan.blocks_at(panel.spot)))
-  outcomes = Map.of(visits_to(plan), visit => (visit, outcome_of(plan, atlas, panels, visit)))
-  followed = followed_lines(plan, atlas, panels)
-  Draft { plan, atlas, signs, outcomes, at_first: outcomes, followed, panels }
+  signage = Signage(plan)
+  signs =
+    Map.of(long_panels(plan, signage.panels), panel => (panel.spot, plan.blocks_at(panel.spot)))
+  outcomes = Map.of(visits_to(plan), visit => (visit, outcome_of(signage, visit)))
+  followed = followed_lines(signage)
+  Draft { signage, signs, outcomes, at_first: outcomes, followed }
 }
 
-pub fn Draft.is_too_long(self, spot: Spot) -> Bool { @panels[spot].is_too_long(@plan) }
+pub fn Draft.is_too_long(self, spot: Spot) -> Bool {
+  @signage.panels[spot].is_too_long(@signage.plan)
+}
 
-pub fn Draft.line(self, placement: Placement) -> Line? { line_for(@plan, @atlas, placement) }
+pub fn Draft.line(self, placement: Placement) -> Line? {
+  line_for(@signage.plan, @signage.atlas, placement)
+}
+
+fn Draft.panel_with(self, spot: Spot, blocks: [Block]) -> Panel {
+  panel_of(@signage.plan, @signage.atlas, spot, blocks)
+}
 
 // A line that shortening has added isn't the planner's, and may go again.
 fn Draft.is_unfollowed(self, placement: Placement) -> Bool {
-  @plan.has_block(placement) and not @followed.has(placement)
+  @signage.plan.has_block(placement) and not @followed.has(placement)
 }
 
 // Whether nothing protects a block, unless it's that no trail followed it.
 fn Draft.may_go_if_followed(self, placement: Placement) -> Bool {
-  claim if result and not @is_unfollowed(placement) { not is_protected(@plan, placement) }
+  claim if result and not @is_unfollowed(placement) { not is_protected(@signage.plan, placement) }
 
   Placement { spot, block } = placement
-  route = @atlas.route(block, spot.junction) else return false
-  prove if is_at(@plan, block.subject, spot.junction) {
-    serves(@plan, block, spot.junction, Route { ways: [], goal: spot.junction, effort: 0 })
+  route = @signage.atlas.route(block, spot.junction) else return false
+  prove if is_at(@signage.plan, block.subject, spot.junction) {
+    serves(@signage.plan, block, spot.junction, Route { ways: [], goal: spot.junction, effort: 0 })
   }
 
   is_here = route.effort <= 0 and block.subject is not :elevator(_)
-  is_emergency = block.subject is :destination(id) and @plan.destinations[id].is_emergency
-  not (is_here or is_emergency or @plan.is_pinned(placement))
+  is_emergency = block.subject is :destination(id) and @signage.plan.destinations[id].is_emergency
+  not (is_here or is_emergency or @signage.plan.is_pinned(placement))
 }
 
 // The blocks of a sign that aren't protected, in the planner's order.
 pub fn Draft.removable(self, spot: Spot) -> List<Block> {
-  claim every block in result { not is_protected(@plan, block.at(spot)) }
+  claim every block in result { not is_protected(@signage.plan, block.at(spot)) }
 
   @signs[spot].filter(
     block => @may_go_if_followed(block.at(spot)) and not @is_unfollowed(block.at(spot))
@@ -109,19 +115,19 @@ pub fn Draft.removable(self, spot: Spot) -> List<Block> {
 
 // The blocks of a sign that are protected only because no trail follows them.
 pub fn Draft.unfollowed(self, spot: Spot) -> List<Block> {
-  @plan.blocks_at(spot)
+  @signage.plan.blocks_at(spot)
     .filter(block => @may_go_if_followed(block.at(spot)) and @is_unfollowed(block.at(spot)))
 }
 
 // The visits that may come to a sign and have a use for one of these lines. Adding or removing
 // those makes no difference to any other.
 pub fn Draft.readers(self, spot: Spot, lines: [Line]) -> List<Visit> {
-  claim every visit in result { is_due(@plan, visit) }
+  claim every visit in result { is_due(@signage.plan, visit) }
 
-  here = @plan.junctions[spot.junction]
+  here = @signage.plan.junctions[spot.junction]
   @outcomes.keys().filter(visit => {
     if not @outcomes[visit].spots.has(spot) { return false }
-    visitor = visitor_on(@plan, visit)
+    visitor = visitor_on(@signage.plan, visit)
     lines.any(line => visitor.has_use_for(line, here))
   })
 }
@@ -129,29 +135,29 @@ pub fn Draft.readers(self, spot: Spot, lines: [Line]) -> List<Visit> {
 // How these visits would turn out if a sign had these blocks, or none if that isn't allowed. The
 // draft is left as it was.
 pub fn Draft.try_out(edit self, spot: Spot, blocks: [Block], visits: [Visit]) -> Outcomes? {
-  proved require every visit in visits { is_due(@plan, visit) }
-  claim identical(@plan, old @plan)
+  proved require every visit in visits { is_due(@signage.plan, visit) }
+  claim identical(@signage.plan, old @signage.plan)
   claim if result is some(tried) {
-    every visit, _ in tried { is_due(@plan, visit) }
+    every visit, _ in tried { is_due(@signage.plan, visit) }
   }
 
   var tried = Outcomes()
   if visits.is_empty() { return tried }
-  hanging = replace(edit @panels[spot], panel_of(@plan, @atlas, spot, blocks))
+  hanging = @signage.hang(@panel_with(spot, blocks))
   for visit in visits {
-    outcome = outcome_of(@plan, @atlas, @panels, visit)
-    if not is_allowed(@plan, @atlas, visit, @at_first[visit], outcome) { break }
+    outcome = outcome_of(@signage, visit)
+    if not is_allowed(@signage, visit, @at_first[visit], outcome) { break }
     tried[visit] = outcome
   }
 
-  @panels[spot] = hanging
+  @signage.hang(hanging)
   if tried.size == visits.size { tried } else { none }
 }
 
 // A new line takes the place of the first that it replaces. One that was dropped earlier isn't new
 // to the planner, so it goes back where they had it.
 fn Draft.place_for(self, spot: Spot, removed: [Block], added: Block?) -> Int {
-  original = @plan.blocks_at(spot)
+  original = @signage.plan.blocks_at(spot)
   later = if original.find_where(block => added == block) is some(at) {
     original[at..]
   } else {
@@ -164,18 +170,18 @@ fn Draft.place_for(self, spot: Spot, removed: [Block], added: Block?) -> Int {
 // Takes blocks off a sign, and may add one. It returns false, and changes nothing, if that isn't
 // allowed.
 pub fn Draft.change(edit self, spot: Spot, removed: [Block], added: Block? = none) -> Bool {
-  proved require every block in removed { not is_protected(@plan, block.at(spot)) }
-  claim identical(@plan, old @plan)
+  proved require every block in removed { not is_protected(@signage.plan, block.at(spot)) }
+  claim identical(@signage.plan, old @signage.plan)
 
   new: List<Block> = if added is some(block) { [block] } else { [] }
   at = @place_for(spot, removed, added)
   blocks = (@signs[spot][..at] + new + @signs[spot][at..]).filter(block => not removed.has(block))
   prove every block in @signs[spot] { blocks.has(block) or removed.has(block) }
-  prove has_the_protected(@plan, spot, blocks)
+  prove has_the_protected(@signage.plan, spot, blocks)
   readers = @readers(spot, (removed + new).filter_map(block => @line(block.at(spot))))
   outcomes = @try_out(spot, blocks, readers) else return false
   for visit, outcome in outcomes { @outcomes[visit] = outcome }
-  @panels[spot] = panel_of(@plan, @atlas, spot, blocks)
+  @signage.hang(@panel_with(spot, blocks))
   @signs[spot] = blocks
   true
 }

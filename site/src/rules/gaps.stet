@@ -1,10 +1,10 @@
 // Where the trails break, and what would mend them.
 import ./atlas { Atlas, serves }
-import ./panels { panel_at, panels_of }
 import ./parts { Block, DestinationId, JunctionId, Placement, Spot }
 import ./picks { follow_every_pick }
 import ./plan { Plan }
 import ./routes { Route }
+import ./signage { Signage }
 import ./trails { Trail, Visit, follow, visits_to }
 import ./visitor { Trouble }
 
@@ -23,7 +23,7 @@ pub data Gap { at: Spot, destination: DestinationId, trouble: Trouble, remedy: R
 // Each gap, with the visits that fail there.
 pub type Gaps = Map<Gap, List<Visit>>
 
-pub fn gap_in(plan: Plan, atlas: Atlas, trail: Trail) -> Gap? {
+pub fn gap_in(signage: Signage, trail: Trail) -> Gap? {
   claim result?.trouble == trail.trouble
   claim if result is some(gap) {
     gap.at == trail.end and gap.destination == trail.visit.destination
@@ -34,7 +34,7 @@ pub fn gap_in(plan: Plan, atlas: Atlas, trail: Trail) -> Gap? {
     at: trail.end,
     destination: trail.visit.destination,
     trouble,
-    remedy: remedy_for(plan, atlas, trail),
+    remedy: remedy_for(signage, trail),
   }
 }
 
@@ -57,11 +57,14 @@ pub spec fn is_right_about_routes(plan: Plan, remedy: Remedy, visit: Visit, at: 
   }
 }
 
-fn remedy_for(plan: Plan, atlas: Atlas, trail: Trail) -> Remedy {
-  claim if atlas.is_of(plan) { is_right_about_routes(plan, result, trail.visit, trail.end) }
+fn remedy_for(signage: Signage, trail: Trail) -> Remedy {
+  claim is_right_about_routes(signage.plan, result, trail.visit, trail.end)
   claim if result == :separate_corridors { trail.trouble == :unclear_arrow }
   claim if result == :separate_stops { trail.trouble == :unclear_stop }
-  claim if result is :change_choice(placement) { plan.chosen_corridor(placement) is not none }
+  claim if result is :change_choice(placement) {
+    signage.plan.chosen_corridor(placement) is not none
+  }
+
   claim if result is :add(placement) | :change_choice(placement) {
     placement.block.subject == :destination(trail.visit.destination)
       and (placement.spot == trail.end or trail.trouble == :circle)
@@ -69,28 +72,33 @@ fn remedy_for(plan: Plan, atlas: Atlas, trail: Trail) -> Remedy {
 
   visit = trail.visit
   plain = Block { subject: :destination(visit.destination) }
-  if atlas.route(plain, trail.end.junction) is none { return :build_route }
-  if effort_left(atlas, visit, trail.end.junction) is none { return :build_step_free_route }
+  if signage.atlas.route(plain, trail.end.junction) is none { return :build_route }
+  if effort_left(signage.atlas, visit, trail.end.junction) is none { return :build_step_free_route }
   if trail.trouble == :unclear_arrow { return :separate_corridors }
   if trail.trouble == :unclear_stop { return :separate_stops }
 
-  spot = if trail.trouble == :circle { wrong_turn(plan, atlas, trail) } else { trail.end }
-  placement = needed_at(plan, atlas, visit, spot).at(spot)
-  if plan.chosen_corridor(placement) is none { :add(placement) } else { :change_choice(placement) }
+  spot = if trail.trouble == :circle { wrong_turn(signage, trail) } else { trail.end }
+  placement = needed_at(signage, visit, spot).at(spot)
+  if signage.plan.chosen_corridor(placement) is none {
+    :add(placement)
+  } else {
+    :change_choice(placement)
+  }
 }
 
 // The block for their destination that a visitor would go by, if a sign had it.
-fn needed_at(plan: Plan, atlas: Atlas, visit: Visit, spot: Spot) -> Block {
+fn needed_at(signage: Signage, visit: Visit, spot: Spot) -> Block {
   plain = Block { subject: :destination(visit.destination) }
   step_free = Block { ..plain, is_step_free: true }
   if not visit.is_step_free { return plain }
-  if plan.blocks_at(spot).has(step_free) and atlas.line_route(step_free.at(spot)) is not none {
+  if signage.plan.blocks_at(spot).has(step_free)
+      and signage.atlas.line_route(step_free.at(spot)) is not none {
     return step_free
   }
 
   // A plain block that its choice leaves off is judged by its easiest route.
-  has_stairs = atlas.line_route(plain.at(spot))?.has_stairs()
-    else atlas.route(plain, spot.junction)?.has_stairs()
+  has_stairs = signage.atlas.line_route(plain.at(spot))?.has_stairs()
+    else signage.atlas.route(plain, spot.junction)?.has_stairs()
   if has_stairs == false { plain } else { step_free }
 }
 
@@ -101,85 +109,77 @@ fn effort_left(atlas: Atlas, visit: Visit, from: JunctionId) -> Int? {
 
 // The last place where a trail's circle leads no closer to its destination. A choice is the
 // planner's own, so a place that lacks a line comes first.
-fn wrong_turn(plan: Plan, atlas: Atlas, trail: Trail) -> Spot {
+fn wrong_turn(signage: Signage, trail: Trail) -> Spot {
   start = trail.steps.find_where(step => step.at.junction == trail.end.junction) else 0
   wrong = trail.steps[start..].filter(step => {
-    before = effort_left(atlas, trail.visit, step.at.junction) else return true
-    after = effort_left(atlas, trail.visit, step.way.to.junction) else return true
+    before = effort_left(signage.atlas, trail.visit, step.at.junction) else return true
+    after = effort_left(signage.atlas, trail.visit, step.way.to.junction) else return true
     after >= before
   })
 
-  if wrong.last_where(step => lacks_a_line(plan, atlas, trail.visit, step.at)) is some(step) {
+  if wrong.last_where(step => lacks_a_line(signage, trail.visit, step.at)) is some(step) {
     return step.at
   }
 
   // The next lap may make the same turn, by the sign on another side of that junction.
   turns_at_end = wrong.any(step => step.at.junction == trail.end.junction)
-  if turns_at_end and lacks_a_line(plan, atlas, trail.visit, trail.end) { return trail.end }
+  if turns_at_end and lacks_a_line(signage, trail.visit, trail.end) { return trail.end }
   wrong.last()?.at else trail.end
 }
 
-fn lacks_a_line(plan: Plan, atlas: Atlas, visit: Visit, spot: Spot) -> Bool {
-  not plan.blocks_at(spot).has(needed_at(plan, atlas, visit, spot))
+fn lacks_a_line(signage: Signage, visit: Visit, spot: Spot) -> Bool {
+  not signage.plan.blocks_at(spot).has(needed_at(signage, visit, spot))
 }
 
-pub fn gaps_in(plan: Plan, atlas: Atlas, trails: [Trail]) -> Gaps {
+pub fn gaps_in(signage: Signage, trails: [Trail]) -> Gaps {
   claim every trail in trails {
-    if gap_in(plan, atlas, trail) is some(gap) { result.has(gap) and result[gap].has(trail.visit) }
+    if gap_in(signage, trail) is some(gap) { result.has(gap) and result[gap].has(trail.visit) }
   }
 
   // No gap is made up, and each lists just the visits that fail there.
   claim every gap, visits in result {
     not visits.is_empty()
-      and visits
-        == trails.filter(trail => gap_in(plan, atlas, trail) == gap).map(trail => trail.visit)
+      and visits == trails.filter(trail => gap_in(signage, trail) == gap).map(trail => trail.visit)
   }
 
   var gaps = Gaps()
   for at, trail in trails {
     invariant every gap: Gap {
       (gaps.get(gap) else [])
-        == trails[..at].filter(it => gap_in(plan, atlas, it) == gap).map(it => it.visit)
+        == trails[..at].filter(it => gap_in(signage, it) == gap).map(it => it.visit)
     }
 
-    if gap_in(plan, atlas, trail) is some(gap) { gaps.get_or_insert(gap, []).push(trail.visit) }
+    if gap_in(signage, trail) is some(gap) { gaps.get_or_insert(gap, []).push(trail.visit) }
   }
 
   gaps
 }
 
-spec fn has_the_same_building(plan: Plan, other: Plan) -> Bool {
-  identical(plan.junctions, other.junctions)
-    and identical(plan.corridors, other.corridors)
-    and identical(plan.destinations, other.destinations)
-}
-
 // Adds blocks, and the signs to hold them, until no trail breaks for want of one. A new line can
 // divert a trail that was already checked, so it goes round until a pass adds nothing.
 pub fn mend_all(edit plan: Plan) {
-  claim has_the_same_building(plan, old plan)
+  claim plan.has_the_same_building(old plan)
   claim plan.has_the_same_choices(old plan)
-
-  atlas = Atlas(plan)
 
   // Everyone can follow a step-free line, so adding those first keeps the panels short.
   visits = visits_to(plan).sorted_by(visit => not visit.is_step_free)
-  var panels = panels_of(plan, atlas), is_settled = false
+  var signage = Signage(plan), is_settled = false
   while not is_settled {
     is_settled = true
     for visit in visits {
       // A line that's added early on a trail may spare the later picks, so the shortest go first.
-      broken = follow_every_pick(plan, atlas, panels, visit).filter(it => it.trouble is not none)
+      broken = follow_every_pick(signage, visit).filter(it => it.trouble is not none)
       for trail in broken.sorted_by(it => it.steps.size) {
         loop {
-          gap = gap_in(plan, atlas, follow(plan, atlas, panels, visit, trail.picks)) else break
+          gap = gap_in(signage, follow(signage, visit, trail.picks)) else break
           :add(placement) = gap.remedy else break
-          if plan.has_block(placement) { panic("a remedy is a block that's missing") }
-          plan.add_block(placement)
-          panels[placement.spot] = panel_at(plan, atlas, placement.spot)
+          if signage.plan.has_block(placement) { panic("a remedy is a block that's missing") }
+          signage.add_block(placement)
           is_settled = false
         }
       }
     }
   }
+
+  plan = signage.plan
 }

@@ -1,11 +1,10 @@
 // The harm that shortening mustn't do to a trail. `is_allowed` is the check that runs, and
 // `is_no_worse` says what it's proved to let through. They share no code, so one slip can't change
 // both.
-import ./atlas { Atlas, serves }
+import ./atlas { serves }
 import ./outcomes { Outcome, can_go, metres }
 import ./parts { Block }
 import ./picks { end_alike }
-import ./plan { Plan }
 import ./routes { Route }
 import ./signage { Signage }
 import ./trails { Trail, Visit, is_due }
@@ -14,7 +13,7 @@ import ./trails { Trail, Visit, is_due }
 const longest_detour = 50
 
 // Whether shortening may turn a visit's outcome from one of these into the other.
-pub fn is_allowed(plan: Plan, atlas: Atlas, visit: Visit, before: Outcome, after: Outcome) -> Bool {
+pub fn is_allowed(signage: Signage, visit: Visit, before: Outcome, after: Outcome) -> Bool {
   if not after.gaps.all(gap => before.gaps.has(gap)) { return false }
   if not before.switches.has_all(after.switches) { return false }
 
@@ -22,9 +21,9 @@ pub fn is_allowed(plan: Plan, atlas: Atlas, visit: Visit, before: Outcome, after
   was = before.length else return true
   length = after.length else return false
   if length <= was { return true }
-  if plan.destinations[visit.destination].is_emergency { return false }
+  if signage.plan.destinations[visit.destination].is_emergency { return false }
   block = Block { subject: :destination(visit.destination), is_step_free: visit.is_step_free }
-  atlas.route(block, visit.entrance.junction) is some(easiest)
+  signage.atlas.route(block, visit.entrance.junction) is some(easiest)
     and length - longest_detour <= easiest.effort
 }
 
@@ -35,9 +34,9 @@ pub spec fn is_no_worse(before: Signage, trail: Trail) -> Bool {
   opaque
 
   (plan, visit) = (before.plan, trail.visit)
-  broke_so = any other: Trail { before.has(other) and end_alike(other, trail) }
+  broke_so = any other: Trail { other.is_possible_on(before) and end_alike(other, trail) }
   broke_at_all = any other: Trail {
-    before.has(other) and other.visit == visit and other.trouble is not none
+    other.is_possible_on(before) and other.visit == visit and other.trouble is not none
   }
 
   block = Block { subject: :destination(visit.destination), is_step_free: visit.is_step_free }
@@ -48,7 +47,7 @@ pub spec fn is_no_worse(before: Signage, trail: Trail) -> Bool {
       }
     }
 
-  went_as_far = can_go(plan, before.atlas, before.panels, visit, metres(trail.steps))
+  went_as_far = can_go(before, visit, metres(trail.steps))
   (trail.trouble is none or broke_so) and (broke_at_all or went_as_far or is_near_easiest)
 }
 
@@ -59,26 +58,26 @@ pub proof fn allows_nothing_worse(
   was: Outcome,
   now: Outcome,
 ) {
-  require is_due(before.plan, visit) and was.is_of(before.plan, before.atlas, before.panels, visit)
-  require now.is_of(after.plan, after.atlas, after.panels, visit)
-  require is_allowed(before.plan, before.atlas, visit, was, now)
+  require is_due(before.plan, visit) and was.is_of(before, visit)
+  require now.is_of(after, visit)
+  require is_allowed(before, visit, was, now)
 
   claim every trail: Trail {
-    if trail.visit == visit and after.has(trail) { is_no_worse(before, trail) }
+    if trail.visit == visit and trail.is_possible_on(after) { is_no_worse(before, trail) }
   }
 
   prove every trail: Trail {
-    if trail.visit == visit and after.has(trail) { is_no_worse(before, trail) }
+    if trail.visit == visit and trail.is_possible_on(after) { is_no_worse(before, trail) }
   } by {
     prove if was.length is none {
       any other: Trail {
-        before.has(other) and other.visit == visit and other.trouble is not none
+        other.is_possible_on(before) and other.visit == visit and other.trouble is not none
       }
     }
 
     prove if was.length is not none { now.length is some(length) and metres(trail.steps) <= length }
     prove if was.length is some(length) and metres(trail.steps) <= length {
-      can_go(before.plan, before.atlas, before.panels, visit, metres(trail.steps))
+      can_go(before, visit, metres(trail.steps))
     }
   }
 }

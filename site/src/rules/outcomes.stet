@@ -1,11 +1,9 @@
 // How a visit turns out over all of its picks.
-import ./atlas { Atlas }
 import ./moves { Moves, Walk, are_steps_from, follows_moves, follows_some_picks, moves_of }
-import ./panels { Panels }
 import ./parts { Elevator, Spot }
 import ./picks { follow_every_pick }
-import ./plan { Plan }
-import ./trails { Trail, Visit, is_due, stays_in }
+import ./signage { Signage }
+import ./trails { Trail, Visit, is_due }
 import ./visitor { Stance, Step, Trouble }
 
 part proofs/outcomes
@@ -20,29 +18,29 @@ pub data Outcome {
 pub spec fn metres(steps: [Step]) -> Int { steps.sum(step => Int(step.way.effort)) }
 
 // Whether some picks take a visitor this far from their entrance.
-pub spec fn can_go(plan: Plan, atlas: Atlas, panels: Panels, visit: Visit, length: Int) -> Bool {
+pub spec fn can_go(signage: Signage, visit: Visit, length: Int) -> Bool {
   opaque
 
   any walk: Walk {
-    follows_some_picks(plan, atlas, panels, visit, walk.steps) and metres(walk.steps) >= length
+    follows_some_picks(signage, visit, walk.steps) and metres(walk.steps) >= length
   }
 }
 
 // Whether the gaps are just where this visit's picks break, and the length is that of its longest.
-pub spec fn Outcome.is_of(self, plan: Plan, atlas: Atlas, panels: Panels, visit: Visit) -> Bool {
+pub spec fn Outcome.is_of(self, signage: Signage, visit: Visit) -> Bool {
   opaque
 
   has_real_gaps = every (end, trouble) in @gaps {
     any trail: Trail {
       trail.visit == visit
-        and trail.is_true_to(plan, atlas, panels)
+        and trail.is_true_to(signage)
         and trail.end == end
         and trail.trouble == trouble
     }
   }
 
   covers_every_pick = every trail: Trail {
-    if trail.visit == visit and trail.is_true_to(plan, atlas, panels) {
+    if trail.visit == visit and trail.is_true_to(signage) {
       (if trail.trouble is some(trouble) {
         any gap in @gaps {
           gap.1 == trouble and (trouble == :circle or gap.0 == trail.end)
@@ -54,19 +52,19 @@ pub spec fn Outcome.is_of(self, plan: Plan, atlas: Atlas, panels: Panels, visit:
   has_real_gaps
     and covers_every_pick
     and (@length is none) != @gaps.is_empty()
-    and if @length is some(longest) { can_go(plan, atlas, panels, visit, longest) }
+    and if @length is some(longest) { can_go(signage, visit, longest) }
 }
 
-pub fn outcome_of(plan: Plan, atlas: Atlas, panels: Panels, visit: Visit) -> Outcome {
-  proved require is_due(plan, visit) and stays_in(plan, atlas)
-  claim result.is_of(plan, atlas, panels, visit)
+pub fn outcome_of(signage: Signage, visit: Visit) -> Outcome {
+  proved require is_due(signage.plan, visit)
+  claim result.is_of(signage, visit)
 
-  gaps = follow_every_pick(plan, atlas, panels, visit).filter_map(it => (it.end, try it.trouble))
-  moves = moves_of(plan, atlas, panels, visit)
+  gaps = follow_every_pick(signage, visit).filter_map(it => (it.end, try it.trouble))
+  moves = moves_of(signage, visit)
   var lengths = Map<Stance, Int>(), length: Int? = none
   if gaps.is_empty() {
     length = longest_walk(moves, Stance { at: visit.entrance }, edit lengths)
-    proof measures_every_pick(plan, atlas, panels, visit, moves, lengths)
+    proof measures_every_pick(signage, visit, moves, lengths)
   }
 
   Outcome { gaps, length, switches: switches_in(moves), spots: Set.of(moves.map((it, _) => it.at)) }

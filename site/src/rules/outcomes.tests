@@ -1,15 +1,12 @@
 import ./builders { between, elevators, side_of }
 import ./fixtures { maternity, to_maternity, towers }
 import ./harm { is_allowed }
-import ./panels { panels_of }
 import ./parts { Destination }
+import ./plan { Plan }
 
 const visit = Visit { entrance: side_of(1, :south), destination: maternity, is_step_free: false }
 
-fn outcome_in(plan: Plan) -> Outcome {
-  atlas = Atlas(plan)
-  outcome_of(plan, atlas, panels_of(plan, atlas), visit)
-}
+fn outcome_in(plan: Plan) -> Outcome { outcome_of(Signage(plan), visit) }
 
 // Maternity is 90 m away by elevator A, and 115 m by B.
 fn joined_towers() -> Plan {
@@ -41,11 +38,10 @@ fn arriving(length: Int) -> Outcome { Outcome { gaps: [], length, switches: Set(
 
 test "a trail may grow to 50 m more than its easiest route, unless it's for an emergency" {
   var plan = joined_towers()
-  atlas = Atlas(plan)
   for (was, now, is_fine) in [
     (90, 140, true), (90, 141, false), (150, 150, true), (150, 151, false),
   ] {
-    expect is_allowed(plan, atlas, visit, arriving(was), arriving(now)) == is_fine
+    expect is_allowed(Signage(plan), visit, arriving(was), arriving(now)) == is_fine
   }
 
   plan.put_destination(maternity, Destination {
@@ -53,15 +49,15 @@ test "a trail may grow to 50 m more than its easiest route, unless it's for an e
     is_emergency: true,
   })
 
-  expect is_allowed(plan, atlas, visit, arriving(100), arriving(100))
-  expect not is_allowed(plan, atlas, visit, arriving(100), arriving(101))
+  expect is_allowed(Signage(plan), visit, arriving(100), arriving(100))
+  expect not is_allowed(Signage(plan), visit, arriving(100), arriving(101))
 }
 
 test "a broken trail may be mended, but may not break anywhere new" {
   var plan = towers()
-  (atlas, before) = (Atlas(plan), outcome_in(plan))
-  expect is_allowed(plan, atlas, visit, before, before)
-  expect is_allowed(plan, atlas, visit, before, arriving(500))
+  before = outcome_in(plan)
+  expect is_allowed(Signage(plan), visit, before, before)
+  expect is_allowed(Signage(plan), visit, before, arriving(500))
   plan.remove_sign(side_of(4, :west))
-  expect not is_allowed(plan, atlas, visit, before, outcome_in(plan))
+  expect not is_allowed(Signage(plan), visit, before, outcome_in(plan))
 }

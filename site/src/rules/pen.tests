@@ -2,7 +2,7 @@ import random
 import ./builders { between, hall, past_the_lobby }
 import ./clashes { clashes_in }
 import ./parts { Corridor }
-import ./survey { Survey }
+import ./signage { Signage }
 
 fn slanting() -> Plan { past_the_lobby([hall(60, 50)], [(2, 3)], []) }
 
@@ -22,8 +22,7 @@ test "a click goes to its grid point, unless that would miss the corridor or cha
 test "a click beside a junction splits only the corridor that it's on" {
   var plan = past_the_lobby([hall(2, 42), hall(2, 70), hall(-30, 42)], [(3, 4), (3, 5)], [])
   id = draw(edit plan, none, 1, Place { east: 2.0, north: 46.0 })
-  expect plan.far_ends(id) == [JunctionId(3), JunctionId(4)]
-    and clashes_in(plan, Survey(plan)) == []
+  expect plan.far_ends(id) == [JunctionId(3), JunctionId(4)] and clashes_in(Signage(plan)) == []
 }
 
 test "a corridor that only the drawn width reaches is split after the new one is added" {

@@ -1,11 +1,9 @@
 // Tries every elevator that a visitor might pick, to find each way that their visit can end.
-import ./atlas { Atlas }
-import ./panels { Panels }
 import ./parts { Elevator }
-import ./plan { Plan }
+import ./signage { Signage }
 import ./trails {
   Picks, Trail, Visit, advance, decision_at, goes_round, is_due, follows_picks, last_stance,
-  pick_at, stance_after, stances_in, stays_in, visitor_on, visits_to,
+  pick_at, stance_after, stances_in, visitor_on, visits_to,
 }
 import ./visitor { Decision, Stance, Step }
 
@@ -17,19 +15,18 @@ part proofs/picks
 const most_steps_retraced = 1000
 
 // The picks that are worth trying at a stance. Any other goes as if the visitor didn't mind.
-pub fn picks_at(plan: Plan, panels: Panels, visit: Visit, stance: Stance) -> List<Elevator?> {
-  proved require plan.destinations.has(visit.destination) and plan.junctions.has(stance.at.junction)
+pub fn picks_at(signage: Signage, visit: Visit, stance: Stance) -> List<Elevator?> {
+  proved require signage.plan.destinations.has(visit.destination)
+    and signage.plan.junctions.has(stance.at.junction)
   claim result.has(none)
-  claim every atlas: Atlas {
-    every pick: Elevator? {
-      result.has(pick)
-        or decision_at(plan, atlas, panels, visit, stance, pick)
-          == decision_at(plan, atlas, panels, visit, stance, none)
-    }
+  claim every pick: Elevator? {
+    result.has(pick)
+      or decision_at(signage, visit, stance, pick) == decision_at(signage, visit, stance, none)
   }
 
-  lines = panels.get(stance.at)?.lines() else []
-  visitor_on(plan, visit).picks_among(lines, plan.junctions[stance.at.junction], stance.elevator)
+  lines = signage.panels.get(stance.at)?.lines() else []
+  visitor_on(signage.plan, visit)
+    .picks_among(lines, signage.plan.junctions[stance.at.junction], stance.elevator)
 }
 
 // Whether two trails end in the same way, and unless that's a circle, at the same place.
@@ -40,17 +37,11 @@ pub spec fn end_alike(one: Trail, other: Trail) -> Bool {
 }
 
 // Whether any run of picks on this visit ends as one of these trails does.
-pub spec fn has_every_ending(
-  plan: Plan,
-  atlas: Atlas,
-  panels: Panels,
-  visit: Visit,
-  trails: [Trail],
-) -> Bool {
+pub spec fn has_every_ending(signage: Signage, visit: Visit, trails: [Trail]) -> Bool {
   opaque
 
   every other: Trail {
-    if other.visit == visit and other.is_true_to(plan, atlas, panels) {
+    if other.visit == visit and other.is_true_to(signage) {
       trails.any(trail => end_alike(trail, other))
     }
   }
@@ -58,15 +49,13 @@ pub spec fn has_every_ending(
 
 // A trail for each way that this visit can end. The search goes depth first, and drops a pick that
 // leads where an earlier one has been.
-pub fn follow_every_pick(plan: Plan, atlas: Atlas, panels: Panels, visit: Visit) -> List<Trail> {
-  proved require is_due(plan, visit) and stays_in(plan, atlas)
+pub fn follow_every_pick(signage: Signage, visit: Visit) -> List<Trail> {
+  proved require is_due(signage.plan, visit)
   claim terminates
-  claim every trail in result {
-    trail.visit == visit and trail.is_true_to(plan, atlas, panels)
-  }
+  claim every trail in result { trail.visit == visit and trail.is_true_to(signage) }
 
   claim not result.is_empty() and result.all_distinct(trail => (trail.end, trail.trouble))
-  claim has_every_ending(plan, atlas, panels, visit, result)
+  claim has_every_ending(signage, visit, result)
 
   var trails = List<Trail>(), steps = List<Step>(), picks = Picks()
 
@@ -74,21 +63,20 @@ pub fn follow_every_pick(plan: Plan, atlas: Atlas, panels: Panels, visit: Visit)
   var finished = Set<Stance>(), retraced = 0
 
   // The picks that are left at the entrance, and after each step.
-  var untried: List<List<Elevator?>> = [
-    picks_at(plan, panels, visit, Stance { at: visit.entrance }),
-  ]
-  spec maze = Maze { plan, atlas, panels, visit }
+  var untried: List<List<Elevator?>> = [picks_at(signage, visit, Stance { at: visit.entrance })]
+  spec maze = Maze { signage, visit }
   spec var path: List<Stance> = [Stance { at: visit.entrance }]
   spec var searched: List<Stance> = []
   loop {
     invariant untried.size == steps.size + 1 and retraced <= most_steps_retraced
-    invariant follows_picks(plan, atlas, panels, visit, picks, steps)
+    invariant follows_picks(signage, visit, picks, steps)
     invariant steps.all_distinct(step => step.after())
-    invariant every step in steps { atlas.ways.has(step.way) and not finished.has(step.after()) }
-    invariant every stance in finished { searched.has(stance) }
-    invariant every trail in trails {
-      trail.visit == visit and trail.is_true_to(plan, atlas, panels)
+    invariant every step in steps {
+      signage.atlas.ways.has(step.way) and not finished.has(step.after())
     }
+
+    invariant every stance in finished { searched.has(stance) }
+    invariant every trail in trails { trail.visit == visit and trail.is_true_to(signage) }
 
     invariant trails.all_distinct(trail => (trail.end, trail.trouble))
     invariant path.size == steps.size + 1
@@ -96,28 +84,29 @@ pub fn follow_every_pick(plan: Plan, atlas: Atlas, panels: Panels, visit: Visit)
     invariant maze.is_on_course(Search { trails, path, untried, searched })
     decreases (
       most_steps_retraced - retraced,
-      stances_in(atlas).count(it => not finished.has(it)),
-      stances_in(atlas).count(it => not steps.any(step => step.after() == it)),
+      stances_in(signage.atlas).count(it => not finished.has(it)),
+      stances_in(signage.atlas).count(it => not steps.any(step => step.after() == it)),
       untried[steps.size].size,
     )
 
     here = last_stance(visit, steps)
     spec before = Search { trails, path, untried, searched }
-    spec unfinished = stances_in(atlas).count(it => not finished.has(it))
-    spec unwalked = stances_in(atlas).count(it => not steps.any(step => step.after() == it))
+    spec unfinished = stances_in(signage.atlas).count(it => not finished.has(it))
+    spec unwalked = stances_in(signage.atlas).count(it => not steps.any(step => step.after() == it))
     if untried[steps.size].pop() is some(pick) {
       if pick != pick_at(picks, here) { picks[here] = pick }
-      match advance(plan, atlas, panels, visit, picks, steps) {
+      match advance(signage, visit, picks, steps) {
         :end(trail) => {
           is_known = trails.any(it => it.end == trail.end and it.trouble == trail.trouble)
           if not is_known { trails.push(trail) }
         }
         :step(next) => if not finished.has(next.after()) {
-          prove stances_in(atlas).has(next.after())
+          prove stances_in(signage.atlas).has(next.after())
           spec path = path + [next.after()]
-          untried.push(picks_at(plan, panels, visit, next.after()))
+          untried.push(picks_at(signage, visit, next.after()))
           steps.push(next)
-          prove stances_in(atlas).count(it => not steps.any(step => step.after() == it)) < unwalked
+          prove stances_in(signage.atlas).count(it => not steps.any(step => step.after() == it))
+            < unwalked
           prove maze.is_open(Search { trails, path, untried, searched }, steps.size)
         }
       }
@@ -130,9 +119,9 @@ pub fn follow_every_pick(plan: Plan, atlas: Atlas, panels: Panels, visit: Visit)
       if retraced < most_steps_retraced and meets_a_circle(steps, trails) {
         retraced += 1
       } else {
-        prove stances_in(atlas).has(here) and not finished.has(here)
+        prove stances_in(signage.atlas).has(here) and not finished.has(here)
         finished.add(here)
-        prove stances_in(atlas).count(it => not finished.has(it)) < unfinished
+        prove stances_in(signage.atlas).count(it => not finished.has(it)) < unfinished
       }
 
       spec searched = searched + [here]
@@ -150,35 +139,32 @@ fn meets_a_circle(steps: [Step], trails: [Trail]) -> Bool {
 }
 
 // Every visit gets its trails, so none can fail without being reported.
-pub fn trails_of(plan: Plan, atlas: Atlas, panels: Panels) -> List<Trail> {
-  proved require stays_in(plan, atlas)
+pub fn trails_of(signage: Signage) -> List<Trail> {
   claim every visit: Visit {
-    result.any(trail => trail.visit == visit) == is_due(plan, visit)
+    result.any(trail => trail.visit == visit) == is_due(signage.plan, visit)
   }
 
-  claim every trail in result { trail.is_true_to(plan, atlas, panels) }
+  claim every trail in result { trail.is_true_to(signage) }
   claim result.all_distinct(trail => (trail.visit, trail.end, trail.trouble))
   claim every other: Trail {
-    if is_due(plan, other.visit) and other.is_true_to(plan, atlas, panels) {
+    if is_due(signage.plan, other.visit) and other.is_true_to(signage) {
       result.any(trail => end_alike(trail, other))
     }
   }
 
-  visits = visits_to(plan)
+  visits = visits_to(signage.plan)
   var trails = List<Trail>()
   for at, visit in visits {
-    invariant every trail in trails {
-      visits[..at].has(trail.visit) and trail.is_true_to(plan, atlas, panels)
-    }
+    invariant every trail in trails { visits[..at].has(trail.visit) and trail.is_true_to(signage) }
 
     invariant every done in visits[..at] { trails.any(trail => trail.visit == done) }
     invariant every other: Trail {
-      if visits[..at].has(other.visit) and other.is_true_to(plan, atlas, panels) {
+      if visits[..at].has(other.visit) and other.is_true_to(signage) {
         trails.any(trail => end_alike(trail, other))
       }
     }
 
-    trails.append(follow_every_pick(plan, atlas, panels, visit))
+    trails.append(follow_every_pick(signage, visit))
   }
 
   trails

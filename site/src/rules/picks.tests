@@ -3,10 +3,11 @@ import ./builders { add_spur, between, elevators, hall, side_of }
 import ./fixtures { lobby, to_blue_zone, to_elevator, towers }
 import ./gaps { gap_in, mend_all }
 import ./generated { elevator_maze, hospital, with_choices }
-import ./parts { Block, Junction, JunctionId, Stop }
+import ./parts { Block, Junction, JunctionId }
 import ./slow_visitor { Ending, runs_of }
 import ./survey { Survey }
 import ./visitor { Trouble }
+import ./plan { Plan }
 
 fn expect_every_pick_reported(plan: Plan) {
   survey = Survey(plan)
@@ -41,9 +42,9 @@ test "each gap's picks lead to it again, and mending leaves no pick short of a l
   var plan = elevator_maze(seed)
   survey = Survey(plan)
   for gap, _ in survey.gaps {
-    trail = survey.trail_to(plan, gap) else panic("a gap has a trail")
-    expect gap_in(plan, survey.atlas, trail) == gap
-    expect survey.retrace(plan, trail.visit, trail.picks) == trail
+    trail = survey.trail_to(gap) else panic("a gap has a trail")
+    expect gap_in(survey.signage, trail) == gap
+    expect survey.retrace(trail.visit, trail.picks) == trail
   }
 
   mend_all(edit plan)

@@ -110,6 +110,12 @@ pub spec fn Plan.has_distinct_names(self) -> Bool {
   }
 }
 
+pub spec fn Plan.has_the_same_building(self, other: Plan) -> Bool {
+  identical(@junctions, other.junctions)
+    and identical(@corridors, other.corridors)
+    and identical(@destinations, other.destinations)
+}
+
 pub spec fn Plan.is_the_same_but_for_signs(self, other: Plan) -> Bool {
   @name == other.name
     and @is_french_first == other.is_french_first

@@ -1,11 +1,10 @@
 // The lines whose visitors may set off along a chosen corridor, and come back to that junction,
 // whichever elevators they pick.
-import ./atlas { Atlas }
 import ./moves { Moves, Walk, follows_moves, follows_some_picks, moves_of }
-import ./panels { Panels }
 import ./parts { JunctionId, Placement }
 import ./plan { Plan }
-import ./trails { Visit, is_due, stays_in, visits_to }
+import ./signage { Signage }
+import ./trails { Visit, is_due, visits_to }
 import ./visitor { Stance, Step }
 
 // Whether a step follows this line along its chosen corridor. In an elevator's own lobby the choice
@@ -27,56 +26,49 @@ spec fn goes_by(walk: Walk, step: Step, junction: JunctionId) -> Bool {
 }
 
 // Whether some picks have this visitor come back from a line's chosen corridor.
-pub spec fn can_come_back(
-  plan: Plan,
-  atlas: Atlas,
-  panels: Panels,
-  visit: Visit,
-  placement: Placement,
-) -> Bool {
+pub spec fn can_come_back(signage: Signage, visit: Visit, placement: Placement) -> Bool {
   opaque
 
   any walk: Walk {
-    follows_some_picks(plan, atlas, panels, visit, walk.steps) and any step in walk.steps {
-      takes_choice(plan, step, placement) and goes_by(walk, step, placement.spot.junction)
+    follows_some_picks(signage, visit, walk.steps) and any step in walk.steps {
+      takes_choice(signage.plan, step, placement) and goes_by(walk, step, placement.spot.junction)
     }
   }
 }
 
-pub fn round_trips_in(plan: Plan, atlas: Atlas, panels: Panels) -> Set<Placement> {
-  proved require stays_in(plan, atlas)
+pub fn round_trips_in(signage: Signage) -> Set<Placement> {
   claim every visit: Visit {
     every placement: Placement {
-      if is_due(plan, visit) and can_come_back(plan, atlas, panels, visit, placement) {
+      if is_due(signage.plan, visit) and can_come_back(signage, visit, placement) {
         result.has(placement)
       }
     }
   }
 
   var placements = Set<Placement>()
-  if plan.chosen_corridors.is_empty() { return placements }
-  visits = visits_to(plan)
+  if signage.plan.chosen_corridors.is_empty() { return placements }
+  visits = visits_to(signage.plan)
   for at, visit in visits {
     invariant every done in visits[..at] {
       every placement: Placement {
-        if can_come_back(plan, atlas, panels, done, placement) { placements.has(placement) }
+        if can_come_back(signage, done, placement) { placements.has(placement) }
       }
     }
 
-    placements.extend(round_trips_on(plan, atlas, panels, visit))
+    placements.extend(round_trips_on(signage, visit))
   }
 
   placements
 }
 
-fn round_trips_on(plan: Plan, atlas: Atlas, panels: Panels, visit: Visit) -> List<Placement> {
-  proved require is_due(plan, visit) and stays_in(plan, atlas)
+fn round_trips_on(signage: Signage, visit: Visit) -> List<Placement> {
+  proved require is_due(signage.plan, visit)
   claim every placement: Placement {
-    if can_come_back(plan, atlas, panels, visit, placement) { result.has(placement) }
+    if can_come_back(signage, visit, placement) { result.has(placement) }
   }
 
   spec start = Stance { at: visit.entrance }
-  moves = moves_of(plan, atlas, panels, visit)
+  moves = moves_of(signage, visit)
   steps = moves.values().flat_map(it => copy it)
   prove every walk: Walk {
     if follows_moves(moves, start, walk.steps) {
@@ -90,7 +82,7 @@ fn round_trips_on(plan: Plan, atlas: Atlas, panels: Panels, visit: Visit) -> Lis
       every placement: Placement {
         every done in steps[..at] {
           if follows_moves(moves, start, walk.steps)
-              and takes_choice(plan, done, placement)
+              and takes_choice(signage.plan, done, placement)
               and goes_by(walk, done, placement.spot.junction) {
             placements.has(placement)
           }
@@ -99,7 +91,8 @@ fn round_trips_on(plan: Plan, atlas: Atlas, panels: Panels, visit: Visit) -> Lis
     }
 
     placement = step.placement() else continue
-    if takes_choice(plan, step, placement) and leads_to(moves, step, placement.spot.junction) {
+    if takes_choice(signage.plan, step, placement)
+        and leads_to(moves, step, placement.spot.junction) {
       placements.push(placement)
     }
   }

@@ -4,7 +4,7 @@ import ./following { is_followed }
 import ./harm { allows_nothing_worse, is_allowed, is_no_worse }
 import ./outcomes { outcome_of }
 import ./panels { Panel, long_panels }
-import ./parts { Block, Placement, Spot }
+import ./parts { Block, Spot }
 import ./plan { Plan }
 import ./signage { Signage }
 import ./survey { has_arrived }
@@ -49,14 +49,14 @@ pub fn Shortening.new(plan: Plan) -> Shortening {
   spec before = Signage(plan)
   spec after = Signage(result.plan)
   claim every trail: Trail {
-    if after.has(trail) { is_no_worse(before, trail) }
+    if trail.is_possible_on(after) { is_no_worse(before, trail) }
   }
 
   // Nobody is stranded: a visitor who always arrived still does.
   claim every trail: Trail {
-    if after.has(trail) and not has_arrived(plan, trail) {
+    if trail.is_possible_on(after) and not has_arrived(plan, trail) {
       any other: Trail {
-        before.has(other) and other.visit == trail.visit and not has_arrived(plan, other)
+        other.is_possible_on(before) and other.visit == trail.visit and not has_arrived(plan, other)
       }
     }
   }
@@ -92,21 +92,21 @@ fn changes_between(plan: Plan, short: Plan) -> List<SignChange> {
 fn checked_detours(before: Signage, after: Signage) -> List<Detour> {
   proved require after.plan.is_the_same_but_for_signs(before.plan)
   claim every trail: Trail {
-    if after.has(trail) { is_no_worse(before, trail) }
+    if trail.is_possible_on(after) { is_no_worse(before, trail) }
   }
 
   var detours = List<Detour>()
   visits = visits_to(before.plan)
   for at, visit in visits {
     invariant every trail: Trail {
-      if visits[..at].has(trail.visit) and after.has(trail) { is_no_worse(before, trail) }
+      if visits[..at].has(trail.visit) and trail.is_possible_on(after) {
+        is_no_worse(before, trail)
+      }
     }
 
-    was = outcome_of(before.plan, before.atlas, before.panels, visit)
-    now = outcome_of(after.plan, after.atlas, after.panels, visit)
-    if not is_allowed(before.plan, before.atlas, visit, was, now) {
-      panic("shortening would harm a trail")
-    }
+    was = outcome_of(before, visit)
+    now = outcome_of(after, visit)
+    if not is_allowed(before, visit, was, now) { panic("shortening would harm a trail") }
 
     proof allows_nothing_worse(before, after, visit, was, now)
     if was.length is some(from) and now.length is some(to) and to > from {
@@ -148,14 +148,14 @@ fn make_a_pass(edit draft: Draft, may_drop: Bool = false) -> Bool {
 }
 
 fn shortened(start: Draft) -> Plan {
-  claim changes_only_long_panels(start.plan, result)
+  claim changes_only_long_panels(start.signage.plan, result)
 
   // A change to one sign can free a line on another, so it goes round until nothing changes. No
   // line is dropped until every panel has run out of swaps.
   var draft = copy start
   while make_a_pass(edit draft) or make_a_pass(edit draft, may_drop: true) {}
 
-  plan = start.plan
+  plan = start.signage.plan
   var short = copy plan
   for spot, blocks in draft.signs {
     invariant changes_only_long_panels(plan, short)

@@ -173,12 +173,12 @@ test "of two swaps that save as much, the one that adds less walking is made, th
 
 test "every panel of a five-level hospital comes to fit" {
   plan = mended(tower_block())
-  long = long_panels(plan, Survey(plan).panels)
+  long = long_panels(plan, Signage(plan).panels)
   expect long.size == 11 and long[0].line_count() == 34
 
   short = shortened(Draft(plan))
   survey = Survey(short)
-  expect long_panels(short, survey.panels) == []
+  expect long_panels(short, survey.signage.panels) == []
   expect survey.arrivals() == 204 and survey.trails.size == 204
   expect names_at(short, side_of(1, :west))
     == ["Emergency", "Ward 1.2", "Ward 1.3", "Ward 1.5", "Ward 1.6", "Ward 1.7", "Elevator A"]

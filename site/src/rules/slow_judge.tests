@@ -55,7 +55,7 @@ fn does_harm(plan: Plan, survey: Survey, before: Journeys, after: Journeys) -> B
     now = after[visit]
     block = Block { subject: :destination(visit.destination), is_step_free: visit.is_step_free }
     is_too_far = was.breaks.is_empty() and now.longest > was.longest and {
-      easiest = survey.atlas.route(block, visit.entrance.junction) else panic("it arrived")
+      easiest = survey.signage.atlas.route(block, visit.entrance.junction) else panic("it arrived")
       plan.destinations[visit.destination].is_emergency or now.longest > easiest.effort + 50
     }
 
@@ -67,7 +67,7 @@ fn does_harm(plan: Plan, survey: Survey, before: Journeys, after: Journeys) -> B
 }
 
 fn lines_at(plan: Plan, survey: Survey, spot: Spot) -> List<Line> {
-  plan.blocks_at(spot).filter_map(block => line_for(plan, survey.atlas, block.at(spot)))
+  plan.blocks_at(spot).filter_map(block => line_for(plan, survey.signage.atlas, block.at(spot)))
 }
 
 fn unprotected(plan: Plan, survey: Survey, spot: Spot) -> List<Block> {
@@ -92,9 +92,10 @@ fn unfollowed(plan: Plan, journeys: Journeys, spot: Spot) -> List<Block> {
 fn addable(plan: Plan, survey: Survey, spot: Spot) -> List<Block> {
   subjects_of(plan).filter(it => it is not :destination(_)).flat_map(subject => {
     (plain, step_free) = (Block { subject }, Block { subject, is_step_free: true })
-    has_stairs = line_for(plan, survey.atlas, plain.at(spot))?.has_stairs == true
+    has_stairs = line_for(plan, survey.signage.atlas, plain.at(spot))?.has_stairs == true
     [plain, step_free].filter(block => {
-      (has_stairs or block == plain) and survey.atlas.route(block, spot.junction) is not none
+      (has_stairs or block == plain)
+        and survey.signage.atlas.route(block, spot.junction) is not none
     })
   })
 }

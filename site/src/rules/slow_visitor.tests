@@ -29,7 +29,7 @@ fn lines_to_pick(
 ) -> List<Line> {
   here = plan.junctions[at.junction]
   goal = plan.junctions[plan.destinations[visit.destination].junction]
-  lines = (survey.panels.get(at)?.lines() else [])
+  lines = (survey.signage.panels.get(at)?.lines() else [])
     .filter(line => not (visit.is_step_free and line.has_stairs))
     .sorted_by(line => line.block.is_step_free != visit.is_step_free)
   by_name = lines.filter(line => line.block.subject == :destination(visit.destination))
@@ -73,7 +73,7 @@ pub fn runs_of(
   if at.junction == goal { return [Run { moves, lines, ending: :arrives }] }
 
   // For each line that they may pick, the moves that it could mean.
-  exits = survey.atlas.ways.filter(way => way.from.junction == at.junction)
+  exits = survey.signage.atlas.ways.filter(way => way.from.junction == at.junction)
   offered = lines_to_pick(plan, survey, visit, at, kept)
   var meanings = offered.map(line => {
     elevator = elevator_of(line)

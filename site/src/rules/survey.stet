@@ -1,11 +1,12 @@
 // All that's worked out from a plan. The page shows nothing about signs or trails but this.
 import ./atlas { Atlas }
 import ./gaps { Gap, Gaps, gap_in, gaps_in, is_right_about_routes }
-import ./panels { Panels, panels_of }
+import ./panels { panels_of }
 import ./parts { Spot }
 import ./picks { trails_of }
 import ./plan { Plan }
 import ./routes
+import ./signage { Signage }
 import ./trails { Picks, Trail, Visit, entrances_of, follow, is_due, visits_to }
 import ./ways { is_in_plan }
 
@@ -13,9 +14,8 @@ import ./ways { is_in_plan }
 // each way that a visit can end, whichever elevators are picked. `trails` has just one for each
 // visit, which breaks if any of them does.
 pub data Survey {
-  atlas: Atlas,
+  signage: Signage,
   approaches: Set<Spot>,
-  panels: Panels,
   branches: List<Trail>,
   trails: List<Trail>,
   gaps: Gaps,
@@ -30,12 +30,13 @@ pub fn Survey.new(plan: Plan) -> Survey {
   claim terminates
   claim never panics except [routes.is_shortcut, routes.Route.preceded_by]
 
-  claim result.atlas == Atlas(plan) and result.panels == panels_of(plan, result.atlas)
+  claim identical(result.signage.plan, plan) and result.signage.atlas == Atlas(plan)
+  claim result.signage.panels == panels_of(plan, result.signage.atlas)
 
   // Each sign has its panel, and what that says is true of the plan.
-  claim every spot, _ in plan.signs { result.panels.has(spot) }
-  claim every spot, panel in result.panels {
-    panel.spot == spot and panel.is_true_to(plan, result.atlas)
+  claim every spot, _ in plan.signs { result.signage.panels.has(spot) }
+  claim every spot, panel in result.signage.panels {
+    panel.spot == spot and panel.is_true_to(plan, result.signage.atlas)
   }
 
   // There's one trail for each visit that's due, and no other.
@@ -45,12 +46,12 @@ pub fn Survey.new(plan: Plan) -> Survey {
 
   claim result.trails.all_distinct(trail => trail.visit)
   claim every trail in result.trails { result.branches.any(it => identical(it, trail)) }
-  claim every trail in result.branches { trail.is_true_to(plan, result.atlas, result.panels) }
+  claim every trail in result.branches { trail.is_true_to(result.signage) }
 
   // A trail counts as arriving only if it does whichever elevators its visitor picks.
   claim every trail in result.trails {
     every other: Trail {
-      if other.visit == trail.visit and other.is_true_to(plan, result.atlas, result.panels) {
+      if other.visit == trail.visit and other.is_true_to(result.signage) {
         has_arrived(plan, other) or not has_arrived(plan, trail)
       }
     }
@@ -59,7 +60,7 @@ pub fn Survey.new(plan: Plan) -> Survey {
   // Any run of picks either reaches its destination, or is reported at the junction where it stops.
   // One that goes in a circle doesn't stop, and then a circle is reported.
   claim every trail: Trail {
-    if is_due(plan, trail.visit) and trail.is_true_to(plan, result.atlas, result.panels) {
+    if is_due(plan, trail.visit) and trail.is_true_to(result.signage) {
       has_arrived(plan, trail) or any gap, visits in result.gaps {
         visits.has(trail.visit)
           and trail.trouble == gap.trouble
@@ -69,7 +70,7 @@ pub fn Survey.new(plan: Plan) -> Survey {
   }
 
   claim every trail in result.branches {
-    match gap_in(plan, result.atlas, trail) {
+    match gap_in(result.signage, trail) {
       none => has_arrived(plan, trail)
       some(gap) =>
         gap.at == trail.end and result.gaps.has(gap) and result.gaps[gap].has(trail.visit)
@@ -105,30 +106,27 @@ pub fn Survey.new(plan: Plan) -> Survey {
 
   // A step-free visitor never uses stairs, whichever they pick.
   claim every trail: Trail {
-    if trail.visit.is_step_free and trail.is_true_to(plan, result.atlas, result.panels) {
+    if trail.visit.is_step_free and trail.is_true_to(result.signage) {
       every step in trail.steps { step.way.means != :stairs }
     }
   }
 
-  atlas = Atlas(plan)
-  panels = panels_of(plan, atlas)
-  branches = trails_of(plan, atlas, panels)
+  signage = Signage(plan)
+  branches = trails_of(signage)
   trails = worst_of(branches)
-  gaps = gaps_in(plan, atlas, branches)
-  prove every trail in branches {
-    (gap_in(plan, atlas, trail) is none) == has_arrived(plan, trail)
-  }
+  gaps = gaps_in(signage, branches)
+  prove every trail in branches { (gap_in(signage, trail) is none) == has_arrived(plan, trail) }
 
-  prove every gap, _ in gaps { branches.any(trail => gap_in(plan, atlas, trail) == gap) }
+  prove every gap, _ in gaps { branches.any(trail => gap_in(signage, trail) == gap) }
   prove every trail in branches {
-    if gap_in(plan, atlas, trail) is some(gap) {
+    if gap_in(signage, trail) is some(gap) {
       is_right_about_routes(plan, gap.remedy, trail.visit, gap.at)
     }
   }
 
   prove every gap, visits in gaps {
     every visit in visits {
-      any trail in branches { trail.visit == visit and gap_in(plan, atlas, trail) == gap }
+      any trail in branches { trail.visit == visit and gap_in(signage, trail) == gap }
     }
   }
 
@@ -137,11 +135,11 @@ pub fn Survey.new(plan: Plan) -> Survey {
 
   // Two branches of one visit never share a gap.
   prove every gap, _ in gaps {
-    branches.filter(trail => gap_in(plan, atlas, trail) == gap).all_distinct(trail => trail.visit)
+    branches.filter(trail => gap_in(signage, trail) == gap).all_distinct(trail => trail.visit)
   }
 
-  approaches = Set.of(entrances_of(plan) + atlas.ways.map(way => way.to))
-  Survey { atlas, approaches, panels, branches, trails, gaps }
+  approaches = Set.of(entrances_of(plan) + signage.atlas.ways.map(way => way.to))
+  Survey { signage, approaches, branches, trails, gaps }
 }
 
 // For each visit, its first trail that breaks, or else its first.
@@ -183,20 +181,18 @@ pub fn Survey.trail(self, visit: Visit) -> Trail? {
 }
 
 // A trail whose picks end at this gap.
-pub fn Survey.trail_to(self, plan: Plan, gap: Gap) -> Trail? {
+pub fn Survey.trail_to(self, gap: Gap) -> Trail? {
   claim match result {
-    some(trail) => @branches.has(trail) and gap_in(plan, @atlas, trail) == gap
-    none => not @branches.any(trail => gap_in(plan, @atlas, trail) == gap)
+    some(trail) => @branches.has(trail) and gap_in(@signage, trail) == gap
+    none => not @branches.any(trail => gap_in(@signage, trail) == gap)
   }
 
-  @branches.first_where(trail => gap_in(plan, @atlas, trail) == gap)
+  @branches.first_where(trail => gap_in(@signage, trail) == gap)
 }
 
 // Follows a visit that was chosen in some earlier plan, if it's still due in the one surveyed.
-pub fn Survey.retrace(self, plan: Plan, visit: Visit, picks: Picks) -> Trail? {
-  require @atlas.ways.all(way => plan.junctions.has(way.to.junction))
-
-  if visits_to(plan).has(visit) { follow(plan, @atlas, @panels, visit, picks) } else { none }
+pub fn Survey.retrace(self, visit: Visit, picks: Picks) -> Trail? {
+  if visits_to(@signage.plan).has(visit) { follow(@signage, visit, picks) } else { none }
 }
 
 pub fn Survey.arrivals(self) -> Int { @trails.count(trail => trail.trouble is none) }

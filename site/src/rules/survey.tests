@@ -81,8 +81,8 @@ test "whatever is chosen, mending ends, changes no choice and leaves no line mis
       expect gap.remedy is not :add(_)
       :change_choice(placement) = gap.remedy else continue
       Placement { spot, block } = placement
-      steps = survey.trail_to(plan, gap)?.steps else []
-      expect survey.panels[spot].left_off.has(block)
+      steps = survey.trail_to(gap)?.steps else []
+      expect survey.signage.panels[spot].left_off.has(block)
         or (gap.trouble == :circle
           and steps.any(step => step.at == spot and step.line?.block == block))
     }

@@ -27,8 +27,8 @@ pub spec fn Swap.spares_the_protected(self, plan: Plan, spot: Spot) -> Bool {
 
 // The swaps that would shorten a sign most, with the one to prefer first.
 pub fn best_swaps(edit draft: Draft, spot: Spot) -> List<Swap> {
-  claim identical(draft.plan, old draft.plan)
-  claim every swap in result { swap.spares_the_protected(draft.plan, spot) }
+  claim identical(draft.signage.plan, old draft.signage.plan)
+  claim every swap in result { swap.spares_the_protected(draft.signage.plan, spot) }
 
   var swaps = List<Swap>(), most_saved = 1, verdicts = Verdicts()
   for line in stand_ins(draft, spot) {
@@ -57,11 +57,11 @@ fn stand_ins(draft: Draft, spot: Spot) -> List<Line> {
 // Whether a name's visitors could follow another line. `readers` have a use for that one.
 fn could_follow(draft: Draft, spot: Spot, name: Block, line: Line, readers: [Visit]) -> Bool {
   :destination(destination) = name.subject else return false
-  goal = draft.plan.junctions[draft.plan.destinations[destination].junction]
+  goal = draft.signage.plan.junctions[draft.signage.plan.destinations[destination].junction]
   visitor = Visitor { destination, goal, is_step_free: false }
   needs_no_stairs = draft.line(name.at(spot))?.has_stairs == false
     and readers.any(it => it.destination == destination and it.is_step_free)
-  visitor.has_use_for(line, draft.plan.junctions[spot.junction])
+  visitor.has_use_for(line, draft.signage.plan.junctions[spot.junction])
     and not (line.has_stairs and needs_no_stairs)
 }
 
@@ -74,8 +74,8 @@ fn swap_for(
   enough: Int,
   edit verdicts: Verdicts,
 ) -> Swap? {
-  claim identical(draft.plan, old draft.plan)
-  claim if result is some(swap) { swap.spares_the_protected(draft.plan, spot) }
+  claim identical(draft.signage.plan, old draft.signage.plan)
+  claim if result is some(swap) { swap.spares_the_protected(draft.signage.plan, spot) }
 
   readers = draft.readers(spot, [line])
   names = draft.removable(spot).filter(name => could_follow(draft, spot, name, line, readers))
@@ -127,8 +127,8 @@ fn fewest_to_stay(
   names: List<Block>,
   visits: [Visit],
 ) -> Verdict? {
-  proved require every visit in visits { is_due(draft.plan, visit) }
-  claim identical(draft.plan, old draft.plan)
+  proved require every visit in visits { is_due(draft.signage.plan, visit) }
+  claim identical(draft.signage.plan, old draft.signage.plan)
 
   var choices: List<List<Block>> = [[]]
   for name in names { choices.push([name]) }
@@ -143,7 +143,7 @@ fn fewest_to_stay(
 
 // An elevator is always signed step-free, so a zone is measured that way too if it can be.
 fn distance_to(draft: Draft, spot: Spot, subject: Subject) -> Int {
-  draft.atlas.route(Block { subject, is_step_free: true }, spot.junction)?.effort
-    else draft.atlas.route(Block { subject }, spot.junction)?.effort
+  draft.signage.atlas.route(Block { subject, is_step_free: true }, spot.junction)?.effort
+    else draft.signage.atlas.route(Block { subject }, spot.junction)?.effort
     else panic("a line has a route")
 }

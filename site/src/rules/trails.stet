@@ -1,8 +1,8 @@
 // Follows the signs from each entrance to each destination, as a visitor would.
 import ./atlas { Atlas }
-import ./panels { Panels }
-import ./parts { DestinationId, Elevator, JunctionId, Spot }
+import ./parts { DestinationId, Elevator, Spot }
 import ./plan { Plan }
+import ./signage { Signage }
 import ./visitor { Decision, Stance, Step, Trouble, Visitor, leads_back }
 
 pub data Visit { entrance: Spot, destination: DestinationId, is_step_free: Bool }
@@ -33,24 +33,18 @@ pub fn visitor_on(plan: Plan, visit: Visit) -> Visitor {
   Visitor { destination: visit.destination, goal, is_step_free: visit.is_step_free }
 }
 
-fn decide(
-  plan: Plan,
-  atlas: Atlas,
-  panels: Panels,
-  visit: Visit,
-  stance: Stance,
-  pick: Elevator?,
-) -> Decision {
-  proved require plan.destinations.has(visit.destination) and plan.junctions.has(stance.at.junction)
+fn decide(signage: Signage, visit: Visit, stance: Stance, pick: Elevator?) -> Decision {
+  proved require signage.plan.destinations.has(visit.destination)
+    and signage.plan.junctions.has(stance.at.junction)
   claim if result is :go(step) {
     step.at == stance.at
       and step.way.from.junction == step.at.junction
-      and atlas.ways.has(step.way)
+      and signage.atlas.ways.has(step.way)
       and not (visit.is_step_free and step.way.means == :stairs)
   }
 
   claim if result is :go(step) and step.line is none {
-    every other in atlas.ways {
+    every other in signage.atlas.ways {
       if other.from.junction == step.at.junction and other != step.way {
         leads_back(other, stance.came_by)
       }
@@ -58,42 +52,37 @@ fn decide(
   }
 
   // The line that's followed, or the reason for being lost, is right for this visit's own visitor.
-  spec here = plan.junctions[stance.at.junction]
-  spec who = visitor_on(plan, visit)
+  spec here = signage.plan.junctions[stance.at.junction]
+  spec who = visitor_on(signage.plan, visit)
   claim match result {
     :go(step) => step.line
-      == who.best_line(panels.get(stance.at)?.lines() else [], here, stance.elevator, pick)
-    :lost(trouble) =>
-      who.is_true_trouble(trouble, stance, pick, here, atlas.exits(stance.at.junction), panels)
+      == who.best_line(signage.panels.get(stance.at)?.lines() else [], here, stance.elevator, pick)
+    :lost(trouble) => who.is_true_trouble(
+      trouble,
+      stance,
+      pick,
+      here,
+      signage.atlas.exits(stance.at.junction),
+      signage.panels,
+    )
   }
 
   id = stance.at.junction
-  visitor_on(plan, visit).decide(stance, pick, plan.junctions[id], atlas.exits(id), panels)
-}
-
-// Whether every way that a visitor could take ends at one of the plan's junctions.
-pub spec fn stays_in(plan: Plan, atlas: Atlas) -> Bool {
-  every way in atlas.ways { plan.junctions.has(way.to.junction) }
+  visitor_on(signage.plan, visit)
+    .decide(stance, pick, signage.plan.junctions[id], signage.atlas.exits(id), signage.panels)
 }
 
 // What a visitor decides, or none if they've arrived.
-pub fn decision_at(
-  plan: Plan,
-  atlas: Atlas,
-  panels: Panels,
-  visit: Visit,
-  stance: Stance,
-  pick: Elevator?,
-) -> Decision? {
+pub fn decision_at(signage: Signage, visit: Visit, stance: Stance, pick: Elevator?) -> Decision? {
   claim if result is some(:go(step)) {
     step.at == stance.at
       and step.way.from.junction == step.at.junction
-      and atlas.ways.has(step.way)
+      and signage.atlas.ways.has(step.way)
       and not (visit.is_step_free and step.way.means == :stairs)
   }
 
   claim if result is some(:go(step)) and step.line is none {
-    every other in atlas.ways {
+    every other in signage.atlas.ways {
       if other.from.junction == step.at.junction and other != step.way {
         leads_back(other, stance.came_by)
       }
@@ -102,68 +91,63 @@ pub fn decision_at(
 
   claim result != some(:lost(:circle))
 
-  goal = (try plan.destinations.get(visit.destination)).junction
-  if stance.at.junction == goal or not plan.junctions.has(stance.at.junction) { return none }
-  decide(plan, atlas, panels, visit, stance, pick)
+  goal = (try signage.plan.destinations.get(visit.destination)).junction
+  if stance.at.junction == goal or not signage.plan.junctions.has(stance.at.junction) {
+    return none
+  }
+
+  decide(signage, visit, stance, pick)
 }
 
 // Whether these steps are unbroken from the entrance, and each is what the visitor decided.
-pub spec fn follows_picks(
-  plan: Plan,
-  atlas: Atlas,
-  panels: Panels,
-  visit: Visit,
-  picks: Picks,
-  steps: [Step],
-) -> Bool {
+pub spec fn follows_picks(signage: Signage, visit: Visit, picks: Picks, steps: [Step]) -> Bool {
   every i, step in steps {
     stance = stance_after(visit, steps, i)
-    decision_at(plan, atlas, panels, visit, stance, pick_at(picks, stance)) == some(:go(step))
+    decision_at(signage, visit, stance, pick_at(picks, stance)) == some(:go(step))
   }
 }
 
 // Whether someone with these picks comes to stand just as they did before, and so never stops.
-pub spec fn goes_round(
-  plan: Plan,
-  atlas: Atlas,
-  panels: Panels,
-  visit: Visit,
-  picks: Picks,
-  steps: [Step],
-) -> Bool {
+pub spec fn goes_round(signage: Signage, visit: Visit, picks: Picks, steps: [Step]) -> Bool {
   opaque
 
   last = stance_after(visit, steps, steps.size)
-  follows_picks(plan, atlas, panels, visit, picks, steps)
-    and decision_at(plan, atlas, panels, visit, last, pick_at(picks, last)) is some(:go(next))
+  follows_picks(signage, visit, picks, steps)
+    and decision_at(signage, visit, last, pick_at(picks, last)) is some(:go(next))
     and steps.any(step => step.after() == next.after())
 }
 
-// Whether a trail is a walk that either reaches its destination, or ends just where its visitor is
-// in trouble.
-pub spec fn Trail.is_true_to(self, plan: Plan, atlas: Atlas, panels: Panels) -> Bool {
+// Whether a trail follows its picks, and either reaches its destination or ends just where its
+// visitor is in trouble.
+pub spec fn Trail.is_true_to(self, signage: Signage) -> Bool {
   opaque
 
   last = stance_after(@visit, @steps, @steps.size)
-  follows_picks(plan, atlas, panels, @visit, @picks, @steps)
+  follows_picks(signage, @visit, @picks, @steps)
     and @end == last.at
-    and (@trouble is none) == (plan.destinations.get(@visit.destination)?.junction == @end.junction)
-    and match decision_at(plan, atlas, panels, @visit, last, pick_at(@picks, last)) {
+    and (@trouble is none)
+      == (signage.plan.destinations.get(@visit.destination)?.junction == @end.junction)
+    and match decision_at(signage, @visit, last, pick_at(@picks, last)) {
       none => @trouble is none
       some(:lost(reason)) => @trouble == reason
       some(:go(next)) => @trouble == :circle
         and @steps.any(step => step.way == next.way)
-        and any steps: List<Step> { goes_round(plan, atlas, panels, @visit, @picks, steps) }
+        and any steps: List<Step> { goes_round(signage, @visit, @picks, steps) }
     }
+}
+
+// Whether some picks make this trail, on a visit that has to be checked.
+pub spec fn Trail.is_possible_on(self, signage: Signage) -> Bool {
+  is_due(signage.plan, @visit) and @is_true_to(signage)
 }
 
 // Nobody is counted as guessing right. Where they went on without a line, every other way led back
 // to where they'd just been, or into the elevator that they'd just left.
-pub proof fn nobody_guesses(plan: Plan, atlas: Atlas, panels: Panels, trail: Trail) {
-  require trail.is_true_to(plan, atlas, panels)
+pub proof fn nobody_guesses(signage: Signage, trail: Trail) {
+  require trail.is_true_to(signage)
 
   claim every i, step in trail.steps {
-    every other in atlas.ways {
+    every other in signage.atlas.ways {
       if step.line is none and other.from.junction == step.at.junction and other != step.way {
         i > 0 and match trail.steps[i - 1].way.means {
           :elevator(_) => other.means is :elevator(_)
@@ -177,25 +161,18 @@ pub proof fn nobody_guesses(plan: Plan, atlas: Atlas, panels: Panels, trail: Tra
 pub type Progress = step(Step) | end(Trail)
 
 // What becomes of a visitor who has taken these steps.
-pub fn advance(
-  plan: Plan,
-  atlas: Atlas,
-  panels: Panels,
-  visit: Visit,
-  picks: Picks,
-  steps: [Step],
-) -> Progress {
-  proved require is_due(plan, visit) and stays_in(plan, atlas)
-  proved require follows_picks(plan, atlas, panels, visit, picks, steps)
+pub fn advance(signage: Signage, visit: Visit, picks: Picks, steps: [Step]) -> Progress {
+  proved require is_due(signage.plan, visit)
+  proved require follows_picks(signage, visit, picks, steps)
 
   spec here = stance_after(visit, steps, steps.size)
-  spec decision = decision_at(plan, atlas, panels, visit, here, pick_at(picks, here))
+  spec decision = decision_at(signage, visit, here, pick_at(picks, here))
   claim if result is :step(next) {
     decision == some(:go(next)) and not steps.any(step => step.after() == next.after())
   }
 
   claim if result is :end(trail) {
-    trail.visit == visit and identical(trail.picks, picks) and trail.is_true_to(plan, atlas, panels)
+    trail.visit == visit and identical(trail.picks, picks) and trail.is_true_to(signage)
   }
 
   claim if result is :end(trail) {
@@ -208,17 +185,17 @@ pub fn advance(
   }
 
   stance = last_stance(visit, steps)
-  match decision_at(plan, atlas, panels, visit, stance, pick_at(picks, stance)) {
+  match decision_at(signage, visit, stance, pick_at(picks, stance)) {
     none => :end(Trail { visit, picks, steps, end: stance.at, trouble: none })
     some(:lost(trouble)) => :end(Trail { visit, picks, steps, end: stance.at, trouble })
     some(:go(next)) => {
       start = steps.find_where(step => step.after() == next.after()) else return :step(next)
-      prove goes_round(plan, atlas, panels, visit, picks, steps)
+      prove goes_round(signage, visit, picks, steps)
       lap = steps.size - start
       walked = steps[..end_of_first_lap(steps, lap)]
       last = last_stance(visit, walked)
-      prove follows_picks(plan, atlas, panels, visit, picks, walked)
-      prove decision_at(plan, atlas, panels, visit, last, pick_at(picks, last)) is some(:go(again))
+      prove follows_picks(signage, visit, picks, walked)
+      prove decision_at(signage, visit, last, pick_at(picks, last)) is some(:go(again))
         and again.way == walked[walked.size - lap].way
       :end(Trail { visit, picks, steps: walked, end: last.at, trouble: :circle })
     }
@@ -254,11 +231,11 @@ pub spec fn stances_in(atlas: Atlas) -> [Stance] {
 }
 
 // The trail of one visitor, who makes these picks.
-pub fn follow(plan: Plan, atlas: Atlas, panels: Panels, visit: Visit, picks: Picks) -> Trail {
-  proved require is_due(plan, visit) and stays_in(plan, atlas)
+pub fn follow(signage: Signage, visit: Visit, picks: Picks) -> Trail {
+  proved require is_due(signage.plan, visit)
   claim terminates
   claim result.visit == visit and identical(result.picks, picks)
-  claim result.is_true_to(plan, atlas, panels)
+  claim result.is_true_to(signage)
 
   // Nobody who can't use stairs is counted as arriving by them.
   claim if visit.is_step_free {
@@ -267,10 +244,10 @@ pub fn follow(plan: Plan, atlas: Atlas, panels: Panels, visit: Visit, picks: Pic
 
   var steps = List<Step>()
   loop {
-    invariant follows_picks(plan, atlas, panels, visit, picks, steps)
-    decreases stances_in(atlas).count(it => not steps.any(step => step.after() == it))
+    invariant follows_picks(signage, visit, picks, steps)
+    decreases stances_in(signage.atlas).count(it => not steps.any(step => step.after() == it))
 
-    match advance(plan, atlas, panels, visit, picks, steps) {
+    match advance(signage, visit, picks, steps) {
       :step(next) => steps.push(next)
       :end(trail) => return trail
     }

@@ -4,8 +4,7 @@ import ./fixtures {
   door, landing, lifts, lobby, maternity, pharmacy, shop, step_free_to_maternity, to_blue_zone,
   to_elevator, to_maternity, to_pharmacy, two_storeys, upper_lifts, ward,
 }
-import ./panels { panels_of }
-import ./parts { Block, Corridor, Junction }
+import ./parts { Block, Junction, JunctionId }
 import ./picks { trails_of }
 
 fn two_storeys_with(signs: [(JunctionId, Heading, Block)]) -> Plan {
@@ -20,9 +19,8 @@ fn walk(
   destination: DestinationId,
   is_step_free: Bool = false,
 ) -> (List<JunctionId>, Trouble?) {
-  atlas = Atlas(plan)
   visit = Visit { entrance: Spot { junction: door, side: :south }, destination, is_step_free }
-  trail = follow(plan, atlas, panels_of(plan, atlas), visit, Picks())
+  trail = follow(Signage(plan), visit, Picks())
   (trail.steps.map(step => step.way.to.junction), trail.trouble)
 }
 
@@ -54,8 +52,7 @@ test "a corridor on the side that a visitor came in by is a choice too" {
 test "the only corridor is taken without a sign, even if it's beside the visitor's way in" {
   var plan = two_storeys_with([(lobby, :south, to_pharmacy)])
   plan.replace_junction(door, Junction { ..plan.junctions[door], entrance: :north })
-  atlas = Atlas(plan)
-  trails = trails_of(plan, atlas, panels_of(plan, atlas))
+  trails = trails_of(Signage(plan))
   expect trails[0].visit.destination == pharmacy and trails[0].trouble is none
 }
 
@@ -129,8 +126,7 @@ test "signs that send a visitor back and forth are reported" {
 test "there's a trail from each entrance to each destination, with stairs and without" {
   var plan = two_storeys()
   plan.replace_junction(shop, Junction { ..plan.junctions[shop], entrance: :east })
-  atlas = Atlas(plan)
-  trails = trails_of(plan, atlas, panels_of(plan, atlas))
+  trails = trails_of(Signage(plan))
   expect trails.size == 8
   expect trails.filter(trail => trail.trouble is none).map(trail => trail.steps.size) == [0, 0]
 }

@@ -1,9 +1,10 @@
 // The lines whose arrow fits two corridors, whether or not any trail follows them.
 import ./atlas { Atlas }
 import ./compass { heading_for }
-import ./panels { Line, Panels }
+import ./panels { Line }
 import ./parts { Placement, Spot }
 import ./plan { Plan }
+import ./signage { Signage }
 import ./ways { Way, is_in_plan }
 
 // Whether two corridors, stairs or not, leave a junction by this side.
@@ -43,21 +44,17 @@ fn shared_exits(atlas: Atlas) -> Set<Spot> {
   shared
 }
 
-pub fn unclear_lines(atlas: Atlas, panels: Panels) -> List<Placement> {
-  claim every plan: Plan {
-    every spot, panel in panels {
-      every line in panel.lines() {
-        if atlas.is_of(plan) and fits_two_corridors(plan, spot, line) {
-          result.has(line.block.at(spot))
-        }
-      }
+pub fn unclear_lines(signage: Signage) -> List<Placement> {
+  claim every spot, panel in signage.panels {
+    every line in panel.lines() {
+      if fits_two_corridors(signage.plan, spot, line) { result.has(line.block.at(spot)) }
     }
   }
 
-  shared = shared_exits(atlas)
+  shared = shared_exits(signage.atlas)
   var unclear = List<Placement>()
-  for spot, panel in panels {
-    invariant every done, it in panels {
+  for spot, panel in signage.panels {
+    invariant every done, it in signage.panels {
       _rest.has(done) or every line in it.lines() {
         unclear.has(line.block.at(done)) or not points_at(line, done, shared)
       }

@@ -19,8 +19,7 @@ pub live is_at_end = @position == (@trail?.steps.size else 0)
 
 // The visitor makes the same picks after an edit, so a trail that's mended goes on from its break.
 fn trail_for(wanted: (Visit, Picks)?) -> Trail? {
-  if wanted is some((visit, picks))
-      and project.survey.retrace(project.plan, visit, picks) is some(found) {
+  if wanted is some((visit, picks)) and project.survey.retrace(visit, picks) is some(found) {
     return found
   }
 

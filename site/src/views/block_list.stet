@@ -111,7 +111,7 @@ view PointsAlong(placement: Placement) {
 
 // A block's name, beside the arrow that it gets on this sign.
 view BlockSummary(placement: Placement) {
-  live line = line_for(project.plan, project.survey.atlas, placement)
+  live line = line_for(project.plan, project.survey.signage.atlas, placement)
 
   <span class="summary">
     if @line is some(line) {
@@ -139,8 +139,8 @@ fn blocks_to_offer(spot: Spot) -> List<Block> {
   for subject in subjects_of(project.plan) {
     plain = Block { subject }
     blocks.push(plain)
-    if project.survey.atlas.route(plain, spot.junction)?.has_stairs() == true
-        or project.survey.atlas.line_route(plain.at(spot))?.has_stairs() == true {
+    if project.survey.signage.atlas.route(plain, spot.junction)?.has_stairs() == true
+        or project.survey.signage.atlas.line_route(plain.at(spot))?.has_stairs() == true {
       blocks.push(Block { subject, is_step_free: true })
     }
   }

@@ -4,8 +4,8 @@ import ../sentences
 import ../state/project
 
 pub view ClashList() {
-  live warnings = clashes_in(project.plan, project.survey)
-    .map(clash => sentences.clash_warning(project.plan, clash))
+  live warnings =
+    clashes_in(project.survey.signage).map(clash => sentences.clash_warning(project.plan, clash))
 
   if not @warnings.is_empty() {
     <div class="alert warning clashes" role="status">

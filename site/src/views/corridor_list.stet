@@ -12,7 +12,7 @@ import ./junction_fields { Sides }
 type Length = Int where 1 <= it <= 2000, "A corridor is from 1 to 2000 m long."
 
 pub view CorridorList(id: JunctionId, junction: Junction) {
-  live walks = project.survey.atlas.exits(id)
+  live walks = project.survey.signage.atlas.exits(id)
     .filter(way => way.ride() is none)
     .sorted_by(way => Int(way.from.side))
 

@@ -13,7 +13,7 @@ import ./long_panels { LongPanels }
 import ./panel_drawing { PanelDrawing }
 
 pub view DrawingsTab() {
-  live panels = project.survey.panels.values().sorted_by(panel => panel.spot.order())
+  live panels = project.survey.signage.panels.values().sorted_by(panel => panel.spot.order())
 
   fn download_schedule() {
     Files.download(File([schedule_csv(project.plan, @panels)], "{project.plan.name} signs.csv"))

@@ -47,7 +47,7 @@ view GapRow(gap: Gap, visits: List<Visit>) {
   live title = sentences.gap_title(project.plan, gap)
 
   fn show_trail() {
-    walk.open(project.survey.trail_to(project.plan, gap) else return)
+    walk.open(project.survey.trail_to(gap) else return)
     Window.focus("side")
   }
 

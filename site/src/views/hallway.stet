@@ -15,7 +15,7 @@ const longest_label = 17
 // `step` is what a visitor does next from here, if one is being followed.
 pub view Hallway(spot: Spot, step: Step? = none) {
   <figure class="hallway">
-    if project.survey.panels.get(spot) is some(panel) {
+    if project.survey.signage.panels.get(spot) is some(panel) {
       <div class="hanging">
         <PanelDrawing
           drawing={drawing_of(project.plan, panel)}
@@ -38,7 +38,7 @@ fn exit_label(way: Way) -> Text {
 }
 
 view Exits(spot: Spot, taken: Heading?) {
-  live exits = project.survey.atlas.exits(spot.junction)
+  live exits = project.survey.signage.atlas.exits(spot.junction)
   live sides =
     Heading.all.filter(side => side == spot.side or @exits.any(way => way.from.side == side))
 

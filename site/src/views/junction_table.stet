@@ -10,7 +10,7 @@ data Row { number: Int, name: Text, level: Int, corridors: Text, signs: Text }
 pub Row is fields.Fields
 
 fn row_for(id: JunctionId, junction: Junction) -> Row {
-  walks = project.survey.atlas.exits(id).filter(way => way.ride() is none)
+  walks = project.survey.signage.atlas.exits(id).filter(way => way.ride() is none)
   Row {
     number: Int(id),
     name: junction.name,

@@ -8,7 +8,7 @@ import ./shortening_look { ShorteningLook }
 pub view LongPanels() {
   var shows_look = false
 
-  live panels = long_panels(project.plan, project.survey.panels)
+  live panels = long_panels(project.plan, project.survey.signage.panels)
 
   <section class="long-panels" aria-label="Panels that are too long" tabindex="-1">
     <header class="title-row">

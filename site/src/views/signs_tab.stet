@@ -90,7 +90,7 @@ view Mounting(spot: Spot) {
       "Nobody comes in from the {spot.side.label}, so nobody reads this sign. Turn it to face a corridor."
     </p>
   }
-  if project.survey.panels.get(spot) is some(panel)
+  if project.survey.signage.panels.get(spot) is some(panel)
       and sentences.length_warning(project.plan, panel) is some(warning) {
     <p class="alert warning">{warning}</p>
   }

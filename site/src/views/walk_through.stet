@@ -93,7 +93,7 @@ view Stop(trail: Trail, index: Int) {
 }
 
 view Outcome(trail: Trail) {
-  if gap_in(project.plan, project.survey.atlas, trail) is some(gap) {
+  if gap_in(project.survey.signage, trail) is some(gap) {
     <div class="alert danger outcome">
       <p>{sentences.gap_reason(gap)}</p>
       <div class="row">

@@ -65,9 +65,7 @@ proof fn stays_within(
 }
 
 proof fn measures_every_pick(
-  plan: Plan,
-  atlas: Atlas,
-  panels: Panels,
+  signage: Signage,
   visit: Visit,
   moves: Moves,
   known: Map<Stance, Int>,
@@ -75,27 +73,21 @@ proof fn measures_every_pick(
   spec start = Stance { at: visit.entrance }
 
   require are_longest(moves, known) and known.has(start)
-  require every stance, steps in moves { are_steps_from(plan, atlas, panels, visit, stance, steps) }
+  require every stance, steps in moves { are_steps_from(signage, visit, stance, steps) }
 
-  claim can_go(plan, atlas, panels, visit, known[start])
+  claim can_go(signage, visit, known[start])
   claim every trail: Trail {
-    if trail.visit == visit and trail.is_true_to(plan, atlas, panels) {
-      metres(trail.steps) <= known[start]
-    }
+    if trail.visit == visit and trail.is_true_to(signage) { metres(trail.steps) <= known[start] }
   }
 
   prove every walk: Walk {
-    if follows_moves(moves, start, walk.steps) {
-      follows_some_picks(plan, atlas, panels, visit, walk.steps)
-    }
+    if follows_moves(moves, start, walk.steps) { follows_some_picks(signage, visit, walk.steps) }
   }
 
   prove every trail: Trail {
-    if trail.visit == visit and trail.is_true_to(plan, atlas, panels) {
-      metres(trail.steps) <= known[start]
-    }
+    if trail.visit == visit and trail.is_true_to(signage) { metres(trail.steps) <= known[start] }
   } by {
-    prove follows_some_picks(plan, atlas, panels, visit, trail.steps)
+    prove follows_some_picks(signage, visit, trail.steps)
     stays_within(moves, known, start, trail.steps, trail.steps.size)
   }
 }

@@ -2,12 +2,12 @@
 part of picks
 
 // What stays the same throughout a search.
-spec data Maze { plan: Plan, atlas: Atlas, panels: Panels, visit: Visit }
+spec data Maze { signage: Signage, visit: Visit }
 
 spec fn Maze.decision(self, stance: Stance, pick: Elevator?) -> Decision? {
   opaque
 
-  decision_at(@plan, @atlas, @panels, @visit, stance, pick)
+  decision_at(@signage, @visit, stance, pick)
 }
 
 // `path` has the stances from the entrance to here, and `untried` has the picks that are left at
@@ -173,12 +173,12 @@ proof fn overlooks_nothing(maze: Maze, search: Search) {
   require every trail in search.trails { trail.visit == maze.visit }
 
   claim not search.trails.is_empty()
-  claim has_every_ending(maze.plan, maze.atlas, maze.panels, maze.visit, search.trails)
+  claim has_every_ending(maze.signage, maze.visit, search.trails)
 
   whole = Search { ..search, path: [], searched: search.searched + search.path }
 
   prove every other: Trail {
-    if other.visit == maze.visit and other.is_true_to(maze.plan, maze.atlas, maze.panels) {
+    if other.visit == maze.visit and other.is_true_to(maze.signage) {
       search.trails.any(trail => end_alike(trail, other))
     }
   } by {
@@ -204,7 +204,7 @@ proof fn stays_searched(maze: Maze, search: Search, picks: Picks, steps: [Step],
   spec here = stance_after(maze.visit, steps, count)
 
   require maze.is_closed(search) and 0 <= count <= steps.size
-  require follows_picks(maze.plan, maze.atlas, maze.panels, maze.visit, picks, steps)
+  require follows_picks(maze.signage, maze.visit, picks, steps)
 
   claim search.searched.has(here)
   claim search.has_circle()
@@ -219,7 +219,7 @@ proof fn stays_searched(maze: Maze, search: Search, picks: Picks, steps: [Step],
 
 proof fn finds_circle(maze: Maze, search: Search, picks: Picks, steps: [Step]) {
   require maze.is_closed(search)
-  require goes_round(maze.plan, maze.atlas, maze.panels, maze.visit, picks, steps)
+  require goes_round(maze.signage, maze.visit, picks, steps)
 
   claim search.has_circle()
 
@@ -230,7 +230,7 @@ proof fn finds_circle(maze: Maze, search: Search, picks: Picks, steps: [Step]) {
 
 proof fn finds_its_end(maze: Maze, search: Search, other: Trail) {
   require maze.is_closed(search) and every trail in search.trails { trail.visit == maze.visit }
-  require other.visit == maze.visit and other.is_true_to(maze.plan, maze.atlas, maze.panels)
+  require other.visit == maze.visit and other.is_true_to(maze.signage)
 
   claim search.trails.any(trail => end_alike(trail, other))
 
@@ -238,9 +238,7 @@ proof fn finds_its_end(maze: Maze, search: Search, other: Trail) {
   stays_searched(maze, search, other.picks, other.steps, other.steps.size)
   descends(maze, search, last, pick_at(other.picks, last))
   prove every steps: List<Step> {
-    if goes_round(maze.plan, maze.atlas, maze.panels, maze.visit, other.picks, steps) {
-      search.has_circle()
-    }
+    if goes_round(maze.signage, maze.visit, other.picks, steps) { search.has_circle() }
   } by {
     finds_circle(maze, search, other.picks, steps)
   }
