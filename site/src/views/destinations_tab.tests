@@ -248,3 +248,23 @@ test "undoing the removal of the form's junction doesn't put it back in the form
   tab.click("Add destination")
   expect tab.is_visible("Choose the junction that it's at.")
 }
+
+// The level that the map shows, and then the number of any junction that's chosen on it.
+fn on_map(tab: BrowserTab) -> List<Text> {
+  tab.texts(css("[aria-label=Level] [aria-pressed=true], .junction[aria-pressed=true]"))
+}
+
+test "the map beside the form shows the form's junction, while other tabs keep their own" {
+  tab = open_tab("/")
+  type_mri(tab, "4. Dispensary, level 1")
+  for step in ["Corridors", "Edit Gallery", "Destinations", "Level 1"] { tab.click(step) }
+  expect on_map(tab) == ["Level 1", "4"] and tab.value("At junction") == "4"
+  tab.click("Corridors")
+  expect on_map(tab) == ["Level 2", "16"]
+
+  // Another level has the form let go, even if it's the level that the other tabs show.
+  for step in ["Destinations", "Level 2"] { tab.click(step) }
+  expect on_map(tab) == ["Level 2"] and tab.value("At junction") == ""
+  tab.click("Corridors")
+  expect on_map(tab) == ["Level 2"]
+}
