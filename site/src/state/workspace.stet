@@ -1,7 +1,7 @@
 // What the planner is looking at. A choice can outlive what it names, as after an Undo, so the
 // live values here give only what's still in the plan.
 import ../rules/compass { Heading }
-import ../rules/parts { Junction, JunctionId, Level, Spot }
+import ../rules/parts { JunctionId, Level, Spot }
 import ../rules/plan { Plan, Refusal }
 import ./project
 
@@ -21,37 +21,21 @@ var chosen_junction: JunctionId? = JunctionId(3)
 var chosen_side: Heading? = :south
 var chosen_level: Level = 1
 
-// Once anything is entered in its form, the Destinations tab holds a junction of its own, or none,
-// whatever other tabs choose. `seen` is that junction as it was after the last change to the plan.
-type Hold = free | nothing | at(id: JunctionId, seen: Junction)
-
-var hold = Hold.free
-
-live wanted_junction: JunctionId? = match (@tab, @hold) {
-  (:destinations, :at(id, _)) => id
-  (:destinations, :nothing) => none
-  else => @chosen_junction
-}
-
-pub live junction: JunctionId? = if @wanted_junction is some(id)
-    and project.plan.junctions.has(id) {
-  id
-} else {
-  none
-}
-
+pub live junction: JunctionId? = if_in_plan(@chosen_junction)
 pub live levels: List<Level> = project.plan.levels()
-
-// The map stays with the chosen junction, even if that's moved to another level.
-pub live level: Level = if @junction is some(id) {
-  project.plan.junctions[id].level
-} else if @levels.has(@chosen_level) {
-  @chosen_level
-} else {
-  @levels.first() else 1
-}
+pub live level: Level = level_showing(@junction)
 
 pub live spot: Spot? = if @junction is some(id) { spot_at(id) } else { none }
+
+pub fn if_in_plan(wanted: JunctionId?) -> JunctionId? {
+  if wanted is some(id) and project.plan.junctions.has(id) { id } else { none }
+}
+
+// A map stays with its chosen junction, even if that's moved to another level.
+pub fn level_showing(chosen: JunctionId?) -> Level {
+  if chosen is some(id) and project.plan.junctions.get(id) is some(it) { return it.level }
+  if @levels.has(@chosen_level) { @chosen_level } else { @levels.first() else 1 }
+}
 
 // The sides of a junction that people come in by, or that a sign faces.
 pub fn sides_of(id: JunctionId) -> List<Heading> {
@@ -70,44 +54,22 @@ fn spot_at(id: JunctionId) -> Spot? {
 
 pub fn open(chosen: Tab) { @tab = chosen }
 
-pub fn show_level(chosen: Level) {
-  if chosen != @level {
-    @chosen_junction = none
-    if @tab == :destinations and @hold != :free { @hold = :nothing }
-  }
+// Turns a map from one level to another, which lets go of the chosen junction.
+pub fn turn_map(from: Level, to: Level) {
+  if to != from { @chosen_junction = none }
+  @chosen_level = to
+}
 
-  @chosen_level = chosen
+pub fn show_level(chosen: Level) { turn_map(@level, chosen) }
+
+// Carries on from where another map was left. Unlike a new choice, it keeps the side of a sign.
+pub fn carry_on_from(id: JunctionId?, shown: Level) {
+  (@chosen_junction, @chosen_level) = (id, shown)
 }
 
 pub fn choose_junction(id: JunctionId) {
   chosen = project.plan.junctions.get(id) else return
   (@chosen_junction, @chosen_side, @chosen_level) = (id, none, chosen.level)
-  if @tab == :destinations { @hold = :at(id, chosen) }
-}
-
-pub fn hold_junction() {
-  @hold = if @junction is some(id) { :at(id, project.plan.junctions[id]) } else { :nothing }
-}
-
-// The junction that was held stays chosen, until any tab chooses another.
-pub fn release_junction() {
-  if @hold == :free { return }
-  (@chosen_junction, @chosen_level) = (@junction, @level)
-  @hold = :free
-}
-
-// A junction's number can pass to another, after a removal or when Undo brings back another plan.
-// No one edit both renames and moves a junction, so one that differs in both ways is another.
-task follow_held_junction {
-  restart on project.plan.junctions
-
-  :at(id, seen) = copy @hold else return
-  @hold = if project.plan.junctions.get(id) is some(now)
-      and (now.name == seen.name or (now.level, now.point) == (seen.level, seen.point)) {
-    :at(id, now)
-  } else {
-    :nothing
-  }
 }
 
 pub fn choose_spot(chosen: Spot) {
@@ -116,7 +78,7 @@ pub fn choose_spot(chosen: Spot) {
 }
 
 pub fn open_sign(chosen: Spot) {
-  @tab = :signs  // This comes first, so that the sign's junction isn't chosen for a destination.
+  @tab = :signs
   choose_spot(chosen)
 }
 
@@ -130,6 +92,6 @@ pub fn build(add: fn(edit Plan) -> JunctionId fails Refusal) {
 // Forgets what was chosen in another plan.
 pub fn start_over(first: Tab) {
   @plans_opened += 1
-  (@tab, @chosen_junction, @chosen_level, @hold) = (first, none, 1, :free)
+  (@tab, @chosen_junction, @chosen_level) = (first, none, 1)
   if project.plan.corridors.first() is some(corridor) { choose_junction(corridor.to) }
 }

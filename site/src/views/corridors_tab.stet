@@ -28,7 +28,12 @@ fn hint() -> Str {
 
 pub view CorridorsTab() {
   <div class="workbench with-form">
-    <FloorMap hint={hint()}>
+    <FloorMap
+      hint={hint()}
+      chosen={workspace.junction}
+      on.junction={sketch.click_junction(value)}
+      on.level={workspace.show_level(value)}
+    >
       view tools() {
         <button class="pen" aria-pressed={sketch.is_drawing} on.click={sketch.toggle_pen()}>
           <Icon name={icons.pen_line}/>"Draw corridors"

@@ -1,11 +1,16 @@
-// The form that adds a destination or changes one. Its place is the junction that's chosen, which
-// the workspace holds for it from the first thing that's entered.
+// The form that adds a destination or changes one. All that it knows is in `draft`, including its
+// junction, which the map beside it shows.
 import icons { Icon }
 import ../rules/parts {
-  Destination, DestinationId, JunctionId, Wording, max_name_length, name_from,
+  Destination, DestinationId, Junction, JunctionId, Level, Wording, max_name_length, name_from,
 }
 import ../state/project
 import ../state/workspace
+
+// An empty form goes by the workspace's junction. From the first thing that's entered, it holds one
+// of its own, or none, whatever other tabs choose. `seen` is that junction as it was after the last
+// change to the plan.
+type Hold = free | nothing | at(id: JunctionId, seen: Junction)
 
 // `original` is the destination that's being changed, as it was when the form was filled in.
 data Draft {
@@ -13,6 +18,7 @@ data Draft {
   english: Text = "",
   french: Text = "",
   is_emergency: Bool = false,
+  hold: Hold = :free,
 }
 
 // It's kept here, so that a half-filled form outlasts a visit to another tab.
@@ -28,6 +34,46 @@ pub live editing: DestinationId? = if @draft.original is some((id, destination))
   none
 }
 
+pub live junction: JunctionId? = match @draft.hold {
+  :free => workspace.junction
+  :nothing => none
+  :at(id, _) => workspace.if_in_plan(id)
+}
+
+live level: Level = workspace.level_showing(@junction)
+
+fn hold_on(wanted: JunctionId?) -> Hold {
+  id = wanted else return :nothing
+  :at(id, project.plan.junctions.get(id) else return :nothing)
+}
+
+// What's chosen here is chosen for the other tabs too.
+pub fn choose_junction(id: JunctionId) {
+  if not project.plan.junctions.has(id) { return }
+  @draft.hold = hold_on(id)
+  workspace.choose_junction(id)
+}
+
+pub fn show_level(chosen: Level) {
+  shown = @level
+  if chosen != shown and @draft.hold != :free { @draft.hold = :nothing }
+  workspace.turn_map(shown, chosen)
+}
+
+// A junction's number can pass to another, after a removal or when Undo brings back another plan.
+// No one edit both renames and moves a junction, so one that differs in both ways is another.
+task follow_held_junction {
+  restart on project.plan.junctions
+
+  :at(id, seen) = copy @draft.hold else return
+  @draft.hold = if project.plan.junctions.get(id) is some(now)
+      and (now.name == seen.name or (now.level, now.point) == (seen.level, seen.point)) {
+    :at(id, now)
+  } else {
+    :nothing
+  }
+}
+
 pub fn begin_editing(id: DestinationId) {
   destination = project.plan.destinations.get(id) else return
   (wording, is_emergency) = (destination.wording, destination.is_emergency)
@@ -39,20 +85,23 @@ pub fn begin_editing(id: DestinationId) {
   }
 
   @problem = none
-  workspace.choose_junction(destination.junction)
+  choose_junction(destination.junction)
   Window.focus("english-name")
 }
 
-pub fn clear() {
-  (@draft, @problem) = (Draft {}, none)
-  workspace.release_junction()
+fn forget() { (@draft, @problem) = (Draft {}, none) }
+
+// The junction that was held stays chosen, until any tab chooses another.
+fn clear() {
+  if @draft.hold != :free { workspace.carry_on_from(@junction, @level) }
+  forget()
 }
 
 // What was typed for one plan doesn't belong in the next.
 task forget_draft {
   restart on workspace.plans_opened
 
-  clear()
+  forget()
 }
 
 fn refuse(reason: Str) { @problem = copy reason }
@@ -61,11 +110,11 @@ fn save() {
   english = name_from(@draft.english) else return refuse("Give its name in English.")
   french =
     name_from(@draft.french) else return refuse("Give its name in French too. Every line has both.")
-  junction = workspace.junction else return refuse("Choose the junction that it's at.")
+  place = @junction else return refuse("Choose the junction that it's at.")
   id = @editing else project.plan.next_destination_id()
   destination = Destination {
     wording: Wording { english, french },
-    junction,
+    junction: place,
     is_emergency: @draft.is_emergency,
   }
 
@@ -89,7 +138,7 @@ pub view DestinationForm() {
       <button class="ghost" on.click={remove(id)}><Icon name={icons.trash_2}/>"Remove"</button>
     }
   </header>
-  <form class="fields" on.input={workspace.hold_junction()} on.submit={save()}>
+  <form class="fields" on.input={@draft.hold = hold_on(@junction)} on.submit={save()}>
     <label class="whole">
       "English name"
       <input id="english-name" maxlength={max_name_length} value={edit @draft.english}/>
@@ -100,12 +149,12 @@ pub view DestinationForm() {
     <label class="whole">
       "At junction"
       <select
-        value={workspace.junction.map(id => Int(id))}
-        on.change={if value is some(number) { workspace.choose_junction(JunctionId(number)) }}
+        value={@junction.map(id => Int(id))}
+        on.change={if value is some(number) { choose_junction(JunctionId(number)) }}
       >
         <option value="" disabled>"Choose one"</option>
-        for id, junction in project.plan.junctions key id {
-          <option value="{Int(id)}">"{Int(id)}. {junction.name}, level {junction.level}"</option>
+        for id, it in project.plan.junctions key id {
+          <option value="{Int(id)}">"{Int(id)}. {it.name}, level {it.level}"</option>
         }
       </select>
     </label>

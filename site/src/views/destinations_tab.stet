@@ -23,7 +23,12 @@ fn row_for(id: DestinationId, destination: Destination) -> Row {
 
 pub view DestinationsTab() {
   <div class="workbench with-form">
-    <FloorMap hint="Choose the junction that the destination is at."></FloorMap>
+    <FloorMap
+      hint="Choose the junction that the destination is at."
+      chosen={destination_form.junction}
+      on.junction={destination_form.choose_junction(value)}
+      on.level={destination_form.show_level(value)}
+    ></FloorMap>
     <section class="side" aria-label="Destination" tabindex="-1"><DestinationForm/></section>
     <section class="listing">
       <hgroup>

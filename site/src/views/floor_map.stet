@@ -3,7 +3,7 @@ import extra/zoomable { Zoomable }
 import ../artwork/symbols { zone_ink }
 import ../rules/compass { Point }
 import ../rules/geometry { Place }
-import ../rules/parts { Corridor, JunctionId }
+import ../rules/parts { Corridor, JunctionId, Level }
 import ../rules/plan { Plan }
 import ../state/project
 import ../state/sketch
@@ -11,13 +11,22 @@ import ../state/workspace
 import ./map_junction { JunctionMarker }
 import ./map_layout { corridor_units, frame_of, position_of }
 
-// `children` are drawn over the corridors and under the junctions.
-pub view FloorMap(hint: Str, children: view(), tools: view()) {
+// It shows the level of the junction that's `chosen`, and tells its tab when another junction or a
+// level is clicked. `children` are drawn over the corridors and under the junctions.
+pub view FloorMap(
+  hint: Str,
+  chosen: JunctionId?,
+  on.junction: JunctionId,
+  on.level: Level,
+  children: view(),
+  tools: view(),
+) {
   var frame = frame_of(project.plan)
 
   // A click's own position is cut to whole pixels, which can take it off a corridor's edge.
   var pressed: Place? = none
 
+  live shown = workspace.level_showing(chosen)
   live fitted_frame = frame_of(project.plan)
 
   // While corridors are being drawn, the map stays still under the pen for as long as they fit.
@@ -35,15 +44,13 @@ pub view FloorMap(hint: Str, children: view(), tools: view()) {
     <header>
       <div class="segmented" role="group" aria-label="Level">
         for level in workspace.levels {
-          <button aria-pressed={level == workspace.level} on.click={workspace.show_level(level)}>
-            "Level {level}"
-          </button>
+          <button aria-pressed={level == @shown} on.click={on.level(level)}>"Level {level}"</button>
         }
       </div>
       tools()
       <p>{hint}</p>
     </header>
-    <Zoomable label="Map of level {workspace.level}">
+    <Zoomable label="Map of level {@shown}">
       <svg
         id="map"
         viewBox="{@frame.left} {@frame.top} {@frame.width} {@frame.height}"
@@ -81,11 +88,16 @@ pub view FloorMap(hint: Str, children: view(), tools: view()) {
           <path d="M0-18L9 10 0 4-9 10z"/>
           <text y="30">"N"</text>
         </g>
-        <Floor plan={sketch.plan}/>
+        <Floor plan={sketch.plan} level={@shown}/>
         if sketch.pen_point is some(point) { <Pen point={point}/> }
         children()
-        for id, junction in sketch.plan.junctions if junction.level == workspace.level key id {
-          <JunctionMarker id={id} junction={junction}/>
+        for id, junction in sketch.plan.junctions if junction.level == @shown key id {
+          <JunctionMarker
+            id={id}
+            junction={junction}
+            is_chosen={chosen == id}
+            on.choose={on.junction(id)}
+          />
         }
       </svg>
     </Zoomable>
@@ -115,8 +127,8 @@ fn outline(plan: Plan, corridors: [Corridor]) -> Text {
     .join("")
 }
 
-view Floor(plan: Plan) {
-  fn is_on_level(id: JunctionId) -> Bool { plan.junctions[id].level == workspace.level }
+view Floor(plan: Plan, level: Level) {
+  fn is_on_level(id: JunctionId) -> Bool { plan.junctions[id].level == level }
 
   live corridors = plan.corridors.filter(it => is_on_level(it.from) or is_on_level(it.to))
 

@@ -6,7 +6,7 @@ import ../state/sketch
 import ../state/workspace
 import ./map_layout { degrees, label_side, offset, position_of }
 
-pub view JunctionMarker(id: JunctionId, junction: Junction) {
+pub view JunctionMarker(id: JunctionId, junction: Junction, is_chosen: Bool, on.choose) {
   live at = position_of(junction.point)
   live sides = workspace.sides_of(id)
   live has_gap = project.survey.gaps.any((gap, _) => gap.at.junction == id)
@@ -34,8 +34,8 @@ pub view JunctionMarker(id: JunctionId, junction: Junction) {
       role="button"
       tabindex="0"
       aria-label="Junction {Int(id)}, {junction.name}{if @has_gap { ", where a trail breaks" } else { "" }}"
-      aria-pressed={workspace.junction == id}
-      on.click={sketch.click_junction(id)}
+      aria-pressed={is_chosen}
+      on.click={on.choose()}
       on.pointerdown={
         // The map would pan if it heard this press.
         event.stop_propagation()
@@ -44,8 +44,8 @@ pub view JunctionMarker(id: JunctionId, junction: Junction) {
       on.pointermove={}
       on.pointerup={sketch.release()}
       on.pointercancel={sketch.cancel_drag()}
-      on.keydown.enter={sketch.click_junction(id)}
-      on.keydown.space.prevent={sketch.click_junction(id)}
+      on.keydown.enter={on.choose()}
+      on.keydown.space.prevent={on.choose()}
     >
       <circle r="15"/>
       <text y="5">"{Int(id)}"</text>

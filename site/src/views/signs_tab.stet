@@ -13,7 +13,12 @@ import ./long_panels { LongPanels }
 
 pub view SignsTab() {
   <div class="workbench">
-    <FloorMap hint="Choose a junction or one of its signs. Red marks where a trail breaks."></FloorMap>
+    <FloorMap
+      hint="Choose a junction or one of its signs. Red marks where a trail breaks."
+      chosen={workspace.junction}
+      on.junction={workspace.choose_junction(value)}
+      on.level={workspace.show_level(value)}
+    ></FloorMap>
     <section id="side" class="side" aria-label="Sign" tabindex="-1">
       if workspace.spot is some(spot) {
         <SideChooser spot={spot}/>

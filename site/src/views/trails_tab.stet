@@ -2,6 +2,7 @@
 import ../sentences
 import ../state/project
 import ../state/walk
+import ../state/workspace
 import ./floor_map { FloorMap }
 import ./trail_overlay { TrailOverlay }
 import ./trail_table { TrailTable }
@@ -9,7 +10,12 @@ import ./walk_through { WalkThrough }
 
 pub view TrailsTab() {
   <div class="workbench">
-    <FloorMap hint="The visitor knows their destination's name, zone and level, and reads only the signs that face them.">
+    <FloorMap
+      hint="The visitor knows their destination's name, zone and level, and reads only the signs that face them."
+      chosen={workspace.junction}
+      on.junction={workspace.choose_junction(value)}
+      on.level={workspace.show_level(value)}
+    >
       if walk.trail is some(trail) { <TrailOverlay trail={trail}/> }
     </FloorMap>
     <section id="side" class="side" aria-label="Trail" tabindex="-1">
