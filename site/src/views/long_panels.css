@@ -1,6 +1,2 @@
 .long-panels { display: grid; gap: 0.625rem; outline: none }
-h2, p, ul { margin: 0 }
-li { break-inside: avoid }
-li > strong { min-width: 3.25rem; white-space: nowrap }
-li > div { overflow-wrap: anywhere }
-.count { white-space: nowrap }
+h2, p { margin: 0 }

@@ -1,8 +1,8 @@
 // The list of panels that have more lines than the hospital allows.
 import icons { Icon }
-import ../rules/panels { Panel, long_panels }
-import ../sentences
+import ../rules/panels { long_panels }
 import ../state/project
+import ./panel_lengths { PanelLengths }
 import ./shortening_look { ShorteningLook }
 
 pub view LongPanels() {
@@ -27,16 +27,4 @@ pub view LongPanels() {
     }
   </section>
   if @shows_look { <ShorteningLook on.close={@shows_look = false}/> }
-}
-
-pub view PanelLengths(panels: List<Panel>) {
-  <ul class="list lengths">
-    for panel in panels key panel.spot {
-      <li>
-        <strong>{panel.spot.code()}</strong>
-        <div class="muted">{sentences.whereabouts(project.plan, panel.spot)}</div>
-        <span class="count">"{panel.line_count()} lines"</span>
-      </li>
-    }
-  </ul>
 }

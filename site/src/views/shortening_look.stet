@@ -4,7 +4,7 @@ import ../rules/parts { Block }
 import ../rules/shortening { Shortening }
 import ../sentences
 import ../state/project
-import ./long_panels { PanelLengths }
+import ./panel_lengths { PanelLengths }
 
 pub view ShorteningLook(on.close) {
   // It follows the plan, so Apply can't erase what another tab has changed meanwhile.
