@@ -1,5 +1,5 @@
 import json
-import test_tabs { BrowserTab, TabStorageArea, css, open_blank_tab, open_tab }
+import test_tabs { TabStorageArea, css, open_tab }
 import ./rules/fixtures { old_example, two_storeys }
 import ./views/page_helpers {
   add_destination, carry_by_file, choose_from_menu, clashes, lettering_at, open_file, open_step,

@@ -1,4 +1,4 @@
-// What the page says about panels and trails, in plain words.
+// What the page says about panels, trails and clashes, in plain words.
 import ./rules/clashes { Clash }
 import ./rules/gaps { Gap }
 import ./rules/panels { Line, Panel, Pointer, wording_of }
@@ -90,7 +90,7 @@ pub fn gap_reason(gap: Gap) -> Text {
   "{reason} Check the corridor that's chosen for its line on {placement.spot.code()}."
 }
 
-// Such as "3 trails, from Main Entrance and West Entrance (step-free)".
+// Such as "3 trails, from Main Entrance, West Entrance (step-free)".
 pub fn who_is_lost(plan: Plan, visits: [Visit]) -> Text {
   doors = entrances_of(plan).filter_map(entrance => {
     name = plan.junctions[entrance.junction].name

@@ -1,5 +1,5 @@
 // These go by what each path draws, since a symbol's name says nothing of its shape.
-import ./strokes { Dot, pointing, strokes_of }
+import ./strokes { pointing, strokes_of }
 
 fn drawn(label: Str) -> Str {
   arrow_symbol(Arrow.all.first_where(arrow => arrow.label == label)).path

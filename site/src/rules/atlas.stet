@@ -1,10 +1,9 @@
 // The routes for every block that a plan could have. They depend only on the building and the
 // chosen corridors, so one atlas serves while other lines are being added or removed.
-import ./parts { Block, Elevator, Junction, JunctionId, Placement, Spot, Subject, Zone }
+import ./parts { Block, Elevator, JunctionId, Placement, Subject, Zone }
 import ./plan { Plan }
 import ./routes {
-  Route, Routes, are_settled, are_sound, finds_the_easiest, goes_along, leads, route_along,
-  routes_to,
+  Route, Routes, are_settled, are_sound, finds_the_easiest, leads, route_along, routes_to,
 }
 import ./ways { Way, is_in_plan, ways_of }
 

@@ -1,6 +1,6 @@
 // Changes to the building that take several steps. Each can be refused partway, so make it on a
 // copy of the plan.
-import ./compass { Heading, Metres, Point }
+import ./compass { Heading, Point }
 import ./geometry { place_of, spans_on }
 import ./parts { Corridor, Elevator, Junction, JunctionId, Level, Stop }
 import ./plan { Plan, Refusal }

@@ -1,8 +1,8 @@
 // The made-up hospital that a first visit opens with. A few of its trails are broken on purpose.
 import ./compass { Heading, Point }
 import ./parts {
-  Block, Corridor, Destination, DestinationId, Elevator, Junction, JunctionId, Level, Name, Spot,
-  Stop, Wording, Zone,
+  Block, Corridor, Destination, DestinationId, Elevator, Junction, JunctionId, Spot, Stop, Wording,
+  Zone,
 }
 import ./plan { Plan }
 

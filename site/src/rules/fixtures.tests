@@ -1,9 +1,9 @@
 // The hospitals that the tests draw by hand. Those that come from a seed are in generated.tests.
 import ./builders { between, built, elevators, hall, named, past_the_lobby, side_of }
-import ./compass { Heading, Point }
+import ./compass { Heading }
 import ./parts {
-  Block, Corridor, Destination, DestinationId, Elevator, Junction, JunctionId, Spot, Stop, Subject,
-  Wording, Zone,
+  Block, Corridor, Destination, DestinationId, Elevator, Junction, JunctionId, Spot, Stop, Wording,
+  Zone,
 }
 import ./plan { Plan }
 

@@ -1,4 +1,4 @@
-// Where the trails break, and what would mend them.
+// Where the trails break, and what to try at each place.
 import ./atlas { Atlas, serves }
 import ./parts { Block, DestinationId, JunctionId, Placement, Spot }
 import ./picks { follow_every_pick }

@@ -1,8 +1,8 @@
 import ./builders { add_along, between, mended, named, side_of }
 import ./compass { Point }
 import ./fixtures {
-  landing, lifts, lobby, lobby_sign, loop_clinic, maternity, shop, step_free_to_maternity,
-  to_blue_zone, to_maternity, to_pharmacy, two_storeys, upper_lifts,
+  landing, lifts, lobby, lobby_sign, loop_clinic, shop, step_free_to_maternity, to_blue_zone,
+  to_maternity, to_pharmacy, two_storeys, upper_lifts,
 }
 import ./parts { Junction }
 import ./survey { Survey }

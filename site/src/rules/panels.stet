@@ -178,6 +178,8 @@ fn grouped(lines: [Line]) -> List<Group> {
     every earlier in 0..later { result[earlier].pointer != result[later].pointer }
   }
 
+  // "You are here" has no arrow, and -1 puts it before every rank. Under one arrow, those who walk
+  // come before those who ride, since -100 is below every level.
   in_order = lines
     .map(line => line.pointer)
     .sorted_by(pointer => { (pointer.arrow()?.rank else -1, pointer.level() else -100) })

@@ -33,7 +33,9 @@ test "a trail arrives just if every pick does, and its gaps are just where picks
   expect_every_pick_reported(hospital(seed))
 }
 
-test "so it is when some lines have chosen corridors" (seed: u64) {
+test "with chosen corridors, a trail arrives just if every pick does, and gaps are where picks break" (
+  seed: u64,
+) {
   expect_every_pick_reported(with_choices(hospital(seed), seed))
   expect_every_pick_reported(with_choices(elevator_maze(seed), seed))
 }

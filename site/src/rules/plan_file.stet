@@ -37,6 +37,8 @@ fn refuse_crowding(plan: Plan) {
   }
 }
 
+// `Plan.is_name_taken` would do, but asking it of each destination compares every pair, which took
+// 0.7 s for 200 of them. This makes one pass, and names the later of the two.
 fn refuse_shared_names(plan: Plan) {
   claim if succeeds { plan.has_distinct_names() }
   claim if fails {

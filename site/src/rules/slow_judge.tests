@@ -1,5 +1,5 @@
 // Judges the shortening of generated hospitals by the owner's rules, with the slow visitor. It
-// shares no code with outcomes.stet, draft.stet or swaps.stet.
+// shares no code with moves.stet, outcomes.stet, harm.stet, draft.stet or swaps.stet.
 import ./atlas { subjects_of }
 import ./builders { mended }
 import ./generated { busy_hospital, with_choices }
@@ -144,11 +144,11 @@ test "shortening harms no trail, touches only what it may, and says just what it
   expect_rules_kept(busy_hospital(seed))
 }
 
-test "it keeps those rules, and every choice, when some lines have chosen corridors" (seed: u64) {
+test "with chosen corridors, shortening harms no trail and keeps every choice" (seed: u64) {
   expect_rules_kept(mended(with_choices(busy_hospital(seed), seed)))
 }
 
-test "it keeps those rules in the hospitals that once broke them" {
+test "shortening keeps its rules in the hospitals that once broke them" {
   expect_rules_kept(busy_hospital(each(168, 4902, 11529)))
 }
 
@@ -157,7 +157,9 @@ test "no panel that stays too long could lose a line, or swap two names for one"
   expect_nothing_left(busy_hospital(seed))
 }
 
-test "nor could one when some lines have chosen corridors" (seed: u64) {
+test "with chosen corridors, no panel that stays too long could lose a line or make a swap" (
+  seed: u64,
+) {
   set_time_limit(120s)
   expect_nothing_left(mended(with_choices(busy_hospital(seed), seed)))
 }

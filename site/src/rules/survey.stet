@@ -1,4 +1,5 @@
-// All that's worked out from a plan. The page shows nothing about signs or trails but this.
+// A plan's panels, trails and gaps, which are worked out again after every edit. Its warnings are
+// in clashes.stet, and what shortening would do is in shortening.stet.
 import ./atlas { Atlas }
 import ./gaps { Gap, Gaps, gap_in, gaps_in, is_right_about_routes }
 import ./panels { panels_of }

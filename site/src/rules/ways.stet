@@ -1,6 +1,6 @@
 // The ways out of each junction: along a corridor, up or down stairs, or by elevator.
-import ./compass { Heading, bearing, distance }
-import ./parts { Corridor, Junction, JunctionId, Level, Spot }
+import ./compass { bearing, distance }
+import ./parts { Corridor, JunctionId, Level, Spot }
 import ./plan { Plan }
 
 // What changing level adds to a route, as a walk of so many metres.

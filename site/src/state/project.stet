@@ -1,4 +1,4 @@
-// The plan that's open, which is saved in the browser, and all that's worked out from it.
+// The plan that's open, which is saved in the browser, and its survey.
 import storage
 import extra/undo
 import widgets/toasts

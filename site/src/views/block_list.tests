@@ -1,5 +1,5 @@
 import csv
-import test_tabs { BrowserTab, css, open_tab }
+import test_tabs { BrowserTab, css }
 import ../rules/builders { mended, named, side_of }
 import ../rules/building { extend, place_junction }
 import ../rules/compass { Point }

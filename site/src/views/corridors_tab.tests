@@ -1,4 +1,4 @@
-import test_tabs { BrowserTab, css, open_tab }
+import test_tabs { BrowserTab, css }
 import ../rules/builders { past_the_lobby }
 import ../rules/fixtures { lone_store }
 import ./page_helpers {

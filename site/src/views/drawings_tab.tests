@@ -1,5 +1,5 @@
 import csv
-import test_tabs { BrowserTab, css, open_tab }
+import test_tabs { BrowserTab, css }
 import ../artwork/strokes { pointing }
 import ../artwork/symbols { Symbol }
 import ../rules/builders { named, past_the_lobby, side_of }
@@ -58,7 +58,7 @@ fn text_between(text: Str, start: Str, end: Str) -> Str {
   (text.cut_text(start).1 else panic("there's no {start}")).cut_text(end).0
 }
 
-test "so does each arrow in the sign maker's file" {
+test "each arrow in the sign maker's file points at its corridor, as the sign's reader stands" {
   (code, looking) = each(("J1-S", 0), ("J1-NE", 225))
   tab = open_crossroads()
   tab.click("Download {code}")

@@ -185,7 +185,7 @@ test "a click anywhere between a corridor's walls splits it, whichever way it ru
   }
 }
 
-test "a tap on a corridor splits it too" {
+test "a finger's tap on a corridor splits it" {
   tab = open_blank_tab()
   tab.add_touch_screen()
   tab.visit("/")

@@ -67,7 +67,8 @@ view GapRow(gap: Gap, visits: List<Visit>) {
   </li>
 }
 
-// It's drawn only for a gap that a line on a sign would mend.
+// It's drawn for a gap whose sign lacks a line. Adding that may not mend it, since the new arrow
+// could fit two corridors.
 pub view MendButton(gap: Gap, on.mend: Spot) {
   fn mend(placement: Placement) {
     on.mend(placement.spot)

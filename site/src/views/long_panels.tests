@@ -1,4 +1,4 @@
-import test_tabs { BrowserTab, css, open_tab }
+import test_tabs { css, open_tab }
 import ../rules/builders { mended, side_of }
 import ../rules/fixtures { clinic }
 import ../rules/parts { Block }

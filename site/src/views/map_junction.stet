@@ -41,6 +41,8 @@ pub view JunctionMarker(id: JunctionId, junction: Junction, is_chosen: Bool, on.
         event.stop_propagation()
         if sketch.can_drag and event.button == 0 { sketch.grab(id) }
       }
+      // Having this handler makes the marker capture the pointer, so it hears the release wherever
+      // that happens. The moves themselves bubble up to the map, which follows them.
       on.pointermove={}
       on.pointerup={sketch.release()}
       on.pointercancel={sketch.cancel_drag()}

@@ -1,7 +1,7 @@
 // The tab in which signs are hung and their panels put together.
 import icons { Icon }
 import ../rules/compass { Heading }
-import ../rules/parts { JunctionId, Spot }
+import ../rules/parts { Spot }
 import ../sentences
 import ../state/project
 import ../state/workspace
