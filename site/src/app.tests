@@ -2,8 +2,8 @@ import json
 import test_tabs { TabStorageArea, css, open_tab }
 import ./rules/fixtures { old_example, two_storeys }
 import ./views/page_helpers {
-  add_destination, carry_by_file, choose_from_menu, clashes, lettering_at, open_file, open_step,
-  tally,
+  add_block, add_destination, carry_by_file, choose_from_menu, clashes, lettering_at, open_file,
+  open_step, position, tally,
 }
 
 with test_tabs
@@ -26,6 +26,55 @@ test "a hospital is signed from scratch" {
   tab.click("Add Dialysis to J2-S")
   expect lettering_at(tab, "right") == ["Dialysis", "Dialyse"]
     and tally(tab) == "2 of 2 trails arrive"
+}
+
+test "README.md's first plan runs as shown, from a new plan to a printed drawing" {
+  tab = open_tab("/")
+  choose_from_menu(tab, "Start a new plan…")
+  tab.click("Replace")
+  expect tab.texts(css(".row-link")) == ["Main Entrance", "Lobby"] and tab.value("Name") == "Lobby"
+  expect tally(tab) == "No trails yet"
+
+  tab.type("Heading", "west")
+  tab.click("Add corridor")
+  expect tab.value("Name") == "Junction 3" and position(tab) == ("-20", "20")
+  tab.click("Edit Lobby")
+  tab.type("Heading", "east")
+  tab.click("Add corridor")
+  expect tab.value("Name") == "Junction 4" and position(tab) == ("20", "20")
+
+  tab.click("Destinations")
+  tab.type("At junction", "3. Junction 3, level 1")
+  add_destination(tab, "Pharmacy", "Pharmacie")
+  tab.type("At junction", "4. Junction 4, level 1")
+  add_destination(tab, "Dialysis", "Dialyse")
+  expect tally(tab) == "0 of 4 trails arrive"
+
+  tab.click("Signs")
+  expect tab.texts(css(".gaps strong"))
+    == ["Pharmacy drops out at Lobby, level 1", "Dialysis drops out at Lobby, level 1"]
+  for step in ["Junction 2, Lobby, where a trail breaks", "Facing south", "Hang a sign here"] {
+    tab.click(step)
+  }
+
+  add_block(tab, "Pharmacy")
+  expect lettering_at(tab, "left") == ["Pharmacy", "Pharmacie"]
+  expect tally(tab) == "2 of 4 trails arrive"
+
+  tab.click(css(".gaps button", text: "Add the line"))
+  expect lettering_at(tab, "right") == ["Dialysis", "Dialyse"]
+  expect tally(tab) == "4 of 4 trails arrive"
+
+  tab.click("Trails")
+  expect tab.texts(css(".stops small"))
+    == ["Takes the only way on", "Follows “Pharmacy”: left", "Arrives"]
+
+  for step in ["Drawings", "Print"] { tab.click(step) }
+  tab.set_printing(true)
+  expect tab.texts(css(".sheet :is(h3, .dimension)")) == ["J2-S", "900 mm", "374 mm"]
+  expect tab.is_visible(
+    "Every destination is reached from every entrance, by any route and step-free."
+  )
 }
 
 test "a plan with nothing in it isn't called a success, and can be built up again" {
