@@ -104,7 +104,7 @@ fn hospital_with_choices(seed: u64) -> Plan {
 test "just the chosen lines that some pick comes back from are warned of, once each" (seed: u64) {
   plan = hospital_with_choices(seed)
   survey = Survey(plan)
-  var lines = Set<Placement>()
+  var placements = Set<Placement>()
   for run in survey.trails.flat_map(trail => runs_of(plan, survey, trail.visit)) {
     // A run that circles ends with a move that it has made before, and goes on as it did then.
     lap = match (run.ending, run.moves.last()) {
@@ -113,15 +113,16 @@ test "just the chosen lines that some pick comes back from are warned of, once e
     }
 
     for i, move in run.moves {
-      line = run.lines[i] else continue
-      is_along = move.way.ride() is none and plan.chosen_corridors.get(line) == move.way.to.junction
-      comes_back = (run.moves[i..] + lap).any(it => it.way.to.junction == line.spot.junction)
-      if is_along and comes_back { lines.add(line) }
+      placement = run.followed[i] else continue
+      is_along =
+        move.way.ride() is none and plan.chosen_corridors.get(placement) == move.way.to.junction
+      comes_back = (run.moves[i..] + lap).any(it => it.way.to.junction == placement.spot.junction)
+      if is_along and comes_back { placements.add(placement) }
     }
   }
 
-  expected = lines.keys().map(line => {
-    "Visitors who follow {block_label(plan, line.block)} on {line.spot.code()} along its chosen corridor come back to that junction. Choose a corridor on the later signs too."
+  expected = placements.keys().map(placement => {
+    "Visitors who follow {block_label(plan, placement.block)} on {placement.spot.code()} along its chosen corridor come back to that junction. Choose a corridor on the later signs too."
   })
 
   expect warnings_of(plan, "come back") == expected.sorted()

@@ -44,7 +44,7 @@ fn journeys_in(plan: Plan) -> Journeys {
           .map((gap, _) => (gap.at, gap.trouble)),
         longest: runs.map(run => run.moves.sum(move => Int(move.way.effort))).max() else 0,
         switches,
-        followed: Set.of(runs.flat_map(run => run.lines.filter_map(it => it))),
+        followed: Set.of(runs.flat_map(run => run.followed.filter_map(it => it))),
       },
     )
   })

@@ -13,8 +13,8 @@ pub type Ending = arrives | stops(Spot) | circles(Spot)
 // A way that was taken, and the last elevator that the visitor had followed by then.
 pub data Move { way: Way, elevator: Elevator? }
 
-// `lines` has the line that was followed for each move, if one was.
-pub data Run { moves: List<Move>, lines: List<Placement?>, ending: Ending }
+// `followed` has the block whose line was followed for each move, if one was.
+pub data Run { moves: List<Move>, followed: List<Placement?>, ending: Ending }
 
 fn elevator_of(line: Line) -> Elevator? {
   if line.block.subject is :elevator(elevator) { elevator } else { none }
@@ -66,11 +66,11 @@ pub fn runs_of(
   survey: Survey,
   visit: Visit,
   moves: List<Move> = [],
-  lines: List<Placement?> = [],
+  followed: List<Placement?> = [],
 ) -> List<Run> {
   (at, kept) = (moves.last()?.way.to else visit.entrance, moves.last()?.elevator)
   goal = plan.destinations[visit.destination].junction
-  if at.junction == goal { return [Run { moves, lines, ending: :arrives }] }
+  if at.junction == goal { return [Run { moves, followed, ending: :arrives }] }
 
   // For each line that they may pick, the moves that it could mean.
   exits = survey.signage.atlas.ways.filter(way => way.from.junction == at.junction)
@@ -95,7 +95,7 @@ pub fn runs_of(
     })
 
     if onward.any(way => way.ride() is not none) {
-      return [Run { moves, lines, ending: :stops(at) }]
+      return [Run { moves, followed, ending: :stops(at) }]
     }
 
     meanings.push(onward.map(way => Move { way, elevator: kept }))
@@ -105,17 +105,17 @@ pub fn runs_of(
   for i, meaning in meanings {
     if meaning is [move] and not (visit.is_step_free and move.way.means == :stairs) {
       further = moves + [move]
-      followed = lines + [offered.get(i).map(line => Placement { spot: at, block: line.block })]
+      longer = followed + [offered.get(i).map(line => Placement { spot: at, block: line.block })]
       match moves.find(move) {
         some(start) => found.push(Run {
           moves: further,
-          lines: followed,
+          followed: longer,
           ending: :circles(where_it_closes(moves, start)),
         })
-        none => found.append(runs_of(plan, survey, visit, moves: further, lines: followed))
+        none => found.append(runs_of(plan, survey, visit, moves: further, followed: longer))
       }
     } else {
-      found.push(Run { moves, lines, ending: :stops(at) })
+      found.push(Run { moves, followed, ending: :stops(at) })
     }
   }
 
